@@ -1,0 +1,48 @@
+// Starts the server, and moves datagrams between the socket and the lobby.
+import cli
+import error
+import net
+import serving
+import tasks
+import server/config
+import ./lobby { Lobby }
+import ./wire
+
+// Keeps driving simulators agreed on the traffic around them.
+data Options is cli.Cli {
+  listen: net.Address,  // where simulators send their datagrams
+}
+
+// Returns when it's canceled, or if the socket fails.
+fn serve(socket: net.Socket, lobby: Lobby) {
+  var datagram = List<u8>()
+  loop {
+    datagram.clear()
+    match Udp.receive(socket, edit datagram, wire.max_datagram_size) {
+      :ok(_, sender) => {
+        request = wire.decode(datagram) else continue
+        reply = lobby.handle(request) else continue
+        _ = Udp.reply(socket, sender, reply)  // If it's lost, the simulator asks again.
+      }
+      :refused | :timed_out => {}
+      :closed | :canceled | :malformed => return
+    }
+  }
+}
+
+// The exit code is 2 for a bad option or setting, and 1 for any other failure.
+fn main() {
+  Options { listen: address } = cli.read<Options>("traffic")
+  lobby = Lobby.new(config.tokens_from_env("TOKENS"))
+  _serving = serving.begin()
+  socket = net.listen_udp(address.host, address.port)
+  Console.line("listening on {address}")
+  was_told_to_stop = tasks.cancel_when(
+    () => {
+      serve(socket, lobby)
+      tasks.is_canceled()
+    },
+    () => { _ = Signal.wait_for_term() },
+  )
+  if not was_told_to_stop { fail error.other("the socket failed") }
+}
