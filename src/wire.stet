@@ -14,12 +14,13 @@ table Kind | code: u8 {
   refusal  | 0x82
 }
 
-pub data Hello { nonce: u64, token: Text }
+pub data Hello { nonce: u64, road_digest: List<u8>, token: Text }
 
 pub type Request = hello(Hello)
 
 pub table Refusal | code: u8 {
   wrong_token     | 1
+  wrong_road      | 2
 }
 
 data Malformed {}
@@ -35,8 +36,9 @@ fn read_request(edit input: Cursor) -> Request {
   code = input.u8()
   if code != Kind.hello.code { fail Malformed {} }
   nonce = input.be64()
+  road_digest = input.bytes(32)
   token = input.bytes(input.remaining()).utf8() else fail Malformed {}
-  :hello(Hello { nonce, token })
+  :hello(Hello { nonce, road_digest, token })
 }
 
 fn start(kind: Kind, id: u64) -> List<u8> {

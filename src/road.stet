@@ -1,0 +1,131 @@
+// The road network, and the file that describes it.
+import json { Json }
+import vectors { Vec2, vec2 }
+import ./units { in_meters, meter, millimeter }
+
+// A lane is longer than any car travels in a tick, so a step never skips one.
+pub const min_lane_length = 5 * meter
+pub const max_lane_length = 1_000_000 * meter
+
+// The least room that a computer car has when it starts.
+const min_car_spacing = 10 * meter
+
+pub type LaneId = u16
+pub type LaneLength = Int where min_lane_length <= it <= max_lane_length
+
+// In meters, on the map.
+pub type Point = Vec2<F64>
+
+type Coordinate = Int where -1_000_000_000 <= it <= 1_000_000_000
+type KilometersPerHour = Int where 1 <= it <= 200
+
+data LaneEntry {
+  points_mm: List<(Coordinate, Coordinate)>,
+  next: List<LaneId> = [],
+  speed_limit_kmh: KilometersPerHour = 50,
+  junction: u16? = none,
+  cars: u16 = 0,
+}
+
+data RoadFile is Json { lanes: List<LaneEntry> }
+
+// A straight piece of a lane, which begins `along` it. `direction` has length 1.
+data Segment { along: Int, start: Point, direction: Point }
+
+pub type Lane {
+  pub readonly length: LaneLength,
+  pub readonly next: List<LaneId>,  // A prediction follows the first.
+  pub readonly speed_limit: u32,    // in micrometers a second
+  pub readonly junction: u16?,
+  pub readonly cars: u16,  // how many computer cars start here
+  segments: List<Segment>,
+}
+
+pub type Road { pub readonly lanes: List<Lane> }
+
+pub table LaneProblem | message: Str {
+  repeated_point      | "has the same point twice in a row"
+  wrong_length        | "must be from 5 m to 1,000 km long"
+  unknown_next        | "leads to a lane that doesn't exist"
+  gap                 | "leads to a lane that doesn't begin where it ends"
+  crowded             | "has more than one car for each 10 m"
+  cars_in_junction    | "is in a junction, where no car can start"
+}
+
+pub type Invalid = lane(index: Int, problem: LaneProblem) | lane_count
+
+pub Invalid is Shown {
+  fn text(self) -> LogLine {
+    match self {
+      :lane(index, problem) => "lane {index} {problem.message}"
+      :lane_count => "there must be from 1 to 65,536 lanes"
+    }
+  }
+}
+
+pub fn parse(file: [u8]) -> Road {
+  entries = json.decode_strict<RoadFile>(file).lanes
+  if not 1 <= entries.size <= 65_536 { fail Invalid.lane_count }
+
+  var lanes = List<Lane>()
+  for index, entry in entries {
+    lanes.push(build_lane(entry, entries) catch problem { fail Invalid.lane(index, problem) })
+  }
+
+  Road { lanes }
+}
+
+fn build_lane(entry: LaneEntry, entries: [LaneEntry]) -> Lane fails LaneProblem {
+  (segments, length) = measure(entry.points_mm)
+  for id in entry.next {
+    following = entries.get(id) else fail :unknown_next
+    if following.points_mm.first() != entry.points_mm.last() { fail :gap }
+  }
+
+  if Int(entry.cars) * min_car_spacing > length { fail :crowded }
+  if entry.cars > 0 and entry.junction is not none { fail :cars_in_junction }
+
+  speed_limit = u32(entry.speed_limit_kmh * 1000 * meter / 3600)
+  Lane {
+    length,
+    next: entry.next,
+    speed_limit,
+    junction: entry.junction,
+    cars: entry.cars,
+    segments,
+  }
+}
+
+// Each segment's length is rounded down to a millimeter, as PROTOCOL.md tells simulators to do.
+fn measure(points: [(Coordinate, Coordinate)]) -> (List<Segment>, LaneLength) fails LaneProblem {
+  var segments = List<Segment>(), along = 0
+  for at in 1..points.size {
+    (x, y) = points[at - 1]
+    (dx, dy) = (points[at].0 - x, points[at].1 - y)
+    if dx == 0 and dy == 0 { fail :repeated_point }
+
+    start = vec2(in_meters(x * millimeter), in_meters(y * millimeter))
+    direction = vec2(F64(dx), F64(dy)).normalize_or_zero()
+    segments.push(Segment { along, start, direction })
+    along += (dx * dx + dy * dy).isqrt() * millimeter
+    if along > max_lane_length { fail :wrong_length }
+  }
+
+  (segments, LaneLength.of(along) else fail :wrong_length)
+}
+
+pub fn Road.lane(self, id: LaneId) -> read Lane {
+  @lanes.get(id) else panic("a lane's number is checked where it comes in")
+}
+
+// Where a car's center is on the map, and which way its lane runs there.
+pub data Pose { center: Point, direction: Point }
+
+// `offset` is to the left of the lane's center line.
+pub fn Lane.pose(self, along: Int, offset: Int) -> Pose {
+  segment = @segments.get(@segments.partition_point(each => each.along <= along) - 1)
+    else panic("a lane's first segment begins at 0")
+  forward = segment.direction.scale(in_meters(along - segment.along))
+  left = segment.direction.perpendicular().scale(in_meters(offset))
+  Pose { center: segment.start + forward + left, direction: segment.direction }
+}
