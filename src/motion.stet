@@ -1,0 +1,64 @@
+// A car's state, and the prediction that the server and every simulator run on it.
+import ./road { LaneId, Pose, Road, max_lane_length }
+import ./units { meter, ticks_per_second }
+
+pub const max_speed = 120 * meter
+pub const max_acceleration = 50 * meter
+pub const max_offset = 50 * meter
+
+pub type Along = Int where 0 <= it <= max_lane_length
+pub type Offset = Int where -max_offset <= it <= max_offset
+pub type Speed = Int where -max_speed <= it <= max_speed
+pub type Acceleration = Int where -max_acceleration <= it <= max_acceleration
+
+// In micrometers and seconds. `along` is from the start of the lane to the car's center, and
+// `offset` is to the left of its center line. A negative speed is toward the start of the lane.
+pub data Motion {
+  lane: LaneId,
+  along: Along,
+  offset: Offset = 0,
+  speed: Speed = 0,
+  acceleration: Acceleration = 0,
+}
+
+pub fn Motion.is_on(self, road: Road) -> Bool {
+  @lane < road.lanes.size and @along <= road.lanes[@lane].length
+}
+
+pub fn Motion.pose(self, road: Road) -> Pose { road.lane(@lane).pose(@along, @offset) }
+
+// Returns where a simulator shows this car one tick later.
+pub fn Motion.predicted(self, road: Road) -> Motion {
+  @stepped(road, road.lane(@lane).next.first())
+}
+
+// Moves the car on by a tick. If it passes the end of its lane, it goes on to `exit`.
+pub fn Motion.stepped(self, road: Road, exit: LaneId?) -> Motion {
+  // A car stays on the road.
+  claim if @is_on(road) and (exit is not some(id) or id < road.lanes.size) { result.is_on(road) }
+
+  // Braking never turns into driving the other way.
+  claim if @speed >= 0 { result.speed >= 0 } else { result.speed <= 0 }
+
+  (speed, acceleration) = @next_speed()
+  along = @along + (@speed + speed) / (2 * ticks_per_second)
+  length = road.lane(@lane).length
+  if along < 0 { return @stopped_at(0) }
+  if along <= length { return Motion { ..self, along, speed, acceleration } }
+
+  lane = exit else return @stopped_at(length)
+  Motion { ..self, lane, along: along - length, speed, acceleration }
+}
+
+// A car stops accelerating when it comes to rest, or reaches the top speed.
+fn Motion.next_speed(self) -> (Speed, Acceleration) {
+  speed = @speed + @acceleration / ticks_per_second
+  comes_to_rest = if @speed >= 0 { speed < 0 } else { speed >= 0 }
+  if comes_to_rest { return (0, 0) }
+  if speed.abs() > max_speed { return (speed.clamp(-max_speed, max_speed), 0) }
+  (speed, @acceleration)
+}
+
+fn Motion.stopped_at(self, along: Along) -> Motion {
+  Motion { lane: @lane, along, offset: @offset }
+}
