@@ -12,3 +12,6 @@ pub type Tick = Size
 
 // Converts a length, a speed or an acceleration from micrometers.
 pub fn in_meters(micrometers: Int) -> F64 { F64(micrometers) / F64(meter) }
+
+// A car's position in the list of all cars. Computer cars come first, and then one for each seat.
+pub type CarId = u16
