@@ -21,6 +21,8 @@ pub type Belief {
 }
   claim @pending.size <= max_pending
 
+pub fn Belief.new() -> Belief { Belief {} }
+
 // Whether a simulator could be showing this, if the newest correction that has reached it was sent
 // on tick `held`. `send` and `acknowledge` claim to keep this true of the real simulator.
 spec fn Belief.allows(self, held: Int, shown: Motion?) -> Bool {
