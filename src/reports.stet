@@ -1,0 +1,55 @@
+// Puts one driver's reports of their own car in order, however they arrive.
+import ./motion { Motion }
+import ./road { Road }
+import ./units { Tick, ticks_per_second }
+
+// How many ticks a report may be behind the server's clock, and ahead of it. One that was far ahead
+// would make all the honest ones after it look late.
+const max_age = ticks_per_second
+const max_lead = ticks_per_second / 5
+
+// The car's motion as it was on `tick`.
+pub data Report { tick: Tick, motion: Motion }
+
+pub type Rejection = off_road | wrong_time
+
+pub type Reports {
+  pub readonly last_used: Int = -1,  // the tick of the report that the car is following
+  pub readonly waiting: List<Report> = [],
+}
+  // Time never runs backward for a car.
+  claim every report in @waiting { report.tick > @last_used }
+  claim every method { @last_used >= old @last_used }
+
+pub fn Reports.new() -> Reports { Reports {} }
+
+// Keeps a report until its tick has come. One that's late or repeated is ignored.
+pub fn Reports.add(edit self, road: Road, now: Tick, report: Report) fails Rejection {
+  claim if fails or report.tick <= old @last_used { self == old self }
+  claim if report.motion.is_on(road)
+      and report.tick > old @last_used
+      and now - max_age <= report.tick <= now + max_lead {
+    succeeds and @waiting.any(each => each.tick == report.tick)
+  }
+
+  if not report.motion.is_on(road) { fail :off_road }
+  if report.tick <= @last_used or @waiting.any(each => each.tick == report.tick) { return }
+  if not now - max_age <= report.tick <= now + max_lead { fail :wrong_time }
+  @waiting.push(report)
+}
+
+// Returns the newest report whose tick has come, and drops those before it.
+pub fn Reports.take_due(edit self, now: Tick) -> Report? {
+  claim (result is not none) == (old @waiting).any(each => each.tick <= now)
+  claim if result is some(report) {
+    (old @waiting).has(report) and old @last_used < report.tick <= now and @last_used == report.tick
+  }
+
+  claim every each in @waiting { each.tick > now }
+
+  due = @waiting.filter(each => each.tick <= now)
+  newest = try due.max_by(each => each.tick)
+  @last_used = newest.tick
+  @waiting.retain(each => each.tick > now)
+  newest
+}
