@@ -6,8 +6,27 @@ and a u64 id. Numbers are big-endian. A datagram that isn't exactly one request 
 | Kind | From | Id | Then |
 |-|-|-|-|
 | 0x01 hello | simulator | a random nonce | the SHA-256 of its road file (32 bytes), and its token |
-| 0x81 welcome | server | the hello's nonce | u16 the simulator's car |
-| 0x82 refusal | server | the request's id | u8 reason: 1 for a wrong token, 2 for another road |
+| 0x02 ack | simulator | the session | u64 an update's tick, u8 a count, and a u16 for each car in that update |
+| 0x04 goodbye | simulator | the session | |
+| 0x81 welcome | server | the hello's nonce | u64 the session, u64 the tick, u16 the simulator's own car |
+| 0x82 refusal | server | the request's id | u8 a reason |
+| 0x83 update | server | the session | u64 the tick, u8 a count, and that many corrections |
+
+| Reason | Meaning |
+|-|-|
+| 1 | The token is wrong. |
+| 2 | The road file isn't the server's. |
+| 3 | There's no such session for this address. Say hello again, with a new nonce. |
+| 4 | The tick is too far from the server's clock. |
+
+## A session
+Send a hello every 200 ms or so, until a welcome with its nonce arrives. Forget all cars, and send an
+ack of the welcome's tick in the same way, until an update arrives. That starts the session, and ends
+any other that the token had. Use one address and port throughout, and ignore datagrams whose id
+isn't your session.
+
+An update comes at least every 10 ticks. One with no corrections is a heartbeat. Acknowledge every
+update, since the session ends once the newest that was acknowledged is 3 s old.
 
 ## The prediction
 Time is in ticks of 20 ms. A car's *motion* is five whole numbers:

@@ -1,30 +1,127 @@
-// Decides which simulator a datagram is from, and what it's told in reply.
+// Decides which seat a datagram speaks for, and where each seat's updates go.
+import net { Peer }
 import server/auth
 import server/config
-import ./wire { Hello, Request }
+import ./hub { Hub }
+import ./road { Road }
+import ./units { Tick, ticks_per_second }
+import ./wire { Hello, Message, Refusal, Request }
+
+// A session ends if the newest update that it has acknowledged is older than this.
+const timeout_ticks = 3 * ticks_per_second
+
+const max_invitations = 8
+
+// The id is random, and is told only to `peer`. So a datagram that has it shows that the address
+// isn't forged, and updates can't be aimed at someone who didn't ask for them.
+data Key { id: u64, peer: Peer }
+
+// A hello only earns an invitation, which becomes the seat's session when its key is first used.
+// That's why a late copy of a hello can't end a session.
+data Invitation { key: Key, nonce: u64 }
+
+data Session { key: Key, acknowledged: Tick }
+
+data Seat { name: Text, invitations: List<Invitation> = [], session: Session? = none }
+
+pub data Outgoing { to: Peer, bytes: List<u8> }
 
 // Each name in the tokens has a seat, and they're numbered in the order of the names.
-pub type Lobby { tokens: config.Tokens, names: List<Text>, road_digest: [u8; 32] }
+pub type Lobby { tokens: config.Tokens, road_digest: [u8; 32], seats: List<Seat>, hub: Hub }
 
-pub fn Lobby.new(take tokens: config.Tokens, road_digest: [u8; 32]) -> Lobby {
-  names = tokens.names().sorted()
-  Lobby { tokens, names, road_digest }
+pub fn Lobby.new(take tokens: config.Tokens, take road: Road, road_digest: [u8; 32]) -> Lobby {
+  seats = Set.of(tokens.names()).keys().sorted().map(name => Seat { name })
+  Lobby { tokens, road_digest, hub: Hub.new(road, seats.size), seats }
 }
 
-// Returns the datagram to send back, if there is one.
-pub fn Lobby.handle(self, request: Request) -> List<u8>? {
+// Returns the datagram to send back, if there is one. It's never larger than the request.
+pub fn Lobby.handle(edit self, sender: Peer, request: Request) -> List<u8>? {
   match request {
-    :hello(hello) => @greet(hello)
+    :hello(nonce, hello) => @greet(sender, nonce, hello) catch reason {
+      wire.refusal(nonce, reason)
+    }
+    :message(id, message) => {
+      @hear(Key { id, peer: sender }, message) catch reason {
+        if message is not :goodbye { return wire.refusal(id, reason) }
+      }
+
+      none
+    }
   }
 }
 
-fn Lobby.greet(self, hello: Hello) -> List<u8> {
-  owner =
-    auth.verify_token_text(hello.token, @tokens) else return wire.refusal(hello.nonce, :wrong_token)
+fn Lobby.greet(edit self, peer: Peer, nonce: u64, hello: Hello) -> List<u8> fails Refusal {
+  owner = auth.verify_token_text(hello.token, @tokens) else fail :wrong_token
 
   // With another road, the simulator's predictions wouldn't be the ones that the server runs.
-  if hello.road_digest != @road_digest { return wire.refusal(hello.nonce, :wrong_road) }
+  if hello.road_digest != @road_digest { fail :wrong_road }
 
-  seat = @names.find(owner.subject) else panic("every token's name has a seat")
-  wire.welcome(hello.nonce, u16(seat))
+  seat = @seats.find_where(each => each.name == owner.subject)
+    else panic("every token's name has a seat")
+  key = @seats[seat].invite(peer, nonce)
+  wire.welcome(nonce, key.id, @hub.world.tick, @hub.world.car_of(seat))
+}
+
+// A hello that's repeated gets the same key.
+fn Seat.invite(edit self, peer: Peer, nonce: u64) -> Key {
+  if @invitations.first_where(each => each.key.peer == peer and each.nonce == nonce)
+      is some(known) {
+    return known.key
+  }
+
+  if @invitations.size == max_invitations { _ = @invitations.remove(0) }
+  key = Key { id: Random.bytes(8).be64(0) else panic("there are eight bytes"), peer }
+  @invitations.push(Invitation { key, nonce })
+  key
+}
+
+fn Lobby.hear(edit self, key: Key, message: Message) fails Refusal {
+  seat = @admit(key) else fail :no_session
+  match message {
+    :ack(ack) => {
+      if ack.tick > @hub.world.tick { fail :wrong_time }
+      edit session = @seats[seat].session else panic("an admitted seat has a session")
+      session.acknowledged = max(session.acknowledged, ack.tick)
+      @hub.acknowledge(seat, ack)
+    }
+    :goodbye => @end_session(seat, "left")
+  }
+}
+
+// Returns the seat whose session has this key, after starting that if it was only an invitation.
+fn Lobby.admit(edit self, key: Key) -> Size? {
+  if @seats.find_where(each => each.session?.key == key) is some(seat) { return seat }
+
+  for index, edit seat in @seats {
+    at = seat.invitations.find_where(each => each.key == key) else continue
+    seat.invitations.remove_range(0, at + 1)  // An older one mustn't replace this session.
+    seat.session = Session { key, acknowledged: @hub.world.tick }
+    @hub.join(index)
+    Log.line("{seat.name} joined as car {@hub.world.car_of(index)}")
+    return index
+  }
+
+  none
+}
+
+fn Lobby.end_session(edit self, seat: Size, reason: Literal) {
+  @seats[seat].session = none
+  @hub.leave(seat)
+  Log.line("{@seats[seat].name} {reason}")
+}
+
+// Runs one tick, and returns the datagrams to send.
+pub fn Lobby.tick(edit self) -> List<Outgoing> {
+  for seat in 0..@seats.size {
+    acknowledged = @seats[seat].session?.acknowledged else continue
+    if @hub.world.tick - acknowledged >= timeout_ticks { @end_session(seat, "timed out") }
+  }
+
+  var outgoing = List<Outgoing>()
+  for update in @hub.tick() {
+    key = @seats[update.seat].session?.key else panic("only a seat with a session has a driver")
+    outgoing.push(Outgoing { to: key.peer, bytes: wire.heartbeat(key.id, @hub.world.tick) })
+  }
+
+  outgoing
 }

@@ -31,10 +31,132 @@ fn hello(nonce: u64, token: Str, road_file: Str = straight_road) -> List<u8> {
   datagram(0x01, nonce, concat([sha256.sha256(road_file), token]))
 }
 
+// `tick` is the newest that the server has told it.
+data Client { name: Text, session: u64, tick: u64, car: u16 }
+
+// Gets an invitation for the seat, but doesn't use it yet.
+fn greet(name: Str, seat: Str, nonce: u64) -> Client {
+  reply = send(name, hello(nonce, token_of(seat)))
+  expect reply.size == 30 and reply.starts_with(datagram(0x81, nonce, []))
+  Client {
+    name,
+    session: reply.be64(12) else 0,
+    tick: reply.be64(20) else 0,
+    car: reply.be16(28) else 0,
+  }
+}
+
+fn join(name: Str) -> Client {
+  var client = greet(name, name, 1)
+  expect client.exchange(client.ack()) == [0]
+  client
+}
+
+fn Client.ack(self, cars: [u16] = []) -> List<u8> {
+  listed = cars.flat_map(car => copy car.be_bytes()[..])
+  datagram(0x02, @session, concat([@tick.be_bytes(), [u8(cars.size)], listed]))
+}
+
+fn Client.goodbye(self) -> List<u8> { datagram(0x04, @session, []) }
+
+fn Client.refusal(self, reason: u8) -> List<u8> { datagram(0x82, @session, [reason]) }
+
+// Sends a datagram, unless it's empty, and returns what follows the tick in the next update.
+fn Client.exchange(edit self, bytes: [u8]) -> List<u8> {
+  update = send(@name, bytes, 1s)
+  expect update.starts_with(datagram(0x83, @session, []))
+  @tick = update.be64(12) else panic("an update has a tick")
+  copy update[20..]
+}
+
+// Sends a datagram, and returns the first reply that isn't an update.
+fn Client.ask(self, bytes: [u8]) -> List<u8> {
+  var reply = send(@name, bytes)
+  while reply.get(3) == 0x83 { reply = send(@name, []) }
+  reply
+}
+
 test "each token is welcomed to its own car" {
   with_server(() => {
-    expect send("ann", hello(7, token_of("ann"))) == datagram(0x81, 7, [0, 0])
-    expect send("bo", hello(8, token_of("bo"))) == datagram(0x81, 8, [0, 1])
+    expect greet("ann", "ann", 7).car == 0
+    expect greet("bo", "bo", 7).car == 1
+  })
+}
+
+test "a repeated hello gets the same session, and nothing more is sent until that's used" {
+  with_server(() => {
+    expect greet("ann", "ann", 7).session == greet("ann", "ann", 7).session
+    expect send("ann", [], 1s).is_empty()
+  })
+}
+
+test "a session gets five heartbeats a second, for as long as it acknowledges them" {
+  with_server(() => {
+    var ann = join("ann")
+    since = checkpoint()
+    for _ in 0..25 {
+      before = ann.tick
+      expect ann.exchange(ann.ack()) == [0] and ann.tick == before + 10
+    }
+
+    expect checkpoint().at - since.at == 5000
+  })
+}
+
+test "a session ends after three seconds, if all it sends is old acknowledgments" {
+  with_server(() => {
+    var ann = join("ann")
+    old_ack = ann.ack()
+    for _ in 0..15 { _ = ann.exchange(old_ack) }
+    expect send("ann", [], 1s).is_empty()
+    expect ann.ask(ann.ack()) == ann.refusal(3)
+  })
+}
+
+test "an acknowledgment of a tick that hasn't come is refused" {
+  with_server(() => {
+    ann = join("ann")
+    expect ann.ask(Client { ..ann, tick: 1000 }.ack()) == ann.refusal(4)
+  })
+}
+
+test "a late datagram doesn't bring back a session that has ended" {
+  with_server(() => {
+    ann = join("ann")
+    expect send("ann", ann.goodbye(), 1s).is_empty()
+    expect ann.ask(ann.ack()) == ann.refusal(3)
+  })
+}
+
+test "a late hello doesn't end a session, or spoil a newer invitation" {
+  with_server(() => {
+    var ann = greet("ann", "ann", 2)
+    _ = greet("stranger", "ann", 1)
+    _ = ann.exchange(ann.ack())
+    _ = greet("stranger", "ann", 1)
+    for _ in 0..3 { _ = ann.exchange(ann.ack()) }
+  })
+}
+
+test "a simulator that restarts takes over its seat, and its earlier runs can't take it back" {
+  with_server(() => {
+    first = join("ann")
+    second = greet("bo", "ann", 2)
+    var third = greet("stranger", "ann", 3)
+    _ = third.exchange(third.ack())
+    expect first.ask(first.goodbye()).is_empty()
+    expect first.ask(first.ack()) == first.refusal(3)
+    expect second.ask(second.ack()) == second.refusal(3)
+    _ = third.exchange(third.ack())
+  })
+}
+
+test "a session can't be used from another address" {
+  with_server(() => {
+    var ann = join("ann")
+    expect send("stranger", ann.ack()) == ann.refusal(3)
+    expect send("stranger", ann.goodbye()).is_empty()
+    for _ in 0..3 { _ = ann.exchange(ann.ack()) }
   })
 }
 

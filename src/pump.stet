@@ -1,0 +1,64 @@
+// Keeps the ticks on time, and moves datagrams between the socket and the lobby. One task does it
+// all, so the lobby sees one thing at a time.
+import net { Peer, Socket }
+import tasks
+import ./lobby { Lobby }
+import ./units { tick_duration }
+import ./wire { max_datagram_size }
+
+// When a tick is overdue, at most this many datagrams are read first. So a flood can't stop the
+// clock, and a server that's catching up still hears acknowledgments.
+const max_overdue_reads = 4096
+
+// A shorter stall is made up for, by running ticks back to back.
+const max_stall = 1s
+
+pub type End = canceled | socket_failed
+
+// Runs until it fails with the reason why it can't go on.
+pub fn run(socket: Socket, edit lobby: Lobby) fails End {
+  var due = Clock.monotonic()
+  while tasks.yield_now() {
+    due += tick_duration
+    listen_until(socket, edit lobby, due)
+    late = Clock.monotonic() - due
+    if late > max_stall {
+      Log.line("the server fell {late} behind, and the traffic was paused for that long")
+      due += late
+    }
+
+    outgoing = lobby.tick()
+    tasks.limit_waits(tick_duration, () => {
+      // What can't be sent is as good as lost, which the protocol allows for.
+      for each in outgoing { _ = Udp.reply(socket, each.to, each.bytes) }
+    })
+  }
+
+  fail :canceled
+}
+
+fn listen_until(socket: Socket, edit lobby: Lobby, due: MonotonicTime) fails End {
+  var datagram = List<u8>()
+  while Clock.monotonic() < due {
+    datagram.clear()
+    patience = due - Clock.monotonic()
+    match tasks.limit_waits(patience, () => Udp.receive(socket, edit datagram, max_datagram_size)) {
+      :ok(_, sender) => answer(socket, edit lobby, sender, datagram)
+      :refused | :timed_out => {}
+      :canceled => if tasks.is_canceled() { fail :canceled }
+      :closed | :malformed => fail :socket_failed
+    }
+  }
+
+  for _ in 0..max_overdue_reads {
+    datagram.clear()
+    :ok(_, sender) = Udp.receive_now(socket, edit datagram, max_datagram_size) else return
+    answer(socket, edit lobby, sender, datagram)
+  }
+}
+
+fn answer(socket: Socket, edit lobby: Lobby, sender: Peer, datagram: [u8]) {
+  request = wire.decode(datagram) else return
+  reply = lobby.handle(sender, request) else return
+  _ = tasks.limit_waits(1ms, () => Udp.reply(socket, sender, reply))
+}
