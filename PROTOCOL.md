@@ -7,6 +7,7 @@ and a u64 id. Numbers are big-endian. A datagram that isn't exactly one request 
 |-|-|-|-|
 | 0x01 hello | simulator | a random nonce | the SHA-256 of its road file (32 bytes), and its token |
 | 0x02 ack | simulator | the session | u64 an update's tick, u8 a count, and a u16 for each car in that update |
+| 0x03 report | simulator | the session | u64 a tick, and its own car's motion on that tick |
 | 0x04 goodbye | simulator | the session | |
 | 0x81 welcome | server | the hello's nonce | u64 the session, u64 the tick, u16 the simulator's own car |
 | 0x82 refusal | server | the request's id | u8 a reason |
@@ -18,6 +19,7 @@ and a u64 id. Numbers are big-endian. A datagram that isn't exactly one request 
 | 2 | The road file isn't the server's. |
 | 3 | There's no such session for this address. Say hello again, with a new nonce. |
 | 4 | The tick is too far from the server's clock. |
+| 5 | The reported motion is out of range, or isn't on the road. |
 
 ## A session
 Send a hello every 200 ms or so, until a welcome with its nonce arrives. Forget all cars, and send an
@@ -27,6 +29,26 @@ isn't your session.
 
 An update comes at least every 10 ticks. One with no corrections is a heartbeat. Acknowledge every
 update, since the session ends once the newest that was acknowledged is 3 s old.
+
+## Corrections
+A correction is a u16 car, and then either a byte 1 and the car's motion on the update's tick, or a
+byte 0 if the car isn't on the road. One tick may have several updates.
+
+For each car, **keep the correction with the highest tick, and ignore any other,** even if the one
+that you have says that the car has gone. Acknowledge the cars whose corrections you ignore, too. To
+show a car, carry its motion on from that tick to the present.
+
+The server corrects a car on every tick when the prediction that you acknowledged is out of
+tolerance, or when a later one that may have reached you is. Your own car is never corrected.
+
+## Reports
+Take the present tick to be that of the newest update, plus one for each 20 ms since it arrived. You
+may add the network's delay. Report your car on every tick, or only when it strays from the prediction
+of your last report. It's on the road from your first report until your session ends.
+
+The server uses the report with the highest tick, and ignores those that come too late to be that. A
+report may be up to 50 ticks behind its clock, or 10 ahead. Reports aren't acknowledged, so repeat a
+change on later ticks.
 
 ## The prediction
 Time is in ticks of 20 ms. A car's *motion* is five whole numbers:

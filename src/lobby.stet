@@ -84,6 +84,13 @@ fn Lobby.hear(edit self, key: Key, message: Message) fails Refusal {
       session.acknowledged = max(session.acknowledged, ack.tick)
       @hub.acknowledge(seat, ack)
     }
+    :report(report) => @hub.report(seat, report) catch rejection {
+      match rejection {
+        :off_road => fail :wrong_motion
+        :wrong_time => fail :wrong_time
+      }
+    }
+    :out_of_range_report => fail :wrong_motion
     :goodbye => @end_session(seat, "left")
   }
 }
@@ -120,7 +127,9 @@ pub fn Lobby.tick(edit self) -> List<Outgoing> {
   var outgoing = List<Outgoing>()
   for update in @hub.tick() {
     key = @seats[update.seat].session?.key else panic("only a seat with a session has a driver")
-    outgoing.push(Outgoing { to: key.peer, bytes: wire.heartbeat(key.id, @hub.world.tick) })
+    for bytes in take wire.update(key.id, @hub.world.tick, update) {
+      outgoing.push(Outgoing { to: key.peer, bytes })
+    }
   }
 
   outgoing

@@ -57,6 +57,31 @@ fn Client.ack(self, cars: [u16] = []) -> List<u8> {
   datagram(0x02, @session, concat([@tick.be_bytes(), [u8(cars.size)], listed]))
 }
 
+// A car in lane 0, in meters and seconds.
+fn motion(along: Int, speed: Int = 0) -> List<u8> {
+  var bytes: List<u8> = [0, 0]
+  bytes.put_be64(u64(along * 1_000_000))
+  for field in [0, speed, 0] { bytes.put_be32(u32.wrap(field * 1_000_000)) }
+  bytes
+}
+
+fn Client.report(self, body: [u8]) -> List<u8> {
+  datagram(0x03, @session, concat([@tick.be_bytes(), body]))
+}
+
+// Sends a datagram without waiting for a reply.
+fn Client.tell(self, bytes: [u8]) { _ = send(@name, bytes, 0s) }
+
+// Reads past any heartbeats to the next update that has corrections, and acknowledges none of it.
+fn Client.next_corrections(edit self) -> List<u8> {
+  for _ in 0..10 {
+    body = @exchange([])
+    if body != [0] { return body }
+  }
+
+  []
+}
+
 fn Client.goodbye(self) -> List<u8> { datagram(0x04, @session, []) }
 
 fn Client.refusal(self, reason: u8) -> List<u8> { datagram(0x82, @session, [reason]) }
@@ -157,6 +182,42 @@ test "a session can't be used from another address" {
     expect send("stranger", ann.ack()) == ann.refusal(3)
     expect send("stranger", ann.goodbye()).is_empty()
     for _ in 0..3 { _ = ann.exchange(ann.ack()) }
+  })
+}
+
+test "a driver's car is shown to the others, until the driver leaves" {
+  with_server(() => {
+    var ann = join("ann"), bo = join("bo")
+    bo.tell(bo.report(motion(70)))
+    expect ann.next_corrections() == concat([[1, 0, 1, 1], motion(70)])
+    expect ann.exchange(ann.ack([1])) == [0]
+
+    bo.tell(bo.goodbye())
+    expect ann.next_corrections() == [1, 0, 1, 0]
+  })
+}
+
+test "a late report doesn't move a car back" {
+  with_server(() => {
+    var ann = join("ann"), bo = join("bo")
+    late = bo.report(motion(60))
+    bo.tell(Client { ..bo, tick: bo.tick + 1 }.report(motion(70)))
+    expect ann.next_corrections() == concat([[1, 0, 1, 1], motion(70)])
+    ann.tell(ann.ack([1]))
+
+    bo.tell(late)
+    expect ann.next_corrections().is_empty()
+  })
+}
+
+test "a report that can't be true is refused, and so is one from another address" {
+  with_server(() => {
+    var ann = join("ann"), bo = join("bo")
+    expect bo.ask(bo.report(motion(5001))) == bo.refusal(5)
+    expect bo.ask(bo.report(motion(70, 121))) == bo.refusal(5)
+    expect bo.ask(Client { ..bo, tick: 1000 }.report(motion(70))) == bo.refusal(4)
+    expect send("stranger", bo.report(motion(70))) == bo.refusal(3)
+    expect ann.next_corrections().is_empty()
   })
 }
 

@@ -1,10 +1,17 @@
 // The datagrams that simulators and the server exchange. PROTOCOL.md gives their layout.
 import cursor { Cursor }
-import ./hub { Ack }
+import ./hub { Ack, Update }
+import ./motion { Acceleration, Along, Motion, Offset, Speed }
+import ./reports { Report }
 import ./units { CarId, Tick }
+import ./view { Correction }
 
 // With its headers, a datagram of this size fits any ordinary link without being fragmented.
 pub const max_datagram_size = 1200
+
+const update_header_size = 21
+const max_correction_size = 25
+const corrections_per_datagram = (max_datagram_size - update_header_size) / max_correction_size
 
 // Every datagram begins with these bytes. The last is the protocol's version.
 const prefix: [u8; 3] = ['S', 'T', 1]
@@ -13,6 +20,7 @@ const prefix: [u8; 3] = ['S', 'T', 1]
 table Kind | code: u8 {
   hello    | 0x01
   ack      | 0x02
+  report   | 0x03
   goodbye  | 0x04
   welcome  | 0x81
   refusal  | 0x82
@@ -22,7 +30,7 @@ table Kind | code: u8 {
 pub data Hello { road_digest: List<u8>, token: Text }
 
 // What a simulator can say in a session.
-pub type Message = ack(Ack) | goodbye
+pub type Message = ack(Ack) | report(Report) | out_of_range_report | goodbye
 
 pub type Request = hello(nonce: u64, hello: Hello) | message(session: u64, message: Message)
 
@@ -31,6 +39,7 @@ pub table Refusal | code: u8 {
   wrong_road      | 2
   no_session      | 3
   wrong_time      | 4
+  wrong_motion    | 5
 }
 
 data Malformed {}
@@ -48,6 +57,7 @@ fn read_request(edit input: Cursor) -> Request {
   match Kind.all.first_where(kind => kind.code == code) else fail Malformed {} {
     :hello => :hello(id, read_hello(edit input))
     :ack => :message(id, :ack(read_ack(edit input)))
+    :report => :message(id, read_report(edit input))
     :goodbye => :message(id, :goodbye)
     :welcome | :refusal | :update => fail Malformed {}
   }
@@ -65,6 +75,28 @@ fn read_ack(edit input: Cursor) -> Ack {
   var ack = Ack { tick: read_tick(edit input), cars: [] }
   for _ in 0..input.u8() { ack.cars.push(input.be16()) }
   ack
+}
+
+fn read_report(edit input: Cursor) -> Message {
+  tick = read_tick(edit input)
+  motion = read_motion(edit input) else return :out_of_range_report
+  :report(Report { tick, motion })
+}
+
+// Reads all of a motion, and returns none if a number in it is out of range.
+fn read_motion(edit input: Cursor) -> Motion? {
+  lane = input.be16()
+  along = input.be64()
+  offset = i32.wrap(input.be32())
+  speed = i32.wrap(input.be32())
+  acceleration = i32.wrap(input.be32())
+  Motion {
+    lane,
+    along: try Along.of(along),
+    offset: try Offset.of(offset),
+    speed: try Speed.of(speed),
+    acceleration: try Acceleration.of(acceleration),
+  }
 }
 
 fn start(kind: Kind, id: u64) -> List<u8> {
@@ -91,9 +123,31 @@ pub fn refusal(id: u64, reason: Refusal) -> List<u8> {
   out
 }
 
-pub fn heartbeat(session: u64, tick: Tick) -> List<u8> {
+// Each datagram makes sense by itself, so losing one doesn't waste the others.
+pub fn update(session: u64, tick: Tick, news: Update) -> List<List<u8>> {
+  if news.corrections.is_empty() { return [corrections(session, tick, [])] }
+  news.corrections.chunks(corrections_per_datagram).map(chunk => corrections(session, tick, chunk))
+}
+
+fn corrections(session: u64, tick: Tick, chunk: [Correction]) -> List<u8> {
+  require chunk.size <= corrections_per_datagram
+
   var out = start(:update, session)
   out.put_be64(u64(tick))
-  out.push(0)
+  out.push(u8(chunk.size))
+  for Correction { car, motion } in chunk {
+    out.put_be16(car)
+    out.push(if motion is none { 0 } else { 1 })
+    if motion is some(present) { put_motion(edit out, present) }
+  }
+
   out
+}
+
+fn put_motion(edit out: List<u8>, motion: Motion) {
+  out.put_be16(motion.lane)
+  out.put_be64(u64(motion.along))
+  out.put_be32(u32.wrap(motion.offset))
+  out.put_be32(u32.wrap(motion.speed))
+  out.put_be32(u32.wrap(motion.acceleration))
 }
