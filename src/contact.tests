@@ -1,0 +1,56 @@
+import random
+import ./roads { car, crossroads }
+
+fn in_one_tick(cars: [Motion?]) -> List<Contact> {
+  road = crossroads()
+  find(road, cars, cars.map(each => each.map(motion => motion.predicted(road))))
+}
+
+test "a car that runs into the back of another is the striker" {
+  expect in_one_tick([car(0, 100, 35), car(0, 105, 5)])
+    == [Contact { cars: (0, 1), striker: :first, x: 102_833, y: 0, closing_speed: 30_000 }]
+  expect in_one_tick([car(0, 105, 5), none, car(0, 100, 35)])
+    == [Contact { cars: (0, 2), striker: :second, x: 102_833, y: 0, closing_speed: 30_000 }]
+}
+
+test "the verdict says who was driving into whom" {
+  (one, other, expected, speed) = each(
+    (car(0, 100), car(0, 105, -30), Striker.second, 30_000),  // reversing
+    // head on
+    (Motion { ..car(0, 100, 20), offset: 3_000_000 }, car(3, 895, 20), Striker.both, 40_000),
+    // side on
+    (car(0, 500, 10), Motion { ..car(4, 0, 15), along: 496_700_000 }, Striker.second, 15_000),
+    // a scrape
+    (Motion { ..car(0, 100, 20), offset: 1_750_000 }, car(0, 101, 20), Striker.neither, 0),
+  )
+  found = in_one_tick([one, other])
+  expect found.map(each => (each.striker, Int(each.closing_speed))) == [(expected, speed)]
+}
+
+test "cars in neighboring lanes don't touch" {
+  expect in_one_tick([car(0, 100, 120), car(3, 898, 120)]).is_empty()
+}
+
+test "in a crowd, the same pairs are found as by trying every pair" (seed: u32) {
+  road = crossroads()
+  var rng = random.new(seed), cars = List<Motion?>()
+  for _ in 0..20 {
+    lane = rng.choice<u16>([0, 3, 4]) else 0
+    cars.push(car(lane, rng.between(470, 530), rng.between(-120, 120)))
+  }
+
+  sweeps = cars.filter_map(each => each).map(from => {
+    Sweep.between(from.pose(road), from.predicted(road).pose(road))
+  })
+
+  var expected = List<(CarId, CarId)>()
+  for a in 0..20 {
+    for b in a + 1..20 {
+      if footprint.first_touch(sweeps[a], sweeps[b]) is not none {
+        expected.push((CarId(a), CarId(b)))
+      }
+    }
+  }
+
+  expect in_one_tick(cars).map(each => each.cars) == expected
+}
