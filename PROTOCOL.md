@@ -9,9 +9,11 @@ and a u64 id. Numbers are big-endian. A datagram that isn't exactly one request 
 | 0x02 ack | simulator | the session | u64 an update's tick, u8 a count, and a u16 for each car in that update |
 | 0x03 report | simulator | the session | u64 a tick, and its own car's motion on that tick |
 | 0x04 goodbye | simulator | the session | |
+| 0x05 verdict ack | simulator | the session | u64 a verdict's number |
 | 0x81 welcome | server | the hello's nonce | u64 the session, u64 the tick, u16 the simulator's own car |
 | 0x82 refusal | server | the request's id | u8 a reason |
 | 0x83 update | server | the session | u64 the tick, u8 a count, and that many corrections |
+| 0x84 verdict | server | the session | a verdict |
 
 | Reason | Meaning |
 |-|-|
@@ -49,6 +51,22 @@ of your last report. It's on the road from your first report until your session 
 The server uses the report with the highest tick, and ignores those that come too late to be that. A
 report may be up to 50 ticks behind its clock, or 10 ahead. Reports aren't acknowledged, so repeat a
 change on later ticks.
+
+## Verdicts
+A simulator doesn't decide its own collisions. When two cars touch, each of their drivers is sent the
+same verdict, on every tick until that driver acknowledges it, even in a later session.
+
+| Field | Type | Meaning |
+|-|-|-|
+| number | u64 | counts from 1, since the server started |
+| tick | u64 | the first tick after they touched |
+| first, second | u16, u16 | the two cars, with the lower number first |
+| striker | u8 | which was driving into the other: 0 neither, 1 the first, 2 the second, 3 both |
+| x, y | i32, i32 | mm on the map, midway between their centers |
+| closing speed | u32 | mm/s, square to the sides that met |
+
+Acknowledge every copy, and act only on the first. Up to 16 are sent on a tick, oldest first. A driver
+who leaves 256 unacknowledged is kept off the road until there are fewer.
 
 ## The prediction
 Time is in ticks of 20 ms. A car's *motion* is five whole numbers:

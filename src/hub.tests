@@ -12,7 +12,7 @@ fn Hub.drive(edit self, seat: Size, motion: Motion) {
 fn Hub.run(edit self, ticks: Int, seat: Size = ann) -> List<Update> {
   var sent = List<Update>()
   for _ in 0..ticks {
-    for update in @tick() {
+    for update in @tick().updates {
       @acknowledge(update.seat, Ack {
         tick: @world.tick,
         cars: update.corrections.map(each => each.car),
@@ -64,7 +64,7 @@ test "a correction is sent again on every tick, until it's acknowledged" {
   var hub = driving(car(0, 100), car(0, 150))
   hub.drive(bo, car(0, 160))
   expected = Update { seat: ann, corrections: [Correction { car: 1, motion: car(0, 160) }] }
-  for _ in 0..100 { expect hub.tick().has(expected) }
+  for _ in 0..100 { expect hub.tick().updates.has(expected) }
   expect corrections(hub.run(100)).size == 1
 }
 
@@ -85,4 +85,54 @@ test "a driver who joins again is sent every car again" {
   var hub = driving(car(0, 100), car(0, 150))
   hub.join(ann)
   expect corrections(hub.run(50)) == [Correction { car: 1, motion: car(0, 150) }]
+}
+
+fn verdicts(updates: [Update]) -> List<Verdict> { updates.flat_map(each => each.verdicts) }
+
+test "both drivers are sent the same verdict on every tick, until each acknowledges it" {
+  var hub = driving(car(0, 100, 20), car(0, 110))
+  hub.join(2)
+  verdict = verdicts(hub.run(50)).first() else panic("they collide")
+  expect verdict.tick == 14 and verdict.contact.cars == (0, 1)
+  expect verdicts(hub.run(3, bo)) == [verdict, verdict, verdict]
+  expect verdicts(hub.run(20, 2)).is_empty()
+
+  hub.acknowledge_verdict(bo, verdict.number)
+  expect verdicts(hub.run(20, bo)).is_empty()
+  expect verdicts(hub.run(1, ann)) == [verdict]
+}
+
+test "a driver who drops out at the moment of a crash gets its verdict on coming back" {
+  var hub = driving(car(0, 100, 20), car(0, 110))
+  _ = hub.run(13)
+  hub.leave(bo)
+  anns = verdicts(hub.run(1, ann))
+  hub.join(bo)
+  expect anns.size == 1 and verdicts(hub.run(1, bo)) == anns
+}
+
+test "a report that jumps past a car doesn't hit it" {
+  var hub = driving(car(0, 100), car(0, 110))
+  hub.drive(ann, car(0, 120))
+  expect verdicts(hub.run(5)).is_empty()
+}
+
+test "a driver who never acknowledges verdicts is taken off the road, and loses none" {
+  var hub = driving(car(0, 100), car(0, 110))
+  for number in 1..=300 {
+    for along in [100, 107] {
+      hub.drive(ann, car(0, along))
+      _ = hub.run(if along == 100 { 52 } else { 1 })
+    }
+
+    hub.acknowledge_verdict(bo, number)
+  }
+
+  expect hub.seats[ann].owed.map(each => each.number) == List.filled_by<Size>(256, i => i + 1)
+  expect hub.world.cars[ann] is none
+
+  hub.acknowledge_verdict(ann, 1)
+  hub.drive(ann, car(0, 100))
+  _ = hub.run(1)
+  expect hub.world.cars[ann] == car(0, 100)
 }

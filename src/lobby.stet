@@ -3,6 +3,7 @@ import net { Peer }
 import server/auth
 import server/config
 import ./hub { Hub }
+import ./referee { Verdict }
 import ./road { Road }
 import ./units { Tick, ticks_per_second }
 import ./wire { Hello, Message, Refusal, Request }
@@ -91,6 +92,7 @@ fn Lobby.hear(edit self, key: Key, message: Message) fails Refusal {
       }
     }
     :out_of_range_report => fail :wrong_motion
+    :verdict_ack(number) => @hub.acknowledge_verdict(seat, number)
     :goodbye => @end_session(seat, "left")
   }
 }
@@ -124,8 +126,11 @@ pub fn Lobby.tick(edit self) -> List<Outgoing> {
     if @hub.world.tick - acknowledged >= timeout_ticks { @end_session(seat, "timed out") }
   }
 
+  outcome = @hub.tick()
+  for verdict in outcome.verdicts { log_verdict(verdict) }
+
   var outgoing = List<Outgoing>()
-  for update in @hub.tick() {
+  for update in outcome.updates {
     key = @seats[update.seat].session?.key else panic("only a seat with a session has a driver")
     for bytes in take wire.update(key.id, @hub.world.tick, update) {
       outgoing.push(Outgoing { to: key.peer, bytes })
@@ -133,4 +138,13 @@ pub fn Lobby.tick(edit self) -> List<Outgoing> {
   }
 
   outgoing
+}
+
+fn log_verdict(verdict: Verdict) {
+  Verdict { number, tick, contact } = verdict
+  (first, second) = contact.cars
+  speed = contact.closing_speed
+  Log.line(
+    "verdict {number}: tick {tick}, cars {first} and {second}, {speed} mm/s, struck by {contact.striker}"
+  )
 }

@@ -1,6 +1,7 @@
 // These tests run the real main on a simulated network and clock. They spell out each datagram
 // from PROTOCOL.md, and use none of the server's code for it.
 import sha256
+import tasks
 import server/scenarios { checkpoint, send_sigterm, udp_connect_to, write_bytes }
 
 with scenarios
@@ -218,6 +219,29 @@ test "a report that can't be true is refused, and so is one from another address
     expect bo.ask(Client { ..bo, tick: 1000 }.report(motion(70))) == bo.refusal(4)
     expect send("stranger", bo.report(motion(70))) == bo.refusal(3)
     expect ann.next_corrections().is_empty()
+  })
+}
+
+test "drivers who report at once get the same verdict, until they acknowledge it" {
+  with_server(() => {
+    drivers = [join("ann"), join("bo")]
+    verdicts = simulate(only: [], () => tasks.map_index(2, seat => {
+      driver = drivers[seat]
+      driver.ask(driver.report(if seat == 0 { motion(100, 20) } else { motion(110) }))
+    }))
+
+    for seat, driver in drivers {
+      expect verdicts[seat].starts_with(datagram(0x84, driver.session, u64(1).be_bytes()))
+    }
+
+    expect verdicts[0][12..] == verdicts[1][12..]
+    place_and_speed = concat([u32(107_750).be_bytes(), [0, 0, 0, 0], u32(20_000).be_bytes()])
+    expect verdicts[0][28..] == concat([[0, 0, 0, 1, 1], place_and_speed])
+
+    // The copies that were already on their way are read first.
+    bo = drivers[1]
+    bo.tell(datagram(0x05, bo.session, u64(1).be_bytes()))
+    expect List.filled_by(20, _ => send("bo", []).get(3))[5..].all(kind => kind == 0x83)
   })
 }
 

@@ -2,6 +2,7 @@
 import cursor { Cursor }
 import ./hub { Ack, Update }
 import ./motion { Acceleration, Along, Motion, Offset, Speed }
+import ./referee { Verdict }
 import ./reports { Report }
 import ./units { CarId, Tick }
 import ./view { Correction }
@@ -17,20 +18,27 @@ const corrections_per_datagram = (max_datagram_size - update_header_size) / max_
 const prefix: [u8; 3] = ['S', 'T', 1]
 
 // Requests and replies have different codes, so two servers can't keep answering each other.
-table Kind | code: u8 {
-  hello    | 0x01
-  ack      | 0x02
-  report   | 0x03
-  goodbye  | 0x04
-  welcome  | 0x81
-  refusal  | 0x82
-  update   | 0x83
+table Kind    | code: u8 {
+  hello       | 0x01
+  ack         | 0x02
+  report      | 0x03
+  goodbye     | 0x04
+  verdict_ack | 0x05
+  welcome     | 0x81
+  refusal     | 0x82
+  update      | 0x83
+  verdict     | 0x84
 }
 
 pub data Hello { road_digest: List<u8>, token: Text }
 
 // What a simulator can say in a session.
-pub type Message = ack(Ack) | report(Report) | out_of_range_report | goodbye
+pub type Message =
+  | ack(Ack)
+  | report(Report)
+  | out_of_range_report
+  | verdict_ack(number: Size)
+  | goodbye
 
 pub type Request = hello(nonce: u64, hello: Hello) | message(session: u64, message: Message)
 
@@ -59,7 +67,8 @@ fn read_request(edit input: Cursor) -> Request {
     :ack => :message(id, :ack(read_ack(edit input)))
     :report => :message(id, read_report(edit input))
     :goodbye => :message(id, :goodbye)
-    :welcome | :refusal | :update => fail Malformed {}
+    :verdict_ack => :message(id, :verdict_ack(read_size(edit input)))
+    :welcome | :refusal | :update | :verdict => fail Malformed {}
   }
 }
 
@@ -69,16 +78,16 @@ fn read_hello(edit input: Cursor) -> Hello {
   Hello { road_digest, token }
 }
 
-fn read_tick(edit input: Cursor) -> Tick { Tick.of(input.be64()) else fail Malformed {} }
+fn read_size(edit input: Cursor) -> Size { Size.of(input.be64()) else fail Malformed {} }
 
 fn read_ack(edit input: Cursor) -> Ack {
-  var ack = Ack { tick: read_tick(edit input), cars: [] }
+  var ack = Ack { tick: read_size(edit input), cars: [] }
   for _ in 0..input.u8() { ack.cars.push(input.be16()) }
   ack
 }
 
 fn read_report(edit input: Cursor) -> Message {
-  tick = read_tick(edit input)
+  tick = read_size(edit input)
   motion = read_motion(edit input) else return :out_of_range_report
   :report(Report { tick, motion })
 }
@@ -125,8 +134,27 @@ pub fn refusal(id: u64, reason: Refusal) -> List<u8> {
 
 // Each datagram makes sense by itself, so losing one doesn't waste the others.
 pub fn update(session: u64, tick: Tick, news: Update) -> List<List<u8>> {
-  if news.corrections.is_empty() { return [corrections(session, tick, [])] }
-  news.corrections.chunks(corrections_per_datagram).map(chunk => corrections(session, tick, chunk))
+  var datagrams = news.verdicts.map(each => verdict(session, each))
+  if news.corrections.is_empty() { datagrams.push(corrections(session, tick, [])) }
+  for chunk in news.corrections.chunks(corrections_per_datagram) {
+    datagrams.push(corrections(session, tick, chunk))
+  }
+
+  datagrams
+}
+
+fn verdict(session: u64, ruling: Verdict) -> List<u8> {
+  Verdict { number, tick, contact } = ruling
+  var out = start(:verdict, session)
+  out.put_be64(u64(number))
+  out.put_be64(u64(tick))
+  out.put_be16(contact.cars.0)
+  out.put_be16(contact.cars.1)
+  out.push(contact.striker.code)
+  out.put_be32(u32.wrap(contact.x))
+  out.put_be32(u32.wrap(contact.y))
+  out.put_be32(contact.closing_speed)
+  out
 }
 
 fn corrections(session: u64, tick: Tick, chunk: [Correction]) -> List<u8> {

@@ -16,6 +16,7 @@ test "a request with a byte missing or to spare isn't read" {
     concat([[0x02], [u8(0); 16], [1, 0, 7]]),
     concat([[0x03], [u8(0); 38]]),
     concat([[0x04], [u8(0); 8]]),
+    concat([[0x05], [u8(0); 16]]),
   )
   request = concat([prefix, body])
   expect decode(request) is not none

@@ -1,5 +1,7 @@
 // The truth: where every car is on the present tick.
+import ./contact
 import ./motion { Motion }
+import ./referee { Referee, Verdict }
 import ./reports { Report }
 import ./road { Road }
 import ./units { CarId, Tick }
@@ -8,6 +10,7 @@ pub type World {
   pub readonly road: Road,
   pub readonly tick: Tick = 0,
   pub readonly cars: List<Motion?>,  // A driver's car is none while it isn't on the road.
+  referee: Referee = Referee.new(),
 }
 
 pub fn World.new(take road: Road, seat_count: Size) -> World {
@@ -25,8 +28,11 @@ pub fn World.place(edit self, car: CarId, report: Report) {
 
 pub fn World.remove(edit self, car: CarId) { @cars[car] = none }
 
-// Moves every car on by a tick.
-pub fn World.advance(edit self) {
-  @cars = @cars.map(car => car.map(motion => motion.predicted(@road)))
+// Moves every car on by a tick, and returns the verdicts on any contacts that began.
+pub fn World.advance(edit self) -> List<Verdict> {
+  moved = @cars.map(car => car.map(motion => motion.predicted(@road)))
+  contacts = contact.find(@road, @cars, moved)
+  @cars = moved
   @tick += 1
+  @referee.rule(@tick, contacts)
 }
