@@ -1,5 +1,5 @@
 import ./motion { Motion }
-import ./roads { car, crossroads }
+import ./roads { car, crossroads, ring }
 
 const ann = 0
 const bo = 1
@@ -49,6 +49,15 @@ test "a car that behaves as predicted costs only heartbeats" {
   }
 
   expect corrections(sent).is_empty() and sent.size == 99
+}
+
+test "computer cars that are cruising cost only heartbeats" {
+  var hub = Hub.new(ring(3), 1)
+  hub.join(ann)
+  expect corrections(hub.run(1)).size == 3
+  _ = hub.run(50 * 60)
+  sent = hub.run(50 * 60)
+  expect corrections(sent).is_empty() and sent.size == 5 * 60
 }
 
 test "a drift is corrected on the very tick that it passes its zone's limit" {

@@ -17,10 +17,17 @@ data Options is cli.Cli {
   road: cli.File,       // the road network, as JSON
 }
 
+const max_seats = 32
+
 fn open_lobby(road_path: Path) -> Lobby {
   file = io.read(road_path) catch e { fail config.exit_error(2, "{e}") }
   network = road.parse(file) catch e { fail config.exit_error(2, "{road_path.display()}: {e}") }
-  Lobby.new(config.tokens_from_env("TOKENS"), network, sha256.sha256(file))
+  tokens = config.tokens_from_env("TOKENS")
+  if Set.of(tokens.names()).size > max_seats {
+    fail config.exit_error(2, "TOKENS can name at most {max_seats} simulators")
+  }
+
+  Lobby.new(tokens, network, sha256.sha256(file))
 }
 
 // The exit code is 2 for a bad option, token or road, and 1 for any other failure.

@@ -7,6 +7,8 @@ import ./units { in_meters, meter, millimeter }
 pub const min_lane_length = 5 * meter
 pub const max_lane_length = 1_000_000 * meter
 
+const max_cars = 5000
+
 // The least room that a computer car has when it starts.
 const min_car_spacing = 10 * meter
 
@@ -52,13 +54,14 @@ pub table LaneProblem | message: Str {
   cars_in_junction    | "is in a junction, where no car can start"
 }
 
-pub type Invalid = lane(index: Int, problem: LaneProblem) | lane_count
+pub type Invalid = lane(index: Int, problem: LaneProblem) | lane_count | car_count
 
 pub Invalid is Shown {
   fn text(self) -> LogLine {
     match self {
       :lane(index, problem) => "lane {index} {problem.message}"
       :lane_count => "there must be from 1 to 65,536 lanes"
+      :car_count => "there can be at most {max_cars} computer cars"
     }
   }
 }
@@ -66,6 +69,8 @@ pub Invalid is Shown {
 pub fn parse(file: [u8]) -> Road {
   entries = json.decode_strict<RoadFile>(file).lanes
   if not 1 <= entries.size <= 65_536 { fail Invalid.lane_count }
+
+  if entries.sum(entry => Int(entry.cars)) > max_cars { fail Invalid.car_count }
 
   var lanes = List<Lane>()
   for index, entry in entries {

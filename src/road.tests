@@ -30,6 +30,12 @@ test "a road that makes no sense is refused, with the lane at fault" {
   expect lanes("{bend},{entry}") fails Invalid.lane(1, problem)
 }
 
+test "a road has at most 5,000 computer cars" {
+  busy = `{"points_mm":[[0,0],[90000000,0]],"cars":5000}`
+  expect lanes(busy).lane(0).cars == 5000
+  expect lanes(busy + `,{"points_mm":[[0,0],[0,20000]],"cars":1}`) fails Invalid.car_count
+}
+
 test "a road needs lanes, and a misspelled field isn't ignored" {
   expect lanes("") fails Invalid.lane_count
   expect lanes(`{"points_mm":[[0,0],[9000,0]],"car":1}`) fails json.Error { .. }

@@ -1,0 +1,46 @@
+// How hard a computer car accelerates or brakes. This is Treiber's Intelligent Driver Model, in
+// meters and seconds.
+import ./motion { Acceleration }
+import ./units { meter }
+
+const best_acceleration = 1.5
+const gentle_braking = 2.0
+const hardest_braking = 9.0
+const standing_gap = 2.0
+const time_gap = 1.2
+
+// Accelerations are rounded toward zero, to this fraction of a meter. The model alone would go on
+// adjusting for ever, but this way a car settles to a speed that simulators predict exactly.
+const steps_per_meter = 10
+
+// Something ahead. `gap` is from the car's front bumper.
+pub data Obstacle { gap: F64, speed: F64 }
+
+pub fn acceleration(speed: F64, wanted_speed: F64, obstacles: [Obstacle]) -> Acceleration {
+  eagerness = max(best_acceleration * (1.0 - (speed / wanted_speed).powi(4)), -gentle_braking)
+  var caution = 0.0
+  for obstacle in obstacles { caution = max(caution, braking_for(speed, obstacle)) }
+  rounded(speed, eagerness - caution)
+}
+
+pub fn emergency_stop(speed: F64) -> Acceleration { rounded(speed, -hardest_braking) }
+
+// The fastest that a car can go now, and still slow down to `limit` gently within `distance`.
+pub fn approach_speed(limit: F64, distance: F64) -> F64 {
+  (limit * limit + gentle_braking * distance).sqrt()
+}
+
+fn braking_for(speed: F64, obstacle: Obstacle) -> F64 {
+  if obstacle.gap <= 0.0 { return F64.infinity() }
+  closing = speed * (speed - obstacle.speed) / (2.0 * (best_acceleration * gentle_braking).sqrt())
+  wanted_gap = standing_gap + max(speed * time_gap + closing, 0.0)
+  best_acceleration * (wanted_gap / obstacle.gap).powi(2)
+}
+
+// A car that's at rest has nothing to brake.
+fn rounded(speed: F64, wanted: F64) -> Acceleration {
+  possible = max(wanted, if speed > 0.0 { -hardest_braking } else { 0.0 })
+  steps = (possible * F64(steps_per_meter)).trunc().to_int(-90, 15)
+    else panic("it's between the hardest braking and the best acceleration")
+  steps * (meter / steps_per_meter)
+}

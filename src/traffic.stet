@@ -1,0 +1,146 @@
+// Drives the computer cars. They keep to their lanes, and each has its own pace and its own route.
+import splitmix
+import ./driving { Obstacle }
+import ./footprint { car_length, car_width }
+import ./motion { Acceleration, Motion }
+import ./road { LaneId, Road }
+import ./units { CarId, Tick, in_meters, meter, ticks_per_second }
+
+// Far enough to stop from the highest speed limit.
+const sight = 300 * meter
+
+// A driver who is further than this many meters from a lane's center line isn't in the way.
+const passing_clearance = car_width + 0.5
+
+// How long after a contact a computer car drives on.
+const halt_ticks = 5 * ticks_per_second
+
+// The computer cars are the first in the list of all cars. This has an entry for each.
+pub type Traffic { halted_until: List<Int> }
+
+pub fn Traffic.new(count: Size) -> Traffic { Traffic { halted_until: List.filled(count, 0) } }
+
+pub fn Traffic.count(self) -> Size { @halted_until.size }
+
+// The cars start at rest, spread evenly along their lanes.
+pub fn starting_cars(road: Road) -> List<Motion> {
+  var cars = List<Motion>()
+  for id, lane in road.lanes {
+    for at in 0..Int(lane.cars) {
+      cars.push(Motion {
+        lane: LaneId(id),
+        along: lane.length * (2 * at + 1) / (2 * Int(lane.cars)),
+      })
+    }
+  }
+
+  cars
+}
+
+// The lane that a car takes after this one. A driver is assumed to do as predicted.
+pub fn Traffic.exit(self, road: Road, car: Int, lane: LaneId) -> LaneId? {
+  next = road.lane(lane).next
+  if car >= @count() or next.size <= 1 { return next.first() }
+  next[Int(splitmix.mix(u64(car) << 16 | u64(lane)) % u64(next.size))]
+}
+
+// Stops a car that has been in a contact, unless a driver has it.
+pub fn Traffic.halt(edit self, car: CarId, now: Tick) {
+  if car < @count() { @halted_until[car] = now + halt_ticks }
+}
+
+// A car that's in a lane, and so in the way of those behind it.
+data Occupant { car: Int, motion: Motion }
+
+// A lane on a car's route. `distance` is to where it begins, which is negative for the car's own.
+data Leg { lane: LaneId, distance: Int }
+
+// Chooses each computer car's acceleration for the next tick.
+pub fn Traffic.steer(self, road: Road, now: Tick, edit cars: [Motion?]) {
+  occupants = in_road_order(cars)
+  for at, Occupant { car, motion } in occupants {
+    if car >= @count() { continue }
+    acceleration = if now < @halted_until[car] {
+      driving.emergency_stop(in_meters(motion.speed))
+    } else {
+      drive(road, occupants, at, @route(road, car, motion))
+    }
+
+    cars[car] = Motion { ..motion, acceleration }
+  }
+}
+
+// Sorted by lane, and then along it.
+fn in_road_order(cars: [Motion?]) -> List<Occupant> {
+  var occupants = List<Occupant>()
+  for car, place in cars {
+    motion = place else continue
+    if in_meters(motion.offset.abs()) <= passing_clearance {
+      occupants.push(Occupant { car, motion })
+    }
+  }
+
+  occupants.sort_by_int(
+    each => Int(each.motion.lane) * (road.max_lane_length + 1) + each.motion.along
+  )
+  occupants
+}
+
+// The lanes that are in sight, beginning with the car's own.
+fn Traffic.route(self, road: Road, car: Int, motion: Motion) -> List<Leg> {
+  var legs = List<Leg>(), leg = Leg { lane: motion.lane, distance: -motion.along }
+  while leg.distance <= sight {
+    legs.push(leg)
+    lane = @exit(road, car, leg.lane) else break
+    leg = Leg { lane, distance: leg.distance + road.lane(leg.lane).length }
+  }
+
+  legs
+}
+
+fn drive(road: Road, occupants: [Occupant], at: Int, route: [Leg]) -> Acceleration {
+  Occupant { car, motion } = occupants[at]
+  obstacles = [leader(occupants, at, route), dead_end(road, route)].filter_map(each => each)
+  driving.acceleration(in_meters(motion.speed), wanted_speed(road, car, route), obstacles)
+}
+
+// Cars like to go at 90% to 100% of the limit.
+fn wanted_speed(road: Road, car: Int, route: [Leg]) -> F64 {
+  pace = 1.0 - F64(car % 6) * 0.02
+  var speed = F64.infinity()
+  for leg in route {
+    limit = pace * in_meters(road.lane(leg.lane).speed_limit)
+    speed = min(speed, driving.approach_speed(limit, in_meters(max(leg.distance, 0))))
+  }
+
+  speed
+}
+
+fn leader(occupants: [Occupant], at: Int, route: [Leg]) -> Obstacle? {
+  for index, leg in route {
+    first = if index == 0 {
+      at + 1
+    } else {
+      occupants.partition_point(each => each.motion.lane < leg.lane)
+    }
+
+    ahead = (occupants.get(first) else continue).motion
+    if ahead.lane != leg.lane or first == at { continue }
+    distance = leg.distance + ahead.along
+    if distance > sight { return none }
+    return Obstacle { gap: in_meters(distance) - car_length, speed: in_meters(ahead.speed) }
+  }
+
+  none
+}
+
+fn dead_end(road: Road, route: [Leg]) -> Obstacle? {
+  leg = try route.last()
+  lane = road.lane(leg.lane)
+  distance = leg.distance + lane.length
+  if lane.next.is_empty() and distance <= sight { stop_line(distance) } else { none }
+}
+
+fn stop_line(distance: Int) -> Obstacle {
+  Obstacle { gap: in_meters(distance) - car_length / 2.0, speed: 0.0 }
+}
