@@ -2,7 +2,8 @@
 import splitmix
 import ./driving { Obstacle }
 import ./footprint { car_length, car_width }
-import ./motion { Acceleration, Motion }
+import ./junctions { Leg }
+import ./motion { Motion }
 import ./road { LaneId, Road }
 import ./units { CarId, Tick, in_meters, meter, ticks_per_second }
 
@@ -52,18 +53,28 @@ pub fn Traffic.halt(edit self, car: CarId, now: Tick) {
 // A car that's in a lane, and so in the way of those behind it.
 data Occupant { car: Int, motion: Motion }
 
-// A lane on a car's route. `distance` is to where it begins, which is negative for the car's own.
-data Leg { lane: LaneId, distance: Int }
-
 // Chooses each computer car's acceleration for the next tick.
 pub fn Traffic.steer(self, road: Road, now: Tick, edit cars: [Motion?]) {
   occupants = in_road_order(cars)
+  routes = occupants.map(each => @route(road, each.car, each.motion))
+  waits = junctions.waits(road, routes)
   for at, Occupant { car, motion } in occupants {
     if car >= @count() { continue }
+    speed = in_meters(motion.speed)
+    route = routes[at]
+    obstacles = [
+      leader(occupants, at, route),
+      dead_end(road, route),
+      waits[at].map(distance => stop_line(distance)),
+    ]
     acceleration = if now < @halted_until[car] {
-      driving.emergency_stop(in_meters(motion.speed))
+      driving.emergency_stop(speed)
     } else {
-      drive(road, occupants, at, @route(road, car, motion))
+      driving.acceleration(
+        speed,
+        wanted_speed(road, car, route),
+        obstacles.filter_map(each => each),
+      )
     }
 
     cars[car] = Motion { ..motion, acceleration }
@@ -96,12 +107,6 @@ fn Traffic.route(self, road: Road, car: Int, motion: Motion) -> List<Leg> {
   }
 
   legs
-}
-
-fn drive(road: Road, occupants: [Occupant], at: Int, route: [Leg]) -> Acceleration {
-  Occupant { car, motion } = occupants[at]
-  obstacles = [leader(occupants, at, route), dead_end(road, route)].filter_map(each => each)
-  driving.acceleration(in_meters(motion.speed), wanted_speed(road, car, route), obstacles)
 }
 
 // Cars like to go at 90% to 100% of the limit.

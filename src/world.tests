@@ -79,3 +79,27 @@ test "at a fork, computer cars go both ways" {
   expect world.run(60).is_empty()
   expect Set.of(List.filled_by(10, id => world.at(id).lane)) == Set.of<u16>([1, 2])
 }
+
+// Two loops, which cross and merge in one junction.
+const town: [u8] = embed "../demo/town.json"
+
+test "at a junction, computer cars take turns, and all get through without a contact" {
+  var world = World.new(road.parse(town), 0), crossings = [0; 16]
+  for _ in 0..50 * 300 {
+    before = world.cars
+    expect world.advance().is_empty()
+    for id in 0..16 {
+      if world.at(id).lane >= 2 and before[id]?.lane != world.at(id).lane { crossings[id] += 1 }
+    }
+  }
+
+  expect crossings.all(count => count >= 2)
+}
+
+test "computer cars wait while a driver is in the junction" {
+  var world = World.new(road.parse(town), 1)
+  world.drive(car(2, 10))
+  expect world.run(60).is_empty()
+  expect world.cars.all(each => each?.lane != 4 and each?.lane != 5)
+  expect world.cars.any(each => each?.lane == 1 and each?.speed == 0)
+}
