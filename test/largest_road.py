@@ -1,0 +1,82 @@
+#!/usr/bin/env python3
+"""Runs the built server at its limits: 5,000 computer cars in a grid of streets, and 32 drivers."""
+import json
+import os
+import subprocess
+import sys
+import time
+
+sys.dont_write_bytecode = True
+from support.harness import ADDRESS, poll_until, server, start, token
+from simulator import METER, Motion, Road, Simulator
+
+CARS, SEATS, SIDE, BLOCK_MM = 5000, 32, 12, 500_000
+SECONDS = int(os.environ.get("LOAD_SECONDS", 5))
+
+
+def city():
+    """Two-way streets come first, and then a lane for each way through each junction."""
+    corners = [(x, y) for x in range(SIDE) for y in range(SIDE)]
+    ways = [(1, 0), (0, 1), (-1, 0), (0, -1)]
+    streets = [((x, y), (dx, dy)) for x, y in corners for dx, dy in ways if (x + dx, y + dy) in corners]
+
+    def point(corner, way, ahead):
+        (x, y), (dx, dy) = corner, way
+        return [x * BLOCK_MM + dx * ahead + dy * 1750, y * BLOCK_MM + dy * ahead - dx * 1750]
+
+    lanes = [
+        {"points_mm": [point(corner, way, 10_000), point(corner, way, BLOCK_MM - 10_000)], "next": []}
+        for corner, way in streets
+    ]
+    for car in range(CARS):
+        lane = lanes[car % len(streets)]
+        lane["cars"] = lane.get("cars", 0) + 1
+    for index, ((x, y), (dx, dy)) in enumerate(streets):
+        corner = (x + dx, y + dy)
+        for way in [(dx, dy), (dy, -dx), (-dy, dx)]:
+            if (corner, way) in streets:
+                onward = streets.index((corner, way))
+                points = [lanes[index]["points_mm"][1], lanes[onward]["points_mm"][0]]
+                lanes[index]["next"].append(len(lanes))
+                lanes.append({"points_mm": points, "next": [onward], "junction": corners.index(corner)})
+    return {"lanes": lanes}
+
+
+def cpu_seconds(process):
+    with open(f"/proc/{process.pid}/stat") as file:
+        fields = file.read().rsplit(")", 1)[1].split()
+    return (int(fields[11]) + int(fields[12])) / os.sysconf("SC_CLK_TCK")
+
+
+with open("city.json", "w") as file:
+    json.dump(city(), file)
+road = Road("city.json")
+
+one_too_many = start("city.json", SEATS + 1, stderr=subprocess.PIPE)
+assert "at most 32" in one_too_many.communicate(timeout=30)[1] and one_too_many.returncode == 2
+
+with server("city.json", SEATS) as process:
+    # They all join at once, as after a restart, and each parks on the shoulder of its own street.
+    simulators = [Simulator(ADDRESS, token(seat), road) for seat in range(SEATS)]
+
+    def park():
+        for seat, simulator in enumerate(simulators):
+            if simulator.session:
+                simulator.report(simulator.tick, Motion(seat * 16, 200 * METER, -3 * METER))
+        return all(len(each.cars) == CARS + SEATS - 1 for each in simulators)
+
+    poll_until(simulators, "everyone has every car", park, 120)
+
+    first, sessions = simulators[0], [each.session for each in simulators]
+    began, first_tick, cpu = time.monotonic(), first.tick, cpu_seconds(process)
+    first.correction_count = 0
+    poll_until(simulators, "time is up", lambda: first.tick >= first_tick + 50 * SECONDS, 20 * SECONDS)
+    elapsed, ticks = time.monotonic() - began, first.tick - first_tick
+    print(
+        f"{ticks / elapsed:.1f} ticks a second, {1000 * (cpu_seconds(process) - cpu) / ticks:.1f} ms of CPU each, "
+        f"{first.correction_count / ticks:.1f} corrections a tick for each simulator"
+    )
+
+    assert [each.session for each in simulators] == sessions, "a session was lost"
+    assert all(len(each.cars) == CARS + SEATS - 1 for each in simulators)
+    assert not any(each.verdicts for each in simulators)
