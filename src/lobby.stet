@@ -25,7 +25,7 @@ data Session { key: Key, acknowledged: Tick }
 
 data Seat { name: Text, invitations: List<Invitation> = [], session: Session? = none }
 
-pub data Outgoing { to: Peer, bytes: List<u8> }
+pub data Outgoing { to: Peer, datagrams: List<List<u8>> }
 
 // Each name in the tokens has a seat, and they're numbered in the order of the names.
 pub type Lobby { tokens: config.Tokens, road_digest: [u8; 32], seats: List<Seat>, hub: Hub }
@@ -129,15 +129,10 @@ pub fn Lobby.tick(edit self) -> List<Outgoing> {
   outcome = @hub.tick()
   for verdict in outcome.verdicts { log_verdict(verdict) }
 
-  var outgoing = List<Outgoing>()
-  for update in outcome.updates {
+  outcome.updates.map(update => {
     key = @seats[update.seat].session?.key else panic("only a seat with a session has a driver")
-    for bytes in take wire.update(key.id, @hub.world.tick, update) {
-      outgoing.push(Outgoing { to: key.peer, bytes })
-    }
-  }
-
-  outgoing
+    Outgoing { to: key.peer, datagrams: wire.update(key.id, @hub.world.tick, update) }
+  })
 }
 
 fn log_verdict(verdict: Verdict) {

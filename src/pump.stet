@@ -2,7 +2,7 @@
 // all, so the lobby sees one thing at a time.
 import net { Peer, Socket }
 import tasks
-import ./lobby { Lobby }
+import ./lobby { Lobby, Outgoing }
 import ./units { tick_duration }
 import ./wire { max_datagram_size }
 
@@ -27,14 +27,18 @@ pub fn run(socket: Socket, edit lobby: Lobby) fails End {
       due += late
     }
 
-    outgoing = lobby.tick()
-    tasks.limit_waits(tick_duration, () => {
-      // What can't be sent is as good as lost, which the protocol allows for.
-      for each in outgoing { _ = Udp.reply(socket, each.to, each.bytes) }
-    })
+    for outgoing in lobby.tick() { send(socket, outgoing) }
   }
 
   fail :canceled
+}
+
+// Each simulator has a time limit of its own, so a busy tick doesn't leave out the last of them.
+// What can't be sent is as good as lost, which the protocol allows for.
+fn send(socket: Socket, outgoing: Outgoing) {
+  bytes = outgoing.datagrams.flat_map(each => each)
+  sizes = outgoing.datagrams.map(each => Int(each.size))
+  _ = tasks.limit_waits(tick_duration, () => Udp.reply_all(socket, outgoing.to, bytes, sizes))
 }
 
 fn listen_until(socket: Socket, edit lobby: Lobby, due: MonotonicTime) fails End {
