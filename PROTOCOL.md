@@ -22,6 +22,7 @@ and a u64 id. Numbers are big-endian. A datagram that isn't exactly one request 
 | 3 | There's no such session for this address. Say hello again, with a new nonce. |
 | 4 | The tick is too far from the server's clock. |
 | 5 | The reported motion is out of range, or isn't on the road. |
+| 6 | Too many wrong tokens have come from this address. Try later. |
 
 ## A session
 Send a hello every 200 ms or so, until a welcome with its nonce arrives. Forget all cars, and send an

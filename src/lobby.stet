@@ -1,6 +1,7 @@
 // Decides which seat a datagram speaks for, and where each seat's updates go.
 import net { Peer }
 import server/auth
+import server/auth_throttle
 import server/config
 import ./hub { Hub }
 import ./referee { Verdict }
@@ -52,15 +53,24 @@ pub fn Lobby.handle(edit self, sender: Peer, request: Request) -> List<u8>? {
 }
 
 fn Lobby.greet(edit self, peer: Peer, nonce: u64, hello: Hello) -> List<u8> fails Refusal {
-  owner = auth.verify_token_text(hello.token, @tokens) else fail :wrong_token
+  name = @token_owner(peer, hello.token)
 
   // With another road, the simulator's predictions wouldn't be the ones that the server runs.
   if hello.road_digest != @road_digest { fail :wrong_road }
 
-  seat = @seats.find_where(each => each.name == owner.subject)
-    else panic("every token's name has a seat")
+  seat = @seats.find_where(each => each.name == name) else panic("every token's name has a seat")
   key = @seats[seat].invite(peer, nonce)
   wire.welcome(nonce, key.id, @hub.world.tick, @hub.world.car_of(seat))
+}
+
+fn Lobby.token_owner(self, peer: Peer, token: Str) -> Text fails Refusal {
+  address = peer.endpoint()?.address else panic("a UDP sender has an address")
+  source = auth_throttle.from_forwarded(address).unless_long_token_text(token)
+  match auth_throttle.attempt(source, () => auth.verify_token_text(token, @tokens)?.subject) {
+    :valid(name) => name
+    :invalid => fail :wrong_token
+    :try_later => fail :try_later
+  }
 }
 
 // A hello that's repeated gets the same key.

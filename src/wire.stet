@@ -48,6 +48,7 @@ pub table Refusal | code: u8 {
   no_session      | 3
   wrong_time      | 4
   wrong_motion    | 5
+  try_later       | 6
 }
 
 data Malformed {}
