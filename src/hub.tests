@@ -1,3 +1,5 @@
+import random
+import ./links { Link }
 import ./motion { Motion }
 import ./roads { car, crossroads, ring }
 
@@ -144,4 +146,85 @@ test "a driver who never acknowledges verdicts is taken off the road, and loses 
   hub.drive(ann, car(0, 100))
   _ = hub.run(1)
   expect hub.world.cars[ann] == car(0, 100)
+}
+
+type Sent =
+  | report(seat: Size, report: Report)
+  | ack(seat: Size, ack: Ack)
+  | seen(seat: Size, number: Size)
+
+// What PROTOCOL.md tells a simulator to keep. Each car has a tick, and a motion for the present.
+data Simulator { cars: Map<CarId, (Tick, Motion?)> = Map(), verdicts: List<Verdict> = [] }
+
+fn carried(road: Road, start: Motion?, ticks: Int) -> Motion? {
+  var motion = try start
+  for _ in 0..ticks { motion = motion.predicted(road) }
+  motion
+}
+
+fn Simulator.receive(edit self, road: Road, now: Tick, tick: Tick, update: Update) {
+  for verdict in update.verdicts { _ = @verdicts.push_unique(verdict) }
+  for Correction { car: id, motion } in update.corrections {
+    if tick > (@cars.get(id)?.0 else 0) { @cars[id] = (tick, carried(road, motion, now - tick)) }
+  }
+}
+
+test "reckless drivers on bad links agree on the traffic and on every verdict" (seed: u32) {
+  set_time_limit(120s)
+  road = ring(2)
+  var hub = Hub.new(road, 3), rng = random.new(seed), simulators = List.filled(3, Simulator {})
+  var up = Link.new<Sent>(Int(seed) + 1, 0.3, 8)
+  var down = Link.new<(Tick, Update)>(Int(seed) + 2, 0.3, 8)
+  var ruled = List<Verdict>()
+  for seat in 0..3 { hub.join(seat) }
+  for now in 1..=200 {
+    for seat in 0..3 {
+      if now > 100 or not rng.chance(0.1) { continue }
+      motion = car(0, rng.between(480, 520), rng.between(-5, 30), rng.between(-5, 3))
+      up.send(now, :report(seat, Report { tick: now, motion }))
+    }
+
+    outcome = hub.tick()
+    ruled += outcome.verdicts
+    for update in outcome.updates { down.send(now, (now, update)) }
+
+    // Whatever a simulator isn't corrected about, it already shows within tolerance.
+    var survey = Survey.new(road, hub.world.cars)
+    for seat, edit simulator in simulators {
+      for _, edit known in simulator.cars { known.1 = carried(road, known.1, 1) }
+      own = hub.world.car_of(seat)
+      corrected = corrections(outcome.updates.filter(each => each.seat == seat))
+      for id, zone in survey.zones(own) {
+        if id == own or corrected.any(each => each.car == id) { continue }
+        shown = if simulator.cars.get(CarId(id)) is some(known) { known.1 } else { none }
+        expect zone.tolerates(road, shown, hub.world.cars[id])
+      }
+    }
+
+    for (tick, update) in down.arrivals(now) {
+      simulators[update.seat].receive(road, now, tick, update)
+      up.send(now, :ack(update.seat, Ack { tick, cars: update.corrections.map(each => each.car) }))
+      for verdict in update.verdicts { up.send(now, :seen(update.seat, verdict.number)) }
+    }
+
+    for sent in up.arrivals(now) {
+      match sent {
+        :report(seat, report) => hub.report(seat, report)
+        :ack(seat, ack) => hub.acknowledge(seat, ack)
+        :seen(seat, number) => hub.acknowledge_verdict(seat, number)
+      }
+    }
+  }
+
+  // A verdict has reached both of its drivers, unless it's still being sent to them.
+  for seat, simulator in simulators {
+    own = hub.world.car_of(seat)
+    for verdict in ruled {
+      (first, second) = verdict.contact.cars
+      is_told = simulator.verdicts.has(verdict) or hub.seats[seat].owed.has(verdict)
+      expect is_told == (own == first or own == second)
+    }
+
+    expect simulator.verdicts.all(each => ruled.has(each))
+  }
 }
