@@ -1,4 +1,6 @@
 // What one simulator may be showing for one car, as far as the server can tell.
+must only panic explicitly
+
 import ./motion { Motion }
 import ./road { Road }
 import ./tolerance { Zone }

@@ -149,7 +149,6 @@ fn log_verdict(verdict: Verdict) {
   Verdict { number, tick, contact } = verdict
   (first, second) = contact.cars
   speed = contact.closing_speed
-  Log.line(
-    "verdict {number}: tick {tick}, cars {first} and {second}, {speed} mm/s, struck by {contact.striker}"
-  )
+  what: LogLine = "cars {first} and {second} at {speed} mm/s, striker {contact.striker}"
+  Log.line("verdict {number} on tick {tick}: {what}")
 }

@@ -1,4 +1,6 @@
 // A car's state, and the prediction that the server and every simulator run on it.
+must only panic explicitly
+
 import ./road { LaneId, Pose, Road, max_lane_length }
 import ./units { meter, ticks_per_second }
 

@@ -1,4 +1,6 @@
 // Puts one driver's reports of their own car in order, however they arrive.
+must only panic explicitly
+
 import ./motion { Motion }
 import ./road { Road }
 import ./units { Tick, ticks_per_second }

@@ -1,4 +1,6 @@
 // How far a simulator's picture of a car may drift from the truth.
+must only panic explicitly
+
 import ./motion { Motion }
 import ./road { Road }
 import ./units { meter, millimeter }

@@ -1,4 +1,6 @@
 // The datagrams that simulators and the server exchange. PROTOCOL.md gives their layout.
+must only panic explicitly
+
 import cursor { Cursor }
 import ./hub { Ack, Update }
 import ./motion { Acceleration, Along, Motion, Offset, Speed }
@@ -55,6 +57,8 @@ data Malformed {}
 
 // Returns none for anything that isn't exactly one request.
 pub fn decode(datagram: [u8]) -> Request? {
+  claim never panics
+
   var input = cursor.new(try datagram.strip_prefix(prefix))
   request = read_request(edit input) catch _ { return none }
   if input.is_at_end() { request } else { none }
