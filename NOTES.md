@@ -4,7 +4,7 @@
 - **Who drives the computer cars?** SPEC.md doesn't say. The server does, with a simple model that
   follows the car ahead and takes turns at junctions.
 - **What are the tolerances, and what's "nearby" or "a collision course"?** SPEC.md gives no
-  numbers, so they were chosen here, and nobody has tried them with a driver in a simulator.
+  numbers, so those in README.md were chosen here. Nobody has tried them with a driver in a simulator.
 - **Is the acknowledged prediction the only one that counts?** A simulator may hold a correction
   whose acknowledgment was lost. If that one drifts while the acknowledged one comes right again,
   SPEC.md's rule alone would leave the simulator wrong for good. So that's corrected too.
@@ -20,3 +20,25 @@
 5. A late datagram never replaces newer state.
 6. A contact gets one verdict, and both drivers get the same one.
 7. Nobody else can move my car, or end my session.
+
+## Other rules
+- Every car is 4.5 m by 1.8 m, and points along its lane. The map is flat, so a bridge over another
+  lane would count as a crossing.
+- Computer cars are numbered from 0 in the order of their lanes. The drivers' cars follow, in the order
+  of their names in TOKENS.
+- A simulator that hasn't reported has no car. It's sent all of the traffic, at the far tolerance.
+- Contacts are judged on the server's picture, in which a driver's last report is carried on. A report
+  that arrives afterward doesn't overturn a verdict, and a car hits nothing on the way if a report
+  makes it jump.
+- Two cars are in the same contact until they've been apart for more than a second.
+- A verdict names who was driving into whom, and not who's to blame. A motion has no sideways speed, so
+  a sideswipe names neither.
+- Verdicts go only to the drivers involved, and to the log. Those that aren't acknowledged are lost if
+  the server stops.
+- After a contact a computer car brakes hard, and drives on 5 s later. A driver's car goes on as its
+  simulator reports.
+- Computer cars never change lanes, always take the same turn at a given fork, and stay at a dead end.
+  They look out only for cars on their own route or at the same junction, and not for a driver who is
+  over 2.3 m from the center of the lane that was reported.
+- If the server falls up to a second behind, it runs ticks back to back. After a longer stall, the
+  traffic goes on from where it was.
