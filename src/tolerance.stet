@@ -16,14 +16,20 @@ pub table Zone     | along: Int       | sideways: Int    | speed: Int {
 pub fn Zone.tolerates(self, road: Road, shown: Motion?, truth: Motion?) -> Bool {
   claim if shown == truth { result }
   claim if (shown is none) != (truth is none) { not result }
-  claim if shown is some(a) and truth is some(b) and result {
-    (a.offset - b.offset).abs() <= @sideways and (a.speed - b.speed).abs() <= @speed
+
+  // An error is tolerated just when it's within all three limits.
+  claim if shown is some(a) and truth is some(b) {
+    result
+      == ((a.offset - b.offset).abs() <= @sideways
+        and (a.speed - b.speed).abs() <= @speed
+        and ((a.lane == b.lane and (a.along - b.along).abs() <= @along)
+          or is_across_joint(road, a, b, @along)
+          or is_across_joint(road, b, a, @along)))
   }
 
-  claim if shown is some(a) and truth is some(b) and result {
-    (a.lane == b.lane and (a.along - b.along).abs() <= @along)
-      or road.lanes[a.lane].length - a.along + b.along <= @along
-      or road.lanes[b.lane].length - b.along + a.along <= @along
+  // A car is never left showing in a lane that isn't joined to the true one.
+  claim if shown is some(a) and truth is some(b) and result and a.lane != b.lane {
+    road.lanes[a.lane].next.has(b.lane) or road.lanes[b.lane].next.has(a.lane)
   }
 
   a = shown else return truth is none
@@ -31,6 +37,13 @@ pub fn Zone.tolerates(self, road: Road, shown: Motion?, truth: Motion?) -> Bool 
   (a.offset - b.offset).abs() <= @sideways
     and (a.speed - b.speed).abs() <= @speed
     and (trails(road, a, b, @along) or trails(road, b, a, @along))
+}
+
+// Whether one lane leads to the other, and the cars are within `limit` by way of that joint.
+spec fn is_across_joint(road: Road, behind: Motion, ahead: Motion, limit: Int) -> Bool {
+  road.lanes.get(behind.lane) is some(lane)
+    and lane.next.has(ahead.lane)
+    and lane.length - behind.along + ahead.along <= limit
 }
 
 // Whether `behind` reaches `ahead` by driving at most `limit`. So a car that's shown in the wrong
@@ -41,8 +54,12 @@ fn trails(road: Road, behind: Motion, ahead: Motion, limit: Int) -> Bool {
   lane.length - behind.along + ahead.along <= limit and lane.next.has(ahead.lane)
 }
 
-// Whatever a zone tolerates, those that matter less do too.
+// Each limit is tighter in a zone that matters more, and whatever a zone tolerates, those that
+// matter less do too.
 pub proof fn limits_tighten(road: Road, shown: Motion?, truth: Motion?) {
+  claim 0 < Zone.collision_course.along < Zone.near.along < Zone.far.along
+  claim 0 < Zone.collision_course.sideways < Zone.near.sideways < Zone.far.sideways
+  claim 0 < Zone.collision_course.speed < Zone.near.speed < Zone.far.speed
   claim if Zone.collision_course.tolerates(road, shown, truth) {
     Zone.near.tolerates(road, shown, truth)
   }
