@@ -19,8 +19,52 @@ pub fn Referee.new() -> Referee { Referee {} }
 
 // Takes all of a tick's contacts, and returns a verdict for each one that's new.
 pub fn Referee.rule(edit self, tick: Tick, contacts: [Contact]) -> List<Verdict> {
+  // Each pair of cars that touches gets a verdict, unless it's still in an earlier contact.
+  claim every contact in contacts {
+    (old @ongoing).has(contact.cars) or result.any(each => each.contact.cars == contact.cars)
+  }
+
+  // A verdict is about one of these contacts, and one that's new.
+  claim every each in result {
+    each.tick == tick and contacts.has(each.contact) and not (old @ongoing).has(each.contact.cars)
+  }
+
+  // No pair gets two, and no number is used twice.
+  claim every j in 0..result.size {
+    every i in 0..j { result[i].contact.cars != result[j].contact.cars }
+  }
+
+  claim every at, each in result { each.number == old @verdict_count + at + 1 }
+  claim @verdict_count == old @verdict_count + result.size
+
+  // A contact lasts while its cars touch, and then for `parting_ticks`.
+  claim every cars: (CarId, CarId) {
+    if contacts.any(each => each.cars == cars) {
+      @ongoing.get(cars) == tick
+    } else if (old @ongoing).get(cars) is some(touched) and tick - touched <= parting_ticks {
+      @ongoing.get(cars) == touched
+    } else {
+      not @ongoing.has(cars)
+    }
+  }
+
   var verdicts = List<Verdict>()
-  for contact in contacts {
+  for done, contact in contacts {
+    invariant every cars: (CarId, CarId) {
+      if contacts[..done].any(each => each.cars == cars) {
+        @ongoing.get(cars) == tick
+      } else {
+        @ongoing.get(cars) == (old @ongoing).get(cars)
+      }
+    }
+
+    invariant every each in verdicts {
+      each.tick == tick
+        and contacts.has(each.contact)
+        and not (old @ongoing).has(each.contact.cars)
+        and @ongoing.has(each.contact.cars)
+    }
+
     if @rule_on(tick, contact) is some(verdict) { verdicts.push(verdict) }
   }
 
@@ -32,6 +76,9 @@ fn Referee.rule_on(edit self, tick: Tick, contact: Contact) -> Verdict? {
   // A contact gets a verdict when it begins, and no other while it lasts.
   claim (result is none) == (old @ongoing).has(contact.cars)
   claim @ongoing.get(contact.cars) == tick
+  claim every other: (CarId, CarId) {
+    other == contact.cars or @ongoing.get(other) == (old @ongoing).get(other)
+  }
 
   // No two verdicts have the same number.
   claim @verdict_count == old @verdict_count + if result is none { 0 } else { 1 }

@@ -34,6 +34,14 @@ pub fn Reports.add(edit self, road: Road, now: Tick, report: Report) fails Rejec
     succeeds and @waiting.any(each => each.tick == report.tick)
   }
 
+  // No other report is dropped or changed, and one that's kept is on the road and close to the
+  // server's clock.
+  claim @last_used == old @last_used
+  claim @waiting == old @waiting
+    or (@waiting == old @waiting + [report]
+      and report.motion.is_on(road)
+      and now - max_age <= report.tick <= now + max_lead)
+
   if not report.motion.is_on(road) { fail :off_road }
   if report.tick <= @last_used or @waiting.any(each => each.tick == report.tick) { return }
   if not now - max_age <= report.tick <= now + max_lead { fail :wrong_time }
@@ -47,7 +55,10 @@ pub fn Reports.take_due(edit self, now: Tick) -> Report? {
     (old @waiting).has(report) and old @last_used < report.tick <= now and @last_used == report.tick
   }
 
-  claim every each in @waiting { each.tick > now }
+  // No newer report is passed over, and those that are early go on waiting.
+  claim every each in old @waiting { each.tick > now or each.tick <= @last_used }
+  claim @waiting == (old @waiting).filter(each => each.tick > now)
+  claim if result is none { @last_used == old @last_used }
 
   due = @waiting.filter(each => each.tick <= now)
   newest = try due.max_by(each => each.tick)
