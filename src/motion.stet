@@ -31,6 +31,8 @@ pub fn Motion.pose(self, road: Road) -> Pose { road.lane(@lane).pose(@along, @of
 
 // Returns where a simulator shows this car one tick later.
 pub fn Motion.predicted(self, road: Road) -> Motion {
+  claim if @is_on(road) { result.is_on(road) }
+
   @stepped(road, road.lane(@lane).next.first())
 }
 

@@ -1,4 +1,6 @@
 // The road network, and the file that describes it.
+must only panic explicitly
+
 import json { Json }
 import vectors { Vec2, vec2 }
 import ./units { in_meters, meter, millimeter }
@@ -7,7 +9,8 @@ import ./units { in_meters, meter, millimeter }
 pub const min_lane_length = 5 * meter
 pub const max_lane_length = 1_000_000 * meter
 
-const max_cars = 5000
+const max_lanes = 65_536
+pub const max_cars = 5000
 
 // The least room that a computer car has when it starts.
 const min_car_spacing = 10 * meter
@@ -32,7 +35,7 @@ data LaneEntry {
 data RoadFile is Json { lanes: List<LaneEntry> }
 
 // A straight piece of a lane, which begins `along` it. `direction` has length 1.
-data Segment { along: Int, start: Point, direction: Point }
+data Segment { along: Size, start: Point, direction: Point }
 
 pub type Lane {
   pub readonly length: LaneLength,
@@ -42,8 +45,15 @@ pub type Lane {
   pub readonly cars: u16,  // how many computer cars start here
   segments: List<Segment>,
 }
+  claim @segments.size > 0 and @segments[0].along == 0
 
 pub type Road { pub readonly lanes: List<Lane> }
+  claim 1 <= @lanes.size <= max_lanes
+  claim @lanes.sum(lane => Int(lane.cars)) <= max_cars
+  // No lane leads off the map.
+  claim every lane in @lanes {
+    every id in lane.next { id < @lanes.size }
+  }
 
 pub table LaneProblem | message: Str {
   repeated_point      | "has the same point twice in a row"
@@ -68,12 +78,14 @@ pub Invalid is Shown {
 
 pub fn parse(file: [u8]) -> Road {
   entries = json.decode_strict<RoadFile>(file).lanes
-  if not 1 <= entries.size <= 65_536 { fail Invalid.lane_count }
+  if not 1 <= entries.size <= max_lanes { fail Invalid.lane_count }
 
   if entries.sum(entry => Int(entry.cars)) > max_cars { fail Invalid.car_count }
 
   var lanes = List<Lane>()
   for index, entry in entries {
+    invariant lanes.sum(lane => Int(lane.cars)) == entries[..index].sum(each => Int(each.cars))
+
     lanes.push(build_lane(entry, entries) catch problem { fail Invalid.lane(index, problem) })
   }
 
@@ -81,6 +93,10 @@ pub fn parse(file: [u8]) -> Road {
 }
 
 fn build_lane(entry: LaneEntry, entries: [LaneEntry]) -> Lane fails LaneProblem {
+  claim if succeeds {
+    result.cars == entry.cars and result.next.all(id => id < entries.size)
+  }
+
   (segments, length) = measure(entry.points_mm)
   for id in entry.next {
     following = entries.get(id) else fail :unknown_next
@@ -127,7 +143,9 @@ pub fn Road.lane(self, id: LaneId) -> read Lane {
 pub data Pose { center: Point, direction: Point }
 
 // `offset` is to the left of the lane's center line.
-pub fn Lane.pose(self, along: Int, offset: Int) -> Pose {
+pub fn Lane.pose(self, along: Size, offset: Int) -> Pose {
+  claim never panics
+
   segment = @segments.get(@segments.partition_point(each => each.along <= along) - 1)
     else panic("a lane's first segment begins at 0")
   forward = segment.direction.scale(in_meters(along - segment.along))
