@@ -1,9 +1,11 @@
 // Finds the cars that touch during a tick, and works out what happened.
+must only panic explicitly
+
 import vectors { vec2 }
 import ./footprint { Sweep, Touch, car_length, car_width }
-import ./motion { Motion }
+import ./motion { Motion, fits }
 import ./road { Point, Road }
-import ./units { CarId, in_meters }
+import ./units { CarId, in_meters, max_car_count }
 
 // A car that's closing on the other more slowly than this many meters a second didn't strike it.
 const min_striking_speed = 0.1
@@ -25,6 +27,11 @@ data Body { car: CarId, sweep: Sweep, velocity: Point, radius: F64 }
 
 // Each pair is listed once, in order of their numbers.
 pub fn find(road: Road, before: [Motion?], after: [Motion?]) -> List<Contact> {
+  require before.size == after.size <= max_car_count
+  proved require every car in before { fits(road, car) }
+  proved require every car in after { fits(road, car) }
+  claim never panics except [thousandths]
+
   var bodies = List<Body>()
   for car, start in before {
     if start is some(from) and after[car] is some(to) {
@@ -48,6 +55,9 @@ pub fn find(road: Road, before: [Motion?], after: [Motion?]) -> List<Contact> {
 }
 
 fn body(road: Road, car: CarId, from: Motion, to: Motion) -> Body {
+  proved require from.is_on(road) and to.is_on(road)
+  claim never panics
+
   sweep = Sweep.between(from.pose(road), to.pose(road))
   velocity = sweep.start.direction.scale(in_meters(from.speed))
   radius = vec2(car_length, car_width).length() / 2.0 + sweep.travel.length()
@@ -84,6 +94,8 @@ table striker(first_was_closing: Bool, second_was_closing: Bool) -> Striker {
 }
 
 fn thousandths(value: F64) -> i32 {
+  claim if not value < 0.0 { result >= 0 }
+
   whole = (value * 1000.0).round().to_int() else panic("places and speeds are finite")
   i32.of(whole) else panic("the map is 2,000 km across")
 }

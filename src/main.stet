@@ -10,14 +10,13 @@ import server/config
 import ./lobby { Lobby }
 import ./pump
 import ./road
+import ./units { max_seats }
 
 // Keeps driving simulators agreed on the traffic around them.
 data Options is cli.Cli {
   listen: net.Address,  // where simulators send their datagrams
   road: cli.File,       // the road network, as JSON
 }
-
-const max_seats = 32
 
 fn open_lobby(road_path: Path) -> Lobby {
   file = io.read(road_path) catch e { fail config.exit_error(2, "{e}") }

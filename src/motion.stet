@@ -27,6 +27,9 @@ pub fn Motion.is_on(self, road: Road) -> Bool {
   @lane < road.lanes.size and @along <= road.lanes[@lane].length
 }
 
+// Whether this car is somewhere on the road's lanes, if it's there at all.
+pub spec fn fits(road: Road, car: Motion?) -> Bool { car is not some(motion) or motion.is_on(road) }
+
 pub fn Motion.pose(self, road: Road) -> Pose { road.lane(@lane).pose(@along, @offset) }
 
 // Returns where a simulator shows this car one tick later.

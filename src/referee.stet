@@ -1,6 +1,8 @@
 // Gives the one ruling on each contact.
+must only panic explicitly
+
 import ./contact { Contact }
-import ./units { CarId, Tick, ticks_per_second }
+import ./units { CarId, Tick, next_number, ticks_per_second }
 
 // Cars that bounce or scrape are still in the same contact, until they've been apart for longer
 // than this.
@@ -85,6 +87,6 @@ fn Referee.rule_on(edit self, tick: Tick, contact: Contact) -> Verdict? {
   claim if result is some(verdict) { verdict == Verdict { number: @verdict_count, tick, contact } }
 
   if @ongoing.put(contact.cars, tick) is not none { return none }
-  @verdict_count += 1
+  @verdict_count = next_number(@verdict_count)
   Verdict { number: @verdict_count, tick, contact }
 }

@@ -1,10 +1,12 @@
 // Drives the computer cars. They keep to their lanes, and each has its own pace and its own route.
+must only panic explicitly
+
 import splitmix
 import ./driving { Obstacle }
 import ./footprint { car_length, car_width }
 import ./junctions { Leg }
-import ./motion { Motion }
-import ./road { LaneId, Road }
+import ./motion { Motion, fits }
+import ./road { LaneId, Road, max_cars }
 import ./units { CarId, Tick, in_meters, meter, ticks_per_second }
 
 // Far enough to stop from the highest speed limit.
@@ -25,9 +27,16 @@ pub fn Traffic.count(self) -> Size { @halted_until.size }
 
 // The cars start at rest, spread evenly along their lanes.
 pub fn starting_cars(road: Road) -> List<Motion> {
+  claim result.size <= max_cars
+  claim every car in result { car.is_on(road) }
+
   var cars = List<Motion>()
   for id, lane in road.lanes {
+    invariant cars.size == road.lanes[..id].sum(each => Int(each.cars))
+
     for at in 0..Int(lane.cars) {
+      invariant cars.size == road.lanes[..id].sum(each => Int(each.cars)) + at
+
       cars.push(Motion {
         lane: LaneId(id),
         along: lane.length * (2 * at + 1) / (2 * Int(lane.cars)),
@@ -39,7 +48,9 @@ pub fn starting_cars(road: Road) -> List<Motion> {
 }
 
 // The lane that a car takes after this one. A driver is assumed to do as predicted.
-pub fn Traffic.exit(self, road: Road, car: Int, lane: LaneId) -> LaneId? {
+pub fn Traffic.exit(self, road: Road, car: Size, lane: LaneId) -> LaneId? {
+  claim if result is some(id) { id < road.lanes.size }
+
   next = road.lane(lane).next
   if car >= @count() or next.size <= 1 { return next.first() }
   next[Int(splitmix.mix(u64(car) << 16 | u64(lane)) % u64(next.size))]
@@ -51,17 +62,23 @@ pub fn Traffic.halt(edit self, car: CarId, now: Tick) {
 }
 
 // A car that's in a lane, and so in the way of those behind it.
-data Occupant { car: Int, motion: Motion }
+data Occupant { car: Size, motion: Motion }
 
 // Chooses each computer car's acceleration for the next tick.
 pub fn Traffic.steer(self, road: Road, now: Tick, edit cars: [Motion?]) {
+  proved require every car in cars { fits(road, car) }
+  claim never panics except [driving.rounded]
+  claim every car in cars { fits(road, car) }
+
   occupants = in_road_order(cars)
   routes = occupants.map(each => @route(road, each.car, each.motion))
+  prove every route in routes { junctions.is_on(road, route) }
   waits = junctions.waits(road, routes)
   for at, Occupant { car, motion } in occupants {
     if car >= @count() { continue }
     speed = in_meters(motion.speed)
     route = routes[at]
+    prove junctions.is_on(road, route)
     obstacles = [
       leader(occupants, at, route),
       dead_end(road, route),
@@ -83,6 +100,8 @@ pub fn Traffic.steer(self, road: Road, now: Tick, edit cars: [Motion?]) {
 
 // Sorted by lane, and then along it.
 fn in_road_order(cars: [Motion?]) -> List<Occupant> {
+  claim every each in result { each.car < cars.size and cars[each.car] == each.motion }
+
   var occupants = List<Occupant>()
   for car, place in cars {
     motion = place else continue
@@ -98,7 +117,11 @@ fn in_road_order(cars: [Motion?]) -> List<Occupant> {
 }
 
 // The lanes that are in sight, beginning with the car's own.
-fn Traffic.route(self, road: Road, car: Int, motion: Motion) -> List<Leg> {
+fn Traffic.route(self, road: Road, car: Size, motion: Motion) -> List<Leg> {
+  proved require motion.is_on(road)
+  claim never panics
+  claim junctions.is_on(road, result)
+
   var legs = List<Leg>(), leg = Leg { lane: motion.lane, distance: -motion.along }
   while leg.distance <= sight {
     legs.push(leg)
@@ -111,6 +134,9 @@ fn Traffic.route(self, road: Road, car: Int, motion: Motion) -> List<Leg> {
 
 // Cars like to go at 90% to 100% of the limit.
 fn wanted_speed(road: Road, car: Int, route: [Leg]) -> F64 {
+  proved require junctions.is_on(road, route)
+  claim never panics
+
   pace = 1.0 - F64(car % 6) * 0.02
   var speed = F64.infinity()
   for leg in route {
@@ -121,7 +147,7 @@ fn wanted_speed(road: Road, car: Int, route: [Leg]) -> F64 {
   speed
 }
 
-fn leader(occupants: [Occupant], at: Int, route: [Leg]) -> Obstacle? {
+fn leader(occupants: [Occupant], at: Size, route: [Leg]) -> Obstacle? {
   for index, leg in route {
     first = if index == 0 {
       at + 1
@@ -140,6 +166,9 @@ fn leader(occupants: [Occupant], at: Int, route: [Leg]) -> Obstacle? {
 }
 
 fn dead_end(road: Road, route: [Leg]) -> Obstacle? {
+  proved require junctions.is_on(road, route)
+  claim never panics
+
   leg = try route.last()
   lane = road.lane(leg.lane)
   distance = leg.distance + lane.length

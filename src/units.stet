@@ -15,3 +15,11 @@ pub fn in_meters(micrometers: Int) -> F64 { F64(micrometers) / F64(meter) }
 
 // A car's position in the list of all cars. Computer cars come first, and then one for each seat.
 pub type CarId = u16
+
+pub const max_car_count = 65_536  // as many as a CarId can number
+pub const max_seats = 32
+
+// Returns the number of the next tick or verdict. At a million a second, they'd last 2,000 years.
+pub fn next_number(number: Size) -> Size {
+  Size.of(number + 1) else panic("the numbers have run out")
+}

@@ -1,11 +1,14 @@
 // The truth: where every car is on the present tick.
+must only panic explicitly
+
 import ./contact
-import ./motion { Motion }
+import ./driving
+import ./motion { Motion, fits }
 import ./referee { Referee, Verdict }
 import ./reports { Report }
 import ./road { Road }
 import ./traffic { Traffic }
-import ./units { CarId, Tick }
+import ./units { CarId, Tick, max_car_count, max_seats, next_number }
 
 pub type World {
   pub readonly road: Road,
@@ -14,31 +17,49 @@ pub type World {
   traffic: Traffic,
   referee: Referee = Referee.new(),
 }
+  claim @traffic.count() <= @cars.size <= max_car_count
+  claim every car in @cars { fits(@road, car) }
 
 pub fn World.new(take road: Road, seat_count: Size) -> World {
+  require seat_count <= max_seats
+
   var cars = traffic.starting_cars(road).map(motion => some(motion))
   computer_cars = Traffic.new(cars.size)
   cars.grow_by(seat_count, none)
   World { road, cars, traffic: computer_cars }
 }
 
-pub fn World.car_of(self, seat: Size) -> CarId { CarId(@traffic.count() + seat) }
+pub fn World.seat_count(self) -> Int { @cars.size - @traffic.count() }
+
+pub fn World.car_of(self, seat: Size) -> CarId {
+  require seat < @seat_count()
+
+  CarId(@traffic.count() + seat)
+}
 
 // Puts a driver's car where its report predicts that it is by now.
 pub fn World.place(edit self, car: CarId, report: Report) {
+  require car < @cars.size, report.motion.is_on(@road)
+
   var motion = report.motion
   for _ in report.tick..@tick { motion = motion.predicted(@road) }
   @cars[car] = motion
 }
 
-pub fn World.remove(edit self, car: CarId) { @cars[car] = none }
+pub fn World.remove(edit self, car: CarId) {
+  require car < @cars.size
+
+  @cars[car] = none
+}
 
 // Moves every car on by a tick, and returns the verdicts on any contacts that began.
 pub fn World.advance(edit self) -> List<Verdict> {
-  moved = List.filled_by(@cars.size, car => @moved(car))
+  claim never panics except [next_number, contact.thousandths, driving.rounded]
+
+  moved = @moved_cars()
   contacts = contact.find(@road, @cars, moved)
   @cars = moved
-  @tick += 1
+  @tick = next_number(@tick)
 
   verdicts = @referee.rule(@tick, contacts)
   for verdict in verdicts {
@@ -51,7 +72,13 @@ pub fn World.advance(edit self) -> List<Verdict> {
   verdicts
 }
 
-fn World.moved(self, car: Int) -> Motion? {
-  motion = try @cars[car]
-  motion.stepped(@road, @traffic.exit(@road, car, motion.lane))
+fn World.moved_cars(self) -> List<Motion?> {
+  claim never panics
+  claim result.size == @cars.size
+  claim every car in result { fits(@road, car) }
+
+  List.filled_by(@cars.size, car => {
+    motion = try @cars[car]
+    some(motion.stepped(@road, @traffic.exit(@road, car, motion.lane)))
+  })
 }
