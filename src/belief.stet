@@ -1,7 +1,7 @@
 // What one simulator may be showing for one car, as far as the server can tell.
 must only panic explicitly
 
-import ./motion { Motion }
+import ./motion { Motion, carried_on }
 import ./road { Road }
 import ./tolerance { Zone }
 import ./units { Tick }
@@ -38,17 +38,15 @@ spec fn Belief.allows(self, held: Int, shown: Motion?) -> Bool {
 
 // Runs the simulator's prediction for one tick.
 pub fn Belief.advance(edit self, road: Road) {
-  claim @acknowledged == predicted(road, old @acknowledged)
+  claim @acknowledged == carried_on(road, old @acknowledged)
   claim @has_lost_track == old @has_lost_track and @pending.size == (old @pending).size
   claim every at, was in old @pending {
-    @pending[at].since == was.since and @pending[at].shown == predicted(road, was.shown)
+    @pending[at].since == was.since and @pending[at].shown == carried_on(road, was.shown)
   }
 
-  @acknowledged = predicted(road, @acknowledged)
-  for edit each in @pending { each.shown = predicted(road, each.shown) }
+  @acknowledged = carried_on(road, @acknowledged)
+  for edit each in @pending { each.shown = carried_on(road, each.shown) }
 }
-
-fn predicted(road: Road, shown: Motion?) -> Motion? { (try shown).predicted(road) }
 
 pub fn Belief.needs_correction(self, road: Road, truth: Motion?, zone: Zone) -> Bool {
   claim if not zone.tolerates(road, @acknowledged, truth) { result }

@@ -39,6 +39,9 @@ pub fn Motion.predicted(self, road: Road) -> Motion {
   @stepped(road, road.lane(@lane).next.first())
 }
 
+// A car that isn't on the road is predicted to stay off it.
+pub fn carried_on(road: Road, car: Motion?) -> Motion? { (try car).predicted(road) }
+
 // Moves the car on by a tick. If it passes the end of its lane, it goes on to `exit`.
 pub fn Motion.stepped(self, road: Road, exit: LaneId?) -> Motion {
   // A car stays on the road.

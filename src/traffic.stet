@@ -70,6 +70,9 @@ pub fn Traffic.steer(self, road: Road, now: Tick, edit cars: [Motion?]) {
   claim never panics except [driving.rounded]
   claim every car in cars { fits(road, car) }
 
+  // It never touches a driver's car.
+  claim every id in @count()..cars.size { cars[id] == (old cars)[id] }
+
   occupants = in_road_order(cars)
   routes = occupants.map(each => @route(road, each.car, each.motion))
   prove every route in routes { junctions.is_on(road, route) }

@@ -3,7 +3,7 @@ must only panic explicitly
 
 import ./contact
 import ./driving
-import ./motion { Motion, fits }
+import ./motion { Motion, fits, carried_on }
 import ./referee { Referee, Verdict }
 import ./reports { Report }
 import ./road { Road }
@@ -22,6 +22,8 @@ pub type World {
 
 pub fn World.new(take road: Road, seat_count: Size) -> World {
   require seat_count <= max_seats
+  claim result.seat_count() == seat_count
+  claim every id in result.traffic.count()..result.cars.size { result.cars[id] is none }
 
   var cars = traffic.starting_cars(road).map(motion => some(motion))
   computer_cars = Traffic.new(cars.size)
@@ -40,6 +42,10 @@ pub fn World.car_of(self, seat: Size) -> CarId {
 // Puts a driver's car where its report predicts that it is by now.
 pub fn World.place(edit self, car: CarId, report: Report) {
   require car < @cars.size, report.motion.is_on(@road)
+  claim never panics
+  claim @is_only_change(old self, car)
+  claim @cars[car] is not none
+  claim if report.tick == @tick { @cars[car] == report.motion }
 
   var motion = report.motion
   for _ in report.tick..@tick { motion = motion.predicted(@road) }
@@ -48,13 +54,39 @@ pub fn World.place(edit self, car: CarId, report: Report) {
 
 pub fn World.remove(edit self, car: CarId) {
   require car < @cars.size
+  claim @is_only_change(old self, car) and @cars[car] is none
 
   @cars[car] = none
+}
+
+// Whether nothing but this car differs from how it was.
+pub spec fn World.is_only_change(self, was: World, car: Int) -> Bool {
+  @has_layout_of(was)
+    and @tick == was.tick
+    and identical(@referee, was.referee)
+    and every id in 0..@cars.size { id == car or @cars[id] == was.cars[id] }
+}
+
+// Whether the road and the cars' numbers are as they were.
+pub spec fn World.has_layout_of(self, was: World) -> Bool {
+  identical(@road, was.road) and @cars.size == was.cars.size and @seat_count() == was.seat_count()
 }
 
 // Moves every car on by a tick, and returns the verdicts on any contacts that began.
 pub fn World.advance(edit self) -> List<Verdict> {
   claim never panics except [next_number, contact.thousandths, driving.rounded]
+  claim @has_layout_of(old self) and @tick == old @tick + 1
+
+  // A driver's car goes just as every simulator predicts, whatever is around it.
+  claim every id in @traffic.count()..@cars.size { @cars[id] == carried_on(@road, (old @cars)[id]) }
+
+  // The referee hears once of all the contacts in this step, and its verdicts are all returned.
+  claim Referee.rule.calls.size == 1
+  claim any Referee.rule(_, tick, contacts) returned verdicts {
+    tick == @tick
+      and contacts == contact.find(@road, old @cars, (old self).moved_cars())
+      and verdicts == result
+  }
 
   moved = @moved_cars()
   contacts = contact.find(@road, @cars, moved)
@@ -76,6 +108,7 @@ fn World.moved_cars(self) -> List<Motion?> {
   claim never panics
   claim result.size == @cars.size
   claim every car in result { fits(@road, car) }
+  claim every id in @traffic.count()..@cars.size { result[id] == carried_on(@road, @cars[id]) }
 
   List.filled_by(@cars.size, car => {
     motion = try @cars[car]
