@@ -23,11 +23,20 @@ pub type Belief {
 }
   claim @pending.size <= max_pending
 
-pub fn Belief.new() -> Belief { Belief {} }
+pub fn Belief.new() -> Belief {
+  claim result.is_blank()
+
+  Belief {}
+}
+
+pub spec fn Belief.is_blank(self) -> Bool {
+  @acknowledged is none and @pending.is_empty() and not @has_lost_track
+}
 
 // Whether a simulator could be showing this, if the newest correction that has reached it was sent
-// on tick `held`. `send` and `acknowledge` claim to keep this true of the real simulator.
-spec fn Belief.allows(self, held: Int, shown: Motion?) -> Bool {
+// on tick `held`. `advance`, `send` and `acknowledge` claim to keep this true of the real
+// simulator.
+pub spec fn Belief.allows(self, held: Int, shown: Motion?) -> Bool {
   if @pending.all(each => each.since > held) { return @has_lost_track or shown == @acknowledged }
   any at in 0..@pending.size {
     @pending[at].since <= held
@@ -38,23 +47,36 @@ spec fn Belief.allows(self, held: Int, shown: Motion?) -> Bool {
 
 // Runs the simulator's prediction for one tick.
 pub fn Belief.advance(edit self, road: Road) {
-  claim @acknowledged == carried_on(road, old @acknowledged)
-  claim @has_lost_track == old @has_lost_track and @pending.size == (old @pending).size
-  claim every at, was in old @pending {
-    @pending[at].since == was.since and @pending[at].shown == carried_on(road, was.shown)
+  claim @is_tick_after(road, old self)
+
+  // What the simulator could be showing moves on too.
+  claim every held: Int {
+    every shown: Motion? {
+      if (old self).allows(held, shown) { @allows(held, carried_on(road, shown)) }
+    }
   }
 
   @acknowledged = carried_on(road, @acknowledged)
   for edit each in @pending { each.shown = carried_on(road, each.shown) }
 }
 
+pub spec fn Belief.is_tick_after(self, road: Road, was: Belief) -> Bool {
+  @acknowledged == carried_on(road, was.acknowledged)
+    and @has_lost_track == was.has_lost_track
+    and @pending.size == was.pending.size
+    and every at, each in was.pending {
+      @pending[at].since == each.since and @pending[at].shown == carried_on(road, each.shown)
+    }
+}
+
 pub fn Belief.needs_correction(self, road: Road, truth: Motion?, zone: Zone) -> Bool {
-  claim if not zone.tolerates(road, @acknowledged, truth) { result }
+  claim result == not @is_within(road, truth, zone)
+  claim if not zone.accepts(road, @acknowledged, truth) { result }
 
   // If nothing is sent, the simulator is within tolerance, whichever corrections have reached it.
   claim every held: Int {
     every shown: Motion? {
-      if not result and @allows(held, shown) { zone.tolerates(road, shown, truth) }
+      if not result and @allows(held, shown) { zone.accepts(road, shown, truth) }
     }
   }
 
@@ -66,19 +88,15 @@ pub fn Belief.needs_correction(self, road: Road, truth: Motion?, zone: Zone) -> 
     or @pending.any(each => not zone.tolerates(road, each.shown, truth))
 }
 
+pub spec fn Belief.is_within(self, road: Road, truth: Motion?, zone: Zone) -> Bool {
+  not @has_lost_track
+    and zone.accepts(road, @acknowledged, truth)
+    and every each in @pending { zone.accepts(road, each.shown, truth) }
+}
+
 // Records that the simulator is being sent `truth` on this tick.
 pub fn Belief.send(edit self, tick: Tick, truth: Motion?) {
-  claim @acknowledged == old @acknowledged
-
-  // This correction may arrive.
-  claim if (old @pending).all(each => each.since <= tick) { @allows(tick, truth) }
-
-  // Or it may not.
-  claim every held in 0..tick {
-    every shown: Motion? {
-      if (old self).allows(held, shown) { @allows(held, shown) }
-    }
-  }
+  claim @records_sending(old self, tick, truth)
 
   if @pending.last() is some(newest) and newest.shown == truth { return }
   if @pending.size == max_pending {
@@ -89,12 +107,30 @@ pub fn Belief.send(edit self, tick: Tick, truth: Motion?) {
   @pending.push(Pending { since: tick, shown: truth })
 }
 
+pub spec fn Belief.records_sending(self, was: Belief, tick: Int, truth: Motion?) -> Bool {
+  may_arrive = was.pending.any(each => each.since > tick) or @allows(tick, truth)
+  may_be_lost = every held in 0..tick {
+    every shown: Motion? {
+      if was.allows(held, shown) { @allows(held, shown) }
+    }
+  }
+
+  adds_no_other = every each in @pending {
+    was.pending.has(each) or (each.since == tick and each.shown == truth)
+  }
+
+  keeps_track = was.has_lost_track or was.pending.size == max_pending or not @has_lost_track
+
+  @acknowledged == was.acknowledged and may_arrive and may_be_lost and adds_no_other and keeps_track
+}
+
 // Records that the correction that was sent on `tick` arrived. The simulator keeps only its newest,
 // so it can't be showing any from before that one.
 pub fn Belief.acknowledge(edit self, tick: Tick) {
+  claim @records_arrival(old self, tick)
+
   // Once an acknowledgment has been taken, a repeat or an older one finds nothing to change.
   claim every each in @pending { each.since > tick }
-  claim if (old @pending).all(each => each.since > tick) { self == old self }
   claim every held: Int {
     every shown: Motion? {
       if held >= tick and (old self).allows(held, shown) { @allows(held, shown) }
@@ -105,4 +141,17 @@ pub fn Belief.acknowledge(edit self, tick: Tick) {
   @acknowledged = @pending[at].shown
   @has_lost_track = false
   @pending.remove_range(0, at + 1)
+}
+
+// The last correction that was sent by `tick` is now the acknowledged one, and only those after it
+// are pending.
+pub spec fn Belief.records_arrival(self, was: Belief, tick: Int) -> Bool {
+  if was.pending.all(each => each.since > tick) { return self == was }
+  taken = was.pending.size - @pending.size
+  taken > 0
+    and was.pending[taken - 1].since <= tick
+    and @acknowledged == was.pending[taken - 1].shown
+    and @pending == was.pending[taken..]
+    and @pending.all(each => each.since > tick)
+    and not @has_lost_track
 }

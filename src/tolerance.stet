@@ -14,18 +14,9 @@ pub table Zone     | along: Int       | sideways: Int    | speed: Int {
 
 // A car that isn't on the road is none, and showing one that isn't there is never tolerated.
 pub fn Zone.tolerates(self, road: Road, shown: Motion?, truth: Motion?) -> Bool {
+  claim result == @accepts(road, shown, truth)
   claim if shown == truth { result }
   claim if (shown is none) != (truth is none) { not result }
-
-  // An error is tolerated just when it's within all three limits.
-  claim if shown is some(a) and truth is some(b) {
-    result
-      == ((a.offset - b.offset).abs() <= @sideways
-        and (a.speed - b.speed).abs() <= @speed
-        and ((a.lane == b.lane and (a.along - b.along).abs() <= @along)
-          or is_across_joint(road, a, b, @along)
-          or is_across_joint(road, b, a, @along)))
-  }
 
   // A car is never left showing in a lane that isn't joined to the true one.
   claim if shown is some(a) and truth is some(b) and result and a.lane != b.lane {
@@ -37,6 +28,17 @@ pub fn Zone.tolerates(self, road: Road, shown: Motion?, truth: Motion?) -> Bool 
   (a.offset - b.offset).abs() <= @sideways
     and (a.speed - b.speed).abs() <= @speed
     and (trails(road, a, b, @along) or trails(road, b, a, @along))
+}
+
+// An error is tolerated just when it's within all three limits.
+pub spec fn Zone.accepts(self, road: Road, shown: Motion?, truth: Motion?) -> Bool {
+  a = shown else return truth is none
+  b = truth else return false
+  (a.offset - b.offset).abs() <= @sideways
+    and (a.speed - b.speed).abs() <= @speed
+    and ((a.lane == b.lane and (a.along - b.along).abs() <= @along)
+      or is_across_joint(road, a, b, @along)
+      or is_across_joint(road, b, a, @along))
 }
 
 // Whether one lane leads to the other, and the cars are within `limit` by way of that joint.
@@ -60,9 +62,9 @@ pub proof fn limits_tighten(road: Road, shown: Motion?, truth: Motion?) {
   claim 0 < Zone.collision_course.along < Zone.near.along < Zone.far.along
   claim 0 < Zone.collision_course.sideways < Zone.near.sideways < Zone.far.sideways
   claim 0 < Zone.collision_course.speed < Zone.near.speed < Zone.far.speed
-  claim if Zone.collision_course.tolerates(road, shown, truth) {
-    Zone.near.tolerates(road, shown, truth)
+  claim if Zone.collision_course.accepts(road, shown, truth) {
+    Zone.near.accepts(road, shown, truth)
   }
 
-  claim if Zone.near.tolerates(road, shown, truth) { Zone.far.tolerates(road, shown, truth) }
+  claim if Zone.near.accepts(road, shown, truth) { Zone.far.accepts(road, shown, truth) }
 }

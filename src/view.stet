@@ -1,22 +1,32 @@
 // One simulator's picture of all the cars, and the corrections that keep it close to the truth.
+must only panic explicitly
+
 import ./belief { Belief }
 import ./motion { Motion }
 import ./road { Road }
 import ./tolerance { Zone }
-import ./units { CarId, Tick }
+import ./units { CarId, Tick, max_car_count }
 
 // `motion` is none if the car isn't on the road.
 pub data Correction { car: CarId, motion: Motion? }
 
 // A simulator is never corrected about `own_car`, which it drives.
 pub type View { pub readonly own_car: CarId, pub readonly beliefs: List<Belief> }
+  claim @beliefs.size <= max_car_count
 
 pub fn View.new(own_car: CarId, car_count: Size) -> View {
+  require car_count <= max_car_count
+  claim result.own_car == own_car and result.beliefs.size == car_count
+  claim every belief in result.beliefs { belief.is_blank() }
+
   View { own_car, beliefs: List.filled(car_count, Belief.new()) }
 }
 
 // Runs the simulator's prediction for one tick.
 pub fn View.advance(edit self, road: Road) {
+  claim @own_car == old @own_car and @beliefs.size == (old @beliefs).size
+  claim every id, was in old @beliefs { @beliefs[id].is_tick_after(road, was) }
+
   for edit belief in @beliefs { belief.advance(road) }
 }
 
@@ -29,30 +39,34 @@ pub fn View.correct(
   zones: [Zone],
 ) -> List<Correction> {
   require cars.size == @beliefs.size, zones.size == @beliefs.size
+  claim @own_car == old @own_car and @beliefs.size == (old @beliefs).size
 
-  // Every car whose acknowledged prediction is out of tolerance is corrected, however many there
-  // are.
-  claim every id, belief in old @beliefs {
-    if id != @own_car and not zones[id].tolerates(road, belief.acknowledged, cars[id]) {
-      result.any(each => each.car == id)
-    }
+  // Every car that the simulator may be showing out of tolerance is corrected, however many there
+  // are, and no other car is.
+  claim every id, was in old @beliefs {
+    result.any(each => each.car == id)
+      == (id != @own_car and not was.is_within(road, cars[id], zones[id]))
   }
 
-  // A correction tells the truth, and is sent only when it's needed.
-  claim every each in result {
-    each.car < cars.size
-      and each.motion == cars[each.car]
-      and (old @beliefs)[each.car].needs_correction(road, cars[each.car], zones[each.car])
+  // A correction tells the truth.
+  claim every each in result { each.car < cars.size and each.motion == cars[each.car] }
+
+  // Each one is recorded, and nothing else is.
+  claim every id, was in old @beliefs {
+    if id != @own_car and not was.is_within(road, cars[id], zones[id]) {
+      @beliefs[id].records_sending(was, tick, cars[id])
+    } else {
+      @beliefs[id] == was
+    }
   }
 
   var corrections = List<Correction>()
-  for id, belief in @beliefs {
+  for id, edit belief in @beliefs {
     if id != @own_car and belief.needs_correction(road, cars[id], zones[id]) {
       corrections.push(Correction { car: CarId(id), motion: cars[id] })
+      belief.send(tick, cars[id])
     }
   }
-
-  for each in corrections { @beliefs[each.car].send(tick, each.motion) }
 
   // If a burst overflows a buffer on the way, it's the end that's lost.
   corrections.sort_by_int(each => Int(zones[each.car]))
@@ -61,7 +75,21 @@ pub fn View.correct(
 
 // Records that these cars' corrections from `tick` arrived. A car that doesn't exist has none.
 pub fn View.acknowledge(edit self, tick: Tick, cars: [CarId]) {
+  claim @records_arrival(old self, tick, cars)
+
   for car in cars {
     if edit @beliefs.get(car) is some(belief) { belief.acknowledge(tick) }
   }
+}
+
+pub spec fn View.records_arrival(self, was: View, tick: Int, cars: [CarId]) -> Bool {
+  @own_car == was.own_car
+    and @beliefs.size == was.beliefs.size
+    and every id, belief in was.beliefs {
+      if cars.any(car => car == id) {
+        @beliefs[id].records_arrival(belief, tick)
+      } else {
+        @beliefs[id] == belief
+      }
+    }
 }
