@@ -1,6 +1,8 @@
 // Sorts the cars around a driver into zones, by how much each one matters to that driver.
+must only panic explicitly
+
 import ./footprint { Sweep, car_length, car_width }
-import ./motion { Motion }
+import ./motion { Motion, fits }
 import ./road { Point, Road }
 import ./tolerance { Zone }
 import ./units { CarId, in_meters, ticks_per_second }
@@ -24,21 +26,62 @@ pub type Survey {
   centers: List<Point?>,
   courses: Map<Int, List<Sweep>> = Map(),
 }
+  claim @centers.size == @cars.size
+  claim every id, car in @cars {
+    fits(@road, car) and identical(@centers[id], center(@road, car))
+  }
+  claim every id, car in @cars { (@centers[id] is none) == (car is none) }
+  // A course that's kept is never another car's.
+  claim every id, kept in @courses {
+    @cars.get(id) is some(some(car))
+      and identical(kept, course(@road, car))
+      and kept.size == legs_per_course
+  }
 
 pub fn Survey.new(road: Road, cars: [Motion?]) -> Survey {
-  Survey { road, cars, centers: cars.map(car => car.map(motion => motion.pose(road).center)) }
+  proved require every car in cars { fits(road, car) }
+  claim never panics
+  claim result.is_of(road, cars)
+
+  Survey { road, cars, centers: cars.map(car => center(road, car)) }
+}
+
+pub spec fn Survey.is_of(self, road: Road, cars: [Motion?]) -> Bool {
+  identical(@road, road) and @cars == cars
+}
+
+fn center(road: Road, car: Motion?) -> Point? { (try car).pose(road).center }
+
+// The zone that `other` is in for a driver, worked out for just that pair. Only claims and tests
+// use this. It's none if either car's place isn't on the road.
+pub fn zone_of(road: Road, driver: Motion?, other: Motion?) -> Zone? {
+  (own, car) = (driver else return :far, other else return :far)
+  if not (own.is_on(road) and car.is_on(road)) { return none }
+
+  distance = (car.pose(road).center - own.pose(road).center).length()
+  if distance <= range(own) + range(car) and meet(course(road, own), course(road, car)) {
+    return :collision_course
+  }
+
+  if distance <= near_distance { :near } else { :far }
 }
 
 // Returns a zone for each car. To a driver who isn't on the road, every car is far.
 pub fn Survey.zones(edit self, viewer: CarId) -> List<Zone> {
+  require viewer < @cars.size
+  claim never panics
+  claim @is_of(old @road, old @cars) and result.size == @cars.size
+  claim every id, car in @cars { zone_of(@road, @cars[viewer], car) == result[id] }
+
   var zones = List.filled(@cars.size, Zone.far)
   own = @cars[viewer] else return zones
+  prove own.is_on(@road)
   own_center = own.pose(@road).center
   own_course = course(@road, own)
   for id, car in @cars {
     other = car else continue
-    center = @centers[id] else panic("a car on the road has a center")
-    distance = (center - own_center).length()
+    other_center = @centers[id] else panic("a car on the road has a center")
+    distance = (other_center - own_center).length()
     could_meet = distance <= range(own) + range(other)
     if could_meet and meet(own_course, @courses.get_or_insert_by(id, () => course(@road, other))) {
       zones[id] = :collision_course
@@ -59,9 +102,20 @@ fn range(car: Motion) -> F64 {
 }
 
 fn course(road: Road, car: Motion) -> List<Sweep> {
+  proved require car.is_on(road)
+  claim never panics
+  claim result.size == legs_per_course
+
   var legs = List<Sweep>(), motion = car, start = car.pose(road)
   for _ in 0..legs_per_course {
-    for _ in 0..ticks_per_leg { motion = motion.predicted(road) }
+    invariant motion.is_on(road)
+
+    for _ in 0..ticks_per_leg {
+      invariant motion.is_on(road)
+
+      motion = motion.predicted(road)
+    }
+
     end = motion.pose(road)
     legs.push(Sweep.between(start, end))
     start = end
@@ -71,6 +125,9 @@ fn course(road: Road, car: Motion) -> List<Sweep> {
 }
 
 fn meet(one: [Sweep], other: [Sweep]) -> Bool {
+  require one.size == other.size
+  claim never panics
+
   for at, leg in one {
     if footprint.first_touch(leg, other[at], course_margin) is not none { return true }
   }
