@@ -139,6 +139,20 @@ pub fn Road.lane(self, id: LaneId) -> read Lane {
   @lanes.get(id) else panic("a lane's number is checked where it comes in")
 }
 
+// Whether the lane has no corner between these two places.
+pub fn Lane.is_straight(self, from: Size, to: Size) -> Bool {
+  claim never panics
+
+  @segment_at(from).along == @segment_at(to).along
+}
+
+fn Lane.segment_at(self, along: Size) -> read Segment {
+  claim never panics
+
+  @segments.get(@segments.partition_point(each => each.along <= along) - 1)
+    else panic("a lane's first segment begins at 0")
+}
+
 // Where a car's center is on the map, and which way its lane runs there.
 pub data Pose { center: Point, direction: Point }
 
@@ -146,8 +160,7 @@ pub data Pose { center: Point, direction: Point }
 pub fn Lane.pose(self, along: Size, offset: Int) -> Pose {
   claim never panics
 
-  segment = @segments.get(@segments.partition_point(each => each.along <= along) - 1)
-    else panic("a lane's first segment begins at 0")
+  segment = @segment_at(along)
   forward = segment.direction.scale(in_meters(along - segment.along))
   left = segment.direction.perpendicular().scale(in_meters(offset))
   Pose { center: segment.start + forward + left, direction: segment.direction }

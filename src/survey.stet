@@ -11,20 +11,23 @@ import ./units { CarId, in_meters, ticks_per_second }
 const near_distance = 100.0
 
 // Cars are on a collision course if they're predicted to come within this many meters of touching,
-// in this many seconds.
+// in this many ticks.
 const course_margin = 0.5
-const course_seconds = 3
+const course_ticks = 3 * ticks_per_second
 
-// A course is treated as a straight line for this many ticks at a time.
+// A course is checked for this many ticks at a time.
 const ticks_per_leg = 10
-const legs_per_course = course_seconds * ticks_per_second / ticks_per_leg
+const legs_per_course = course_ticks / ticks_per_leg
+
+// Part of a course. `sweep` is the straight line from its start to its end.
+data Leg { start: Motion, sweep: Sweep, is_straight: Bool }
 
 // The cars on one tick. It keeps what's worked out for one driver, so that the others can share it.
 pub type Survey {
   road: read Road,
   cars: [Motion?],
   centers: List<Point?>,
-  courses: Map<Int, List<Sweep>> = Map(),
+  courses: Map<Int, List<Leg>> = Map(),
 }
   claim @centers.size == @cars.size
   claim every id, car in @cars {
@@ -35,7 +38,7 @@ pub type Survey {
   claim every id, kept in @courses {
     @cars.get(id) is some(some(car))
       and identical(kept, course(@road, car))
-      and kept.size == legs_per_course
+      and is_course(@road, kept)
   }
 
 pub fn Survey.new(road: Road, cars: [Motion?]) -> Survey {
@@ -59,9 +62,8 @@ pub fn zone_of(road: Road, driver: Motion?, other: Motion?) -> Zone? {
   if not (own.is_on(road) and car.is_on(road)) { return none }
 
   distance = (car.pose(road).center - own.pose(road).center).length()
-  if distance <= range(own) + range(car) and meet(course(road, own), course(road, car)) {
-    return :collision_course
-  }
+  could_meet = distance <= range(own, course_ticks) + range(car, course_ticks)
+  if could_meet and meet(road, course(road, own), course(road, car)) { return :collision_course }
 
   if distance <= near_distance { :near } else { :far }
 }
@@ -82,8 +84,9 @@ pub fn Survey.zones(edit self, viewer: CarId) -> List<Zone> {
     other = car else continue
     other_center = @centers[id] else panic("a car on the road has a center")
     distance = (other_center - own_center).length()
-    could_meet = distance <= range(own) + range(other)
-    if could_meet and meet(own_course, @courses.get_or_insert_by(id, () => course(@road, other))) {
+    could_meet = distance <= range(own, course_ticks) + range(other, course_ticks)
+    if could_meet
+        and meet(@road, own_course, @courses.get_or_insert_by(id, () => course(@road, other))) {
       zones[id] = :collision_course
     } else if distance <= near_distance {
       zones[id] = :near
@@ -93,44 +96,91 @@ pub fn Survey.zones(edit self, viewer: CarId) -> List<Zone> {
   zones
 }
 
-// No part of the car or its margin gets further than this from where its center is now. A bend can
-// swing it across by up to twice its offset.
-fn range(car: Motion) -> F64 {
-  seconds = F64(course_seconds)
+// In this many ticks, no part of the car or its margin gets further than this from where its center
+// is now. A bend can swing it across by up to twice its offset.
+fn range(car: Motion, ticks: Int) -> F64 {
+  seconds = F64(ticks) / F64(ticks_per_second)
   mean_speed = in_meters(car.speed.abs()) + in_meters(car.acceleration.abs()) * seconds / 2.0
   mean_speed * seconds + 2.0 * in_meters(car.offset.abs()) + car_length + car_width + course_margin
 }
 
-fn course(road: Road, car: Motion) -> List<Sweep> {
+fn course(road: Road, car: Motion) -> List<Leg> {
   proved require car.is_on(road)
   claim never panics
-  claim result.size == legs_per_course
+  claim is_course(road, result)
 
-  var legs = List<Sweep>(), motion = car, start = car.pose(road)
+  var legs = List<Leg>(), motion = car, start_pose = car.pose(road)
   for _ in 0..legs_per_course {
     invariant motion.is_on(road)
 
+    start = motion
     for _ in 0..ticks_per_leg {
       invariant motion.is_on(road)
 
       motion = motion.predicted(road)
     }
 
-    end = motion.pose(road)
-    legs.push(Sweep.between(start, end))
-    start = end
+    end_pose = motion.pose(road)
+    sweep = Sweep.between(start_pose, end_pose)
+    legs.push(Leg { start, sweep, is_straight: is_straight(road, start, motion) })
+    start_pose = end_pose
   }
 
   legs
 }
 
-fn meet(one: [Sweep], other: [Sweep]) -> Bool {
-  require one.size == other.size
+spec fn is_course(road: Road, legs: [Leg]) -> Bool {
+  legs.size == legs_per_course and every leg in legs { leg.start.is_on(road) }
+}
+
+// Whether a car goes through a leg without turning a corner, or being stopped.
+fn is_straight(road: Road, start: Motion, end: Motion) -> Bool {
+  speed = start.speed + ticks_per_leg * (start.acceleration / ticks_per_second)
+  travel = (start.speed + speed) * ticks_per_leg / (2 * ticks_per_second)
+  end.lane == start.lane
+    and end.speed == speed
+    and (end.along - start.along - travel).abs() <= ticks_per_leg  // Each tick's step is rounded.
+    and road.lane(start.lane).is_straight(start.along, end.along)
+}
+
+fn meet(road: Road, one: [Leg], other: [Leg]) -> Bool {
+  proved require is_course(road, one) and is_course(road, other)
   claim never panics
 
   for at, leg in one {
-    if footprint.first_touch(leg, other[at], course_margin) is not none { return true }
+    if legs_meet(road, leg, other[at]) { return true }
   }
 
   false
+}
+
+fn legs_meet(road: Road, one: Leg, other: Leg) -> Bool {
+  proved require one.start.is_on(road) and other.start.is_on(road)
+  claim never panics
+
+  if one.is_straight and other.is_straight { return come_close(one.sweep, other.sweep) }
+
+  // A straight line would cut the corner, so cars that are in range are followed a tick at a time.
+  distance = (other.sweep.start.center - one.sweep.start.center).length()
+  if distance > range(one.start, ticks_per_leg) + range(other.start, ticks_per_leg) { return false }
+
+  var a = one.start, b = other.start
+  for _ in 0..ticks_per_leg {
+    invariant a.is_on(road) and b.is_on(road)
+
+    if come_close(step(road, edit a), step(road, edit b)) { return true }
+  }
+
+  false
+}
+
+// Carries the car on by a tick, and returns the way that it went.
+fn step(road: Road, edit car: Motion) -> Sweep {
+  start = car.pose(road)
+  car = car.predicted(road)
+  Sweep.between(start, car.pose(road))
+}
+
+fn come_close(one: Sweep, other: Sweep) -> Bool {
+  footprint.first_touch(one, other, course_margin) is not none
 }

@@ -1,7 +1,8 @@
-import ./roads { car, crossroads }
+import random
+import ./contact
+import ./roads { car, crossroads, ring }
 
-fn zone(own: Motion?, other: Motion?) -> Zone {
-  road = crossroads()
+fn zone(own: Motion?, other: Motion?, road: Road = crossroads()) -> Zone {
   cars: List<Motion?> = [own, other]
   var survey = Survey.new(road, cars)
   survey.zones(0)[1]
@@ -40,3 +41,56 @@ test "a collision course follows the road into the next lane" {
 }
 
 test "every car is far from a driver who isn't on the road" { expect zone(none, car(0, 1)) == :far }
+
+test "a collision course doesn't cut a corner" {
+  parked = Motion { ..car(0, 499), offset: -3_000_000 }
+  expect zone(car(0, 483, 10), parked, ring(0)) == :collision_course
+}
+
+test "a collision course allows for a car that's stopped short by the end of its lane" {
+  own = Motion { ..car(0, 981, 68, -39), offset: -2_904_239 }
+  expect zone(own, Motion { ..car(2, 6, -15, -24), offset: 2_635_448 }) == :collision_course
+}
+
+type Place = crossing | fork | corner
+
+fn any_car(edit rng: random.Rng, place: Place, spread: Int) -> Motion {
+  distance = rng.between(-spread, spread)
+  (lane, along): (u16, Int) = match place {
+    :crossing => (rng.choice<u16>([0, 3, 4]) else 0, 500 + distance)
+    :fork => if distance < 0 { (0, 1000 + distance) } else { (u16(rng.between(1, 3)), distance) }
+    :corner => (0, 500 + distance)
+  }
+
+  // The nearer that they start, the more gently they drive.
+  pace = min(spread, 120)
+  speed = rng.between(-pace / 4, pace)
+  acceleration = rng.between(-pace / 3, pace / 3)
+  Motion { ..car(lane, along, speed, acceleration), offset: rng.between(-4_000_000, 4_000_000) }
+}
+
+// Carries both cars on a tick at a time, and asks the code that finds contacts.
+fn touch_within_three_seconds(road: Road, one: Motion, other: Motion) -> Bool {
+  var cars: List<Motion?> = [one, other]
+  for _ in 0..150 {
+    moved = cars.map(each => each.map(it => it.predicted(road)))
+    if not contact.find(road, cars, moved).is_empty() { return true }
+    cars = moved
+  }
+
+  false
+}
+
+test "cars that would touch if they went on as predicted are on a collision course" (
+  seed: u32,
+  place: Place,
+) {
+  road = if place is :corner { ring(0) } else { crossroads() }
+  var rng = random.new(seed)
+  for spread in [5, 10, 10, 20, 20, 20, 50, 100, 400] {
+    (own, other) = (any_car(edit rng, place, spread), any_car(edit rng, place, spread))
+    if touch_within_three_seconds(road, own, other) {
+      expect zone(own, other, road) == :collision_course
+    }
+  }
+}
