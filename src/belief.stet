@@ -1,7 +1,7 @@
 // What one simulator may be showing for one car, as far as the server can tell.
 must only panic explicitly
 
-import ./motion { Motion, carried_on }
+import ./motion { Motion, carried_on, fits }
 import ./road { Road }
 import ./tolerance { Zone }
 import ./units { Tick }
@@ -33,6 +33,15 @@ pub spec fn Belief.is_blank(self) -> Bool {
   @acknowledged is none and @pending.is_empty() and not @has_lost_track
 }
 
+// Whether all that it has is on the road, and was sent by tick `now`.
+pub spec fn Belief.is_valid(self, road: Road, now: Int) -> Bool {
+  @is_on(road) and every each in @pending { each.since <= now }
+}
+
+pub spec fn Belief.is_on(self, road: Road) -> Bool {
+  fits(road, @acknowledged) and every each in @pending { fits(road, each.shown) }
+}
+
 // Whether a simulator could be showing this, if the newest correction that has reached it was sent
 // on tick `held`. `advance`, `send` and `acknowledge` claim to keep this true of the real
 // simulator.
@@ -47,7 +56,9 @@ pub spec fn Belief.allows(self, held: Int, shown: Motion?) -> Bool {
 
 // Runs the simulator's prediction for one tick.
 pub fn Belief.advance(edit self, road: Road) {
-  claim @is_tick_after(road, old self)
+  proved require @is_on(road)
+  claim never panics
+  claim @is_on(road) and @is_tick_after(road, old self)
 
   // What the simulator could be showing moves on too.
   claim every held: Int {
@@ -70,6 +81,8 @@ pub spec fn Belief.is_tick_after(self, road: Road, was: Belief) -> Bool {
 }
 
 pub fn Belief.needs_correction(self, road: Road, truth: Motion?, zone: Zone) -> Bool {
+  proved require @is_on(road) and fits(road, truth)
+  claim never panics
   claim result == not @is_within(road, truth, zone)
   claim if not zone.accepts(road, @acknowledged, truth) { result }
 
@@ -96,6 +109,7 @@ pub spec fn Belief.is_within(self, road: Road, truth: Motion?, zone: Zone) -> Bo
 
 // Records that the simulator is being sent `truth` on this tick.
 pub fn Belief.send(edit self, tick: Tick, truth: Motion?) {
+  claim never panics
   claim @records_sending(old self, tick, truth)
 
   if @pending.last() is some(newest) and newest.shown == truth { return }
@@ -127,6 +141,7 @@ pub spec fn Belief.records_sending(self, was: Belief, tick: Int, truth: Motion?)
 // Records that the correction that was sent on `tick` arrived. The simulator keeps only its newest,
 // so it can't be showing any from before that one.
 pub fn Belief.acknowledge(edit self, tick: Tick) {
+  claim never panics
   claim @records_arrival(old self, tick)
 
   // Once an acknowledgment has been taken, a repeat or an older one finds nothing to change.

@@ -1,10 +1,14 @@
 // Joins the drivers to the world. It takes what they send, and on each tick says what to send them.
 // It knows a driver only by a seat's number, and nothing of sockets or clocks.
+must only panic explicitly
+
+import ./contact
+import ./driving
 import ./referee { Verdict }
 import ./reports { Rejection, Report, Reports }
 import ./road { Road }
 import ./survey { Survey }
-import ./units { CarId, Tick, ticks_per_second }
+import ./units { CarId, Tick, max_seats, next_number, ticks_per_second }
 import ./view { Correction, View }
 import ./world { World }
 
@@ -30,8 +34,24 @@ type Driver { view: View, reports: Reports = Reports.new(), next_heartbeat: Int 
 type Seat { car: CarId, driver: Driver? = none, owed: List<Verdict> = [] }
 
 pub type Hub { pub readonly world: World, seats: List<Seat> }
+  claim @seats.size == @world.seat_count()
+  claim every at, seat in @seats { seat.car == @world.car_of(at) and seat.is_valid(@world) }
+
+spec fn Seat.is_valid(self, world: World) -> Bool {
+  driver = @driver else return true
+  driver.view.own_car == @car
+    and driver.view.beliefs.size == world.cars.size
+    and driver.view.is_valid(world.road, world.tick)
+    and every report in driver.reports.waiting { report.motion.is_on(world.road) }
+}
+
+pub fn Hub.seat_count(self) -> Size { @seats.size }
+
+pub fn Hub.has_driver(self, seat: Int) -> Bool { @seats.get(seat)?.driver is not none }
 
 pub fn Hub.new(take road: Road, seat_count: Size) -> Hub {
+  require seat_count <= max_seats
+
   world = World.new(road, seat_count)
   seats = List.filled_by(seat_count, seat => Seat { car: world.car_of(seat) })
   Hub { world, seats }
@@ -39,30 +59,47 @@ pub fn Hub.new(take road: Road, seat_count: Size) -> Hub {
 
 // The driver starts out knowing of no cars, and has none on the road until a report places it.
 pub fn Hub.join(edit self, seat: Size) {
+  require seat < @seat_count()
+  claim never panics
+
   @leave(seat)
   @seats[seat].driver = Driver { view: View.new(@seats[seat].car, @world.cars.size) }
 }
 
 pub fn Hub.leave(edit self, seat: Size) {
+  require seat < @seat_count()
+  claim never panics
+
   @seats[seat].driver = none
   @world.remove(@seats[seat].car)
 }
 
 pub fn Hub.report(edit self, seat: Size, report: Report) fails Rejection {
+  require @has_driver(seat)
+  claim never panics
+
   edit driver = @seats[seat].driver else panic("a driver joins before reporting")
   driver.reports.add(@world.road, @world.tick, report)
 }
 
 pub fn Hub.acknowledge(edit self, seat: Size, ack: Ack) {
+  require @has_driver(seat)
+  claim never panics
+
   edit driver = @seats[seat].driver else panic("a driver joins before acknowledging")
   driver.view.acknowledge(ack.tick, ack.cars)
 }
 
 pub fn Hub.acknowledge_verdict(edit self, seat: Size, number: Size) {
+  require seat < @seat_count()
+  claim never panics
+
   @seats[seat].owed.retain(verdict => verdict.number != number)
 }
 
 pub fn Hub.tick(edit self) -> Outcome {
+  claim never panics except [next_number, contact.thousandths, driving.rounded]
+
   @apply_reports()
   verdicts = @world.advance()
   for verdict in verdicts { owe(edit @seats, verdict) }
@@ -70,6 +107,9 @@ pub fn Hub.tick(edit self) -> Outcome {
 }
 
 fn owe(edit seats: [Seat], verdict: Verdict) {
+  claim never panics
+  claim every at, was in old seats { seats[at].car == was.car and seats[at].driver == was.driver }
+
   // Both drivers are owed the very same verdict, and nobody else is owed it.
   claim every at, was in old seats {
     seats[at].owed
@@ -87,6 +127,8 @@ fn owe(edit seats: [Seat], verdict: Verdict) {
 }
 
 fn Hub.apply_reports(edit self) {
+  claim never panics
+
   for edit seat in @seats {
     edit driver = seat.driver else continue
     if driver.reports.take_due(@world.tick) is some(report) { @world.place(seat.car, report) }
@@ -95,20 +137,32 @@ fn Hub.apply_reports(edit self) {
 }
 
 fn Hub.updates(edit self) -> List<Update> {
+  claim never panics
+
   var updates = List<Update>(), survey = Survey.new(@world.road, @world.cars)
   for index, edit seat in @seats {
-    edit driver = seat.driver else continue
-    driver.view.advance(@world.road)
-    zones = survey.zones(seat.car)
-    corrections = driver.view.correct(@world.road, @world.tick, @world.cars, zones)
-    verdicts = copy seat.owed.first_items(verdicts_per_tick)
-    if corrections.is_empty() and verdicts.is_empty() and @world.tick < driver.next_heartbeat {
-      continue
-    }
-
-    driver.next_heartbeat = @world.tick + heartbeat_ticks
-    updates.push(Update { seat: index, corrections, verdicts })
+    if seat.serve(index, @world, edit survey) is some(update) { updates.push(update) }
   }
 
   updates
+}
+
+// Returns what this seat's driver has to be sent on this tick, if anything.
+fn Seat.serve(edit self, index: Size, world: World, edit survey: Survey) -> Update? {
+  proved require @is_valid(world)
+    and @car < world.cars.size
+    and survey.is_of(world.road, world.cars)
+  claim never panics
+  claim @is_valid(world) and @car == old @car and survey.is_of(world.road, world.cars)
+
+  edit driver = @driver else return none
+  driver.view.advance(world.road)
+  corrections = driver.view.correct(world.road, world.tick, world.cars, survey.zones(@car))
+  verdicts = copy @owed.first_items(verdicts_per_tick)
+  if corrections.is_empty() and verdicts.is_empty() and world.tick < driver.next_heartbeat {
+    return none
+  }
+
+  driver.next_heartbeat = world.tick + heartbeat_ticks
+  Update { seat: index, corrections, verdicts }
 }

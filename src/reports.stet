@@ -27,6 +27,7 @@ pub fn Reports.new() -> Reports { Reports {} }
 
 // Keeps a report until its tick has come. One that's late or repeated is ignored.
 pub fn Reports.add(edit self, road: Road, now: Tick, report: Report) fails Rejection {
+  claim never panics
   claim if fails or report.tick <= old @last_used { self == old self }
   claim if report.motion.is_on(road)
       and report.tick > old @last_used
@@ -50,6 +51,7 @@ pub fn Reports.add(edit self, road: Road, now: Tick, report: Report) fails Rejec
 
 // Returns the newest report whose tick has come, and drops those before it.
 pub fn Reports.take_due(edit self, now: Tick) -> Report? {
+  claim never panics
   claim (result is not none) == (old @waiting).any(each => each.tick <= now)
   claim if result is some(report) {
     (old @waiting).has(report) and old @last_used < report.tick <= now and @last_used == report.tick

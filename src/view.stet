@@ -2,7 +2,7 @@
 must only panic explicitly
 
 import ./belief { Belief }
-import ./motion { Motion }
+import ./motion { Motion, fits }
 import ./road { Road }
 import ./tolerance { Zone }
 import ./units { CarId, Tick, max_car_count }
@@ -16,14 +16,22 @@ pub type View { pub readonly own_car: CarId, pub readonly beliefs: List<Belief> 
 
 pub fn View.new(own_car: CarId, car_count: Size) -> View {
   require car_count <= max_car_count
+  claim never panics
   claim result.own_car == own_car and result.beliefs.size == car_count
   claim every belief in result.beliefs { belief.is_blank() }
 
   View { own_car, beliefs: List.filled(car_count, Belief.new()) }
 }
 
+pub spec fn View.is_valid(self, road: Road, now: Int) -> Bool {
+  every belief in @beliefs { belief.is_valid(road, now) }
+}
+
 // Runs the simulator's prediction for one tick.
 pub fn View.advance(edit self, road: Road) {
+  proved require every belief in @beliefs { belief.is_on(road) }
+  claim never panics
+  claim every belief in @beliefs { belief.is_on(road) }
   claim @own_car == old @own_car and @beliefs.size == (old @beliefs).size
   claim every id, was in old @beliefs { @beliefs[id].is_tick_after(road, was) }
 
@@ -39,6 +47,9 @@ pub fn View.correct(
   zones: [Zone],
 ) -> List<Correction> {
   require cars.size == @beliefs.size, zones.size == @beliefs.size
+  proved require @is_valid(road, tick) and every car in cars { fits(road, car) }
+  claim never panics
+  claim @is_valid(road, tick)
   claim @own_car == old @own_car and @beliefs.size == (old @beliefs).size
 
   // Every car that the simulator may be showing out of tolerance is corrected, however many there
@@ -75,6 +86,7 @@ pub fn View.correct(
 
 // Records that these cars' corrections from `tick` arrived. A car that doesn't exist has none.
 pub fn View.acknowledge(edit self, tick: Tick, cars: [CarId]) {
+  claim never panics
   claim @records_arrival(old self, tick, cars)
 
   for car in cars {
