@@ -36,6 +36,11 @@ type Seat { car: CarId, driver: Driver? = none, owed: List<Verdict> = [] }
 pub type Hub { pub readonly world: World, seats: List<Seat> }
   claim @seats.size == @world.seat_count()
   claim every at, seat in @seats { seat.car == @world.car_of(at) and seat.is_valid(@world) }
+  // A verdict stays owed until it's acknowledged, even if the session ends.
+  claim every method except [acknowledge_verdict] {
+    @seats.size == (old @seats).size
+      and every at, was in old @seats { was.owed.is_prefix_of(@seats[at].owed) }
+  }
 
 spec fn Seat.is_valid(self, world: World) -> Bool {
   driver = @driver else return true
@@ -94,16 +99,50 @@ pub fn Hub.acknowledge_verdict(edit self, seat: Size, number: Size) {
   require seat < @seat_count()
   claim never panics
 
+  // It settles just that verdict, and for just that driver.
+  claim @seats[seat].owed == (old @seats)[seat].owed.filter(each => each.number != number)
+  claim every at, was in old @seats { at == seat or @seats[at] == was }
+
   @seats[seat].owed.retain(verdict => verdict.number != number)
 }
 
 pub fn Hub.tick(edit self) -> Outcome {
   claim never panics except [next_number, contact.thousandths, driving.rounded]
 
+  // Each of the world's verdicts is owed to both of its drivers, and to nobody else.
+  claim World.advance.calls.size == 1
+  claim any World.advance returned ruled { ruled == result.verdicts }
+  claim every at, was in old @seats {
+    @seats[at].owed == was.owed + result.verdicts.filter(each => is_about(each, was.car))
+  }
+
+  // Each driver is sent at most one update, which has the oldest verdicts that it's owed.
+  claim is_one_for_each(result.updates) and every each in result.updates { @has_driver(each.seat) }
+  claim every at, seat in @seats { seat.is_sent_verdicts(update_for(result.updates, at)) }
+
   @apply_reports()
   verdicts = @world.advance()
   for verdict in verdicts { owe(edit @seats, verdict) }
   Outcome { verdicts, updates: @updates() }
+}
+
+spec fn is_about(verdict: Verdict, car: CarId) -> Bool {
+  verdict.contact.cars.0 == car or verdict.contact.cars.1 == car
+}
+
+spec fn is_one_for_each(updates: [Update]) -> Bool {
+  every j in 0..updates.size {
+    every i in 0..j { updates[i].seat < updates[j].seat }
+  }
+}
+
+spec fn update_for(updates: [Update], seat: Int) -> Update? {
+  updates[try updates.find_where(each => each.seat == seat)]
+}
+
+spec fn Seat.is_sent_verdicts(self, update: Update?) -> Bool {
+  sent = update else return @driver is none or @owed.is_empty()
+  sent.verdicts == @owed[..min(@owed.size, verdicts_per_tick)]
 }
 
 fn owe(edit seats: [Seat], verdict: Verdict) {
@@ -112,12 +151,7 @@ fn owe(edit seats: [Seat], verdict: Verdict) {
 
   // Both drivers are owed the very same verdict, and nobody else is owed it.
   claim every at, was in old seats {
-    seats[at].owed
-      == if was.car == verdict.contact.cars.0 or was.car == verdict.contact.cars.1 {
-        was.owed + [verdict]
-      } else {
-        was.owed
-      }
+    seats[at].owed == if is_about(verdict, was.car) { was.owed + [verdict] } else { was.owed }
   }
 
   (first, second) = verdict.contact.cars
@@ -128,6 +162,7 @@ fn owe(edit seats: [Seat], verdict: Verdict) {
 
 fn Hub.apply_reports(edit self) {
   claim never panics
+  claim every at, was in old @seats { @seats[at].owed == was.owed }
 
   for edit seat in @seats {
     edit driver = seat.driver else continue
@@ -138,6 +173,9 @@ fn Hub.apply_reports(edit self) {
 
 fn Hub.updates(edit self) -> List<Update> {
   claim never panics
+  claim every at, was in old @seats { @seats[at].owed == was.owed }
+  claim is_one_for_each(result) and every each in result { @has_driver(each.seat) }
+  claim every at, seat in @seats { seat.is_sent_verdicts(update_for(result, at)) }
 
   var updates = List<Update>(), survey = Survey.new(@world.road, @world.cars)
   for index, edit seat in @seats {
@@ -154,6 +192,9 @@ fn Seat.serve(edit self, index: Size, world: World, edit survey: Survey) -> Upda
     and survey.is_of(world.road, world.cars)
   claim never panics
   claim @is_valid(world) and @car == old @car and survey.is_of(world.road, world.cars)
+  claim @owed == old @owed and (@driver is none) == (old @driver is none)
+  claim if result is some(update) { update.seat == index and @driver is not none }
+  claim @is_sent_verdicts(result)
 
   edit driver = @driver else return none
   driver.view.advance(world.road)
