@@ -170,3 +170,34 @@ pub spec fn Belief.records_arrival(self, was: Belief, tick: Int) -> Bool {
     and @pending.all(each => each.since > tick)
     and not @has_lost_track
 }
+
+// What a whole tick promises about one car, if `was` is the belief from before that tick.
+pub spec fn Belief.keeps_promise(
+  self,
+  was: Belief,
+  road: Road,
+  tick: Int,
+  truth: Motion?,
+  zone: Zone,
+  is_sent: Bool,
+) -> Bool {
+  // The car is corrected just when something that the simulator may hold has drifted.
+  has_drifted = was.has_lost_track
+    or not zone.accepts(road, carried_on(road, was.acknowledged), truth)
+    or any each in was.pending { not zone.accepts(road, carried_on(road, each.shown), truth) }
+
+  // Whatever it was showing is still allowed for, and is within tolerance unless it's corrected.
+  is_safe = every held in 0..tick {
+    every shown: Motion? {
+      if was.allows(held, shown) {
+        @allows(held, carried_on(road, shown))
+          and (is_sent or zone.accepts(road, carried_on(road, shown), truth))
+      }
+    }
+  }
+
+  is_sent == has_drifted
+    and is_safe
+    and @acknowledged == carried_on(road, was.acknowledged)
+    and if is_sent { @allows(tick, truth) } else { @is_tick_after(road, was) }
+}

@@ -7,9 +7,9 @@ import ./driving
 import ./referee { Verdict }
 import ./reports { Rejection, Report, Reports }
 import ./road { Road }
-import ./survey { Survey }
+import ./survey { Survey, zone_of }
 import ./units { CarId, Tick, max_seats, next_number, ticks_per_second }
-import ./view { Correction, View }
+import ./view { Correction, View, are_true, has_car }
 import ./world { World }
 
 const heartbeat_ticks = ticks_per_second / 5
@@ -120,6 +120,11 @@ pub fn Hub.tick(edit self) -> Outcome {
   claim is_one_for_each(result.updates) and every each in result.updates { @has_driver(each.seat) }
   claim every at, seat in @seats { seat.is_sent_verdicts(update_for(result.updates, at)) }
 
+  // It has the corrections that the driver needs, and no others.
+  claim every at, was in old @seats {
+    @seats[at].is_kept_informed(was, @world, update_for(result.updates, at))
+  }
+
   @apply_reports()
   verdicts = @world.advance()
   for verdict in verdicts { owe(edit @seats, verdict) }
@@ -145,6 +150,38 @@ spec fn Seat.is_sent_verdicts(self, update: Update?) -> Bool {
   sent.verdicts == @owed[..min(@owed.size, verdicts_per_tick)]
 }
 
+// `was` is the seat before this tick, and `world` is the truth after it.
+spec fn Seat.is_kept_informed(self, was: Seat, world: World, update: Update?) -> Bool {
+  before = was.driver else return @driver is none and update is none
+  after = @driver else return false
+  corrections = if update is some(sent) { sent.corrections } else { [] }
+  if not before.view.beliefs.size == after.view.beliefs.size == world.cars.size { return false }
+  own = world.cars.get(@car) else return false
+
+  keeps_promises = every id, truth in world.cars {
+    id == @car
+      or (zone_of(world.road, own, truth) is some(zone)
+        and after.view.beliefs[id].keeps_promise(
+          before.view.beliefs[id],
+          world.road,
+          world.tick,
+          truth,
+          zone,
+          has_car(corrections, id),
+        ))
+  }
+
+  // With no news, it's sent only a heartbeat, and only when it has had nothing for a while.
+  is_due = not corrections.is_empty() or not @owed.is_empty() or world.tick >= before.next_heartbeat
+  keeps_time = if is_due {
+    update is not none and after.next_heartbeat == world.tick + heartbeat_ticks
+  } else {
+    update is none and after.next_heartbeat == before.next_heartbeat
+  }
+
+  keeps_promises and are_true(corrections, world.cars, @car) and keeps_time
+}
+
 fn owe(edit seats: [Seat], verdict: Verdict) {
   claim never panics
   claim every at, was in old seats { seats[at].car == was.car and seats[at].driver == was.driver }
@@ -163,6 +200,10 @@ fn owe(edit seats: [Seat], verdict: Verdict) {
 fn Hub.apply_reports(edit self) {
   claim never panics
   claim every at, was in old @seats { @seats[at].owed == was.owed }
+  claim every at, was in old @seats {
+    @seats[at].driver?.view == was.driver?.view
+      and @seats[at].driver?.next_heartbeat == was.driver?.next_heartbeat
+  }
 
   for edit seat in @seats {
     edit driver = seat.driver else continue
@@ -176,6 +217,9 @@ fn Hub.updates(edit self) -> List<Update> {
   claim every at, was in old @seats { @seats[at].owed == was.owed }
   claim is_one_for_each(result) and every each in result { @has_driver(each.seat) }
   claim every at, seat in @seats { seat.is_sent_verdicts(update_for(result, at)) }
+  claim every at, was in old @seats {
+    @seats[at].is_kept_informed(was, @world, update_for(result, at))
+  }
 
   var updates = List<Update>(), survey = Survey.new(@world.road, @world.cars)
   for index, edit seat in @seats {
@@ -194,11 +238,10 @@ fn Seat.serve(edit self, index: Size, world: World, edit survey: Survey) -> Upda
   claim @is_valid(world) and @car == old @car and survey.is_of(world.road, world.cars)
   claim @owed == old @owed and (@driver is none) == (old @driver is none)
   claim if result is some(update) { update.seat == index and @driver is not none }
-  claim @is_sent_verdicts(result)
+  claim @is_sent_verdicts(result) and @is_kept_informed(old self, world, result)
 
   edit driver = @driver else return none
-  driver.view.advance(world.road)
-  corrections = driver.view.correct(world.road, world.tick, world.cars, survey.zones(@car))
+  corrections = driver.view.update(world.road, world.tick, world.cars, survey.zones(@car))
   verdicts = copy @owed.first_items(verdicts_per_tick)
   if corrections.is_empty() and verdicts.is_empty() and world.tick < driver.next_heartbeat {
     return none

@@ -27,8 +27,41 @@ pub spec fn View.is_valid(self, road: Road, now: Int) -> Bool {
   every belief in @beliefs { belief.is_valid(road, now) }
 }
 
+// Moves the picture on to `tick`, and returns that tick's corrections.
+pub fn View.update(
+  edit self,
+  road: Road,
+  tick: Tick,
+  cars: [Motion?],
+  zones: [Zone],
+) -> List<Correction> {
+  require cars.size == @beliefs.size, zones.size == @beliefs.size
+  proved require @is_valid(road, tick) and every car in cars { fits(road, car) }
+  claim never panics
+  claim @is_valid(road, tick) and @own_car == old @own_car and @beliefs.size == cars.size
+  claim are_true(result, cars, @own_car)
+  claim every id, was in old @beliefs {
+    id == @own_car
+      or @beliefs[id].keeps_promise(was, road, tick, cars[id], zones[id], has_car(result, id))
+  }
+
+  @advance(road)
+  @correct(road, tick, cars, zones)
+}
+
+pub spec fn has_car(corrections: [Correction], id: Int) -> Bool {
+  corrections.any(each => each.car == id)
+}
+
+// Whether each correction has the true state of a car that someone else drives.
+pub spec fn are_true(corrections: [Correction], cars: [Motion?], own_car: CarId) -> Bool {
+  every each in corrections {
+    each.car != own_car and each.car < cars.size and each.motion == cars[each.car]
+  }
+}
+
 // Runs the simulator's prediction for one tick.
-pub fn View.advance(edit self, road: Road) {
+fn View.advance(edit self, road: Road) {
   proved require every belief in @beliefs { belief.is_on(road) }
   claim never panics
   claim every belief in @beliefs { belief.is_on(road) }
@@ -39,7 +72,7 @@ pub fn View.advance(edit self, road: Road) {
 }
 
 // Returns this tick's corrections, and records that they were sent.
-pub fn View.correct(
+fn View.correct(
   edit self,
   road: Road,
   tick: Tick,
@@ -55,12 +88,10 @@ pub fn View.correct(
   // Every car that the simulator may be showing out of tolerance is corrected, however many there
   // are, and no other car is.
   claim every id, was in old @beliefs {
-    result.any(each => each.car == id)
-      == (id != @own_car and not was.is_within(road, cars[id], zones[id]))
+    has_car(result, id) == (id != @own_car and not was.is_within(road, cars[id], zones[id]))
   }
 
-  // A correction tells the truth.
-  claim every each in result { each.car < cars.size and each.motion == cars[each.car] }
+  claim are_true(result, cars, @own_car)
 
   // Each one is recorded, and nothing else is.
   claim every id, was in old @beliefs {
@@ -73,6 +104,13 @@ pub fn View.correct(
 
   var corrections = List<Correction>()
   for id, edit belief in @beliefs {
+    // This makes the proof several times quicker.
+    invariant every each in corrections {
+      each.car < id
+        and each.car != @own_car
+        and not (old @beliefs)[each.car].is_within(road, cars[each.car], zones[each.car])
+    }
+
     if id != @own_car and belief.needs_correction(road, cars[id], zones[id]) {
       corrections.push(Correction { car: CarId(id), motion: cars[id] })
       belief.send(tick, cars[id])

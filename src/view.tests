@@ -49,8 +49,7 @@ test "a simulator is within tolerance whenever it's sent nothing" (
     shown = shown.map(motion => motion.predicted(road))
     if now < 200 and rng.chance(restlessness) { truth = misbehave(edit rng, truth) }
 
-    view.advance(road)
-    corrections = view.correct(road, now, [none, truth], [zone, zone])
+    corrections = view.update(road, now, [none, truth], [zone, zone])
     if corrections.is_empty() { expect zone.tolerates(road, shown, truth) }
     for each in corrections { down.send(now, (now, each.motion)) }
 
