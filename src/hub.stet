@@ -4,6 +4,7 @@ must only panic explicitly
 
 import ./contact
 import ./driving
+import ./motion { Motion, carried_for }
 import ./referee { Verdict }
 import ./reports { Rejection, Report, Reports }
 import ./road { Road }
@@ -43,7 +44,7 @@ pub type Hub { pub readonly world: World, seats: List<Seat> }
   }
 
 spec fn Seat.is_valid(self, world: World) -> Bool {
-  driver = @driver else return true
+  driver = @driver else return world.cars.get(@car) is some(none)
   driver.view.own_car == @car
     and driver.view.beliefs.size == world.cars.size
     and driver.view.is_valid(world.road, world.tick)
@@ -54,8 +55,18 @@ pub fn Hub.seat_count(self) -> Size { @seats.size }
 
 pub fn Hub.has_driver(self, seat: Int) -> Bool { @seats.get(seat)?.driver is not none }
 
+// Whether every other seat, and every other car, is as it was.
+pub spec fn Hub.is_only_change(self, was: Hub, seat: Int) -> Bool {
+  @seats.size == was.seats.size
+    and was.seats.get(seat) is some(own)
+    and @world.is_only_change(was.world, own.car)
+    and every at in 0..@seats.size { at == seat or @seats[at] == was.seats[at] }
+}
+
 pub fn Hub.new(take road: Road, seat_count: Size) -> Hub {
   require seat_count <= max_seats
+  claim result.seat_count() == seat_count
+  claim every seat in result.seats { seat.driver is none and seat.owed.is_empty() }
 
   world = World.new(road, seat_count)
   seats = List.filled_by(seat_count, seat => Seat { car: world.car_of(seat) })
@@ -66,6 +77,10 @@ pub fn Hub.new(take road: Road, seat_count: Size) -> Hub {
 pub fn Hub.join(edit self, seat: Size) {
   require seat < @seat_count()
   claim never panics
+  claim @is_only_change(old self, seat) and @world.cars[@seats[seat].car] is none
+  claim @seats[seat].driver is some(driver)
+    and driver.reports.waiting.is_empty()
+    and every belief in driver.view.beliefs { belief.is_blank() }
 
   @leave(seat)
   @seats[seat].driver = Driver { view: View.new(@seats[seat].car, @world.cars.size) }
@@ -74,6 +89,7 @@ pub fn Hub.join(edit self, seat: Size) {
 pub fn Hub.leave(edit self, seat: Size) {
   require seat < @seat_count()
   claim never panics
+  claim @is_only_change(old self, seat) and not @has_driver(seat)
 
   @seats[seat].driver = none
   @world.remove(@seats[seat].car)
@@ -82,6 +98,11 @@ pub fn Hub.leave(edit self, seat: Size) {
 pub fn Hub.report(edit self, seat: Size, report: Report) fails Rejection {
   require @has_driver(seat)
   claim never panics
+  claim @is_only_change(old self, seat) and @world.cars == old @world.cars
+  claim (old @seats)[seat].driver is some(before)
+    and @seats[seat].driver is some(after)
+    and after.view == before.view
+    and after.reports.records(before.reports, @world.road, @world.tick, report)
 
   edit driver = @seats[seat].driver else panic("a driver joins before reporting")
   driver.reports.add(@world.road, @world.tick, report)
@@ -90,6 +111,11 @@ pub fn Hub.report(edit self, seat: Size, report: Report) fails Rejection {
 pub fn Hub.acknowledge(edit self, seat: Size, ack: Ack) {
   require @has_driver(seat)
   claim never panics
+  claim @is_only_change(old self, seat) and @world.cars == old @world.cars
+  claim (old @seats)[seat].driver is some(before)
+    and @seats[seat].driver is some(after)
+    and after.reports == before.reports
+    and after.view.records_arrival(before.view, ack.tick, ack.cars)
 
   edit driver = @seats[seat].driver else panic("a driver joins before acknowledging")
   driver.view.acknowledge(ack.tick, ack.cars)
@@ -101,13 +127,20 @@ pub fn Hub.acknowledge_verdict(edit self, seat: Size, number: Size) {
 
   // It settles just that verdict, and for just that driver.
   claim @seats[seat].owed == (old @seats)[seat].owed.filter(each => each.number != number)
-  claim every at, was in old @seats { at == seat or @seats[at] == was }
+  claim @is_only_change(old self, seat) and @world.cars == old @world.cars
+  claim @seats[seat].driver == (old @seats)[seat].driver
 
   @seats[seat].owed.retain(verdict => verdict.number != number)
 }
 
 pub fn Hub.tick(edit self) -> Outcome {
   claim never panics except [next_number, contact.thousandths, driving.rounded]
+  claim @world.has_layout_of(old @world) and @world.tick == old @world.tick + 1
+
+  // Nothing but its own driver's reports decides where a seat's car goes.
+  claim every at, was in old @seats {
+    @seats[at].has_used_reports(was, old @world, @world.cars[was.car], ticks: 1)
+  }
 
   // Each of the world's verdicts is owed to both of its drivers, and to nobody else.
   claim World.advance.calls.size == 1
@@ -129,6 +162,31 @@ pub fn Hub.tick(edit self) -> Outcome {
   verdicts = @world.advance()
   for verdict in verdicts { owe(edit @seats, verdict) }
   Outcome { verdicts, updates: @updates() }
+}
+
+// `car` is where the seat's car is, `ticks` after `world`. It follows the newest report that was
+// due, or else goes on as it was.
+spec fn Seat.has_used_reports(self, was: Seat, world: World, car: Motion?, ticks: Int) -> Bool {
+  before = was.driver?.reports else return @driver is none and car is none
+  after = @driver?.reports else return false
+  own = world.cars.get(was.car) else return false
+  (road, now) = (world.road, world.tick)
+  is_kept_off = was.owed.size >= max_owed_verdicts
+
+  is_placed = if before.waiting.all(each => each.tick > now) {
+    after.last_used == before.last_used and (is_kept_off or car == carried_for(road, own, ticks))
+  } else {
+    any report in before.waiting {
+      before.last_used < report.tick <= now
+        and after.last_used == report.tick
+        and before.waiting.all(each => each.tick <= report.tick or each.tick > now)
+        and (is_kept_off or car == carried_for(road, report.motion, now + ticks - report.tick))
+    }
+  }
+
+  is_placed
+    and (car is none or not is_kept_off)
+    and after.waiting == before.waiting.filter(each => each.tick > now)
 }
 
 spec fn is_about(verdict: Verdict, car: CarId) -> Bool {
@@ -199,13 +257,27 @@ fn owe(edit seats: [Seat], verdict: Verdict) {
 
 fn Hub.apply_reports(edit self) {
   claim never panics
+  claim @world.has_layout_of(old @world) and @world.tick == old @world.tick
+  claim every at, was in old @seats {
+    @seats[at].has_used_reports(was, old @world, @world.cars[was.car], ticks: 0)
+  }
+
   claim every at, was in old @seats { @seats[at].owed == was.owed }
   claim every at, was in old @seats {
     @seats[at].driver?.view == was.driver?.view
       and @seats[at].driver?.next_heartbeat == was.driver?.next_heartbeat
   }
 
-  for edit seat in @seats {
+  for done, edit seat in @seats {
+    invariant @world.has_layout_of(old @world) and @world.tick == old @world.tick
+    invariant every at, was in old @seats {
+      if at < done {
+        @seats[at].has_used_reports(was, old @world, @world.cars[was.car], ticks: 0)
+      } else {
+        @seats[at] == was and @world.cars[was.car] == (old @world).cars[was.car]
+      }
+    }
+
     edit driver = seat.driver else continue
     if driver.reports.take_due(@world.tick) is some(report) { @world.place(seat.car, report) }
     if seat.owed.size >= max_owed_verdicts { @world.remove(seat.car) }
@@ -214,6 +286,8 @@ fn Hub.apply_reports(edit self) {
 
 fn Hub.updates(edit self) -> List<Update> {
   claim never panics
+  claim identical(@world, old @world)
+  claim every at, was in old @seats { @seats[at].driver?.reports == was.driver?.reports }
   claim every at, was in old @seats { @seats[at].owed == was.owed }
   claim is_one_for_each(result) and every each in result { @has_driver(each.seat) }
   claim every at, seat in @seats { seat.is_sent_verdicts(update_for(result, at)) }
@@ -236,7 +310,7 @@ fn Seat.serve(edit self, index: Size, world: World, edit survey: Survey) -> Upda
     and survey.is_of(world.road, world.cars)
   claim never panics
   claim @is_valid(world) and @car == old @car and survey.is_of(world.road, world.cars)
-  claim @owed == old @owed and (@driver is none) == (old @driver is none)
+  claim @owed == old @owed and @driver?.reports == old @driver?.reports
   claim if result is some(update) { update.seat == index and @driver is not none }
   claim @is_sent_verdicts(result) and @is_kept_informed(old self, world, result)
 

@@ -42,6 +42,10 @@ pub fn Motion.predicted(self, road: Road) -> Motion {
 // A car that isn't on the road is predicted to stay off it.
 pub fn carried_on(road: Road, car: Motion?) -> Motion? { (try car).predicted(road) }
 
+pub spec fn carried_for(road: Road, car: Motion?, ticks: Int) -> Motion? {
+  if ticks <= 0 { car } else { carried_on(road, carried_for(road, car, ticks - 1)) }
+}
+
 // Moves the car on by a tick. If it passes the end of its lane, it goes on to `exit`.
 pub fn Motion.stepped(self, road: Road, exit: LaneId?) -> Motion {
   // A car stays on the road.

@@ -28,25 +28,27 @@ pub fn Reports.new() -> Reports { Reports {} }
 // Keeps a report until its tick has come. One that's late or repeated is ignored.
 pub fn Reports.add(edit self, road: Road, now: Tick, report: Report) fails Rejection {
   claim never panics
+  claim @records(old self, road, now, report)
   claim if fails or report.tick <= old @last_used { self == old self }
-  claim if report.motion.is_on(road)
-      and report.tick > old @last_used
-      and now - max_age <= report.tick <= now + max_lead {
-    succeeds and @waiting.any(each => each.tick == report.tick)
-  }
-
-  // No other report is dropped or changed, and one that's kept is on the road and close to the
-  // server's clock.
-  claim @last_used == old @last_used
-  claim @waiting == old @waiting
-    or (@waiting == old @waiting + [report]
-      and report.motion.is_on(road)
-      and now - max_age <= report.tick <= now + max_lead)
+  claim if (old self).is_usable(road, now, report) { succeeds }
 
   if not report.motion.is_on(road) { fail :off_road }
   if report.tick <= @last_used or @waiting.any(each => each.tick == report.tick) { return }
   if not now - max_age <= report.tick <= now + max_lead { fail :wrong_time }
   @waiting.push(report)
+}
+
+spec fn Reports.is_usable(self, road: Road, now: Int, report: Report) -> Bool {
+  report.motion.is_on(road)
+    and report.tick > @last_used
+    and now - max_age <= report.tick <= now + max_lead
+}
+
+// The first usable report of each tick is kept, and nothing else changes.
+pub spec fn Reports.records(self, was: Reports, road: Road, now: Int, report: Report) -> Bool {
+  is_kept = was.is_usable(road, now, report) and was.waiting.all(each => each.tick != report.tick)
+  @last_used == was.last_used
+    and @waiting == if is_kept { was.waiting + [report] } else { was.waiting }
 }
 
 // Returns the newest report whose tick has come, and drops those before it.

@@ -3,7 +3,7 @@ must only panic explicitly
 
 import ./contact
 import ./driving
-import ./motion { Motion, fits, carried_on }
+import ./motion { Motion, fits, carried_for, carried_on }
 import ./referee { Referee, Verdict }
 import ./reports { Report }
 import ./road { Road }
@@ -44,11 +44,16 @@ pub fn World.place(edit self, car: CarId, report: Report) {
   require car < @cars.size, report.motion.is_on(@road)
   claim never panics
   claim @is_only_change(old self, car)
-  claim @cars[car] is not none
-  claim if report.tick == @tick { @cars[car] == report.motion }
+  claim @cars[car] == carried_for(@road, report.motion, @tick - report.tick)
 
   var motion = report.motion
-  for _ in report.tick..@tick { motion = motion.predicted(@road) }
+  for tick in report.tick..@tick {
+    invariant motion.is_on(@road)
+      and carried_for(@road, report.motion, tick - report.tick) == motion
+
+    motion = motion.predicted(@road)
+  }
+
   @cars[car] = motion
 }
 
