@@ -228,3 +228,32 @@ test "reckless drivers on bad links agree on the traffic and on every verdict" (
     expect simulator.verdicts.all(each => ruled.has(each))
   }
 }
+
+// Lanes at the edge of the map and of what a road file allows: a loop that's only 5 m around, one
+// that doubles back by a millimeter, and one that's 1,000 km long.
+const harshest_road = """
+  \{"lanes": [
+    \{"points_mm": [[1000000000, 1000000000], [999997500, 1000000000], [1000000000, 1000000000]],
+     "next": [0, 1, 2], "junction": 0},
+    \{"points_mm": [[1000000000, 1000000000], [999999999, 999999999], [1000000000, 999999999],
+                   [1000000000, 999980000], [1000000000, 1000000000]],
+     "next": [1, 0], "cars": 4, "speed_limit_kmh": 200},
+    \{"points_mm": [[1000000000, 1000000000], [1000000000, 0]], "cars": 1, "speed_limit_kmh": 1}
+  ]}
+  """
+
+type Reported = List<(Bool, Motion)> where it.size <= 12
+
+// The proof that a tick can't panic leaves out the floats of contacts and of driving.
+test "no report makes a float overflow or stop being a number" (reported: Reported) {
+  var hub = Hub.new(road.parse(harshest_road), 2)
+  for seat in [ann, bo] { hub.join(seat) }
+  for (is_anns, motion) in reported {
+    lane = motion.lane % 3
+    along = motion.along % (hub.world.road.lane(lane).length + 1)
+    hub.drive(if is_anns { ann } else { bo }, Motion { ..motion, lane, along })
+    for verdict in verdicts(hub.run(3)) {
+      expect verdict.contact.x >= 999_940_000 and verdict.contact.closing_speed <= 240_000
+    }
+  }
+}

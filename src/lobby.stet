@@ -1,12 +1,15 @@
 // Decides which seat a datagram speaks for, and where each seat's updates go.
+import addr
 import net { Peer }
 import server/auth
 import server/auth_throttle
 import server/config
+import ./contact
+import ./driving
 import ./hub { Hub }
 import ./referee { Verdict }
 import ./road { Road }
-import ./units { Tick, ticks_per_second }
+import ./units { Tick, max_seats, next_number, ticks_per_second }
 import ./wire { Hello, Message, Refusal, Request }
 
 // A session ends if the newest update that it has acknowledged is older than this.
@@ -30,14 +33,20 @@ pub data Outgoing { to: Peer, datagrams: List<List<u8>> }
 
 // Each name in the tokens has a seat, and they're numbered in the order of the names.
 pub type Lobby { tokens: config.Tokens, road_digest: [u8; 32], seats: List<Seat>, hub: Hub }
+  claim @seats.size == @hub.seat_count()
+  claim every at, seat in @seats { (seat.session is not none) == @hub.has_driver(at) }
 
 pub fn Lobby.new(take tokens: config.Tokens, take road: Road, road_digest: [u8; 32]) -> Lobby {
-  seats = Set.of(tokens.names()).keys().sorted().map(name => Seat { name })
+  require tokens.names().size <= max_seats
+
+  seats = tokens.names().map(name => Seat { name })
   Lobby { tokens, road_digest, hub: Hub.new(road, seats.size), seats }
 }
 
 // Returns the datagram to send back, if there is one. It's never larger than the request.
 pub fn Lobby.handle(edit self, sender: Peer, request: Request) -> List<u8>? {
+  claim never panics except [Lobby.seat_named, address_of]
+
   match request {
     :hello(nonce, hello) => @greet(sender, nonce, hello) catch reason {
       wire.refusal(nonce, reason)
@@ -58,14 +67,21 @@ fn Lobby.greet(edit self, peer: Peer, nonce: u64, hello: Hello) -> List<u8> fail
   // With another road, the simulator's predictions wouldn't be the ones that the server runs.
   if hello.road_digest != @road_digest { fail :wrong_road }
 
-  seat = @seats.find_where(each => each.name == name) else panic("every token's name has a seat")
+  seat = @seat_named(name)
   key = @seats[seat].invite(peer, nonce)
   wire.welcome(nonce, key.id, @hub.world.tick, @hub.world.car_of(seat))
 }
 
+fn Lobby.seat_named(self, name: Str) -> Size {
+  @seats.find_where(each => each.name == name) else panic("every token's name has a seat")
+}
+
+fn address_of(peer: Peer) -> addr.Addr {
+  peer.endpoint()?.address else panic("a UDP sender has an address")
+}
+
 fn Lobby.token_owner(self, peer: Peer, token: Str) -> Text fails Refusal {
-  address = peer.endpoint()?.address else panic("a UDP sender has an address")
-  source = auth_throttle.from_forwarded(address).unless_long_token_text(token)
+  source = auth_throttle.from_forwarded(address_of(peer)).unless_long_token_text(token)
   match auth_throttle.attempt(source, () => auth.verify_token_text(token, @tokens)?.subject) {
     :valid(name) => name
     :invalid => fail :wrong_token
@@ -75,6 +91,8 @@ fn Lobby.token_owner(self, peer: Peer, token: Str) -> Text fails Refusal {
 
 // A hello that's repeated gets the same key.
 fn Seat.invite(edit self, peer: Peer, nonce: u64) -> Key {
+  claim never panics
+
   if @invitations.first_where(each => each.key.peer == peer and each.nonce == nonce)
       is some(known) {
     return known.key
@@ -87,6 +105,8 @@ fn Seat.invite(edit self, peer: Peer, nonce: u64) -> Key {
 }
 
 fn Lobby.hear(edit self, key: Key, message: Message) fails Refusal {
+  claim never panics
+
   seat = @admit(key) else fail :no_session
   match message {
     :ack(ack) => {
@@ -109,6 +129,9 @@ fn Lobby.hear(edit self, key: Key, message: Message) fails Refusal {
 
 // Returns the seat whose session has this key, after starting that if it was only an invitation.
 fn Lobby.admit(edit self, key: Key) -> Size? {
+  claim never panics
+  claim if result is some(seat) { @hub.has_driver(seat) }
+
   if @seats.find_where(each => each.session?.key == key) is some(seat) { return seat }
 
   for index, edit seat in @seats {
@@ -124,6 +147,9 @@ fn Lobby.admit(edit self, key: Key) -> Size? {
 }
 
 fn Lobby.end_session(edit self, seat: Size, reason: Literal) {
+  require seat < @seats.size
+  claim never panics
+
   @seats[seat].session = none
   @hub.leave(seat)
   Log.line("{@seats[seat].name} {reason}")
@@ -131,6 +157,8 @@ fn Lobby.end_session(edit self, seat: Size, reason: Literal) {
 
 // Runs one tick, and returns the datagrams to send.
 pub fn Lobby.tick(edit self) -> List<Outgoing> {
+  claim never panics except [next_number, contact.thousandths, driving.rounded]
+
   for seat in 0..@seats.size {
     acknowledged = @seats[seat].session?.acknowledged else continue
     if @hub.world.tick - acknowledged >= timeout_ticks { @end_session(seat, "timed out") }

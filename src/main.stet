@@ -1,4 +1,6 @@
 // Reads the settings, and runs the server until it's told to stop.
+must only panic explicitly
+
 import cli
 import error
 import io
@@ -22,7 +24,7 @@ fn open_lobby(road_path: Path) -> Lobby {
   file = io.read(road_path) catch e { fail config.exit_error(2, "{e}") }
   network = road.parse(file) catch e { fail config.exit_error(2, "{road_path.display()}: {e}") }
   tokens = config.tokens_from_env("TOKENS")
-  if Set.of(tokens.names()).size > max_seats {
+  if tokens.names().size > max_seats {
     fail config.exit_error(2, "TOKENS can name at most {max_seats} simulators")
   }
 

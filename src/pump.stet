@@ -2,6 +2,8 @@
 // all, so the lobby sees one thing at a time.
 import net { Peer, Socket }
 import tasks
+import ./contact
+import ./driving
 import ./lobby { Lobby, Outgoing }
 import ./units { tick_duration }
 import ./wire { max_datagram_size }
@@ -17,6 +19,16 @@ pub type End = canceled | socket_failed
 
 // Runs until it fails with the reason why it can't go on.
 pub fn run(socket: Socket, edit lobby: Lobby) fails End {
+  // A panic here would end the server for every driver. README.md says why these can't be ruled
+  // out.
+  claim never panics except [
+    units.next_number,
+    contact.thousandths,
+    driving.rounded,
+    Lobby.seat_named,
+    lobby.address_of,
+  ]
+
   var due = Clock.monotonic()
   while tasks.yield_now() {
     due += tick_duration

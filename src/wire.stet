@@ -139,6 +139,8 @@ pub fn refusal(id: u64, reason: Refusal) -> List<u8> {
 
 // Each datagram makes sense by itself, so losing one doesn't waste the others.
 pub fn update(session: u64, tick: Tick, news: Update) -> List<List<u8>> {
+  claim never panics
+
   var datagrams = news.verdicts.map(each => verdict(session, each))
   if news.corrections.is_empty() { datagrams.push(corrections(session, tick, [])) }
   for chunk in news.corrections.chunks(corrections_per_datagram) {
