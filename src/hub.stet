@@ -63,6 +63,12 @@ pub spec fn Hub.is_only_change(self, was: Hub, seat: Int) -> Bool {
     and every at in 0..@seats.size { at == seat or @seats[at] == was.seats[at] }
 }
 
+// Whether this seat, and its car, are as they were.
+pub spec fn Hub.is_same_for(self, was: Hub, seat: Int) -> Bool {
+  own = was.seats.get(seat) else return false
+  @seats.get(seat) == own and @world.cars.get(own.car) == was.world.cars.get(own.car)
+}
+
 pub fn Hub.new(take road: Road, seat_count: Size) -> Hub {
   require seat_count <= max_seats
   claim result.seat_count() == seat_count

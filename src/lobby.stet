@@ -29,6 +29,10 @@ data Session { key: Key, acknowledged: Tick }
 
 data Seat { name: Text, invitations: List<Invitation> = [], session: Session? = none }
 
+spec fn Seat.has_key(self, key: Key) -> Bool {
+  @session?.key == key or @invitations.any(each => each.key == key)
+}
+
 pub data Outgoing { to: Peer, datagrams: List<List<u8>> }
 
 // Each name in the tokens has a seat, and they're numbered in the order of the names.
@@ -47,6 +51,34 @@ pub fn Lobby.new(take tokens: config.Tokens, take road: Road, road_digest: [u8; 
 pub fn Lobby.handle(edit self, sender: Peer, request: Request) -> List<u8>? {
   claim never panics except [Lobby.seat_named, address_of]
 
+  // A message can't touch a seat, its session or its car, unless it has a key that the seat gave
+  // out, and comes from the address that the key was given to.
+  claim if request is :message(id, _) {
+    @changes_only_seats_with(old self, Key { id, peer: sender })
+  }
+
+  // Without such a key, the reply is the same whoever else has a session.
+  claim if request is :message(id, message)
+      and not (old @seats).any(seat => seat.has_key(Key { id, peer: sender })) {
+    if message is :goodbye { result is none } else { result == wire.refusal(id, :no_session) }
+  }
+
+  // A hello changes no session and no car, whatever its token.
+  claim if request is :hello(_, _) { @changes_only_invitations(old self) }
+
+  // Nor does it earn a key to any seat but its token's.
+  claim if request is :hello(nonce, hello) {
+    @seats == old @seats
+      or any Lobby.token_owner(_, _, token) returned name {
+        token == hello.token and @gives_key_only_to(old self, name, sender, nonce, result)
+      }
+  }
+
+  // The reply to a wrong token says no more than that.
+  claim every Lobby.token_owner(_, _, _) failed reason {
+    request is :hello(nonce, _) and result == wire.refusal(nonce, reason)
+  }
+
   match request {
     :hello(nonce, hello) => @greet(sender, nonce, hello) catch reason {
       wire.refusal(nonce, reason)
@@ -61,7 +93,51 @@ pub fn Lobby.handle(edit self, sender: Peer, request: Request) -> List<u8>? {
   }
 }
 
+spec fn Lobby.changes_only_seats_with(self, was: Lobby, key: Key) -> Bool {
+  @seats.size == was.seats.size
+    and @hub.world.tick == was.hub.world.tick
+    and every at, seat in was.seats {
+      (seat.has_key(key) or (@seats[at] == seat and @hub.is_same_for(was.hub, at)))
+        and @seats[at].name == seat.name
+        and every other: Key { seat.has_key(other) or not @seats[at].has_key(other) }
+    }
+}
+
+spec fn Lobby.changes_only_invitations(self, was: Lobby) -> Bool {
+  identical(@hub, was.hub) and @seats.size == was.seats.size and every at, seat in was.seats {
+    @seats[at].session == seat.session and @seats[at].name == seat.name
+  }
+}
+
+// Any new key is to the seat with this name, is for this address, and is the one in the reply.
+spec fn Lobby.gives_key_only_to(
+  self,
+  was: Lobby,
+  name: Text,
+  peer: Peer,
+  nonce: u64,
+  reply: List<u8>?,
+) -> Bool {
+  @seats.size == was.seats.size and every at, seat in was.seats {
+    @seats[at] == seat
+      or (seat.name == name and every key: Key {
+        seat.has_key(key)
+          or not @seats[at].has_key(key)
+          or (key.peer == peer
+            and reply == wire.welcome(nonce, key.id, @hub.world.tick, @hub.world.car_of(at)))
+      })
+  }
+}
+
 fn Lobby.greet(edit self, peer: Peer, nonce: u64, hello: Hello) -> List<u8> fails Refusal {
+  claim @changes_only_invitations(old self)
+  claim if fails { @seats == old @seats }
+  claim if succeeds {
+    any Lobby.token_owner(_, _, token) returned name {
+      token == hello.token and @gives_key_only_to(old self, name, peer, nonce, result)
+    }
+  }
+
   name = @token_owner(peer, hello.token)
 
   // With another road, the simulator's predictions wouldn't be the ones that the server runs.
@@ -81,6 +157,12 @@ fn address_of(peer: Peer) -> addr.Addr {
 }
 
 fn Lobby.token_owner(self, peer: Peer, token: Str) -> Text fails Refusal {
+  claim if succeeds {
+    any auth.verify_token_text(text, tokens) returned some(proof) {
+      text == token and identical(tokens, @tokens) and proof.subject == result
+    }
+  }
+
   source = auth_throttle.from_forwarded(address_of(peer)).unless_long_token_text(token)
   match auth_throttle.attempt(source, () => auth.verify_token_text(token, @tokens)?.subject) {
     :valid(name) => name
@@ -92,6 +174,9 @@ fn Lobby.token_owner(self, peer: Peer, token: Str) -> Text fails Refusal {
 // A hello that's repeated gets the same key.
 fn Seat.invite(edit self, peer: Peer, nonce: u64) -> Key {
   claim never panics
+  claim result.peer == peer and @has_key(result)
+  claim @session == old @session and @name == old @name
+  claim every each in @invitations { (old @invitations).has(each) or each.key == result }
 
   if @invitations.first_where(each => each.key.peer == peer and each.nonce == nonce)
       is some(known) {
@@ -106,6 +191,34 @@ fn Seat.invite(edit self, peer: Peer, nonce: u64) -> Key {
 
 fn Lobby.hear(edit self, key: Key, message: Message) fails Refusal {
   claim never panics
+  claim @changes_only_seats_with(old self, key)
+  claim (fails :no_session) == not (old @seats).any(seat => seat.has_key(key))
+
+  // A late acknowledgment doesn't bring a session's end any closer.
+  claim every at, was in old @seats {
+    if was.session is some(before)
+        and @seats[at].session is some(after)
+        and after.key == before.key {
+      after.acknowledged >= before.acknowledged
+    }
+  }
+
+  // The hub hears just what was said, and for the seat that has the key.
+  claim before Hub.acknowledge(_, seat, ack) { message == :ack(ack) and is_admitted(seat) }
+  claim before Hub.report(_, seat, report) { message == :report(report) and is_admitted(seat) }
+  claim before Hub.acknowledge_verdict(_, seat, number) {
+    message == :verdict_ack(number) and is_admitted(seat)
+  }
+
+  claim if succeeds {
+    match message {
+      :ack(_) => Hub.acknowledge called
+      :report(_) => Hub.report called
+      :verdict_ack(_) => Hub.acknowledge_verdict called
+      :goodbye => Hub.leave called
+      :out_of_range_report => false
+    }
+  }
 
   seat = @admit(key) else fail :no_session
   match message {
@@ -127,10 +240,19 @@ fn Lobby.hear(edit self, key: Key, message: Message) fails Refusal {
   }
 }
 
+spec fn is_admitted(seat: Size) -> Bool {
+  any Lobby.admit returned admitted { admitted == seat }
+}
+
 // Returns the seat whose session has this key, after starting that if it was only an invitation.
 fn Lobby.admit(edit self, key: Key) -> Size? {
   claim never panics
-  claim if result is some(seat) { @hub.has_driver(seat) }
+  claim @changes_only_seats_with(old self, key)
+  claim if (old @seats).any(seat => seat.session?.key == key) { identical(self, old self) }
+  claim (result is none) == not (old @seats).any(seat => seat.has_key(key))
+  claim if result is some(seat) {
+    seat < @seats.size and (old @seats)[seat].has_key(key) and @seats[seat].session?.key == key
+  }
 
   if @seats.find_where(each => each.session?.key == key) is some(seat) { return seat }
 
@@ -149,6 +271,8 @@ fn Lobby.admit(edit self, key: Key) -> Size? {
 fn Lobby.end_session(edit self, seat: Size, reason: Literal) {
   require seat < @seats.size
   claim never panics
+  claim @seats == (old @seats).with_item_at(seat, Seat { ..(old @seats)[seat], session: none })
+  claim @hub.is_only_change(old @hub, seat)
 
   @seats[seat].session = none
   @hub.leave(seat)
@@ -158,6 +282,24 @@ fn Lobby.end_session(edit self, seat: Size, reason: Literal) {
 // Runs one tick, and returns the datagrams to send.
 pub fn Lobby.tick(edit self) -> List<Outgoing> {
   claim never panics except [next_number, contact.thousandths, driving.rounded]
+
+  // A tick ends a session just when its own acknowledgments are too old.
+  claim @seats.size == (old @seats).size
+  claim every at, was in old @seats {
+    @seats[at]
+      == if was.has_timed_out(old @hub.world.tick) { Seat { ..was, session: none } } else { was }
+  }
+
+  // Each of the hub's updates goes to the address of its own seat's session, and nothing else is
+  // sent.
+  claim Hub.tick.calls.size == 1
+  claim any Hub.tick returned outcome {
+    result.size == outcome.updates.size and every at, update in outcome.updates {
+      @seats.get(update.seat)?.session?.key is some(key)
+        and result[at].to == key.peer
+        and result[at].datagrams == wire.update(key.id, @hub.world.tick, update)
+    }
+  }
 
   for seat in 0..@seats.size {
     acknowledged = @seats[seat].session?.acknowledged else continue
@@ -171,6 +313,10 @@ pub fn Lobby.tick(edit self) -> List<Outgoing> {
     key = @seats[update.seat].session?.key else panic("only a seat with a session has a driver")
     Outgoing { to: key.peer, datagrams: wire.update(key.id, @hub.world.tick, update) }
   })
+}
+
+spec fn Seat.has_timed_out(self, now: Int) -> Bool {
+  @session is some(session) and now - session.acknowledged >= timeout_ticks
 }
 
 fn log_verdict(verdict: Verdict) {

@@ -4,6 +4,7 @@ import net { Peer, Socket }
 import tasks
 import ./contact
 import ./driving
+import ./hub { Hub }
 import ./lobby { Lobby, Outgoing }
 import ./units { tick_duration }
 import ./wire { max_datagram_size }
@@ -28,6 +29,11 @@ pub fn run(socket: Socket, edit lobby: Lobby) fails End {
     Lobby.seat_named,
     lobby.address_of,
   ]
+
+  // Only a simulator's own message can move its car, or acknowledge something for it.
+  claim never uses Hub.report except [Lobby.hear]
+  claim never uses Hub.acknowledge except [Lobby.hear]
+  claim never uses Hub.acknowledge_verdict except [Lobby.hear]
 
   var due = Clock.monotonic()
   while tasks.yield_now() {
