@@ -26,6 +26,8 @@
   lane would count as a crossing.
 - Computer cars are numbered from 0 in the order of their lanes. The drivers' cars follow, in the order
   of their names in TOKENS.
+- Any address, public or private, gets 30 wrong guesses at a token under 16 bytes, and then one every
+  2 s. Longer tokens aren't limited, so nobody can lock out a simulator that has one.
 - A simulator that hasn't reported has no car. It's sent all of the traffic, at the far tolerance.
 - Contacts are judged on the server's picture, in which a driver's last report is carried on. A report
   that arrives afterward doesn't overturn a verdict, and a car hits nothing on the way if a report

@@ -22,7 +22,7 @@ and a u64 id. Numbers are big-endian. A datagram that isn't exactly one request 
 | 3 | There's no such session for this address. Say hello again, with a new nonce. |
 | 4 | The tick is too far from the server's clock. |
 | 5 | The reported motion is out of range, or isn't on the road. |
-| 6 | Too many wrong tokens have come from this address. Try later. |
+| 6 | The token is under 16 bytes, and too many like it from this address were wrong. Try later. |
 
 ## A session
 Send a hello every 200 ms or so, until a welcome with its nonce arrives. Forget all cars, and send an

@@ -63,7 +63,7 @@ they end, the computer cars' driving, sessions and tokens, and the bytes on the 
 calls the proved parts on each tick, and records, sends and repeats what they chose.
 
 Several of those tests use links that lose, repeat and reorder datagrams. Ignoring a late
-*correction* is the simulator's job. Not tested: the limit on token guesses from public addresses.
+*correction* is the simulator's job.
 
 With 5,000 computer cars and 32 simulators, a tick took about 10 ms of its 20, on one core. If all
 32 stay connected but acknowledge no cars, the traffic slows to about half speed.
