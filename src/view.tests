@@ -3,6 +3,8 @@ import ./links { Link }
 import ./roads { car, ring }
 
 fn View.corrected(edit self, tick: Tick, cars: [Motion?], zones: [Zone]) -> List<CarId> {
+  proved require @is_valid(ring(0), tick) and every each in cars { fits(ring(0), each) }
+
   @correct(ring(0), tick, cars, zones).map(each => each.car)
 }
 
