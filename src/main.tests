@@ -2,7 +2,7 @@
 // from PROTOCOL.md, and use none of the server's code for it.
 import sha256
 import tasks
-import server/scenarios { checkpoint, send_sigterm, udp_connect_to, write_bytes }
+import server/scenarios { checkpoint, main_host, send_sigterm, udp_connect_to, write_bytes }
 
 with scenarios
 
@@ -10,10 +10,10 @@ const straight_road = `{"lanes":[{"points_mm":[[0,0],[5000000,0]]}]}`
 
 fn token_of(name: Str) -> Text { "{name}-0123456789abcdef" }
 
-fn with_server(scenario: fn()) {
+fn with_server(road_file: Str = straight_road, scenario: fn()) {
   tokens = "TOKENS=bo:{token_of("bo")},ann:{token_of("ann")}"
   settings = ["--listen", "127.0.0.1:8090", "--road", "road.json", tokens]
-  scenarios.run(main, settings: settings, files: [("road.json", straight_road)], () => {
+  scenarios.run(main, settings: settings, files: [("road.json", road_file)], () => {
     for client in ["ann", "bo", "stranger"] { udp_connect_to(client, 8090) }
     scenario()
   })
@@ -36,8 +36,8 @@ fn hello(nonce: u64, token: Str, road_file: Str = straight_road) -> List<u8> {
 data Client { name: Text, session: u64, tick: u64, car: u16 }
 
 // Gets an invitation for the seat, but doesn't use it yet.
-fn greet(name: Str, seat: Str, nonce: u64) -> Client {
-  reply = send(name, hello(nonce, token_of(seat)))
+fn greet(name: Str, seat: Str, nonce: u64, road_file: Str = straight_road) -> Client {
+  reply = send(name, hello(nonce, token_of(seat), road_file))
   expect reply.size == 30 and reply.starts_with(datagram(0x81, nonce, []))
   Client {
     name,
@@ -242,6 +242,62 @@ test "drivers who report at once get the same verdict, until they acknowledge it
     bo = drivers[1]
     bo.tell(datagram(0x05, bo.session, u64(1).be_bytes()))
     expect List.filled_by(20, _ => send("bo", []).get(3))[5..].all(kind => kind == 0x83)
+  })
+}
+
+test "a verdict is still sent to one driver, whoever else acknowledges it" {
+  with_server(() => {
+    (ann, bo) = (join("ann"), join("bo"))
+    ann.tell(ann.report(motion(100)))
+    verdict = bo.ask(bo.report(motion(103)))
+    expect verdict.starts_with(datagram(0x84, bo.session, u64(1).be_bytes()))
+
+    ann.tell(datagram(0x05, ann.session, u64(1).be_bytes()))
+    ann.tell(datagram(0x05, bo.session, u64(1).be_bytes()))
+    bo.tell(datagram(0x05, bo.session, u64(2).be_bytes()))
+    expect List.filled_by(40, _ => send("bo", [])).count(each => each == verdict) == 20
+  })
+}
+
+test "all of a tick's corrections are sent on that tick, however many datagrams they take" {
+  busy_road = `{"lanes":[{"points_mm":[[0,0],[5000000,0]],"cars":200}]}`
+  with_server(busy_road, () => {
+    ann = greet("ann", "ann", 1, busy_road)
+    updates = [send("ann", ann.ack())] + List.filled_by(4, _ => send("ann", []))
+    expect updates.all(each => each[..20] == updates[0][..20])
+
+    cars = updates.flat_map(each => each[21..].chunks(25).map(bytes => Int(bytes.be16(0) else 0)))
+    expect cars.sorted() == List.filled_by(200, car => car)
+  })
+}
+
+test "a short stall is made up for, and after a long one the traffic goes on from where it was" {
+  (stall, ticks) = each((900ms, 100), (1500ms, 26))
+  with_server(() => {
+    since = checkpoint()
+    before = greet("ann", "ann", 1).tick
+    main_host().pause(stall)
+
+    // The second hello is sent two seconds after the first.
+    _ = tasks.sleep(2s - Duration.from_ms(checkpoint().at - since.at))
+    expect greet("ann", "ann", 1).tick - before == u64(ticks)
+    expect since.was_logged("behind") == (stall > 1s)
+  })
+}
+
+test "no token or session is logged" {
+  with_server(() => {
+    since = checkpoint()
+    ann = join("ann")
+    _ = send("stranger", hello(7, token_of("mistyped")))
+    _ = send("stranger", hello(7, token_of("bo"), "another road"))
+    _ = send("stranger", ann.ack())
+    _ = send("ann", ann.goodbye(), 1s)
+
+    expect since.was_logged("joined") and since.was_logged("left")
+    for secret in ["0123456789abcdef", "{ann.session}", ann.session.hex(16)] {
+      expect not since.was_logged(secret) and not since.output().contains(secret)
+    }
   })
 }
 
