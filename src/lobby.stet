@@ -157,6 +157,7 @@ fn address_of(peer: Peer) -> addr.Addr {
 }
 
 fn Lobby.token_owner(self, peer: Peer, token: Str) -> Text fails Refusal {
+  claim succeeds or fails :wrong_token or fails :try_later
   claim if succeeds {
     any auth.verify_token_text(text, tokens) returned some(proof) {
       text == token and identical(tokens, @tokens) and proof.subject == result
@@ -177,6 +178,10 @@ fn Seat.invite(edit self, peer: Peer, nonce: u64) -> Key {
   claim result.peer == peer and @has_key(result)
   claim @session == old @session and @name == old @name
   claim every each in @invitations { (old @invitations).has(each) or each.key == result }
+
+  // A new key can't be guessed.
+  claim (old self).has_key(result)
+    or any Random.bytes(_) returned bytes { bytes.be64(0) == result.id }
 
   if @invitations.first_where(each => each.key.peer == peer and each.nonce == nonce)
       is some(known) {

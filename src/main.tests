@@ -285,6 +285,18 @@ test "a short stall is made up for, and after a long one the traffic goes on fro
   })
 }
 
+test "what arrived during a stall is heard before the ticks are made up" {
+  with_server(() => {
+    before = greet("ann", "ann", 1).tick
+    main_host().pause(900ms)
+    _ = tasks.sleep(400ms)
+    welcome = send("bo", hello(1, token_of("bo")), 1s)
+
+    // The stall began 50 ms after Ann's hello, and one tick was already being waited for.
+    expect welcome.be64(20) is some(tick) and tick - before <= 4
+  })
+}
+
 test "no token or session is logged" {
   with_server(() => {
     since = checkpoint()

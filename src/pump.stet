@@ -20,8 +20,7 @@ pub type End = canceled | socket_failed
 
 // Runs until it fails with the reason why it can't go on.
 pub fn run(socket: Socket, edit lobby: Lobby) fails End {
-  // A panic here would end the server for every driver. README.md says why these can't be ruled
-  // out.
+  // A panic here would end the server for every driver. README.md says what these assume.
   claim never panics except [
     units.next_number,
     contact.thousandths,
@@ -30,7 +29,8 @@ pub fn run(socket: Socket, edit lobby: Lobby) fails End {
     lobby.address_of,
   ]
 
-  // Only a simulator's own message can move its car, or acknowledge something for it.
+  // Only a simulator's own message can start its session, move its car or acknowledge for it.
+  claim never uses Hub.join except [Lobby.hear]
   claim never uses Hub.report except [Lobby.hear]
   claim never uses Hub.acknowledge except [Lobby.hear]
   claim never uses Hub.acknowledge_verdict except [Lobby.hear]

@@ -50,6 +50,7 @@ test "a collision course doesn't cut a corner" {
 test "a collision course allows for a car that's stopped short by the end of its lane" {
   own = Motion { ..car(0, 981, 68, -39), offset: -2_904_239 }
   expect zone(own, Motion { ..car(2, 6, -15, -24), offset: 2_635_448 }) == :collision_course
+  expect zone(car(1, 0, 60), car(2, 6, -120)) == :collision_course
 }
 
 type Place = crossing | fork | corner
