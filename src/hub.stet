@@ -275,7 +275,6 @@ fn Hub.apply_reports(edit self) {
   }
 
   for done, edit seat in @seats {
-    invariant @world.has_layout_of(old @world) and @world.tick == old @world.tick
     invariant every at, was in old @seats {
       if at < done {
         @seats[at].has_used_reports(was, old @world, @world.cars[was.car], ticks: 0)

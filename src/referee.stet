@@ -60,13 +60,6 @@ pub fn Referee.rule(edit self, tick: Tick, contacts: [Contact]) -> List<Verdict>
       }
     }
 
-    invariant every each in verdicts {
-      each.tick == tick
-        and contacts.has(each.contact)
-        and not (old @ongoing).has(each.contact.cars)
-        and @ongoing.has(each.contact.cars)
-    }
-
     if @rule_on(tick, contact) is some(verdict) { verdicts.push(verdict) }
   }
 

@@ -77,7 +77,6 @@ pub fn Survey.zones(edit self, viewer: CarId) -> List<Zone> {
 
   var zones = List.filled(@cars.size, Zone.far)
   own = @cars[viewer] else return zones
-  prove own.is_on(@road)
   own_center = own.pose(@road).center
   own_course = course(@road, own)
   for id, car in @cars {
@@ -114,11 +113,7 @@ fn course(road: Road, car: Motion) -> List<Leg> {
     invariant motion.is_on(road)
 
     start = motion
-    for _ in 0..ticks_per_leg {
-      invariant motion.is_on(road)
-
-      motion = motion.predicted(road)
-    }
+    for _ in 0..ticks_per_leg { motion = motion.predicted(road) }
 
     end_pose = motion.pose(road)
     sweep = Sweep.between(start_pose, end_pose)

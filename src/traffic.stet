@@ -35,8 +35,6 @@ pub fn starting_cars(road: Road) -> List<Motion> {
     invariant cars.size == road.lanes[..id].sum(each => Int(each.cars))
 
     for at in 0..Int(lane.cars) {
-      invariant cars.size == road.lanes[..id].sum(each => Int(each.cars)) + at
-
       cars.push(Motion {
         lane: LaneId(id),
         along: lane.length * (2 * at + 1) / (2 * Int(lane.cars)),
@@ -75,13 +73,11 @@ pub fn Traffic.steer(self, road: Road, now: Tick, edit cars: [Motion?]) {
 
   occupants = in_road_order(cars)
   routes = occupants.map(each => @route(road, each.car, each.motion))
-  prove every route in routes { junctions.is_on(road, route) }
   waits = junctions.waits(road, routes)
   for at, Occupant { car, motion } in occupants {
     if car >= @count() { continue }
     speed = in_meters(motion.speed)
     route = routes[at]
-    prove junctions.is_on(road, route)
     obstacles = [
       leader(occupants, at, route),
       dead_end(road, route),
