@@ -196,8 +196,17 @@ pub spec fn Belief.keeps_promise(
     }
   }
 
+  // No doubt is made up, which would cost corrections on later ticks.
+  keeps_track = was.has_lost_track or was.pending.size == max_pending or not @has_lost_track
+  adds_no_other = every each in @pending {
+    each.shown == truth
+      or any earlier in was.pending { each.shown == carried_on(road, earlier.shown) }
+  }
+
   is_sent == has_drifted
     and is_safe
+    and keeps_track
+    and adds_no_other
     and @acknowledged == carried_on(road, was.acknowledged)
     and if is_sent { @allows(tick, truth) } else { @is_tick_after(road, was) }
 }

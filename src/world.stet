@@ -87,8 +87,10 @@ pub fn World.advance(edit self) -> List<Verdict> {
 
   // The referee hears once of all the contacts in this step, and its verdicts are all returned.
   claim Referee.rule.calls.size == 1
-  claim any Referee.rule(_, tick, contacts) returned verdicts {
-    tick == @tick
+  claim before Referee.rule(judge, _, _) { identical(judge, old @referee) }
+  claim any Referee.rule(judge, tick, contacts) returned verdicts {
+    identical(judge, @referee)
+      and tick == @tick
       and contacts == contact.find(@road, old @cars, (old self).moved_cars())
       and verdicts == result
   }
