@@ -79,11 +79,12 @@ pub fn Survey.zones(edit self, viewer: CarId) -> List<Zone> {
   own = @cars[viewer] else return zones
   own_center = own.pose(@road).center
   own_course = course(@road, own)
+  own_range = range(own, course_ticks)
   for id, car in @cars {
     other = car else continue
     other_center = @centers[id] else panic("a car on the road has a center")
     distance = (other_center - own_center).length()
-    could_meet = distance <= range(own, course_ticks) + range(other, course_ticks)
+    could_meet = distance <= own_range + range(other, course_ticks)
     if could_meet
         and meet(@road, own_course, @courses.get_or_insert_by(id, () => course(@road, other))) {
       zones[id] = :collision_course
