@@ -8,6 +8,8 @@
 - **Is the acknowledged prediction the only one that counts?** A simulator may hold a correction
   whose acknowledgment was lost. If that one drifts while the acknowledged one comes right again,
   SPEC.md's rule alone would leave the simulator wrong for good. So that's corrected too.
+- **Should a car that was kept off the road for 256 unacknowledged verdicts come back by itself?** It
+  comes back with its driver's next report, so a simulator that reports only changes may stay unseen.
 
 ## Rules that must always hold
 1. On any tick when the prediction that my simulator acknowledged is outside its tolerance, it's

@@ -67,7 +67,7 @@ same verdict, on every tick until that driver acknowledges it, even in a later s
 | closing speed | u32 | mm/s, square to the sides that met |
 
 Acknowledge every copy, and act only on the first. Up to 16 are sent on a tick, oldest first. A driver
-who leaves 256 unacknowledged is kept off the road until there are fewer.
+who leaves 256 unacknowledged is kept off the road until there are fewer, and its next report arrives.
 
 ## The prediction
 Time is in ticks of 20 ms. A car's *motion* is five whole numbers:

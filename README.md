@@ -41,29 +41,28 @@ which are numbered from 0, as in demo/town.json.
 A car that's shown in the wrong lane, or that has come or gone, is out of tolerance at any distance.
 
 ## What's proved, and what's tested
-Proved, for every call that returns:
-- The corrections that are chosen for a tick include every other car whose acknowledged prediction is
-  out of tolerance, and each has the car's true state.
-- A car that needs no correction is within tolerance under the acknowledged prediction, and under any
-  recorded correction that may have arrived since. Sending and acknowledging keep that record
-  complete, and a late or repeated acknowledgment changes nothing.
-- A car is not corrected if it's exactly where the acknowledged prediction has it, and no correction
-  of it is outstanding.
-- An error over a zone's limit is never tolerated, and what's tolerated on a collision course is
-  tolerated when near, and that when far.
-- Within a session, each report that's used is newer than the last.
-- A contact gets a verdict just when its two cars aren't already in one, and the same verdict is queued
-  for both of their drivers, and nobody else.
-- The prediction keeps a car on the road, given that its next lane exists, and braking never reverses it.
-- No datagram makes the code that reads it panic.
+The numbers are those of the rules in NOTES.md. Each proof is about one request or one tick, from any
+state that the server can be in. They assume that Stet's libraries work as documented.
 
-Only tested: checking the road file, the prediction's numbers (also against the demo's Python), which
-zone a car is in, that smaller errors are tolerated and the wrong lane isn't, finding contacts and when
-they end, the computer cars' driving, sessions and tokens, and the bytes on the wire. So is the code that
-calls the proved parts on each tick, and records, sends and repeats what they chose.
+| Rule | Proved | Where the proof stops, and tests take over |
+|-|-|-|
+| 1, 3 | On each tick, a driver's update has another car just when its acknowledged prediction, or a correction that may have arrived since, is out of tolerance, or when over 50 went unacknowledged. Each correction has the car's true state. With no corrections or verdicts, the driver gets only the heartbeat that's due. A driver's car moves exactly as predicted between reports. | That the prediction gives PROTOCOL.md's numbers (also tested against the demo's Python), and how often heartbeats come. |
+| 2 | A car that isn't in the update is within tolerance, whichever corrections have arrived. A tick and an acknowledgment each keep the server's record of those complete. | That this adds up over many ticks, on links that lose, repeat and reorder. It relies on a simulator that keeps to PROTOCOL.md. |
+| 4 | An error is tolerated just when it's within its zone's three limits, and never in a lane that isn't joined to the true one. Each limit is tighter when near than when far, and tightest on a collision course. A car is judged in the zone that's worked out for it and that driver alone. | The limits' values, and the geometry that picks the zone, which is tested against real contacts. |
+| 5 | A car follows the newest report that's due, which is newer than the last that its session used. A late acknowledgment changes nothing that a newer one settled, and a hello changes no session. | That an older key can't replace a newer session. Ignoring a late *correction* is the simulator's job. |
+| 6 | Each contact that's found gets one verdict, unless its cars are still in an earlier one. That same verdict is owed to both drivers and nobody else, until each acknowledges it with a key to their own seat. The oldest that are owed are in the driver's update on every tick. | Finding the contacts, what a verdict says of them, and how long a contact lasts. |
+| 7 | A message changes no seat, session or car, unless it has a key that the seat gave to the sender's address. A key is random, and is given only for that seat's token. With no key or token, a sender gets only a refusal or nothing, whoever has a session. A tick ends only a session that has timed out, and moves a driver's car only by its own reports, or off the road while it's owed too many verdicts. | That a right token and valid messages are accepted, the limit on guesses, and that the log has no token or key. Anyone who can read the traffic can learn both. |
 
-Several of those tests use links that lose, repeat and reorder datagrams. Ignoring a late
-*correction* is the simulator's job.
+Each update is proved to be addressed to its own seat's session. Its bytes, reading a request from
+bytes, the socket and the clock are only tested. So are the computer cars' driving, and the errors for a
+bad road file.
+
+**Once it's listening, no datagram or tick can panic the server,** unless one of these fails. They're
+checked at run time, and the proof also assumes that memory doesn't run out.
+- A contact's place and speed are finite and in range, and so is a computer car's acceleration. Both are
+  floats, and are tested with generated reports on a road at the file's limits.
+- A name that the token library returns is one that it listed, and a UDP sender has an address.
+- There are fewer than 2^56 ticks, and verdicts.
 
 With 5,000 computer cars and 32 simulators, a tick took about 10 ms of its 20, on one core. If all
 32 stay connected but acknowledge no cars, the traffic slows to about half speed.
