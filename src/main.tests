@@ -297,6 +297,29 @@ test "what arrived during a stall is heard before the ticks are made up" {
   })
 }
 
+// Returns all that it's sent, up to the first update from this tick or a later one.
+fn Client.read_up_to(self, tick: u64) -> List<List<u8>> {
+  var arrived = List<List<u8>>()
+  loop {
+    each = send(@name, [], 1s)
+    expect not each.is_empty()
+    arrived.push(each)
+    if each[3] == 0x83 and (each.be64(12) else 0) >= tick { return arrived }
+  }
+}
+
+test "a driver who stops short of a car during a stall isn't ruled to have hit it" {
+  with_server(() => {
+    (ann, bo) = (join("ann"), join("bo"))
+    ann.tell(ann.report(motion(150)))
+    bo.tell(bo.report(motion(100, 50)))
+    main_host().pause(900ms)
+    _ = tasks.sleep(600ms)
+    bo.tell(Client { ..bo, tick: bo.tick + 35 }.report(motion(135)))
+    expect ann.read_up_to(bo.tick + 60).all(each => each[3] != 0x84)
+  })
+}
+
 test "no token or session is logged" {
   with_server(() => {
     since = checkpoint()
