@@ -320,6 +320,28 @@ test "a driver who stops short of a car during a stall isn't ruled to have hit i
   })
 }
 
+type ShortStall = Int where 0 <= it <= 1000
+
+test "every report that's sent on time is used, if a stall is made up for" (stall_ms: ShortStall) {
+  with_server(() => {
+    (ann, bo) = (join("ann"), join("bo"))
+    joined = checkpoint().at
+    main_host().pause(Duration.from_ms(stall_ms))
+
+    // Bo keeps time as PROTOCOL.md says, and is somewhere new in each report.
+    places = List.filled_by(16, at => 100 + 10 * at)
+    for place in places {
+      tick = bo.tick + u64((checkpoint().at - joined) / 20)
+      bo.tell(Client { ..bo, tick }.report(motion(place)))
+    }
+
+    var shown =
+      ann.read_up_to(bo.tick + 65).filter_map(each => Int((try each.be64(26)) / 1_000_000))
+    shown.dedup()
+    expect shown == places
+  })
+}
+
 test "no token or session is logged" {
   with_server(() => {
     since = checkpoint()
