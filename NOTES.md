@@ -44,5 +44,5 @@
 - Computer cars never change lanes, always take the same turn at a given fork, and stay at a dead end.
   They look out only for cars on their own route or at the same junction, and not for a driver who is
   over 2.3 m from the center of the lane that was reported.
-- If the server falls up to a second behind, it runs ticks back to back. After a longer stall, the
-  traffic goes on from where it was.
+- If the server falls up to a second behind, it runs ticks back to back, with the reports that were
+  sent for them. After a longer stall, the traffic goes on from where it was.

@@ -50,8 +50,8 @@ may add the network's delay. Report your car on every tick, or only when it stra
 of your last report. It's on the road from your first report until your session ends.
 
 The server uses the report with the highest tick, and ignores those that come too late to be that. A
-report may be up to 50 ticks behind its clock, or 10 ahead. Reports aren't acknowledged, so repeat a
-change on later ticks.
+report may be up to 50 ticks behind its clock, or 10 ahead, not counting any ticks that it's about to
+make up after a stall. Reports aren't acknowledged, so repeat a change on later ticks.
 
 ## Verdicts
 A simulator doesn't decide its own collisions. When two cars touch, each of their drivers is sent the

@@ -101,17 +101,18 @@ pub fn Hub.leave(edit self, seat: Size) {
   @world.remove(@seats[seat].car)
 }
 
-pub fn Hub.report(edit self, seat: Size, report: Report) fails Rejection {
+// `overdue` is how many ticks the server is about to make up.
+pub fn Hub.report(edit self, seat: Size, report: Report, overdue: Size = 0) fails Rejection {
   require @has_driver(seat)
   claim never panics
   claim @is_only_change(old self, seat) and @world.cars == old @world.cars
   claim (old @seats)[seat].driver is some(before)
     and @seats[seat].driver is some(after)
     and after.view == before.view
-    and after.reports.records(before.reports, @world.road, @world.tick, report)
+    and after.reports.records(before.reports, @world.road, @world.tick, overdue, report)
 
   edit driver = @seats[seat].driver else panic("a driver joins before reporting")
-  driver.reports.add(@world.road, @world.tick, report)
+  driver.reports.add(@world.road, @world.tick, overdue, report)
 }
 
 pub fn Hub.acknowledge(edit self, seat: Size, ack: Ack) {

@@ -48,7 +48,8 @@ pub fn Lobby.new(take tokens: config.Tokens, take road: Road, road_digest: [u8; 
 }
 
 // Returns the datagram to send back, if there is one. It's never larger than the request.
-pub fn Lobby.handle(edit self, sender: Peer, request: Request) -> List<u8>? {
+// `overdue` is how many ticks the server is about to make up.
+pub fn Lobby.handle(edit self, sender: Peer, request: Request, overdue: Size = 0) -> List<u8>? {
   claim never panics except [Lobby.seat_named, address_of]
 
   // A message can't touch a seat, its session or its car, unless it has a key that the seat gave
@@ -84,7 +85,7 @@ pub fn Lobby.handle(edit self, sender: Peer, request: Request) -> List<u8>? {
       wire.refusal(nonce, reason)
     }
     :message(id, message) => {
-      @hear(Key { id, peer: sender }, message) catch reason {
+      @hear(Key { id, peer: sender }, message, overdue) catch reason {
         if message is not :goodbye { return wire.refusal(id, reason) }
       }
 
@@ -194,7 +195,7 @@ fn Seat.invite(edit self, peer: Peer, nonce: u64) -> Key {
   key
 }
 
-fn Lobby.hear(edit self, key: Key, message: Message) fails Refusal {
+fn Lobby.hear(edit self, key: Key, message: Message, overdue: Size) fails Refusal {
   claim never panics
   claim @changes_only_seats_with(old self, key)
   claim (fails :no_session) == not (old @seats).any(seat => seat.has_key(key))
@@ -210,7 +211,7 @@ fn Lobby.hear(edit self, key: Key, message: Message) fails Refusal {
 
   // The hub hears just what was said, and for the seat that has the key.
   claim before Hub.acknowledge(_, seat, ack) { message == :ack(ack) and is_admitted(seat) }
-  claim before Hub.report(_, seat, report) { message == :report(report) and is_admitted(seat) }
+  claim before Hub.report(_, seat, report, _) { message == :report(report) and is_admitted(seat) }
   claim before Hub.acknowledge_verdict(_, seat, number) {
     message == :verdict_ack(number) and is_admitted(seat)
   }
@@ -233,7 +234,7 @@ fn Lobby.hear(edit self, key: Key, message: Message) fails Refusal {
       session.acknowledged = max(session.acknowledged, ack.tick)
       @hub.acknowledge(seat, ack)
     }
-    :report(report) => @hub.report(seat, report) catch rejection {
+    :report(report) => @hub.report(seat, report, overdue) catch rejection {
       match rejection {
         :off_road => fail :wrong_motion
         :wrong_time => fail :wrong_time

@@ -342,6 +342,16 @@ test "every report that's sent on time is used, if a stall is made up for" (stal
   })
 }
 
+test "a report is refused if it's for a tick that a long stall has put off" {
+  with_server(() => {
+    bo = join("bo")
+    main_host().pause(1500ms)
+    _ = tasks.sleep(600ms)
+    bo.tell(Client { ..bo, tick: bo.tick + 30 }.report(motion(70)))
+    expect bo.read_up_to(bo.tick + 20).has(bo.refusal(4))
+  })
+}
+
 test "no token or session is logged" {
   with_server(() => {
     since = checkpoint()

@@ -65,7 +65,7 @@ fn listen_until(socket: Socket, edit lobby: Lobby, due: MonotonicTime) fails End
     datagram.clear()
     patience = due - Clock.monotonic()
     match tasks.limit_waits(patience, () => Udp.receive(socket, edit datagram, max_datagram_size)) {
-      :ok(_, sender) => answer(socket, edit lobby, sender, datagram)
+      :ok(_, sender) => answer(socket, edit lobby, due, sender, datagram)
       :refused | :timed_out => {}
       :canceled => if tasks.is_canceled() { fail :canceled }
       :closed | :malformed => fail :socket_failed
@@ -75,12 +75,18 @@ fn listen_until(socket: Socket, edit lobby: Lobby, due: MonotonicTime) fails End
   for _ in 0..max_overdue_reads {
     datagram.clear()
     :ok(_, sender) = Udp.receive_now(socket, edit datagram, max_datagram_size) else return
-    answer(socket, edit lobby, sender, datagram)
+    answer(socket, edit lobby, due, sender, datagram)
   }
 }
 
-fn answer(socket: Socket, edit lobby: Lobby, sender: Peer, datagram: [u8]) {
+fn answer(socket: Socket, edit lobby: Lobby, due: MonotonicTime, sender: Peer, datagram: [u8]) {
   request = wire.decode(datagram) else return
-  reply = lobby.handle(sender, request) else return
+  reply = lobby.handle(sender, request, overdue_ticks(due)) else return
   _ = tasks.limit_waits(1ms, () => Udp.reply(socket, sender, reply))
+}
+
+// How many ticks will be run back to back, beginning with the one that's due at this time.
+fn overdue_ticks(due: MonotonicTime) -> Size {
+  late = Clock.monotonic() - due
+  if 0s <= late <= max_stall { late.ms() / tick_duration.ms() + 1 } else { 0 }
 }

@@ -6,7 +6,7 @@ import ./road { Road }
 import ./units { Tick, ticks_per_second }
 
 // How many ticks a report may be behind the server's clock, and ahead of it. One that was far ahead
-// would make all the honest ones after it look late.
+// would take the place of the honest one for its tick.
 const max_age = ticks_per_second
 const max_lead = ticks_per_second / 5
 
@@ -25,28 +25,38 @@ pub type Reports {
 
 pub fn Reports.new() -> Reports { Reports {} }
 
-// Keeps a report until its tick has come. One that's late or repeated is ignored.
-pub fn Reports.add(edit self, road: Road, now: Tick, report: Report) fails Rejection {
+// Keeps a report until its tick has come. One that's late or repeated is ignored. The server is
+// about to make up `overdue` ticks after `now`, which simulators have already driven.
+pub fn Reports.add(edit self, road: Road, now: Tick, overdue: Size, report: Report)
+    fails Rejection {
   claim never panics
-  claim @records(old self, road, now, report)
+  claim @records(old self, road, now, overdue, report)
   claim if fails or report.tick <= old @last_used { self == old self }
-  claim if (old self).is_usable(road, now, report) { succeeds }
+  claim if (old self).is_usable(road, now, overdue, report) { succeeds }
 
   if not report.motion.is_on(road) { fail :off_road }
   if report.tick <= @last_used or @waiting.any(each => each.tick == report.tick) { return }
-  if not now - max_age <= report.tick <= now + max_lead { fail :wrong_time }
+  if not now - max_age <= report.tick <= now + overdue + max_lead { fail :wrong_time }
   @waiting.push(report)
 }
 
-spec fn Reports.is_usable(self, road: Road, now: Int, report: Report) -> Bool {
+spec fn Reports.is_usable(self, road: Road, now: Int, overdue: Int, report: Report) -> Bool {
   report.motion.is_on(road)
     and report.tick > @last_used
-    and now - max_age <= report.tick <= now + max_lead
+    and now - max_age <= report.tick <= now + overdue + max_lead
 }
 
 // The first usable report of each tick is kept, and nothing else changes.
-pub spec fn Reports.records(self, was: Reports, road: Road, now: Int, report: Report) -> Bool {
-  is_kept = was.is_usable(road, now, report) and was.waiting.all(each => each.tick != report.tick)
+pub spec fn Reports.records(
+  self,
+  was: Reports,
+  road: Road,
+  now: Int,
+  overdue: Int,
+  report: Report,
+) -> Bool {
+  is_kept =
+    was.is_usable(road, now, overdue, report) and was.waiting.all(each => each.tick != report.tick)
   @last_used == was.last_used
     and @waiting == if is_kept { was.waiting + [report] } else { was.waiting }
 }

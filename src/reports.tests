@@ -3,7 +3,7 @@ import ./roads { car, crossroads }
 fn at(tick: Tick) -> Report { Report { tick, motion: car(0, tick % 1000) } }
 
 fn Reports.hear(edit self, now: Tick, ticks: [Tick]) {
-  for tick in ticks { @add(crossroads(), now, at(tick)) }
+  for tick in ticks { @add(crossroads(), now, 0, at(tick)) }
 }
 
 test "the newest report is used, in whatever order they arrive" {
@@ -36,8 +36,15 @@ test "a report that's too far from the server's clock is rejected" {
   expect reports.take_due(100) == at(50)
 }
 
+test "a report may be further ahead by just the ticks that are overdue" {
+  var reports = Reports.new()
+  expect reports.add(crossroads(), 100, 45, at(each(49, 156))) fails :wrong_time
+  for tick in [50, 155] { reports.add(crossroads(), 100, 45, at(tick)) }
+  expect reports.waiting == [at(50), at(155)]
+}
+
 test "a report from off the road is rejected" {
   var reports = Reports.new()
   report = Report { tick: 0, motion: each(car(5, 0), car(0, 1001)) }
-  expect reports.add(crossroads(), 0, report) fails :off_road
+  expect reports.add(crossroads(), 0, 0, report) fails :off_road
 }
