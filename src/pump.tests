@@ -68,3 +68,11 @@ fn worst_delay(cost: Duration) -> Duration {
 test "a stranger who keeps the socket full doesn't slow the traffic" {
   expect worst_delay(10us) < tick_duration
 }
+
+type Microseconds = Int where 10 <= it <= 5000
+
+test "no tick is held up until the next is due, whatever a flood's datagrams cost" (
+  cost: Microseconds,
+) {
+  expect worst_delay(1us * cost) < tick_duration
+}
