@@ -9,9 +9,9 @@ import ./lobby { Lobby, Outgoing }
 import ./units { tick_duration }
 import ./wire { max_datagram_size }
 
-// When a tick is overdue, at most this many datagrams are read first. So a flood can't stop the
+// When a tick is overdue, datagrams are read first for at most this long. So a flood can't slow the
 // clock, and a server that's catching up still hears acknowledgments.
-const max_overdue_reads = 4096
+const max_overdue_reading = tick_duration / 4
 
 // A shorter stall is made up for, by running ticks back to back.
 const max_stall = 1s
@@ -72,7 +72,8 @@ fn listen_until(socket: Socket, edit lobby: Lobby, due: MonotonicTime) fails End
     }
   }
 
-  for _ in 0..max_overdue_reads {
+  deadline = Clock.monotonic() + max_overdue_reading
+  while Clock.monotonic() < deadline {
     datagram.clear()
     :ok(_, sender) = Udp.receive_now(socket, edit datagram, max_datagram_size) else return
     answer(socket, edit lobby, due, sender, datagram)
