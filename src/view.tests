@@ -65,3 +65,21 @@ test "a simulator is within tolerance whenever it's sent nothing" (
     for tick in up.arrivals(now) { view.acknowledge(tick, [1]) }
   }
 }
+
+// A driver's car holds its speed, but is never quite where its last report predicted. Each
+// correction is acknowledged `round_trip` ticks later. Returns the ticks on which it's corrected.
+fn corrections_of_a_steady_car(round_trip: Int) -> List<Tick> {
+  road = ring(0)
+  var view = View.new(0, 2), sent = List<Tick>()
+  for now in 1..=200 {
+    truth = Motion { ..car(0, 0, 20), along: now * 400_000, offset: now }
+    if not view.update(road, now, [none, truth], [:near, :near]).is_empty() { sent.push(now) }
+    if sent.has(Tick.of(now - round_trip) else continue) { view.acknowledge(now - round_trip, [1]) }
+  }
+
+  sent
+}
+
+test "a car that holds its speed stops being corrected, though acknowledgments take 1.2 s" {
+  expect corrections_of_a_steady_car(60).last() == 61
+}
