@@ -4,7 +4,7 @@ must only panic explicitly
 import ./motion { Motion, carried_on, fits }
 import ./road { Road }
 import ./tolerance { Zone }
-import ./units { Tick }
+import ./units { Tick, timeout_ticks }
 
 // With a car that changes on every tick, this allows for a round trip of about a second.
 const max_pending = 50
@@ -133,9 +133,14 @@ pub spec fn Belief.records_sending(self, was: Belief, tick: Int, truth: Motion?)
     was.pending.has(each) or (each.since == tick and each.shown == truth)
   }
 
-  keeps_track = was.has_lost_track or was.pending.size == max_pending or not @has_lost_track
+  keeps_track = was.may_lose_track(tick) or not @has_lost_track
 
   @acknowledged == was.acknowledged and may_arrive and may_be_lost and adds_no_other and keeps_track
+}
+
+// The server never forgets a correction whose acknowledgment could still come in time.
+spec fn Belief.may_lose_track(self, tick: Int) -> Bool {
+  @has_lost_track or @pending.any(each => each.since <= tick - timeout_ticks)
 }
 
 // Records that the correction that was sent on `tick` arrived. The simulator keeps only its newest,
@@ -197,7 +202,7 @@ pub spec fn Belief.keeps_promise(
   }
 
   // No doubt is made up, which would cost corrections on later ticks.
-  keeps_track = was.has_lost_track or was.pending.size == max_pending or not @has_lost_track
+  keeps_track = was.may_lose_track(tick) or not @has_lost_track
   adds_no_other = every each in @pending {
     each.shown == truth
       or any earlier in was.pending { each.shown == carried_on(road, earlier.shown) }

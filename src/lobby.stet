@@ -9,11 +9,8 @@ import ./driving
 import ./hub { Hub }
 import ./referee { Verdict }
 import ./road { Road }
-import ./units { Tick, max_seats, next_number, ticks_per_second }
+import ./units { Tick, max_seats, next_number, timeout_ticks }
 import ./wire { Hello, Message, Refusal, Request }
-
-// A session ends if the newest update that it has acknowledged is older than this.
-const timeout_ticks = 3 * ticks_per_second
 
 const max_invitations = 8
 

@@ -10,6 +10,9 @@ pub const tick_duration = 20ms
 // A number of ticks since the server started.
 pub type Tick = Size
 
+// A session ends if the newest update that it has acknowledged is this old.
+pub const timeout_ticks = 3 * ticks_per_second
+
 // Converts a length, a speed or an acceleration from micrometers.
 pub fn in_meters(micrometers: Int) -> F64 { F64(micrometers) / F64(meter) }
 

@@ -1,6 +1,7 @@
 import random
 import ./links { Link }
 import ./roads { car, ring }
+import ./units { timeout_ticks }
 
 fn View.corrected(edit self, tick: Tick, cars: [Motion?], zones: [Zone]) -> List<CarId> {
   proved require @is_valid(ring(0), tick) and every each in cars { fits(ring(0), each) }
@@ -82,4 +83,12 @@ fn corrections_of_a_steady_car(round_trip: Int) -> List<Tick> {
 
 test "a car that holds its speed stops being corrected, though acknowledgments take 1.2 s" {
   expect corrections_of_a_steady_car(60).last() == 61
+}
+
+type RoundTrip = Int where 0 <= it < timeout_ticks
+
+test "on any link that keeps its session, the first acknowledgment settles a steady car" (
+  round_trip: RoundTrip,
+) {
+  expect corrections_of_a_steady_car(round_trip).size == round_trip + 1
 }
