@@ -46,7 +46,7 @@ state that the server can be in. They assume that Stet's libraries work as docum
 
 | Rule | Proved | Where the proof stops, and tests take over |
 |-|-|-|
-| 1, 3 | On each tick, a driver's update has another car just when its acknowledged prediction, or a correction that may have arrived since, is out of tolerance, or when over 50 went unacknowledged. Each correction has the car's true state. With no corrections or verdicts, the driver gets only the heartbeat that's due. A driver's car moves exactly as predicted between reports. | That the prediction gives PROTOCOL.md's numbers (also tested against the demo's Python), and how often heartbeats come. |
+| 1, 3 | On each tick, a driver's update has another car just when its acknowledged prediction, or a correction that may have arrived since, is out of tolerance, or when the server has lost track of those, which it does only if one goes unacknowledged for 3 s. Each correction has the car's true state. With no corrections or verdicts, the driver gets only the heartbeat that's due. A driver's car moves exactly as predicted between reports. | That the prediction gives PROTOCOL.md's numbers (also tested against the demo's Python), and how often heartbeats come. |
 | 2 | A car that isn't in the update is within tolerance, whichever corrections have arrived. A tick and an acknowledgment each keep the server's record of those complete. | That this adds up over many ticks, on links that lose, repeat and reorder. It relies on a simulator that keeps to PROTOCOL.md. |
 | 4 | An error is tolerated just when it's within its zone's three limits, and never in a lane that isn't joined to the true one. Each limit is tighter when near than when far, and tightest on a collision course. A car is judged in the zone that's worked out for it and that driver alone. | The limits' values, and the geometry that picks the zone, which is tested against real contacts. |
 | 5 | A car follows the newest report that's due, which is newer than the last that its session used. A late acknowledgment changes nothing that a newer one settled, and a hello changes no session. | That an older key can't replace a newer session. Ignoring a late *correction* is the simulator's job. |

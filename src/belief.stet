@@ -6,9 +6,6 @@ import ./road { Road }
 import ./tolerance { Zone }
 import ./units { Tick, timeout_ticks }
 
-// With a car that changes on every tick, this allows for a round trip of about a second.
-const max_pending = 50
-
 // A correction that hasn't been acknowledged, carried on to the present. It also stands for any
 // that were sent after `since` and that it predicted exactly, as they'd change nothing.
 pub data Pending { since: Tick, shown: Motion? }
@@ -21,7 +18,6 @@ pub type Belief {
   // Whether a correction was dropped from `pending`, which the simulator may still be showing.
   pub readonly has_lost_track: Bool = false,
 }
-  claim @pending.size <= max_pending
 
 pub fn Belief.new() -> Belief {
   claim result.is_blank()
@@ -112,12 +108,15 @@ pub fn Belief.send(edit self, tick: Tick, truth: Motion?) {
   claim never panics
   claim @records_sending(old self, tick, truth)
 
-  if @pending.last() is some(newest) and newest.shown == truth { return }
-  if @pending.size == max_pending {
-    _ = @pending.remove(0)
+  // However long a simulator goes without acknowledging, only a few seconds' worth is kept.
+  claim every at in 1..@pending.size { @pending[at].since > tick - timeout_ticks }
+
+  if @pending.find_last_where(each => each.since <= tick - timeout_ticks) is some(at) and at > 0 {
+    @pending.remove_range(0, at)
     @has_lost_track = true
   }
 
+  if @pending.last() is some(newest) and newest.shown == truth { return }
   @pending.push(Pending { since: tick, shown: truth })
 }
 

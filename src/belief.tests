@@ -46,10 +46,11 @@ test "a late acknowledgment doesn't bring back an older correction" {
   expect belief == knowing(car(0, 20))
 }
 
-test "after too many unacknowledged corrections, only one that's remembered settles the car" {
+test "after 3 s of unacknowledged corrections, only one that's remembered settles the car" {
   var belief = knowing(car(0, 10))
   belief.send(1, car(0, 500))
-  for tick in 2..=51 { belief.send(tick, Motion { ..car(0, 10), offset: tick }) }
+  for tick in 2..=152 { belief.send(tick, Motion { ..car(0, 10), offset: tick }) }
+  expect belief.pending.size == 151
   belief.acknowledge(1)
   expect belief.is_wrong_about(car(0, 10))
   belief.acknowledge(2)

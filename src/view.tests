@@ -34,7 +34,7 @@ fn misbehave(edit rng: random.Rng, truth: Motion?) -> Motion? {
   }
 }
 
-type Delay = Int where 0 <= it <= 120
+type Delay = Int where 0 <= it <= 240
 
 test "a simulator is within tolerance whenever it's sent nothing" (
   seed: u32,
@@ -47,10 +47,10 @@ test "a simulator is within tolerance whenever it's sent nothing" (
   var up = Link.new<Tick>(Int(seed) + 2, 0.6, delay)
   var truth: Motion? = none, shown: Motion? = none, held = 0
   restlessness = rng.choice([0.02, 0.2, 1.0]) else 1.0
-  for now in 1..=500 {
+  for now in 1..=800 {
     truth = truth.map(motion => motion.predicted(road))
     shown = shown.map(motion => motion.predicted(road))
-    if now < 200 and rng.chance(restlessness) { truth = misbehave(edit rng, truth) }
+    if now < 400 and rng.chance(restlessness) { truth = misbehave(edit rng, truth) }
 
     corrections = view.update(road, now, [none, truth], [zone, zone])
     if corrections.is_empty() { expect zone.tolerates(road, shown, truth) }
