@@ -1,4 +1,6 @@
 import random
+import tasks
+import ./road
 import ./roads { car, crossroads }
 
 fn in_one_tick(cars: [Motion?]) -> List<Contact> {
@@ -53,4 +55,22 @@ test "in a crowd, the same pairs are found as by trying every pair" (seed: u32) 
   }
 
   expect in_one_tick(cars).map(each => each.cars) == expected
+}
+
+// Finds the contacts among 5,000 cars that stand 10 m apart, shared among straight roads with these
+// headings. It fails if that takes a whole tick. A test counts the work, so any machine agrees.
+fn contacts_on_long_roads(headings: [(Int, Int)]) -> List<Contact> {
+  lanes = List.filled_by(headings.size, at => {
+    (east, north) = headings[at]
+    start = at * 400_000_000
+    "\{\"points_mm\": [[{start}, 0], [{start + east * 50_000_000}, {north * 50_000_000}]]}"
+  })
+
+  network = road.parse("\{\"lanes\": [{lanes.join(", ")}]}")
+  cars = List.filled_by(5000, at => some(car(u16(at % lanes.size), 10 * (at / lanes.size))))
+  tasks.isolated(limits: tasks.Limits { cpu: :total(20ms) }, () => find(network, cars, cars))
+}
+
+test "the contacts on a long road to the northwest are found within a tick" {
+  expect contacts_on_long_roads([(-3, 4)]).is_empty()
 }
