@@ -74,3 +74,8 @@ fn contacts_on_long_roads(headings: [(Int, Int)]) -> List<Contact> {
 test "the contacts on a long road to the northwest are found within a tick" {
   expect contacts_on_long_roads([(-3, 4)]).is_empty()
 }
+
+test "contacts are found within a tick, whichever way the roads run" {
+  (east, north) = (each(1..=4), each(0..=4))
+  expect contacts_on_long_roads([(east, north), (-north, east)]).is_empty()
+}
