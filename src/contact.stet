@@ -25,6 +25,13 @@ pub data Contact { cars: (CarId, CarId), striker: Striker, x: i32, y: i32, closi
 // The car stays within `radius` of where it started.
 data Body { car: CarId, sweep: Sweep, velocity: Point, radius: F64 }
 
+// The map is cut into squares of this many meters, and only cars that share one are compared.
+const square_size = 20.0
+const strip_count = 1 << 17  // each way, which covers the whole map
+
+// A square that the body may reach during the tick.
+data Visit { square: Int, body: read Body }
+
 // Each pair is listed once, in order of their numbers.
 pub fn find(road: Road, before: [Motion?], after: [Motion?]) -> List<Contact> {
   require before.size == after.size <= max_car_count
@@ -39,19 +46,42 @@ pub fn find(road: Road, before: [Motion?], after: [Motion?]) -> List<Contact> {
     }
   }
 
-  // In this order, a car can only touch the next few.
-  bodies.sort_by(each => each.rank() - each.radius)
   var contacts = List<Contact>()
-  for at, one in bodies {
-    for other in bodies[at + 1..] {
-      if other.rank() - other.radius > one.rank() + one.radius { break }
-      found = if one.car < other.car { between(one, other) } else { between(other, one) }
-      if found is some(contact) { contacts.push(contact) }
+  for crowd in visits(bodies).chunks_by(each => each.square) {
+    for at, one in crowd {
+      for other in crowd[at + 1..] {
+        if between(one.body, other.body) is some(contact) { contacts.push(contact) }
+      }
     }
   }
 
+  // Two cars may share several squares.
   contacts.sort_by(each => each.cars)
+  contacts.dedup_by(each => each.cars)
   contacts
+}
+
+// Sorted by square, and then in the order of `bodies`.
+fn visits(bodies: [Body]) -> List<Visit> {
+  claim never panics
+
+  var found = List<Visit>()
+  for each in bodies {
+    (center, radius) = (each.sweep.start.center, each.radius)
+    for column in strip(center.x - radius)..=strip(center.x + radius) {
+      for row in strip(center.y - radius)..=strip(center.y + radius) {
+        found.push(Visit { square: column * strip_count + row, body: each })
+      }
+    }
+  }
+
+  found.sort_by_int(each => each.square)
+  found
+}
+
+// The column that an x is in, or the row that a y is in.
+fn strip(meters: F64) -> Int {
+  (meters / square_size + F64(strip_count / 2)).to_int_clamped(0, strip_count - 1)
 }
 
 fn body(road: Road, car: CarId, from: Motion, to: Motion) -> Body {
@@ -63,10 +93,6 @@ fn body(road: Road, car: CarId, from: Motion, to: Motion) -> Body {
   radius = vec2(car_length, car_width).length() / 2.0 + sweep.travel.length()
   Body { car, sweep, velocity, radius }
 }
-
-// How far the car is along a slanting line. Roads often run due north or east, and all of the cars
-// on one that was square to the line would have the same rank.
-fn Body.rank(self) -> F64 { @sweep.start.center.dot(vec2(0.8, 0.6)) }
 
 fn between(first: Body, second: Body) -> Contact? {
   reach = first.radius + second.radius

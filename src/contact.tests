@@ -1,10 +1,9 @@
 import random
 import tasks
 import ./road
-import ./roads { car, crossroads }
+import ./roads { car, crossroads, ring }
 
-fn in_one_tick(cars: [Motion?]) -> List<Contact> {
-  road = crossroads()
+fn in_one_tick(cars: [Motion?], road: Road = crossroads()) -> List<Contact> {
   find(road, cars, cars.map(each => each.map(motion => motion.predicted(road))))
 }
 
@@ -33,12 +32,25 @@ test "cars in neighboring lanes don't touch" {
   expect in_one_tick([car(0, 100, 120), car(3, 898, 120)]).is_empty()
 }
 
-test "in a crowd, the same pairs are found as by trying every pair" (seed: u32) {
-  road = crossroads()
+test "in a crowd, the same pairs are found as by trying every pair" (
+  seed: u32,
+  is_at_corner: Bool,
+) {
+  road = if is_at_corner { ring(0) } else { crossroads() }
   var rng = random.new(seed), cars = List<Motion?>()
   for _ in 0..20 {
-    lane = rng.choice<u16>([0, 3, 4]) else 0
-    cars.push(car(lane, rng.between(470, 530), rng.between(-120, 120)))
+    speed = rng.between(-120, 120)
+    cars.push(
+      if is_at_corner {
+        // A car that's far from the center line swings a long way in one tick.
+        Motion {
+          ..car(0, rng.between(497, 503), speed),
+          offset: rng.between(-50_000_000, 50_000_000),
+        }
+      } else {
+        car(rng.choice<u16>([0, 3, 4]) else 0, rng.between(470, 530), speed)
+      }
+    )
   }
 
   sweeps = cars.filter_map(each => each).map(from => {
@@ -54,7 +66,7 @@ test "in a crowd, the same pairs are found as by trying every pair" (seed: u32) 
     }
   }
 
-  expect in_one_tick(cars).map(each => each.cars) == expected
+  expect in_one_tick(cars, road).map(each => each.cars) == expected
 }
 
 // Finds the contacts among 5,000 cars that stand 10 m apart, shared among straight roads with these
