@@ -53,6 +53,12 @@ test "a collision course allows for a car that's stopped short by the end of its
   expect zone(car(1, 0, 60), car(2, 6, -120)) == :collision_course
 }
 
+test "a car that a braking driver would miss by 47 cm is on a collision course" {
+  // The gap is least after 1.1 s, when it has shrunk by 5.445 m.
+  ahead = Motion { ..car(0, 0), along: 110_415_000, speed: 10_100_000 }
+  expect zone(car(0, 100, 20, -9), ahead) == :collision_course
+}
+
 type Place = crossing | fork | corner
 
 fn any_car(edit rng: random.Rng, place: Place, spread: Int) -> Motion {
