@@ -101,3 +101,26 @@ test "cars that would touch if they went on as predicted are on a collision cour
     }
   }
 }
+
+// Carries both cars on a tick at a time, and returns the most that the first gains on the second.
+fn most_gained(one: Motion, other: Motion) -> Int {
+  road = crossroads()
+  var a = one, b = other, most = 0
+  for _ in 0..150 {
+    (a, b) = (a.predicted(road), b.predicted(road))
+    most = max(most, (a.along - one.along) - (b.along - other.along))
+  }
+
+  most
+}
+
+test "in one lane, a car is on a collision course just when the gap would get under 0.5 m" (
+  seed: u32,
+) {
+  var rng = random.new(seed)
+  own = Motion { ..car(0, 100, 0, rng.between(-50, 10)), speed: rng.between(0, 60_000_000) }
+  ahead = Motion { ..car(0, 100, 0, rng.between(-10, 50)), speed: rng.between(0, 30_000_000) }
+  touching = ahead.along + 4_500_000 + most_gained(own, ahead)
+  expect zone(own, Motion { ..ahead, along: touching + 499_000 }) == :collision_course
+  expect zone(own, Motion { ..ahead, along: touching + 501_000 }) != :collision_course
+}
