@@ -154,20 +154,33 @@ fn legs_meet(road: Road, one: Leg, other: Leg) -> Bool {
   proved require one.start.is_on(road) and other.start.is_on(road)
   claim never panics
 
-  if one.is_straight and other.is_straight { return come_close(one.sweep, other.sweep) }
-
-  // A straight line would cut the corner, so cars that are in range are followed a tick at a time.
-  distance = (other.sweep.start.center - one.sweep.start.center).length()
-  if distance > range(one.start, ticks_per_leg) + range(other.start, ticks_per_leg) { return false }
+  if not could_meet_in(one, other) { return false }
 
   var a = one.start, b = other.start
   for _ in 0..ticks_per_leg {
     invariant a.is_on(road) and b.is_on(road)
 
-    if come_close(step(road, edit a), step(road, edit b)) { return true }
+    if come_close(step(road, edit a), step(road, edit b), course_margin) { return true }
   }
 
   false
+}
+
+// A quick test, which spares most cars from being followed a tick at a time.
+fn could_meet_in(one: Leg, other: Leg) -> Bool {
+  if one.is_straight and other.is_straight {
+    return come_close(one.sweep, other.sweep, course_margin + stray(one.start) + stray(other.start))
+  }
+
+  // A straight line would cut the corner.
+  distance = (other.sweep.start.center - one.sweep.start.center).length()
+  distance <= range(one.start, ticks_per_leg) + range(other.start, ticks_per_leg)
+}
+
+// A sweep has a steady speed. In a straight leg, the car is at most this far ahead of it or behind.
+fn stray(car: Motion) -> F64 {
+  seconds = F64(ticks_per_leg) / F64(ticks_per_second)
+  in_meters(car.acceleration.abs()) * seconds * seconds / 8.0
 }
 
 // Carries the car on by a tick, and returns the way that it went.
@@ -177,6 +190,6 @@ fn step(road: Road, edit car: Motion) -> Sweep {
   Sweep.between(start, car.pose(road))
 }
 
-fn come_close(one: Sweep, other: Sweep) -> Bool {
-  footprint.first_touch(one, other, course_margin) is not none
+fn come_close(one: Sweep, other: Sweep, margin: F64) -> Bool {
+  footprint.first_touch(one, other, margin) is not none
 }
