@@ -206,6 +206,9 @@ fn Lobby.hear(edit self, key: Key, message: Message, overdue: Size) fails Refusa
     }
   }
 
+  // No other message ends a session.
+  claim before Lobby.end_session(_, _, _) { message is :goodbye }
+
   // The hub hears just what was said, and for the seat that has the key.
   claim before Hub.acknowledge(_, seat, ack) { message == :ack(ack) and is_admitted(seat) }
   claim before Hub.report(_, seat, report, _) { message == :report(report) and is_admitted(seat) }

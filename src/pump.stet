@@ -30,7 +30,8 @@ pub fn run(socket: Socket, edit lobby: Lobby) fails End {
   ]
 
   // Only a simulator's own message can start its session, move its car or acknowledge for it.
-  claim never uses Hub.join except [Lobby.hear]
+  claim never uses Hub.join except [Lobby.admit]
+  claim never uses Lobby.admit except [Lobby.hear]
   claim never uses Hub.report except [Lobby.hear]
   claim never uses Hub.acknowledge except [Lobby.hear]
   claim never uses Hub.acknowledge_verdict except [Lobby.hear]

@@ -68,6 +68,9 @@ pub fn Traffic.steer(self, road: Road, now: Tick, edit cars: [Motion?]) {
   claim never panics except [driving.rounded]
   claim every car in cars { fits(road, car) }
 
+  // No car is moved from where its contacts were judged.
+  claim every id, was in old cars { coasting(cars[id]) == coasting(was) }
+
   // It never touches a driver's car.
   claim every id in @count()..cars.size { cars[id] == (old cars)[id] }
 
@@ -96,6 +99,8 @@ pub fn Traffic.steer(self, road: Road, now: Tick, edit cars: [Motion?]) {
     cars[car] = Motion { ..motion, acceleration }
   }
 }
+
+spec fn coasting(car: Motion?) -> Motion? { Motion { ..(try car), acceleration: 0 } }
 
 // Sorted by lane, and then along it.
 fn in_road_order(cars: [Motion?]) -> List<Occupant> {
