@@ -37,6 +37,12 @@ test "a correction that may have arrived is put right, though the acknowledged o
   expect not belief.is_wrong_about(car(0, 10))
 }
 
+test "a correction that's repeated is remembered once" {
+  var belief = Belief {}
+  for tick in 1..=200 { belief.send(tick, car(0, 10)) }
+  expect belief.pending.size == 1 and not belief.has_lost_track
+}
+
 test "a late acknowledgment doesn't bring back an older correction" {
   var belief = Belief {}
   belief.send(1, car(0, 10))

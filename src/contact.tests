@@ -28,6 +28,12 @@ test "the verdict says who was driving into whom" {
   expect found.map(each => (each.striker, Int(each.closing_speed))) == [(expected, speed)]
 }
 
+test "a contact has its place on the map, and even a creeping car is the striker" {
+  creeping = Motion { ..car(4, 0), along: 95_499_000, speed: 100_000 }
+  expect in_one_tick([creeping, car(4, 100)])
+    == [Contact { cars: (0, 1), striker: :first, x: 500_000, y: -402_250, closing_speed: 100 }]
+}
+
 test "cars in neighboring lanes don't touch" {
   expect in_one_tick([car(0, 100, 120), car(3, 898, 120)]).is_empty()
 }

@@ -141,6 +141,7 @@ test "a driver who never acknowledges verdicts is taken off the road, and loses 
 
   expect hub.seats[ann].owed.map(each => each.number) == List.filled_by<Size>(256, i => i + 1)
   expect hub.world.cars[ann] is none
+  expect verdicts(hub.run(1)) == hub.seats[ann].owed[..16]
 
   hub.acknowledge_verdict(ann, 1)
   hub.drive(ann, car(0, 100))

@@ -47,6 +47,11 @@ test "a collision course doesn't cut a corner" {
   expect zone(car(0, 483, 10), parked, ring(0)) == :collision_course
 }
 
+test "a collision course allows for a wide swing around a corner" {
+  own = Motion { ..car(0, 499, 2), offset: -40_000_000 }
+  expect zone(own, Motion { ..car(0, 508), offset: -40_000_000 }, ring(0)) == :collision_course
+}
+
 test "a collision course allows for a car that's stopped short by the end of its lane" {
   own = Motion { ..car(0, 981, 68, -39), offset: -2_904_239 }
   expect zone(own, Motion { ..car(2, 6, -15, -24), offset: 2_635_448 }) == :collision_course

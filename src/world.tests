@@ -54,6 +54,16 @@ test "a computer car that's hit stops, and drives on five seconds later" {
   expect world.at(0).speed > 0
 }
 
+test "when two computer cars touch, both stop" {
+  var world = on_lanes(
+    `{"points_mm":[[-1000000,0],[3000000,0]],"cars":1},`
+      + `{"points_mm":[[1050000,-2050000],[1050000,1950000]],"cars":1}`
+  )
+  while world.advance().is_empty() { expect world.tick < 1000 }
+  _ = world.run(4)
+  expect world.at(0).speed == 0 and world.at(1).speed == 0
+}
+
 test "from the highest speed limit, computer cars stop short of a dead end and of each other" {
   var world = on_lanes(`{"points_mm":[[0,0],[6000000,0]],"speed_limit_kmh":200,"cars":3}`)
   expect world.run(200).is_empty()
