@@ -33,6 +33,10 @@ isn't your session.
 An update comes at least every 10 ticks. One with no corrections is a heartbeat. Acknowledge every
 update, since the session ends once the newest that was acknowledged is 3 s old.
 
+You aren't told when a session ends, or when the server restarts. So while updates are missing, send an
+ack of the newest tick, with no cars, every 200 ms or so. If the session has gone, that's refused with
+reason 3.
+
 ## Corrections
 A correction is a u16 car, and then either a byte 1 and the car's motion on the update's tick, or a
 byte 0 if the car isn't on the road. One tick may have several updates.
@@ -53,6 +57,9 @@ The server uses the report with the highest tick, and ignores those that come to
 report may be up to 50 ticks behind its clock, or 10 ahead, not counting any ticks that it's about to
 make up after a stall. Reports aren't acknowledged, so repeat a change on later ticks.
 
+After the server stalls, an update can set your clock back. Then report on every tick until you've
+passed the highest tick that you had reported, or else that older report would have the last word.
+
 ## Verdicts
 A simulator doesn't decide its own collisions. When two cars touch, each of their drivers is sent the
 same verdict, on every tick until that driver acknowledges it, even in a later session.
@@ -66,7 +73,8 @@ same verdict, on every tick until that driver acknowledges it, even in a later s
 | x, y | i32, i32 | mm on the map, midway between their centers |
 | closing speed | u32 | mm/s, square to the sides that met |
 
-Acknowledge every copy, and act only on the first. Up to 16 are sent on a tick, oldest first. A driver
+Acknowledge every copy, and act only on the first. A copy is the same in every field, and not just in
+its number, which a restarted server uses again. Up to 16 are sent on a tick, oldest first. A driver
 who leaves 256 unacknowledged is kept off the road until there are fewer, and its next report arrives.
 
 ## The prediction
