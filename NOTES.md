@@ -10,6 +10,17 @@
   SPEC.md's rule alone would leave the simulator wrong for good. So that's corrected too.
 - **Should a car that was kept off the road for 256 unacknowledged verdicts come back by itself?** It
   comes back with its driver's next report, so a simulator that reports only changes may stay unseen.
+- **Should a simulator that acknowledges heartbeats, but no cars, lose its session?** It keeps it, and
+  rule 1 has it sent every car on every tick. With enough of them, the traffic slows for everyone.
+- **Should a collision course use a computer car's real turn?** It uses the prediction, which takes the
+  first lane at a fork. So a car that's about to turn toward a driver has the tightest limits only once
+  it has turned.
+- **Should a contact wait for late reports?** It's ruled at once. So if a driver's reports are lost, a
+  crash can be ruled that they avoided, or one missed. Waiting would delay every verdict.
+- **May computer cars lock up for good?** They enter a junction even if the lane beyond it is full. On a
+  grid of 80 m blocks with a car for each 29 m, 95 of 100 had stopped for good within 17 minutes.
+- **Should tokens under 16 bytes be refused?** They get a warning. But guesses from forged addresses can
+  lock out a simulator that has one.
 
 ## Rules that must always hold
 1. On any tick when the prediction that my simulator acknowledged is outside its tolerance, it's
@@ -26,10 +37,11 @@
 ## Other rules
 - Every car is 4.5 m by 1.8 m, and points along its lane. The map is flat, so a bridge over another
   lane would count as a crossing.
-- Computer cars are numbered from 0 in the order of their lanes. The drivers' cars follow, in the order
-  of their names in TOKENS.
+- Computer cars are numbered from 0 in the order of their lanes. The drivers' cars follow, with their
+  names from TOKENS in sorted order. So adding a name can change other drivers' numbers.
 - Any address, public or private, gets 30 wrong guesses at a token under 16 bytes, and then one every
-  2 s. Longer tokens aren't limited, so nobody can lock out a simulator that has one.
+  2 s. Past 20,000 addresses, new ones share their limits. Longer tokens aren't limited, so guesses
+  can't lock out a simulator that has one.
 - A simulator that hasn't reported has no car. It's sent all of the traffic, at the far tolerance.
 - Contacts are judged on the server's picture, in which a driver's last report is carried on. A report
   that arrives afterward doesn't overturn a verdict, and a car hits nothing on the way if a report

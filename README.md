@@ -15,7 +15,7 @@ In another terminal, park one driver and have the other run into it. Both print 
     TOKEN=change-me-0123456789 demo/simulator.py 127.0.0.1:7400 demo/town.json --along 30 --seconds 5 &
     TOKEN=change-me-9876543210 demo/simulator.py 127.0.0.1:7400 demo/town.json --speed 10 --seconds 5
 
-TOKENS names up to 32 simulators. Give each a token of 16 or more random bytes. Nothing is encrypted,
+TOKENS names up to 32 simulators. Give each a token of 16 to 1,156 random bytes. Nothing is encrypted,
 so keep the server on a network that you trust. It logs joins, departures and verdicts, and saves
 nothing. SIGTERM stops it. It exits with 2 for a bad option, token or road, and 1 for other failures.
 
@@ -38,7 +38,8 @@ which are numbered from 0, as in demo/town.json.
 | near: within 100 m | 25 cm | 10 cm | 0.5 m/s |
 | far | 2 m | 50 cm | 2 m/s |
 
-A car that's shown in the wrong lane, or that has come or gone, is out of tolerance at any distance.
+A car that's shown in the wrong lane, or that has come or gone, is out of tolerance at any distance. Where
+one lane leads to the next, the error is measured across the joint.
 
 ## What's proved, and what's tested
 The numbers are those of the rules in NOTES.md. Each proof is about one request or one tick, from any
@@ -64,8 +65,10 @@ checked at run time, and the proof also assumes that memory doesn't run out.
 - A name that the token library returns is one that it listed, and a UDP sender has an address.
 - There are fewer than 2^56 ticks, and verdicts.
 
-With 5,000 computer cars and 32 simulators, a tick took about 10 ms of its 20, on one core. If all
-32 stay connected but acknowledge no cars, the traffic slows to about half speed.
+With 5,000 computer cars and 32 simulators in a city of 5.5 km square, a tick took about 10 ms of its
+20, on one core. With all of them moving on 2.5 km of a 20-lane road it took 19 ms, and more at extreme
+speeds. If all 32 stay connected but acknowledge no cars, the traffic slows to about a quarter speed. A
+flood can crowd out simulators' datagrams, and reading it holds up a tick by about 5 ms.
 
 ## The code
 | In src/ | Job |
