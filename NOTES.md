@@ -1,22 +1,6 @@
 # Notes
 
 ## Open questions
-- **Who drives the computer cars?** SPEC.md doesn't say. The server does, with a simple model that
-  follows the car ahead and takes turns at junctions.
-- **What are the tolerances, and what's "nearby" or "a collision course"?** SPEC.md gives no
-  numbers, so those in README.md were chosen here. Nobody has tried them with a driver in a simulator.
-- **Is the acknowledged prediction the only one that counts?** A simulator may hold a correction
-  whose acknowledgment was lost. If that one drifts while the acknowledged one comes right again,
-  SPEC.md's rule alone would leave the simulator wrong for good. So that's corrected too.
-- **Should a car that was kept off the road for 256 unacknowledged verdicts come back by itself?** It
-  comes back with its driver's next report, so a simulator that reports only changes may stay unseen.
-- **Should a simulator that acknowledges heartbeats, but no cars, lose its session?** It keeps it, and
-  rule 1 has it sent every car on every tick. With enough of them, the traffic slows for everyone.
-- **Should a collision course use a computer car's real turn?** It uses the prediction, which takes the
-  first lane at a fork. So a car that's about to turn toward a driver has the tightest limits only once
-  it has turned.
-- **Should a contact wait for late reports?** It's ruled at once. So if a driver's reports are lost, a
-  crash can be ruled that they avoided, or one missed. Waiting would delay every verdict.
 - **May computer cars lock up for good?** They enter a junction even if the lane beyond it is full. On a
   grid of 80 m blocks with a car for each 29 m, 95 of 100 had stopped for good within 17 minutes.
 - **Should tokens under 16 bytes be refused?** They get a warning. But guesses from forged addresses can
@@ -35,6 +19,12 @@
 7. Nobody else can move my car, or end my session.
 
 ## Other rules
+- The server drives the computer cars, and the tolerances are those in README.md.
+- A correction that may have arrived, but isn't acknowledged, is corrected too if it drifts.
+- A simulator that acknowledges heartbeats, but no cars, keeps its session, and is sent every car on
+  every tick.
+- A collision course uses the prediction, and not a computer car's real turn. So a car that's about to
+  turn toward a driver has the tightest limits only once it has turned.
 - Every car is 4.5 m by 1.8 m, and points along its lane. The map is flat, so a bridge over another
   lane would count as a crossing.
 - Computer cars are numbered from 0 in the order of their lanes. The drivers' cars follow, with their
@@ -43,9 +33,10 @@
   2 s. Past 20,000 addresses, new ones share their limits. Longer tokens aren't limited, so guesses
   can't lock out a simulator that has one.
 - A simulator that hasn't reported has no car. It's sent all of the traffic, at the far tolerance.
-- Contacts are judged on the server's picture, in which a driver's last report is carried on. A report
-  that arrives afterward doesn't overturn a verdict, and a car hits nothing on the way if a report
-  makes it jump.
+- Contacts are judged on the server's picture, in which a driver's last report is carried on. A verdict
+  doesn't wait for late reports, and none overturns it. A car hits nothing on the way if a report makes
+  it jump.
+- A car that was kept off the road for its verdicts comes back with its driver's next report.
 - Two cars are in the same contact until they've been apart for more than a second.
 - A verdict names who was driving into whom, and not who's to blame. A motion has no sideways speed, so
   a sideswipe names neither.
