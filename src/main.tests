@@ -2,7 +2,9 @@
 // from PROTOCOL.md, and use none of the server's code for it.
 import sha256
 import tasks
-import server/scenarios { checkpoint, main_host, send_sigterm, udp_connect_to, write_bytes }
+import server/scenarios {
+  checkpoint, main_host, send_sigterm, start_command, udp_connect_to, write_bytes,
+}
 
 with scenarios
 
@@ -11,8 +13,11 @@ const straight_road = `{"lanes":[{"points_mm":[[0,0],[5000000,0]]}]}`
 fn token_of(name: Str) -> Text { "{name}-0123456789abcdef" }
 
 fn with_server(road_file: Str = straight_road, scenario: fn()) {
-  tokens = "TOKENS=bo:{token_of("bo")},ann:{token_of("ann")}"
-  settings = ["--listen", "127.0.0.1:8090", "--road", "road.json", tokens]
+  with_tokens("bo:{token_of("bo")},ann:{token_of("ann")}", road_file, scenario)
+}
+
+fn with_tokens(tokens: Str, road_file: Str = straight_road, scenario: fn()) {
+  settings = ["--listen", "127.0.0.1:8090", "--road", "road.json", "TOKENS={tokens}"]
   scenarios.run(main, settings: settings, files: [("road.json", road_file)], () => {
     for client in ["ann", "bo", "stranger"] { udp_connect_to(client, 8090) }
     scenario()
@@ -366,6 +371,36 @@ test "no token or session is logged" {
       expect not since.was_logged(secret) and not since.output().contains(secret)
     }
   })
+}
+
+// `secrets` are the tokens that are in the setting.
+fn expect_refused_at_start(tokens: Str, secrets: [Text]) {
+  files = [("road.json", straight_road.bytes)]
+  scenarios.run(main, autostart: false, settings: ["TOKENS={tokens}"], files: files, () => {
+    server = start_command("--listen 127.0.0.1:8090 --road road.json")
+    expect server.wait_for_exit(1s) == 2 and server.stdout().is_empty()
+    expect server.stderr().contains("16 to 1,156 bytes")
+    expect secrets.all(each => not server.stderr().contains(each))
+  })
+}
+
+fn expect_can_join(tokens: Str, secrets: [Text]) {
+  with_tokens(tokens, () => {
+    for nonce, token in secrets {
+      welcome = send("ann", hello(u64(nonce), token))
+      expect welcome.starts_with(datagram(0x81, u64(nonce), []))
+    }
+  })
+}
+
+test "a token of 15 bytes, or of 1,157, stops the server before it listens" {
+  (good, bad) = (token_of("ann"), "Q".repeat(each(15, 1157)))
+  expect_refused_at_start("ann:{good},bo:{bad}", [good, bad])
+}
+
+test "simulators with tokens of 16 and 1,156 bytes can join" {
+  (shortest, longest) = ("Q".repeat(16), "Z".repeat(1156))
+  expect_can_join("ann:{shortest},bo:{longest}", [shortest, longest])
 }
 
 test "a wrong token is refused" {
