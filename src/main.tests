@@ -1,5 +1,6 @@
 // These tests run the real main on a simulated network and clock. They spell out each datagram
 // from PROTOCOL.md, and use none of the server's code for it.
+import json
 import sha256
 import tasks
 import server/scenarios {
@@ -401,6 +402,50 @@ test "a token of 15 bytes, or of 1,157, stops the server before it listens" {
 test "simulators with tokens of 16 and 1,156 bytes can join" {
   (shortest, longest) = ("Q".repeat(16), "Z".repeat(1156))
   expect_can_join("ann:{shortest},bo:{longest}", [shortest, longest])
+}
+
+table Length | bytes: Int {
+  tiny       | 4
+  just_short | 15
+  shortest   | 16
+  longest    | 1156
+  just_long  | 1157
+  huge       | 20_000
+}
+
+// These are where a token's bytes could be counted wrongly.
+table Spelling | start: Str {
+  plain        | "Q"
+  colon        | "Q:"
+  accent       | "é"
+  escaped      | "\\"
+}
+
+// A name can have several tokens.
+data Listed { is_anns: Bool, length: Length, spelling: Spelling }
+type Listing = List<Listed> where 1 <= it.size <= 3
+
+test "the server starts only if every token is hard to guess, and then each can join" (
+  listing: Listing,
+  is_json: Bool,
+) {
+  var names = Map<Text, Text>()
+  for at, Listed { is_anns, length, spelling } in listing {
+    start = "{spelling.start}{at}"
+    names[start + "Z".repeat(length.bytes - start.size)] = if is_anns { "ann" } else { "bo" }
+  }
+
+  tokens = if is_json {
+    json.encode(names)
+  } else {
+    names.map((token, name) => "{name}:{token}").join(",")
+  }
+
+  if names.all((token, _) => token.size >= 16 and hello(0, token).size <= 1200) {
+    expect_can_join(tokens, names.keys())
+  } else {
+    expect_refused_at_start(tokens, names.keys())
+  }
 }
 
 test "a wrong token is refused" {
