@@ -3,8 +3,6 @@
 ## Open questions
 - **May computer cars lock up for good?** They enter a junction even if the lane beyond it is full. On a
   grid of 80 m blocks with a car for each 29 m, 95 of 100 had stopped for good within 17 minutes.
-- **Should tokens under 16 bytes be refused?** They get a warning. But guesses from forged addresses can
-  lock out a simulator that has one.
 
 ## Rules that must always hold
 1. On any tick when the prediction that my simulator acknowledged is outside its tolerance, it's

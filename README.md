@@ -15,9 +15,9 @@ In another terminal, park one driver and have the other run into it. Both print 
     TOKEN=change-me-0123456789 demo/simulator.py 127.0.0.1:7400 demo/town.json --along 30 --seconds 5 &
     TOKEN=change-me-9876543210 demo/simulator.py 127.0.0.1:7400 demo/town.json --speed 10 --seconds 5
 
-TOKENS names up to 32 simulators. Give each a token of 16 to 1,156 random bytes. Nothing is encrypted,
-so keep the server on a network that you trust. It logs joins, departures and verdicts, and saves
-nothing. SIGTERM stops it. It exits with 2 for a bad option, token or road, and 1 for other failures.
+TOKENS names up to 32 simulators. Give each a random token, which must be 16 to 1,156 bytes. Nothing is
+encrypted, so keep the server on a network that you trust. It logs joins, departures and verdicts, and
+saves nothing. SIGTERM stops it. It exits with 2 for a bad option, token or road, and 1 for other failures.
 
 ## The road
 The server and every simulator need the very same file. It's a JSON object with a list of `lanes`,
@@ -73,7 +73,7 @@ flood can crowd out simulators' datagrams, and reading it holds up a tick by abo
 ## The code
 | In src/ | Job |
 |-|-|
-| main, pump, lobby, wire | settings, the socket and the clock, sessions, and bytes |
+| main, tokens, pump, lobby, wire | settings, the socket and the clock, sessions, and bytes |
 | hub | each tick's work, with no input or output |
 | view, belief, tolerance, survey | what each simulator shows, and when to correct it |
 | world, reports, motion, road, units | where the cars really are |
