@@ -34,7 +34,7 @@ fn datagram(kind: u8, id: u64, body: [u8]) -> List<u8> {
   concat([['S', 'T', 1, kind], id.be_bytes(), body])
 }
 
-fn hello(nonce: u64, token: Str, road_file: Str = straight_road) -> List<u8> {
+fn hello(nonce: u64, token: [u8], road_file: Str = straight_road) -> List<u8> {
   datagram(0x01, nonce, concat([sha256.sha256(road_file), token]))
 }
 
@@ -451,6 +451,16 @@ test "the server starts only if every token is hard to guess, and then each can 
 test "a wrong token is refused" {
   with_server(() => {
     expect send("stranger", hello(7, "guess")) == datagram(0x82, 7, [1])
+  })
+}
+
+test "100 wrong tokens from one address are all refused as wrong, and lock nobody out" {
+  with_server(() => {
+    for nonce in 0..100 {
+      expect send("ann", hello(u64(nonce), nonce.zero_pad(8))) == datagram(0x82, u64(nonce), [1])
+    }
+
+    _ = join("ann")
   })
 }
 
