@@ -155,7 +155,7 @@ fn address_of(peer: Peer) -> addr.Addr {
 }
 
 fn Lobby.token_owner(self, peer: Peer, token: Str) -> Text fails Refusal {
-  claim succeeds or fails :wrong_token or fails :try_later
+  claim succeeds or fails :wrong_token
   claim if succeeds {
     any auth.verify_token_text(text, tokens) returned some(proof) {
       text == token and identical(tokens, @tokens) and proof.subject == result

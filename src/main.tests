@@ -464,6 +464,14 @@ test "100 wrong tokens from one address are all refused as wrong, and lock nobod
   })
 }
 
+test "a wrong token is refused as wrong, whatever its bytes and its length" (byte: u8) {
+  with_server(() => {
+    for size in [0, 1, 15, 16, 1156, 1157, 9000] {
+      expect send("ann", hello(7, List.filled(size, byte))) == datagram(0x82, 7, [1])
+    }
+  })
+}
+
 test "a simulator with another road is refused" {
   with_server(() => {
     expect send("ann", hello(7, token_of("ann"), "another")) == datagram(0x82, 7, [2])
