@@ -27,9 +27,6 @@
   lane would count as a crossing.
 - Computer cars are numbered from 0 in the order of their lanes. The drivers' cars follow, with their
   names from TOKENS in sorted order. So adding a name can change other drivers' numbers.
-- Any address, public or private, gets 30 wrong guesses at a token under 16 bytes, and then one every
-  2 s. Past 20,000 addresses, new ones share their limits. Longer tokens aren't limited, so guesses
-  can't lock out a simulator that has one.
 - A simulator that hasn't reported has no car. It's sent all of the traffic, at the far tolerance.
 - Contacts are judged on the server's picture, in which a driver's last report is carried on. A verdict
   doesn't wait for late reports, and none overturns it. A car hits nothing on the way if a report makes

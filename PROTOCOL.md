@@ -17,12 +17,11 @@ and a u64 id. Numbers are big-endian. A datagram that isn't exactly one request 
 
 | Reason | Meaning |
 |-|-|
-| 1 | The token is wrong. |
+| 1 | The token is wrong. A right one is 16 to 1,156 bytes, and a hello with a longer one gets this too. |
 | 2 | The road file isn't the server's. |
 | 3 | There's no such session for this address. Say hello again, with a new nonce. |
 | 4 | The tick is too far from the server's clock. |
 | 5 | The reported motion is out of range, or isn't on the road. |
-| 6 | The token is under 16 bytes, and too many like it from this address were wrong. Try later. |
 
 ## A session
 Send a hello every 200 ms or so, until a welcome with its nonce arrives. Forget all cars, and send an

@@ -52,7 +52,7 @@ state that the server can be in. They assume that Stet's libraries work as docum
 | 4 | An error is tolerated just when it's within its zone's three limits, and never in a lane that isn't joined to the true one. Each limit is tighter when near than when far, and tightest on a collision course. A car is judged in the zone that's worked out for it and that driver alone. | The limits' values, and the geometry that picks the zone, which is tested against real contacts. |
 | 5 | A car follows the newest report that's due, which is newer than the last that its session used. A late acknowledgment changes nothing that a newer one settled, and a hello changes no session. | That an older key can't replace a newer session. Ignoring a late *correction* is the simulator's job. |
 | 6 | Each contact that's found gets one verdict, unless its cars are still in an earlier one. That same verdict is owed to both drivers and nobody else, until each acknowledges it with a key to their own seat. The oldest that are owed are in the driver's update on every tick. | Finding the contacts, what a verdict says of them, and how long a contact lasts. |
-| 7 | A message changes no seat, session or car, unless it has a key that the seat gave to the sender's address. A key is random, and is given only for that seat's token. With no key or token, a sender gets only a refusal or nothing, whoever has a session. A tick ends only a session that has timed out, and moves a driver's car only by its own reports, or off the road while it's owed too many verdicts. | That a right token and valid messages are accepted, the limit on guesses, and that the log has no token or key. Anyone who can read the traffic can learn both. |
+| 7 | A message changes no seat, session or car, unless it has a key that the seat gave to the sender's address. A key is random, and is given only for that seat's token. With no key or token, a sender gets only a refusal or nothing, whoever has a session. A tick ends only a session that has timed out, and moves a driver's car only by its own reports, or off the road while it's owed too many verdicts. | That a right token and valid messages are accepted, the tokens' sizes, and that the log has no token or key. Anyone who can read the traffic can learn both. |
 
 Each update is proved to be addressed to its own seat's session. Its bytes, reading a request from
 bytes, the socket and the clock are only tested. So are the computer cars' driving, and the errors for a
@@ -62,7 +62,7 @@ bad road file.
 checked at run time, and the proof also assumes that memory doesn't run out.
 - A contact's place and speed are finite and in range, and so is a computer car's acceleration. Both are
   floats, and are tested with generated reports on a road at the file's limits.
-- A name that the token library returns is one that it listed, and a UDP sender has an address.
+- A name that the token library returns is one that it listed.
 - There are fewer than 2^56 ticks, and verdicts.
 
 With 5,000 computer cars and 32 simulators in a city of 5.5 km square, a tick took about 10 ms of its

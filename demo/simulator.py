@@ -18,7 +18,7 @@ PREFIX = b"ST\x01"
 HELLO, ACK, REPORT, GOODBYE, VERDICT_ACK = 1, 2, 3, 4, 5
 WELCOME, REFUSAL, UPDATE, VERDICT = 0x81, 0x82, 0x83, 0x84
 NO_SESSION = 3
-REASONS = {1: "wrong token", 2: "wrong road", 4: "wrong time", 5: "wrong motion", 6: "try later"}
+REASONS = {1: "wrong token", 2: "wrong road", 4: "wrong time", 5: "wrong motion"}
 TICK_SECONDS = 0.02
 METER = 1_000_000
 MAX_SPEED = 120 * METER

@@ -1,8 +1,6 @@
 // Decides which seat a datagram speaks for, and where each seat's updates go.
-import addr
 import net { Peer }
 import server/auth
-import server/auth_throttle
 import server/config
 import ./contact
 import ./driving
@@ -47,7 +45,7 @@ pub fn Lobby.new(take tokens: config.Tokens, take road: Road, road_digest: [u8; 
 // Returns the datagram to send back, if there is one. It's never larger than the request.
 // `overdue` is how many ticks the server is about to make up.
 pub fn Lobby.handle(edit self, sender: Peer, request: Request, overdue: Size = 0) -> List<u8>? {
-  claim never panics except [Lobby.seat_named, address_of]
+  claim never panics except [Lobby.seat_named]
 
   // A message can't touch a seat, its session or its car, unless it has a key that the seat gave
   // out, and comes from the address that the key was given to.
@@ -67,13 +65,13 @@ pub fn Lobby.handle(edit self, sender: Peer, request: Request, overdue: Size = 0
   // Nor does it earn a key to any seat but its token's.
   claim if request is :hello(nonce, hello) {
     @seats == old @seats
-      or any Lobby.token_owner(_, _, token) returned name {
+      or any Lobby.token_owner(_, token) returned name {
         token == hello.token and @gives_key_only_to(old self, name, sender, nonce, result)
       }
   }
 
   // The reply to a wrong token says no more than that.
-  claim every Lobby.token_owner(_, _, _) failed reason {
+  claim every Lobby.token_owner(_, _) failed reason {
     request is :hello(nonce, _) and result == wire.refusal(nonce, reason)
   }
 
@@ -131,12 +129,12 @@ fn Lobby.greet(edit self, peer: Peer, nonce: u64, hello: Hello) -> List<u8> fail
   claim @changes_only_invitations(old self)
   claim if fails { @seats == old @seats }
   claim if succeeds {
-    any Lobby.token_owner(_, _, token) returned name {
+    any Lobby.token_owner(_, token) returned name {
       token == hello.token and @gives_key_only_to(old self, name, peer, nonce, result)
     }
   }
 
-  name = @token_owner(peer, hello.token)
+  name = @token_owner(hello.token)
 
   // With another road, the simulator's predictions wouldn't be the ones that the server runs.
   if hello.road_digest != @road_digest { fail :wrong_road }
@@ -150,24 +148,17 @@ fn Lobby.seat_named(self, name: Str) -> Size {
   @seats.find_where(each => each.name == name) else panic("every token's name has a seat")
 }
 
-fn address_of(peer: Peer) -> addr.Addr {
-  peer.endpoint()?.address else panic("a UDP sender has an address")
-}
-
-fn Lobby.token_owner(self, peer: Peer, token: Str) -> Text fails Refusal {
+// A token is too long to guess, so wrong ones aren't limited.
+fn Lobby.token_owner(self, token: [u8]) -> Text fails Refusal {
   claim succeeds or fails :wrong_token
   claim if succeeds {
     any auth.verify_token_text(text, tokens) returned some(proof) {
-      text == token and identical(tokens, @tokens) and proof.subject == result
+      text.bytes == token and identical(tokens, @tokens) and proof.subject == result
     }
   }
 
-  source = auth_throttle.from_forwarded(address_of(peer)).unless_long_token_text(token)
-  match auth_throttle.attempt(source, () => auth.verify_token_text(token, @tokens)?.subject) {
-    :valid(name) => name
-    :invalid => fail :wrong_token
-    :try_later => fail :try_later
-  }
+  text = token.utf8() else fail :wrong_token
+  auth.verify_token_text(text, @tokens)?.subject else fail :wrong_token
 }
 
 // A hello that's repeated gets the same key.

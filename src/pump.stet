@@ -7,7 +7,10 @@ import ./driving
 import ./hub { Hub }
 import ./lobby { Lobby, Outgoing }
 import ./units { tick_duration }
-import ./wire { max_datagram_size }
+import ./wire
+
+// The most that UDP can carry. So even a hello that's too long is read, and told that it's wrong.
+const max_received_size = 65_527
 
 // When a tick is overdue, datagrams are read first for at most this long. So a flood can't slow the
 // clock, and a server that's catching up still hears acknowledgments.
@@ -26,7 +29,6 @@ pub fn run(socket: Socket, edit lobby: Lobby) fails End {
     contact.thousandths,
     driving.rounded,
     Lobby.seat_named,
-    lobby.address_of,
   ]
 
   // Only a simulator's own message can start its session, move its car or acknowledge for it.
@@ -62,10 +64,11 @@ fn send(socket: Socket, outgoing: Outgoing) {
 
 fn listen_until(socket: Socket, edit lobby: Lobby, due: MonotonicTime) fails End {
   var datagram = List<u8>()
+  datagram.reserve(max_received_size + 1)  // Receiving is faster with room to spare.
   while Clock.monotonic() < due {
     datagram.clear()
     patience = due - Clock.monotonic()
-    match tasks.limit_waits(patience, () => Udp.receive(socket, edit datagram, max_datagram_size)) {
+    match tasks.limit_waits(patience, () => Udp.receive(socket, edit datagram, max_received_size)) {
       :ok(_, sender) => answer(socket, edit lobby, due, sender, datagram)
       :refused | :timed_out => {}
       :canceled => if tasks.is_canceled() { fail :canceled }
@@ -76,7 +79,7 @@ fn listen_until(socket: Socket, edit lobby: Lobby, due: MonotonicTime) fails End
   deadline = Clock.monotonic() + max_overdue_reading
   while Clock.monotonic() < deadline {
     datagram.clear()
-    :ok(_, sender) = Udp.receive_now(socket, edit datagram, max_datagram_size) else return
+    :ok(_, sender) = Udp.receive_now(socket, edit datagram, max_received_size) else return
     answer(socket, edit lobby, due, sender, datagram)
   }
 }

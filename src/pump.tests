@@ -54,7 +54,11 @@ fn worst_delay(cost: Duration) -> Duration {
   sim.set_max_delay(0ms)  // Or else each call of the fake would add to `cost`.
   var lobby = Lobby.new(config.tokens_from_env("TOKENS"), crossroads(), [0; 32])
   ann = net.fake_sender([10, 0, 0, 1], 4000)
-  welcome = lobby.handle(ann, :hello(1, wire.Hello { road_digest: List.filled(32, u8(0)), token }))
+  welcome = lobby.handle(ann, :hello(1, wire.Hello {
+    road_digest: List.filled(32, u8(0)),
+    token: token.bytes,
+  }))
+
   session = welcome?.be64(12) else panic("a welcome has the session")
   expect lobby.handle(ann, :message(session, :ack(hub.Ack { tick: 0, cars: [] }))) is none
 

@@ -10,7 +10,7 @@ import ./units { CarId, Tick }
 import ./view { Correction }
 
 // With its headers, a datagram of this size fits any ordinary link without being fragmented.
-pub const max_datagram_size = 1200
+const max_datagram_size = 1200
 
 const update_header_size = 21
 const max_correction_size = 25
@@ -32,7 +32,7 @@ table Kind    | code: u8 {
   verdict     | 0x84
 }
 
-pub data Hello { road_digest: List<u8>, token: Text }
+pub data Hello { road_digest: List<u8>, token: List<u8> }
 
 // What a simulator can say in a session.
 pub type Message =
@@ -50,7 +50,6 @@ pub table Refusal | code: u8 {
   no_session      | 3
   wrong_time      | 4
   wrong_motion    | 5
-  try_later       | 6
 }
 
 data Malformed {}
@@ -79,7 +78,7 @@ fn read_request(edit input: Cursor) -> Request {
 
 fn read_hello(edit input: Cursor) -> Hello {
   road_digest = input.bytes(32)
-  token = input.bytes(input.remaining()).utf8() else fail Malformed {}
+  token = input.bytes(input.remaining())
   Hello { road_digest, token }
 }
 
