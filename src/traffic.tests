@@ -1,4 +1,5 @@
 // These tests watch the computer cars from outside, and use none of the code that drives them.
+import random
 import ./world { World }
 
 const roomy: [u8] = embed "../test/roads/roomy.json"
@@ -42,5 +43,77 @@ test "in a roomy town, no car that's first in line is passed over for a minute" 
     has_left = has_left or town.at(70).lane != 23
     expect has_left or town.world.tick < minute
     for car, ticks in town.stood { expect ticks <= minute or not town.is_first_in_line(car) }
+  }
+}
+
+// Points are in millimeters.
+data Point { x: Int, y: Int }
+
+fn lane(from: Point, to: Point, fields: Str) -> Text {
+  "\{\"points_mm\": [[{from.x}, {from.y}], [{to.x}, {to.y}]], {fields}}"
+}
+
+fn road_file(lanes: [Text]) -> List<u8> { "\{\"lanes\": [{lanes.join(", ")}]}".into_bytes() }
+
+// A point on the right-hand side of a street that runs east, north, west or south through 0.
+fn on_street(heading: Int, ahead: Int) -> Point {
+  (dx, dy) = [(1, 0), (0, 1), (-1, 0), (0, -1)][heading % 4]
+  Point { x: dx * ahead + dy * 1750, y: dy * ahead - dx * 1750 }
+}
+
+// Lanes 0 to 3 lead into one junction, and 4 to 7 lead out of it, with room for every car.
+fn crossroads(seed: u32) -> List<u8> {
+  var rng = random.new(seed), ins = List<Text>(), outs = List<Text>(), turns = List<Text>()
+  edge = rng.between(6000, 12_000)
+  for heading in 0..4 {
+    (cars, line, first) = (rng.between(0, 6), on_street(heading, -edge), 8 + 3 * heading)
+    start = on_street(heading, -edge - max(cars, 1) * rng.between(10_000, 60_000))
+    limit = "\"speed_limit_kmh\": {rng.between(20, 100)}"
+    ins.push(
+      lane(start, line, "{limit}, \"cars\": {cars}, \"next\": {[first, first + 1, first + 2]}")
+    )
+    outs.push(lane(on_street(heading, edge), on_street(heading, 900_000), limit))
+    for onward in [heading, (heading + 1) % 4, (heading + 3) % 4] {
+      fields =
+        "\"junction\": 0, \"next\": [{4 + onward}], \"speed_limit_kmh\": {rng.between(15, 100)}"
+      turns.push(lane(line, on_street(onward, edge), fields))
+    }
+  }
+
+  road_file(ins + outs + turns)
+}
+
+// From the car's front bumper, less what it needs to stop at 9 m/s², in meters.
+fn Watch.stopping_margin(self, car: Int) -> F64 {
+  in_meters(@to_line(car)) - 2.25 - in_meters(@at(car).speed).powi(2) / 18.0
+}
+
+test "cars go through a junction in the order in which they stopped, and all get through" (
+  seed: u32,
+) {
+  var junction = Watch(crossroads(seed))
+  count = junction.stood.size
+  var stopped_at = List.filled<Int?>(count, none), could_stop_at = List.filled(count, 0)
+  var waiting = List.filled_by(count, car => car)
+  while not waiting.is_empty() {
+    junction.tick()
+    now = junction.world.tick
+    expect now < minute + count * 15 * second
+    for car in waiting {
+      if junction.stopping_margin(car) > 0.05 { could_stop_at[car] = now }
+      if junction.stood[car] > 0 and junction.is_first_in_line(car) {
+        stopped_at[car] = stopped_at[car] else now
+      }
+    }
+
+    // A car enters when its front bumper crosses the line.
+    entering = waiting.filter(car => junction.to_line(car) < 2250 * meter / 1000)
+    waiting.retain(car => not entering.has(car))
+    for car in entering {
+      for other in waiting {
+        since = stopped_at[other] else continue
+        expect (stopped_at[car] else now, car) < (since, other) or could_stop_at[car] < since
+      }
+    }
   }
 }
