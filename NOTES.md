@@ -15,6 +15,8 @@
 5. A late datagram never replaces newer state.
 6. A contact gets one verdict, and both drivers get the same one.
 7. Nobody else can move my car, or end my session.
+8. A computer car that's first in line at a junction, and has room, gets its turn, unless a driver is
+   in the way.
 
 ## Other rules
 - The server drives the computer cars, and the tolerances are those in README.md.
@@ -42,5 +44,10 @@
 - Computer cars never change lanes, always take the same turn at a given fork, and stay at a dead end.
   They look out only for cars on their own route or at the same junction, and not for a driver who is
   over 2.3 m from the center of the lane that was reported.
+- Computer cars that have stopped at a junction go in the order in which they stopped, and a tie goes to
+  the lower number. Those that haven't stopped come next, nearest first. One goes out of turn only if it
+  can no longer stop, at 9 m/s², so a car may brake hard for a junction.
+- A car has stopped at a junction once it stands, at under 0.1 m/s, with its center within 6.75 m of it.
+- A computer car gives way to a driver who is nearer to the junction, or in it, on another of its lanes.
 - If the server falls up to a second behind, it runs ticks back to back, with the reports that were
   sent for them. After a longer stall, the traffic goes on from where it was.

@@ -25,6 +25,11 @@ pub fn acceleration(speed: F64, wanted_speed: F64, obstacles: [Obstacle]) -> Acc
 
 pub fn emergency_stop(speed: F64) -> Acceleration { rounded(speed, -hardest_braking) }
 
+// The spare centimeter covers the tick on which the car comes to rest.
+pub fn can_stop(speed: F64, gap: F64) -> Bool {
+  speed * speed / (2.0 * hardest_braking) + 0.01 <= gap
+}
+
 // The fastest that a car can go now, and still slow down to `limit` gently within `distance`.
 pub fn approach_speed(limit: F64, distance: F64) -> F64 {
   (limit * limit + gentle_braking * distance).sqrt()

@@ -1,68 +1,121 @@
-// Has cars take turns where lanes cross or merge. The car that's nearest to a junction goes first,
-// and others may follow it only through the same lane.
+// Has cars take turns where lanes cross or merge. It's all decided afresh on each tick, so a car
+// that was free to go can be held again, for as long as it can still stop.
 must only panic explicitly
 
-import ./road { LaneId, Road, max_lane_length }
+import ./driving
+import ./footprint { car_length }
+import ./plan { Plan }
+import ./road { Road }
+import ./route { Leg, Occupant, Passage, is_on }
+import ./units { in_meters }
 
-type Distance = Int where -max_lane_length <= it <= 2 * max_lane_length
+// Computer cars go in this order. A committed one is in the junction, or can no longer stop.
+// Drivers don't queue, and are given way to.
+type Stage = driver | committed | stopped | arriving
 
-// A lane on a car's route. `distance` is to where it begins, which is negative for the car's own.
-pub data Leg { lane: LaneId, distance: Distance }
+// `order` is the tick on which a car stopped, or else its distance. A tie goes to the lower number.
+data Rank { stage: Stage, order: Int, car: Size }
 
-pub spec fn is_on(road: Road, route: [Leg]) -> Bool {
-  every leg in route { leg.lane < road.lanes.size }
+fn Rank.key(self) -> (Int, Int, Int) { (Int(@stage), @order, @car) }
+
+// A car's wish to go through one junction.
+data Approach {
+  junction: u16,
+  occupant: Size,
+  rank: Rank,
+  line: Int,   // the distance to where its passage begins
+  entry: Leg,  // its first lane in this junction
+  way: [Leg],  // its route, as far as the end of the passage
 }
 
-// `route` is a position in the list of routes.
-data Approach { junction: u16, leg: Leg, route: Size }
+// Distances to where a computer car has to stop.
+pub data Wait { for_turn: Int? = none, for_driver: Int? = none }
 
-// Returns, for each route, the distance to the first junction at which its car has to wait.
-pub fn waits(road: Road, routes: [List<Leg>]) -> List<Int?> {
-  proved require every route in routes { is_on(road, route) }
+// There's a route for each occupant, and a plan for each computer car. Returns each occupant's
+// wait.
+pub fn waits(road: Road, occupants: [Occupant], routes: [List<Leg>], plans: [Plan]) -> List<Wait> {
+  proved require routes.size == occupants.size and every legs in routes { is_on(road, legs) }
   claim never panics
   claim result.size == routes.size
 
-  var distances = List.filled<Int?>(routes.size, none)
-  for queue in approaches(road, routes).chunks_by(each => each.junction) {
-    take_turns(queue, edit distances)
-  }
-
-  distances
-}
-
-// `queue` is the approaches to one junction, nearest first.
-fn take_turns(queue: [Approach], edit distances: [Int?]) {
-  proved require every each in queue { each.route < distances.size }
-  claim never panics
-
-  first_to_wait = queue.find_where(each => each.leg.lane != queue[0].leg.lane) else return
-  for Approach { leg, route, .. } in queue[first_to_wait..] {
-    // A car that's already in the junction does best to clear it.
-    if leg.distance > 0 {
-      distances[route] = min(distances[route] else leg.distance, leg.distance)
-    }
-  }
-}
-
-// Sorted by junction, and then nearest first.
-fn approaches(road: Road, routes: [List<Leg>]) -> List<Approach> {
-  proved require every route in routes { is_on(road, route) }
-  claim never panics
-  claim every each in result { each.route < routes.size }
-
-  var found = List<Approach>()
-  for route, legs in routes {
-    var previous: u16? = none
-    for leg in legs {
-      current = road.lane(leg.lane).junction
-      if current is some(junction) and current != previous {
-        found.push(Approach { junction, leg, route })
+  var found = List.filled(routes.size, Wait {}), approaches = List<Approach>()
+  for at, legs in routes {
+    var from = 0
+    while route.next_passage(road, legs, from) is some(passage) {
+      from = passage.end
+      line = legs[passage.start].distance
+      rank = rank_of(occupants[at], plans, line, passage) else {
+        found[at].for_turn = line
+        break
       }
 
-      previous = current
+      var previous: u16? = none
+      for entry in legs[passage.start..passage.end] {
+        current = road.lane(entry.lane).junction
+        if current is some(junction) and current != previous {
+          way = legs[..passage.end]
+          approaches.push(Approach { junction, occupant: at, rank, line, entry, way })
+        }
+
+        previous = current
+      }
     }
   }
 
-  found.sort_by(each => (each.junction, each.leg.distance))
+  approaches.sort_by_int(each => Int(each.junction))
+  for crowd in approaches.chunks_by(each => each.junction) { settle(crowd, edit found) }
   found
+}
+
+// Returns none if the car isn't in the running for a turn, and so holds up no other approach.
+fn rank_of(occupant: Occupant, plans: [Plan], line: Int, passage: Passage) -> Rank? {
+  Occupant { car, motion } = occupant
+  own = plans.get(car) else return Rank { stage: :driver, order: line, car }
+  can_stop = driving.can_stop(in_meters(motion.speed), in_meters(line) - car_length / 2.0)
+  if own.could_cross(line) and not can_stop { return Rank { stage: :committed, order: line, car } }
+  if not own.could_reach(line) { return none }
+  if passage.start == 1 and own.stopped_at is some(tick) {
+    return Rank { stage: :stopped, order: tick, car }
+  }
+
+  Rank { stage: :arriving, order: line, car }
+}
+
+// `crowd` is all the approaches to one junction.
+fn settle(crowd: [Approach], edit found: [Wait]) {
+  proved require every each in crowd { each.occupant < found.size }
+  claim never panics
+
+  drivers = crowd.filter(each => each.rank.stage is :driver)
+  var queue = crowd.filter(each => each.rank.stage is not :driver)
+  queue.sort_by(each => each.rank.key())
+  going = going_count(queue)
+  for at, each in queue {
+    edit wait = found[each.occupant]
+    if at >= going { wait.for_turn = min(wait.for_turn else each.line, each.line) }
+    if drivers.any(driver => each.gives_way_to(driver)) {
+      wait.for_driver = min(wait.for_driver else each.entry.distance, each.entry.distance)
+    }
+  }
+}
+
+// How many may go, from the front of the queue.
+fn going_count(queue: [Approach]) -> Size {
+  for at, each in queue {
+    if each.rank.stage is :committed { continue }
+    if not queue[..at].all(earlier => each.follows(earlier)) { return at }
+  }
+
+  queue.size
+}
+
+// Whether the other car is on this one's route, and stays on it to the end of the passage.
+fn Approach.follows(self, other: Approach) -> Bool {
+  lead = @way.size - other.way.size
+  lead >= 0 and every at, leg in other.way { leg.lane == @way[lead + at].lane }
+}
+
+// A car that's already in the junction does best to clear it.
+fn Approach.gives_way_to(self, driver: Approach) -> Bool {
+  @entry.distance > max(driver.entry.distance, 0) and @entry.lane != driver.entry.lane
 }

@@ -4,10 +4,12 @@ must only panic explicitly
 import splitmix
 import ./driving { Obstacle }
 import ./footprint { car_length, car_width }
-import ./junctions { Leg }
+import ./junctions
 import ./motion { Motion, fits }
+import ./plan { Plan }
 import ./road { LaneId, Road, max_cars }
-import ./units { CarId, Tick, in_meters, meter, ticks_per_second }
+import ./route { Leg, Occupant }
+import ./units { CarId, Tick, in_meters, meter, millimeter, ticks_per_second }
 
 // Far enough to stop from the highest speed limit.
 const sight = 300 * meter
@@ -18,12 +20,19 @@ const passing_clearance = car_width + 0.5
 // How long after a contact a computer car drives on.
 const halt_ticks = 5 * ticks_per_second
 
+// A car that's slower than this is standing.
+const standing_speed = meter / 10
+
+// A car is first in line once its center is this near to the junction. There's no space for
+// another.
+const head_of_line = 6750 * millimeter
+
 // The computer cars are the first in the list of all cars. This has an entry for each.
-pub type Traffic { halted_until: List<Int> }
+pub type Traffic { plans: List<Plan> }
 
-pub fn Traffic.new(count: Size) -> Traffic { Traffic { halted_until: List.filled(count, 0) } }
+pub fn Traffic.new(count: Size) -> Traffic { Traffic { plans: List.filled(count, Plan {}) } }
 
-pub fn Traffic.count(self) -> Size { @halted_until.size }
+pub fn Traffic.count(self) -> Size { @plans.size }
 
 // The cars start at rest, spread evenly along their lanes.
 pub fn starting_cars(road: Road) -> List<Motion> {
@@ -56,17 +65,15 @@ pub fn Traffic.exit(self, road: Road, car: Size, lane: LaneId) -> LaneId? {
 
 // Stops a car that has been in a contact, unless a driver has it.
 pub fn Traffic.halt(edit self, car: CarId, now: Tick) {
-  if car < @count() { @halted_until[car] = now + halt_ticks }
+  if car < @count() { @plans[car].halted_until = now + halt_ticks }
 }
 
-// A car that's in a lane, and so in the way of those behind it.
-data Occupant { car: Size, motion: Motion }
-
 // Chooses each computer car's acceleration for the next tick.
-pub fn Traffic.steer(self, road: Road, now: Tick, edit cars: [Motion?]) {
+pub fn Traffic.steer(edit self, road: Road, now: Tick, edit cars: [Motion?]) {
   proved require every car in cars { fits(road, car) }
   claim never panics except [driving.rounded]
   claim every car in cars { fits(road, car) }
+  claim @count() == old @count()
 
   // No car is moved from where its contacts were judged.
   claim every id, was in old cars { coasting(cars[id]) == coasting(was) }
@@ -75,29 +82,41 @@ pub fn Traffic.steer(self, road: Road, now: Tick, edit cars: [Motion?]) {
   claim every id in @count()..cars.size { cars[id] == (old cars)[id] }
 
   occupants = in_road_order(cars)
+  for each in occupants { @note(road, now, each) }
   routes = occupants.map(each => @route(road, each.car, each.motion))
-  waits = junctions.waits(road, routes)
+  waits = junctions.waits(road, occupants, routes, @plans)
   for at, Occupant { car, motion } in occupants {
     if car >= @count() { continue }
+    @plans[car].held_at = waits[at].for_turn
     speed = in_meters(motion.speed)
-    route = routes[at]
+    legs = routes[at]
     obstacles = [
-      leader(occupants, at, route),
-      dead_end(road, route),
-      waits[at].map(distance => stop_line(distance)),
+      leader(occupants, at, legs),
+      dead_end(road, legs),
+      waits[at].for_turn.map(distance => stop_line(distance)),
+      waits[at].for_driver.map(distance => stop_line(distance)),
     ]
-    acceleration = if now < @halted_until[car] {
+    acceleration = if now < @plans[car].halted_until {
       driving.emergency_stop(speed)
     } else {
-      driving.acceleration(
-        speed,
-        wanted_speed(road, car, route),
-        obstacles.filter_map(each => each),
-      )
+      driving.acceleration(speed, wanted_speed(road, car, legs), obstacles.filter_map(each => each))
     }
 
     cars[car] = Motion { ..motion, acceleration }
   }
+}
+
+// Brings a computer car's plan up to date with where it is.
+fn Traffic.note(edit self, road: Road, now: Tick, occupant: Occupant) {
+  proved require occupant.motion.is_on(road)
+  claim never panics
+  claim @count() == old @count()
+
+  Occupant { car, motion } = occupant
+  edit own = @plans.get(car) else return
+  own.note_lane(motion.lane)
+  is_first = road.lane(motion.lane).length - motion.along <= head_of_line
+  if is_first and motion.speed < standing_speed { own.stopped_at = own.stopped_at else now }
 }
 
 spec fn coasting(car: Motion?) -> Motion? { Motion { ..(try car), acceleration: 0 } }
@@ -124,7 +143,7 @@ fn in_road_order(cars: [Motion?]) -> List<Occupant> {
 fn Traffic.route(self, road: Road, car: Size, motion: Motion) -> List<Leg> {
   proved require motion.is_on(road)
   claim never panics
-  claim junctions.is_on(road, result)
+  claim route.is_on(road, result)
 
   var legs = List<Leg>(), leg = Leg { lane: motion.lane, distance: -motion.along }
   while leg.distance <= sight {
@@ -137,13 +156,13 @@ fn Traffic.route(self, road: Road, car: Size, motion: Motion) -> List<Leg> {
 }
 
 // Cars like to go at 90% to 100% of the limit.
-fn wanted_speed(road: Road, car: Int, route: [Leg]) -> F64 {
-  proved require junctions.is_on(road, route)
+fn wanted_speed(road: Road, car: Int, legs: [Leg]) -> F64 {
+  proved require route.is_on(road, legs)
   claim never panics
 
   pace = 1.0 - F64(car % 6) * 0.02
   var speed = F64.infinity()
-  for leg in route {
+  for leg in legs {
     limit = pace * in_meters(road.lane(leg.lane).speed_limit)
     speed = min(speed, driving.approach_speed(limit, in_meters(max(leg.distance, 0))))
   }
@@ -151,8 +170,8 @@ fn wanted_speed(road: Road, car: Int, route: [Leg]) -> F64 {
   speed
 }
 
-fn leader(occupants: [Occupant], at: Size, route: [Leg]) -> Obstacle? {
-  for index, leg in route {
+fn leader(occupants: [Occupant], at: Size, legs: [Leg]) -> Obstacle? {
+  for index, leg in legs {
     first = if index == 0 {
       at + 1
     } else {
@@ -169,11 +188,11 @@ fn leader(occupants: [Occupant], at: Size, route: [Leg]) -> Obstacle? {
   none
 }
 
-fn dead_end(road: Road, route: [Leg]) -> Obstacle? {
-  proved require junctions.is_on(road, route)
+fn dead_end(road: Road, legs: [Leg]) -> Obstacle? {
+  proved require route.is_on(road, legs)
   claim never panics
 
-  leg = try route.last()
+  leg = try legs.last()
   lane = road.lane(leg.lane)
   distance = leg.distance + lane.length
   if lane.next.is_empty() and distance <= sight { stop_line(distance) } else { none }

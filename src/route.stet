@@ -1,0 +1,35 @@
+// Where the cars are in their lanes, and which lanes lie ahead of each.
+must only panic explicitly
+
+import ./motion { Motion }
+import ./road { LaneId, Road, max_lane_length }
+
+// A car that's in a lane, and so in the way of those behind it.
+pub data Occupant { car: Size, motion: Motion }
+
+type Distance = Int where -max_lane_length <= it <= 2 * max_lane_length
+
+// A lane on a car's route. `distance` is to where it begins, which is negative for the car's own.
+pub data Leg { lane: LaneId, distance: Distance }
+
+pub spec fn is_on(road: Road, legs: [Leg]) -> Bool {
+  every leg in legs { leg.lane < road.lanes.size }
+}
+
+// The legs of a route that take it through a junction, or through several with no lane in between.
+pub data Passage { start: Size, end: Size }
+
+// Returns the first that begins at `from` or later.
+pub fn next_passage(road: Road, legs: [Leg], from: Size) -> Passage? {
+  proved require is_on(road, legs)
+  claim never panics
+  claim if result is some(passage) { from <= passage.start < passage.end <= legs.size }
+
+  var start = from
+  while start < legs.size and road.lane(legs[start].lane).junction is none { start += 1 }
+  if start >= legs.size { return none }
+
+  var end = start + 1
+  while end < legs.size and road.lane(legs[end].lane).junction is not none { end += 1 }
+  Passage { start, end }
+}
