@@ -117,3 +117,30 @@ test "cars go through a junction in the order in which they stopped, and all get
     }
   }
 }
+
+// Lanes 0 and 1 lead east and north into a junction, which 2 and 3 cross, and 4 and 5 lead out of.
+// `edge` is how far the junction reaches from its center, and `limits` has one for each lane.
+fn one_way_crossing(edge: Int, cars: Int, limits: [Int]) -> List<u8> {
+  reaches = [-edge - cars * 20_000, -edge, edge, 900_000]
+  road_file(List.filled_by(6, id => {
+    (from, to) = (reaches[id / 2], reaches[id / 2 + 1])
+    fields = [
+      "\"cars\": {cars}, \"next\": [{id + 2}]",
+      "\"junction\": 0, \"next\": [{id + 2}]",
+      "\"next\": []",
+    ]
+    ends = [from, to].map(ahead => if id % 2 == 0 {
+      Point { x: ahead, y: 0 }
+    } else {
+      Point { x: 0, y: ahead }
+    })
+
+    lane(ends[0], ends[1], "{fields[id / 2]}, \"speed_limit_kmh\": {limits[id]}")
+  }))
+}
+
+test "a car doesn't cross while another's tail is still creeping out of the junction" {
+  var junction = Watch(one_way_crossing(2500, 1, [50, 50, 50, 50, 1, 50]))
+  junction.run_until(minute)
+  expect junction.at(0).lane == 4 and junction.at(1).lane == 5
+}
