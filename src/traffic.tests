@@ -1,6 +1,7 @@
 // These tests watch the computer cars from outside, and use none of the code that drives them.
 import random
 import ./world { World }
+import ./reports
 
 const roomy: [u8] = embed "../test/roads/roomy.json"
 
@@ -143,4 +144,32 @@ test "a car doesn't cross while another's tail is still creeping out of the junc
   var junction = Watch(one_way_crossing(2500, 1, [50, 50, 50, 50, 1, 50]))
   junction.run_until(minute)
   expect junction.at(0).lane == 4 and junction.at(1).lane == 5
+}
+
+// A driver touches the car for one tick, which stops it dead for five seconds.
+fn Watch.bump(edit self, car: Int) {
+  driver = @world.car_of(0)
+  motion = Motion { ..@at(car), offset: meter }
+  @world.place(driver, reports.Report { tick: @world.tick, motion })
+  expect @world.advance().all(verdict => verdict.contact.cars.1 == driver)
+  @world.remove(driver)
+}
+
+test "computer cars don't hit each other at a junction, wherever one is stopped dead" (
+  seed: u32,
+  is_small: Bool,
+) {
+  var rng = random.new(seed)
+  limits = List.filled_by(6, _ => [3, 10, 50, 200][rng.below(4)])
+  var junction = Watch(
+    if is_small { one_way_crossing(rng.between(2500, 4000), 4, limits) } else { crossroads(seed) }
+  )
+  while junction.world.tick < 3 * minute {
+    junction.tick()
+    for car in 0..junction.stood.size {
+      // This is where a car is in two lanes at once.
+      is_at_joint = junction.at(car).along < meter or junction.to_line(car) < 3 * meter
+      if is_at_joint and junction.stood[car] == 0 and rng.chance(0.02) { junction.bump(car) }
+    }
+  }
 }
