@@ -17,6 +17,7 @@
 7. Nobody else can move my car, or end my session.
 8. A computer car that's first in line at a junction, and has room, gets its turn, unless a driver is
    in the way.
+9. Computer cars that take turns at a junction never hit each other there.
 
 ## Other rules
 - The server drives the computer cars, and the tolerances are those in README.md.
@@ -47,6 +48,8 @@
 - Computer cars that have stopped at a junction go in the order in which they stopped, and a tie goes to
   the lower number. Those that haven't stopped come next, nearest first. One goes out of turn only if it
   can no longer stop, at 9 m/s², so a car may brake hard for a junction.
+- A computer car has the junction until its tail is out. Only a car that's right behind it, and going the
+  same way, may follow it in.
 - A car has stopped at a junction once it stands, at under 0.1 m/s, with its center within 6.75 m of it.
 - A computer car gives way to a driver who is nearer to the junction, or in it, on another of its lanes.
 - If the server falls up to a second behind, it runs ticks back to back, with the reports that were

@@ -3,10 +3,9 @@
 must only panic explicitly
 
 import ./driving
-import ./footprint { car_length }
 import ./plan { Plan }
 import ./road { Road }
-import ./route { Leg, Occupant, Passage, is_on }
+import ./route { Leg, Occupant, Passage, half_length, is_on }
 import ./units { in_meters }
 
 // Computer cars go in this order. A committed one is in the junction, or can no longer stop.
@@ -69,9 +68,9 @@ pub fn waits(road: Road, occupants: [Occupant], routes: [List<Leg>], plans: [Pla
 
 // Returns none if the car isn't in the running for a turn, and so holds up no other approach.
 fn rank_of(occupant: Occupant, plans: [Plan], line: Int, passage: Passage) -> Rank? {
-  Occupant { car, motion } = occupant
+  Occupant { car, speed, .. } = occupant
   own = plans.get(car) else return Rank { stage: :driver, order: line, car }
-  can_stop = driving.can_stop(in_meters(motion.speed), in_meters(line) - car_length / 2.0)
+  can_stop = driving.can_stop(in_meters(speed), in_meters(line - half_length))
   if own.could_cross(line) and not can_stop { return Rank { stage: :committed, order: line, car } }
   if not own.could_reach(line) { return none }
   if passage.start == 1 and own.stopped_at is some(tick) {

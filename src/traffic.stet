@@ -7,9 +7,9 @@ import ./footprint { car_length, car_width }
 import ./junctions
 import ./motion { Motion, fits }
 import ./plan { Plan }
-import ./road { LaneId, Road, max_cars }
+import ./road { LaneId, Road, max_cars, max_lane_length }
 import ./route { Leg, Occupant }
-import ./units { CarId, Tick, in_meters, meter, millimeter, ticks_per_second }
+import ./units { CarId, Tick, in_meters, meter, ticks_per_second }
 
 // Far enough to stop from the highest speed limit.
 const sight = 300 * meter
@@ -19,13 +19,6 @@ const passing_clearance = car_width + 0.5
 
 // How long after a contact a computer car drives on.
 const halt_ticks = 5 * ticks_per_second
-
-// A car that's slower than this is standing.
-const standing_speed = meter / 10
-
-// A car is first in line once its center is this near to the junction. There's no space for
-// another.
-const head_of_line = 6750 * millimeter
 
 // The computer cars are the first in the list of all cars. This has an entry for each.
 pub type Traffic { plans: List<Plan> }
@@ -81,12 +74,16 @@ pub fn Traffic.steer(edit self, road: Road, now: Tick, edit cars: [Motion?]) {
   // It never touches a driver's car.
   claim every id in @count()..cars.size { cars[id] == (old cars)[id] }
 
-  occupants = in_road_order(cars)
-  for each in occupants { @note(road, now, each) }
-  routes = occupants.map(each => @route(road, each.car, each.motion))
+  occupants = @in_road_order(road, cars)
+  for each in occupants {
+    if each.car < @count() { @plans[each.car].note(road, now, each) }
+  }
+
+  routes = occupants.map(each => @route(road, each))
   waits = junctions.waits(road, occupants, routes, @plans)
-  for at, Occupant { car, motion } in occupants {
+  for at, Occupant { car, .. } in occupants {
     if car >= @count() { continue }
+    motion = cars[car] else panic("an occupant is on the road")
     @plans[car].held_at = waits[at].for_turn
     speed = in_meters(motion.speed)
     legs = routes[at]
@@ -106,49 +103,41 @@ pub fn Traffic.steer(edit self, road: Road, now: Tick, edit cars: [Motion?]) {
   }
 }
 
-// Brings a computer car's plan up to date with where it is.
-fn Traffic.note(edit self, road: Road, now: Tick, occupant: Occupant) {
-  proved require occupant.motion.is_on(road)
-  claim never panics
-  claim @count() == old @count()
-
-  Occupant { car, motion } = occupant
-  edit own = @plans.get(car) else return
-  own.note_lane(motion.lane)
-  is_first = road.lane(motion.lane).length - motion.along <= head_of_line
-  if is_first and motion.speed < standing_speed { own.stopped_at = own.stopped_at else now }
-}
-
 spec fn coasting(car: Motion?) -> Motion? { Motion { ..(try car), acceleration: 0 } }
 
 // Sorted by lane, and then along it.
-fn in_road_order(cars: [Motion?]) -> List<Occupant> {
-  claim every each in result { each.car < cars.size and cars[each.car] == each.motion }
+fn Traffic.in_road_order(self, road: Road, cars: [Motion?]) -> List<Occupant> {
+  proved require every car in cars { fits(road, car) }
+  claim never panics
+  claim every each in result {
+    each.car < cars.size and cars[each.car] is not none and each.lane < road.lanes.size
+  }
 
   var occupants = List<Occupant>()
   for car, place in cars {
     motion = place else continue
-    if in_meters(motion.offset.abs()) <= passing_clearance {
-      occupants.push(Occupant { car, motion })
+    Motion { lane, along, offset, speed, .. } = motion
+    if @plans.get(car) is some(own) {
+      occupants.push(own.occupant(road, car, motion))
+    } else if in_meters(offset.abs()) <= passing_clearance {
+      occupants.push(Occupant { car, lane, along, speed })
     }
   }
 
-  occupants.sort_by_int(
-    each => Int(each.motion.lane) * (road.max_lane_length + 1) + each.motion.along
-  )
+  occupants.sort_by_int(each => Int(each.lane) * 2 * max_lane_length + each.along)
   occupants
 }
 
 // The lanes that are in sight, beginning with the car's own.
-fn Traffic.route(self, road: Road, car: Size, motion: Motion) -> List<Leg> {
-  proved require motion.is_on(road)
+fn Traffic.route(self, road: Road, occupant: Occupant) -> List<Leg> {
+  proved require occupant.lane < road.lanes.size
   claim never panics
   claim route.is_on(road, result)
 
-  var legs = List<Leg>(), leg = Leg { lane: motion.lane, distance: -motion.along }
+  var legs = List<Leg>(), leg = Leg { lane: occupant.lane, distance: -occupant.along }
   while leg.distance <= sight {
     legs.push(leg)
-    lane = @exit(road, car, leg.lane) else break
+    lane = @exit(road, occupant.car, leg.lane) else break
     leg = Leg { lane, distance: leg.distance + road.lane(leg.lane).length }
   }
 
@@ -163,7 +152,9 @@ fn wanted_speed(road: Road, car: Int, legs: [Leg]) -> F64 {
   pace = 1.0 - F64(car % 6) * 0.02
   var speed = F64.infinity()
   for leg in legs {
-    limit = pace * in_meters(road.lane(leg.lane).speed_limit)
+    lane = road.lane(leg.lane)
+    if leg.distance + lane.length < 0 { continue }  // Only its tail is in this one.
+    limit = pace * in_meters(lane.speed_limit)
     speed = min(speed, driving.approach_speed(limit, in_meters(max(leg.distance, 0))))
   }
 
@@ -175,10 +166,10 @@ fn leader(occupants: [Occupant], at: Size, legs: [Leg]) -> Obstacle? {
     first = if index == 0 {
       at + 1
     } else {
-      occupants.partition_point(each => each.motion.lane < leg.lane)
+      occupants.partition_point(each => each.lane < leg.lane)
     }
 
-    ahead = (occupants.get(first) else continue).motion
+    ahead = occupants.get(first) else continue
     if ahead.lane != leg.lane or first == at { continue }
     distance = leg.distance + ahead.along
     if distance > sight { return none }
