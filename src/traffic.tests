@@ -1,8 +1,13 @@
 // These tests watch the computer cars from outside, and use none of the code that drives them.
 import random
+import ./roads
 import ./world { World }
 import ./reports
 
+const tight: [u8] = embed "../test/roads/tight.json"
+const crowded: [u8] = embed "../test/roads/crowded.json"
+const fork: [u8] = embed "../test/roads/fork.json"
+const demo_town: [u8] = embed "../demo/town.json"
 const roomy: [u8] = embed "../test/roads/roomy.json"
 
 const second = 50
@@ -149,8 +154,7 @@ test "a car doesn't cross while another's tail is still creeping out of the junc
 // A driver touches the car for one tick, which stops it dead for five seconds.
 fn Watch.bump(edit self, car: Int) {
   driver = @world.car_of(0)
-  motion = Motion { ..@at(car), offset: meter }
-  @world.place(driver, reports.Report { tick: @world.tick, motion })
+  @drive(0, Motion { ..@at(car), offset: meter })
   expect @world.advance().all(verdict => verdict.contact.cars.1 == driver)
   @world.remove(driver)
 }
@@ -172,4 +176,81 @@ test "computer cars don't hit each other at a junction, wherever one is stopped 
       if is_at_joint and junction.stood[car] == 0 and rng.chance(0.02) { junction.bump(car) }
     }
   }
+}
+
+// Whether a computer car's center is in a junction.
+fn Watch.is_inside(self, car: Int) -> Bool { @world.road.lane(@at(car).lane).junction is not none }
+
+fn Watch.expect_flow(edit self, until: Int, longest_stand: Int) {
+  while @world.tick < until {
+    @tick()
+    for car, ticks in @stood {
+      expect ticks <= longest_stand and (ticks <= 20 * second or not @is_inside(car))
+    }
+  }
+}
+
+test "in a tight town, no car stands for over two minutes in half an hour" {
+  set_time_limit(120s)
+  var town = Watch(tight)
+  town.expect_flow(30 * minute, 2 * minute)
+}
+
+test "in a crowded town, no car stands for over three minutes in half an hour" {
+  set_time_limit(300s)
+  var town = Watch(crowded)
+  town.expect_flow(30 * minute, 3 * minute)
+}
+
+test "the demo town's mean speed is at least 11.5 m/s" {
+  var town = Watch(demo_town), total = 0
+  while town.world.tick < 5 * minute {
+    town.tick()
+    for car in 0..16 { total += town.at(car).speed }
+  }
+
+  expect in_meters(total / (16 * 5 * minute)) >= 11.5
+}
+
+fn Watch.drive(edit self, seat: Size, motion: Motion) {
+  @world.place(@world.car_of(seat), reports.Report { tick: @world.tick, motion })
+}
+
+// The lanes that a car was in, and its longest stand after the first second.
+data Trip { lanes: List<u16>, longest_stand: Int = 0 }
+
+fn Watch.trips(edit self, until: Int) -> List<Trip> {
+  var trips = List.filled_by(@stood.size, car => Trip { lanes: [@at(car).lane] })
+  while @world.tick < until {
+    @tick()
+    for car, edit trip in trips {
+      _ = trip.lanes.push_unique(@at(car).lane)
+      if @world.tick > second { trip.longest_stand = max(trip.longest_stand, @stood[car]) }
+    }
+  }
+
+  trips
+}
+
+test "with room beyond the junction, cars take their usual turns without stopping" {
+  var junction = Watch(fork)
+  expect junction.trips(70 * second) == [Trip { lanes: [0, 1, 3] }, Trip { lanes: [5, 6, 7] }]
+}
+
+test "with no room for its usual turn, a car waits short of the junction, and then takes another" {
+  var junction = Watch(fork)
+  junction.drive(0, roads.car(3, 3))
+  trips = junction.trips(70 * second)
+  expect trips.map(each => each.lanes) == [[0, 2, 4], [5, 6, 7]]
+  expect 10 * second <= trips[0].longest_stand < 11 * second
+}
+
+test "with no room for any turn, a car lets the cross traffic by, and goes when there's room" {
+  var junction = Watch(fork)
+  junction.drive(0, roads.car(3, 3))
+  junction.drive(1, roads.car(4, 3))
+  expect junction.trips(70 * second).map(each => each.lanes) == [[0], [5, 6, 7]]
+
+  junction.world.remove(junction.world.car_of(1))
+  expect junction.trips(90 * second)[0].lanes == [0, 2, 4]
 }
