@@ -61,10 +61,12 @@ fn lane(from: Point, to: Point, fields: Str) -> Text {
 
 fn road_file(lanes: [Text]) -> List<u8> { "\{\"lanes\": [{lanes.join(", ")}]}".into_bytes() }
 
-// A point on the right-hand side of a street that runs east, north, west or south through 0.
-fn on_street(heading: Int, ahead: Int) -> Point {
-  (dx, dy) = [(1, 0), (0, 1), (-1, 0), (0, -1)][heading % 4]
-  Point { x: dx * ahead + dy * 1750, y: dy * ahead - dx * 1750 }
+const headings = [(1, 0), (0, 1), (-1, 0), (0, -1)]
+
+// A point on the right-hand side of a street that runs east, north, west or south through a corner.
+fn on_street(heading: Int, ahead: Int, corner: Point = Point { x: 0, y: 0 }) -> Point {
+  (dx, dy) = headings[heading]
+  Point { x: corner.x + dx * ahead + dy * 1750, y: corner.y + dy * ahead - dx * 1750 }
 }
 
 // Lanes 0 to 3 lead into one junction, and 4 to 7 lead out of it, with room for every car.
@@ -253,4 +255,81 @@ test "with no room for any turn, a car lets the cross traffic by, and goes when 
 
   junction.world.remove(junction.world.car_of(1))
   expect junction.trips(90 * second)[0].lanes == [0, 2, 4]
+}
+
+// Three streets each way, with blocks of drawn sizes. The shortest lanes hold just one car.
+fn grid(seed: u32) -> List<u8> {
+  var rng = random.new(seed), streets = List<(Int, Int, Int)>()
+  blocks = List.filled_by(
+    4,
+    _ => 20_000 + [5000, rng.between(5000, 15_000), rng.between(15_000, 60_000)][rng.below(3)],
+  )
+  (xs, ys) = ([-blocks[0], 0, blocks[1]], [-blocks[2], 0, blocks[3]])
+  for column in 0..3 {
+    for row in 0..3 {
+      for heading, (dx, dy) in headings {
+        if 0 <= column + dx < 3 and 0 <= row + dy < 3 { streets.push((column, row, heading)) }
+      }
+    }
+  }
+
+  var lanes = List<Text>(), turns = List<Text>()
+  for (column, row, heading) in streets {
+    (far_column, far_row) = (column + headings[heading].0, row + headings[heading].1)
+    (near, far) = (Point { x: xs[column], y: ys[row] }, Point { x: xs[far_column], y: ys[far_row] })
+    (start, line) = (on_street(heading, 10_000, near), on_street(heading, -10_000, far))
+    var next = List<Int>()
+    for onward in [heading, (heading + 1) % 4, (heading + 3) % 4] {
+      beyond = streets.find((far_column, far_row, onward)) else continue
+      next.push(streets.size + turns.size)
+      turns.push(
+        lane(
+          line,
+          on_street(onward, 10_000, far),
+          "\"junction\": {3 * far_column + far_row}, \"next\": [{beyond}]",
+        )
+      )
+    }
+
+    cars = (line.x - start.x + line.y - start.y).abs() / 15_000
+    lanes.push(lane(start, line, "\"cars\": {cars}, \"next\": {next}"))
+  }
+
+  road_file(lanes + turns)
+}
+
+// Whether any part of it is in a junction, on a road where all other lanes lead out of one.
+fn Watch.blocks_junction(self, car: Int) -> Bool {
+  @is_inside(car) or min(@at(car).along, @to_line(car)) < 2250 * meter / 1000
+}
+
+test "in a town of any shape, no car stands in a junction, and every car keeps getting through" (
+  seed: u32,
+) {
+  set_time_limit(120s)
+  var town = Watch(grid(seed))
+  while town.world.tick < 6 * minute {
+    town.tick()
+    for car, ticks in town.stood {
+      expect ticks <= if town.blocks_junction(car) { 2 * second } else { 3 * minute }
+    }
+  }
+}
+
+type Centimeters = Int where 0 <= it <= 4000
+
+test "cars fill the lane behind a parked driver, and leave the junction clear" (
+  parked_at: Centimeters,
+  is_fast: Bool,
+) {
+  var junction = Watch(one_way_crossing(10_000, 6, List.filled(6, if is_fast { 200 } else { 30 })))
+  along = parked_at * meter / 100
+  junction.drive(0, Motion { lane: 4, along })
+  junction.run_until(2 * minute)
+  for car in 0..6 { expect not junction.blocks_junction(car) }
+  for car in 6..12 { expect junction.at(car).lane == 5 }
+
+  // There isn't room for one more, with 2 m between the bumpers.
+  entered = List.filled_by(6, car => junction.at(car)).filter(each => each.lane == 4)
+  expect (entered.map(each => each.along).min() else along) < 8750 * meter / 1000
 }
