@@ -45,7 +45,15 @@
 - Computer cars never change lanes, always take the same turn at a given fork, and stay at a dead end.
   They look out only for cars on their own route or at the same junction, and not for a driver who is
   over 2.3 m from the center of the lane that was reported.
-- Computer cars that have stopped at a junction go in the order in which they stopped, and a tie goes to
+- A computer car enters a junction only if it has room: it could stop wholly clear of it, behind the cars
+  that are in the lane beyond or on their way into it. Drivers' cars count, and an empty lane always has
+  room. Otherwise it waits short of the junction, and holds up only the cars behind it.
+- Room is 6.5 m for each car. One that's moving is expected to close up to the queue, unless it's a driver
+  who is beyond the junction and under 3 m/s. A car that stands in the junction leaves no room behind it.
+- A computer car stops 2 m short of a car or a line, but goes closer if that gets it out of a junction.
+- Junctions with no lane between them are crossed in one go. One whose lanes lead to a dead end, or go on
+  for some 200 lanes, never has room.
+- Computer cars that have stopped at a junction, and have room, go in the order in which they stopped, and a tie goes to
   the lower number. Those that haven't stopped come next, nearest first. One goes out of turn only if it
   can no longer stop, at 9 m/s², so a car may brake hard for a junction.
 - A computer car has the junction until its tail is out. Only a car that's right behind it, and going the

@@ -78,4 +78,4 @@ flood can crowd out simulators' datagrams, and reading it holds up a tick by abo
 | view, belief, tolerance, survey | what each simulator shows, and when to correct it |
 | world, reports, motion, road, units | where the cars really are |
 | referee, contact, footprint | collisions |
-| traffic, plan, route, junctions, driving | the computer cars |
+| traffic, plan, route, junctions, room, driving | the computer cars |

@@ -6,15 +6,27 @@ import ./units { meter }
 const best_acceleration = 1.5
 const gentle_braking = 2.0
 const hardest_braking = 9.0
-const standing_gap = 2.0
+const usual_standing_gap = 2.0
+const least_standing_gap = 0.2
 const time_gap = 1.2
 
 // Accelerations are rounded toward zero, to this fraction of a meter. The model alone would go on
 // adjusting for ever, but this way a car settles to a speed that simulators predict exactly.
 const steps_per_meter = 10
 
-// Something ahead. `gap` is from the car's front bumper.
-pub data Obstacle { gap: F64, speed: F64 }
+// Something ahead. `gap` is from the car's front bumper, and `standing_gap` is what it leaves at
+// rest.
+pub data Obstacle { gap: F64, speed: F64, standing_gap: F64 = usual_standing_gap }
+
+// A car that has `distance` left to go to clear a junction pulls up closer, if that gets it clear.
+pub fn Obstacle.when_clearing(self, distance: F64) -> Obstacle {
+  standing_gap = (@gap - distance) / 2.0
+  if @speed == 0.0 and least_standing_gap <= standing_gap < usual_standing_gap {
+    Obstacle { ..self, standing_gap }
+  } else {
+    self
+  }
+}
 
 pub fn acceleration(speed: F64, wanted_speed: F64, obstacles: [Obstacle]) -> Acceleration {
   eagerness = max(best_acceleration * (1.0 - (speed / wanted_speed).powi(4)), -gentle_braking)
@@ -38,7 +50,7 @@ pub fn approach_speed(limit: F64, distance: F64) -> F64 {
 fn braking_for(speed: F64, obstacle: Obstacle) -> F64 {
   if obstacle.gap <= 0.0 { return F64.infinity() }
   closing = speed * (speed - obstacle.speed) / (2.0 * (best_acceleration * gentle_braking).sqrt())
-  wanted_gap = standing_gap + max(speed * time_gap + closing, 0.0)
+  wanted_gap = obstacle.standing_gap + max(speed * time_gap + closing, 0.0)
   best_acceleration * (wanted_gap / obstacle.gap).powi(2)
 }
 

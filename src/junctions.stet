@@ -5,6 +5,7 @@ must only panic explicitly
 import ./driving
 import ./plan { Plan }
 import ./road { Road }
+import ./room
 import ./route { Leg, Occupant, Passage, half_length, is_on }
 import ./units { in_meters }
 
@@ -43,7 +44,15 @@ pub fn waits(road: Road, occupants: [Occupant], routes: [List<Leg>], plans: [Pla
     while route.next_passage(road, legs, from) is some(passage) {
       from = passage.end
       line = legs[passage.start].distance
-      rank = rank_of(occupants[at], plans, line, passage) else {
+      rank = rank_of(occupants[at], plans, line, passage)
+      is_in_running = match rank.stage {
+        :driver | :committed => true
+        :stopped | :arriving => plans[rank.car].could_reach(line)
+          and room.has_room(road, occupants, plans, at, legs, passage.end)
+      }
+
+      // It stays out of the queue, so it holds up only the cars behind it.
+      if not is_in_running {
         found[at].for_turn = line
         break
       }
@@ -66,13 +75,11 @@ pub fn waits(road: Road, occupants: [Occupant], routes: [List<Leg>], plans: [Pla
   found
 }
 
-// Returns none if the car isn't in the running for a turn, and so holds up no other approach.
-fn rank_of(occupant: Occupant, plans: [Plan], line: Int, passage: Passage) -> Rank? {
+fn rank_of(occupant: Occupant, plans: [Plan], line: Int, passage: Passage) -> Rank {
   Occupant { car, speed, .. } = occupant
   own = plans.get(car) else return Rank { stage: :driver, order: line, car }
   can_stop = driving.can_stop(in_meters(speed), in_meters(line - half_length))
   if own.could_cross(line) and not can_stop { return Rank { stage: :committed, order: line, car } }
-  if not own.could_reach(line) { return none }
   if passage.start == 1 and own.stopped_at is some(tick) {
     return Rank { stage: :stopped, order: tick, car }
   }

@@ -25,6 +25,12 @@ pub spec fn is_on(road: Road, legs: [Leg]) -> Bool {
   every leg in legs { leg.lane < road.lanes.size }
 }
 
+// `occupants` is sorted by lane, and then along it. Returns where those that are ahead of the one
+// `at` begin, in the leg of its route that has this index.
+pub fn first_ahead(occupants: [Occupant], at: Size, index: Size, leg: Leg) -> Int {
+  if index == 0 { at + 1 } else { occupants.partition_point(each => each.lane < leg.lane) }
+}
+
 // The legs of a route that take it through a junction, or through several with no lane in between.
 pub data Passage { start: Size, end: Size }
 

@@ -8,11 +8,14 @@ import ./junctions
 import ./motion { Motion, fits }
 import ./plan { Plan }
 import ./road { LaneId, Road, max_cars, max_lane_length }
-import ./route { Leg, Occupant }
+import ./route { Leg, Occupant, half_length }
 import ./units { CarId, Tick, in_meters, meter, ticks_per_second }
 
 // Far enough to stop from the highest speed limit.
 const sight = 300 * meter
+
+// A car looks past its sight to the far side of a junction, unless its route never gets there.
+const max_legs = 256
 
 // A driver who is further than this many meters from a lane's center line isn't in the way.
 const passing_clearance = car_width + 0.5
@@ -87,16 +90,20 @@ pub fn Traffic.steer(edit self, road: Road, now: Tick, edit cars: [Motion?]) {
     @plans[car].held_at = waits[at].for_turn
     speed = in_meters(motion.speed)
     legs = routes[at]
-    obstacles = [
+    var obstacles = [
       leader(occupants, at, legs),
       dead_end(road, legs),
       waits[at].for_turn.map(distance => stop_line(distance)),
       waits[at].for_driver.map(distance => stop_line(distance)),
-    ]
+    ].filter_map(each => each)
+    if distance_to_clear(road, legs) is some(distance) {
+      for edit each in obstacles { each = each.when_clearing(in_meters(distance)) }
+    }
+
     acceleration = if now < @plans[car].halted_until {
       driving.emergency_stop(speed)
     } else {
-      driving.acceleration(speed, wanted_speed(road, car, legs), obstacles.filter_map(each => each))
+      driving.acceleration(speed, wanted_speed(road, car, legs), obstacles)
     }
 
     cars[car] = Motion { ..motion, acceleration }
@@ -135,10 +142,19 @@ fn Traffic.route(self, road: Road, occupant: Occupant) -> List<Leg> {
   claim route.is_on(road, result)
 
   var legs = List<Leg>(), leg = Leg { lane: occupant.lane, distance: -occupant.along }
-  while leg.distance <= sight {
+  loop {
     legs.push(leg)
     lane = @exit(road, occupant.car, leg.lane) else break
-    leg = Leg { lane, distance: leg.distance + road.lane(leg.lane).length }
+    current = road.lane(leg.lane)
+    distance = leg.distance + current.length
+    reach = if current.junction is not none and legs.size < max_legs {
+      max_lane_length
+    } else {
+      sight
+    }
+
+    if distance > reach { break }
+    leg = Leg { lane, distance }
   }
 
   legs
@@ -163,12 +179,7 @@ fn wanted_speed(road: Road, car: Int, legs: [Leg]) -> F64 {
 
 fn leader(occupants: [Occupant], at: Size, legs: [Leg]) -> Obstacle? {
   for index, leg in legs {
-    first = if index == 0 {
-      at + 1
-    } else {
-      occupants.partition_point(each => each.lane < leg.lane)
-    }
-
+    first = route.first_ahead(occupants, at, index, leg)
     ahead = occupants.get(first) else continue
     if ahead.lane != leg.lane or first == at { continue }
     distance = leg.distance + ahead.along
@@ -177,6 +188,15 @@ fn leader(occupants: [Occupant], at: Size, legs: [Leg]) -> Obstacle? {
   }
 
   none
+}
+
+// How far a car that's in a junction has to go until its tail is out.
+fn distance_to_clear(road: Road, legs: [Leg]) -> Int? {
+  proved require route.is_on(road, legs)
+  claim never panics
+
+  if road.lane((try legs.first()).lane).junction is none { return none }
+  (try legs.first_where(leg => road.lane(leg.lane).junction is none)).distance + half_length
 }
 
 fn dead_end(road: Road, legs: [Leg]) -> Obstacle? {
