@@ -1,8 +1,8 @@
 # Notes
 
 ## Open questions
-- **May computer cars lock up for good?** They enter a junction even if the lane beyond it is full. On a
-  grid of 80 m blocks with a car for each 29 m, 95 of 100 had stopped for good within 17 minutes.
+- **When can a computer car "no longer stop"?** It's taken to be at its hardest braking, 9 m/s². So when a
+  waiting car gets room, one that was about to cross may stop sharply, perhaps in front of a driver.
 
 ## Rules that must always hold
 1. On any tick when the prediction that my simulator acknowledged is outside its tolerance, it's
@@ -42,7 +42,7 @@
   the server stops.
 - After a contact a computer car brakes hard, and drives on 5 s later. A driver's car goes on as its
   simulator reports.
-- Computer cars never change lanes, always take the same turn at a given fork, and stay at a dead end.
+- Computer cars never change lanes, each has a usual turn at a given fork, and they stay at a dead end.
   They look out only for cars on their own route or at the same junction, and not for a driver who is
   over 2.3 m from the center of the lane that was reported.
 - A computer car enters a junction only if it has room: it could stop wholly clear of it, behind the cars
@@ -51,11 +51,14 @@
 - Room is 6.5 m for each car. One that's moving is expected to close up to the queue, unless it's a driver
   who is beyond the junction and under 3 m/s. A car that stands in the junction leaves no room behind it.
 - A computer car stops 2 m short of a car or a line, but goes closer if that gets it out of a junction.
+- Once a computer car has stood at a junction for 10 s with no room for its usual turn, it takes the first
+  turn in its lane's `next` that has room. If the usual one gets room before it moves off, it takes that,
+  and the 10 s start again.
 - Junctions with no lane between them are crossed in one go. One whose lanes lead to a dead end, or go on
   for some 200 lanes, never has room.
 - Computer cars that have stopped at a junction, and have room, go in the order in which they stopped, and a tie goes to
   the lower number. Those that haven't stopped come next, nearest first. One goes out of turn only if it
-  can no longer stop, at 9 m/s², so a car may brake hard for a junction.
+  can no longer stop.
 - A computer car has the junction until its tail is out. Only a car that's right behind it, and going the
   same way, may follow it in.
 - A car has stopped at a junction once it stands, at under 0.1 m/s, with its center within 6.75 m of it.

@@ -2,12 +2,10 @@
 // that was free to go can be held again, for as long as it can still stop.
 must only panic explicitly
 
-import ./driving
 import ./plan { Plan }
 import ./road { Road }
 import ./room
-import ./route { Leg, Occupant, Passage, half_length, is_on }
-import ./units { in_meters }
+import ./route { Leg, Occupant, Passage, is_on }
 
 // Computer cars go in this order. A committed one is in the junction, or can no longer stop.
 // Drivers don't queue, and are given way to.
@@ -76,10 +74,9 @@ pub fn waits(road: Road, occupants: [Occupant], routes: [List<Leg>], plans: [Pla
 }
 
 fn rank_of(occupant: Occupant, plans: [Plan], line: Int, passage: Passage) -> Rank {
-  Occupant { car, speed, .. } = occupant
+  car = occupant.car
   own = plans.get(car) else return Rank { stage: :driver, order: line, car }
-  can_stop = driving.can_stop(in_meters(speed), in_meters(line - half_length))
-  if own.could_cross(line) and not can_stop { return Rank { stage: :committed, order: line, car } }
+  if own.is_committed(occupant, line) { return Rank { stage: :committed, order: line, car } }
   if passage.start == 1 and own.stopped_at is some(tick) {
     return Rank { stage: :stopped, order: tick, car }
   }

@@ -1,19 +1,28 @@
 // What a computer car remembers from one tick to the next.
 must only panic explicitly
 
+import ./driving
 import ./motion { Motion }
 import ./road { LaneId, Road, min_lane_length }
 import ./route { Occupant, half_length }
-import ./units { Tick, millimeter }
+import ./units { Tick, in_meters, millimeter, ticks_per_second }
 
 // A car is first in line once its center is this near to the junction, as no other fits ahead.
 const head_of_line = 6750 * millimeter
+
+// It has pulled up to the line once its center is this near. Any earlier, it may be behind a tail.
+const at_line = 4500 * millimeter
+
+// How long a car stands with no room for its usual turn, before it takes another.
+const patience_ticks = 10 * ticks_per_second
 
 pub data Plan {
   lane: LaneId? = none,  // the one that it's counted in
   halted_until: Int = 0,
   stopped_at: Tick? = none,  // when it first stood at the end of its lane
-  held_at: Int? = none,      // the distance, on the last tick, to the line that it had to wait at
+  patience: Size = patience_ticks,
+  detour: Size? = none,  // a position in its lane's `next`
+  held_at: Int? = none,  // the distance, on the last tick, to the line that it had to wait at
 }
 
 // In and around a junction, a car is counted in a lane until its tail has left it.
@@ -49,8 +58,26 @@ pub fn Plan.note(edit self, road: Road, now: Tick, occupant: Occupant) {
   }
 }
 
+// Whether it's standing at the end of its lane, and could still take any turn.
+pub fn Plan.can_choose(self, road: Road, occupant: Occupant) -> Bool {
+  proved require occupant.lane < road.lanes.size
+  claim never panics
+
+  line = road.lane(occupant.lane).length - occupant.along
+  occupant.is_standing() and line <= at_line and not @is_committed(occupant, line)
+}
+
+pub fn Plan.keep_usual_turn(edit self) {
+  @patience = patience_ticks
+  @detour = none
+}
+
+// Whether it was free to cross the line that's now this far ahead, and can no longer stop for it.
+// Lines are further apart than any car travels in a tick.
+pub fn Plan.is_committed(self, occupant: Occupant, line: Int) -> Bool {
+  @could_reach(line + min_lane_length)
+    and not driving.can_stop(in_meters(occupant.speed), in_meters(line - half_length))
+}
+
 // Whether it was free to drive up to the line that's now this far ahead.
 pub fn Plan.could_reach(self, line: Int) -> Bool { @held_at is not some(held) or line <= held }
-
-// Whether it was free to cross that line. Lines are further apart than any car travels in a tick.
-pub fn Plan.could_cross(self, line: Int) -> Bool { @could_reach(line + min_lane_length) }

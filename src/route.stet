@@ -43,8 +43,16 @@ pub fn next_passage(road: Road, legs: [Leg], from: Size) -> Passage? {
   var start = from
   while start < legs.size and road.lane(legs[start].lane).junction is none { start += 1 }
   if start >= legs.size { return none }
+  Passage { start, end: way_out(road, legs, start) }
+}
 
-  var end = start + 1
-  while end < legs.size and road.lane(legs[end].lane).junction is not none { end += 1 }
-  Passage { start, end }
+// Returns the position of the first leg, at `from` or later, that isn't in a junction. If there's
+// none, that's past the end.
+pub fn way_out(road: Road, legs: [Leg], from: Size) -> Size {
+  proved require is_on(road, legs)
+  claim never panics
+
+  var at = from
+  while at < legs.size and road.lane(legs[at].lane).junction is not none { at += 1 }
+  at
 }

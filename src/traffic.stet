@@ -8,6 +8,7 @@ import ./junctions
 import ./motion { Motion, fits }
 import ./plan { Plan }
 import ./road { LaneId, Road, max_cars, max_lane_length }
+import ./room
 import ./route { Leg, Occupant, half_length }
 import ./units { CarId, Tick, in_meters, meter, ticks_per_second }
 
@@ -54,6 +55,16 @@ pub fn starting_cars(road: Road) -> List<Motion> {
 pub fn Traffic.exit(self, road: Road, car: Size, lane: LaneId) -> LaneId? {
   claim if result is some(id) { id < road.lanes.size }
 
+  if @plans.get(car) is some(own) and own.detour is some(turn) and own.lane == lane {
+    return road.lane(lane).next.get(turn)
+  }
+
+  @usual_exit(road, car, lane)
+}
+
+fn Traffic.usual_exit(self, road: Road, car: Size, lane: LaneId) -> LaneId? {
+  claim if result is some(id) { id < road.lanes.size }
+
   next = road.lane(lane).next
   if car >= @count() or next.size <= 1 { return next.first() }
   next[Int(splitmix.mix(u64(car) << 16 | u64(lane)) % u64(next.size))]
@@ -78,11 +89,13 @@ pub fn Traffic.steer(edit self, road: Road, now: Tick, edit cars: [Motion?]) {
   claim every id in @count()..cars.size { cars[id] == (old cars)[id] }
 
   occupants = @in_road_order(road, cars)
-  for each in occupants {
-    if each.car < @count() { @plans[each.car].note(road, now, each) }
+  for at, each in occupants {
+    if each.car >= @count() { continue }
+    @plans[each.car].note(road, now, each)
+    if @plans[each.car].can_choose(road, each) { @choose_turn(road, occupants, at) }
   }
 
-  routes = occupants.map(each => @route(road, each))
+  routes = occupants.map(each => @route(road, each, @exit(road, each.car, each.lane)))
   waits = junctions.waits(road, occupants, routes, @plans)
   for at, Occupant { car, .. } in occupants {
     if car >= @count() { continue }
@@ -110,6 +123,39 @@ pub fn Traffic.steer(edit self, road: Road, now: Tick, edit cars: [Motion?]) {
   }
 }
 
+// A car that's standing at a junction chooses again on each tick, and its usual turn comes first.
+fn Traffic.choose_turn(edit self, road: Road, occupants: [Occupant], at: Size) {
+  proved require at < occupants.size
+    and occupants[at].car < @count()
+    and occupants[at].lane < road.lanes.size
+  claim never panics
+  claim @count() == old @count()
+
+  Occupant { car, lane, .. } = occupants[at]
+  usual = @usual_exit(road, car, lane) else return
+  if road.lane(lane).junction is not none or road.lane(usual).junction is none { return }
+
+  if @has_room(road, occupants, at, usual) {
+    @plans[car].keep_usual_turn()
+  } else if @plans[car].patience > 0 {
+    @plans[car].patience -= 1
+  } else {
+    @plans[car].detour =
+      road.lane(lane).next.find_where(turn => @has_room(road, occupants, at, turn))
+  }
+}
+
+// Whether the occupant `at` would have room, if it took this turn at the end of its lane.
+fn Traffic.has_room(self, road: Road, occupants: [Occupant], at: Size, turn: LaneId) -> Bool {
+  proved require at < occupants.size
+    and occupants[at].lane < road.lanes.size
+    and turn < road.lanes.size
+  claim never panics
+
+  legs = @route(road, occupants[at], turn)
+  room.has_room(road, occupants, @plans, at, legs, route.way_out(road, legs, 1))
+}
+
 spec fn coasting(car: Motion?) -> Motion? { Motion { ..(try car), acceleration: 0 } }
 
 // Sorted by lane, and then along it.
@@ -135,16 +181,17 @@ fn Traffic.in_road_order(self, road: Road, cars: [Motion?]) -> List<Occupant> {
   occupants
 }
 
-// The lanes that are in sight, beginning with the car's own.
-fn Traffic.route(self, road: Road, occupant: Occupant) -> List<Leg> {
-  proved require occupant.lane < road.lanes.size
+// The lanes that are in sight, beginning with the car's own, which it leaves by `turn`.
+fn Traffic.route(self, road: Road, occupant: Occupant, turn: LaneId?) -> List<Leg> {
+  proved require occupant.lane < road.lanes.size and (turn is not some(id) or id < road.lanes.size)
   claim never panics
   claim route.is_on(road, result)
 
   var legs = List<Leg>(), leg = Leg { lane: occupant.lane, distance: -occupant.along }
   loop {
     legs.push(leg)
-    lane = @exit(road, occupant.car, leg.lane) else break
+    lane =
+      (if legs.size == 1 { turn } else { @usual_exit(road, occupant.car, leg.lane) }) else break
     current = road.lane(leg.lane)
     distance = leg.distance + current.length
     reach = if current.junction is not none and legs.size < max_legs {
@@ -195,8 +242,8 @@ fn distance_to_clear(road: Road, legs: [Leg]) -> Int? {
   proved require route.is_on(road, legs)
   claim never panics
 
-  if road.lane((try legs.first()).lane).junction is none { return none }
-  (try legs.first_where(leg => road.lane(leg.lane).junction is none)).distance + half_length
+  exit = route.way_out(road, legs, 0)
+  if exit == 0 { none } else { (try legs.get(exit)).distance + half_length }
 }
 
 fn dead_end(road: Road, legs: [Leg]) -> Obstacle? {
