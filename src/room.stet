@@ -35,6 +35,7 @@ pub fn has_room(
   var needed = beyond.distance + half_length + spacing
   var is_empty = true
   for index, leg in legs {
+    if leg.distance >= needed { return true }
     for position in route.first_ahead(occupants, at, index, leg)..occupants.size {
       other = occupants[position]
       if other.lane != leg.lane { break }
@@ -47,13 +48,13 @@ pub fn has_room(
       is_empty = false
     }
 
-    if index >= exit and not runs_on(road, legs, index) {
+    if index >= exit and not is_empty and not runs_on(road, legs, index) {
       // A queue begins at this lane's end, as it would behind a car whose tail was there.
-      return is_empty or leg.distance + road.lane(leg.lane).length + half_length >= needed
+      return leg.distance + road.lane(leg.lane).length + half_length >= needed
     }
   }
 
-  panic("the last leg doesn't run on")
+  is_empty
 }
 
 // Whether a car can't be counted on to make room. `to_exit` is from it to the junction's far side.

@@ -128,8 +128,8 @@ test "cars go through a junction in the order in which they stopped, and all get
 
 // Lanes 0 and 1 lead east and north into a junction, which 2 and 3 cross, and 4 and 5 lead out of.
 // `edge` is how far the junction reaches from its center, and `limits` has one for each lane.
-fn one_way_crossing(edge: Int, cars: Int, limits: [Int]) -> List<u8> {
-  reaches = [-edge - cars * 20_000, -edge, edge, 900_000]
+fn one_way_crossing(edge: Int, cars: Int, limits: [Int], spacing: Int = 20_000) -> List<u8> {
+  reaches = [-edge - cars * spacing, -edge, edge, 900_000]
   road_file(List.filled_by(6, id => {
     (from, to) = (reaches[id / 2], reaches[id / 2 + 1])
     fields = [
@@ -332,4 +332,106 @@ test "cars fill the lane behind a parked driver, and leave the junction clear" (
   // There isn't room for one more, with 2 m between the bumpers.
   entered = List.filled_by(6, car => junction.at(car)).filter(each => each.lane == 4)
   expect (entered.map(each => each.along).min() else along) < 8750 * meter / 1000
+}
+
+// Lane 0 has one car, and three ways through a junction: to lanes 1, 2 and 3.
+const three_ways = `{"lanes":[{"points_mm":[[-210000,0],[-10000,0]],"cars":1,"next":[4,5,6]},`
+  + `{"points_mm":[[10000,0],[900000,0]]},{"points_mm":[[0,10000],[0,900000]]},`
+  + `{"points_mm":[[0,-10000],[0,-900000]]},`
+  + `{"points_mm":[[-10000,0],[10000,0]],"next":[1],"junction":0},`
+  + `{"points_mm":[[-10000,0],[0,10000]],"next":[2],"junction":0},`
+  + `{"points_mm":[[-10000,0],[0,-10000]],"next":[3],"junction":0}]}`
+
+test "a car takes the first turn that has room, unless its usual one gets room in time" {
+  var open = Watch(three_ways)
+  usual = open.trips(minute)[0].lanes[2]
+  others = [u16(1), 2, 3].filter(each => each != usual)
+
+  // It stops after about 20 s.
+  (blocked, freed_at, taken) = each((1, 60, others[0]), (2, 60, others[1]), (1, 27, usual))
+  var junction = Watch(three_ways)
+  for seat in 0..blocked { junction.drive(seat, roads.car([usual, others[0]][seat], 3)) }
+  junction.run_until(freed_at * second)
+  junction.world.remove(junction.world.car_of(0))
+  junction.run_until(70 * second)
+  expect junction.at(0).lane == taken
+}
+
+test "of two cars that stop on the same tick, the lower number goes first" {
+  // They start at rest, 6 m from the junction, and drivers hold them there.
+  var junction = Watch(one_way_crossing(10_000, 1, List.filled(6, 50), spacing: 12_000))
+  junction.drive(0, roads.car(2, 10))
+  junction.drive(1, roads.car(3, 16))
+  junction.run_until(5 * second)
+  for seat in 0..2 { junction.world.remove(junction.world.car_of(seat)) }
+  expect junction.trips(9 * second).map(each => each.lanes) == [[0, 2], [1]]
+}
+
+test "a computer car gives way to a driver who is nearer to the junction, and to no other" {
+  (driver_along, lane_reached) = each((17, 0), (14, 4))
+  var junction = Watch(one_way_crossing(10_000, 1, List.filled(6, 50)))
+  junction.world.remove(1)
+  junction.drive(0, roads.car(1, driver_along))
+  for _ in 0..minute { expect junction.world.advance().is_empty() }
+  expect junction.at(0).lane == u16(lane_reached)
+}
+
+test "a car doesn't follow a driver who is crawling just beyond the junction, or stands in it" {
+  motion = each(Motion { lane: 4, along: 0, speed: meter / 5 }, roads.car(2, 15))
+  var junction = Watch(one_way_crossing(10_000, 1, List.filled(6, 50)))
+  junction.drive(0, motion)
+  expect junction.trips(30 * second)[0].lanes == [0]
+}
+
+test "a driver who is on the way into the lane beyond takes up room there" {
+  (parked_at, lane_reached) = each((13, 0), (17, 4))
+  var junction = Watch(one_way_crossing(10_000, 1, List.filled(6, 50)))
+  junction.world.remove(1)
+  junction.drive(0, roads.car(4, parked_at))
+
+  // This one brakes to a stop 6.5 m along lane 4.
+  junction.drive(1, Motion {
+    lane: 2,
+    along: 1_500_000,
+    speed: 5 * meter,
+    acceleration: -meter / 2,
+  })
+
+  for _ in 0..minute { expect junction.world.advance().is_empty() }
+  expect junction.at(0).lane == u16(lane_reached)
+}
+
+test "a short lane isn't empty while a car's tail is in it" {
+  (parked_at, lane_reached) = each((1, 0), (3, 2))
+  next = each("[3]", "[3, 3]")  // The second is a fork.
+  var junction = Watch(road_file([
+    along_x(-50_000, -10_000, `"cars": 1, "next": [1]`),
+    along_x(-10_000, 10_000, `"junction": 0, "next": [2]`),
+    along_x(10_000, 15_000, "\"next\": {next}"),
+    along_x(15_000, 900_000, `"next": []`),
+  ]))
+  junction.drive(0, roads.car(3, parked_at))
+  junction.run_until(minute)
+  expect junction.at(0).lane == u16(lane_reached) and not junction.blocks_junction(0)
+}
+
+fn along_x(from: Int, to: Int, fields: Str, y: Int = 0) -> Text {
+  lane(Point { x: from, y }, Point { x: to, y }, fields)
+}
+
+test "cars from both ends get through junctions that touch, however long they are" {
+  half = each(10_000, 400_000)
+  (near, far) = (half + 100_000, half + 900_000)
+  var bridge = Watch(road_file([
+    along_x(-near, -half, `"cars": 2, "next": [1]`),
+    along_x(-half, 0, `"junction": 0, "next": [2]`),
+    along_x(0, half, `"junction": 1, "next": [3]`),
+    along_x(half, far, `"next": []`),
+    along_x(near, half, `"cars": 2, "next": [5]`, 3500),
+    along_x(half, 0, `"junction": 1, "next": [6]`, 3500),
+    along_x(0, -half, `"junction": 0, "next": [7]`, 3500),
+    along_x(-half, -far, `"next": []`, 3500),
+  ]))
+  bridge.run_until(5 * minute)
+  expect List.filled_by(4, car => bridge.at(car).lane) == [3, 3, 7, 7]
 }
