@@ -435,3 +435,24 @@ test "cars from both ends get through junctions that touch, however long they ar
   bridge.run_until(5 * minute)
   expect List.filled_by(4, car => bridge.at(car).lane) == [3, 3, 7, 7]
 }
+
+test "whatever drivers do in a town, computer cars don't collide, and move on once they've left" (
+  seed: u32,
+) {
+  set_time_limit(120s)
+  var town = Watch(grid(seed)), rng = random.new(seed)
+  drivers = [town.world.car_of(0), town.world.car_of(1)]
+  while town.world.tick < 2 * minute {
+    if rng.chance(0.005) {
+      id = u16(rng.below(town.world.road.lanes.size))
+      along = rng.below(town.world.road.lane(id).length)
+      speed = [0, 0, 1, 10][rng.below(4)] * meter
+      town.drive(rng.below(2), Motion { lane: id, along, speed })
+    }
+
+    expect town.world.advance().all(verdict => drivers.has(verdict.contact.cars.1))
+  }
+
+  for driver in drivers { town.world.remove(driver) }
+  town.expect_flow(6 * minute, 3 * minute)
+}
