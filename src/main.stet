@@ -12,7 +12,8 @@ import server/config
 import ./lobby { Lobby }
 import ./pump
 import ./road
-import ./tokens
+import ./tokens { read_tokens }
+import ./units { max_seats }
 
 // Keeps driving simulators agreed on the traffic around them.
 data Options is cli.Cli {
@@ -23,7 +24,12 @@ data Options is cli.Cli {
 fn open_lobby(road_path: Path) -> Lobby {
   file = io.read(road_path) catch e { fail config.exit_error(2, "{e}") }
   network = road.parse(file) catch e { fail config.exit_error(2, "{road_path.display()}: {e}") }
-  Lobby.new(tokens.from_env(), network, sha256.sha256(file))
+  tokens = read_tokens()
+  if tokens.names().size > max_seats {
+    fail config.exit_error(2, "TOKENS can name at most {max_seats} simulators")
+  }
+
+  Lobby.new(tokens, network, sha256.sha256(file))
 }
 
 // The exit code is 2 for a bad option, token or road, and 1 for any other failure.
