@@ -5,7 +5,7 @@ must only panic explicitly
 import ./plan { Plan }
 import ./road { Road }
 import ./room
-import ./route { Leg, Occupant, Passage, is_on }
+import ./route { Distance, Leg, Occupant, Passage, is_on }
 
 // Computer cars go in this order. A committed one is in the junction, or can no longer stop.
 // Drivers don't queue, and are given way to.
@@ -21,9 +21,9 @@ data Approach {
   junction: u16,
   occupant: Size,
   rank: Rank,
-  line: Int,   // the distance to where its passage begins
-  entry: Leg,  // its first lane in this junction
-  way: [Leg],  // its route, as far as the end of the passage
+  line: Distance,  // the distance to where its passage begins
+  entry: Leg,      // its first lane in this junction
+  way: [Leg],      // its route, as far as the end of the passage
 }
 
 // Distances to where a computer car has to stop.
@@ -38,8 +38,12 @@ pub fn waits(road: Road, occupants: [Occupant], routes: [List<Leg>], plans: [Pla
 
   var found = List.filled(routes.size, Wait {}), approaches = List<Approach>()
   for at, legs in routes {
+    invariant every each in approaches { each.occupant < routes.size }
+
     var from = 0
     while route.next_passage(road, legs, from) is some(passage) {
+      invariant every each in approaches { each.occupant < routes.size }
+
       from = passage.end
       line = legs[passage.start].distance
       rank = rank_of(occupants[at], plans, line, passage)
@@ -57,6 +61,8 @@ pub fn waits(road: Road, occupants: [Occupant], routes: [List<Leg>], plans: [Pla
 
       var previous: u16? = none
       for entry in legs[passage.start..passage.end] {
+        invariant every each in approaches { each.occupant < routes.size }
+
         current = road.lane(entry.lane).junction
         if current is some(junction) and current != previous {
           way = legs[..passage.end]
@@ -73,7 +79,7 @@ pub fn waits(road: Road, occupants: [Occupant], routes: [List<Leg>], plans: [Pla
   found
 }
 
-fn rank_of(occupant: Occupant, plans: [Plan], line: Int, passage: Passage) -> Rank {
+fn rank_of(occupant: Occupant, plans: [Plan], line: Distance, passage: Passage) -> Rank {
   car = occupant.car
   own = plans.get(car) else return Rank { stage: :driver, order: line, car }
   if own.is_committed(occupant, line) { return Rank { stage: :committed, order: line, car } }
@@ -89,11 +95,36 @@ fn settle(crowd: [Approach], edit found: [Wait]) {
   proved require every each in crowd { each.occupant < found.size }
   claim never panics
 
+  // A car that can still stop is held, if one that comes before it is going another way.
+  claim every each in crowd {
+    every other in crowd {
+      if each.can_wait()
+          and other.is_no_later_than(each)
+          and other.rank != each.rank
+          and not each.follows(other) {
+        found[each.occupant].for_turn is some(line) and line <= each.line
+      }
+    }
+  }
+
+  // No car is held unless it can still stop, and another comes before it.
+  claim every at, was in old found {
+    found[at].for_turn == was.for_turn or any each in crowd {
+      each.occupant == at
+        and each.can_wait()
+        and crowd.any(other => other != each and other.is_no_later_than(each))
+    }
+  }
+
   drivers = crowd.filter(each => each.rank.stage is :driver)
   var queue = crowd.filter(each => each.rank.stage is not :driver)
   queue.sort_by(each => each.rank.key())
   going = going_count(queue)
   for at, each in queue {
+    invariant every done in going..at {
+      found[queue[done].occupant].for_turn is some(line) and line <= queue[done].line
+    }
+
     edit wait = found[each.occupant]
     if at >= going { wait.for_turn = min(wait.for_turn else each.line, each.line) }
     if drivers.any(driver => each.gives_way_to(driver)) {
@@ -102,8 +133,25 @@ fn settle(crowd: [Approach], edit found: [Wait]) {
   }
 }
 
+spec fn Approach.can_wait(self) -> Bool { @rank.stage is :stopped | :arriving }
+
+spec fn Approach.is_no_later_than(self, other: Approach) -> Bool {
+  @rank.stage is not :driver and @rank.key() <= other.rank.key()
+}
+
 // How many may go, from the front of the queue.
 fn going_count(queue: [Approach]) -> Size {
+  claim result <= queue.size
+  claim every at in 0..result {
+    queue[at].rank.stage is :committed
+      or every earlier in 0..at { queue[at].follows(queue[earlier]) }
+  }
+
+  claim if result < queue.size {
+    queue[result].rank.stage is not :committed
+      and any earlier in 0..result { not queue[result].follows(queue[earlier]) }
+  }
+
   for at, each in queue {
     if each.rank.stage is :committed { continue }
     if not queue[..at].all(earlier => each.follows(earlier)) { return at }

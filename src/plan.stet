@@ -4,7 +4,7 @@ must only panic explicitly
 import ./driving
 import ./motion { Motion }
 import ./road { LaneId, Road, min_lane_length }
-import ./route { Occupant, half_length }
+import ./route { Distance, Occupant, half_length }
 import ./units { Tick, in_meters, millimeter, ticks_per_second }
 
 // A car is first in line once its center is this near to the junction, as no other fits ahead.
@@ -74,7 +74,7 @@ pub fn Plan.keep_usual_turn(edit self) {
 
 // Whether it was free to cross the line that's now this far ahead, and can no longer stop for it.
 // Lines are further apart than any car travels in a tick.
-pub fn Plan.is_committed(self, occupant: Occupant, line: Int) -> Bool {
+pub fn Plan.is_committed(self, occupant: Occupant, line: Distance) -> Bool {
   @could_reach(line + min_lane_length)
     and not driving.can_stop(in_meters(occupant.speed), in_meters(line - half_length))
 }

@@ -28,14 +28,20 @@ pub fn has_room(
   proved require is_on(road, legs)
   claim never panics
 
-  beyond = legs.get(exit) else return false
-  empty_from = beyond.distance + road.lane(beyond.lane).length + half_length
+  if exit >= legs.size { return false }
+  exit_at = legs[exit].distance
+  empty_from = end_of(road, legs[exit]) + half_length
+
+  // The queue may have to stop at the next fork or junction, as if for a car that's just past it.
+  var last = exit
+  while last + 1 < legs.size and runs_on(road, legs[last], legs[last + 1]) { last += 1 }
+  furthest = end_of(road, legs[last]) + half_length
 
   // How far the next car's center has to get, to leave room for all that are behind it.
-  var needed = beyond.distance + half_length + spacing
+  var needed = exit_at + half_length + spacing
   var is_empty = true
   for index, leg in legs {
-    if leg.distance >= needed { return true }
+    if leg.distance >= needed { break }
     for position in route.first_ahead(occupants, at, index, leg)..occupants.size {
       other = occupants[position]
       if other.lane != leg.lane { break }
@@ -43,19 +49,16 @@ pub fn has_room(
 
       place = leg.distance + other.along
       if place >= needed or (is_empty and place >= empty_from) { return true }
-      if stays_back(other, plans, beyond.distance - place) { return false }
+      if stays_back(other, plans, exit_at - place) or needed + spacing > furthest { return false }
       needed += spacing
       is_empty = false
     }
-
-    if index >= exit and not is_empty and not runs_on(road, legs, index) {
-      // A queue begins at this lane's end, as it would behind a car whose tail was there.
-      return leg.distance + road.lane(leg.lane).length + half_length >= needed
-    }
   }
 
-  is_empty
+  true
 }
+
+fn end_of(road: Road, leg: Leg) -> Int { leg.distance + road.lane(leg.lane).length }
 
 // Whether a car can't be counted on to make room. `to_exit` is from it to the junction's far side.
 fn stays_back(other: Occupant, plans: [Plan], to_exit: Int) -> Bool {
@@ -64,10 +67,7 @@ fn stays_back(other: Occupant, plans: [Plan], to_exit: Int) -> Bool {
   own.held_at is some(line) and line < to_exit
 }
 
-// Whether every car is free to go on from this leg to the next, with no fork or junction.
-fn runs_on(road: Road, legs: [Leg], index: Size) -> Bool {
-  proved require is_on(road, legs) and index < legs.size
-
-  following = legs.get(index + 1) else return false
-  road.lane(legs[index].lane).next.size == 1 and road.lane(following.lane).junction is none
+// Whether every car is free to go on from one leg to the next, with no fork or junction.
+fn runs_on(road: Road, leg: Leg, following: Leg) -> Bool {
+  road.lane(leg.lane).next.size == 1 and road.lane(following.lane).junction is none
 }

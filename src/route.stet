@@ -9,14 +9,14 @@ import ./units { meter, millimeter }
 pub const half_length = 2250 * millimeter
 
 // A car's center may be a little past the end of the lane that it's counted in.
-pub type Reach = Int where 0 <= it <= max_lane_length + half_length
+type Reach = Int where 0 <= it <= max_lane_length + half_length
 
 // A car that's in a lane, and so in the way of those behind it.
 pub data Occupant { car: Size, lane: LaneId, along: Reach, speed: Speed }
 
 pub fn Occupant.is_standing(self) -> Bool { @speed < meter / 10 }
 
-type Distance = Int where -2 * max_lane_length <= it <= 2 * max_lane_length
+pub type Distance = Int where -2 * max_lane_length <= it <= 2 * max_lane_length
 
 // A lane on a car's route. `distance` is to where it begins, which is negative for the car's own.
 pub data Leg { lane: LaneId, distance: Distance }

@@ -98,6 +98,8 @@ pub fn Traffic.steer(edit self, road: Road, now: Tick, edit cars: [Motion?]) {
   routes = occupants.map(each => @route(road, each, @exit(road, each.car, each.lane)))
   waits = junctions.waits(road, occupants, routes, @plans)
   for at, Occupant { car, .. } in occupants {
+    invariant every id, was in old cars { coasting(cars[id]) == coasting(was) }
+
     if car >= @count() { continue }
     motion = cars[car] else panic("an occupant is on the road")
     @plans[car].held_at = waits[at].for_turn
