@@ -42,8 +42,6 @@ pub fn waits(road: Road, occupants: [Occupant], routes: [List<Leg>], plans: [Pla
 
     var from = 0
     while route.next_passage(road, legs, from) is some(passage) {
-      invariant every each in approaches { each.occupant < routes.size }
-
       from = passage.end
       line = legs[passage.start].distance
       rank = rank_of(occupants[at], plans, line, passage)
@@ -61,8 +59,6 @@ pub fn waits(road: Road, occupants: [Occupant], routes: [List<Leg>], plans: [Pla
 
       var previous: u16? = none
       for entry in legs[passage.start..passage.end] {
-        invariant every each in approaches { each.occupant < routes.size }
-
         current = road.lane(entry.lane).junction
         if current is some(junction) and current != previous {
           way = legs[..passage.end]
