@@ -30,6 +30,7 @@
   lane would count as a crossing.
 - Computer cars are numbered from 0 in the order of their lanes. The drivers' cars follow, with their
   names from TOKENS in sorted order. So adding a name can change other drivers' numbers.
+- A hello with a wrong token gets refusal 1, however often it's sent and whatever its bytes.
 - A simulator that hasn't reported has no car. It's sent all of the traffic, at the far tolerance.
 - Contacts are judged on the server's picture, in which a driver's last report is carried on. A verdict
   doesn't wait for late reports, and none overturns it. A car hits nothing on the way if a report makes
@@ -42,9 +43,9 @@
   the server stops.
 - After a contact a computer car brakes hard, and drives on 5 s later. A driver's car goes on as its
   simulator reports.
-- Computer cars never change lanes, each has a usual turn at a given fork, and they stay at a dead end.
-  They look out only for cars on their own route or at the same junction, and not for a driver who is
-  over 2.3 m from the center of the lane that was reported.
+- Computer cars never change lanes, and stay at a dead end. Each has a usual turn at every fork. They look
+  out only for cars on their own route or at the same junction, and not for a driver who is over 2.3 m
+  from the center of the lane that was reported.
 - A computer car enters a junction only if it has room: it could stop wholly clear of it, behind the cars
   that are in the lane beyond or on their way into it. Drivers' cars count, and an empty lane always has
   room. Otherwise it waits short of the junction, and holds up only the cars behind it.
@@ -59,8 +60,8 @@
 - Computer cars that have stopped at a junction, and have room, go in the order in which they stopped, and a tie goes to
   the lower number. Those that haven't stopped come next, nearest first. One goes out of turn only if it
   can no longer stop.
-- A computer car has the junction until its tail is out. Only a car that's right behind it, and going the
-  same way, may follow it in.
+- A computer car has the junction until its tail is out. Only cars that are behind it, and going the same
+  way, may follow it in.
 - A car has stopped at a junction once it stands, at under 0.1 m/s, with its center within 6.75 m of it.
 - A computer car gives way to a driver who is nearer to the junction, or in it, on another of its lanes.
 - If the server falls up to a second behind, it runs ticks back to back, with the reports that were

@@ -31,6 +31,19 @@ which are numbered from 0, as in demo/town.json.
 | `junction` | A number that it shares with the lanes that it crosses or merges with. Computer cars take turns through them | none |
 | `cars` | How many computer cars start on it: at most one for each 10 m, none in a junction, and 5,000 in all | 0 |
 
+## Junctions
+A computer car enters a junction only when it has room beyond, and cars go in the order in which they
+stopped. One that has had no room for 10 s takes another turn. NOTES.md has the exact rules. These
+limits are left:
+- **Traffic with nowhere to go may stop for good:** at a dead end, or where full lanes lead only into each
+  other. A lane holds about one car for each 6.5 m, so one under 13 m is full with a single car.
+- A car changes its turn only at the end of a lane that leads into a junction. At a fork inside one, or
+  away from one, it keeps to its usual turn even if that's jammed.
+- A driver who stops in a lane holds up the cars behind. One who stops in a junction, or nearer to it than
+  the cars that wait there, holds up the cross traffic too.
+- Only `junction` keeps cars apart where lanes cross, merge or fork. So a junction's lanes have to cover
+  all of the ground on which such cars could touch.
+
 ## Tolerances
 | The other car is | Along the road | Sideways | Speed |
 |-|-|-|-|
@@ -53,6 +66,7 @@ state that the server can be in. They assume that Stet's libraries work as docum
 | 5 | A car follows the newest report that's due, which is newer than the last that its session used. A late acknowledgment changes nothing that a newer one settled, and a hello changes no session. | That an older key can't replace a newer session. Ignoring a late *correction* is the simulator's job. |
 | 6 | Each contact that's found gets one verdict, unless its cars are still in an earlier one. That same verdict is owed to both drivers and nobody else, until each acknowledges it with a key to their own seat. The oldest that are owed are in the driver's update on every tick. | Finding the contacts, what a verdict says of them, and how long a contact lasts. |
 | 7 | A message changes no seat, session or car, unless it has a key that the seat gave to the sender's address. A key is random, and is given only for that seat's token. With no key or token, a sender gets only a refusal or nothing, whoever has a session. A tick ends only a session that has timed out, and moves a driver's car only by its own reports, or off the road while it's owed too many verdicts. | That a right token and valid messages are accepted, the tokens' sizes, and that the log has no token or key. Anyone who can read the traffic can learn both. |
+| 8, 9 | Among the computer cars in the queue for a junction, one that can still stop is told to wait if an earlier one is going another way. None is told to wait for its turn unless it can still stop, and another is no later in the queue. | Who has room and so joins the queue, each car's place in it, whether two go the same way, and that a car stops when it's told to. So the rules as a whole are tested: on the roads in test/roads for up to half an hour, and on generated junctions and towns. |
 
 Each update is proved to be addressed to its own seat's session. Its bytes, reading a request from
 bytes, the socket and the clock are only tested. So are the computer cars' driving, and the errors for a
