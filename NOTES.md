@@ -55,11 +55,11 @@
 - Once a computer car has stood at a junction for 10 s with no room for its usual turn, it takes the first
   turn in its lane's `next` that has room. If the usual one gets room before it moves off, it takes that,
   and the 10 s start again.
-- Junctions with no lane between them are crossed in one go. One whose lanes lead to a dead end, or go on
-  for some 200 lanes, never has room.
-- Computer cars that have stopped at a junction, and have room, go in the order in which they stopped, and a tie goes to
-  the lower number. Those that haven't stopped come next, nearest first. One goes out of turn only if it
-  can no longer stop.
+- Junctions with no lane between them are crossed in one go. A way through that stops dead inside the
+  junction, or takes some 200 lanes, never has room.
+- Computer cars that have stopped at a junction, and have room, go in the order in which they stopped, and
+  a tie goes to the lower number. Those that haven't stopped come next, nearest first. One goes out of
+  turn only if it can no longer stop.
 - A computer car has the junction until its tail is out. Only cars that are behind it, and going the same
   way, may follow it in.
 - A car has stopped at a junction once it stands, at under 0.1 m/s, with its center within 6.75 m of it.
