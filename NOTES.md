@@ -1,8 +1,10 @@
 # Notes
 
 ## Open questions
-- **When can a computer car "no longer stop"?** It's taken to be at its hardest braking, 9 m/s². So when a
-  waiting car gets room, one that was about to cross may stop sharply, perhaps in front of a driver.
+- **Is a driver seen in lanes that `left` doesn't join to the reported one?** It's taken that it isn't. So a
+  driver who reports an oncoming lane, or one in a junction, is seen only in that lane, whatever the offset.
+- **When "couldn't" a change be over before a joint?** It's taken to be at the car's present speed, with
+  room left to stop at 9 m/s² in case the slide has to pause. A car doesn't brake so as to fit one in.
 
 ## Rules that must always hold
 1. On any tick when the prediction that my simulator acknowledged is outside its tolerance, it's
@@ -18,6 +20,9 @@
 8. A computer car that's first in line at a junction, and has room, gets its turn, unless a driver is
    in the way.
 9. Computer cars that take turns at a junction never hit each other there.
+10. A computer car starts a lane change only into a safe gap, and never slides into another car.
+11. Computer cars never hit each other, or lock up, because of a lane change.
+12. Rules 1 to 9 also hold during a lane change.
 
 ## Other rules
 - The server drives the computer cars, and the tolerances are those in README.md.
@@ -43,9 +48,10 @@
   the server stops.
 - After a contact a computer car brakes hard, and drives on 5 s later. A driver's car goes on as its
   simulator reports.
-- Computer cars never change lanes, and stay at a dead end. Each has a usual turn at every fork. They look
-  out only for cars on their own route or at the same junction, and not for a driver who is over 2.3 m
-  from the center of the lane that was reported.
+- Computer cars stay at a dead end, unless they can change lanes. Each has a usual turn at every fork. They
+  look out only for cars on their own route, at the same junction, or in a lane that they'd change into.
+- A driver is in the lane that was reported if its center line is within 2.3 m of the car's center. On lanes
+  side by side, a driver is in every one that's so near. That goes for junctions' rules too.
 - A computer car enters a junction only if it has room: it could stop wholly clear of it, behind the cars
   that are in the lane beyond or on their way into it. Drivers' cars count, and an empty lane always has
   room. Otherwise it waits short of the junction, and holds up only the cars behind it.
@@ -59,10 +65,26 @@
   junction, or takes some 200 lanes, never has room.
 - Computer cars that have stopped at a junction, and have room, go in the order in which they stopped, and
   a tie goes to the lower number. Those that haven't stopped come next, nearest first. One goes out of
-  turn only if it can no longer stop.
+  turn only if it can no longer stop, which means at 9 m/s². So it may stop sharply for one that waited.
 - A computer car has the junction until its tail is out. Only cars that are behind it, and going the same
   way, may follow it in.
 - A car has stopped at a junction once it stands, at under 0.1 m/s, with its center within 6.75 m of it.
 - A computer car gives way to a driver who is nearer to the junction, or in it, on another of its lanes.
+- A computer car is held up if the nearest car ahead is within 150 m, center to center, and at least 2 m/s
+  slower than it would like to go in that lane. A dead end counts as a standing car, centered on the end.
+- If it's held up, it wants a neighboring lane where it wouldn't be, or where what holds it up is at least
+  2 m/s faster. It tries left, and then right. If it isn't, it wants the lane on its right, unless it would
+  be held up there. It never wants a lane with no `next`, unless its own has none.
+- It starts as soon as it wants to and the gap is safe, to the car ahead in the new lane and from the one
+  behind. Bumper to bumper, that's 2 m, plus 1 s at the follower's speed, plus what a faster follower would
+  close while braking at 2 m/s² to the other's speed. It looks 300 m each way, across joints. Drivers count,
+  and so do cars that are changing into that lane. Of two that want one gap on a tick, the lower number gets it.
+- It slides sideways at 1 m/s, even from a stand, as an offset in its old lane, and ends in the new one with
+  offset 0. Until then it counts in both lanes, and follows the cars ahead in both.
+- The slide pauses while a car is alongside in the new lane, and during the halt after a contact.
+- A change may cross a joint where both lanes go on side by side. It must be over before any other, and
+  doesn't start if it couldn't be.
+- None starts with the car's center within 30 m of a junction, before or after it, or within 5 s of the end
+  of that car's last.
 - If the server falls up to a second behind, it runs ticks back to back, with the reports that were
   sent for them. After a longer stall, the traffic goes on from where it was.
