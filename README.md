@@ -30,6 +30,7 @@ which are numbered from 0, as in demo/town.json.
 | `speed_limit_kmh` | For computer cars, from 1 to 200 | 50 |
 | `junction` | A number that it shares with the lanes that it crosses or merges with. Computer cars take turns through them | none |
 | `cars` | How many computer cars start on it: at most one for each 10 m, none in a junction, and 5,000 in all | 0 |
+| `left` | The lane beside it on its left. They run the same way from end to end, 2.5 to 5 m apart, with equally many points, each within 5 m of its match. Neither is in a junction, and no lane is the `left` of two | none |
 
 ## Junctions
 A computer car enters a junction only when it has room beyond, and cars go in the order in which they

@@ -448,6 +448,42 @@ test "the server starts only if every token is hard to guess, and then each can 
   }
 }
 
+const pass_road: [u8] = embed "../test/roads/pass.json"
+
+fn changed_pass_road(changes: [(Str, Str)]) -> Text {
+  var file = pass_road.utf8_lossy()
+  for (from, to) in changes {
+    expect file.contains(from)
+    file = file.replace(from, to)
+  }
+
+  file
+}
+
+test "a bad left stops the server before it listens, and the lane is named" {
+  (file, lane) = each(
+    (changed_pass_road([(`"left": 1`, `"left": 0`)]), 0),
+    (changed_pass_road([(`"left": 1`, `"left": 3`)]), 0),
+    (changed_pass_road([(`"left": 1`, `"left": 9`)]), 0),
+    (changed_pass_road([(`"left": 1, `, ""), (`"next": [3]`, `"next": [3], "left": 0`)]), 1),
+    (changed_pass_road([("[4000000, 3500]]", `[4000000, 3500]], "junction": 0`)]), 3),
+    (changed_pass_road([("[4000000, 3500]", "[2200000, 3500], [4000000, 3500]")]), 3),
+    (changed_pass_road([("3500", "5100")]), 0),
+    (changed_pass_road([("3500", "2400")]), 0),
+  )
+  (settings, files) = (["TOKENS=ann:{token_of("ann")}"], [("road.json", file.bytes)])
+  scenarios.run(main, autostart: false, settings: settings, files: files, () => {
+    server = start_command("--listen 127.0.0.1:8090 --road road.json")
+    expect server.wait_for_exit(1s) == 2 and server.stdout().is_empty()
+    expect server.stderr().contains("lane {lane} ")
+  })
+}
+
+test "the server starts with lanes that are 2.5 m or 5 m apart" {
+  file = changed_pass_road([("3500", each("2500", "5000"))])
+  with_server(file, () => { expect greet("ann", "ann", 1, file).car == 1 })
+}
+
 test "a wrong token is refused" {
   with_server(() => {
     expect send("stranger", hello(7, "guess")) == datagram(0x82, 7, [1])

@@ -15,6 +15,13 @@ pub const max_cars = 5000
 // The least room that a computer car has when it starts.
 const min_car_spacing = 10 * meter
 
+// How far apart lanes side by side are.
+pub const min_lane_spacing = 2500 * millimeter
+pub const max_lane_spacing = 5 * meter
+
+// In meters. Points are whole millimeters, so on a slant that spacing can't be met exactly.
+const spacing_slack = 0.0009
+
 pub type LaneId = u16
 pub type LaneLength = Int where min_lane_length <= it <= max_lane_length
 
@@ -30,6 +37,7 @@ data LaneEntry {
   speed_limit_kmh: KilometersPerHour = 50,
   junction: u16? = none,
   cars: u16 = 0,
+  left: LaneId? = none,
 }
 
 data RoadFile is Json { lanes: List<LaneEntry> }
@@ -37,12 +45,19 @@ data RoadFile is Json { lanes: List<LaneEntry> }
 // A straight piece of a lane, which begins `along` it. `direction` has length 1.
 data Segment { along: Size, start: Point, direction: Point }
 
+pub table Side | sign: Int {
+  left         | 1
+  right        | -1
+}
+
 pub type Lane {
   pub readonly length: LaneLength,
   pub readonly next: List<LaneId>,  // A prediction follows the first.
   pub readonly speed_limit: u32,    // in micrometers a second
   pub readonly junction: u16?,
   pub readonly cars: u16,  // how many computer cars start here
+  left: LaneId?,
+  right: LaneId?,
   segments: List<Segment>,
 }
   claim @segments.size > 0 and @segments[0].along == 0
@@ -54,6 +69,10 @@ pub type Road { pub readonly lanes: List<Lane> }
   claim every lane in @lanes {
     every id in lane.next { id < @lanes.size }
   }
+  claim every lane in @lanes {
+    (lane.left is not some(left) or left < @lanes.size)
+      and (lane.right is not some(right) or right < @lanes.size)
+  }
 
 pub table LaneProblem | message: Str {
   repeated_point      | "has the same point twice in a row"
@@ -64,12 +83,26 @@ pub table LaneProblem | message: Str {
   cars_in_junction    | "is in a junction, where no car can start"
 }
 
-pub type Invalid = lane(index: Int, problem: LaneProblem) | lane_count | car_count
+pub table LeftProblem | message: Str {
+  unknown             | "there's no such lane"
+  taken               | "so does another lane"
+  in_junction         | "one of them is in a junction"
+  point_count         | "they don't have equally many points"
+  not_beside          | "that doesn't run the same way from end to end, 2.5 to 5 m to its left"
+}
+
+pub type Invalid =
+  | lane(index: Int, problem: LaneProblem)
+  | left(index: Int, left: LaneId, problem: LeftProblem)
+  | lane_count
+  | car_count
 
 pub Invalid is Shown {
   fn text(self) -> LogLine {
     match self {
       :lane(index, problem) => "lane {index} {problem.message}"
+      :left(index, left, problem) =>
+        "lane {index} has lane {left} as its left, but {problem.message}"
       :lane_count => "there must be from 1 to 65,536 lanes"
       :car_count => "there can be at most {max_cars} computer cars"
     }
@@ -87,6 +120,20 @@ pub fn parse(file: [u8]) -> Road {
     invariant lanes.sum(lane => Int(lane.cars)) == entries[..index].sum(each => Int(each.cars))
 
     lanes.push(build_lane(entry, entries) catch problem { fail Invalid.lane(index, problem) })
+  }
+
+  for index, entry in entries {
+    left = entry.left else continue
+    check_left(
+      entry,
+      entries.get(left) else fail Invalid.left(index, left, :unknown),
+    ) catch LeftProblem(problem) {
+      fail Invalid.left(index, left, problem)
+    }
+
+    if lanes[left].right is not none { fail Invalid.left(index, left, :taken) }
+    lanes[index].left = left
+    lanes[left].right = LaneId(index)
   }
 
   Road { lanes }
@@ -113,6 +160,8 @@ fn build_lane(entry: LaneEntry, entries: [LaneEntry]) -> Lane fails LaneProblem 
     speed_limit,
     junction: entry.junction,
     cars: entry.cars,
+    left: none,
+    right: none,
     segments,
   }
 }
@@ -125,9 +174,8 @@ fn measure(points: [(Coordinate, Coordinate)]) -> (List<Segment>, LaneLength) fa
     (dx, dy) = (points[at].0 - x, points[at].1 - y)
     if dx == 0 and dy == 0 { fail :repeated_point }
 
-    start = vec2(in_meters(x * millimeter), in_meters(y * millimeter))
     direction = vec2(F64(dx), F64(dy)).normalize_or_zero()
-    segments.push(Segment { along, start, direction })
+    segments.push(Segment { along, start: on_map(points[at - 1]), direction })
     along += (dx * dx + dy * dy).isqrt() * millimeter
     if along > max_lane_length { fail :wrong_length }
   }
@@ -135,8 +183,53 @@ fn measure(points: [(Coordinate, Coordinate)]) -> (List<Segment>, LaneLength) fa
   (segments, LaneLength.of(along) else fail :wrong_length)
 }
 
+fn on_map(point: (Coordinate, Coordinate)) -> Point {
+  vec2(in_meters(point.0 * millimeter), in_meters(point.1 * millimeter))
+}
+
+fn check_left(entry: LaneEntry, left: LaneEntry) fails LeftProblem {
+  if entry.junction is not none or left.junction is not none { fail :in_junction }
+  if entry.points_mm.size != left.points_mm.size { fail :point_count }
+
+  for at in 1..entry.points_mm.size {
+    own = Line { from: on_map(entry.points_mm[at - 1]), to: on_map(entry.points_mm[at]) }
+    other = Line { from: on_map(left.points_mm[at - 1]), to: on_map(left.points_mm[at]) }
+    if not own.has_on_left(other) { fail :not_beside }
+  }
+}
+
+data Line { from: Point, to: Point }
+
+fn Line.has_on_left(self, other: Line) -> Bool {
+  way = @to - @from
+  ends = [other.from - @from, other.to - @to]
+  distances = [
+    @distance_to(other.from),
+    @distance_to(other.to),
+    other.distance_to(@from),
+    other.distance_to(@to),
+  ]
+  way.dot(other.to - other.from) > 0.0
+    and ends.all(each => way.cross(each) > 0.0)
+    and ends.all(each => each.length() <= in_meters(max_lane_spacing) + spacing_slack)
+    and distances.all(each => each >= in_meters(min_lane_spacing) - spacing_slack)
+}
+
+fn Line.distance_to(self, point: Point) -> F64 {
+  way = @to - @from
+  fraction = ((point - @from).dot(way) / way.length_squared()).clamp(0.0, 1.0)
+  (point - @from.mix(@to, fraction)).length()
+}
+
 pub fn Road.lane(self, id: LaneId) -> read Lane {
   @lanes.get(id) else panic("a lane's number is checked where it comes in")
+}
+
+pub fn Lane.neighbor(self, side: Side) -> LaneId? {
+  match side {
+    :left => @left
+    :right => @right
+  }
 }
 
 // Whether the lane has no corner between these two places.

@@ -40,3 +40,40 @@ test "a road needs lanes, and a misspelled field isn't ignored" {
   expect lanes("") fails Invalid.lane_count
   expect lanes(`{"points_mm":[[0,0],[9000,0]],"car":1}`) fails json.Error { .. }
 }
+
+// Lane 0 has these points, and its left has those.
+fn pair(own: Str, left: Str) -> Road {
+  lanes("\{\"points_mm\":{own},\"left\":1},\{\"points_mm\":{left}}")
+}
+
+test "lanes side by side may bend, taper, or have their points a little askew" {
+  (own, left) = each(
+    ("[[0,0],[90000,0],[90000,90000]]", "[[0,3500],[86500,3500],[86500,90000]]"),
+    ("[[0,0],[20000,0]]", "[[0,2500],[20000,5000]]"),
+    ("[[0,0],[20000,-2500]]", "[[0,2500],[20000,2500]]"),
+    ("[[0,0],[90000,0]]", "[[3000,3500],[87000,3500]]"),
+    ("[[0,0],[90000,90000]]", "[[-3536,3536],[86464,93536]]"),
+  )
+  road = pair(own, left)
+  expect Side.all.map(side => road.lane(0).neighbor(side)) == [1, none]
+  expect Side.all.map(side => road.lane(1).neighbor(side)) == [none, 0]
+}
+
+test "a left lane that isn't beside its lane all the way is refused" {
+  left = each(
+    "[[0,2499],[50000,2499],[90000,2499]]",
+    "[[0,5001],[50000,5001],[90000,5001]]",
+    "[[0,3500],[50000,9000],[90000,3500]]",
+    "[[0,3500],[50000,-3500],[90000,-3500]]",
+    "[[90000,3500],[50000,3500],[0,3500]]",
+    "[[3000,1000],[53000,1000],[93000,1000]]",
+    "[[0,3500],[50000,3500],[70000,3500]]",
+  )
+  expect pair("[[0,0],[50000,0],[90000,0]]", left) fails Invalid.left(0, 1, :not_beside)
+}
+
+test "no lane is the left of two, and a lane in a junction has no left" {
+  (top, below) = (`{"points_mm":[[0,3500],[9000,3500]]}`, `{"points_mm":[[0,0],[9000,0]],"left":0`)
+  expect lanes("{top},{below}},{below}}") fails Invalid.left(2, 0, :taken)
+  expect lanes("{top},{below},\"junction\":0}") fails Invalid.left(1, 0, :in_junction)
+}
