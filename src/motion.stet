@@ -1,7 +1,7 @@
 // A car's state, and the prediction that the server and every simulator run on it.
 must only panic explicitly
 
-import ./road { LaneId, Pose, Road, max_lane_length }
+import ./road { LaneId, Place, Pose, Road, max_lane_length }
 import ./units { meter, ticks_per_second }
 
 pub const max_speed = 120 * meter
@@ -31,6 +31,8 @@ pub fn Motion.is_on(self, road: Road) -> Bool {
 pub spec fn fits(road: Road, car: Motion?) -> Bool { car is not some(motion) or motion.is_on(road) }
 
 pub fn Motion.pose(self, road: Road) -> Pose { road.lane(@lane).pose(@along, @offset) }
+
+pub fn Motion.place(self) -> Place { Place { lane: @lane, along: @along } }
 
 // Returns where a simulator shows this car one tick later.
 pub fn Motion.predicted(self, road: Road) -> Motion {

@@ -3,7 +3,7 @@ must only panic explicitly
 
 import json { Json }
 import vectors { Vec2, vec2 }
-import ./units { in_meters, meter, millimeter }
+import ./units { in_meters, in_micrometers, meter, millimeter }
 
 // A lane is longer than any car travels in a tick, so a step never skips one.
 pub const min_lane_length = 5 * meter
@@ -53,7 +53,8 @@ pub table Side | sign: Int {
 pub type Lane {
   pub readonly length: LaneLength,
   pub readonly next: List<LaneId>,  // A prediction follows the first.
-  pub readonly speed_limit: u32,    // in micrometers a second
+  pub readonly previous: List<LaneId>,
+  pub readonly speed_limit: u32,  // in micrometers a second
   pub readonly junction: u16?,
   pub readonly cars: u16,  // how many computer cars start here
   left: LaneId?,
@@ -68,6 +69,9 @@ pub type Road { pub readonly lanes: List<Lane> }
   // No lane leads off the map.
   claim every lane in @lanes {
     every id in lane.next { id < @lanes.size }
+  }
+  claim every lane in @lanes {
+    every id in lane.previous { id < @lanes.size }
   }
   claim every lane in @lanes {
     (lane.left is not some(left) or left < @lanes.size)
@@ -123,14 +127,9 @@ pub fn parse(file: [u8]) -> Road {
   }
 
   for index, entry in entries {
+    for id in entry.next { lanes[id].previous.push(LaneId(index)) }
     left = entry.left else continue
-    check_left(
-      entry,
-      entries.get(left) else fail Invalid.left(index, left, :unknown),
-    ) catch LeftProblem(problem) {
-      fail Invalid.left(index, left, problem)
-    }
-
+    check_left(entry, left, entries) catch problem { fail Invalid.left(index, left, problem) }
     if lanes[left].right is not none { fail Invalid.left(index, left, :taken) }
     lanes[index].left = left
     lanes[left].right = LaneId(index)
@@ -157,6 +156,7 @@ fn build_lane(entry: LaneEntry, entries: [LaneEntry]) -> Lane fails LaneProblem 
   Lane {
     length,
     next: entry.next,
+    previous: [],
     speed_limit,
     junction: entry.junction,
     cars: entry.cars,
@@ -187,7 +187,10 @@ fn on_map(point: (Coordinate, Coordinate)) -> Point {
   vec2(in_meters(point.0 * millimeter), in_meters(point.1 * millimeter))
 }
 
-fn check_left(entry: LaneEntry, left: LaneEntry) fails LeftProblem {
+fn check_left(entry: LaneEntry, id: LaneId, entries: [LaneEntry]) fails LeftProblem {
+  claim if succeeds { id < entries.size }
+
+  left = entries.get(id) else fail :unknown
   if entry.junction is not none or left.junction is not none { fail :in_junction }
   if entry.points_mm.size != left.points_mm.size { fail :point_count }
 
@@ -242,7 +245,14 @@ pub fn Lane.is_straight(self, from: Size, to: Size) -> Bool {
 fn Lane.segment_at(self, along: Size) -> read Segment {
   claim never panics
 
-  @segments.get(@segments.partition_point(each => each.along <= along) - 1)
+  @segments[@segment_number(along)]
+}
+
+fn Lane.segment_number(self, along: Size) -> Size {
+  claim never panics
+  claim result < @segments.size
+
+  Size.of(@segments.partition_point(each => each.along <= along) - 1)
     else panic("a lane's first segment begins at 0")
 }
 
@@ -257,4 +267,67 @@ pub fn Lane.pose(self, along: Size, offset: Int) -> Pose {
   forward = segment.direction.scale(in_meters(along - segment.along))
   left = segment.direction.perpendicular().scale(in_meters(offset))
   Pose { center: segment.start + forward + left, direction: segment.direction }
+}
+
+// A place on a lane's center line.
+pub data Place { lane: LaneId, along: Int where 0 <= it <= max_lane_length }
+
+pub fn Place.is_on(self, road: Road) -> Bool {
+  @lane < road.lanes.size and @along <= road.lanes[@lane].length
+}
+
+pub fn Place.pose(self, road: Road) -> Pose { road.lane(@lane).pose(@along, 0) }
+
+// `point` is somewhere across the road from `place`. Returns where the lane on that side comes
+// nearest to it, which may be just over a joint where both lanes go on side by side.
+pub fn Road.beside(self, place: Place, side: Side, point: Point) -> Place? {
+  proved require place.lane < @lanes.size
+  claim never panics
+  claim (result is none) == (@lanes[place.lane].neighbor(side) is none)
+  claim if result is some(found) { found.is_on(self) }
+
+  own = @lane(place.lane)
+  var lane = try own.neighbor(side)
+  var along = @lane(lane).level_with(point, own.segment_number(place.along))
+  if along > @lane(lane).length and @paired(own.next, side, @lane(lane).next) is some(next) {
+    lane = next
+    along = @lane(next).level_with(point, 0)
+  } else if along < 0 and @paired(own.previous, side, @lane(lane).previous) is some(previous) {
+    lane = previous
+    along = @lane(previous).level_with(point, @lane(previous).segments.size)
+  }
+
+  Place { lane, along: along.clamp(0, @lane(lane).length) }
+}
+
+// The first of `others` that's on this side of one of `lanes`.
+fn Road.paired(self, lanes: [LaneId], side: Side, others: [LaneId]) -> LaneId? {
+  proved require every id in lanes { id < @lanes.size }
+  claim never panics
+  claim if result is some(id) { id < @lanes.size }
+
+  for id in lanes {
+    if @lane(id).neighbor(side) is some(other) and others.has(other) { return other }
+  }
+
+  none
+}
+
+// How far along the lane the point is, looking from this segment, or else from the last. The result
+// is off the lane if the point is beyond either end.
+fn Lane.level_with(self, point: Point, segment: Size) -> Int {
+  claim never panics
+
+  last = @segments.size - 1
+  var at = min(segment, last)
+  while at > 0 and @segments[at].level_with(point) < @segments[at].along { at -= 1 }
+  while at < last and @segments[at].level_with(point) > @segments[at + 1].along { at += 1 }
+
+  // Outside a corner, a point is level with neither segment.
+  along = @segments[at].level_with(point)
+  if at > 0 { max(along, @segments[at].along) } else { along }
+}
+
+fn Segment.level_with(self, point: Point) -> Int {
+  @along + in_micrometers((point - @start).dot(@direction))
 }

@@ -2,12 +2,13 @@
 must only panic explicitly
 
 import splitmix
+import ./drivers
 import ./driving { Obstacle }
-import ./footprint { car_length, car_width }
+import ./footprint { car_length }
 import ./junctions
 import ./motion { Motion, fits }
 import ./plan { Plan }
-import ./road { LaneId, Road, max_cars, max_lane_length }
+import ./road { LaneId, Place, Road, max_cars, max_lane_length }
 import ./room
 import ./route { Leg, Occupant, half_length }
 import ./units { CarId, Tick, in_meters, meter, ticks_per_second }
@@ -17,9 +18,6 @@ const sight = 300 * meter
 
 // A car looks past its sight to the far side of a junction, unless its route never gets there.
 const max_legs = 256
-
-// A driver who is further than this many meters from a lane's center line isn't in the way.
-const passing_clearance = car_width + 0.5
 
 // How long after a contact a computer car drives on.
 const halt_ticks = 5 * ticks_per_second
@@ -171,11 +169,12 @@ fn Traffic.in_road_order(self, road: Road, cars: [Motion?]) -> List<Occupant> {
   var occupants = List<Occupant>()
   for car, place in cars {
     motion = place else continue
-    Motion { lane, along, offset, speed, .. } = motion
     if @plans.get(car) is some(own) {
       occupants.push(own.occupant(road, car, motion))
-    } else if in_meters(offset.abs()) <= passing_clearance {
-      occupants.push(Occupant { car, lane, along, speed })
+    } else {
+      for Place { lane, along } in drivers.places(road, motion) {
+        occupants.push(Occupant { car, lane, along, speed: motion.speed })
+      }
     }
   }
 

@@ -456,3 +456,35 @@ test "whatever drivers do in a town, computer cars don't collide, and move on on
   for driver in drivers { town.world.remove(driver) }
   town.expect_flow(6 * minute, 3 * minute)
 }
+
+// One car drives east through a junction, by lanes 0, 4 and 2. Lanes 1, 5 and 3 are on their left,
+// and 6, 7 and 8 cross them all, with another car.
+fn wide_crossing() -> List<u8> {
+  north = [-30_000, -10_000, 10_000, 900_000].map(y => Point { x: 0, y })
+  road_file([
+    along_x(-30_000, -10_000, `"cars": 1, "next": [4], "left": 1`),
+    along_x(-30_000, -10_000, `"next": [5]`, 3500),
+    along_x(10_000, 900_000, `"left": 3`),
+    along_x(10_000, 900_000, `"next": []`, 3500),
+    along_x(-10_000, 10_000, `"junction": 0, "next": [2]`),
+    along_x(-10_000, 10_000, `"junction": 0, "next": [3]`, 3500),
+    lane(north[0], north[1], `"cars": 1, "next": [7]`),
+    lane(north[1], north[2], `"junction": 0, "next": [8]`),
+    lane(north[2], north[3], `"next": []`),
+  ])
+}
+
+test "a driver takes up room beyond a junction in the lanes that it's in, whichever was reported" {
+  (reported, offset_mm, lane_reached) = each((3, -3500, 0), (3, -1750, 0), (2, 3500, 2), (3, 0, 2))
+  var junction = Watch(wide_crossing())
+  junction.drive(0, Motion { ..roads.car(u16(reported), 3), offset: offset_mm * meter / 1000 })
+  junction.run_until(30 * second)
+  expect junction.at(0).lane == u16(lane_reached) and not junction.blocks_junction(0)
+}
+
+test "a computer car gives way to a driver who reported the next lane" {
+  var junction = Watch(wide_crossing())
+  junction.drive(0, Motion { ..roads.car(0, 17), offset: 3500 * meter / 1000 })
+  junction.run_until(30 * second)
+  expect junction.at(1).lane == 6
+}

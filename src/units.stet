@@ -16,6 +16,11 @@ pub const timeout_ticks = 3 * ticks_per_second
 // Converts a length, a speed or an acceleration from micrometers.
 pub fn in_meters(micrometers: Int) -> F64 { F64(micrometers) / F64(meter) }
 
+// Rounds a length on the map, which is far smaller than the limit.
+pub fn in_micrometers(meters: F64) -> Int {
+  (meters * F64(meter)).round().to_int_clamped(-(1 << 50), 1 << 50)
+}
+
 // A car's position in the list of all cars. Computer cars come first, and then one for each seat.
 pub type CarId = u16
 
