@@ -2,11 +2,14 @@
 must only panic explicitly
 
 import ./motion { Speed }
-import ./road { LaneId, Road, max_lane_length }
+import ./road { LaneId, Place, Road, max_lane_length }
 import ./units { meter, millimeter }
 
 // From a car's center to either bumper.
 pub const half_length = 2250 * millimeter
+
+// Far enough to stop from the highest speed limit.
+pub const sight = 300 * meter
 
 // A car's center may be a little past the end of the lane that it's counted in.
 type Reach = Int where 0 <= it <= max_lane_length + half_length
@@ -15,6 +18,9 @@ type Reach = Int where 0 <= it <= max_lane_length + half_length
 pub data Occupant { car: Size, lane: LaneId, along: Reach, speed: Speed }
 
 pub fn Occupant.is_standing(self) -> Bool { @speed < meter / 10 }
+
+// Occupants are sorted by this: by lane, and then along it.
+pub fn Occupant.order(self) -> Int { Int(@lane) * 2 * max_lane_length + @along }
 
 pub type Distance = Int where -2 * max_lane_length <= it <= 2 * max_lane_length
 
@@ -28,7 +34,56 @@ pub spec fn is_on(road: Road, legs: [Leg]) -> Bool {
 // `occupants` is sorted by lane, and then along it. Returns where those that are ahead of the one
 // `at` begin, in the leg of its route that has this index.
 pub fn first_ahead(occupants: [Occupant], at: Size, index: Size, leg: Leg) -> Int {
-  if index == 0 { at + 1 } else { occupants.partition_point(each => each.lane < leg.lane) }
+  if index == 0 { at + 1 } else { first_in(occupants, leg.lane) }
+}
+
+// Where the occupants of this lane begin, or else those of a later one.
+pub fn first_in(occupants: [Occupant], lane: Int) -> Size {
+  claim result <= occupants.size
+
+  occupants.partition_point(each => each.lane < lane)
+}
+
+// Another car, ahead or behind. `distance` is from center to center.
+pub data Sighting { distance: Int where -4 * max_lane_length <= it <= sight, speed: Speed }
+
+// The nearest car on the route of `own`. Those ahead of it in its own lane begin at `from`.
+pub fn nearest_ahead(occupants: [Occupant], own: Occupant, from: Int, legs: [Leg]) -> Sighting? {
+  for index, leg in legs {
+    first = if index == 0 { from } else { first_in(occupants, leg.lane) }
+    ahead = occupants.get(first) else continue
+    if ahead.lane != leg.lane or ahead == own { continue }
+    distance = leg.distance + ahead.along
+    if distance > sight { return none }
+    return Sighting { distance, speed: ahead.speed }
+  }
+
+  none
+}
+
+pub type Way = ahead | behind
+
+// The lanes that lead on from a place, or up to it, by any turn. Each has the distance to its
+// nearer end, which is within `reach`.
+pub fn lanes_within(road: Road, place: Place, way: Way, reach: Distance) -> Map<LaneId, Distance> {
+  proved require place.lane < road.lanes.size
+  claim never panics
+  claim every id, _ in result { id < road.lanes.size }
+
+  to_end = if way is :ahead { road.lane(place.lane).length - place.along } else { place.along }
+  var found = Map<LaneId, Distance>(), ends = Deque<(LaneId, Int)>()
+  ends.push_back((place.lane, to_end))
+  while ends.pop_front() is some((id, distance)) {
+    if distance > reach { continue }
+    lane = road.lane(id)
+    for onward in if way is :ahead { lane.next } else { lane.previous } {
+      if found.get(onward) is some(known) and known <= distance { continue }
+      found[onward] = distance
+      ends.push_back((onward, distance + road.lane(onward).length))
+    }
+  }
+
+  found
 }
 
 // The legs of a route that take it through a junction, or through several with no lane in between.

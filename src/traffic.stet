@@ -10,11 +10,8 @@ import ./motion { Motion, fits }
 import ./plan { Plan }
 import ./road { LaneId, Place, Road, max_cars, max_lane_length }
 import ./room
-import ./route { Leg, Occupant, half_length }
+import ./route { Leg, Occupant, half_length, sight }
 import ./units { CarId, Tick, in_meters, meter, ticks_per_second }
-
-// Far enough to stop from the highest speed limit.
-const sight = 300 * meter
 
 // A car looks past its sight to the far side of a junction, unless its route never gets there.
 const max_legs = 256
@@ -178,7 +175,7 @@ fn Traffic.in_road_order(self, road: Road, cars: [Motion?]) -> List<Occupant> {
     }
   }
 
-  occupants.sort_by_int(each => Int(each.lane) * 2 * max_lane_length + each.along)
+  occupants.sort_by_int(each => each.order())
   occupants
 }
 
@@ -226,16 +223,10 @@ fn wanted_speed(road: Road, car: Int, legs: [Leg]) -> F64 {
 }
 
 fn leader(occupants: [Occupant], at: Size, legs: [Leg]) -> Obstacle? {
-  for index, leg in legs {
-    first = route.first_ahead(occupants, at, index, leg)
-    ahead = occupants.get(first) else continue
-    if ahead.lane != leg.lane or first == at { continue }
-    distance = leg.distance + ahead.along
-    if distance > sight { return none }
-    return Obstacle { gap: in_meters(distance) - car_length, speed: in_meters(ahead.speed) }
-  }
+  proved require at < occupants.size
 
-  none
+  ahead = try route.nearest_ahead(occupants, occupants[at], at + 1, legs)
+  Obstacle { gap: in_meters(ahead.distance) - car_length, speed: in_meters(ahead.speed) }
 }
 
 // How far a car that's in a junction has to go until its tail is out.

@@ -1,0 +1,83 @@
+// The cars ahead of a place in a lane and behind it, and whether it's safe to move in between them.
+must only panic explicitly
+
+import ./motion { Speed }
+import ./road { Place, Road }
+import ./route { Distance, Leg, Occupant, Sighting, first_in, half_length, sight }
+import ./units { meter }
+
+const least_gap = 2 * meter
+const seconds_behind = 1
+const gentle_braking = 2 * meter
+
+// Whether a car could be at `own`, from where its route is `legs`.
+pub fn is_safe(road: Road, occupants: [Occupant], own: Occupant, legs: [Leg]) -> Bool {
+  proved require own.lane < road.lanes.size
+  claim never panics
+
+  if ahead(occupants, own, legs) is some(leader)
+      and not is_enough(leader.distance, own.speed, leader.speed) {
+    return false
+  }
+
+  behind(road, occupants, own, sight).all(each => is_enough(each.distance, each.speed, own.speed))
+}
+
+// `distance` is from center to center.
+pub fn is_enough(distance: Int, follower: Speed, leader: Speed) -> Bool {
+  claim never panics
+
+  closing = max(follower - leader, 0)
+  distance
+    >= 2 * half_length
+      + least_gap
+      + seconds_behind * max(follower, 0)
+      + (closing * closing).ceil_div(2 * gentle_braking)
+}
+
+// Where `own` is among the occupants, or would be. One that's level with it counts as ahead.
+pub fn position(occupants: [Occupant], own: Occupant) -> Size {
+  claim result <= occupants.size
+
+  occupants.partition_point(each => each.order() < own.order())
+}
+
+pub fn ahead(occupants: [Occupant], own: Occupant, legs: [Leg]) -> Sighting? {
+  at = position(occupants, own)
+  route.nearest_ahead(occupants, own, if occupants.get(at) == own { at + 1 } else { at }, legs)
+}
+
+// The nearest car behind. If lanes fork or merge before there's one, there's no telling which will
+// come next, so it's all that could.
+fn behind(road: Road, occupants: [Occupant], own: Occupant, reach: Int) -> List<Sighting> {
+  proved require own.lane < road.lanes.size and 0 <= reach <= sight
+  claim never panics
+
+  var lane = own.lane, to_start = own.along, end = position(occupants, own)
+  loop {
+    if occupants.get(end - 1) is some(other) and other.lane == lane and other != own {
+      distance = to_start - other.along
+      return if distance <= reach { [Sighting { distance, speed: other.speed }] } else { [] }
+    }
+
+    if to_start > reach + half_length { return [] }
+    [previous] = road.lane(lane).previous else break
+    if road.lane(previous).next.size > 1 { break }
+    lane = previous
+    to_start += road.lane(lane).length
+    end = first_in(occupants, Int(lane) + 1)
+  }
+
+  var found = List<Sighting>()
+  for id, to_end in route.lanes_within(road, Place { lane, along: 0 }, :behind, reach - to_start) {
+    for at in first_in(occupants, id)..first_in(occupants, Int(id) + 1) {
+      other = occupants[at]
+      distance = to_start + to_end + road.lane(id).length - other.along
+      if distance <= reach and other.car != own.car {
+        found.push(Sighting { distance, speed: other.speed })
+      }
+    }
+  }
+
+  found
+}
