@@ -40,6 +40,8 @@ pub fn waits(road: Road, occupants: [Occupant], routes: [List<Leg>], plans: [Pla
   for at, legs in routes {
     invariant every each in approaches { each.occupant < routes.size }
 
+    if plans.get(occupants[at].car) is some(own) and own.is_leaving(occupants[at]) { continue }
+
     var from = 0
     while route.next_passage(road, legs, from) is some(passage) {
       from = passage.end

@@ -3,7 +3,7 @@ must only panic explicitly
 
 import ./driving
 import ./motion { Motion }
-import ./road { LaneId, Road, min_lane_length }
+import ./road { LaneId, Road, Side, min_lane_length }
 import ./route { Distance, Occupant, half_length }
 import ./units { Tick, in_meters, millimeter, ticks_per_second }
 
@@ -16,13 +16,21 @@ const at_line = 4500 * millimeter
 // How long a car stands with no room for its usual turn, before it takes another.
 const patience_ticks = 10 * ticks_per_second
 
+// How long after one lane change a car may start another.
+const rest_ticks = 5 * ticks_per_second
+
+// Until it's over, the car's motion is in the old lane, with an offset toward `side`.
+pub data Change { side: Side }
+
 pub data Plan {
-  lane: LaneId? = none,  // the one that it's counted in
+  lane: LaneId? = none,  // the one that it's counted in, or is changing into
   halted_until: Int = 0,
   stopped_at: Tick? = none,  // when it first stood at the end of its lane
   patience: Size = patience_ticks,
   detour: Size? = none,  // a position in its lane's `next`
   held_at: Int? = none,  // the distance, on the last tick, to the line that it had to wait at
+  change: Change? = none,
+  rests_until: Int = 0,
 }
 
 // In and around a junction, a car is counted in a lane until its tail has left it.
@@ -50,7 +58,9 @@ pub fn Plan.note(edit self, road: Road, now: Tick, occupant: Occupant) {
 
   Occupant { lane, along, .. } = occupant
   if @lane != lane {
-    self = Plan { lane, halted_until: @halted_until, held_at: @held_at }
+    @lane = lane
+    @stopped_at = none
+    @keep_usual_turn()
   }
 
   if occupant.is_standing() and road.lane(lane).length - along <= head_of_line {
@@ -81,3 +91,18 @@ pub fn Plan.is_committed(self, occupant: Occupant, line: Distance) -> Bool {
 
 // Whether it was free to drive up to the line that's now this far ahead.
 pub fn Plan.could_reach(self, line: Int) -> Bool { @held_at is not some(held) or line <= held }
+
+pub fn Plan.may_start_change(self, now: Tick) -> Bool {
+  @change is none and now >= @rests_until and now >= @halted_until
+}
+
+pub fn Plan.end_change(edit self, now: Tick) {
+  @change = none
+  @rests_until = now + rest_ticks
+}
+
+// Whether this is the car in the lane that it's changing out of. It goes through no junction from
+// there.
+pub fn Plan.is_leaving(self, occupant: Occupant) -> Bool {
+  @change is not none and not occupant.is_entering
+}

@@ -14,8 +14,9 @@ pub const sight = 300 * meter
 // A car's center may be a little past the end of the lane that it's counted in.
 type Reach = Int where 0 <= it <= max_lane_length + half_length
 
-// A car that's in a lane, and so in the way of those behind it.
-pub data Occupant { car: Size, lane: LaneId, along: Reach, speed: Speed }
+// A car that's in a lane, and so in the way of those behind it. One that's changing lanes is an
+// occupant of both, and `is_entering` marks it in the new one.
+pub data Occupant { car: Size, lane: LaneId, along: Reach, speed: Speed, is_entering: Bool = false }
 
 pub fn Occupant.is_standing(self) -> Bool { @speed < meter / 10 }
 

@@ -1,16 +1,20 @@
-// Drives the computer cars. They keep to their lanes, and each has its own pace and its own route.
+// Drives the computer cars. Each has its own pace and its own route.
 must only panic explicitly
+
+part changes
 
 import splitmix
 import ./drivers
 import ./driving { Obstacle }
 import ./footprint { car_length }
+import ./gaps
 import ./junctions
-import ./motion { Motion, fits }
-import ./plan { Plan }
-import ./road { LaneId, Place, Road, max_cars, max_lane_length }
+import ./motion { Acceleration, Motion, Speed, fits }
+import ./plan { Change, Plan }
+import ./road { LaneId, Place, Road, Side, max_cars, max_lane_length }
 import ./room
 import ./route { Leg, Occupant, half_length, sight }
+import ./slide
 import ./units { CarId, Tick, in_meters, meter, ticks_per_second }
 
 // A car looks past its sight to the far side of a junction, unless its route never gets there.
@@ -46,8 +50,23 @@ pub fn starting_cars(road: Road) -> List<Motion> {
   cars
 }
 
+// Returns where a car is one tick later.
+pub fn Traffic.moved(self, road: Road, car: Size, motion: Motion) -> Motion {
+  proved require motion.is_on(road)
+  claim never panics
+  claim result.is_on(road)
+  claim if car >= @count() { result == motion.predicted(road) }
+
+  ahead = motion.stepped(road, @exit(road, car, motion.lane))
+  if @plans.get(car)?.change is some(change) {
+    slide.stepped(road, ahead, change.side)
+  } else {
+    ahead
+  }
+}
+
 // The lane that a car takes after this one. A driver is assumed to do as predicted.
-pub fn Traffic.exit(self, road: Road, car: Size, lane: LaneId) -> LaneId? {
+fn Traffic.exit(self, road: Road, car: Size, lane: LaneId) -> LaneId? {
   claim if result is some(id) { id < road.lanes.size }
 
   if @plans.get(car) is some(own) and own.detour is some(turn) and own.lane == lane {
@@ -70,7 +89,7 @@ pub fn Traffic.halt(edit self, car: CarId, now: Tick) {
   if car < @count() { @plans[car].halted_until = now + halt_ticks }
 }
 
-// Chooses each computer car's acceleration for the next tick.
+// Chooses each computer car's acceleration for the next tick, and whether it slides sideways.
 pub fn Traffic.steer(edit self, road: Road, now: Tick, edit cars: [Motion?]) {
   proved require every car in cars { fits(road, car) }
   claim never panics except [driving.rounded]
@@ -83,31 +102,34 @@ pub fn Traffic.steer(edit self, road: Road, now: Tick, edit cars: [Motion?]) {
   // It never touches a driver's car.
   claim every id in @count()..cars.size { cars[id] == (old cars)[id] }
 
-  occupants = @in_road_order(road, cars)
+  @end_changes(now, cars)
+  var occupants = @in_road_order(road, cars)
+  @start_changes(road, now, cars, edit occupants)
   for at, each in occupants {
-    if each.car >= @count() { continue }
+    if each.car >= @count() or @plans[each.car].is_leaving(each) { continue }
     @plans[each.car].note(road, now, each)
     if @plans[each.car].can_choose(road, each) { @choose_turn(road, occupants, at) }
   }
 
   routes = occupants.map(each => @route(road, each, @exit(road, each.car, each.lane)))
   waits = junctions.waits(road, occupants, routes, @plans)
-  for at, Occupant { car, .. } in occupants {
-    invariant every id, was in old cars { coasting(cars[id]) == coasting(was) }
 
+  // A car that's in two lanes goes by the one in which it has to be more careful.
+  var chosen = List.filled<Acceleration?>(@count(), none)
+  for at, each in occupants {
+    car = each.car
     if car >= @count() { continue }
-    motion = cars[car] else panic("an occupant is on the road")
-    @plans[car].held_at = waits[at].for_turn
-    speed = in_meters(motion.speed)
+    if not @plans[car].is_leaving(each) { @plans[car].held_at = waits[at].for_turn }
+    speed = in_meters(each.speed)
     legs = routes[at]
     var obstacles = [
       leader(occupants, at, legs),
-      dead_end(road, legs),
+      dead_end(road, legs).map(distance => stop_line(distance)),
       waits[at].for_turn.map(distance => stop_line(distance)),
       waits[at].for_driver.map(distance => stop_line(distance)),
-    ].filter_map(each => each)
+    ].filter_map(obstacle => obstacle)
     if distance_to_clear(road, legs) is some(distance) {
-      for edit each in obstacles { each = each.when_clearing(in_meters(distance)) }
+      for edit obstacle in obstacles { obstacle = obstacle.when_clearing(in_meters(distance)) }
     }
 
     acceleration = if now < @plans[car].halted_until {
@@ -116,7 +138,15 @@ pub fn Traffic.steer(edit self, road: Road, now: Tick, edit cars: [Motion?]) {
       driving.acceleration(speed, wanted_speed(road, car, legs), obstacles)
     }
 
-    cars[car] = Motion { ..motion, acceleration }
+    chosen[car] = min(acceleration, chosen[car] else acceleration)
+  }
+
+  for car, choice in chosen {
+    invariant every id, was in old cars { coasting(cars[id]) == coasting(was) }
+
+    if choice is some(acceleration) and cars.get(car) is some(some(motion)) {
+      cars[car] = Motion { ..motion, acceleration }
+    }
   }
 }
 
@@ -168,6 +198,9 @@ fn Traffic.in_road_order(self, road: Road, cars: [Motion?]) -> List<Occupant> {
     motion = place else continue
     if @plans.get(car) is some(own) {
       occupants.push(own.occupant(road, car, motion))
+      if own.change is some(change) and slide.aim(road, motion, change.side) is some(aim) {
+        occupants.push(entering(car, motion, aim.place))
+      }
     } else {
       for Place { lane, along } in drivers.places(road, motion) {
         occupants.push(Occupant { car, lane, along, speed: motion.speed })
@@ -238,14 +271,15 @@ fn distance_to_clear(road: Road, legs: [Leg]) -> Int? {
   if exit == 0 { none } else { (try legs.get(exit)).distance + half_length }
 }
 
-fn dead_end(road: Road, legs: [Leg]) -> Obstacle? {
+// The distance to the end of the route, if that's in sight.
+fn dead_end(road: Road, legs: [Leg]) -> Int? {
   proved require route.is_on(road, legs)
   claim never panics
 
   leg = try legs.last()
   lane = road.lane(leg.lane)
   distance = leg.distance + lane.length
-  if lane.next.is_empty() and distance <= sight { stop_line(distance) } else { none }
+  if lane.next.is_empty() and distance <= sight { distance } else { none }
 }
 
 fn stop_line(distance: Int) -> Obstacle {

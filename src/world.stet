@@ -119,6 +119,6 @@ fn World.moved_cars(self) -> List<Motion?> {
 
   List.filled_by(@cars.size, car => {
     motion = try @cars[car]
-    some(motion.stepped(@road, @traffic.exit(@road, car, motion.lane)))
+    some(@traffic.moved(@road, car, motion))
   })
 }

@@ -1,0 +1,120 @@
+// When a computer car changes lanes.
+part of traffic
+
+// A car is held up by one that's this near, and this much slower than it would like to go.
+const holding_distance = 150 * meter
+const speed_margin = 2 * meter
+
+// No change starts this near to a junction.
+const junction_margin = 30 * meter
+
+// A slide begins with a step, so a car has no offset only once it's in the new lane.
+fn Traffic.end_changes(edit self, now: Tick, cars: [Motion?]) {
+  claim never panics
+  claim @count() == old @count()
+
+  for car, edit own in @plans {
+    if own.change is not none and cars.get(car) is some(some(motion)) and motion.offset == 0 {
+      own.end_change(now)
+    }
+  }
+}
+
+// Each car that starts is added to its new lane at once, so the lower number gets a gap.
+fn Traffic.start_changes(
+  edit self,
+  road: Road,
+  now: Tick,
+  cars: [Motion?],
+  edit occupants: List<Occupant>,
+) {
+  proved require every car in cars { fits(road, car) }
+  claim never panics
+  claim @count() == old @count()
+
+  for car in 0..@count() {
+    motion = (cars.get(car) else none) else continue
+    if not @plans[car].may_start_change(now) { continue }
+    (side, there) = @opening(road, occupants, car, motion) else continue
+    @plans[car].change = Change { side }
+    occupants.insert(gaps.position(occupants, there), there)
+  }
+}
+
+// The side to which a car would change now, and its place in that lane.
+fn Traffic.opening(
+  self,
+  road: Road,
+  occupants: [Occupant],
+  car: Size,
+  motion: Motion,
+) -> (Side, Occupant)? {
+  proved require motion.is_on(road)
+  claim never panics
+
+  lane = road.lane(motion.lane)
+  if Side.all.all(side => lane.neighbor(side) is none) { return none }
+
+  here = Occupant { car, lane: motion.lane, along: motion.along, speed: motion.speed }
+  held_to = holdup(road, occupants, here, @usual_route(road, here))
+  for side in Side.all {
+    neighbor = lane.neighbor(side) else continue
+    if road.lane(neighbor).next.is_empty() and not lane.next.is_empty() { continue }
+    if not is_wanted(side, held_to, none) { continue }  // It wouldn't want even an empty lane.
+
+    aim = slide.aim(road, motion, side) else continue
+    there = entering(car, motion, aim.place)
+    legs = @usual_route(road, there)
+    if is_wanted(side, held_to, holdup(road, occupants, there, legs))
+        and gaps.is_safe(road, occupants, there, legs)
+        and not is_near_junction(road, motion.place())
+        and not is_near_junction(road, aim.place) {
+      return (side, there)
+    }
+  }
+
+  none
+}
+
+fn entering(car: Size, motion: Motion, place: Place) -> Occupant {
+  Occupant { car, lane: place.lane, along: place.along, speed: motion.speed, is_entering: true }
+}
+
+fn Traffic.usual_route(self, road: Road, occupant: Occupant) -> List<Leg> {
+  proved require occupant.lane < road.lanes.size
+  claim never panics
+  claim route.is_on(road, result)
+
+  @route(road, occupant, @usual_exit(road, occupant.car, occupant.lane))
+}
+
+// The speed of whatever holds a car up, if anything does.
+fn holdup(road: Road, occupants: [Occupant], own: Occupant, legs: [Leg]) -> Speed? {
+  proved require route.is_on(road, legs)
+  claim never panics
+
+  (distance, speed) = if gaps.ahead(occupants, own, legs) is some(ahead) {
+    (ahead.distance, ahead.speed)
+  } else {
+    (try dead_end(road, legs), 0)
+  }
+
+  is_slow = in_meters(speed + speed_margin) <= wanted_speed(road, own.car, legs)
+  if distance <= holding_distance and is_slow { speed } else { none }
+}
+
+// `here` and `there` are the speeds of what holds the car up, in its own lane and in the other.
+fn is_wanted(side: Side, here: Speed?, there: Speed?) -> Bool {
+  speed = here else return side is :right and there is none
+  there is not some(other) or other >= speed + speed_margin
+}
+
+fn is_near_junction(road: Road, place: Place) -> Bool {
+  proved require place.lane < road.lanes.size
+  claim never panics
+
+  route.Way.all.any(way => {
+    near = route.lanes_within(road, place, way, junction_margin)
+    near.any((id, _) => road.lane(id).junction is not none)
+  })
+}

@@ -1,0 +1,211 @@
+// These tests watch lane changes from outside, and use none of the code that makes them.
+import ./motion { Motion }
+import ./reports { Report }
+import ./road
+import ./roads { car }
+import ./units { meter, millimeter }
+import ./world { World }
+
+const pass: [u8] = embed "../test/roads/pass.json"
+const narrow: [u8] = embed "../test/roads/narrow.json"
+
+const second = 50
+const minute = 60 * second
+
+// `start` is the last tick on which the car had no offset, and `end` is the next.
+data Change { car: Int, start: Int, from: Motion, end: Int? = none, to: u16? = none }
+
+// Traffic that must have no verdict, and the lane changes in it.
+type Watch { world: World, changes: List<Change> = [] }
+
+fn Watch.new(file: [u8]) -> Watch { Watch { world: World.new(road.parse(file), 2) } }
+
+fn Watch.count(self) -> Int { Int(@world.car_of(0)) }
+
+fn Watch.at(self, id: Int) -> Motion { @world.cars[id] else panic("it's on the road") }
+
+// Computer cars can be placed too, to set a scene.
+fn Watch.put(edit self, id: Int, motion: Motion) {
+  @world.place(u16(id), Report { tick: @world.tick, motion })
+}
+
+fn Watch.drive(edit self, seat: Int, motion: Motion) { @put(@count() + seat, motion) }
+
+fn Watch.tick(edit self) {
+  before = copy @world.cars
+  expect @world.advance().is_empty()
+  @note_changes(before)
+}
+
+fn Watch.note_changes(edit self, before: [Motion?]) {
+  now = @world.tick
+  for id in 0..@count() {
+    (was, motion) = (before[id] else continue, @at(id))
+    if was.offset == 0 and motion.offset != 0 {
+      last = @changes.last_where(each => each.car == id)
+      expect last?.end is not some(end) or now - 1 >= end + 5 * second
+      @changes.push(Change { car: id, start: now - 1, from: was })
+    }
+
+    if motion.offset != 0 {
+      expect [0, 20 * millimeter].has(motion.offset.abs() - was.offset.abs())
+    } else if was.offset != 0 {
+      edit change = @changes.last_where(each => each.car == id) else panic("it started")
+      change.end = now
+      change.to = motion.lane
+      expect was.offset.abs() >= 2480 * millimeter
+    }
+  }
+}
+
+fn Watch.run_until(edit self, tick: Int) {
+  while @world.tick < tick { @tick() }
+}
+
+fn with_offset(motion: Motion, millimeters: Int) -> Motion {
+  Motion { ..motion, offset: millimeters * millimeter }
+}
+
+test "a car keeps to the right-hand lane, if nothing holds it up there" {
+  var road = Watch(pass)
+  if each(false, true) { road.drive(0, with_offset(car(2, 130), 3500)) }
+  road.run_until(minute)
+  expect road.changes.is_empty() and road.at(0).lane == 2 and road.at(0).along > 900 * meter
+}
+
+test "a car overtakes a parked driver, across a joint, and pulls in again" {
+  var road = Watch(pass)
+  road.drive(0, each(car(2, 130), with_offset(car(3, 130), -3500)))
+  road.run_until(12 * second)
+  while road.world.tick < minute {
+    road.tick()
+    expect road.at(0).speed >= 12 * meter
+    if road.world.tick == 30 * second { expect road.at(0).lane == 2 and road.at(0).offset == 0 }
+  }
+
+  [out, back] = road.changes else panic("it changes twice")
+  expect 16 * second < out.start < 17 * second
+  expect out.from.lane == 0 and 380 * meter <= out.from.along < 381 * meter
+  expect out.end == out.start + 175 and out.to == 3
+  expect out.end == back.start - 5 * second and back.end == back.start + 175 and back.to == 2
+}
+
+test "a car stops behind a driver who is astride both lanes" {
+  var road = Watch(pass)
+  road.drive(0, each(with_offset(car(2, 130), 1750), with_offset(car(3, 130), -1750)))
+  road.run_until(minute)
+  expect road.changes.is_empty() and road.at(0).lane == 2 and road.at(0).speed == 0
+  expect 123_300 * millimeter < road.at(0).along < 123_700 * millimeter
+}
+
+// Car 0 stands behind the first driver. The second leaves the other lane, and comes up from behind.
+fn overtaken_from(gap: Int) -> Watch {
+  var road = Watch(pass)
+  for seat in 0..2 { road.drive(seat, car(u16(2 + seat), 130)) }
+  road.run_until(minute)
+  own = road.at(0)
+  expect own.lane == 2 and own.speed == 0 and (own.along - 123_600_000).abs() < 100_000
+  road.drive(1, Motion { ..car(1, 0, 20), along: (400 - gap) * meter + own.along - 4_500_000 })
+  road
+}
+
+test "a car waits for one that's too near behind, until that's 2 m clear ahead" {
+  var road = overtaken_from(120)
+  road.run_until(71 * second)
+  expect road.changes.map(each => (each.start - minute, each.to)) == [(328, 3)]
+}
+
+test "a car pulls out from a stand, ahead of one that can brake gently for it" {
+  var road = overtaken_from(125)
+  road.run_until(61 * second)
+  road.drive(1, Motion { ..road.at(2), acceleration: -2 * meter })
+  road.run_until(90 * second)
+  expect road.changes[0].start == minute + 1 and road.changes[0].end == minute + 176
+}
+
+test "of two cars that want one gap, the lower number gets it, and the other follows" {
+  var road = Watch(narrow)
+  road.run_until(40 * second)
+  [first, other] = road.changes else panic("each changes once")
+  expect first.car == 0 and first.start == 1 and other.car == 1 and other.start > 1
+  expect road.at(0).lane == 3 and road.at(1).lane == 3 and road.at(0).along > road.at(1).along
+}
+
+// Three lanes that run east for 9 km, with a limit of 20 m/s. Car 0 starts in the middle one.
+const three_lanes = `{"lanes":[{"points_mm":[[0,0],[9000000,0]],"speed_limit_kmh":72,"left":1},`
+  + `{"points_mm":[[0,3500],[9000000,3500]],"speed_limit_kmh":72,"left":2,"cars":1},`
+  + `{"points_mm":[[0,7000],[9000000,7000]],"speed_limit_kmh":72}]}`
+
+// Each driver has a lane, a distance ahead of car 0, and a speed in millimeters a second. Returns
+// the way that car 0 moves at once, which is 1 for left.
+fn first_move(others: [(Int, Int, Int)], own_lane: u16 = 1) -> Int {
+  var road = Watch(three_lanes)
+  road.put(0, car(own_lane, 1000))
+  for seat, (lane, distance, speed) in others {
+    step = speed * millimeter / second
+    along = (1000 + distance) * meter - step
+    road.drive(seat, Motion { lane: u16(lane), along, speed: speed * millimeter })
+  }
+
+  road.run_until(2)
+  road.at(0).offset.sign()
+}
+
+test "a car is held up by one within 150 m that's 2 m/s slower than it would like to go" {
+  expect first_move([(0, 150, 18_000)], 0) == 1
+  expect first_move([(0, 151, 0)], 0) == 0 and first_move([(0, 20, 18_001)], 0) == 0
+}
+
+test "a car that's held up wants a lane that's 2 m/s faster, or that wouldn't hold it up" {
+  expect first_move([(0, 50, 5000), (1, 90, 7000)], 0) == 1
+  expect first_move([(0, 50, 5000), (1, 90, 6999)], 0) == 0
+  expect first_move([(0, 50, 18_000), (1, 90, 18_001)], 0) == 1
+  expect first_move([(0, 50, 5000), (1, 151, 0)], 0) == 1
+}
+
+test "a car tries left, and then right if the left lane is no better or has no gap" {
+  expect first_move([(1, 50, 0)]) == 1
+  expect first_move([(1, 50, 0), each((2, 60, 0), (2, -5, 0))]) == -1
+}
+
+test "a car that isn't held up goes right, unless it would be held up there" {
+  expect first_move([]) == -1 and first_move([(0, 150, 18_000)]) == 0
+}
+
+test "a car never moves into a lane that ends, from one that goes on" {
+  var road = Watch(narrow)
+  road.world.remove(1)
+  road.put(0, car(1, 1))
+  road.drive(0, car(1, 30))
+  road.run_until(minute)
+  expect road.changes.is_empty()
+}
+
+// Two lanes that run east, in pieces that end at these places, in meters. Lanes 0 and 1 are the
+// first piece, and car 0 starts in lane 0. One piece may be a junction, and one may have no `left`.
+fn pieces(ends: [Int], junction: Int? = none, apart: Int? = none) -> List<u8> {
+  var lanes = List<Text>()
+  for at, end in ends {
+    start = if at == 0 { 0 } else { ends[at - 1] }
+    for side in 0..2 {
+      var fields = "\"points_mm\": [[{start * 1000}, {side * 3500}], [{end * 1000}, {side * 3500}]]"
+      if at + 1 < ends.size { fields += ", \"next\": [{lanes.size + 2}]" }
+      if at == junction { fields += ", \"junction\": 0" }
+      if side == 0 and at != junction and at != apart { fields += ", \"left\": {lanes.size + 1}" }
+      if lanes.is_empty() { fields += ", \"cars\": 1" }
+      lanes.push("\{{fields}}")
+    }
+  }
+
+  "\{\"lanes\": [{lanes.join(", ")}]}".into_bytes()
+}
+
+test "no change starts within 30 m of a junction, however many lanes that takes" {
+  // The junction is from 200 m to 220 m. The car stands in a left-hand lane, and wants the right.
+  (lane, along, starts) =
+    each((1, 169, true), (1, 171, false), (7, 5, false), (9, 19, false), (9, 21, true))
+  var road = Watch(pieces([190, 200, 220, 230, 900], junction: 2))
+  road.put(0, car(u16(lane), along))
+  road.run_until(2)
+  expect road.changes.is_empty() != starts
+}
