@@ -20,6 +20,29 @@ fn Traffic.end_changes(edit self, now: Tick, cars: [Motion?]) {
   }
 }
 
+// There's a route for each occupant.
+fn Traffic.pause_changes(
+  edit self,
+  road: Road,
+  now: Tick,
+  occupants: [Occupant],
+  routes: [List<Leg>],
+) {
+  proved require routes.size == occupants.size
+    and every each in occupants { each.lane < road.lanes.size }
+  claim never panics
+  claim @count() == old @count()
+
+  for at, each in occupants {
+    if each.is_entering
+        and edit @plans.get(each.car) is some(own)
+        and edit own.change is some(change) {
+      change.is_paused =
+        now < own.halted_until or gaps.has_alongside(road, occupants, each, routes[at])
+    }
+  }
+}
+
 // Each car that starts is added to its new lane at once, so the lower number gets a gap.
 fn Traffic.start_changes(
   edit self,

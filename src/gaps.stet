@@ -4,11 +4,14 @@ must only panic explicitly
 import ./motion { Speed }
 import ./road { Place, Road }
 import ./route { Distance, Leg, Occupant, Sighting, first_in, half_length, sight }
-import ./units { meter }
+import ./units { meter, millimeter }
 
 const least_gap = 2 * meter
 const seconds_behind = 1
 const gentle_braking = 2 * meter
+
+// From center to center. It leaves half a meter between the bumpers, since lanes bend.
+const alongside = 2 * half_length + 500 * millimeter
 
 // Whether a car could be at `own`, from where its route is `legs`.
 pub fn is_safe(road: Road, occupants: [Occupant], own: Occupant, legs: [Leg]) -> Bool {
@@ -21,6 +24,14 @@ pub fn is_safe(road: Road, occupants: [Occupant], own: Occupant, legs: [Leg]) ->
   }
 
   behind(road, occupants, own, sight).all(each => is_enough(each.distance, each.speed, own.speed))
+}
+
+pub fn has_alongside(road: Road, occupants: [Occupant], own: Occupant, legs: [Leg]) -> Bool {
+  proved require own.lane < road.lanes.size
+  claim never panics
+
+  (ahead(occupants, own, legs) is some(leader) and leader.distance <= alongside)
+    or not behind(road, occupants, own, alongside).is_empty()
 }
 
 // `distance` is from center to center.

@@ -209,3 +209,33 @@ test "no change starts within 30 m of a junction, however many lanes that takes"
   road.run_until(2)
   expect road.changes.is_empty() != starts
 }
+
+test "the slide pauses while a driver is alongside in the new lane, and the car is in both lanes" {
+  var road = Watch(three_lanes)
+  road.put(0, car(1, 1000))
+  road.drive(0, car(1, 1006))
+  road.run_until(51)
+  expect road.at(0).offset == meter
+
+  ahead = each(-4900, 0, 4900) * millimeter
+  road.drive(1, Motion { lane: 2, along: road.at(0).along + ahead })
+  road.run_until(10 * second)
+  expect road.at(0).lane == 1 and road.at(0).offset == 1020 * millimeter
+
+  road.world.remove(2)
+  road.run_until(10 * second + 125)
+  expect road.changes.map(each => (each.end, each.to)) == [(10 * second + 125, 2)]
+}
+
+test "the slide pauses during the halt after a contact, and none starts then" {
+  (hit_at, offset) = each((50, -1000), (0, 0))
+  var road = Watch(three_lanes)
+  road.run_until(hit_at)
+  road.drive(0, Motion { ..road.at(0), offset: road.at(0).offset + meter })
+  expect road.world.advance().size == 1
+  road.world.remove(1)
+  road.run_until(hit_at + 1 + 5 * second)
+  expect road.at(0).offset == offset * millimeter
+  road.tick()
+  expect road.at(0).offset == (offset - 20) * millimeter
+}

@@ -20,7 +20,7 @@ const patience_ticks = 10 * ticks_per_second
 const rest_ticks = 5 * ticks_per_second
 
 // Until it's over, the car's motion is in the old lane, with an offset toward `side`.
-pub data Change { side: Side }
+pub data Change { side: Side, is_paused: Bool = false }
 
 pub data Plan {
   lane: LaneId? = none,  // the one that it's counted in, or is changing into
@@ -95,6 +95,8 @@ pub fn Plan.could_reach(self, line: Int) -> Bool { @held_at is not some(held) or
 pub fn Plan.may_start_change(self, now: Tick) -> Bool {
   @change is none and now >= @rests_until and now >= @halted_until
 }
+
+pub fn Plan.is_paused(self) -> Bool { @change is some(change) and change.is_paused }
 
 pub fn Plan.end_change(edit self, now: Tick) {
   @change = none

@@ -58,7 +58,7 @@ pub fn Traffic.moved(self, road: Road, car: Size, motion: Motion) -> Motion {
   claim if car >= @count() { result == motion.predicted(road) }
 
   ahead = motion.stepped(road, @exit(road, car, motion.lane))
-  if @plans.get(car)?.change is some(change) {
+  if @plans.get(car)?.change is some(change) and not change.is_paused {
     slide.stepped(road, ahead, change.side)
   } else {
     ahead
@@ -112,6 +112,7 @@ pub fn Traffic.steer(edit self, road: Road, now: Tick, edit cars: [Motion?]) {
   }
 
   routes = occupants.map(each => @route(road, each, @exit(road, each.car, each.lane)))
+  @pause_changes(road, now, occupants, routes)
   waits = junctions.waits(road, occupants, routes, @plans)
 
   // A car that's in two lanes goes by the one in which it has to be more careful.
