@@ -79,7 +79,8 @@ fn Traffic.opening(
   if Side.all.all(side => lane.neighbor(side) is none) { return none }
 
   here = Occupant { car, lane: motion.lane, along: motion.along, speed: motion.speed }
-  held_to = holdup(road, occupants, here, @usual_route(road, here))
+  own_legs = @usual_route(road, here)
+  held_to = holdup(road, occupants, here, own_legs)
   for side in Side.all {
     neighbor = lane.neighbor(side) else continue
     if road.lane(neighbor).next.is_empty() and not lane.next.is_empty() { continue }
@@ -90,6 +91,7 @@ fn Traffic.opening(
     legs = @usual_route(road, there)
     if is_wanted(side, held_to, holdup(road, occupants, there, legs))
         and gaps.is_safe(road, occupants, there, legs)
+        and (@deadline(road, car, own_legs, side, aim) is not some(end) or end.is_met(motion.speed))
         and not is_near_junction(road, motion.place())
         and not is_near_junction(road, aim.place) {
       return (side, there)
@@ -140,4 +142,54 @@ fn is_near_junction(road: Road, place: Place) -> Bool {
     near = route.lanes_within(road, place, way, junction_margin)
     near.any((id, _) => road.lane(id).junction is not none)
   })
+}
+
+// A change has to be over before the joint that's `distance` ahead. Up to `top_speed` it will be,
+// and the car could still stop short of the joint if the slide had to pause.
+data Deadline { distance: Int, top_speed: F64 }
+
+fn Deadline.is_met(self, speed: Speed) -> Bool { in_meters(speed) < @top_speed }
+
+// It's at the first joint after which the car's routes from its two lanes aren't side by side.
+// `legs` is the one from the old lane.
+fn Traffic.deadline(self, road: Road, car: Size, legs: [Leg], side: Side, aim: Aim) -> Deadline? {
+  proved require route.is_on(road, legs)
+  claim never panics
+
+  for at in 1..legs.size {
+    if road.lane(legs[at - 1].lane).neighbor(side) is some(beside)
+        and road.lane(legs[at].lane).neighbor(side) is some(onward)
+        and @usual_exit(road, car, beside) == onward {
+      continue
+    }
+
+    distance = legs[at].distance
+    top_speed = driving.speed_to_stop_after(aim.seconds(), stop_line(distance).gap)
+    return Deadline { distance, top_speed }
+  }
+
+  none
+}
+
+// A car that's changing lanes keeps to its deadline's top speed, or else stops short of the joint.
+fn Traffic.keep_deadline(
+  self,
+  road: Road,
+  car: Size,
+  motion: Motion,
+  legs: [Leg],
+  edit wanted: F64,
+  edit obstacles: List<Obstacle>,
+) {
+  proved require motion.is_on(road) and route.is_on(road, legs)
+  claim never panics
+
+  Change { side, is_paused } = @plans.get(car)?.change else return
+  aim = slide.aim(road, motion, side) else return
+  end = @deadline(road, car, legs, side, aim) else return
+  if end.is_met(motion.speed) and not is_paused {
+    wanted = min(wanted, end.top_speed)
+  } else {
+    obstacles.push(stop_line(end.distance))
+  }
 }

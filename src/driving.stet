@@ -42,6 +42,12 @@ pub fn can_stop(speed: F64, gap: F64) -> Bool {
   speed * speed / (2.0 * hardest_braking) + 0.01 <= gap
 }
 
+// The fastest that a car can go for this many seconds, and then still stop within `gap`.
+pub fn speed_to_stop_after(seconds: F64, gap: F64) -> F64 {
+  lost = hardest_braking * seconds
+  (lost * lost + 2.0 * hardest_braking * max(gap, 0.0)).sqrt() - lost
+}
+
 // The fastest that a car can go now, and still slow down to `limit` gently within `distance`.
 pub fn approach_speed(limit: F64, distance: F64) -> F64 {
   (limit * limit + gentle_braking * distance).sqrt()

@@ -50,6 +50,7 @@ pub fn waits(road: Road, occupants: [Occupant], routes: [List<Leg>], plans: [Pla
       is_in_running = match rank.stage {
         :driver | :committed => true
         :stopped | :arriving => plans[rank.car].could_reach(line)
+          and not plans[rank.car].is_paused()
           and room.has_room(road, occupants, plans, at, legs, passage.end)
       }
 

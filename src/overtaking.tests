@@ -8,6 +8,7 @@ import ./world { World }
 
 const pass: [u8] = embed "../test/roads/pass.json"
 const narrow: [u8] = embed "../test/roads/narrow.json"
+const streets: [u8] = embed "../test/roads/streets.json"
 
 const second = 50
 const minute = 60 * second
@@ -48,6 +49,8 @@ fn Watch.note_changes(edit self, before: [Motion?]) {
     }
 
     if motion.offset != 0 {
+      expect @world.road.lane(motion.lane).neighbor(if motion.offset > 0 { :left } else { :right })
+        is not none
       expect [0, 20 * millimeter].has(motion.offset.abs() - was.offset.abs())
     } else if was.offset != 0 {
       edit change = @changes.last_where(each => each.car == id) else panic("it started")
@@ -238,4 +241,84 @@ test "the slide pauses during the halt after a contact, and none starts then" {
   expect road.at(0).offset == offset * millimeter
   road.tick()
   expect road.at(0).offset == (offset - 20) * millimeter
+}
+
+test "a change starts only if it can be over before lanes part" {
+  // At 10 m/s, it needs 35 m to slide and 6 m to stop, ahead of its bumper.
+  (along, speed, starts) = each((156, 10, true), (158, 10, false), (197, 0, true), (199, 0, false))
+  var road = Watch(pieces([200, 900], apart: 1))
+  road.put(0, car(1, along, speed))
+  road.run_until(30 * second)
+  expect road.changes.map(each => each.to) == if starts { [some(u16(0))] } else { [] }
+}
+
+test "a change ends before a fork at which the two lanes' routes part" {
+  var road = Watch(
+    `{"lanes":[{"points_mm":[[0,0],[200000,0]],"left":1,"next":[4]},`
+      + `{"points_mm":[[0,3500],[200000,3500]],"next":[3],"cars":1},`
+      + `{"points_mm":[[200000,0],[900000,0]],"left":3},{"points_mm":[[200000,3500],[900000,3500]]},`
+      + `{"points_mm":[[200000,0],[900000,-300000]]}]}`
+  )
+  road.put(0, car(1, 180, 10))
+  road.run_until(10 * second)
+  expect road.changes.map(each => (each.from.lane, each.to)) == [(3, 2)]
+}
+
+// Has the driver keep alongside car 0, a little way back, in lane 0.
+fn Watch.keep_alongside(edit self, until: Int) {
+  while @world.tick < until {
+    @drive(0, Motion { lane: 0, along: @at(0).along - 4 * meter, speed: @at(0).speed })
+    @tick()
+  }
+}
+
+test "a car whose slide is paused stops short of a joint that it can't cross, and then finishes" {
+  var road = Watch(each(pieces([200, 900], apart: 1), pieces([200, 220, 900], junction: 1)))
+  road.put(0, car(1, 140, 12))
+  road.run_until(each(2, 40, 80))
+  road.keep_alongside(30 * second)
+  expect road.at(0).lane == 1 and road.at(0).offset < 0 and road.at(0).speed == 0
+  expect 195 * meter < road.at(0).along < 197_750 * millimeter
+
+  road.world.remove(1)
+  road.run_until(minute)
+  expect road.changes.map(each => each.to) == [0] and road.at(0).lane >= 2
+}
+
+test "a car whose slide is paused at a junction doesn't hold up the cross traffic" {
+  var road = Watch(
+    `{"lanes":[{"points_mm":[[0,0],[200000,0]],"left":1,"next":[2]},`
+      + `{"points_mm":[[0,3500],[200000,3500]],"cars":1,"next":[3]},`
+      + `{"points_mm":[[200000,0],[220000,0]],"junction":0,"next":[4]},`
+      + `{"points_mm":[[200000,3500],[220000,0]],"junction":0,"next":[4]},`
+      + `{"points_mm":[[220000,0],[900000,0]]},`
+      + `{"points_mm":[[210000,-900000],[210000,-10000]],"cars":1,"next":[6]},`
+      + `{"points_mm":[[210000,-10000],[210000,10000]],"junction":0,"next":[7]},`
+      + `{"points_mm":[[210000,10000],[210000,900000]]}]}`
+  )
+  road.run_until(10)
+  road.keep_alongside(minute)
+  expect road.at(0).offset < 0 and road.at(1).lane == 7
+}
+
+test "in a town with two lanes each way, cars change lanes, and keep moving for half an hour" {
+  set_time_limit(300s)
+  var town = Watch(streets)
+  var stood = List.filled(town.count(), 0)
+  while town.world.tick < 30 * minute {
+    town.tick()
+    for id, edit ticks in stood {
+      motion = town.at(id)
+      ticks = if motion.speed < meter / 10 { ticks + 1 } else { 0 }
+      expect ticks <= 3 * minute
+      if town.world.road.lane(motion.lane).junction is not none {
+        expect motion.offset == 0 and ticks <= 20 * second
+      }
+    }
+  }
+
+  expect town.changes.size > 100
+  for Change { from, .. } in town.changes {
+    expect 30 * meter < from.along < town.world.road.lane(from.lane).length - 30 * meter
+  }
 }

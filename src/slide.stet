@@ -22,6 +22,9 @@ pub fn aim(road: Road, car: Motion, side: Side) -> Aim? {
   Aim { place, remaining: side.sign * to_left }
 }
 
+// How long the rest of the slide takes, with a tick to spare.
+pub fn Aim.seconds(self) -> F64 { F64(max(@remaining, 0) + step) / F64(sideways_speed) }
+
 // Moves the car sideways by a tick. The last step puts it in the new lane, with offset 0.
 pub fn stepped(road: Road, car: Motion, side: Side) -> Motion {
   proved require car.is_on(road)

@@ -14,7 +14,7 @@ import ./plan { Change, Plan }
 import ./road { LaneId, Place, Road, Side, max_cars, max_lane_length }
 import ./room
 import ./route { Leg, Occupant, half_length, sight }
-import ./slide
+import ./slide { Aim }
 import ./units { CarId, Tick, in_meters, meter, ticks_per_second }
 
 // A car looks past its sight to the far side of a junction, unless its route never gets there.
@@ -120,7 +120,6 @@ pub fn Traffic.steer(edit self, road: Road, now: Tick, edit cars: [Motion?]) {
   for at, each in occupants {
     car = each.car
     if car >= @count() { continue }
-    if not @plans[car].is_leaving(each) { @plans[car].held_at = waits[at].for_turn }
     speed = in_meters(each.speed)
     legs = routes[at]
     var obstacles = [
@@ -133,10 +132,18 @@ pub fn Traffic.steer(edit self, road: Road, now: Tick, edit cars: [Motion?]) {
       for edit obstacle in obstacles { obstacle = obstacle.when_clearing(in_meters(distance)) }
     }
 
+    var wanted = wanted_speed(road, car, legs)
+    if @plans[car].is_leaving(each) {
+      motion = cars[car] else panic("an occupant is on the road")
+      @keep_deadline(road, car, motion, legs, edit wanted, edit obstacles)
+    } else {
+      @plans[car].held_at = waits[at].for_turn
+    }
+
     acceleration = if now < @plans[car].halted_until {
       driving.emergency_stop(speed)
     } else {
-      driving.acceleration(speed, wanted_speed(road, car, legs), obstacles)
+      driving.acceleration(speed, wanted, obstacles)
     }
 
     chosen[car] = min(acceleration, chosen[car] else acceleration)
