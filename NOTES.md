@@ -79,11 +79,18 @@
   behind. Bumper to bumper, that's 2 m, plus 1 s at the follower's speed, plus what a faster follower would
   close while braking at 2 m/s² to the other's speed. It looks 300 m each way, across joints. Drivers count,
   and so do cars that are changing into that lane. Of two that want one gap on a tick, the lower number gets it.
+- If lanes fork or merge between a gap and the nearest car behind it, the gap has to be safe from every car
+  within 300 m that could come that way.
 - It slides sideways at 1 m/s, even from a stand, as an offset in its old lane, and ends in the new one with
   offset 0. Until then it counts in both lanes, and follows the cars ahead in both.
-- The slide pauses while a car is alongside in the new lane, and during the halt after a contact.
-- A change may cross a joint where both lanes go on side by side. It must be over before any other, and
-  doesn't start if it couldn't be.
+- The slide pauses while a car is alongside in the new lane, which is with 0.5 m or less between their
+  bumpers, and during the halt after a contact. It pauses too if the rest of it would come within 0.25 m of a
+  driver in any lane. None starts when it would be paused.
+- Where lanes are over 4.6 m apart, a driver can be between them and in neither. To a car that's changing into
+  either, that driver counts for the safe gap, and is followed.
+- A change may cross a joint where both lanes go on side by side, by the car's usual turns. It must be over
+  before any other, and doesn't start if it couldn't be. If its slide pauses, the car stops short of that
+  joint, and doesn't queue for a junction there.
 - None starts with the car's center within 30 m of a junction, before or after it, or within 5 s of the end
   of that car's last.
 - If the server falls up to a second behind, it runs ticks back to back, with the reports that were

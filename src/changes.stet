@@ -25,9 +25,12 @@ fn Traffic.pause_changes(
   edit self,
   road: Road,
   now: Tick,
+  cars: [Motion?],
+  seen: Drivers,
   occupants: [Occupant],
   routes: [List<Leg>],
 ) {
+  proved require every car in cars { fits(road, car) }
   proved require routes.size == occupants.size
     and every each in occupants { each.lane < road.lanes.size }
   claim never panics
@@ -35,10 +38,12 @@ fn Traffic.pause_changes(
 
   for at, each in occupants {
     if each.is_entering
+        and cars.get(each.car) is some(some(motion))
         and edit @plans.get(each.car) is some(own)
         and edit own.change is some(change) {
-      change.is_paused =
-        now < own.halted_until or gaps.has_alongside(road, occupants, each, routes[at])
+      change.is_paused = now < own.halted_until
+        or gaps.has_alongside(road, occupants, each, routes[at])
+        or seen.are_in_way(road, motion, each)
     }
   }
 }
@@ -49,6 +54,7 @@ fn Traffic.start_changes(
   road: Road,
   now: Tick,
   cars: [Motion?],
+  seen: Drivers,
   edit occupants: List<Occupant>,
 ) {
   proved require every car in cars { fits(road, car) }
@@ -58,7 +64,7 @@ fn Traffic.start_changes(
   for car in 0..@count() {
     motion = (cars.get(car) else none) else continue
     if not @plans[car].may_start_change(now) { continue }
-    (side, there) = @opening(road, occupants, car, motion) else continue
+    (side, there) = @opening(road, seen, occupants, car, motion) else continue
     @plans[car].change = Change { side }
     occupants.insert(gaps.position(occupants, there), there)
   }
@@ -68,6 +74,7 @@ fn Traffic.start_changes(
 fn Traffic.opening(
   self,
   road: Road,
+  seen: Drivers,
   occupants: [Occupant],
   car: Size,
   motion: Motion,
@@ -91,6 +98,8 @@ fn Traffic.opening(
     legs = @usual_route(road, there)
     if is_wanted(side, held_to, holdup(road, occupants, there, legs))
         and gaps.is_safe(road, occupants, there, legs)
+        and gaps.is_safe(road, seen.between, there, legs)
+        and not seen.are_in_way(road, motion, there)
         and (@deadline(road, car, own_legs, side, aim) is not some(end) or end.is_met(motion.speed))
         and not is_near_junction(road, motion.place())
         and not is_near_junction(road, aim.place) {

@@ -322,3 +322,36 @@ test "in a town with two lanes each way, cars change lanes, and keep moving for 
     expect 30 * meter < from.along < town.world.road.lane(from.lane).length - 30 * meter
   }
 }
+
+// Two lanes that are 5 m apart, so a driver can be between them and in neither.
+const far_apart = `{"lanes":[{"points_mm":[[0,0],[9000000,0]],"left":1},`
+  + `{"points_mm":[[0,5000],[9000000,5000]],"cars":1}]}`
+
+test "a car doesn't change lanes into a driver who is between the two, wherever that is" {
+  var road = Watch(far_apart)
+  road.put(0, car(1, 1000, 13))
+  road.drive(0, with_offset(car(0, 1000 + each(0..=16) * 5), 2500))
+  road.run_until(minute)
+  expect road.changes.map(each => each.to) == [0] and road.at(0).along > 1500 * meter
+}
+
+test "a car that's changing lanes follows a driver who is between the two" {
+  var road = Watch(far_apart)
+  road.put(0, car(1, 1000, 13))
+  road.run_until(second)
+  road.drive(0, with_offset(car(0, 1035), 2500))
+  road.run_until(minute)
+  expect road.changes.map(each => each.to) == [0]
+}
+
+test "a car doesn't slide toward a driver who is beside it, and not yet in the other lane" {
+  (from, offset) = each((0, -1900), (0, -2200), (10, -2500), (10, -2200))
+  var road = Watch(far_apart)
+  road.run_until(from)
+  while road.world.tick < 20 * second {
+    road.drive(0, with_offset(road.at(0), offset))
+    road.tick()
+  }
+
+  expect road.at(0).lane == 1
+}

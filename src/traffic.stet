@@ -4,7 +4,7 @@ must only panic explicitly
 part changes
 
 import splitmix
-import ./drivers
+import ./drivers { Drivers }
 import ./driving { Obstacle }
 import ./footprint { car_length }
 import ./gaps
@@ -13,7 +13,7 @@ import ./motion { Acceleration, Motion, Speed, fits }
 import ./plan { Change, Plan }
 import ./road { LaneId, Place, Road, Side, max_cars, max_lane_length }
 import ./room
-import ./route { Leg, Occupant, half_length, sight }
+import ./route { Leg, Occupant, Sighting, half_length, sight }
 import ./slide { Aim }
 import ./units { CarId, Tick, in_meters, meter, ticks_per_second }
 
@@ -104,7 +104,8 @@ pub fn Traffic.steer(edit self, road: Road, now: Tick, edit cars: [Motion?]) {
 
   @end_changes(now, cars)
   var occupants = @in_road_order(road, cars)
-  @start_changes(road, now, cars, edit occupants)
+  seen = Drivers.new(road, cars, @count())
+  @start_changes(road, now, cars, seen, edit occupants)
   for at, each in occupants {
     if each.car >= @count() or @plans[each.car].is_leaving(each) { continue }
     @plans[each.car].note(road, now, each)
@@ -112,7 +113,7 @@ pub fn Traffic.steer(edit self, road: Road, now: Tick, edit cars: [Motion?]) {
   }
 
   routes = occupants.map(each => @route(road, each, @exit(road, each.car, each.lane)))
-  @pause_changes(road, now, occupants, routes)
+  @pause_changes(road, now, cars, seen, occupants, routes)
   waits = junctions.waits(road, occupants, routes, @plans)
 
   // A car that's in two lanes goes by the one in which it has to be more careful.
@@ -123,13 +124,17 @@ pub fn Traffic.steer(edit self, road: Road, now: Tick, edit cars: [Motion?]) {
     speed = in_meters(each.speed)
     legs = routes[at]
     var obstacles = [
-      leader(occupants, at, legs),
+      route.nearest_ahead(occupants, each, at + 1, legs).map(ahead => car_ahead(ahead)),
       dead_end(road, legs).map(distance => stop_line(distance)),
       waits[at].for_turn.map(distance => stop_line(distance)),
       waits[at].for_driver.map(distance => stop_line(distance)),
     ].filter_map(obstacle => obstacle)
     if distance_to_clear(road, legs) is some(distance) {
       for edit obstacle in obstacles { obstacle = obstacle.when_clearing(in_meters(distance)) }
+    }
+
+    if each.is_entering and gaps.ahead(seen.between, each, legs) is some(driver) {
+      obstacles.push(car_ahead(driver))
     }
 
     var wanted = wanted_speed(road, car, legs)
@@ -263,10 +268,7 @@ fn wanted_speed(road: Road, car: Int, legs: [Leg]) -> F64 {
   speed
 }
 
-fn leader(occupants: [Occupant], at: Size, legs: [Leg]) -> Obstacle? {
-  proved require at < occupants.size
-
-  ahead = try route.nearest_ahead(occupants, occupants[at], at + 1, legs)
+fn car_ahead(ahead: Sighting) -> Obstacle {
   Obstacle { gap: in_meters(ahead.distance) - car_length, speed: in_meters(ahead.speed) }
 }
 
