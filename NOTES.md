@@ -79,6 +79,9 @@
   behind. Bumper to bumper, that's 2 m, plus 1 s at the follower's speed, plus what a faster follower would
   close while braking at 2 m/s² to the other's speed. It looks 300 m each way, across joints. Drivers count,
   and so do cars that are changing into that lane. Of two that want one gap on a tick, the lower number gets it.
+- On lanes side by side, a driver doesn't hide a computer car. One that follows a driver also follows the
+  next computer car. And none changes into a gap where it and the computer car beyond a driver couldn't stop
+  2 m apart, at 9 m/s².
 - If lanes fork or merge between a gap and the nearest car behind it, the gap has to be safe from every car
   within 300 m that could come that way.
 - It slides sideways at 1 m/s, even from a stand, as an offset in its old lane, and ends in the new one with
@@ -88,6 +91,8 @@
   driver in any lane. None starts when it would be paused.
 - Where lanes are over 4.6 m apart, a driver can be between them and in neither. To a car that's changing into
   either, that driver counts for the safe gap, and is followed.
+- Within 7 m of a sharp corner, a car that's changing lanes counts as longer at each end, by as much as the
+  two lanes differ in length there, less 1 m. It doesn't start until it has that room in its own lane too.
 - A change may cross a joint where both lanes go on side by side, by the car's usual turns. It must be over
   before any other, and doesn't start if it couldn't be. If its slide pauses, the car stops short of that
   joint, and doesn't queue for a junction there.

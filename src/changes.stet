@@ -83,7 +83,7 @@ fn Traffic.opening(
   claim never panics
 
   lane = road.lane(motion.lane)
-  if Side.all.all(side => lane.neighbor(side) is none) { return none }
+  if not lane.has_neighbor() { return none }
 
   here = Occupant { car, lane: motion.lane, along: motion.along, speed: motion.speed }
   own_legs = @usual_route(road, here)
@@ -94,12 +94,15 @@ fn Traffic.opening(
     if not is_wanted(side, held_to, none) { continue }  // It wouldn't want even an empty lane.
 
     aim = slide.aim(road, motion, side) else continue
-    there = entering(car, motion, aim.place)
+    there = entering(road, car, motion, side, aim)
     legs = @usual_route(road, there)
     if is_wanted(side, held_to, holdup(road, occupants, there, legs))
         and gaps.is_safe(road, occupants, there, legs)
+        and gaps.is_safe_without_drivers(road, occupants, there, legs, @count())
         and gaps.is_safe(road, seen.between, there, legs)
         and not seen.are_in_way(road, motion, there)
+        and (there.swing == 0
+          or gaps.can_swing(road, occupants, Occupant { ..here, swing: there.swing }, own_legs))
         and (@deadline(road, car, own_legs, side, aim) is not some(end) or end.is_met(motion.speed))
         and not is_near_junction(road, motion.place())
         and not is_near_junction(road, aim.place) {
@@ -110,8 +113,12 @@ fn Traffic.opening(
   none
 }
 
-fn entering(car: Size, motion: Motion, place: Place) -> Occupant {
-  Occupant { car, lane: place.lane, along: place.along, speed: motion.speed, is_entering: true }
+fn entering(road: Road, car: Size, motion: Motion, side: Side, aim: Aim) -> Occupant {
+  proved require motion.is_on(road)
+  claim never panics
+
+  (Place { lane, along }, swing) = (aim.place, aim.swing(road, motion, side))
+  Occupant { car, lane, along, speed: motion.speed, is_entering: true, swing }
 }
 
 fn Traffic.usual_route(self, road: Road, occupant: Occupant) -> List<Leg> {

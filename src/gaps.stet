@@ -4,11 +4,12 @@ must only panic explicitly
 import ./motion { Speed }
 import ./road { Place, Road }
 import ./route { Distance, Leg, Occupant, Sighting, first_in, half_length, sight }
-import ./units { meter, millimeter }
+import ./units { max_car_count, meter, millimeter }
 
 const least_gap = 2 * meter
 const seconds_behind = 1
 const gentle_braking = 2 * meter
+const hardest_braking = 9 * meter
 
 // From center to center. It leaves half a meter between the bumpers, since lanes bend.
 const alongside = 2 * half_length + 500 * millimeter
@@ -19,11 +20,38 @@ pub fn is_safe(road: Road, occupants: [Occupant], own: Occupant, legs: [Leg]) ->
   claim never panics
 
   if ahead(occupants, own, legs) is some(leader)
-      and not is_enough(leader.distance, own.speed, leader.speed) {
+      and not is_enough(leader.gap, own.speed, leader.speed) {
     return false
   }
 
-  behind(road, occupants, own, sight).all(each => is_enough(each.distance, each.speed, own.speed))
+  behind(road, occupants, own, sight).all(each => is_enough(each.gap, each.speed, own.speed))
+}
+
+// A driver may swerve, or fail to stop, and so can't be relied on to keep two computer cars apart.
+// They're the first `count`.
+pub fn is_safe_without_drivers(
+  road: Road,
+  occupants: [Occupant],
+  own: Occupant,
+  legs: [Leg],
+  count: Size,
+) -> Bool {
+  proved require own.lane < road.lanes.size
+  claim never panics
+
+  if ahead(occupants, own, legs, count) is some(leader)
+      and not can_stop(leader.gap, own.speed, leader.speed) {
+    return false
+  }
+
+  behind(road, occupants, own, sight, count).all(each => can_stop(each.gap, each.speed, own.speed))
+}
+
+// Whether the follower would stop short of the leader, if both braked as hard as they can.
+fn can_stop(gap: Int, follower: Speed, leader: Speed) -> Bool {
+  claim never panics
+
+  gap >= least_gap + max(follower * follower - leader * leader, 0).ceil_div(2 * hardest_braking)
 }
 
 pub fn has_alongside(road: Road, occupants: [Occupant], own: Occupant, legs: [Leg]) -> Bool {
@@ -34,14 +62,22 @@ pub fn has_alongside(road: Road, occupants: [Occupant], own: Occupant, legs: [Le
     or not behind(road, occupants, own, alongside).is_empty()
 }
 
-// `distance` is from center to center.
-pub fn is_enough(distance: Int, follower: Speed, leader: Speed) -> Bool {
+// Whether a car's swing is clear of the cars ahead of it and behind.
+pub fn can_swing(road: Road, occupants: [Occupant], own: Occupant, legs: [Leg]) -> Bool {
+  proved require own.lane < road.lanes.size
+  claim never panics
+
+  (ahead(occupants, own, legs) is not some(leader) or leader.gap > 0)
+    and behind(road, occupants, own, sight).all(each => each.gap > 0)
+}
+
+// `gap` is from bumper to bumper.
+pub fn is_enough(gap: Int, follower: Speed, leader: Speed) -> Bool {
   claim never panics
 
   closing = max(follower - leader, 0)
-  distance
-    >= 2 * half_length
-      + least_gap
+  gap
+    >= least_gap
       + seconds_behind * max(follower, 0)
       + (closing * closing).ceil_div(2 * gentle_braking)
 }
@@ -53,22 +89,35 @@ pub fn position(occupants: [Occupant], own: Occupant) -> Size {
   occupants.partition_point(each => each.order() < own.order())
 }
 
-pub fn ahead(occupants: [Occupant], own: Occupant, legs: [Leg]) -> Sighting? {
+pub fn ahead(
+  occupants: [Occupant],
+  own: Occupant,
+  legs: [Leg],
+  count: Size = max_car_count,
+) -> Sighting? {
   at = position(occupants, own)
-  route.nearest_ahead(occupants, own, if occupants.get(at) == own { at + 1 } else { at }, legs)
+  is_listed = occupants.get(at) is some(other) and other.is_same(own)
+  route.nearest_ahead(occupants, own, if is_listed { at + 1 } else { at }, legs, count)
 }
 
-// The nearest car behind. If lanes fork or merge before there's one, there's no telling which will
-// come next, so it's all that could.
-fn behind(road: Road, occupants: [Occupant], own: Occupant, reach: Int) -> List<Sighting> {
+// The nearest car behind, of those numbered under `count`. If lanes fork or merge before there's
+// one, there's no telling which will come next, so it's all that could.
+fn behind(
+  road: Road,
+  occupants: [Occupant],
+  own: Occupant,
+  reach: Int,
+  count: Size = max_car_count,
+) -> List<Sighting> {
   proved require own.lane < road.lanes.size and 0 <= reach <= sight
   claim never panics
 
   var lane = own.lane, to_start = own.along, end = position(occupants, own)
   loop {
-    if occupants.get(end - 1) is some(other) and other.lane == lane and other != own {
+    while occupants.get(end - 1) is some(other) and other.car >= count { end -= 1 }
+    if occupants.get(end - 1) is some(other) and other.lane == lane and not other.is_same(own) {
       distance = to_start - other.along
-      return if distance <= reach { [Sighting { distance, speed: other.speed }] } else { [] }
+      return if distance <= reach { [own.sighting(other, distance)] } else { [] }
     }
 
     if to_start > reach + half_length { return [] }
@@ -84,8 +133,8 @@ fn behind(road: Road, occupants: [Occupant], own: Occupant, reach: Int) -> List<
     for at in first_in(occupants, id)..first_in(occupants, Int(id) + 1) {
       other = occupants[at]
       distance = to_start + to_end + road.lane(id).length - other.along
-      if distance <= reach and other.car != own.car {
-        found.push(Sighting { distance, speed: other.speed })
+      if distance <= reach and other.car != own.car and other.car < count {
+        found.push(own.sighting(other, distance))
       }
     }
   }

@@ -9,9 +9,8 @@ test "a safe gap is 2 m, a second, and what a faster follower closes while braki
     (0, -4, 6),
     (-4, 0, 2),
   )
-  distance = gap * meter + 4_500_000
-  expect is_enough(distance, follower * meter, leader * meter)
-  expect not is_enough(distance - 1, follower * meter, leader * meter)
+  expect is_enough(gap * meter, follower * meter, leader * meter)
+  expect not is_enough(gap * meter - 1, follower * meter, leader * meter)
 }
 
 // Lanes 0 and 1 merge into 2, which is followed by 3 and 4. Lane 0 also forks off into 5. Each is

@@ -43,7 +43,7 @@ fn Highway.file(self, edit rng: random.Rng) -> List<u8> {
 }
 
 // `x` is in micrometers, and `row` is that of the lane that it's given in.
-data Car { x: Int, speed: Int, piece: Int, row: Int, rows: List<Int> }
+data Car { x: Int, speed: Int, piece: Int, row: Int, rows: List<Int>, is_driver: Bool }
 
 fn Highway.car(self, motion: Motion, is_driver: Bool) -> Car {
   (piece, row) = @lanes()[motion.lane]
@@ -57,7 +57,7 @@ fn Highway.car(self, motion: Motion, is_driver: Bool) -> Car {
       }
   )
 
-  Car { x: @cuts[piece] * meter + motion.along, speed: motion.speed, piece, row, rows }
+  Car { x: @cuts[piece] * meter + motion.along, speed: motion.speed, piece, row, rows, is_driver }
 }
 
 fn nearest(others: [Car], own: Car, row: Int, way: Int) -> Car? {
@@ -80,9 +80,14 @@ fn is_safe(follower: Car, leader: Car) -> Bool {
   spare * 4 * meter >= closing * closing
 }
 
+fn can_stop(follower: Car, leader: Car) -> Bool {
+  spare = leader.x - follower.x - 4_500_000 - 2 * meter
+  spare >= 0 and spare * 18 * meter >= follower.speed.pow(2) - leader.speed.pow(2)
+}
+
 // Returns 1 for left, -1 for right, and 0 for neither.
 fn Highway.choice(self, others: [Car], id: Int, own: Car) -> Int {
-  lanes = @lanes()
+  (lanes, computer_cars) = (@lanes(), others.filter(each => not each.is_driver))
   for side in [1, -1] {
     row = own.row + side
     if not lanes.has((own.piece, row)) { continue }
@@ -97,7 +102,9 @@ fn Highway.choice(self, others: [Car], id: Int, own: Car) -> Int {
 
     if wants
         and (nearest(others, own, row, 1) is not some(ahead) or is_safe(own, ahead))
-        and (nearest(others, own, row, -1) is not some(behind) or is_safe(behind, own)) {
+        and (nearest(others, own, row, -1) is not some(behind) or is_safe(behind, own))
+        and (nearest(computer_cars, own, row, 1) is not some(ahead) or can_stop(own, ahead))
+        and (nearest(computer_cars, own, row, -1) is not some(behind) or can_stop(behind, own)) {
       return side
     }
   }

@@ -1,4 +1,6 @@
 // These tests watch lane changes from outside, and use none of the code that makes them.
+import math { tau }
+import random
 import ./motion { Motion }
 import ./reports { Report }
 import ./road
@@ -354,4 +356,128 @@ test "a car doesn't slide toward a driver who is beside it, and not yet in the o
   }
 
   expect road.at(0).lane == 1
+}
+
+// A loop with this many straight sides, and two or three lanes abreast. It has joints at some
+// corners.
+fn polygon(edit rng: random.Rng, sides: Int) -> List<u8> {
+  rows = rng.between(2, 3)
+  corner = tau / F64(sides)
+  radius = F64(rng.between(max(40_000, 1500 * sides), 120_000))
+
+  // Two cars on lanes any closer would touch at a sharp corner, without changing lanes.
+  closest = 1810.0 + 2250.0 * corner.sin()
+  spacing = F64(rng.between(2600, 4990))
+  step = min(max(spacing, min(closest, 3500.0) / (corner / 2.0).cos()), 4990.0)
+  turn = if rng.chance(0.5) { 1.0 } else { -1.0 }
+  var joints: List<Int> = [0]
+  for at in 1..=sides {
+    if at == sides or rng.chance(0.3) { joints.push(at) }
+  }
+
+  limit = [30, 50, 100, 200][rng.below(4)]
+  var lanes = List<Text>()
+  for piece in 1..joints.size {
+    for row in 0..rows {
+      reach = radius - turn * step * F64(row)
+      points = List.filled_by(joints[piece] - joints[piece - 1] + 1, at => {
+        angle = turn * corner * F64((joints[piece - 1] + at) % sides)
+        "[{(reach * angle.cos()).round() + 0.0}, {(reach * angle.sin()).round() + 0.0}]"
+      })
+
+      room = (reach * corner * F64(points.size - 1) / 25_000.0).to_int_clamped(0, 12)
+      next = piece % (joints.size - 1) * rows + row
+      left = if row + 1 < rows { ", \"left\": {lanes.size + 1}" } else { "" }
+      lanes.push(
+        "\{\"points_mm\": [{points.join(", ")}], \"next\": [{next}], \"cars\": {rng.between(0, room)}, "
+          + "\"speed_limit_kmh\": {limit - rng.below(2) * rng.below(25)}{left}}"
+      )
+    }
+  }
+
+  "\{\"lanes\": [{lanes.join(", ")}]}".into_bytes()
+}
+
+// Parks a driver somewhere new. The cars may hit it, but that just stops them dead.
+fn Watch.park_anywhere(edit self, edit rng: random.Rng) {
+  lane = u16(rng.below(@world.road.lanes.size))
+  length = @world.road.lane(lane).length
+  along = if rng.chance(0.5) { rng.below(length) } else { rng.below(min(length, 25 * meter)) }
+  @drive(rng.below(2), Motion { lane, along })
+}
+
+fn expect_no_harm(seed: u32, sides: Int) {
+  var rng = random.new(seed)
+  var road = Watch(polygon(edit rng, sides))
+  count = road.count()
+  while road.world.tick < 2 * minute {
+    if rng.chance(0.002) { road.park_anywhere(edit rng) }
+    before = copy road.world.cars
+    expect road.world.advance().all(verdict => verdict.contact.cars.1 >= count)
+    road.note_changes(before)
+  }
+
+  for seat in 0..2 { road.world.remove(road.world.car_of(seat)) }
+  road.run_until(3 * minute)
+  for id in 0..count { expect road.at(id).speed > 0 }
+  expect road.changes.all(each => each.end is not none or each.start > 3 * minute - 6 * second)
+}
+
+test "on a loop, cars never hit each other or lock up, wherever drivers stop them" (seed: u32) {
+  set_time_limit(120s)
+  expect_no_harm(seed, 40)
+}
+
+test "nor do they on a loop with sharp corners" (seed: u32) {
+  set_time_limit(120s)
+  expect_no_harm(seed, [4, 4, 5, 6, 8, 12][seed % 6])
+}
+
+// Two lanes that turn left through a right angle, 200 m along lane 0. Each has one car.
+const right_angle = `{"lanes":[{"points_mm":[[0,0],[200000,0],[200000,900000]],"cars":1,"left":1},`
+  + `{"points_mm":[[0,3500],[196500,3500],[196500,900000]],"cars":1}]}`
+
+test "a car that changes lanes at a sharp corner doesn't swing into the car behind it" {
+  var road = Watch(right_angle)
+  along = each(186..=220) * meter
+  road.drive(0, Motion { lane: 0, along: along + 6400 * millimeter })
+  road.put(0, Motion { lane: 0, along })
+  road.put(1, Motion { lane: 0, along: along - 6400 * millimeter })
+  road.run_until(30 * second)
+  is_at_corner = (along - 200 * meter).abs() <= 7 * meter
+  expect is_at_corner or road.changes.any(each => each.car == 0 and each.to == 1)
+}
+
+// Two lanes with the highest limit, and a car in each.
+const fast_lanes =
+  `{"lanes":[{"points_mm":[[0,0],[9000000,0]],"speed_limit_kmh":200,"cars":1,"left":1},`
+    + `{"points_mm":[[0,3500],[9000000,3500]],"speed_limit_kmh":200,"cars":1}]}`
+
+test "a car that follows a driver stops for one that the driver swerves around" {
+  var road = Watch(fast_lanes)
+  road.put(0, car(0, 1000, 55))
+  road.drive(0, car(0, 1080, 55))
+  road.drive(1, with_offset(car(0, 1406), 1750))
+  road.put(1, car(0, 1400))
+  while road.at(2).along < 1390 * meter { road.tick() }
+  road.drive(0, with_offset(road.at(2), -3000))
+  road.run_until(30 * second)
+}
+
+test "a car doesn't pull in behind a driver, if it couldn't stop for the car beyond" {
+  var road = Watch(fast_lanes)
+  road.put(1, car(1, 1000, 50))
+  road.drive(0, car(0, 1060, 55))
+  road.put(0, car(0, 1130))
+  road.run_until(2)
+  expect road.changes.is_empty()
+}
+
+test "a car doesn't pull in ahead of a driver, if the car beyond couldn't stop for it" {
+  var road = Watch(fast_lanes)
+  road.put(1, car(1, 1000))
+  road.drive(0, car(0, 980))
+  road.put(0, car(0, 900, 50))
+  road.run_until(2)
+  expect road.changes.is_empty()
 }

@@ -235,6 +235,8 @@ pub fn Lane.neighbor(self, side: Side) -> LaneId? {
   }
 }
 
+pub fn Lane.has_neighbor(self) -> Bool { @left is not none or @right is not none }
+
 // Whether the lane has no corner between these two places.
 pub fn Lane.is_straight(self, from: Size, to: Size) -> Bool {
   claim never panics

@@ -3,7 +3,7 @@ must only panic explicitly
 
 import ./motion { Speed }
 import ./road { LaneId, Place, Road, max_lane_length }
-import ./units { meter, millimeter }
+import ./units { max_car_count, meter, millimeter }
 
 // From a car's center to either bumper.
 pub const half_length = 2250 * millimeter
@@ -14,11 +14,23 @@ pub const sight = 300 * meter
 // A car's center may be a little past the end of the lane that it's counted in.
 type Reach = Int where 0 <= it <= max_lane_length + half_length
 
+// The extra room that a car needs ahead and behind, while it changes lanes near a sharp corner.
+pub type Swing = Int where 0 <= it <= 50 * meter
+
 // A car that's in a lane, and so in the way of those behind it. One that's changing lanes is an
 // occupant of both, and `is_entering` marks it in the new one.
-pub data Occupant { car: Size, lane: LaneId, along: Reach, speed: Speed, is_entering: Bool = false }
+pub data Occupant {
+  car: Size,
+  lane: LaneId,
+  along: Reach,
+  speed: Speed,
+  is_entering: Bool = false,
+  swing: Swing = 0,
+}
 
 pub fn Occupant.is_standing(self) -> Bool { @speed < meter / 10 }
+
+pub fn Occupant.is_same(self, other: Occupant) -> Bool { @car == other.car and @lane == other.lane }
 
 // Occupants are sorted by this: by lane, and then along it.
 pub fn Occupant.order(self) -> Int { Int(@lane) * 2 * max_lane_length + @along }
@@ -45,18 +57,32 @@ pub fn first_in(occupants: [Occupant], lane: Int) -> Size {
   occupants.partition_point(each => each.lane < lane)
 }
 
-// Another car, ahead or behind. `distance` is from center to center.
-pub data Sighting { distance: Int where -4 * max_lane_length <= it <= sight, speed: Speed }
+// Another car, ahead or behind. `distance` is from center to center, and `gap` is between the
+// bumpers, less both cars' swings.
+pub data Sighting { car: Size, distance: Int, gap: Int, speed: Speed }
 
-// The nearest car on the route of `own`. Those ahead of it in its own lane begin at `from`.
-pub fn nearest_ahead(occupants: [Occupant], own: Occupant, from: Int, legs: [Leg]) -> Sighting? {
+pub fn Occupant.sighting(self, other: Occupant, distance: Int) -> Sighting {
+  gap = distance - 2 * half_length - @swing - other.swing
+  Sighting { car: other.car, distance, gap, speed: other.speed }
+}
+
+// The nearest car on the route of `own`. Those ahead of it in its own lane begin at `from`. Only
+// cars numbered under `count` are looked at.
+pub fn nearest_ahead(
+  occupants: [Occupant],
+  own: Occupant,
+  from: Int,
+  legs: [Leg],
+  count: Size = max_car_count,
+) -> Sighting? {
   for index, leg in legs {
-    first = if index == 0 { from } else { first_in(occupants, leg.lane) }
+    var first = if index == 0 { from } else { first_in(occupants, leg.lane) }
+    while occupants.get(first) is some(other) and other.car >= count { first += 1 }
     ahead = occupants.get(first) else continue
-    if ahead.lane != leg.lane or ahead == own { continue }
+    if ahead.lane != leg.lane or ahead.is_same(own) { continue }
     distance = leg.distance + ahead.along
     if distance > sight { return none }
-    return Sighting { distance, speed: ahead.speed }
+    return own.sighting(ahead, distance)
   }
 
   none

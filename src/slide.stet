@@ -2,11 +2,18 @@
 must only panic explicitly
 
 import ./motion { Motion }
-import ./road { Place, Road, Side, max_lane_spacing }
-import ./units { in_micrometers, meter, ticks_per_second }
+import ./road { Place, Point, Road, Side, max_lane_spacing }
+import ./route { Swing, Way }
+import ./units { in_meters, in_micrometers, meter, ticks_per_second }
 
 const sideways_speed = meter
 const step = sideways_speed / ticks_per_second
+
+// A corner has room made for it once it's this near.
+const corner_reach = 7 * meter
+
+// The gap that cars always keep is enough for a swing of this many meters.
+const harmless_swing = 1.0
 
 // Where a car is in the lane beside it, and how far it has left to slide to get there.
 pub data Aim { place: Place, remaining: Int }
@@ -20,6 +27,47 @@ pub fn aim(road: Road, car: Motion, side: Side) -> Aim? {
   place = try road.beside(car.place(), side, own.center)
   to_left = in_micrometers(own.direction.cross(place.pose(road).center - own.center))
   Aim { place, remaining: side.sign * to_left }
+}
+
+// An offset is square to the lane, so at a corner it swings the car ahead or back along the other
+// lane. That's by as much as the two lanes differ in length there.
+pub fn Aim.swing(self, road: Road, car: Motion, side: Side) -> Swing {
+  proved require car.is_on(road)
+  claim never panics
+
+  spacing = in_meters(car.offset.abs()) + in_meters(@remaining)
+  heading = car.pose(road).direction
+  var jump = 0.0
+  for way in Way.all {
+    var sharpest = 0.0
+    for other in headings_near(road, car, side, way) {
+      // This is the tangent of half the angle, as far as 120°.
+      sharpest = max(sharpest, (other - heading).length() / max((other + heading).length(), 1.0))
+    }
+
+    jump += 2.0 * spacing * sharpest
+  }
+
+  ((jump - harmless_swing) * F64(meter)).to_int_clamped(0, 50 * meter)
+}
+
+// Which way the road runs `corner_reach` away, or just over a joint that a change could cross.
+fn headings_near(road: Road, car: Motion, side: Side, way: Way) -> List<Point> {
+  proved require car.is_on(road)
+  claim never panics
+
+  lane = road.lane(car.lane)
+  along = if way is :ahead { car.along + corner_reach } else { car.along - corner_reach }
+  var headings: List<Point> = [lane.pose(along.clamp(0, lane.length), 0).direction]
+  if 0 <= along <= lane.length { return headings }
+
+  for id in if way is :ahead { lane.next } else { lane.previous } {
+    other = road.lane(id)
+    if other.neighbor(side) is none { continue }
+    headings.push(other.pose(if way is :ahead { 0 } else { other.length }, 0).direction)
+  }
+
+  headings
 }
 
 // How long the rest of the slide takes, with a tick to spare.

@@ -123,8 +123,20 @@ pub fn Traffic.steer(edit self, road: Road, now: Tick, edit cars: [Motion?]) {
     if car >= @count() { continue }
     speed = in_meters(each.speed)
     legs = routes[at]
+    leader = route.nearest_ahead(occupants, each, at + 1, legs)
+
+    // A driver may change lanes at the last moment, so the car beyond is followed too.
+    may_swerve =
+      leader is some(ahead) and ahead.car >= @count() and road.lane(each.lane).has_neighbor()
+    beyond = if may_swerve {
+      route.nearest_ahead(occupants, each, at + 1, legs, @count())
+    } else {
+      none
+    }
+
     var obstacles = [
-      route.nearest_ahead(occupants, each, at + 1, legs).map(ahead => car_ahead(ahead)),
+      leader.map(ahead => car_ahead(ahead)),
+      beyond.map(ahead => car_ahead(ahead)),
       dead_end(road, legs).map(distance => stop_line(distance)),
       waits[at].for_turn.map(distance => stop_line(distance)),
       waits[at].for_driver.map(distance => stop_line(distance)),
@@ -210,10 +222,14 @@ fn Traffic.in_road_order(self, road: Road, cars: [Motion?]) -> List<Occupant> {
   for car, place in cars {
     motion = place else continue
     if @plans.get(car) is some(own) {
-      occupants.push(own.occupant(road, car, motion))
+      var occupant = own.occupant(road, car, motion)
       if own.change is some(change) and slide.aim(road, motion, change.side) is some(aim) {
-        occupants.push(entering(car, motion, aim.place))
+        there = entering(road, car, motion, change.side, aim)
+        occupant.swing = there.swing
+        occupants.push(there)
       }
+
+      occupants.push(occupant)
     } else {
       for Place { lane, along } in drivers.places(road, motion) {
         occupants.push(Occupant { car, lane, along, speed: motion.speed })
@@ -269,7 +285,7 @@ fn wanted_speed(road: Road, car: Int, legs: [Leg]) -> F64 {
 }
 
 fn car_ahead(ahead: Sighting) -> Obstacle {
-  Obstacle { gap: in_meters(ahead.distance) - car_length, speed: in_meters(ahead.speed) }
+  Obstacle { gap: in_meters(ahead.gap), speed: in_meters(ahead.speed) }
 }
 
 // How far a car that's in a junction has to go until its tail is out.
