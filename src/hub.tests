@@ -154,6 +154,14 @@ type Sent =
   | ack(seat: Size, ack: Ack)
   | seen(seat: Size, number: Size)
 
+fn Hub.hear(edit self, sent: Sent) {
+  match sent {
+    :report(seat, report) => @report(seat, report)
+    :ack(seat, ack) => @acknowledge(seat, ack)
+    :seen(seat, number) => @acknowledge_verdict(seat, number)
+  }
+}
+
 // What PROTOCOL.md tells a simulator to keep. Each car has a tick, and a motion for the present.
 data Simulator { cars: Map<CarId, (Tick, Motion?)> = Map(), verdicts: List<Verdict> = [] }
 
@@ -208,13 +216,7 @@ test "reckless drivers on bad links agree on the traffic and on every verdict" (
       for verdict in update.verdicts { up.send(now, :seen(update.seat, verdict.number)) }
     }
 
-    for sent in up.arrivals(now) {
-      match sent {
-        :report(seat, report) => hub.report(seat, report)
-        :ack(seat, ack) => hub.acknowledge(seat, ack)
-        :seen(seat, number) => hub.acknowledge_verdict(seat, number)
-      }
-    }
+    for sent in up.arrivals(now) { hub.hear(sent) }
   }
 
   // A verdict has reached both of its drivers, unless it's still being sent to them.
@@ -228,6 +230,51 @@ test "reckless drivers on bad links agree on the traffic and on every verdict" (
 
     expect simulator.verdicts.all(each => ruled.has(each))
   }
+}
+
+const two_lane_ring: [u8] = embed "../test/roads/ring.json"
+
+test "cars overtake a slow driver on a ring, smoothly, and a lossy simulator shows it all" {
+  set_time_limit(300s)
+  ring_road = road.parse(two_lane_ring)
+  var hub = Hub.new(ring_road, 1), simulator = Simulator {}, traveled = List.filled(24, 0.0)
+  var up = Link.new<Sent>(1, 1.0 / 3.0, 3), down = Link.new<(Tick, Update)>(2, 1.0 / 3.0, 3)
+  var own = car(0, 0, 0, 1)
+  hub.join(ann)
+  for now in 1..=10 * 60 * 50 {
+    up.send(now, :report(ann, Report { tick: now - 1, motion: own }))
+    own = own.predicted(ring_road)
+    if own.speed >= 15_000_000 { own.acceleration = 0 }
+
+    before = copy hub.world.cars
+    outcome = hub.tick()
+    expect outcome.verdicts.is_empty()
+    for update in outcome.updates { down.send(now, (now, update)) }
+    for _, edit known in simulator.cars { known.1 = carried(ring_road, known.1, 1) }
+
+    var survey = Survey.new(ring_road, hub.world.cars)
+    (zones, corrected) = (survey.zones(24), corrections(outcome.updates))
+    for id in 0..24 {
+      (was, truth) =
+        (before[id] else panic("it was there"), hub.world.cars[id] else panic("it's there"))
+      step = (truth.pose(ring_road).center - was.pose(ring_road).center).length()
+      expect step <= 0.65
+      traveled[id] += step
+
+      shown = if simulator.cars.get(CarId(id)) is some(known) { known.1 } else { none }
+      expect corrected.any(each => each.car == id) or zones[id].tolerates(ring_road, shown, truth)
+    }
+
+    for (tick, update) in down.arrivals(now) {
+      simulator.receive(ring_road, now, tick, update)
+      up.send(now, :ack(ann, Ack { tick, cars: update.corrections.map(each => each.car) }))
+    }
+
+    for sent in up.arrivals(now) { hub.hear(sent) }
+  }
+
+  expect hub.world.cars[24]?.speed == 15_000_000
+  expect traveled.all(meters => meters / 600.0 > 20.0)
 }
 
 // Lanes at the edge of the map and of what a road file allows: a loop that's only 5 m around, one

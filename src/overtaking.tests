@@ -303,22 +303,25 @@ test "a car whose slide is paused at a junction doesn't hold up the cross traffi
   expect road.at(0).offset < 0 and road.at(1).lane == 7
 }
 
-test "in a town with two lanes each way, cars change lanes, and keep moving for half an hour" {
-  set_time_limit(300s)
-  var town = Watch(streets)
-  var stood = List.filled(town.count(), 0)
-  while town.world.tick < 30 * minute {
-    town.tick()
+fn Watch.expect_flow(edit self, until: Int) {
+  var stood = List.filled(@count(), 0)
+  while @world.tick < until {
+    @tick()
     for id, edit ticks in stood {
-      motion = town.at(id)
+      motion = @at(id)
       ticks = if motion.speed < meter / 10 { ticks + 1 } else { 0 }
       expect ticks <= 3 * minute
-      if town.world.road.lane(motion.lane).junction is not none {
+      if @world.road.lane(motion.lane).junction is not none {
         expect motion.offset == 0 and ticks <= 20 * second
       }
     }
   }
+}
 
+test "in a town with two lanes each way, cars change lanes, and keep moving for half an hour" {
+  set_time_limit(300s)
+  var town = Watch(streets)
+  town.expect_flow(30 * minute)
   expect town.changes.size > 100
   for Change { from, .. } in town.changes {
     expect 30 * meter < from.along < town.world.road.lane(from.lane).length - 30 * meter
@@ -406,20 +409,24 @@ fn Watch.park_anywhere(edit self, edit rng: random.Rng) {
   @drive(rng.below(2), Motion { lane, along })
 }
 
+// Drivers get in the way until this tick, and then leave. Computer cars mustn't hit each other.
+fn Watch.disturb(edit self, edit rng: random.Rng, until: Int) {
+  while @world.tick < until {
+    if rng.chance(0.002) { @park_anywhere(edit rng) }
+    before = copy @world.cars
+    expect @world.advance().all(verdict => verdict.contact.cars.1 >= @count())
+    @note_changes(before)
+  }
+
+  for seat in 0..2 { @world.remove(@world.car_of(seat)) }
+}
+
 fn expect_no_harm(seed: u32, sides: Int) {
   var rng = random.new(seed)
   var road = Watch(polygon(edit rng, sides))
-  count = road.count()
-  while road.world.tick < 2 * minute {
-    if rng.chance(0.002) { road.park_anywhere(edit rng) }
-    before = copy road.world.cars
-    expect road.world.advance().all(verdict => verdict.contact.cars.1 >= count)
-    road.note_changes(before)
-  }
-
-  for seat in 0..2 { road.world.remove(road.world.car_of(seat)) }
+  road.disturb(edit rng, 2 * minute)
   road.run_until(3 * minute)
-  for id in 0..count { expect road.at(id).speed > 0 }
+  for id in 0..road.count() { expect road.at(id).speed > 0 }
   expect road.changes.all(each => each.end is not none or each.start > 3 * minute - 6 * second)
 }
 
@@ -431,6 +438,18 @@ test "on a loop, cars never hit each other or lock up, wherever drivers stop the
 test "nor do they on a loop with sharp corners" (seed: u32) {
   set_time_limit(120s)
   expect_no_harm(seed, [4, 4, 5, 6, 8, 12][seed % 6])
+}
+
+test "nor in a busy town, which keeps moving once the drivers have left" {
+  set_time_limit(300s)
+  var town = Watch(streets.replace(`"cars": 2`, `"cars": 5`)), rng = random.new(1)
+  town.disturb(edit rng, 3 * minute)
+  town.expect_flow(8 * minute)
+}
+
+test "loops that once had a crash have none" {
+  (seed, sides) = each((2, 5), (1_528_989_279, 6), (3_059_133_220, 40))
+  expect_no_harm(u32(seed), sides)
 }
 
 // Two lanes that turn left through a right angle, 200 m along lane 0. Each has one car.
