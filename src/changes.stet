@@ -94,7 +94,7 @@ fn Traffic.opening(
     if not is_wanted(side, held_to, none) { continue }  // It wouldn't want even an empty lane.
 
     aim = slide.aim(road, motion, side) else continue
-    there = entering(road, car, motion, side, aim)
+    there = entering(road, car, motion, aim)
     legs = @usual_route(road, there)
     if is_wanted(side, held_to, holdup(road, occupants, there, legs))
         and gaps.is_safe(road, occupants, there, legs)
@@ -113,11 +113,11 @@ fn Traffic.opening(
   none
 }
 
-fn entering(road: Road, car: Size, motion: Motion, side: Side, aim: Aim) -> Occupant {
+fn entering(road: Road, car: Size, motion: Motion, aim: Aim) -> Occupant {
   proved require motion.is_on(road)
   claim never panics
 
-  (Place { lane, along }, swing) = (aim.place, aim.swing(road, motion, side))
+  (Place { lane, along }, swing) = (aim.place, aim.swing(road, motion))
   Occupant { car, lane, along, speed: motion.speed, is_entering: true, swing }
 }
 

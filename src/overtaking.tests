@@ -467,6 +467,18 @@ test "a car that changes lanes at a sharp corner doesn't swing into the car behi
   expect is_at_corner or road.changes.any(each => each.car == 0 and each.to == 1)
 }
 
+test "nor into the car ahead, just past a corner at which the lanes part" {
+  var road = Watch(
+    `{"lanes":[{"points_mm":[[0,0],[200000,0]],"cars":2,"left":1,"next":[2]},`
+      + `{"points_mm":[[0,3500],[196500,3500]],"next":[3]},`
+      + `{"points_mm":[[200000,0],[200000,900000]]},{"points_mm":[[196500,3500],[196500,900000]]}]}`
+  )
+  road.drive(0, car(2, 10))
+  road.put(1, car(2, 4))
+  road.put(0, Motion { lane: 0, along: 197_700 * millimeter })
+  road.run_until(10 * second)
+}
+
 // Two lanes with the highest limit, and a car in each.
 const fast_lanes =
   `{"lanes":[{"points_mm":[[0,0],[9000000,0]],"speed_limit_kmh":200,"cars":1,"left":1},`

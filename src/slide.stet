@@ -31,7 +31,7 @@ pub fn aim(road: Road, car: Motion, side: Side) -> Aim? {
 
 // An offset is square to the lane, so at a corner it swings the car ahead or back along the other
 // lane. That's by as much as the two lanes differ in length there.
-pub fn Aim.swing(self, road: Road, car: Motion, side: Side) -> Swing {
+pub fn Aim.swing(self, road: Road, car: Motion) -> Swing {
   proved require car.is_on(road)
   claim never panics
 
@@ -40,7 +40,7 @@ pub fn Aim.swing(self, road: Road, car: Motion, side: Side) -> Swing {
   var jump = 0.0
   for way in Way.all {
     var sharpest = 0.0
-    for other in headings_near(road, car, side, way) {
+    for other in headings_near(road, car, way) {
       // This is the tangent of half the angle, as far as 120°.
       sharpest = max(sharpest, (other - heading).length() / max((other + heading).length(), 1.0))
     }
@@ -51,8 +51,8 @@ pub fn Aim.swing(self, road: Road, car: Motion, side: Side) -> Swing {
   ((jump - harmless_swing) * F64(meter)).to_int_clamped(0, 50 * meter)
 }
 
-// Which way the road runs `corner_reach` away, or just over a joint that a change could cross.
-fn headings_near(road: Road, car: Motion, side: Side, way: Way) -> List<Point> {
+// Which way the road runs `corner_reach` away, or just over a joint.
+fn headings_near(road: Road, car: Motion, way: Way) -> List<Point> {
   proved require car.is_on(road)
   claim never panics
 
@@ -63,7 +63,6 @@ fn headings_near(road: Road, car: Motion, side: Side, way: Way) -> List<Point> {
 
   for id in if way is :ahead { lane.next } else { lane.previous } {
     other = road.lane(id)
-    if other.neighbor(side) is none { continue }
     headings.push(other.pose(if way is :ahead { 0 } else { other.length }, 0).direction)
   }
 

@@ -224,7 +224,7 @@ fn Traffic.in_road_order(self, road: Road, cars: [Motion?]) -> List<Occupant> {
     if @plans.get(car) is some(own) {
       var occupant = own.occupant(road, car, motion)
       if own.change is some(change) and slide.aim(road, motion, change.side) is some(aim) {
-        there = entering(road, car, motion, change.side, aim)
+        there = entering(road, car, motion, aim)
         occupant.swing = there.swing
         occupants.push(there)
       }
