@@ -58,10 +58,13 @@ fn Traffic.start_changes(
   edit occupants: List<Occupant>,
 ) {
   proved require every car in cars { fits(road, car) }
+  proved require are_on(road, cars, occupants) and route.is_in_order(occupants)
   claim never panics
-  claim @count() == old @count()
+  claim @count() == old @count() and are_on(road, cars, occupants)
 
   for car in 0..@count() {
+    invariant are_on(road, cars, occupants) and route.is_in_order(occupants)
+
     motion = (cars.get(car) else none) else continue
     if not @plans[car].may_start_change(now) { continue }
     (side, there) = @opening(road, seen, occupants, car, motion) else continue
@@ -79,8 +82,15 @@ fn Traffic.opening(
   car: Size,
   motion: Motion,
 ) -> (Side, Occupant)? {
-  proved require motion.is_on(road)
+  proved require motion.is_on(road) and route.is_in_order(occupants)
   claim never panics
+  claim if result is some((_, there)) {
+    there.car == car
+      and there.speed == motion.speed
+      and there.lane < road.lanes.size
+      and gaps.is_safe(road, occupants, there, @usual_route(road, there))
+      and gaps.is_clear(occupants, there)
+  }
 
   lane = road.lane(motion.lane)
   if not lane.has_neighbor() { return none }
@@ -124,7 +134,7 @@ fn entering(road: Road, car: Size, motion: Motion, aim: Aim) -> Occupant {
 fn Traffic.usual_route(self, road: Road, occupant: Occupant) -> List<Leg> {
   proved require occupant.lane < road.lanes.size
   claim never panics
-  claim route.is_on(road, result)
+  claim route.is_on(road, result) and gaps.starts_at(result, occupant)
 
   @route(road, occupant, @usual_exit(road, occupant.car, occupant.lane))
 }
@@ -154,10 +164,13 @@ fn is_near_junction(road: Road, place: Place) -> Bool {
   proved require place.lane < road.lanes.size
   claim never panics
 
-  route.Way.all.any(way => {
-    near = route.lanes_within(road, place, way, junction_margin)
-    near.any((id, _) => road.lane(id).junction is not none)
-  })
+  for way in route.Way.all {
+    for id, _ in route.lanes_within(road, place, way, junction_margin) {
+      if road.lane(id).junction is not none { return true }
+    }
+  }
+
+  false
 }
 
 // A change has to be over before the joint that's `distance` ahead. Up to `top_speed` it will be,

@@ -3,8 +3,8 @@ must only panic explicitly
 
 import ./motion { Speed }
 import ./road { Place, Road }
-import ./route { Distance, Leg, Occupant, Sighting, first_in, half_length, sight }
-import ./units { max_car_count, meter, millimeter }
+import ./route { Distance, Leg, Occupant, Sighting, every_car, first_in, half_length, sight }
+import ./units { meter, millimeter }
 
 const least_gap = 2 * meter
 const seconds_behind = 1
@@ -18,6 +18,9 @@ const alongside = 2 * half_length + 500 * millimeter
 pub fn is_safe(road: Road, occupants: [Occupant], own: Occupant, legs: [Leg]) -> Bool {
   proved require own.lane < road.lanes.size
   claim never panics
+  claim if result and route.is_in_order(occupants) and starts_at(legs, own) {
+    is_clear(occupants, own)
+  }
 
   if ahead(occupants, own, legs) is some(leader)
       and not is_enough(leader.gap, own.speed, leader.speed) {
@@ -25,6 +28,17 @@ pub fn is_safe(road: Road, occupants: [Occupant], own: Occupant, legs: [Leg]) ->
   }
 
   behind(road, occupants, own, sight).all(each => is_enough(each.gap, each.speed, own.speed))
+}
+
+pub spec fn starts_at(legs: [Leg], own: Occupant) -> Bool {
+  legs.size > 0 and legs[0].lane == own.lane and legs[0].distance == -own.along
+}
+
+// Whether no car in its lane is within 2 m of its bumpers, unless it's in that lane already.
+pub spec fn is_clear(occupants: [Occupant], own: Occupant) -> Bool {
+  occupants.any(other => other.is_same(own)) or every other in occupants {
+    other.lane != own.lane or (other.along - own.along).abs() >= 6500 * millimeter
+  }
 }
 
 // A driver may swerve, or fail to stop, and so can't be relied on to keep two computer cars apart.
@@ -74,6 +88,12 @@ pub fn can_swing(road: Road, occupants: [Occupant], own: Occupant, legs: [Leg]) 
 // `gap` is from bumper to bumper.
 pub fn is_enough(gap: Int, follower: Speed, leader: Speed) -> Bool {
   claim never panics
+  claim result == is_safe_gap(gap, follower, leader)
+
+  // However hard the leader brakes, a follower at up to 200 km/h can stop short of it.
+  claim if result and 0 <= follower <= 56 * meter and leader >= 0 {
+    18 * meter * gap > follower * follower - leader * leader
+  }
 
   closing = max(follower - leader, 0)
   gap
@@ -82,9 +102,20 @@ pub fn is_enough(gap: Int, follower: Speed, leader: Speed) -> Bool {
       + (closing * closing).ceil_div(2 * gentle_braking)
 }
 
+// Braking at 2 m/s² until it's no faster, the follower closes by a quarter of the difference
+// squared.
+spec fn is_safe_gap(gap: Int, follower: Int, leader: Int) -> Bool {
+  spare = gap - 2 * meter - max(follower, 0)
+  spare >= 0
+    and (follower <= leader or 4 * meter * spare >= (follower - leader) * (follower - leader))
+}
+
 // Where `own` is among the occupants, or would be. One that's level with it counts as ahead.
 pub fn position(occupants: [Occupant], own: Occupant) -> Size {
   claim result <= occupants.size
+  claim if route.is_in_order(occupants) {
+    every at, each in occupants { (at < result) == (each.order() < own.order()) }
+  }
 
   occupants.partition_point(each => each.order() < own.order())
 }
@@ -93,7 +124,7 @@ pub fn ahead(
   occupants: [Occupant],
   own: Occupant,
   legs: [Leg],
-  count: Size = max_car_count,
+  count: Int = every_car,
 ) -> Sighting? {
   at = position(occupants, own)
   is_listed = occupants.get(at) is some(other) and other.is_same(own)
@@ -107,10 +138,19 @@ fn behind(
   occupants: [Occupant],
   own: Occupant,
   reach: Int,
-  count: Size = max_car_count,
+  count: Int = every_car,
 ) -> List<Sighting> {
   proved require own.lane < road.lanes.size and 0 <= reach <= sight
   claim never panics
+
+  // It doesn't miss the car that's next behind in the same lane.
+  claim if occupants.get(position(occupants, own) - 1) is some(other)
+      and other.lane == own.lane
+      and other.car != own.car
+      and other.car < count
+      and own.along - other.along <= reach {
+    result == [own.sighting(other, own.along - other.along)]
+  }
 
   var lane = own.lane, to_start = own.along, end = position(occupants, own)
   loop {

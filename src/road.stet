@@ -127,7 +127,11 @@ pub fn parse(file: [u8]) -> Road {
   }
 
   for index, entry in entries {
-    for id in entry.next { lanes[id].previous.push(LaneId(index)) }
+    for id in entry.next {
+      edit following = lanes.get(id) else panic("`build_lane` has checked it")
+      following.previous.push(LaneId(index))
+    }
+
     left = entry.left else continue
     check_left(entry, left, entries) catch problem { fail Invalid.left(index, left, problem) }
     if lanes[left].right is not none { fail Invalid.left(index, left, :taken) }
@@ -140,7 +144,10 @@ pub fn parse(file: [u8]) -> Road {
 
 fn build_lane(entry: LaneEntry, entries: [LaneEntry]) -> Lane fails LaneProblem {
   claim if succeeds {
-    result.cars == entry.cars and result.next.all(id => id < entries.size)
+    result.previous.is_empty()
+      and not result.has_neighbor()
+      and result.cars == entry.cars
+      and result.next.all(id => id < entries.size)
   }
 
   (segments, length) = measure(entry.points_mm)

@@ -3,7 +3,7 @@ must only panic explicitly
 
 import ./motion { Speed }
 import ./road { LaneId, Place, Road, max_lane_length }
-import ./units { max_car_count, meter, millimeter }
+import ./units { Micrometers, meter, millimeter }
 
 // From a car's center to either bumper.
 pub const half_length = 2250 * millimeter
@@ -35,6 +35,12 @@ pub fn Occupant.is_same(self, other: Occupant) -> Bool { @car == other.car and @
 // Occupants are sorted by this: by lane, and then along it.
 pub fn Occupant.order(self) -> Int { Int(@lane) * 2 * max_lane_length + @along }
 
+pub spec fn is_in_order(occupants: [Occupant]) -> Bool {
+  every j in 0..occupants.size {
+    every i in 0..j { occupants[i].order() <= occupants[j].order() }
+  }
+}
+
 pub type Distance = Int where -2 * max_lane_length <= it <= 2 * max_lane_length
 
 // A lane on a car's route. `distance` is to where it begins, which is negative for the car's own.
@@ -61,10 +67,13 @@ pub fn first_in(occupants: [Occupant], lane: Int) -> Size {
 // bumpers, less both cars' swings.
 pub data Sighting { car: Size, distance: Int, gap: Int, speed: Speed }
 
-pub fn Occupant.sighting(self, other: Occupant, distance: Int) -> Sighting {
+pub fn Occupant.sighting(self, other: Occupant, distance: Micrometers) -> Sighting {
   gap = distance - 2 * half_length - @swing - other.swing
   Sighting { car: other.car, distance, gap, speed: other.speed }
 }
+
+// A count that leaves no car out.
+pub const every_car = Int.max_value()
 
 // The nearest car on the route of `own`. Those ahead of it in its own lane begin at `from`. Only
 // cars numbered under `count` are looked at.
@@ -73,8 +82,18 @@ pub fn nearest_ahead(
   own: Occupant,
   from: Int,
   legs: [Leg],
-  count: Size = max_car_count,
+  count: Int = every_car,
 ) -> Sighting? {
+  // It doesn't miss the car that's next ahead in the same lane.
+  claim if legs.first() is some(leg)
+      and occupants.get(from) is some(other)
+      and other.lane == leg.lane
+      and other.car != own.car
+      and other.car < count
+      and leg.distance + other.along <= sight {
+    result == own.sighting(other, leg.distance + other.along)
+  }
+
   for index, leg in legs {
     var first = if index == 0 { from } else { first_in(occupants, leg.lane) }
     while occupants.get(first) is some(other) and other.car >= count { first += 1 }
@@ -101,6 +120,8 @@ pub fn lanes_within(road: Road, place: Place, way: Way, reach: Distance) -> Map<
   var found = Map<LaneId, Distance>(), ends = Deque<(LaneId, Int)>()
   ends.push_back((place.lane, to_end))
   while ends.pop_front() is some((id, distance)) {
+    invariant every each in ends.items() { each.0 < road.lanes.size and each.1 >= -max_lane_length }
+
     if distance > reach { continue }
     lane = road.lane(id)
     for onward in if way is :ahead { lane.next } else { lane.previous } {

@@ -4,7 +4,7 @@ must only panic explicitly
 import ./motion { Motion }
 import ./road { Place, Point, Road, Side, max_lane_spacing }
 import ./route { Swing, Way }
-import ./units { in_meters, in_micrometers, meter, ticks_per_second }
+import ./units { Micrometers, in_meters, in_micrometers, meter, ticks_per_second }
 
 const sideways_speed = meter
 const step = sideways_speed / ticks_per_second
@@ -16,7 +16,7 @@ const corner_reach = 7 * meter
 const harmless_swing = 1.0
 
 // Where a car is in the lane beside it, and how far it has left to slide to get there.
-pub data Aim { place: Place, remaining: Int }
+pub data Aim { place: Place, remaining: Micrometers }
 
 pub fn aim(road: Road, car: Motion, side: Side) -> Aim? {
   proved require car.is_on(road)

@@ -8,7 +8,7 @@ import ./drivers { Drivers }
 import ./driving { Obstacle }
 import ./footprint { car_length }
 import ./gaps
-import ./junctions
+import ./junctions { Wait }
 import ./motion { Acceleration, Motion, Speed, fits }
 import ./plan { Change, Plan }
 import ./road { LaneId, Place, Road, Side, max_cars, max_lane_length }
@@ -56,6 +56,13 @@ pub fn Traffic.moved(self, road: Road, car: Size, motion: Motion) -> Motion {
   claim never panics
   claim result.is_on(road)
   claim if car >= @count() { result == motion.predicted(road) }
+
+  // A car moves sideways only in a change that isn't paused, and by 2 cm until its last step.
+  claim if @plans.get(car)?.change is some(change) and not change.is_paused {
+    result.offset == 0 or result.offset == motion.offset + change.side.sign * 20_000
+  } else {
+    result.offset == motion.offset
+  }
 
   ahead = motion.stepped(road, @exit(road, car, motion.lane))
   if @plans.get(car)?.change is some(change) and not change.is_paused {
@@ -123,32 +130,7 @@ pub fn Traffic.steer(edit self, road: Road, now: Tick, edit cars: [Motion?]) {
     if car >= @count() { continue }
     speed = in_meters(each.speed)
     legs = routes[at]
-    leader = route.nearest_ahead(occupants, each, at + 1, legs)
-
-    // A driver may change lanes at the last moment, so the car beyond is followed too.
-    may_swerve =
-      leader is some(ahead) and ahead.car >= @count() and road.lane(each.lane).has_neighbor()
-    beyond = if may_swerve {
-      route.nearest_ahead(occupants, each, at + 1, legs, @count())
-    } else {
-      none
-    }
-
-    var obstacles = [
-      leader.map(ahead => car_ahead(ahead)),
-      beyond.map(ahead => car_ahead(ahead)),
-      dead_end(road, legs).map(distance => stop_line(distance)),
-      waits[at].for_turn.map(distance => stop_line(distance)),
-      waits[at].for_driver.map(distance => stop_line(distance)),
-    ].filter_map(obstacle => obstacle)
-    if distance_to_clear(road, legs) is some(distance) {
-      for edit obstacle in obstacles { obstacle = obstacle.when_clearing(in_meters(distance)) }
-    }
-
-    if each.is_entering and gaps.ahead(seen.between, each, legs) is some(driver) {
-      obstacles.push(car_ahead(driver))
-    }
-
+    var obstacles = @obstacles(road, seen, occupants, at, legs, waits[at])
     var wanted = wanted_speed(road, car, legs)
     if @plans[car].is_leaving(each) {
       motion = cars[car] else panic("an occupant is on the road")
@@ -173,6 +155,49 @@ pub fn Traffic.steer(edit self, road: Road, now: Tick, edit cars: [Motion?]) {
       cars[car] = Motion { ..motion, acceleration }
     }
   }
+}
+
+// What the occupant `at` has to keep its distance from.
+fn Traffic.obstacles(
+  self,
+  road: Road,
+  seen: Drivers,
+  occupants: [Occupant],
+  at: Size,
+  legs: [Leg],
+  wait: Wait,
+) -> List<Obstacle> {
+  proved require at < occupants.size
+    and occupants[at].lane < road.lanes.size
+    and route.is_on(road, legs)
+  claim never panics
+
+  own = occupants[at]
+  leader = route.nearest_ahead(occupants, own, at + 1, legs)
+  var found = [
+    leader.map(ahead => car_ahead(ahead)),
+    dead_end(road, legs).map(distance => stop_line(distance)),
+    wait.for_turn.map(distance => stop_line(distance)),
+    wait.for_driver.map(distance => stop_line(distance)),
+  ].filter_map(each => each)
+
+  // A driver may change lanes at the last moment, so the car beyond is followed too.
+  if leader is some(ahead)
+      and ahead.car >= @count()
+      and road.lane(own.lane).has_neighbor()
+      and route.nearest_ahead(occupants, own, at + 1, legs, @count()) is some(beyond) {
+    found.push(car_ahead(beyond))
+  }
+
+  if own.is_entering and gaps.ahead(seen.between, own, legs) is some(driver) {
+    found.push(car_ahead(driver))
+  }
+
+  if distance_to_clear(road, legs) is some(distance) {
+    for edit each in found { each = each.when_clearing(in_meters(distance)) }
+  }
+
+  found
 }
 
 // A car that's standing at a junction chooses again on each tick, and its usual turn comes first.
@@ -210,13 +235,17 @@ fn Traffic.has_room(self, road: Road, occupants: [Occupant], at: Size, turn: Lan
 
 spec fn coasting(car: Motion?) -> Motion? { Motion { ..(try car), acceleration: 0 } }
 
+spec fn are_on(road: Road, cars: [Motion?], occupants: [Occupant]) -> Bool {
+  every each in occupants {
+    each.car < cars.size and cars[each.car] is not none and each.lane < road.lanes.size
+  }
+}
+
 // Sorted by lane, and then along it.
 fn Traffic.in_road_order(self, road: Road, cars: [Motion?]) -> List<Occupant> {
   proved require every car in cars { fits(road, car) }
   claim never panics
-  claim every each in result {
-    each.car < cars.size and cars[each.car] is not none and each.lane < road.lanes.size
-  }
+  claim are_on(road, cars, result) and route.is_in_order(result)
 
   var occupants = List<Occupant>()
   for car, place in cars {
@@ -245,7 +274,7 @@ fn Traffic.in_road_order(self, road: Road, cars: [Motion?]) -> List<Occupant> {
 fn Traffic.route(self, road: Road, occupant: Occupant, turn: LaneId?) -> List<Leg> {
   proved require occupant.lane < road.lanes.size and (turn is not some(id) or id < road.lanes.size)
   claim never panics
-  claim route.is_on(road, result)
+  claim route.is_on(road, result) and gaps.starts_at(result, occupant)
 
   var legs = List<Leg>(), leg = Leg { lane: occupant.lane, distance: -occupant.along }
   loop {

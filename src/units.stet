@@ -16,8 +16,10 @@ pub const timeout_ticks = 3 * ticks_per_second
 // Converts a length, a speed or an acceleration from micrometers.
 pub fn in_meters(micrometers: Int) -> F64 { F64(micrometers) / F64(meter) }
 
-// Rounds a length on the map, which is far smaller than the limit.
-pub fn in_micrometers(meters: F64) -> Int {
+// A length on the map is far smaller than this allows.
+pub type Micrometers = Int where -(1 << 50) <= it <= 1 << 50
+
+pub fn in_micrometers(meters: F64) -> Micrometers {
   (meters * F64(meter)).round().to_int_clamped(-(1 << 50), 1 << 50)
 }
 
