@@ -15,6 +15,11 @@ In another terminal, park one driver and have the other run into it. Both print 
     TOKEN=change-me-0123456789 demo/simulator.py 127.0.0.1:7400 demo/town.json --along 30 --seconds 5 &
     TOKEN=change-me-9876543210 demo/simulator.py 127.0.0.1:7400 demo/town.json --speed 10 --seconds 5
 
+To see overtaking, start the server on demo/motorway.json instead. The simulator lists the cars that are
+changing lanes, as they pull out around its slow driver and back in.
+
+    TOKEN=change-me-0123456789 demo/simulator.py 127.0.0.1:7400 demo/motorway.json --speed 5 --seconds 30
+
 TOKENS names up to 32 simulators. Give each a random token, which must be 16 to 1,156 bytes. Nothing is
 encrypted, so keep the server on a network that you trust. It logs joins, departures and verdicts, and
 saves nothing. SIGTERM stops it. It exits with 2 for a bad option, token or road, and 1 for other failures.

@@ -1,7 +1,8 @@
 #!/usr/bin/env python3
 """A stand-in for a driving simulator, written from PROTOCOL.md.
 
-Its driver holds one speed, and never brakes. Each second it prints what that has cost.
+Its driver holds one speed, and never brakes. Each second it prints what that has cost, and which
+cars are changing lanes.
 """
 import argparse
 import hashlib
@@ -178,6 +179,10 @@ def drive(simulator, motion, seconds):
             else f"{second} s: waiting for the server"
         )
         simulator.correction_count = simulator.heartbeat_count = 0
+        for car, (_, other) in sorted(simulator.cars.items()):
+            if other and other.offset:
+                side = "left" if other.offset > 0 else "right"
+                print(f"  car {car} is {abs(other.offset) / METER:.1f} m to the {side} of lane {other.lane}")
         for verdict in simulator.verdicts[printed_verdicts:]:
             print(verdict)
         printed_verdicts = len(simulator.verdicts)

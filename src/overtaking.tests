@@ -11,6 +11,7 @@ import ./world { World }
 const pass: [u8] = embed "../test/roads/pass.json"
 const narrow: [u8] = embed "../test/roads/narrow.json"
 const streets: [u8] = embed "../test/roads/streets.json"
+const motorway: [u8] = embed "../demo/motorway.json"
 
 const second = 50
 const minute = 60 * second
@@ -511,4 +512,13 @@ test "a car doesn't pull in ahead of a driver, if the car beyond couldn't stop f
   road.put(0, car(0, 900, 50))
   road.run_until(2)
   expect road.changes.is_empty()
+}
+
+test "on the demo's motorway, every car overtakes a slow driver and pulls in again" {
+  var road = Watch(motorway)
+  road.drive(0, car(0, 0, 5))
+  road.run_until(2 * minute)
+  for id in 0..road.count() {
+    expect road.changes.filter(each => each.car == id).first_items(2).map(each => each.to) == [1, 0]
+  }
 }
