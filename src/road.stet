@@ -87,7 +87,7 @@ pub table LaneProblem | message: Str {
   cars_in_junction    | "is in a junction, where no car can start"
 }
 
-pub table LeftProblem | message: Str {
+pub table LeftProblem | message: LogLine {
   unknown             | "there's no such lane"
   taken               | "so does another lane"
   in_junction         | "one of them is in a junction"
