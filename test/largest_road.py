@@ -1,6 +1,7 @@
 #!/usr/bin/env python3
-"""Runs the built server at its limits: 5,000 computer cars in a grid of streets, and 32 drivers."""
+"""Runs the built server at its limits: 32 drivers and 5,000 computer cars, in a city and on a motorway."""
 import json
+import math
 import os
 import subprocess
 import sys
@@ -42,41 +43,71 @@ def city():
     return {"lanes": lanes}
 
 
+def motorway(lanes=4, sections=50, radius_mm=8_000_000):
+    """A ring of 50 km. The cars start in every other lane, so that many change at once."""
+
+    def point(lane, at):
+        angle, reach = math.tau * (at % (10 * sections)) / (10 * sections), radius_mm - 3500 * lane
+        return [round(reach * math.cos(angle)), round(reach * math.sin(angle))]
+
+    return {
+        "lanes": [
+            {
+                "points_mm": [point(lane, 10 * section + at) for at in range(11)],
+                "next": [(section + 1) % sections * lanes + lane],
+                "speed_limit_kmh": 100 + 10 * lane,
+                "cars": 50 * (lane % 2),
+                **({"left": section * lanes + lane + 1} if lane + 1 < lanes else {}),
+            }
+            for section in range(sections)
+            for lane in range(lanes)
+        ]
+    }
+
+
 def cpu_seconds(process):
     with open(f"/proc/{process.pid}/stat") as file:
         fields = file.read().rsplit(")", 1)[1].split()
     return (int(fields[11]) + int(fields[12])) / os.sysconf("SC_CLK_TCK")
 
 
-with open("city.json", "w") as file:
-    json.dump(city(), file)
-road = Road("city.json")
+def run(path, lanes, stride):
+    """Returns the motions that the first simulator has at the end."""
+    with open(path, "w") as file:
+        json.dump(lanes, file)
+    road = Road(path)
+
+    with server(path, SEATS) as process:
+        # They all join at once, as after a restart, and each parks on the shoulder of its own lane.
+        simulators = [Simulator(ADDRESS, token(seat), road) for seat in range(SEATS)]
+
+        def park():
+            for seat, simulator in enumerate(simulators):
+                if simulator.session:
+                    simulator.report(simulator.tick, Motion(seat * stride, 200 * METER, -3 * METER))
+            return all(len(each.cars) == CARS + SEATS - 1 for each in simulators)
+
+        poll_until(simulators, "everyone has every car", park, 120)
+
+        first, sessions = simulators[0], [each.session for each in simulators]
+        began, first_tick, cpu = time.monotonic(), first.tick, cpu_seconds(process)
+        first.correction_count = 0
+        poll_until(simulators, "time is up", lambda: first.tick >= first_tick + 50 * SECONDS, 20 * SECONDS)
+        elapsed, ticks = time.monotonic() - began, first.tick - first_tick
+        print(
+            f"{path}: {ticks / elapsed:.1f} ticks a second, {1000 * (cpu_seconds(process) - cpu) / ticks:.1f} ms of CPU each, "
+            f"{first.correction_count / ticks:.1f} corrections a tick for each simulator"
+        )
+
+        assert [each.session for each in simulators] == sessions, "a session was lost"
+        assert all(len(each.cars) == CARS + SEATS - 1 for each in simulators)
+        assert not any(each.verdicts for each in simulators)
+        return [motion for _, motion in first.cars.values()]
+
+
+run("city.json", city(), stride=16)
+motions = run("motorway.json", motorway(), stride=4)
+assert sum(each.lane % 2 == 0 for each in motions) > CARS / 10, "too few cars have changed lanes"
 
 one_too_many = start("city.json", SEATS + 1, stderr=subprocess.PIPE)
 assert "at most 32" in one_too_many.communicate(timeout=30)[1] and one_too_many.returncode == 2
-
-with server("city.json", SEATS) as process:
-    # They all join at once, as after a restart, and each parks on the shoulder of its own street.
-    simulators = [Simulator(ADDRESS, token(seat), road) for seat in range(SEATS)]
-
-    def park():
-        for seat, simulator in enumerate(simulators):
-            if simulator.session:
-                simulator.report(simulator.tick, Motion(seat * 16, 200 * METER, -3 * METER))
-        return all(len(each.cars) == CARS + SEATS - 1 for each in simulators)
-
-    poll_until(simulators, "everyone has every car", park, 120)
-
-    first, sessions = simulators[0], [each.session for each in simulators]
-    began, first_tick, cpu = time.monotonic(), first.tick, cpu_seconds(process)
-    first.correction_count = 0
-    poll_until(simulators, "time is up", lambda: first.tick >= first_tick + 50 * SECONDS, 20 * SECONDS)
-    elapsed, ticks = time.monotonic() - began, first.tick - first_tick
-    print(
-        f"{ticks / elapsed:.1f} ticks a second, {1000 * (cpu_seconds(process) - cpu) / ticks:.1f} ms of CPU each, "
-        f"{first.correction_count / ticks:.1f} corrections a tick for each simulator"
-    )
-
-    assert [each.session for each in simulators] == sessions, "a session was lost"
-    assert all(len(each.cars) == CARS + SEATS - 1 for each in simulators)
-    assert not any(each.verdicts for each in simulators)
