@@ -45,10 +45,27 @@ limits are left:
   other. A lane holds about one car for each 6.5 m, so one under 13 m is full with a single car.
 - A car changes its turn only at the end of a lane that leads into a junction. At a fork inside one, or
   away from one, it keeps to its usual turn even if that's jammed.
-- A driver who stops in a lane holds up the cars behind. One who stops in a junction, or nearer to it than
-  the cars that wait there, holds up the cross traffic too.
+- A driver who stops in a lane holds up the cars behind, unless they can overtake. One who stops in a junction,
+  or nearer to it than the cars that wait there, holds up the cross traffic too.
 - Only `junction` keeps cars apart where lanes cross, merge or fork. So a junction's lanes have to cover
   all of the ground on which such cars could touch.
+
+## Lanes side by side
+Where `left` joins two lanes, a computer car overtakes whatever holds it up, and otherwise keeps right. It
+waits for a safe gap, and slides across at 1 m/s. Simulators get that as corrections to its offset, and then
+its lane. A driver counts in every lane within 2.3 m. NOTES.md has the exact rules. These limits are left:
+- **Nobody makes room.** A car at the end of a lane, or behind a parked driver, waits for as long as the next
+  lane has no safe gap. It looks only one lane across, so two blocked lanes hold it even if a third is free.
+- A car doesn't pick its lane for a turn. It takes its usual turn from whichever lane it's in.
+- A car that stands within 30 m of a junction can't pull out. Nor can one whose bumper is over a joint where
+  the lanes part, or one in a queue within 7 m of a corner of over about 45°.
+- At speed, a change needs a long run before such a joint: about 60 m at 50 km/h, and 140 m at 100 km/h.
+- A driver who stays alongside keeps a car astride both lanes, and it blocks both.
+- A driver is seen only in the lane that was reported, and those that `left` joins to it. So one who reports a
+  junction's lane with an offset of over 2.3 m isn't seen, and nor is one who strays over from an oncoming lane.
+- A car points along its lane as it slides. At a corner, its offset makes it jump on the map, by up to 5 m at a
+  right angle. So draw bends with many points.
+- Cars side by side go through a junction one at a time, as any two do that take different lanes of it.
 
 ## Tolerances
 | The other car is | Along the road | Sideways | Speed |
@@ -73,6 +90,8 @@ state that the server can be in. They assume that Stet's libraries work as docum
 | 6 | Each contact that's found gets one verdict, unless its cars are still in an earlier one. That same verdict is owed to both drivers and nobody else, until each acknowledges it with a key to their own seat. The oldest that are owed are in the driver's update on every tick. | Finding the contacts, what a verdict says of them, and how long a contact lasts. |
 | 7 | A message changes no seat, session or car, unless it has a key that the seat gave to the sender's address. A key is random, and is given only for that seat's token. With no key or token, a sender gets only a refusal or nothing, whoever has a session. A tick ends only a session that has timed out, and moves a driver's car only by its own reports, or off the road while it's owed too many verdicts. | That a right token and valid messages are accepted, the tokens' sizes, and that the log has no token or key. Anyone who can read the traffic can learn both. |
 | 8, 9 | Among the computer cars in the queue for a junction, one that can still stop is told to wait if an earlier one is going another way. None is told to wait for its turn unless it can still stop, and another is no later in the queue. | Who has room and so joins the queue, each car's place in it, whether two go the same way, and that a car stops when it's told to. So the rules as a whole are tested: on the roads in test/roads for up to half an hour, and on generated junctions and towns. |
+| 10, 11 | When a lane is picked for a change, no car that's listed in that lane is within 2 m of the bumpers. A gap is judged safe just when it meets the formula in NOTES.md, and then a follower at up to 200 km/h has room to stop if both are going forward and brake at 9 m/s². A car moves sideways only in a change that isn't paused, and by 2 cm a tick until the last step. | Which lanes each car is listed in, which cars the gap is measured to, what a car wants, when a slide pauses, and that a follower does brake. So the rules as a whole are tested: against a slow model of when a change starts, on generated loops with drivers in the way, and in a town for half an hour. |
+| 12 | The proofs of rules 1 to 9 cover cars that are changing lanes. | Rule 2 is also tested on a two-lane ring, over a lossy link. |
 
 Each update is proved to be addressed to its own seat's session. Its bytes, reading a request from
 bytes, the socket and the clock are only tested. So are the computer cars' driving, and the errors for a
@@ -85,10 +104,12 @@ checked at run time, and the proof also assumes that memory doesn't run out.
 - A name that the token library returns is one that it listed.
 - There are fewer than 2^56 ticks, and verdicts.
 
-With 5,000 computer cars and 32 simulators in a city of 5.5 km square, a tick took about 10 ms of its
-20, on one core. With all of them moving on 2.5 km of a 20-lane road it took 19 ms, and more at extreme
-speeds. If all 32 stay connected but acknowledge no cars, the traffic slows to about a quarter speed. A
-flood can crowd out simulators' datagrams, and reading it holds up a tick by about 5 ms.
+With 5,000 computer cars and 32 simulators in a city of 5.5 km square, a tick took about 10 ms of its 20,
+on one core. On a 50 km ring with four lanes side by side it took about 12 ms, or 13 ms while a large
+share of the cars were changing lanes at once. With all of them moving on 2.5 km of a 20-lane road it
+took 19 ms, and more at extreme speeds. Joining those lanes by `left` adds about 2.5 ms, which can put a
+tick over its 20. If all 32 stay connected but acknowledge no cars, the traffic slows to about a quarter
+speed. A flood can crowd out simulators' datagrams, and reading it holds up a tick by about 5 ms.
 
 ## The code
 | In src/ | Job |
@@ -99,3 +120,4 @@ flood can crowd out simulators' datagrams, and reading it holds up a tick by abo
 | world, reports, motion, road, units | where the cars really are |
 | referee, contact, footprint | collisions |
 | traffic, plan, route, junctions, room, driving | the computer cars |
+| changes, gaps, slide, drivers | their lane changes, and the lanes that they see a driver in |

@@ -14,7 +14,7 @@ const passing_clearance = 2300 * millimeter
 // In meters. A slide stops this far short of a driver.
 const slide_margin = 0.25
 
-// Returns the driver's place in each of them.
+// Returns the driver's place in each lane that it's in.
 pub fn places(road: Road, driver: Motion) -> List<Place> {
   proved require driver.is_on(road)
   claim never panics
@@ -71,7 +71,8 @@ pub fn Drivers.are_in_way(self, road: Road, car: Motion, there: Occupant) -> Boo
   })
 }
 
-// `distance` is from the lane's center line to the car's center.
+// `distance` is from the lane's center line to the car's center. `is_beyond` is whether that line
+// is on the far side of the car, from the lane that was reported.
 data Abreast { place: Place, distance: Int, is_beyond: Bool = false }
 
 // The lanes from the one that was reported, across to the first that's beyond the car's center. Any
