@@ -150,7 +150,8 @@ fn holdup(road: Road, occupants: [Occupant], own: Occupant, legs: [Leg]) -> Spee
     (try dead_end(road, legs), 0)
   }
 
-  is_slow = in_meters(speed + speed_margin) <= wanted_speed(road, own.car, legs)
+  // The speed limit was rounded down, and a car that's exactly the margin slower has to count.
+  is_slow = speed + speed_margin <= in_micrometers(wanted_speed(road, own.car, legs)) + 1
   if distance <= holding_distance and is_slow { speed } else { none }
 }
 

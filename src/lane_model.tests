@@ -1,10 +1,11 @@
 // A slow model of when a lane change starts, written from the rules in NOTES.md. Its roads run
-// east, so it knows a car only by its x, its speed, and the rows of lanes that it's in.
+// east, so it knows a car only by its place on the map, its speed, and the rows of lanes that it's
+// in.
 import random
 import ./motion { Motion }
 import ./reports { Report }
 import ./road
-import ./units { in_meters, meter }
+import ./units { meter }
 import ./world { World }
 
 const second = 50
@@ -42,8 +43,8 @@ fn Highway.file(self, edit rng: random.Rng) -> List<u8> {
   "\{\"lanes\": [{entries.join(", ")}]}".into_bytes()
 }
 
-// `x` is in micrometers, and `row` is that of the lane that it's given in.
-data Car { x: Int, speed: Int, piece: Int, row: Int, rows: List<Int>, is_driver: Bool }
+// `x` and `y` are in micrometers, and `row` is that of the lane that it's given in.
+data Car { x: Int, y: Int, speed: Int, piece: Int, row: Int, rows: List<Int>, is_driver: Bool }
 
 fn Highway.car(self, motion: Motion, is_driver: Bool) -> Car {
   (piece, row) = @lanes()[motion.lane]
@@ -57,7 +58,15 @@ fn Highway.car(self, motion: Motion, is_driver: Bool) -> Car {
       }
   )
 
-  Car { x: @cuts[piece] * meter + motion.along, speed: motion.speed, piece, row, rows, is_driver }
+  Car {
+    x: @cuts[piece] * meter + motion.along,
+    y,
+    speed: motion.speed,
+    piece,
+    row,
+    rows,
+    is_driver,
+  }
 }
 
 fn nearest(others: [Car], own: Car, row: Int, way: Int) -> Car? {
@@ -69,8 +78,8 @@ fn nearest(others: [Car], own: Car, row: Int, way: Int) -> Car? {
 fn Highway.holdup(self, others: [Car], id: Int, own: Car, row: Int) -> Int? {
   end = @cuts[if @goes_on[row] { 7 } else { 6 }] * meter
   ahead = nearest(others, own, row, 1) else Car { ..own, x: end, speed: 0 }
-  liked = in_meters(@limit_kmh * 1000 * meter / 3600) * (1.0 - 0.02 * F64(id % 6))
-  is_held = ahead.x - own.x <= 150 * meter and in_meters(ahead.speed) <= liked - 2.0
+  liked = @limit_kmh * (100 - 2 * (id % 6)) * meter / 360
+  is_held = ahead.x - own.x <= 150 * meter and ahead.speed <= liked - 2 * meter
   if is_held { ahead.speed } else { none }
 }
 
@@ -100,7 +109,15 @@ fn Highway.choice(self, others: [Car], id: Int, own: Car) -> Int {
       (none, some(_)) => false
     }
 
+    // The slide would come within 0.25 m of a driver.
+    is_blocked = others.any(each => {
+      each.is_driver
+        and (each.x - own.x).abs() <= 4_750_000
+        and 0 < side * (each.y - own.y) <= 5_550_000
+    })
+
     if wants
+        and not is_blocked
         and (nearest(others, own, row, 1) is not some(ahead) or is_safe(own, ahead))
         and (nearest(others, own, row, -1) is not some(behind) or is_safe(behind, own))
         and (nearest(computer_cars, own, row, 1) is not some(ahead) or can_stop(own, ahead))
@@ -112,8 +129,7 @@ fn Highway.choice(self, others: [Car], id: Int, own: Car) -> Int {
   0
 }
 
-test "a car starts a change just when it wants to and the gap is safe" (seed: u32) {
-  set_time_limit(120s)
+fn expect_as_model(seed: u32) {
   var rng = random.new(seed)
   highway = Highway(edit rng)
   var world = World.new(road.parse(highway.file(edit rng)), 2)
@@ -141,11 +157,8 @@ test "a car starts a change just when it wants to and the gap is safe" (seed: u3
       others = cars.filter_map(each => each)
       side = motion.offset.sign()
 
-      // It also waits for a driver who is all but touching it.
-      is_close =
-        cars[count..].any(each => each is some(driver) and (driver.x - own.x).abs() <= 4_750_000)
       expected = if now < free_at[id] { 0 } else { highway.choice(others, id, own) }
-      expect side == expected or (is_close and side == 0)
+      expect side == expected
       cars[id] = Car { ..own, rows: own.rows + [own.row + side] }
     }
 
@@ -155,4 +168,13 @@ test "a car starts a change just when it wants to and the gap is safe" (seed: u3
       if first < count { free_at[first] = now + 1 + 5 * second }
     }
   }
+}
+
+test "a car starts a change just when it wants to and the gap is safe" (seed: u32) {
+  set_time_limit(120s)
+  expect_as_model(seed)
+}
+
+test "so it does in runs that had an exact tie, a hidden car, or a driver who was touching one" {
+  expect_as_model(each(3_771_187_185, 131_072, 62_720, 2_572_726_326, 4_080_900_046, 380_882_836))
 }

@@ -15,7 +15,7 @@ import ./road { LaneId, Place, Road, Side, max_cars, max_lane_length }
 import ./room
 import ./route { Leg, Occupant, Sighting, half_length, sight }
 import ./slide { Aim }
-import ./units { CarId, Tick, in_meters, meter, ticks_per_second }
+import ./units { CarId, Tick, in_meters, in_micrometers, meter, ticks_per_second }
 
 // A car looks past its sight to the far side of a junction, unless its route never gets there.
 const max_legs = 256
