@@ -1,10 +1,10 @@
 # Notes
 
 ## Open questions
-- **Is a driver seen in lanes that `left` doesn't join to the reported one?** It's taken that it isn't. So a
-  driver who reports an oncoming lane, or one in a junction, is seen only in that lane, whatever the offset.
-- **When "couldn't" a change be over before a joint?** It's taken to be at the car's present speed, with
-  room left to stop at 9 m/s² in case the slide has to pause. A car doesn't brake so as to fit one in.
+- **Is a car let in where it may not pull out?** Within 30 m of a junction, say, no gap would get it out. A car
+  that stopped for it could stand for good and shut the open lane, against rule 11. So nobody stops for it.
+- **Which car lets one in where lanes merge behind it?** If only the nearest did, and that was stuck on a side
+  road, the rest would go by, against rule 13. So it's taken to be the nearest on each way in.
 
 ## Rules that must always hold
 1. On any tick when the prediction that my simulator acknowledged is outside its tolerance, it's
@@ -23,6 +23,8 @@
 10. A computer car starts a lane change only into a safe gap, and never slides into another car.
 11. Computer cars never hit each other, or lock up, because of a lane change.
 12. Rules 1 to 9 also hold during a lane change.
+13. A waiting car isn't left standing while computer cars that could let it in go by.
+14. Until a car is waiting, letting in changes nothing about how the traffic moves.
 
 ## Other rules
 - The server drives the computer cars, and the tolerances are those in README.md.
@@ -49,9 +51,11 @@
 - After a contact a computer car brakes hard, and drives on 5 s later. A driver's car goes on as its
   simulator reports.
 - Computer cars stay at a dead end, unless they can change lanes. Each has a usual turn at every fork. They
-  look out only for cars on their own route, at the same junction, or in a lane that they'd change into.
+  look out only for cars on their own route, at the same junction, in a lane that they'd change into, or
+  waiting to be let in.
 - A driver is in the lane that was reported if its center line is within 2.3 m of the car's center. On lanes
   side by side, a driver is in every one that's so near. That goes for junctions' rules too.
+- A driver is seen only in the reported lane and those that `left` joins to it, whatever the offset.
 - A computer car enters a junction only if it has room: it could stop wholly clear of it, behind the cars
   that are in the lane beyond or on their way into it. Drivers' cars count, and an empty lane always has
   room. Otherwise it waits short of the junction, and holds up only the cars behind it.
@@ -96,7 +100,23 @@
 - A change may cross a joint where both lanes go on side by side, by the car's usual turns. It must be over
   before any other, and doesn't start if it couldn't be. If its slide pauses, the car stops short of that
   joint, and doesn't queue for a junction there.
+- "Couldn't be over" means at the car's present speed, with room left to stop at 9 m/s². A car doesn't brake
+  so as to fit a change in.
 - None starts with the car's center within 30 m of a junction, before or after it, or within 5 s of the end
   of that car's last.
+- A computer car is waiting if it has stood, at under 0.1 m/s, for at least 10 s on end, wants a neighboring
+  lane, and hasn't started its change. If it wants both, it's waiting for the left one.
+- It isn't let into a lane that it couldn't start for however large the gap was: near a junction, with its
+  bumper over a joint where the lanes part, or with no room in its own lane at a sharp corner. If that only
+  rules out the left lane, it's let into the right one.
+- One computer car in that lane lets it in. That's the nearest behind it, within 300 m center to center and
+  across joints, that could stop 5 m short of its rear bumper by braking at 3 m/s². Nearer ones go by. It's
+  decided on every tick, so a nearer car that becomes able to stop takes over.
+- Only a car whose route passes the waiting one counts. Where lanes merge, each way in has its own nearest.
+  A car that's changing lanes counts in both, so it hands over to the next once its change is over.
+- That car slows so as to stop there, and brakes no harder than 3 m/s² to do so. At a sharp corner, the 5 m are
+  beyond the extra length that either car counts as having. It stays until the other has started its change, or
+  is no longer waiting, even if a driver is what keeps that from starting. It may be letting in several at once.
+- A driver is never slowed to let a car in, and nobody stops to let a driver in.
 - If the server falls up to a second behind, it runs ticks back to back, with the reports that were
   sent for them. After a longer stall, the traffic goes on from where it was.
