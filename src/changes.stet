@@ -92,35 +92,81 @@ fn Traffic.opening(
       and gaps.is_clear(occupants, there)
   }
 
-  lane = road.lane(motion.lane)
-  if not lane.has_neighbor() { return none }
+  if not road.lane(motion.lane).has_neighbor() { return none }
 
-  here = Occupant { car, lane: motion.lane, along: motion.along, speed: motion.speed }
-  own_legs = @usual_route(road, here)
-  held_to = holdup(road, occupants, here, own_legs)
+  own = @outlook(road, occupants, car, motion)
   for side in Side.all {
-    neighbor = lane.neighbor(side) else continue
-    if road.lane(neighbor).next.is_empty() and not lane.next.is_empty() { continue }
-    if not is_wanted(side, held_to, none) { continue }  // It wouldn't want even an empty lane.
-
-    aim = slide.aim(road, motion, side) else continue
-    there = entering(road, car, motion, aim)
-    legs = @usual_route(road, there)
-    if is_wanted(side, held_to, holdup(road, occupants, there, legs))
-        and gaps.is_safe(road, occupants, there, legs)
-        and gaps.is_safe_without_drivers(road, occupants, there, legs, @count())
-        and gaps.is_safe(road, seen.between, there, legs)
-        and not seen.are_in_way(road, motion, there)
-        and (there.swing == 0
-          or gaps.can_swing(road, occupants, Occupant { ..here, swing: there.swing }, own_legs))
-        and (@deadline(road, car, own_legs, side, aim) is not some(end) or end.is_met(motion.speed))
-        and not is_near_junction(road, motion.place())
-        and not is_near_junction(road, aim.place) {
-      return (side, there)
+    wish = @wish(road, occupants, own, motion, side) else continue
+    if gaps.is_safe(road, occupants, wish.there, wish.legs)
+        and gaps.is_safe_without_drivers(road, occupants, wish.there, wish.legs, @count())
+        and gaps.is_safe(road, seen.between, wish.there, wish.legs)
+        and not seen.are_in_way(road, motion, wish.there)
+        and @may_pull_out(road, occupants, own, motion, wish) {
+      return (side, wish.there)
     }
   }
 
   none
+}
+
+// A car in its own lane, with its route from there, and the speed of whatever holds it up.
+data Outlook { here: Occupant, legs: List<Leg>, held_to: Speed? }
+
+fn Traffic.outlook(self, road: Road, occupants: [Occupant], car: Size, motion: Motion) -> Outlook {
+  proved require motion.is_on(road)
+  claim never panics
+
+  here = Occupant { car, lane: motion.lane, along: motion.along, speed: motion.speed }
+  legs = @usual_route(road, here)
+  Outlook { here, held_to: holdup(road, occupants, here, legs), legs }
+}
+
+// A lane that a car wants, with its place in that lane, and its route from there.
+data Wish { side: Side, aim: Aim, there: Occupant, legs: List<Leg> }
+
+// Returns none if the car doesn't want the lane on this side.
+fn Traffic.wish(
+  self,
+  road: Road,
+  occupants: [Occupant],
+  own: Outlook,
+  motion: Motion,
+  side: Side,
+) -> Wish? {
+  proved require motion.is_on(road)
+  claim never panics
+
+  lane = road.lane(motion.lane)
+  neighbor = try lane.neighbor(side)
+  if road.lane(neighbor).next.is_empty() and not lane.next.is_empty() { return none }
+  if not is_wanted(side, own.held_to, none) { return none }  // It wouldn't want even an empty lane.
+
+  aim = try slide.aim(road, motion, side)
+  there = entering(road, own.here.car, motion, aim)
+  legs = @usual_route(road, there)
+  if not is_wanted(side, own.held_to, holdup(road, occupants, there, legs)) { return none }
+  Wish { side, aim, there, legs }
+}
+
+// Whether the car could start its change from where it is, if the other lane were empty.
+fn Traffic.may_pull_out(
+  self,
+  road: Road,
+  occupants: [Occupant],
+  own: Outlook,
+  motion: Motion,
+  wish: Wish,
+) -> Bool {
+  proved require motion.is_on(road) and wish.aim.place.is_on(road)
+  proved require own.here.lane < road.lanes.size and route.is_on(road, own.legs)
+  claim never panics
+
+  swing = wish.there.swing
+  (swing == 0 or gaps.can_swing(road, occupants, Occupant { ..own.here, swing }, own.legs))
+    and (@deadline(road, own.here.car, own.legs, wish.side, wish.aim) is not some(end)
+      or end.is_met(motion.speed))
+    and not is_near_junction(road, motion.place())
+    and not is_near_junction(road, wish.aim.place)
 }
 
 fn entering(road: Road, car: Size, motion: Motion, aim: Aim) -> Occupant {
