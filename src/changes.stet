@@ -1,4 +1,4 @@
-// When a computer car changes lanes.
+// When a computer car changes lanes, and when it waits to be let in.
 part of traffic
 
 // A car is held up by one that's this near, and this much slower than it would like to go.
@@ -104,6 +104,54 @@ fn Traffic.opening(
         and @may_pull_out(road, occupants, own, motion, wish) {
       return (side, wish.there)
     }
+  }
+
+  none
+}
+
+// Returns an offer for each car that's waiting, if any car can make one. There's a route for each
+// occupant.
+fn Traffic.offers(
+  self,
+  road: Road,
+  now: Tick,
+  cars: [Motion?],
+  occupants: [Occupant],
+  routes: [List<Leg>],
+) -> List<Offer> {
+  proved require every car in cars { fits(road, car) }
+  proved require routes.size == occupants.size
+  claim never panics
+
+  var found = List<Offer>()
+  for car, own in @plans {
+    if not own.has_waited(now) { continue }
+    motion = (cars.get(car) else none) else continue
+    place = @awaited_place(road, occupants, car, motion) else continue
+    if courtesy.offer(road, occupants, routes, place, @count()) is some(offer) { found.push(offer) }
+  }
+
+  found
+}
+
+// A standing car's place in the lane that it would be let into. Nobody stops for one that couldn't
+// use the gap, since they might both stand for good.
+fn Traffic.awaited_place(
+  self,
+  road: Road,
+  occupants: [Occupant],
+  car: Size,
+  motion: Motion,
+) -> Occupant? {
+  proved require motion.is_on(road)
+  claim never panics
+
+  if not road.lane(motion.lane).has_neighbor() { return none }
+
+  own = @outlook(road, occupants, car, motion)
+  for side in Side.all {
+    wish = @wish(road, occupants, own, motion, side) else continue
+    if @may_pull_out(road, occupants, own, motion, wish) { return wish.there }
   }
 
   none

@@ -1,10 +1,15 @@
 // These tests watch cars being let in from outside, and use none of the code that does it.
 import splitmix
 import ./motion { Motion }
+import ./reports { Report }
 import ./road
+import ./roads { car }
 import ./units { meter }
 import ./world { World }
 
+const queue: [u8] = embed "../test/roads/queue.json"
+const queue_left: [u8] = embed "../test/roads/queue-left.json"
+const drop: [u8] = embed "../test/roads/drop.json"
 const few: [u8] = embed "../test/roads/few.json"
 const round: [u8] = embed "../test/roads/round.json"
 
@@ -13,7 +18,7 @@ const minute = 60 * second
 
 // What's been seen of a computer car. `stood` is how many ticks it has stood on end, and `started`
 // is the last tick before its first change.
-data Record { stood: Int = 0, longest_stand: Int = 0, started: Int? = none }
+data Record { stood: Int = 0, longest_stand: Int = 0, started: Int? = none, traveled: Int = 0 }
 
 // Traffic that must have no verdict. `digest` is a hash of every motion so far.
 type Watch { world: World, records: List<Record>, digest: u64 = 0 }
@@ -24,6 +29,13 @@ fn Watch.new(file: [u8]) -> Watch {
 }
 
 fn Watch.at(self, id: Int) -> Motion { @world.cars[id] else panic("it's on the road") }
+
+// Computer cars can be placed too, to set a scene.
+fn Watch.put(edit self, id: Int, motion: Motion) {
+  @world.place(u16(id), Report { tick: @world.tick, motion })
+}
+
+fn Watch.drive(edit self, seat: Int, motion: Motion) { @put(@records.size + seat, motion) }
 
 fn Watch.tick(edit self) {
   expect @world.advance().is_empty()
@@ -36,6 +48,7 @@ fn Watch.tick(edit self) {
     edit record = @records[id]
     record.stood = if speed < meter / 10 { record.stood + 1 } else { 0 }
     record.longest_stand = max(record.longest_stand, record.stood)
+    record.traveled += speed / second
     if offset != 0 { record.started = record.started else @world.tick - 1 }
   }
 }
@@ -58,4 +71,36 @@ test "on a ring where no car ever waits, nobody slows to let one in" {
   ring.run_until(5 * minute)
   expect ring.records.all(each => each.longest_stand < 10 * second)
   expect ring.digest == 15_442_737_431_663_956_845
+}
+
+test "a car at the end of a lane is let in, while 100 others file past" {
+  set_time_limit(120s)
+  var road = Watch(each(queue, queue_left))
+  road.run_until(15 * second)
+  expect road.digest == 8_904_592_291_905_834_347
+  road.run_until(40 * second)
+  expect road.records[0].started is some(tick) and 15 * second <= tick <= 25 * second
+  expect road.at(0).lane == 3 and road.at(0).offset == 0
+  road.run_until(5 * minute)
+  for id in 0..road.records.size { expect road.at(id).lane == 3 }
+}
+
+fn Watch.expect_flow(edit self) {
+  @run_until(10 * minute)
+  expect @records.all(each => each.longest_stand <= minute)
+  expect @records.size == 48 and @records.sum(each => each.traveled) > 48 * 600 * 10 * meter
+}
+
+test "on a ring that loses a lane, no car stands for over a minute" {
+  set_time_limit(120s)
+  var ring = Watch(drop)
+  ring.expect_flow()
+}
+
+test "nor does one on a ring where a driver has broken down" {
+  set_time_limit(120s)
+  var ring = Watch(round)
+  ring.run_until(each(0, second))
+  ring.drive(0, car(6, 250))
+  ring.expect_flow()
 }

@@ -19,6 +19,9 @@ const patience_ticks = 10 * ticks_per_second
 // How long after one lane change a car may start another.
 const rest_ticks = 5 * ticks_per_second
 
+// How long a car stands before it's let into another lane.
+const waiting_ticks = 10 * ticks_per_second
+
 // Until it's over, the car's motion is in the old lane, with an offset toward `side`.
 pub data Change { side: Side, is_paused: Bool = false }
 
@@ -31,6 +34,7 @@ pub data Plan {
   held_at: Int? = none,  // the distance, on the last tick, to the line that it had to wait at
   change: Change? = none,
   rests_until: Int = 0,
+  standing_since: Tick? = 0,  // Cars start at rest.
 }
 
 // In and around a junction, a car is counted in a lane until its tail has left it.
@@ -63,6 +67,7 @@ pub fn Plan.note(edit self, road: Road, now: Tick, occupant: Occupant) {
     @keep_usual_turn()
   }
 
+  @standing_since = if occupant.is_standing() { @standing_since else now } else { none }
   if occupant.is_standing() and road.lane(lane).length - along <= head_of_line {
     @stopped_at = @stopped_at else now
   }
@@ -94,6 +99,11 @@ pub fn Plan.could_reach(self, line: Int) -> Bool { @held_at is not some(held) or
 
 pub fn Plan.may_start_change(self, now: Tick) -> Bool {
   @change is none and now >= @rests_until and now >= @halted_until
+}
+
+// Whether it's waiting to be let in, if it wants another lane.
+pub fn Plan.has_waited(self, now: Tick) -> Bool {
+  @change is none and @standing_since is some(tick) and now - tick >= waiting_ticks
 }
 
 pub fn Plan.is_paused(self) -> Bool { @change is some(change) and change.is_paused }

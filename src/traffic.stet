@@ -4,6 +4,7 @@ must only panic explicitly
 part changes
 
 import splitmix
+import ./courtesy { Offer }
 import ./drivers { Drivers }
 import ./driving { Obstacle }
 import ./footprint { car_length }
@@ -145,6 +146,12 @@ pub fn Traffic.steer(edit self, road: Road, now: Tick, edit cars: [Motion?]) {
       driving.acceleration(speed, wanted, obstacles)
     }
 
+    chosen[car] = min(acceleration, chosen[car] else acceleration)
+  }
+
+  for Offer { at, waiting } in @offers(road, now, cars, occupants, routes) {
+    Occupant { car, speed, .. } = occupants[at]
+    acceleration = courtesy.acceleration(speed, wanted_speed(road, car, routes[at]), waiting.gap)
     chosen[car] = min(acceleration, chosen[car] else acceleration)
   }
 

@@ -1,0 +1,85 @@
+// Which computer car lets a waiting one in, and how it slows to do so.
+must only panic explicitly
+
+import ./driving { Obstacle }
+import ./gaps
+import ./motion { Acceleration, Speed }
+import ./road { Place, Road }
+import ./route { Leg, Occupant, Sighting, first_in, half_length, sight }
+import ./units { in_meters, meter, millimeter }
+
+// A car stops this far short of the waiting one's rear bumper, and brakes no harder than this.
+const space = 5 * meter
+const firmest_braking = 3 * meter
+
+// The occupant `at` lets a car in, which it sees as `waiting`.
+pub data Offer { at: Size, waiting: Sighting }
+
+// `place` is where the waiting car would be in the lane that it wants. There's a route for each
+// occupant, and the computer cars are the first `count`.
+pub fn offer(
+  road: Road,
+  occupants: [Occupant],
+  routes: [List<Leg>],
+  place: Occupant,
+  count: Size,
+) -> Offer? {
+  proved require place.lane < road.lanes.size and routes.size == occupants.size
+  claim never panics
+
+  start = first_in(occupants, place.lane)
+  var found = List<Offer?>()
+  found.push(nearest(occupants, routes, place, count, start, gaps.position(occupants, place)))
+  end = Place { lane: place.lane, along: min(place.along, road.lane(place.lane).length) }
+  for id, _ in route.lanes_within(road, end, :behind, sight) {
+    (from, to) = (first_in(occupants, id), first_in(occupants, Int(id) + 1))
+    found.push(nearest(occupants, routes, place, count, from, to))
+  }
+
+  copy try found.filter_map(each => each).min_by(each => each.waiting.distance)
+}
+
+// The last of the occupants `from..to` that could let the car in.
+fn nearest(
+  occupants: [Occupant],
+  routes: [List<Leg>],
+  place: Occupant,
+  count: Size,
+  from: Size,
+  to: Size,
+) -> Offer? {
+  proved require to <= occupants.size and routes.size == occupants.size
+  claim never panics
+
+  for at in reverse from..to {
+    own = occupants[at]
+    if own.car >= count or own.car == place.car { continue }
+    waiting = sighting(own, routes[at], place) else continue
+    if could_stop(own.speed, waiting.gap) { return Offer { at, waiting } }
+  }
+
+  none
+}
+
+// Returns none unless the route passes `place` within sight.
+fn sighting(own: Occupant, legs: [Leg], place: Occupant) -> Sighting? {
+  leg = try legs.first_where(each => each.lane == place.lane and each.distance + place.along > 0)
+  distance = leg.distance + place.along
+  if distance <= sight { own.sighting(place, distance) } else { none }
+}
+
+// `gap` is from bumper to bumper. On the tick that a car comes to rest, it goes a little further
+// than its braking would take it, and it mustn't then count as too near.
+fn could_stop(speed: Speed, gap: Int) -> Bool {
+  claim never panics
+
+  if speed == 0 { return gap >= space - millimeter }
+  gap >= space + (speed * speed).ceil_div(2 * firmest_braking)
+}
+
+// The most that a car may accelerate, if it's to stop short of a waiting one that's `gap` ahead.
+pub fn acceleration(speed: Speed, wanted_speed: F64, gap: Int) -> Acceleration {
+  // The model brakes early enough only for an obstacle that's right where the car has to stop.
+  line = Obstacle { gap: in_meters(gap) - in_meters(space), speed: 0.0, standing_gap: 0.1 }
+  max(driving.acceleration(in_meters(speed), wanted_speed, [line]), -firmest_braking)
+}
