@@ -109,8 +109,7 @@ fn Traffic.opening(
   none
 }
 
-// Returns an offer for each car that's waiting, if any car can make one. There's a route for each
-// occupant.
+// The cars that are letting others in. There's a route for each occupant.
 fn Traffic.offers(
   self,
   road: Road,
@@ -128,7 +127,7 @@ fn Traffic.offers(
     if not own.has_waited(now) { continue }
     motion = (cars.get(car) else none) else continue
     place = @awaited_place(road, occupants, car, motion) else continue
-    if courtesy.offer(road, occupants, routes, place, @count()) is some(offer) { found.push(offer) }
+    found += courtesy.offers(road, occupants, routes, place, @count())
   }
 
   found

@@ -15,15 +15,16 @@ const firmest_braking = 3 * meter
 // The occupant `at` lets a car in, which it sees as `waiting`.
 pub data Offer { at: Size, waiting: Sighting }
 
-// `place` is where the waiting car would be in the lane that it wants. There's a route for each
-// occupant, and the computer cars are the first `count`.
-pub fn offer(
+// `place` is where the waiting car would be in the lane that it wants. One car lets it in, or one on
+// each way in where lanes merge. There's a route for each occupant, and the computer cars are the
+// first `count`.
+pub fn offers(
   road: Road,
   occupants: [Occupant],
   routes: [List<Leg>],
   place: Occupant,
   count: Size,
-) -> Offer? {
+) -> List<Offer> {
   proved require place.lane < road.lanes.size and routes.size == occupants.size
   claim never panics
 
@@ -36,7 +37,18 @@ pub fn offer(
     found.push(nearest(occupants, routes, place, count, from, to))
   }
 
-  copy try found.filter_map(each => each).min_by(each => each.waiting.distance)
+  able = found.filter_map(each => each)
+  able.filter(each => not able.any(other => each.is_behind(other, occupants, routes)))
+}
+
+// Whether the other car is nearer to the waiting one, and on this one's way there.
+fn Offer.is_behind(self, other: Offer, occupants: [Occupant], routes: [List<Leg>]) -> Bool {
+  proved require routes.size == occupants.size and @at < routes.size and other.at < routes.size
+  claim never panics
+
+  other.waiting.distance < @waiting.distance
+    and sighting(occupants[@at], routes[@at], occupants[other.at]) is some(ahead)
+    and ahead.distance < @waiting.distance
 }
 
 // The last of the occupants `from..to` that could let the car in.

@@ -104,3 +104,19 @@ test "nor does one on a ring where a driver has broken down" {
   ring.drive(0, car(6, 250))
   ring.expect_flow()
 }
+
+// As in queue.json, but a side road joins the open lane 60 m short of car 0, and has the last car.
+const side_road = `{"lanes":[{"points_mm":[[1000000,-3500],[1020000,-3500]],"cars":1,"left":1},`
+  + `{"points_mm":[[1000000,0],[1020000,0]],"cars":2,"next":[3]},`
+  + `{"points_mm":[[0,0],[955000,0]],"cars":95,"next":[4]},`
+  + `{"points_mm":[[1020000,0],[9000000,0]]},`
+  + `{"points_mm":[[955000,0],[1000000,0]],"cars":4,"next":[1]},`
+  + `{"points_mm":[[955000,20000],[955000,0]],"cars":1,"next":[4]}]}`
+
+test "a car that's stuck on a side road doesn't keep the main road from letting one in" {
+  var road = Watch(side_road)
+  road.put(102, car(5, 7))
+  road.drive(0, car(5, 14))
+  road.run_until(40 * second)
+  expect road.records[0].started is some(tick) and 15 * second <= tick <= 30 * second
+}
