@@ -4,7 +4,7 @@ import ./motion { Motion }
 import ./reports { Report }
 import ./road
 import ./roads { car }
-import ./units { meter }
+import ./units { meter, millimeter }
 import ./world { World }
 
 const queue: [u8] = embed "../test/roads/queue.json"
@@ -24,7 +24,7 @@ data Record { stood: Int = 0, longest_stand: Int = 0, started: Int? = none, trav
 type Watch { world: World, records: List<Record>, digest: u64 = 0 }
 
 fn Watch.new(file: [u8]) -> Watch {
-  world = World.new(road.parse(file), 2)
+  world = World.new(road.parse(file), 3)
   Watch { records: List.filled(world.car_of(0), Record {}), world }
 }
 
@@ -119,4 +119,156 @@ test "a car that's stuck on a side road doesn't keep the main road from letting 
   road.drive(0, car(5, 14))
   road.run_until(40 * second)
   expect road.records[0].started is some(tick) and 15 * second <= tick <= 30 * second
+}
+
+// Lane 0 is 100 m long, and ends. Beside it is lane 1, which comes from lane 3 and goes on to lane
+// 2. They're 5 m apart, so a driver fits between them. Car 5's usual turn is off for lane 4.
+fn lane_end() -> Watch {
+  var road = Watch(
+    `{"lanes":[{"points_mm":[[900000,0],[1000000,0]],"cars":1,"left":1},`
+      + `{"points_mm":[[900000,5000],[1000000,5000]],"speed_limit_kmh":72,"next":[2]},`
+      + `{"points_mm":[[1000000,5000],[9000000,5000]],"speed_limit_kmh":72,"cars":5},`
+      + `{"points_mm":[[0,5000],[900000,5000]],"speed_limit_kmh":72,"next":[4,1]},`
+      + `{"points_mm":[[900000,5000],[9000000,900000]],"speed_limit_kmh":72}]}`
+  )
+
+  road.pen(0, 0, Motion { lane: 0, along: 95_750 * millimeter })
+  road
+}
+
+// A driver on its left keeps the car from starting a change, and is in nobody else's way.
+fn Watch.pen(edit self, id: Int, seat: Int, motion: Motion) {
+  @put(id, motion)
+  @drive(seat, Motion { ..motion, offset: 2500 * millimeter })
+}
+
+// After its next step it's in the open lane, this many millimeters short of car 0's rear bumper.
+fn approaching(gap: Int, speed: Int) -> Motion {
+  x = (991_250 - gap) * millimeter - speed * meter / second
+  if x < 900 * meter {
+    Motion { lane: 3, along: x, speed: speed * meter }
+  } else {
+    Motion { lane: 1, along: x - 900 * meter, speed: speed * meter }
+  }
+}
+
+// Runs a tick, and returns the other cars that would have done otherwise without car 0.
+fn Watch.slowing(edit self) -> List<Int> {
+  var without = copy self
+  without.world.remove(0)
+  _ = without.world.advance()
+  @tick()
+  List.filled_by(@records.size - 1, at => Int(at + 1)).filter(id => @at(id) != without.at(id))
+}
+
+// Each of the others has a gap and a speed, once car 0 has stood until this tick.
+fn slowing_of(others: [(Int, Int)], tick: Int = 10 * second) -> List<Int> {
+  var road = lane_end()
+  road.run_until(tick - 1)
+  for at, (gap, speed) in others { road.put(at + 1, approaching(gap, speed)) }
+  road.slowing()
+}
+
+test "a car is waiting once it has stood for 10 s" {
+  expect slowing_of([(100_000, 18)], 10 * second - 1) == []
+  expect slowing_of([(100_000, 18)], 10 * second) == [1]
+}
+
+test "the 10 s start again if it moves at 0.1 m/s" {
+  var road = lane_end()
+  road.run_until(9 * second)
+  speed = each(99, 100) * millimeter
+  road.put(0, Motion { ..road.at(0), speed })
+  road.run_until(18 * second)
+  road.put(1, approaching(100_000, 18))
+  expect road.slowing() == if speed < 100 * millimeter { [1] } else { [] }
+}
+
+test "the nearest car that could stop lets it in, and nearer ones go by" {
+  expect slowing_of([(59_000, 18), (150_000, 18), (250_000, 18)]) == [1]
+  expect slowing_of([(58_999, 18), (150_000, 18), (250_000, 18)]) == [2]
+  expect slowing_of([(10_000, 18), (58_999, 18)]) == []
+}
+
+test "a car lets it in from up to 300 m behind" {
+  expect slowing_of([(295_500, 18)]) == [1] and slowing_of([(295_501, 18)]) == []
+}
+
+test "a car that turns off before it gets there isn't the one" {
+  var road = lane_end()
+  road.run_until(10 * second)
+  road.put(5, approaching(110_000, 18))
+  road.put(1, approaching(220_000, 18))
+  expect road.slowing() == [1]
+  road.expect_stop(93_500 * millimeter)
+  expect road.at(5).lane == 4
+}
+
+// Runs for a minute, in which car 1 has to stop 5 m short of this place in lane 1.
+fn Watch.expect_stop(edit self, bumper: Int) {
+  for _ in 0..minute {
+    @tick()
+    expect @at(1).acceleration >= -3 * meter
+  }
+
+  gap = bumper - @at(1).along - 2250 * millimeter
+  expect @at(1).lane == 1 and @at(1).speed == 0 and 4999 * millimeter <= gap <= 5150 * millimeter
+}
+
+test "it stops 5 m short, and stays until the car has started its change or is no longer waiting" {
+  var road = lane_end()
+  road.run_until(10 * second)
+  road.put(1, approaching(each(59_000, 100_000, 600_000), 18))
+  road.expect_stop(93_500 * millimeter)
+
+  starts = each(true, false)
+  if starts {
+    road.world.remove(road.world.car_of(0))
+  } else {
+    road.put(0, Motion { ..road.at(0), speed: 500 * millimeter })
+  }
+
+  road.tick()
+  expect road.at(1).acceleration > 0
+  road.run_until(90 * second)
+  expect road.at(1).lane == 2
+  expect if starts {
+    road.at(0).lane == 2 and road.at(0).along > road.at(1).along
+  } else {
+    road.at(0).lane == 0
+  }
+}
+
+test "a car lets several in at once" {
+  var road = lane_end()
+  road.pen(2, 1, Motion { lane: 0, along: 89_250 * millimeter })
+  road.run_until(10 * second)
+  road.put(1, approaching(100_000, 18))
+  road.expect_stop(87 * meter)
+  road.world.remove(road.world.car_of(1))
+  road.expect_stop(93_500 * millimeter)
+  expect road.at(2).lane == 2
+}
+
+test "a driver isn't slowed for a waiting car, so the computer car behind lets it in" {
+  var road = lane_end()
+  road.run_until(10 * second)
+  road.drive(1, approaching(80_000, 18))
+  road.put(1, approaching(180_000, 18))
+  expect road.slowing() == [1]
+  road.expect_stop(93_500 * millimeter)
+  driver = road.at(road.records.size + 1)
+  expect driver.lane == 2 and driver.speed == 18 * meter
+}
+
+test "nobody stops to let a driver in" {
+  var road = lane_end()
+  road.drive(0, road.at(0))
+  road.put(0, car(2, 100))
+  road.run_until(20 * second)
+  road.put(1, approaching(100_000, 18))
+  for _ in 0..20 * second {
+    road.tick()
+    expect road.at(1).speed >= 18 * meter
+  }
 }
