@@ -272,3 +272,129 @@ test "nobody stops to let a driver in" {
     expect road.at(1).speed >= 18 * meter
   }
 }
+
+// Three lanes that are 5 m apart. Car 0 stands behind a driver in the middle one, and is penned in
+// on both sides. The other cars start far ahead.
+fn blocked_middle() -> Watch {
+  var road = Watch(
+    `{"lanes":[{"points_mm":[[0,0],[9000000,0]],"speed_limit_kmh":72,"left":1},`
+      + `{"points_mm":[[0,5000],[9000000,5000]],"speed_limit_kmh":72,"left":2,"cars":3},`
+      + `{"points_mm":[[0,10000],[9000000,10000]],"speed_limit_kmh":72}]}`
+  )
+
+  road.pen(0, 0, car(1, 1000))
+  road.drive(1, Motion { ..car(1, 1000), offset: -2500 * millimeter })
+  road.drive(2, Motion { lane: 1, along: 1_006_500 * millimeter })
+  road.run_until(10 * second)
+  road
+}
+
+test "a car that wants both lanes is waiting for the left one" {
+  var road = blocked_middle()
+  road.put(1, car(0, 900, 18))
+  road.put(2, car(2, 900, 18))
+  expect road.slowing() == [2]
+}
+
+test "one that wants only the right lane is waiting for that" {
+  var road = blocked_middle()
+  road.drive(0, car(2, 1006))
+  road.put(1, car(0, 900, 18))
+  expect road.slowing() == [1]
+}
+
+test "one that wants neither isn't waiting" {
+  var road = blocked_middle()
+  road.drive(0, car(2, 1006))
+  road.drive(1, car(0, 1006))
+  road.put(1, car(0, 900, 18))
+  road.put(2, car(2, 900, 18))
+  expect road.slowing() == []
+}
+
+test "if the car that's letting one in moves to another lane, the next takes over" {
+  var road = Watch(
+    `{"lanes":[{"points_mm":[[0,0],[9000000,0]],"speed_limit_kmh":72,"left":1},`
+      + `{"points_mm":[[0,5000],[9000000,5000]],"speed_limit_kmh":72,"left":2},`
+      + `{"points_mm":[[0,10000],[9000000,10000]],"speed_limit_kmh":72,"cars":3}]}`
+  )
+  road.put(0, car(2, 1000))
+  road.drive(0, Motion { ..car(2, 1000), offset: -2500 * millimeter })
+  road.drive(1, Motion { lane: 2, along: 1_006_500 * millimeter })
+  road.run_until(20 * second)
+  road.put(1, car(1, 900, 10))
+  road.put(2, car(1, 800, 10))
+
+  // A driver who keeps level with car 2, on its right, keeps it from moving over as car 1 does.
+  while road.world.tick < 2 * minute {
+    road.drive(2, Motion { ..road.at(2), lane: 0 })
+    road.tick()
+  }
+
+  expect road.at(1).lane == 0 and road.at(1).along > 2000 * meter
+  expect road.at(2).lane == 1 and road.at(2).speed == 0
+  expect 990_350 * millimeter <= road.at(2).along <= 990_501 * millimeter
+}
+
+// Lanes 0 and 1 are side by side for 500 m, and then part. `onward` is any more fields of lane 2.
+fn before_joint(onward: Text) -> Watch {
+  Watch(
+    (
+      `{"lanes":[{"points_mm":[[0,0],[500000,0]],"cars":1,"left":1,"next":[4]},`
+        + `{"points_mm":[[0,3500],[500000,3500]],"cars":1,"next":[2]},`
+        + `{"points_mm":[[500000,3500],[520000,3500]],"next":[3]`
+        + onward
+        + `},`
+        + `{"points_mm":[[520000,3500],[9000000,3500]]},`
+        + `{"points_mm":[[500000,0],[9000000,-900000]]}]}`
+    ).into_bytes()
+  )
+}
+
+test "nobody stops for a car that couldn't pull out, near a junction or over a joint" {
+  (onward, along) = each((`,"junction":0`, 480), ("", 498))
+  var road = before_joint(onward)
+  road.put(0, car(0, along))
+  road.drive(0, if along == 480 { car(0, 486) } else { car(4, 4) })
+  road.put(1, car(1, 3))
+  road.run_until(minute)
+  expect road.records[0].started is none and road.records[0].stood > 50 * second
+  expect road.at(1).lane == 3
+}
+
+// Car 0 stands behind a driver, near a corner that's 600 m along its lane, while 30 cars file past.
+fn near_corner(file: [u8], along: Int) -> Watch {
+  var road = Watch(file)
+  for id in 1..=30 { road.put(id, car(1, 635 - 20 * id, 10)) }
+  road.put(0, car(0, along))
+  road.drive(0, Motion { lane: 0, along: along * meter + 6500 * millimeter })
+  road.run_until(2 * minute)
+
+  // Nobody is left in the open lane. Some pull in behind car 0, and may be stuck at the corner too.
+  for id in 1..=30 {
+    Motion { lane, along: reached, offset, .. } = road.at(id)
+    expect reached > 620 * meter or (lane == 0 and offset == 0 and reached >= 593 * meter)
+  }
+
+  road
+}
+
+test "a car is let in at a bend, where it counts as longer" {
+  road = near_corner(
+    `{"lanes":[{"points_mm":[[0,0],[600000,0],[4600000,3000000]],"cars":1,"left":1},`
+      + `{"points_mm":[[0,3500],[598833,3500],[4597900,3002800]],"cars":30}]}`,
+    each(590..=610),
+  )
+  expect road.records[0].started is some(tick) and 10 * second <= tick <= 25 * second
+}
+
+test "nobody stops for a car that has no room to swing at a right angle" {
+  along = each(590..=610)
+  road = near_corner(
+    `{"lanes":[{"points_mm":[[0,0],[600000,0],[600000,9000000]],"cars":1,"left":1},`
+      + `{"points_mm":[[0,3500],[596500,3500],[596500,9000000]],"cars":30}]}`,
+    along,
+  )
+  expect (along - 600).abs() <= 7
+    or road.records[0].started is some(tick) and 10 * second <= tick <= 25 * second
+}
