@@ -364,7 +364,7 @@ test "a car doesn't slide toward a driver who is beside it, and not yet in the o
 
 // A loop with this many straight sides, and two or three lanes abreast. It has joints at some
 // corners.
-fn polygon(edit rng: random.Rng, sides: Int) -> List<u8> {
+fn polygon(edit rng: random.Rng, sides: Int, limits: [Int] = [30, 50, 100, 200]) -> List<u8> {
   rows = rng.between(2, 3)
   corner = tau / F64(sides)
   radius = F64(rng.between(max(40_000, 1500 * sides), 120_000))
@@ -379,7 +379,7 @@ fn polygon(edit rng: random.Rng, sides: Int) -> List<u8> {
     if at == sides or rng.chance(0.3) { joints.push(at) }
   }
 
-  limit = [30, 50, 100, 200][rng.below(4)]
+  limit = limits[rng.below(limits.size)]
   var lanes = List<Text>()
   for piece in 1..joints.size {
     for row in 0..rows {
@@ -446,6 +446,28 @@ test "nor in a busy town, which keeps moving once the drivers have left" {
   var town = Watch(streets.replace(`"cars": 2`, `"cars": 5`)), rng = random.new(1)
   town.disturb(edit rng, 3 * minute)
   town.expect_flow(8 * minute)
+}
+
+test "on a loop with a driver parked in one lane, no car is left standing" (seed: u32) {
+  set_time_limit(120s)
+  var rng = random.new(seed)
+
+  // A car that would like to go at under 2 m/s is never held up, and so never waits.
+  var road = Watch(polygon(edit rng, 40, [50, 100, 200]))
+  road.run_until(second)
+
+  // It parks where car 0 was, which is then taken off the road.
+  if road.count() == 0 { return }
+  road.drive(0, Motion { ..road.at(0), speed: 0, acceleration: 0, offset: 0 })
+  road.world.remove(0)
+  var stood = List.filled(road.count(), 0)
+  while road.world.tick < 4 * minute {
+    expect road.world.advance().all(verdict => verdict.contact.cars.1 >= road.count())
+    for id in 1..road.count() {
+      stood[id] = if road.at(id).speed < meter / 10 { stood[id] + 1 } else { 0 }
+      expect stood[id] <= minute
+    }
+  }
 }
 
 test "loops that once had a crash have none" {
