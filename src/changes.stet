@@ -121,6 +121,13 @@ fn Traffic.offers(
   proved require every car in cars { fits(road, car) }
   proved require routes.size == occupants.size
   claim never panics
+  claim every offer in result {
+    offer.at < occupants.size and occupants[offer.at].car < @count()
+  }
+
+  // Nobody slows until a car has stood for 10 s.
+  claim result.is_empty()
+    or @plans.any(own => own.standing_since is some(tick) and now >= tick + 500)
 
   var found = List<Offer>()
   for car, own in @plans {
@@ -144,6 +151,7 @@ fn Traffic.awaited_place(
 ) -> Occupant? {
   proved require motion.is_on(road)
   claim never panics
+  claim if result is some(place) { place.lane < road.lanes.size }
 
   if not road.lane(motion.lane).has_neighbor() { return none }
 

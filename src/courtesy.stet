@@ -15,9 +15,23 @@ const firmest_braking = 3 * meter
 // The occupant `at` lets a car in, which it sees as `waiting`.
 pub data Offer { at: Size, waiting: Sighting }
 
-// `place` is where the waiting car would be in the lane that it wants. One car lets it in, or one on
-// each way in where lanes merge. There's a route for each occupant, and the computer cars are the
-// first `count`.
+// Only another computer car is asked to stop, and only if it's near enough and has the room.
+pub spec fn Offer.is_fair(self, occupants: [Occupant], place: Occupant, count: Int) -> Bool {
+  occupants.get(@at) is some(own)
+    and own.car < count
+    and own.car != place.car
+    and 0 < @waiting.distance <= 300 * meter
+    and has_room(own.speed, @waiting.distance - 4500 * millimeter)
+}
+
+// Braking at 3 m/s², a car goes a sixth of its speed squared.
+spec fn has_room(speed: Int, gap: Int) -> Bool {
+  if speed == 0 { gap >= 4999 * millimeter } else { 6 * meter * (gap - 5 * meter) >= speed * speed }
+}
+
+// `place` is where the waiting car would be in the lane that it wants. One car lets it in, or one
+// on each way in where lanes merge. There's a route for each occupant, and the computer cars are
+// the first `count`.
 pub fn offers(
   road: Road,
   occupants: [Occupant],
@@ -27,12 +41,17 @@ pub fn offers(
 ) -> List<Offer> {
   proved require place.lane < road.lanes.size and routes.size == occupants.size
   claim never panics
+  claim every offer in result { offer.is_fair(occupants, place, count) }
 
   start = first_in(occupants, place.lane)
   var found = List<Offer?>()
   found.push(nearest(occupants, routes, place, count, start, gaps.position(occupants, place)))
   end = Place { lane: place.lane, along: min(place.along, road.lane(place.lane).length) }
   for id, _ in route.lanes_within(road, end, :behind, sight) {
+    invariant every each in found {
+      each is not some(offer) or offer.is_fair(occupants, place, count)
+    }
+
     (from, to) = (first_in(occupants, id), first_in(occupants, Int(id) + 1))
     found.push(nearest(occupants, routes, place, count, from, to))
   }
@@ -62,6 +81,18 @@ fn nearest(
 ) -> Offer? {
   proved require to <= occupants.size and routes.size == occupants.size
   claim never panics
+  claim if result is some(offer) {
+    from <= offer.at < to and offer.is_fair(occupants, place, count)
+  }
+
+  // It passes over no computer car that could stop.
+  claim every at in (if result is some(offer) { offer.at + 1 } else { from })..to {
+    own = occupants[at]
+    own.car >= count
+      or own.car == place.car
+      or sighting(own, routes[at], place) is not some(waiting)
+      or not has_room(own.speed, waiting.gap)
+  }
 
   for at in reverse from..to {
     own = occupants[at]
@@ -84,6 +115,7 @@ fn sighting(own: Occupant, legs: [Leg], place: Occupant) -> Sighting? {
 // than its braking would take it, and it mustn't then count as too near.
 fn could_stop(speed: Speed, gap: Int) -> Bool {
   claim never panics
+  claim result == has_room(speed, gap)
 
   if speed == 0 { return gap >= space - millimeter }
   gap >= space + (speed * speed).ceil_div(2 * firmest_braking)
@@ -91,6 +123,8 @@ fn could_stop(speed: Speed, gap: Int) -> Bool {
 
 // The most that a car may accelerate, if it's to stop short of a waiting one that's `gap` ahead.
 pub fn acceleration(speed: Speed, wanted_speed: F64, gap: Int) -> Acceleration {
+  claim result >= -3 * meter
+
   // The model brakes early enough only for an obstacle that's right where the car has to stop.
   line = Obstacle { gap: in_meters(gap) - in_meters(space), speed: 0.0, standing_gap: 0.1 }
   max(driving.acceleration(in_meters(speed), wanted_speed, [line]), -firmest_braking)
