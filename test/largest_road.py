@@ -1,5 +1,5 @@
 #!/usr/bin/env python3
-"""Runs the built server at its limits: 32 drivers and 5,000 computer cars, in a city and on a motorway."""
+"""Runs the built server at its limits: 32 drivers and 5,000 computer cars, in a city and on two rings."""
 import json
 import math
 import os
@@ -65,14 +65,26 @@ def motorway(lanes=4, sections=50, radius_mm=8_000_000):
     }
 
 
+def lay_bys(sections=CARS // 2, radius_mm=8_000_000):
+    """A busy ring, with a car in a lay-by every 20 m. Those all start to wait at about the same time."""
+
+    def points(section, reach):
+        angles = [math.tau * (at % sections) / sections for at in (section, section + 1)]
+        return [[round(reach * math.cos(angle)), round(reach * math.sin(angle))] for angle in angles]
+
+    ring = [{"points_mm": points(at, radius_mm), "next": [(at + 1) % sections], "cars": 1} for at in range(sections)]
+    beside = [{"points_mm": points(at, radius_mm + 3500), "left": at, "cars": 1} for at in range(sections)]
+    return {"lanes": ring + beside}
+
+
 def cpu_seconds(process):
     with open(f"/proc/{process.pid}/stat") as file:
         fields = file.read().rsplit(")", 1)[1].split()
     return (int(fields[11]) + int(fields[12])) / os.sysconf("SC_CLK_TCK")
 
 
-def run(path, lanes, stride):
-    """Returns the motions that the first simulator has at the end."""
+def run(path, lanes, stride, offset=-3 * METER, along=200 * METER, from_tick=0, goal=lambda motion: True):
+    """Returns the motions that the first simulator has at the end, once each of them meets the goal."""
     with open(path, "w") as file:
         json.dump(lanes, file)
     road = Road(path)
@@ -84,10 +96,11 @@ def run(path, lanes, stride):
         def park():
             for seat, simulator in enumerate(simulators):
                 if simulator.session:
-                    simulator.report(simulator.tick, Motion(seat * stride, 200 * METER, -3 * METER))
+                    simulator.report(simulator.tick, Motion(seat * stride, along, offset))
             return all(len(each.cars) == CARS + SEATS - 1 for each in simulators)
 
         poll_until(simulators, "everyone has every car", park, 120)
+        poll_until(simulators, "it's time to begin", lambda: simulators[0].tick >= from_tick, 120)
 
         first, sessions = simulators[0], [each.session for each in simulators]
         began, first_tick, cpu = time.monotonic(), first.tick, cpu_seconds(process)
@@ -99,6 +112,7 @@ def run(path, lanes, stride):
             f"{first.correction_count / ticks:.1f} corrections a tick for each simulator"
         )
 
+        poll_until(simulators, "every car meets the goal", lambda: all(goal(each) for _, each in first.cars.values()))
         assert [each.session for each in simulators] == sessions, "a session was lost"
         assert all(len(each.cars) == CARS + SEATS - 1 for each in simulators)
         assert not any(each.verdicts for each in simulators)
@@ -108,6 +122,14 @@ def run(path, lanes, stride):
 run("city.json", city(), stride=16)
 motions = run("motorway.json", motorway(), stride=4)
 assert sum(each.lane % 2 == 0 for each in motions) > CARS / 10, "too few cars have changed lanes"
+
+
+def is_let_in(motion):
+    return motion.lane < CARS // 2 or motion.offset != 0
+
+
+# The cars in the lay-bys are waiting from about 16 s, and are let in at about 21 s.
+run("lay-bys.json", lay_bys(), stride=64, offset=3 * METER, along=10 * METER, from_tick=50 * 17, goal=is_let_in)
 
 one_too_many = start("city.json", SEATS + 1, stderr=subprocess.PIPE)
 assert "at most 32" in one_too_many.communicate(timeout=30)[1] and one_too_many.returncode == 2
