@@ -54,8 +54,7 @@ limits are left:
 Where `left` joins two lanes, a computer car overtakes whatever holds it up, and otherwise keeps right. It
 waits for a safe gap, and slides across at 1 m/s. Simulators get that as corrections to its offset, and then
 its lane. A driver counts in every lane within 2.3 m. NOTES.md has the exact rules. These limits are left:
-- **Nobody makes room.** A car at the end of a lane, or behind a parked driver, waits for as long as the next
-  lane has no safe gap. It looks only one lane across, so two blocked lanes hold it even if a third is free.
+- A car looks only one lane across, so two blocked lanes hold it even if a third is free.
 - A car doesn't pick its lane for a turn. It takes its usual turn from whichever lane it's in.
 - A car that stands within 30 m of a junction can't pull out. Nor can one whose bumper is over a joint where
   the lanes part, or one in a queue within 7 m of a corner of over about 45°.
@@ -66,6 +65,21 @@ its lane. A driver counts in every lane within 2.3 m. NOTES.md has the exact rul
 - A car points along its lane as it slides. At a corner, its offset makes it jump on the map, by up to 5 m at a
   right angle. So draw bends with many points.
 - Cars side by side go through a junction one at a time, as any two do that take different lanes of it.
+
+## Letting a car in
+A computer car is waiting once it has stood for 10 s and wants the next lane, as at the end of its own or
+behind a parked driver. The nearest computer car behind it in that lane that could stop 5 m short, at
+3 m/s², does so, and stays until the change has started. Nearer ones go by. Where lanes merge, the nearest on
+each way in stops. This slows the open lane. NOTES.md has the exact rules. These limits are left:
+- **It's between computer cars only.** Nobody stops for a driver, and a stream of drivers can keep a car waiting.
+- A driver who keeps the waiting car from starting also keeps the one that stopped for it standing.
+- Nobody stops for a car that can't pull out where it stands: near a junction, a joint or a corner, as above.
+- A car at over about 150 km/h can't stop in the 300 m that it sees, so traffic that fast lets nobody in.
+- A car doesn't want a lane that's crawling past at under 2 m/s, and never overtakes where the limit is
+  under about 8 km/h. So it isn't waiting then.
+- Just past a fork, cars that turn off don't stop for it, but they still count against its gap.
+- A junction's cars don't foresee that one beyond it will stop to let a car in. So they may stand in the junction
+  until that one drives on.
 
 ## Tolerances
 | The other car is | Along the road | Sideways | Speed |
@@ -92,6 +106,7 @@ state that the server can be in. They assume that Stet's libraries work as docum
 | 8, 9 | Among the computer cars in the queue for a junction, one that can still stop is told to wait if an earlier one is going another way. None is told to wait for its turn unless it can still stop, and another is no later in the queue. | Who has room and so joins the queue, each car's place in it, whether two go the same way, and that a car stops when it's told to. So the rules as a whole are tested: on the roads in test/roads for up to half an hour, and on generated junctions and towns. |
 | 10, 11 | When a lane is picked for a change, no car that's listed in that lane is within 2 m of the bumpers. A gap is judged safe just when it meets the formula in NOTES.md, and then a follower at up to 200 km/h has room to stop if both are going forward and brake at 9 m/s². A car moves sideways only in a change that isn't paused, and by 2 cm a tick until the last step. | Which lanes each car is listed in, which cars the gap is measured to, what a car wants, when a slide pauses, and that a follower does brake. So the rules as a whole are tested: against a slow model of when a change starts, on generated loops with drivers in the way, and in a town for half an hour. |
 | 12 | The proofs of rules 1 to 9 cover cars that are changing lanes. | Rule 2 is also tested on a two-lane ring, over a lossy link. |
+| 13, 14 | A car that's picked to let one in is another computer car, which was measured to be within 300 m and could stop 5 m short at 3 m/s² (or stands within 1 mm of that). The search of a lane passes over no such car. It's asked to brake no harder than 3 m/s². None is picked unless some car's record says that it has stood for 10 s. | Keeping that record, which car is waiting and for which lane, which lanes are searched, the distances, the choice between lanes, and that the car does stop. So the rules as a whole are tested: against the slow model, on generated loops with a parked driver, on rings for 10 minutes, and against recordings of the traffic from before there was letting in. |
 
 Each update is proved to be addressed to its own seat's session. Its bytes, reading a request from
 bytes, the socket and the clock are only tested. So are the computer cars' driving, and the errors for a
@@ -108,7 +123,8 @@ With 5,000 computer cars and 32 simulators in a city of 5.5 km square, a tick to
 on one core. On a 50 km ring with four lanes side by side it took about 12 ms, or 13 ms while a large
 share of the cars were changing lanes at once. With all of them moving on 2.5 km of a 20-lane road it
 took 19 ms, and more at extreme speeds. Joining those lanes by `left` adds about 2.5 ms, which can put a
-tick over its 20. If all 32 stay connected but acknowledge no cars, the traffic slows to about a quarter
+tick over its 20. So can letting in: for the few seconds in which 2,500 cars were all waiting at once, a
+tick took 21 to 33 ms. If all 32 stay connected but acknowledge no cars, the traffic slows to about a quarter
 speed. A flood can crowd out simulators' datagrams, and reading it holds up a tick by about 5 ms.
 
 ## The code
@@ -121,3 +137,4 @@ speed. A flood can crowd out simulators' datagrams, and reading it holds up a ti
 | referee, contact, footprint | collisions |
 | traffic, plan, route, junctions, room, driving | the computer cars |
 | changes, gaps, slide, drivers | their lane changes, and the lanes that they see a driver in |
+| courtesy | which of them lets a waiting car in |
