@@ -12,7 +12,8 @@ import ./world { World }
 const second = 50
 
 // Each row is cut into lanes at `cuts`, in meters. Some rows stop before the last of those lanes.
-data Highway { cuts: List<Int>, goes_on: List<Bool>, limit_kmh: Int }
+// Lanes are listed as a piece and a row.
+data Highway { cuts: List<Int>, goes_on: List<Bool>, lanes: List<(Int, Int)>, limit_kmh: Int }
 
 fn Highway.new(edit rng: random.Rng) -> Highway {
   var cuts: List<Int> = [0], x = 0
@@ -22,23 +23,19 @@ fn Highway.new(edit rng: random.Rng) -> Highway {
   }
 
   goes_on: List<Bool> = [rng.chance(0.5), true, rng.chance(0.5)]
-  Highway { cuts, goes_on, limit_kmh: rng.between(20, 200) }
-}
-
-// Lanes are listed as a piece and a row.
-fn Highway.lanes(self) -> List<(Int, Int)> {
-  List.filled_by(21, at => (at / 3, at % 3)).filter(((piece, row)) => piece < 6 or @goes_on[row])
+  lanes =
+    List.filled_by(21, at => (at / 3, at % 3)).filter(((piece, row)) => piece < 6 or goes_on[row])
+  Highway { cuts, goes_on, lanes, limit_kmh: rng.between(20, 200) }
 }
 
 // A busy road has a file of cars in each row, in the 400 m before some of the rows stop.
 fn Highway.file(self, edit rng: random.Rng, is_busy: Bool) -> List<u8> {
-  lanes = @lanes()
   var entries = List<Text>()
-  for (piece, row) in lanes {
+  for (piece, row) in @lanes {
     (from, to, y) = (@cuts[piece] * 1000, @cuts[piece + 1] * 1000, row * 3500)
     var fields = "\"points_mm\": [[{from}, {y}], [{to}, {y}]], \"speed_limit_kmh\": {@limit_kmh}"
-    if lanes.find((piece + 1, row)) is some(next) { fields += ", \"next\": [{next}]" }
-    if lanes.find((piece, row + 1)) is some(left) { fields += ", \"left\": {left}" }
+    if @lanes.find((piece + 1, row)) is some(next) { fields += ", \"next\": [{next}]" }
+    if @lanes.find((piece, row + 1)) is some(left) { fields += ", \"left\": {left}" }
     cars = if is_busy and piece == 5 { 8 } else { rng.between(0, min((to - from) / 10_000, 2)) }
     entries.push("\{{fields}, \"cars\": {cars}}")
   }
@@ -50,10 +47,10 @@ fn Highway.file(self, edit rng: random.Rng, is_busy: Bool) -> List<u8> {
 data Car { x: Int, y: Int, speed: Int, piece: Int, row: Int, rows: List<Int>, is_driver: Bool }
 
 fn Highway.car(self, motion: Motion, is_driver: Bool) -> Car {
-  (piece, row) = @lanes()[motion.lane]
+  (piece, row) = @lanes[motion.lane]
   y = row * 3_500_000 + motion.offset
   rows = [0, 1, 2].filter(
-    each => @lanes().has((piece, each))
+    each => @lanes.has((piece, each))
       and if is_driver {
         (y - each * 3_500_000).abs() <= 2_300_000
       } else {
@@ -74,7 +71,7 @@ fn Highway.car(self, motion: Motion, is_driver: Bool) -> Car {
 
 fn nearest(others: [Car], own: Car, row: Int, way: Int) -> Car? {
   copy try others
-    .filter(each => each.rows.has(row) and 0 <= way * (each.x - own.x) <= 300 * meter)
+    .filter(each => 0 <= way * (each.x - own.x) <= 300 * meter and each.rows.has(row))
     .min_by(each => way * each.x)
 }
 
@@ -102,9 +99,9 @@ fn can_stop(follower: Car, leader: Car) -> Bool {
 
 // `side` is 1 for left, and -1 for right.
 fn Highway.wants(self, others: [Car], id: Int, own: Car, side: Int) -> Bool {
-  (lanes, row) = (@lanes(), own.row + side)
-  if not lanes.has((own.piece, row)) { return false }
-  if lanes.has((own.piece + 1, own.row)) and not lanes.has((own.piece + 1, row)) { return false }
+  row = own.row + side
+  if not @lanes.has((own.piece, row)) { return false }
+  if @lanes.has((own.piece + 1, own.row)) and not @lanes.has((own.piece + 1, row)) { return false }
 
   match (@holdup(others, id, own, own.row), @holdup(others, id, own, row)) {
     (some(_), none) => true
