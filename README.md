@@ -97,18 +97,18 @@ state that the server can be in. They assume that Stet's libraries work as docum
 
 | Rule | Proved | Where the proof stops, and tests take over |
 |-|-|-|
-| 1, 3 | On each tick, a driver's update has another car just when its acknowledged prediction, or a correction that may have arrived since, is out of tolerance, or when the server has lost track of those, which it does only if one goes unacknowledged for 3 s. Each correction has the car's true state. With no corrections or verdicts, the driver gets only the heartbeat that's due. A driver's car moves exactly as predicted between reports. | That the prediction gives PROTOCOL.md's numbers (also tested against the demo's Python), and how often heartbeats come. |
-| 2 | A car that isn't in the update is within tolerance, whichever corrections have arrived. A tick and an acknowledgment each keep the server's record of those complete. | That this adds up over many ticks, on links that lose, repeat and reorder. It relies on a simulator that keeps to PROTOCOL.md. |
+| 1, 3 | On each tick, a car is corrected if the prediction that the simulator acknowledged is out of tolerance, or if a later one that may have reached it is. Otherwise it isn't, unless one of its corrections has gone unacknowledged for 3 s. Each correction has the car's true state. With no corrections or verdicts, the driver gets only the heartbeat that's due. A driver's car moves exactly as predicted between reports. | That the prediction gives PROTOCOL.md's numbers (also tested against the demo's Python), and how often heartbeats come. |
+| 2 | A car that isn't in the update is within tolerance, whichever corrections have arrived. Neither a tick nor an acknowledgment makes the server overlook one that may have. | That this adds up over many ticks, on links that lose, repeat and reorder. It relies on a simulator that keeps to PROTOCOL.md. |
 | 4 | An error is tolerated just when it's within its zone's three limits, and never in a lane that isn't joined to the true one. Each limit is tighter when near than when far, and tightest on a collision course. A car is judged in the zone that's worked out for it and that driver alone. | The limits' values, and the geometry that picks the zone, which is tested against real contacts. |
-| 5 | A car follows the newest report that's due, which is newer than the last that its session used. A late acknowledgment changes nothing that a newer one settled, and a hello changes no session. | That an older key can't replace a newer session. Ignoring a late *correction* is the simulator's job. |
-| 6 | Each contact that's found gets one verdict, unless its cars are still in an earlier one. That same verdict is owed to both drivers and nobody else, until each acknowledges it with a key to their own seat. The oldest that are owed are in the driver's update on every tick. | Finding the contacts, what a verdict says of them, and how long a contact lasts. |
-| 7 | A message changes no seat, session or car, unless it has a key that the seat gave to the sender's address. A key is random, and is given only for that seat's token. With no key or token, a sender gets only a refusal or nothing, whoever has a session. A tick ends only a session that has timed out, and moves a driver's car only by its own reports, or off the road while it's owed too many verdicts. | That a right token and valid messages are accepted, the tokens' sizes, and that the log has no token or key. Anyone who can read the traffic can learn both. |
-| 8, 9 | Among the computer cars in the queue for a junction, one that can still stop is told to wait if an earlier one is going another way. None is told to wait for its turn unless it can still stop, and another is no later in the queue. | Who has room and so joins the queue, each car's place in it, whether two go the same way, and that a car stops when it's told to. So the rules as a whole are tested: on the roads in test/roads for up to half an hour, and on generated junctions and towns. |
-| 10, 11 | When a lane is picked for a change, no car that's listed in that lane is within 2 m of the bumpers. A gap is judged safe just when it meets the formula in NOTES.md, and then a follower at up to 200 km/h has room to stop if both are going forward and brake at 9 m/s². A car moves sideways only in a change that isn't paused, and by 2 cm a tick until the last step. | Which lanes each car is listed in, which cars the gap is measured to, what a car wants, when a slide pauses, and that a follower does brake. So the rules as a whole are tested: against a slow model of when a change starts, on generated loops with drivers in the way, and in a town for half an hour. |
+| 5 | A driver's car follows the newest accepted report whose tick has come, and never goes back to an older one in that session. A late acknowledgment changes nothing that a newer one settled, and a hello changes no session. | That an older session can't replace a newer one. Ignoring a late *correction* is the simulator's job. |
+| 6 | Each contact that's found gets one verdict, unless its cars are still in an earlier one. That same verdict is owed to both drivers and nobody else, until each acknowledges it in their own session. The oldest that are owed are in the driver's update on every tick. | Finding the contacts, what a verdict says of them, and how long a contact lasts. |
+| 7 | A message can't change a driver's session or car without a key: the session id that a welcome gave to the sender's address. A key is random, and is given only for that driver's token. With no key or token, a sender gets only a refusal or nothing, whoever has a session. A tick ends only a session that has timed out, and moves a driver's car only by its own reports, or off the road while it's owed too many verdicts. | That a right token and valid messages are accepted, the tokens' sizes, and that the log has no token or key. Anyone who can read the traffic can learn both. |
+| 8, 9 | Among the computer cars in the queue for a junction, one that can still stop is told to wait if an earlier one is going another way. None is told to wait for its turn unless it can still stop, and another is no later in the queue. | Who has room and so joins the queue, each car's place in it, whether two go the same way, giving way to drivers, and that a car stops when it's told to, or ever gets its turn. So the rules as a whole are tested: on the roads in test/roads for up to half an hour, and on generated junctions and towns. |
+| 10, 11 | When a lane is picked for a change, no car that's listed in that lane is within 2 m of the bumpers. A gap is judged safe just when it meets the formula in NOTES.md, and then a follower at up to 200 km/h has room to stop if both are going forward and brake at 9 m/s². A computer car's offset changes only in a lane change that isn't paused: by 2 cm a tick, or back to 0. | Which lanes each car is listed in, which cars the gap is measured to, what a car wants, when a slide pauses, when and where it ends, and that a follower does brake. So the rules as a whole are tested: against a slow model of when a change starts, on generated loops with drivers in the way, and in a town for half an hour. |
 | 12 | The proofs of rules 1 to 9 cover cars that are changing lanes. | Rule 2 is also tested on a two-lane ring, over a lossy link. |
-| 13, 14 | A car that's picked to let one in is another computer car, which was measured to be within 300 m and could stop 5 m short at 3 m/s² (or stands within 1 mm of that). The search of a lane passes over no such car. It's asked to brake no harder than 3 m/s². None is picked unless some car's record says that it has stood for 10 s. | Keeping that record, which car is waiting and for which lane, which lanes are searched, the distances, the choice between lanes, and that the car does stop. So the rules as a whole are tested: against the slow model, on generated loops with a parked driver, on rings for 10 minutes, and against recordings of the traffic from before there was letting in. |
+| 13, 14 | Only another computer car is picked to let one in, and only if it's measured to be within 300 m, with room to stop 5 m short at 3 m/s². The search of any one lane finds the nearest such car. Letting in never asks it to brake harder than that. None is picked until some car, anywhere on the road, is recorded as having stood for 10 s. | **That a waiting car is let in at all.** That takes timing its stand, knowing which lane it wants, searching the right lanes, measuring the distances, picking among the cars that are found, and stopping the one that's picked. Nor is it proved that the other cars move as before. So the rules as a whole are tested: against the slow model, on generated loops with a parked driver, on rings for 10 minutes, and against recordings of the traffic from before there was letting in. |
 
-Each update is proved to be addressed to its own seat's session. Its bytes, reading a request from
+Each update is proved to be addressed to its own driver's session. Its bytes, reading a request from
 bytes, the socket and the clock are only tested. So are the computer cars' driving, and the errors for a
 bad road file.
 
