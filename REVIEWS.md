@@ -58,3 +58,86 @@ README.md or NOTES.md allows each of these, but each could spoil a session.
 
 Two other limits were tried, and did no harm in those runs: traffic at 150 to 200 km/h past the end of a lane,
 and letting a car in 40 m beyond a junction.
+
+## 2027-01-07, a second review, at 50a81ad
+This looked where the first didn't. Five more bugs turned up, all in the computer cars' driving, and all seen on
+the built server over UDP.
+- **Tried over UDP:** 32 simulators and 5,000 cars, with round trips of up to 300 ms. The server kept 50 ticks a
+  second, and every session. Empty, cut, doubled and out-of-range road files were all refused with exit code 2.
+- **Tried faster than real time, by a caller of the same code:** 300 generated roads with no drivers, for 15 minutes
+  each: crossings at up to 200 km/h, roundabouts, and motorway ramps. There was no verdict, and no stand of a minute.
+  Also 64 drives through the project's towns by a moving driver who turns at random, bends of 15° to 90° with lanes
+  2.5 to 3.5 m apart, drivers on the shoulder, and drops in the speed limit.
+
+### Bugs
+**1. Computer cars keep hitting a driver who has pulled over at a bend.** On demo/town.json, report lane 0,
+along 283 m, offset -3 m and speed 0, from the first second.
+- Right: the cars pass or stop, and there's no verdict. The driver is standing still, and by NOTES.md is out of
+  the lane, at over 2.3 m. At 240 m along, on the straight, there's no verdict.
+- Seen: five cars hit the driver in 60 s, at up to 9.1 m/s, and each is named as the striker. The first is car 1,
+  on tick 514.
+
+**2. Computer cars that keep to their own lanes hit each other at a bend, if the lanes are 3 m apart.** Run this
+road, which bends by 45°, with no drivers.
+
+    {"lanes": [
+      {"points_mm": [[0, 0], [100000, 0], [160000, 60000]], "left": 1, "cars": 2},
+      {"points_mm": [[0, 3000], [98757, 3000], [157879, 62121]], "cars": 2}]}
+
+- Right: there's no verdict, or else the road is refused. README.md allows lanes 2.5 to 5 m apart, and warns of
+  corners only for a car that's changing lanes. At 3.5 m apart there's no verdict.
+- Seen: the log has a verdict on cars 0 and 2, on tick 451. Both have offset 0. An eight-sided ring with such
+  lanes and 37 cars had 25 verdicts in its first minute.
+- In the faster runs, it also happened at 22.5° with lanes 2.5 m apart, at 30° with 2.75 m, and at 60° with 3.25 m.
+  It didn't at 15°. The tests' generated loops leave such roads out on purpose (`polygon`, in
+  src/overtaking.tests), though the server accepts them.
+
+**3. A computer car that's in a junction drives into a driver who is standing in it, far ahead.** On this on-ramp,
+report lane 3, along 90 m, offset 0 and speed 0, from tick 250 on. Car 0 is then 7 m along lane 1.
+
+    {"lanes": [
+      {"points_mm": [[-20000, -8000], [0, -8000]], "next": [1], "cars": 1, "speed_limit_kmh": 30},
+      {"points_mm": [[0, -8000], [100000, 0]], "next": [4], "junction": 0, "speed_limit_kmh": 30},
+      {"points_mm": [[-200000, 0], [0, 0]], "next": [3]},
+      {"points_mm": [[0, 0], [100000, 0]], "next": [4], "junction": 0},
+      {"points_mm": [[100000, 0], [900000, 0]]}]}
+
+- Right: car 0 stops, since it has nearly 80 m and 10 s to do so. NOTES.md says that a computer car gives way to a
+  driver who is in the junction on another of its lanes, and makes no exception for a car that entered first.
+- Seen: it hits the driver on tick 746, at its full 8.2 m/s, and is named as the striker. It's the same if the driver
+  comes in along lane 2 at 20 m/s, and brakes to a stop there by tick 600. With the driver there from the first
+  second, there's no verdict.
+
+**4. Computer cars don't give way to a driver who is coming up to a junction, if the lane's first `next` is a slip
+road.** On this road, drive at a steady 13 m/s from 36 m along lane 0 on tick 0, and on through lanes 2 and 3.
+Report on every tick.
+
+    {"lanes": [
+      {"points_mm": [[-300000, 0], [-10000, 0]], "next": [1, 2]},
+      {"points_mm": [[-10000, 0], [-5000, -10000], [-5000, -200000]]},
+      {"points_mm": [[-10000, 0], [10000, 0]], "next": [3], "junction": 0},
+      {"points_mm": [[10000, 0], [900000, 0]]},
+      {"points_mm": [[0, 400000], [0, 10000]], "next": [5], "cars": 1},
+      {"points_mm": [[0, 10000], [0, -10000]], "next": [6], "junction": 0},
+      {"points_mm": [[0, -10000], [0, -900000]]}]}
+
+- Right: car 0 gives way, as NOTES.md says that it does to a driver who is nearer to the junction. With lane 0's
+  `next` written as `[2, 1]`, the same drive has no verdict.
+- Seen: car 0 hits the driver's side on tick 1010, at 12.9 m/s, and is named as the striker.
+
+**5. A computer car enters a 50 km/h lane at 144 km/h.** Run this road, with no drivers.
+
+    {"lanes": [
+      {"points_mm": [[0, 0], [4000000, 0]], "next": [1], "speed_limit_kmh": 200, "cars": 1},
+      {"points_mm": [[4000000, 0], [9000000, 0]]}]}
+
+- Right: it enters lane 1 at about 50 km/h. README.md gives each lane's limit for computer cars, with no exception.
+- Seen: it enters on about tick 2942 at 144 km/h, and is over 55 km/h for the next 340 m. In the faster runs, a drop
+  from 160 to 60 km/h was entered at 96. From 130 km/h or less, cars were 15% to 20% over.
+
+### For the owner to decide
+- **A report that's just 20 ms late can cost a driver a crash at a fork.** NOTES.md allows this, and the first review
+  saw it with a delay of 0.8 s, but an ordinary network is enough. A lane's first `next` turned 45° left, and a car
+  stood level with the fork in the oncoming lane, 3 m over. The driver went straight on at 10 m/s, 1.2 m clear of it,
+  and reported on every tick. With each report one tick late, the driver was named as the striker, at 7.1 m/s. With
+  no delay, there was no verdict.
