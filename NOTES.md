@@ -1,10 +1,7 @@
 # Notes
 
 ## Open questions
-- **Is a car let in where it may not pull out?** Within 30 m of a junction, say, no gap would get it out. A car
-  that stopped for it could stand for good and shut the open lane, against rule 11. So nobody stops for it.
-- **Which car lets one in where lanes merge behind it?** If only the nearest did, and that was stuck on a side
-  road, the rest would go by, against rule 13. So it's taken to be the nearest on each way in.
+None.
 
 ## Rules that must always hold
 1. On any tick when the prediction that my simulator acknowledged is outside its tolerance, it's
@@ -106,14 +103,14 @@
   of that car's last.
 - A computer car is waiting if it has stood, at under 0.1 m/s, for at least 10 s on end, wants a neighboring
   lane, and hasn't started its change. If it wants both, it's waiting for the left one.
-- It isn't let into a lane that it couldn't start for however large the gap was: near a junction, with its
+- Nobody stops for a car that may not pull out, however large the gap was: near a junction, with its
   bumper over a joint where the lanes part, or with no room in its own lane at a sharp corner. If that only
   rules out the left lane, it's let into the right one.
 - One computer car in that lane lets it in. That's the nearest behind it, within 300 m center to center and
   across joints, that could stop 5 m short of its rear bumper by braking at 3 m/s². Nearer ones go by. It's
   decided on every tick, so a nearer car that becomes able to stop takes over.
-- Only a car whose route passes the waiting one counts. Where lanes merge, each way in has its own nearest.
-  A car that's changing lanes counts in both, so it hands over to the next once its change is over.
+- Only a car whose route passes the waiting one counts. Where lanes merge, the nearest car on each way in lets
+  it in. A car that's changing lanes counts in both, so it hands over to the next once its change is over.
 - That car slows so as to stop there, and brakes no harder than 3 m/s² to do so. At a sharp corner, the 5 m are
   beyond the extra length that either car counts as having. It stays until the other has started its change, or
   is no longer waiting, even if a driver is what keeps that from starting. It may be letting in several at once.
