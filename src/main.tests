@@ -460,6 +460,19 @@ fn changed_pass_road(changes: [(Str, Str)]) -> Text {
   file
 }
 
+// The server has to refuse the road before it listens. Returns what it says.
+fn road_error(file: [u8]) -> Text {
+  (settings, files) = (["TOKENS=ann:{token_of("ann")}"], [("road.json", file)])
+  var said = ""
+  scenarios.run(main, autostart: false, settings: settings, files: files, () => {
+    server = start_command("--listen 127.0.0.1:8090 --road road.json")
+    expect server.wait_for_exit(1s) == 2 and server.stdout().is_empty()
+    said = server.stderr().trim()
+  })
+
+  said
+}
+
 test "a bad left stops the server before it listens, and the lane is named" {
   (file, lane) = each(
     (changed_pass_road([(`"left": 1`, `"left": 0`)]), 0),
@@ -471,12 +484,12 @@ test "a bad left stops the server before it listens, and the lane is named" {
     (changed_pass_road([("3500", "5100")]), 0),
     (changed_pass_road([("3500", "2400")]), 0),
   )
-  (settings, files) = (["TOKENS=ann:{token_of("ann")}"], [("road.json", file.bytes)])
-  scenarios.run(main, autostart: false, settings: settings, files: files, () => {
-    server = start_command("--listen 127.0.0.1:8090 --road road.json")
-    expect server.wait_for_exit(1s) == 2 and server.stdout().is_empty()
-    expect server.stderr().contains("lane {lane} ")
-  })
+  expect road_error(file).contains("lane {lane} ")
+}
+
+test "the error for a gap between lanes reads as a sentence" {
+  expect road_error(changed_pass_road([(`"next": [2]`, `"next": [3]`)]))
+    .ends_with("lane 0 leads to a lane that doesn't begin where it ends")
 }
 
 test "the server starts with lanes that are 2.5 m or 5 m apart" {
