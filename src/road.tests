@@ -77,3 +77,7 @@ test "no lane is the left of two, and a lane in a junction has no left" {
   expect lanes("{top},{below}},{below}}") fails Invalid.left(2, 0, :taken)
   expect lanes("{top},{below},\"junction\":0}") fails Invalid.left(1, 0, :in_junction)
 }
+
+test "no reason for refusing a road is in quotes" (reason: Invalid) {
+  expect not "{reason}".contains("\"")
+}
