@@ -78,7 +78,7 @@ pub type Road { pub readonly lanes: List<Lane> }
       and (lane.right is not some(right) or right < @lanes.size)
   }
 
-pub table LaneProblem | message: Str {
+pub table LaneProblem | message: LogLine {
   repeated_point      | "has the same point twice in a row"
   wrong_length        | "must be from 5 m to 1,000 km long"
   unknown_next        | "leads to a lane that doesn't exist"
