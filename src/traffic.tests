@@ -488,3 +488,47 @@ test "a computer car gives way to a driver who reported the next lane" {
   junction.run_until(30 * second)
   expect junction.at(1).lane == 6
 }
+
+// From a car's center to either bumper.
+const overhang = 2250 * meter / 1000
+
+test "no car enters a junction while any part of a standing driver is in it" (seed: u32) {
+  var junction = Watch(crossroads(seed)), rng = random.new(seed)
+
+  // The driver is in a lane that leads out, or else a car's length or more into the junction.
+  lane = u16(if rng.chance(0.7) { rng.between(4, 7) } else { rng.between(8, 19) })
+  length = junction.world.road.lane(lane).length
+  along = if lane < 8 { rng.below(overhang) } else { rng.between(2 * overhang, length) }
+  junction.drive(0, Motion { lane, along })
+  expect junction.trips(minute).all(trip => trip.lanes.size == 1)
+}
+
+test "where junctions touch, a driver is in the first until the tail is out" {
+  (along_mm, lane_reached) = each((0, 3), (2249, 3), (2250, 5))
+  north = [-200_000, -2500, 2500, 900_000].map(y => Point { x: 0, y })
+  var junction = Watch(road_file([
+    along_x(-2500, 2500, `"junction": 0, "next": [1]`),
+    along_x(2500, 20_000, `"junction": 1, "next": [2]`),
+    along_x(20_000, 900_000, `"next": []`),
+    lane(north[0], north[1], `"cars": 1, "next": [4]`),
+    lane(north[1], north[2], `"junction": 0, "next": [5]`),
+    lane(north[2], north[3], `"next": []`),
+  ]))
+  junction.drive(0, Motion { lane: 1, along: along_mm * meter / 1000 })
+  junction.run_until(minute)
+  expect junction.at(0).lane == u16(lane_reached)
+}
+
+test "a car that follows a driver through a junction doesn't brake for the driver's tail" {
+  var junction = Watch(road_file([
+    along_x(-200_000, -10_000, `"cars": 1, "next": [1]`),
+    along_x(-10_000, 10_000, `"junction": 0, "next": [2]`),
+    along_x(10_000, 9_000_000, `"next": []`),
+    lane(Point { x: 0, y: -10_000 }, Point { x: 10_000, y: 0 }, `"junction": 0, "next": [2]`),
+  ]))
+  junction.drive(0, roads.car(0, 110, 14))
+  while junction.at(0).lane != 2 {
+    junction.tick()
+    expect junction.at(0).acceleration >= 0
+  }
+}
