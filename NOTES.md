@@ -71,6 +71,8 @@ None.
   way, may follow it in.
 - A car has stopped at a junction once it stands, at under 0.1 m/s, with its center within 6.75 m of it.
 - A computer car gives way to a driver who is nearer to the junction, or in it, on another of its lanes.
+- A driver is in a junction until the tail is out, 2.25 m along the next lane. A car that's bound for that lane
+  may follow, if it has room.
 - A computer car is held up if the nearest car ahead is within 150 m, center to center, and at least 2 m/s
   slower than it would like to go in that lane. A dead end counts as a standing car, centered on the end.
 - If it's held up, it wants a neighboring lane where it wouldn't be, or where what holds it up is at least

@@ -3,9 +3,9 @@
 must only panic explicitly
 
 import ./plan { Plan }
-import ./road { Road }
+import ./road { LaneId, Road }
 import ./room
-import ./route { Distance, Leg, Occupant, Passage, is_on }
+import ./route { Distance, Leg, Occupant, Passage, half_length, is_on }
 
 // Computer cars go in this order. A committed one is in the junction, or can no longer stop.
 // Drivers don't queue, and are given way to.
@@ -21,9 +21,10 @@ data Approach {
   junction: u16,
   occupant: Size,
   rank: Rank,
-  line: Distance,  // the distance to where its passage begins
-  entry: Leg,      // its first lane in this junction
-  way: [Leg],      // its route, as far as the end of the passage
+  line: Distance,        // the distance to where its passage begins
+  entry: Leg,            // its first lane in this junction
+  way: [Leg],            // its route, as far as the end of the passage
+  exit: LaneId? = none,  // the lane that it takes out of this junction
 }
 
 // Distances to where a computer car has to stop.
@@ -33,6 +34,7 @@ pub data Wait { for_turn: Int? = none, for_driver: Int? = none }
 // wait.
 pub fn waits(road: Road, occupants: [Occupant], routes: [List<Leg>], plans: [Plan]) -> List<Wait> {
   proved require routes.size == occupants.size and every legs in routes { is_on(road, legs) }
+  proved require every each in occupants { each.lane < road.lanes.size }
   claim never panics
   claim result.size == routes.size
 
@@ -61,21 +63,56 @@ pub fn waits(road: Road, occupants: [Occupant], routes: [List<Leg>], plans: [Pla
       }
 
       var previous: u16? = none
-      for entry in legs[passage.start..passage.end] {
+      for index in passage.start..passage.end {
+        entry = legs[index]
         current = road.lane(entry.lane).junction
         if current is some(junction) and current != previous {
           way = legs[..passage.end]
-          approaches.push(Approach { junction, occupant: at, rank, line, entry, way })
+          exit = legs[index..].first_where(leg => road.lane(leg.lane).junction != current)?.lane
+          approaches.push(Approach { junction, occupant: at, rank, line, entry, way, exit })
         }
 
         previous = current
       }
+    }
+
+    if occupants[at].car < plans.size { continue }
+    for junction, entry in off_route(road, occupants[at]) {
+      invariant every each in approaches { each.occupant < routes.size }
+
+      rank = Rank { stage: :driver, order: entry.distance, car: occupants[at].car }
+      approaches.push(Approach {
+        junction,
+        occupant: at,
+        rank,
+        line: entry.distance,
+        entry,
+        way: [],
+      })
     }
   }
 
   approaches.sort_by_int(each => Int(each.junction))
   for crowd in approaches.chunks_by(each => each.junction) { settle(crowd, edit found) }
   found
+}
+
+// The junctions that a driver has a part in, besides those on the predicted route.
+fn off_route(road: Road, driver: Occupant) -> Map<u16, Leg> {
+  proved require driver.lane < road.lanes.size
+  claim never panics
+
+  var entries = Map<u16, Leg>()
+
+  // A driver is in a junction until the tail is out.
+  lane = road.lane(driver.lane)
+  for id in lane.previous {
+    if driver.along < half_length and road.lane(id).junction is some(junction) {
+      entries[junction] = Leg { lane: driver.lane, distance: -driver.along }
+    }
+  }
+
+  entries
 }
 
 fn rank_of(occupant: Occupant, plans: [Plan], line: Distance, passage: Passage) -> Rank {
@@ -165,7 +202,10 @@ fn Approach.follows(self, other: Approach) -> Bool {
   lead >= 0 and every at, leg in other.way { leg.lane == @way[lead + at].lane }
 }
 
-// A car that's already in the junction does best to clear it.
+// A car that's already in the junction does best to clear it, and one that's going the driver's way
+// just follows.
 fn Approach.gives_way_to(self, driver: Approach) -> Bool {
-  @entry.distance > max(driver.entry.distance, 0) and @entry.lane != driver.entry.lane
+  @entry.distance > max(driver.entry.distance, 0)
+    and @entry.lane != driver.entry.lane
+    and @exit != driver.entry.lane
 }

@@ -13,6 +13,9 @@ const roomy: [u8] = embed "../test/roads/roomy.json"
 const second = 50
 const minute = 60 * second
 
+// From a car's center to either bumper.
+const overhang = 2250 * meter / 1000
+
 // Traffic that must have no verdict. `stood` has how many ticks each computer car has stood on end.
 type Watch { world: World, stood: List<Int> }
 
@@ -327,7 +330,9 @@ test "cars fill the lane behind a parked driver, and leave the junction clear" (
   junction.drive(0, Motion { lane: 4, along })
   junction.run_until(2 * minute)
   for car in 0..6 { expect not junction.blocks_junction(car) }
-  for car in 6..12 { expect junction.at(car).lane == 5 }
+  for car in 6..12 {
+    expect junction.at(car).lane == if along < overhang { 1 } else { 5 }
+  }
 
   // There isn't room for one more, with 2 m between the bumpers.
   entered = List.filled_by(6, car => junction.at(car)).filter(each => each.lane == 4)
@@ -488,9 +493,6 @@ test "a computer car gives way to a driver who reported the next lane" {
   junction.run_until(30 * second)
   expect junction.at(1).lane == 6
 }
-
-// From a car's center to either bumper.
-const overhang = 2250 * meter / 1000
 
 test "no car enters a junction while any part of a standing driver is in it" (seed: u32) {
   var junction = Watch(crossroads(seed)), rng = random.new(seed)
