@@ -534,3 +534,41 @@ test "a car that follows a driver through a junction doesn't brake for the drive
     expect junction.at(0).acceleration >= 0
   }
 }
+
+// Lanes 0 to 4 run east, and lane 5 takes them through a junction, which car 0 crosses. Each has a
+// side road too, and lane 1 may be an earlier junction.
+fn side_roads(seed: u32, may_be_first: Bool) -> List<u8> {
+  var rng = random.new(seed), lanes = List<Text>(), sides = List<Text>(), to = -10_000
+  for id in reverse 0..5 {
+    from = to - rng.between(5000, 50_000)
+    next = if rng.chance(0.5) and may_be_first { [10 + id, id + 1] } else { [id + 1, 10 + id] }
+    junction = if id == 1 and rng.chance(0.5) { `, "junction": 1` } else { "" }
+    lanes.insert(0, along_x(from, to, "\"next\": {next}{junction}"))
+    sides.insert(0, lane(Point { x: to, y: 0 }, Point { x: to, y: -90_000 }, `"next": []`))
+    to = from
+  }
+
+  north = [-600_000, -10_000, 10_000, 900_000].map(y => Point { x: 0, y })
+  lanes.extend([
+    along_x(-10_000, 10_000, `"junction": 0, "next": [6]`),
+    along_x(10_000, 900_000, `"next": []`),
+    lane(north[0], north[1], `"cars": 1, "next": [8]`),
+    lane(north[1], north[2], `"junction": 0, "next": [9]`),
+    lane(north[2], north[3], `"next": []`),
+  ])
+  road_file(lanes + sides)
+}
+
+test "cars give way to a driver in just the same way, whatever the order of the turns" (seed: u32) {
+  var rng = random.new(seed)
+  var straight_first = Watch(side_roads(seed, false)), shuffled = Watch(side_roads(seed, true))
+  lane = u16(rng.below(5))
+  driver = Motion { lane, along: rng.below(shuffled.world.road.lane(lane).length) }
+  straight_first.drive(0, driver)
+  shuffled.drive(0, driver)
+  while shuffled.world.tick < 40 * second {
+    straight_first.tick()
+    shuffled.tick()
+    expect shuffled.at(0) == straight_first.at(0)
+  }
+}
