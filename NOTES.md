@@ -71,6 +71,8 @@ None.
   way, may follow it in.
 - A car has stopped at a junction once it stands, at under 0.1 m/s, with its center within 6.75 m of it.
 - A computer car gives way to a driver who is nearer to the junction, or in it, on another of its lanes.
+- A driver is coming up to every junction that's within 300 m by any turns, and is as near to it as the shortest
+  way there. A driver has turned off once the car's center is in a lane that doesn't lead there.
 - A driver is in a junction until the tail is out, 2.25 m along the next lane. A car that's bound for that lane
   may follow, if it has room.
 - A computer car is held up if the nearest car ahead is within 150 m, center to center, and at least 2 m/s

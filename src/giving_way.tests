@@ -41,10 +41,12 @@ fn Scene.drive_through(edit self, lanes: [u16], start: Int, speed: Int, until: I
 }
 
 test "a car gives way to a driver who could take a slip road, and then goes on" {
-  var scene = Scene(slip)
+  var scene = Scene(slip), reordered = Scene(slip.replace("[1, 2]", "[2, 1]"))
   lanes: List<u16> = if each(true, false) { [0, 2, 3] } else { [0, 1] }
   scene.drive_through(lanes, 36 * meter, 13 * meter, 19 * second)
-  expect scene.at(0).lane == 4 and scene.at(0).speed < 8 * meter
+  reordered.drive_through(lanes, 36 * meter, 13 * meter, 19 * second)
+  expect scene.digest == reordered.digest and scene.at(0).acceleration < 0
+
   scene.drive_through(lanes, 36 * meter, 13 * meter, 33 * second)
   expect scene.at(0).lane == 6
 }

@@ -3,9 +3,9 @@
 must only panic explicitly
 
 import ./plan { Plan }
-import ./road { LaneId, Road }
+import ./road { LaneId, Place, Road }
 import ./room
-import ./route { Distance, Leg, Occupant, Passage, half_length, is_on }
+import ./route { Distance, Leg, Occupant, Passage, half_length, is_on, sight }
 
 // Computer cars go in this order. A committed one is in the junction, or can no longer stop.
 // Drivers don't queue, and are given way to.
@@ -77,7 +77,7 @@ pub fn waits(road: Road, occupants: [Occupant], routes: [List<Leg>], plans: [Pla
     }
 
     if occupants[at].car < plans.size { continue }
-    for junction, entry in off_route(road, occupants[at]) {
+    for junction, entry in off_route(road, occupants[at], legs) {
       invariant every each in approaches { each.occupant < routes.size }
 
       rank = Rank { stage: :driver, order: entry.distance, car: occupants[at].car }
@@ -97,15 +97,30 @@ pub fn waits(road: Road, occupants: [Occupant], routes: [List<Leg>], plans: [Pla
   found
 }
 
-// The junctions that a driver has a part in, besides those on the predicted route.
-fn off_route(road: Road, driver: Occupant) -> Map<u16, Leg> {
-  proved require driver.lane < road.lanes.size
+// A driver's nearest way into each junction, where the predicted route, `legs`, doesn't show it.
+fn off_route(road: Road, driver: Occupant, legs: [Leg]) -> Map<u16, Leg> {
+  proved require driver.lane < road.lanes.size and is_on(road, legs)
   claim never panics
 
+  lane = road.lane(driver.lane)
   var entries = Map<u16, Leg>()
 
+  // A driver could take any turn.
+  place = Place { lane: driver.lane, along: min(driver.along, lane.length) }
+  for id, distance in route.lanes_within(road, place, :ahead, sight) {
+    junction = road.lane(id).junction else continue
+    if entries.get(junction) is some(known) and known.distance <= distance { continue }
+    entries[junction] = Leg { lane: id, distance }
+  }
+
+  for leg in legs {
+    junction = road.lane(leg.lane).junction else continue
+    if entries.get(junction) is some(other) and leg.distance <= other.distance {
+      _ = entries.swap_remove(junction)
+    }
+  }
+
   // A driver is in a junction until the tail is out.
-  lane = road.lane(driver.lane)
   for id in lane.previous {
     if driver.along < half_length and road.lane(id).junction is some(junction) {
       entries[junction] = Leg { lane: driver.lane, distance: -driver.along }
