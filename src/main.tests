@@ -492,6 +492,16 @@ test "the error for a gap between lanes reads as a sentence" {
     .ends_with("lane 0 leads to a lane that doesn't begin where it ends")
 }
 
+const bend: [u8] = embed "../test/roads/refused/bend.json"
+const bend_joint: [u8] = embed "../test/roads/refused/bend-joint.json"
+
+test "a bend at which cars side by side could touch is refused, with both lanes and the remedy" {
+  (file, lanes) = each((bend, "lane 0 and lane 1"), (bend_joint, "lane 0 and lane 3"))
+  expect road_error(file).ends_with(
+    "cars in {lanes} could touch, so draw the bend with more points or the lanes further apart"
+  )
+}
+
 test "the server starts with lanes that are 2.5 m or 5 m apart" {
   file = changed_pass_road([("3500", each("2500", "5000"))])
   with_server(file, () => { expect greet("ann", "ann", 1, file).car == 1 })
