@@ -1,0 +1,95 @@
+// Which bends are accepted, against a slow model that measures between the cars' outlines.
+import random
+import vectors { vec2 }
+import ./road { Point }
+
+// The points of two lanes side by side, in millimeters. They're cut into lanes at `joints`.
+data Bend { rows: List<List<Point>>, joints: List<Int> }
+
+fn heading(degrees: F64) -> Point { vec2(degrees.to_radians().cos(), degrees.to_radians().sin()) }
+
+// It has up to four corners, each either way.
+fn Bend.new(seed: u32) -> Bend {
+  var rng = random.new(seed)
+  (spacing, sharpest) = (F64(rng.between(2510, 3400)), [20, 45, 90][rng.below(3)])
+  var rows: List<List<Point>> = [[vec2(0.0, 0.0)], [vec2(0.0, spacing)]]
+  var joints: List<Int> = [0], corner = vec2(0.0, 0.0), degrees = 0.0, last_miter = 0.0
+  count = rng.between(2, 5)
+  for at in 1..=count {
+    turn = if at == count { 0.0 } else { F64(rng.between(-sharpest, sharpest)) }
+    miter = spacing * (turn / 2.0).to_radians().tan()
+    is_joint = at == count or rng.chance(0.4)
+    shorter = F64(rng.between(if is_joint { 5010 } else { 100 }, 7000))
+    way = heading(degrees)
+    corner += way.scale(shorter + max(last_miter + miter, 0.0))
+    beside = corner + way.perpendicular().scale(spacing) - way.scale(miter)
+    for row, point in [corner, beside] { rows[row].push(point.map(each => each.round() + 0.0)) }
+    if is_joint { joints.push(at) }
+    degrees += turn
+    last_miter = miter
+  }
+
+  Bend { rows, joints }
+}
+
+fn Bend.file(self) -> Text {
+  var lanes = List<Text>()
+  for piece in 1..@joints.size {
+    for row, points in @rows {
+      listed = points[@joints[piece - 1]..=@joints[piece]].map(each => "[{each.x}, {each.y}]")
+      var fields = "\"points_mm\": [{listed.join(", ")}]"
+      if row == 0 { fields += ", \"left\": {lanes.size + 1}" }
+      if piece + 1 < @joints.size { fields += ", \"next\": [{lanes.size + 2}]" }
+      lanes.push("\{{fields}}")
+    }
+  }
+
+  "\{\"lanes\": [{lanes.join(", ")}]}"
+}
+
+data Edge { from: Point, to: Point }
+
+// A car covers a rectangle on its way from each point to the next.
+fn outlines(points: [Point]) -> List<Edge> {
+  var edges = List<Edge>()
+  for at in 1..points.size {
+    way = (points[at] - points[at - 1]).normalize_or_zero()
+    (rear, front) = (points[at - 1] - way.scale(2250.0), points[at] + way.scale(2250.0))
+    left = way.perpendicular().scale(900.0)
+    corners = [rear + left, rear - left, front - left, front + left]
+    for side in 0..4 {
+      edges.push(Edge { from: corners[side], to: corners[(side + 1) % 4] })
+    }
+  }
+
+  edges
+}
+
+fn Edge.separates_ends_of(self, other: Edge) -> Bool {
+  (@to - @from).cross(other.from - @from) * (@to - @from).cross(other.to - @from) < 0.0
+}
+
+fn Edge.distance_to(self, point: Point) -> F64 {
+  way = @to - @from
+  (@from + way.scale(((point - @from).dot(way) / way.dot(way)).clamp(0.0, 1.0)) - point).length()
+}
+
+// The least distance between two cars, one in each row.
+fn Bend.clearance_mm(self) -> F64 {
+  var least = F64.infinity()
+  for a in outlines(@rows[0]) {
+    for b in outlines(@rows[1]) {
+      if a.separates_ends_of(b) and b.separates_ends_of(a) { return 0.0 }
+      least = min(least, min(a.distance_to(b.from), b.distance_to(a.from)))
+    }
+  }
+
+  least
+}
+
+test "a bend is refused if cars could touch, and accepted if they clear by 5 cm" (seed: u32) {
+  bend = Bend(seed)
+  clearance = bend.clearance_mm()
+  if clearance == 0.0 { expect road.parse(bend.file()) fails }
+  if clearance >= 50.0 { expect road.parse(bend.file()) succeeds }
+}
