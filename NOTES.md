@@ -22,6 +22,7 @@ None.
 12. Rules 1 to 9 also hold during a lane change.
 13. A waiting car isn't left standing while computer cars that could let it in go by.
 14. Until a car is waiting, letting in changes nothing about how the traffic moves.
+15. On any road that's accepted, computer cars that keep to lanes side by side never touch each other.
 
 ## Other rules
 - The server drives the computer cars, and the tolerances are those in README.md.
@@ -32,6 +33,8 @@ None.
   turn toward a driver has the tightest limits only once it has turned.
 - Every car is 4.5 m by 1.8 m, and points along its lane. The map is flat, so a bridge over another
   lane would count as a crossing.
+- A road is also refused if cars in lanes side by side would clear each other by under about 2 cm, or if such
+  lanes loop round and cross each other. The error names the two lanes that the cars would be in.
 - Computer cars are numbered from 0 in the order of their lanes. The drivers' cars follow, with their
   names from TOKENS in sorted order. So adding a name can change other drivers' numbers.
 - A hello with a wrong token gets refusal 1, however often it's sent and whatever its bytes.

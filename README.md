@@ -37,6 +37,10 @@ which are numbered from 0, as in demo/town.json.
 | `cars` | How many computer cars start on it: at most one for each 10 m, none in a junction, and 5,000 in all | 0 |
 | `left` | The lane beside it on its left. They run the same way from end to end, 2.5 to 5 m apart, with equally many points, each within 5 m of its match. Neither is in a junction, and no lane is the `left` of two | none |
 
+A road is refused if two cars could touch while they keep to lanes that `left` joins, including across a joint
+where both lanes go on side by side. Draw the bend with more points, or the lanes further apart: it's enough
+that cars always clear each other by 5 cm. **Other lanes, such as oncoming ones, aren't checked.**
+
 ## Junctions
 A computer car enters a junction only when it has room beyond, and cars go in the order in which they
 stopped. One that has had no room for 10 s takes another turn. NOTES.md has the exact rules. These

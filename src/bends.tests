@@ -3,6 +3,8 @@ import random
 import vectors { vec2 }
 import ./road { Point }
 
+const bend_joint: [u8] = embed "../test/roads/refused/bend-joint.json"
+
 // The points of two lanes side by side, in millimeters. They're cut into lanes at `joints`.
 data Bend { rows: List<List<Point>>, joints: List<Int> }
 
@@ -90,6 +92,25 @@ fn Bend.clearance_mm(self) -> F64 {
 test "a bend is refused if cars could touch, and accepted if they clear by 5 cm" (seed: u32) {
   bend = Bend(seed)
   clearance = bend.clearance_mm()
-  if clearance == 0.0 { expect road.parse(bend.file()) fails }
+  if clearance == 0.0 {
+    expect road.parse(bend.file()) fails road.Invalid.too_close(_, _)
+  }
+
   if clearance >= 50.0 { expect road.parse(bend.file()) succeeds }
+}
+
+test "lanes that only run the other way, or that part at a joint, aren't checked" {
+  oncoming = `{"lanes":[{"points_mm":[[0,0],[100000,0],[160000,60000]]},`
+    + `{"points_mm":[[157879,62121],[98757,3000],[0,3000]]}]}`
+  expect road.parse(oncoming) succeeds
+  expect road.parse(bend_joint.replace(`, "left": 3`, "")) succeeds
+}
+
+test "cars could touch across two joints, if those are close together and askew" {
+  file = `{"lanes":[{"points_mm":[[-90000,-52000],[0,0]],"left":1,"next":[2]},`
+    + `{"points_mm":[[-91750,-49000],[-2600,3200]],"next":[3]},`
+    + `{"points_mm":[[0,0],[5000,0]],"left":3,"next":[4]},`
+    + `{"points_mm":[[-2600,3200],[2400,3200]],"next":[5]},`
+    + `{"points_mm":[[5000,0],[95000,52000]],"left":5},{"points_mm":[[2400,3200],[93250,55000]]}]}`
+  expect road.parse(file) fails road.Invalid.too_close(0, 5)
 }

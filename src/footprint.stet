@@ -46,6 +46,19 @@ pub fn first_touch(a: Sweep, b: Sweep, margin: F64 = 0.0) -> Touch? {
   Touch { fraction: begins, normal: facing(a, b, begins) }
 }
 
+// Whether the cars pass within `margin` of the same spot, though perhaps at different times.
+pub fn share_ground(a: Sweep, b: Sweep, margin: F64) -> Bool {
+  flanks = [a.travel.perpendicular(), b.travel.perpendicular()]
+  axes(a, b).all(axis => shadows_meet(a, b, axis, margin))
+    and flanks.all(flank => shadows_meet(a, b, flank.normalize_or_zero(), margin))
+}
+
+fn shadows_meet(a: Sweep, b: Sweep, axis: Point, margin: F64) -> Bool {
+  travel = (a.travel.dot(axis).abs() + b.travel.dot(axis).abs()) / 2.0
+  apart = (b.center_at(0.5) - a.center_at(0.5)).dot(axis)
+  apart.abs() <= a.reach(axis) + b.reach(axis) + travel + margin
+}
+
 // The sides that met are the ones on whose axis the shadows overlap least.
 fn facing(a: Sweep, b: Sweep, fraction: F64) -> Point {
   apart = b.center_at(fraction) - a.center_at(fraction)

@@ -369,7 +369,7 @@ fn polygon(edit rng: random.Rng, sides: Int, limits: [Int] = [30, 50, 100, 200])
   corner = tau / F64(sides)
   radius = F64(rng.between(max(40_000, 1500 * sides), 120_000))
 
-  // Two cars on lanes any closer would touch at a sharp corner, without changing lanes.
+  // Lanes any closer are refused, as two cars would touch at a sharp corner.
   closest = 1810.0 + 2250.0 * corner.sin()
   spacing = F64(rng.between(2600, 4990))
   step = min(max(spacing, min(closest, 3500.0) / (corner / 2.0).cos()), 4990.0)

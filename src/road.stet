@@ -3,6 +3,7 @@ must only panic explicitly
 
 import json { Json }
 import vectors { Vec2, vec2 }
+import ./ground
 import ./units { in_meters, in_micrometers, meter, millimeter }
 
 // A lane is longer than any car travels in a tick, so a step never skips one.
@@ -95,9 +96,12 @@ pub table LeftProblem | message: LogLine {
   not_beside          | "that doesn't run the same way from end to end, 2.5 to 5 m to its left"
 }
 
+const bend_remedy: LogLine = "draw the bend with more points or the lanes further apart"
+
 pub type Invalid =
   | lane(index: Int, problem: LaneProblem)
   | left(index: Int, left: LaneId, problem: LeftProblem)
+  | too_close(one: LaneId, other: LaneId)
   | lane_count
   | car_count
 
@@ -107,6 +111,7 @@ pub Invalid is Shown {
       :lane(index, problem) => "lane {index} {problem.message}"
       :left(index, left, problem) =>
         "lane {index} has lane {left} as its left, but {problem.message}"
+      :too_close(one, other) => "cars in lane {one} and lane {other} could touch, so {bend_remedy}"
       :lane_count => "there must be from 1 to 65,536 lanes"
       :car_count => "there can be at most {max_cars} computer cars"
     }
@@ -139,7 +144,9 @@ pub fn parse(file: [u8]) -> Road {
     lanes[left].right = LaneId(index)
   }
 
-  Road { lanes }
+  road = Road { lanes }
+  if ground.too_close(road) is some((one, other)) { fail Invalid.too_close(one, other) }
+  road
 }
 
 fn build_lane(entry: LaneEntry, entries: [LaneEntry]) -> Lane fails LaneProblem {
@@ -208,7 +215,7 @@ fn check_left(entry: LaneEntry, id: LaneId, entries: [LaneEntry]) fails LeftProb
   }
 }
 
-data Line { from: Point, to: Point }
+pub data Line { from: Point, to: Point }
 
 fn Line.has_on_left(self, other: Line) -> Bool {
   way = @to - @from
@@ -225,7 +232,8 @@ fn Line.has_on_left(self, other: Line) -> Bool {
     and distances.all(each => each >= in_meters(min_lane_spacing) - spacing_slack)
 }
 
-fn Line.distance_to(self, point: Point) -> F64 {
+pub fn Line.distance_to(self, point: Point) -> F64 {
+  if @to == @from { return (point - @from).length() }
   way = @to - @from
   fraction = ((point - @from).dot(way) / way.length_squared()).clamp(0.0, 1.0)
   (point - @from.mix(@to, fraction)).length()
@@ -249,6 +257,13 @@ pub fn Lane.is_straight(self, from: Size, to: Size) -> Bool {
   claim never panics
 
   @segment_at(from).along == @segment_at(to).along
+}
+
+// Where the next corner is, or else the lane's end.
+pub fn Lane.straight_until(self, along: Size) -> Size {
+  claim never panics
+
+  @segments.get(@segment_number(along) + 1)?.along else @length
 }
 
 fn Lane.segment_at(self, along: Size) -> read Segment {

@@ -1,0 +1,93 @@
+// The ground that a car covers on the map, as it keeps to a lane's center line.
+must only panic explicitly
+
+import ./footprint { Sweep }
+import ./road { Lane, LaneId, Line, Road }
+import ./units { in_meters, in_micrometers, meter }
+
+// In meters. Cars that come this near are taken to touch, which allows for rounding.
+const margin = 0.02
+
+// In meters. Cars whose centers are further apart than this don't touch, however they point.
+const reach = 5.0
+
+// Each segment's length is rounded down, so a lane with tiny ones is longer on the map, but by less
+// than this factor.
+const max_stretch = 1.5
+
+// A straight part of a lane, and a car's way from one end of it to the other.
+data Run { from: Size, to: Size, sweep: Sweep }
+
+// It ends at the next corner, or else at `limit`.
+fn Run.new(lane: Lane, from: Size, limit: Size) -> Run {
+  claim never panics
+
+  (start, to) = (lane.pose(from, 0), min(lane.straight_until(from), limit))
+  Run { from, to, sweep: Sweep { start, travel: start.direction.scale(in_meters(to - from)) } }
+}
+
+fn runs(lane: Lane, from: Size, to: Size) -> List<Run> {
+  claim never panics
+
+  var found = List<Run>(), along = from
+  loop {
+    run = Run(lane, along, to)
+    found.push(run)
+    along = run.to
+    if along >= min(to, lane.length) { return found }
+  }
+}
+
+// The runs on which a car would touch the other, wherever that is in its sweep.
+fn runs_meeting(lane: Lane, other: Sweep) -> List<Run> {
+  claim never panics
+
+  path = Line { from: other.start.center, to: other.center_at(1.0) }
+  var found = List<Run>(), along = 0
+  while along < lane.length {
+    run = Run(lane, along, lane.length)
+    if footprint.share_ground(run.sweep, other, margin) { found.push(run) }
+
+    // However the lane winds, it has at least this far to go before it's within reach.
+    spare = (path.distance_to(run.sweep.start.center) - reach) / max_stretch
+    along = max(run.to, along + in_micrometers(spare))
+  }
+
+  found
+}
+
+// Two lanes side by side, or across a joint from each other, in which cars could touch.
+pub fn too_close(road: Road) -> (LaneId, LaneId)? {
+  for id, lane in road.lanes {
+    own = Pair { right: LaneId(id), left: lane.neighbor(:left) else continue }
+    if could_touch(road, own.right, own.left) { return (own.right, own.left) }
+    for onward in own.within_reach(road) {
+      if could_touch(road, own.right, onward.left) { return (own.right, onward.left) }
+      if could_touch(road, own.left, onward.right) { return (own.left, onward.right) }
+    }
+  }
+
+  none
+}
+
+fn could_touch(road: Road, one: LaneId, other: LaneId) -> Bool {
+  lane = road.lane(one)
+  runs(lane, 0, lane.length).any(run => not runs_meeting(road.lane(other), run.sweep).is_empty())
+}
+
+data Pair { right: LaneId, left: LaneId }
+
+// The ways in which both lanes go on side by side.
+fn Pair.next(self, road: Road) -> List<Pair> {
+  road.lane(@right).next.filter_map(right => {
+    left = try road.lane(right).neighbor(:left)
+    if road.lane(@left).next.has(left) { Pair { right, left } } else { none }
+  })
+}
+
+// Two lanes' joints may be nearly 5 m askew, so a car can reach right across a lane of under 10 m.
+fn Pair.within_reach(self, road: Road) -> List<Pair> {
+  next = @next(road)
+  short = next.filter(pair => [pair.right, pair.left].any(id => road.lane(id).length < 10 * meter))
+  next + short.flat_map(pair => pair.next(road))
+}
