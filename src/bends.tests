@@ -1,9 +1,13 @@
 // Which bends are accepted, against a slow model that measures between the cars' outlines.
 import random
 import vectors { vec2 }
+import ./motion { Motion }
 import ./road { Point }
+import ./scenes { Scene, parked }
+import ./units { meter }
 
 const bend_joint: [u8] = embed "../test/roads/refused/bend-joint.json"
+const bend_wide: [u8] = embed "../test/roads/bend-wide.json"
 
 // The points of two lanes side by side, in millimeters. They're cut into lanes at `joints`.
 data Bend { rows: List<List<Point>>, joints: List<Int> }
@@ -113,4 +117,11 @@ test "cars could touch across two joints, if those are close together and askew"
     + `{"points_mm":[[-2600,3200],[2400,3200]],"next":[5]},`
     + `{"points_mm":[[5000,0],[95000,52000]],"left":5},{"points_mm":[[2400,3200],[93250,55000]]}]}`
   expect road.parse(file) fails road.Invalid.too_close(0, 5)
+}
+
+test "a fast car clears one that stands at the corner, in the next lane" {
+  var scene = Scene(bend_wide.replace(`"cars": 2`, `"cars": 1, "speed_limit_kmh": 130`))
+  scene.put(0, Motion { ..parked(0, 99_650), speed: 35 * meter })
+  scene.put(1, parked(1, 98_675))
+  scene.run_until(10)
 }
