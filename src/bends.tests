@@ -1,7 +1,8 @@
 // Which bends are accepted, against a slow model that measures between the cars' outlines.
 import random
 import vectors { vec2 }
-import ./motion { Motion }
+import ./contact
+import ./motion { Motion, carried_on }
 import ./road { Point }
 import ./scenes { Scene, parked }
 import ./units { meter }
@@ -124,4 +125,32 @@ test "a fast car clears one that stands at the corner, in the next lane" {
   scene.put(0, Motion { ..parked(0, 99_650), speed: 35 * meter })
   scene.put(1, parked(1, 98_675))
   scene.run_until(10)
+}
+
+// Somewhere in the last meter of a segment, or in the first few millimeters of the next.
+fn Bend.near_corner(self, network: road.Road, edit rng: random.Rng, row: Int, at: Int) -> Motion {
+  piece = @joints.find_last_where(joint => joint < at) else panic("the first joint is 0")
+  points = @rows[row][@joints[piece]..=at]
+  var along = 0
+  for end in 1..points.size {
+    along += (points[end] - points[end - 1]).length().floor().to_int_clamped(0, 99_000) * 1000
+  }
+
+  lane = u16(2 * piece + row)
+  if rng.chance(0.5) {
+    return Motion { lane, along, speed: meter / 10 }.predicted(network)
+  }
+
+  Motion { lane, along: max(along - rng.below(meter), 0), speed: rng.below(56 * meter) }
+}
+
+test "on a bend that's accepted, cars side by side never touch, at any speeds" (seed: u32) {
+  bend = Bend(seed)
+  network = road.parse(bend.file()) catch _ { return }
+  var rng = random.new(seed)
+  for _ in 0..200 {
+    corner = rng.between(1, bend.rows[0].size - 1)
+    before = List.filled_by(2, row => some(bend.near_corner(network, edit rng, row, corner)))
+    expect contact.find(network, before, before.map(car => carried_on(network, car))) == []
+  }
 }
