@@ -42,6 +42,7 @@ None.
 - Contacts are judged on the server's picture, in which a driver's last report is carried on. A verdict
   doesn't wait for late reports, and none overturns it. A car hits nothing on the way if a report makes
   it jump.
+- Between two ticks, a car that's going forward with offset 0 hits nothing by cutting a corner of its lane.
 - A car that was kept off the road for its verdicts comes back with its driver's next report.
 - Two cars are in the same contact until they've been apart for more than a second.
 - A verdict names who was driving into whom, and not who's to blame. A motion has no sideways speed, so

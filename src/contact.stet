@@ -3,6 +3,7 @@ must only panic explicitly
 
 import vectors { vec2 }
 import ./footprint { Sweep, Touch, car_length, car_width }
+import ./ground
 import ./motion { Motion, fits }
 import ./road { Point, Road }
 import ./units { CarId, in_meters, max_car_count }
@@ -22,8 +23,11 @@ pub table Striker | code: u8 {
 // and `closing_speed` is in millimeters a second.
 pub data Contact { cars: (CarId, CarId), striker: Striker, x: i32, y: i32, closing_speed: u32 }
 
-// The car stays within `radius` of where it started.
-data Body { car: CarId, sweep: Sweep, velocity: Point, radius: F64 }
+// The car stays within `radius` of where it started. `turn` is the way that it really goes, if its
+// sweep cuts a corner.
+data Body { car: CarId, sweep: Sweep, turn: List<Sweep>?, velocity: Point, radius: F64 }
+
+fn Body.way(self) -> List<Sweep> { @turn else [@sweep] }
 
 // The map is cut into squares of this many meters, and only cars that share one are compared.
 const square_size = 20.0
@@ -91,7 +95,7 @@ fn body(road: Road, car: CarId, from: Motion, to: Motion) -> Body {
   sweep = Sweep.between(from.pose(road), to.pose(road))
   velocity = sweep.start.direction.scale(in_meters(from.speed))
   radius = vec2(car_length, car_width).length() / 2.0 + sweep.travel.length()
-  Body { car, sweep, velocity, radius }
+  Body { car, sweep, turn: ground.turn(road, from, to), velocity, radius }
 }
 
 fn between(first: Body, second: Body) -> Contact? {
@@ -101,6 +105,8 @@ fn between(first: Body, second: Body) -> Contact? {
   }
 
   Touch { fraction, normal } = try footprint.first_touch(first.sweep, second.sweep)
+  if not ground.overlaps(first.way(), second.way()) { return none }
+
   (first_speed, second_speed) = (first.velocity.dot(normal), -second.velocity.dot(normal))
   place = first.sweep.center_at(fraction).mix(second.sweep.center_at(fraction), 0.5)
   Contact {

@@ -2,6 +2,7 @@
 must only panic explicitly
 
 import ./footprint { Sweep }
+import ./motion { Motion }
 import ./road { Lane, LaneId, Line, Road }
 import ./units { in_meters, in_micrometers, meter }
 
@@ -36,6 +37,28 @@ fn runs(lane: Lane, from: Size, to: Size) -> List<Run> {
     along = run.to
     if along >= min(to, lane.length) { return found }
   }
+}
+
+// The way that a car goes in one tick, if it's driving over a corner or a joint on a center line.
+pub fn turn(road: Road, from: Motion, to: Motion) -> List<Sweep>? {
+  proved require from.is_on(road) and to.is_on(road)
+  claim never panics
+
+  if from.offset != 0 or to.offset != 0 or from.speed < 0 { return none }
+
+  lane = road.lane(from.lane)
+  way = if from.lane == to.lane and from.along <= to.along {
+    if to.along < lane.straight_until(from.along) { return none }
+    runs(lane, from.along, to.along)
+  } else {
+    runs(lane, from.along, lane.length) + runs(road.lane(to.lane), 0, to.along)
+  }
+
+  way.map(run => run.sweep)
+}
+
+pub fn overlaps(one: [Sweep], other: [Sweep]) -> Bool {
+  one.any(a => other.any(b => footprint.share_ground(a, b, margin)))
 }
 
 // The runs on which a car would touch the other, wherever that is in its sweep.
