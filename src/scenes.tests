@@ -1,9 +1,10 @@
 // Sets drivers among the computer cars, and watches from outside.
+import random
 import splitmix
 import ./motion { Motion }
 import ./reports { Report }
 import ./road
-import ./units { millimeter }
+import ./units { in_meters, meter, millimeter }
 import ./world { World }
 
 pub const second = 50
@@ -41,4 +42,42 @@ pub fn Scene.run_until(edit self, tick: Int) {
 
 pub fn parked(lane: Int, along_mm: Int, offset_mm: Int = 0) -> Motion {
   Motion { lane: u16(lane), along: along_mm * millimeter, offset: offset_mm * millimeter }
+}
+
+// Most places are near a corner or a joint, and on the road or just off it.
+fn Scene.any_place(self, edit rng: random.Rng) -> Motion {
+  id = u16(rng.below(@world.road.lanes.size))
+  lane = @world.road.lane(id)
+  var along = rng.below(lane.length)
+  if rng.chance(0.7) {
+    corner = if rng.chance(0.3) { 0 } else { lane.straight_until(along) }
+    along = (corner + rng.between(-6 * meter, 6 * meter)).clamp(0, lane.length)
+  }
+
+  widest = [0, 4, 4, 4, 12, 50][rng.below(6)] * meter
+  Motion { lane: id, along, offset: rng.between(-widest, widest) }
+}
+
+// Whether every car could stop short of this place at 9 m/s², even if it were heading straight
+// there. One with an offset may jump at a corner, by up to twice that.
+fn Scene.all_could_stop(self, driver: Motion) -> Bool {
+  spot = driver.pose(@world.road).center
+  @world.cars.filter_map(each => each).all(car => {
+    speed = in_meters(car.speed)
+    needed = speed * speed / 18.0 + speed * 0.03 + 5.0 + 2.0 * in_meters(car.offset.abs())
+    (car.pose(@world.road).center - spot).length() > needed
+  })
+}
+
+// For two minutes, two drivers each stand somewhere new about every 10 s. Nobody may be hit.
+pub fn expect_drivers_are_spared(file: [u8], seed: u32) {
+  var scene = Scene(file), rng = random.new(seed)
+  while scene.world.tick < 2 * minute {
+    if rng.chance(0.005) {
+      driver = scene.any_place(edit rng)
+      if scene.all_could_stop(driver) { scene.drive(rng.below(2), driver) }
+    }
+
+    scene.tick()
+  }
 }

@@ -1,8 +1,9 @@
 // These tests watch computer cars stop short of drivers who stand in their way.
-import ./scenes { Scene, minute, parked, second }
+import ./scenes { Scene, expect_drivers_are_spared, minute, parked, second }
 
 const town: [u8] = embed "../demo/town.json"
 const ramp: [u8] = embed "../test/roads/ramp.json"
+const slip: [u8] = embed "../test/roads/slip.json"
 
 test "cars stop short of a driver who has pulled over at a bend, and go on once it's clear" {
   var scene = Scene(town)
@@ -32,4 +33,11 @@ test "a car stops behind a driver who is just over a junction's line, in another
   var scene = Scene(town)
   scene.drive(0, parked(each(5, 2), 200))
   scene.run_until(minute)
+}
+
+test "a car that has room to stop never drives into a standing driver" (seed: u32) {
+  set_time_limit(120s)
+  expect_drivers_are_spared(town, seed)
+  expect_drivers_are_spared(ramp.replace(`"next": [3]`, `"next": [3], "cars": 15`), seed)
+  expect_drivers_are_spared(slip.replace("[1, 2]", `[1, 2], "cars": 25`), seed)
 }

@@ -1,6 +1,7 @@
 // These tests watch the computer cars from outside, and use none of the code that drives them.
 import random
 import ./roads
+import ./scenes
 import ./world { World }
 import ./reports
 
@@ -571,4 +572,11 @@ test "cars give way to a driver in just the same way, whatever the order of the 
     shuffled.tick()
     expect shuffled.at(0) == straight_first.at(0)
   }
+}
+
+test "at any junction, a car that has room to stop never drives into a standing driver" (
+  seed: u32,
+) {
+  set_time_limit(120s)
+  scenes.expect_drivers_are_spared(if seed % 2 == 0 { crossroads(seed) } else { grid(seed) }, seed)
 }
