@@ -1,7 +1,11 @@
 # Notes
 
 ## Open questions
-None.
+- **Does a car stop for a standing driver who reported another road's lane?** The ticket says that this needs no
+  change, but a car's route may come round to any lane, and rule 16 then covers it. So a car stops for every
+  standing driver whom it would touch, even one from an oncoming lane or on a bridge.
+- **How slow is a standing driver?** At 0.1 m/s, cars would move off into a driver who began to creep away. So
+  it's taken to be under 3 m/s. A faster driver is seen only by lane.
 
 ## Rules that must always hold
 1. On any tick when the prediction that my simulator acknowledged is outside its tolerance, it's
@@ -23,6 +27,9 @@ None.
 13. A waiting car isn't left standing while computer cars that could let it in go by.
 14. Until a car is waiting, letting in changes nothing about how the traffic moves.
 15. On any road that's accepted, computer cars that keep to lanes side by side never touch each other.
+16. A computer car that has room to stop never drives into a standing driver who is partly in its junction, or
+    reported a lane on or beside its route.
+17. With no drivers, looking out for them changes nothing about how the traffic moves.
 
 ## Other rules
 - The server drives the computer cars, and the tolerances are those in README.md.
@@ -49,14 +56,17 @@ None.
   a sideswipe names neither.
 - Verdicts go only to the drivers involved, and to the log. Those that aren't acknowledged are lost if
   the server stops.
-- After a contact a computer car brakes hard, and drives on 5 s later. A driver's car goes on as its
-  simulator reports.
+- After a contact a computer car brakes hard, and drives on 5 s later, unless it's still touching a standing
+  driver whose center is ahead of its own. A driver's car goes on as its simulator reports.
 - Computer cars stay at a dead end, unless they can change lanes. Each has a usual turn at every fork. They
   look out only for cars on their own route, at the same junction, in a lane that they'd change into, or
-  waiting to be let in.
+  waiting to be let in, and for standing drivers.
 - A driver is in the lane that was reported if its center line is within 2.3 m of the car's center. On lanes
   side by side, a driver is in every one that's so near. That goes for junctions' rules too.
-- A driver is seen only in the reported lane and those that `left` joins to it, whatever the offset.
+- A driver can be in only the reported lane and those that `left` joins to it, whatever the offset.
+- A standing driver is in a computer car's way if, by keeping to its route, it would come within about 2 cm on
+  the map. The car sees that from 300 m, in a junction too, and stops 2 m short of touching.
+- If that driver is in its lane, but beyond another car, it follows that one until its last chance to stop at 9 m/s².
 - A computer car enters a junction only if it has room: it could stop wholly clear of it, behind the cars
   that are in the lane beyond or on their way into it. Drivers' cars count, and an empty lane always has
   room. Otherwise it waits short of the junction, and holds up only the cars behind it.

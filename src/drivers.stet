@@ -5,11 +5,14 @@ import ./footprint { Sweep }
 import ./motion { Motion, fits, max_offset }
 import ./road { Place, Pose, Road, Side, min_lane_spacing }
 import ./route { Occupant }
-import ./units { in_micrometers, millimeter }
+import ./units { in_micrometers, meter, millimeter }
 
 // A driver who is further than this from a lane's center line isn't in the way. It's a car's width,
 // and half a meter.
 const passing_clearance = 2300 * millimeter
+
+// A driver who is slower than this may be about to stop.
+pub const crawling_speed = 3 * meter
 
 // In meters. A slide stops this far short of a driver.
 const slide_margin = 0.25

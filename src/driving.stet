@@ -1,7 +1,7 @@
 // How hard a computer car accelerates or brakes. This is Treiber's Intelligent Driver Model, in
 // meters and seconds.
 import ./motion { Acceleration }
-import ./units { meter }
+import ./units { meter, ticks_per_second }
 
 const best_acceleration = 1.5
 const gentle_braking = 2.0
@@ -38,8 +38,15 @@ pub fn acceleration(speed: F64, wanted_speed: F64, obstacles: [Obstacle]) -> Acc
 pub fn emergency_stop(speed: F64) -> Acceleration { rounded(speed, -hardest_braking) }
 
 // The spare centimeter covers the tick on which the car comes to rest.
-pub fn can_stop(speed: F64, gap: F64) -> Bool {
-  speed * speed / (2.0 * hardest_braking) + 0.01 <= gap
+fn stopping_distance(speed: F64) -> F64 { speed * speed / (2.0 * hardest_braking) + 0.01 }
+
+pub fn can_stop(speed: F64, gap: F64) -> Bool { stopping_distance(speed) <= gap }
+
+// With a gap of no more than this, a car that didn't brake now might not be able to stop on the
+// next tick.
+pub fn last_chance(speed: F64) -> F64 {
+  faster = speed + best_acceleration / F64(ticks_per_second)
+  faster / F64(ticks_per_second) + stopping_distance(faster)
 }
 
 // The fastest that a car can go for this many seconds, and then still stop within `gap`.

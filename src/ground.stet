@@ -3,7 +3,7 @@ must only panic explicitly
 
 import ./footprint { Sweep }
 import ./motion { Motion }
-import ./road { Lane, LaneId, Line, Road }
+import ./road { Lane, LaneId, Line, Pose, Road }
 import ./units { in_meters, in_micrometers, meter }
 
 // In meters. Cars that come this near are taken to touch, which allows for rounding.
@@ -77,6 +77,34 @@ fn runs_meeting(lane: Lane, other: Sweep) -> List<Run> {
   }
 
   found
+}
+
+// A car touches another while its center is between `from` and `to`. At `level`, the other's center
+// is neither ahead of it nor behind.
+pub data Span { from: Position, to: Position, level: Position }
+
+// A distance from the start of a lane, which may be beyond either end.
+pub type Position = Int where -(1 << 60) <= it <= 1 << 60
+
+// Where a car in this lane would touch one that stands at `other`. There's one for each run.
+pub fn spans_touching(lane: Lane, other: Pose) -> List<Span> {
+  claim never panics
+
+  if not lane.may_come_within(reach, other.center) { return [] }
+
+  still = Sweep.between(other, other)
+  runs_meeting(lane, still).filter_map(run => {
+    start = run.sweep.start
+    backward = Sweep.between(Pose { ..start, center: run.sweep.center_at(1.0) }, start)
+    first = try footprint.first_touch(run.sweep, still, margin)
+    last = try footprint.first_touch(backward, still, margin)
+    length = in_meters(run.to - run.from)
+    some(Span {
+      from: run.from + in_micrometers(first.fraction * length),
+      to: run.to - in_micrometers(last.fraction * length),
+      level: run.from + in_micrometers((other.center - start.center).dot(start.direction)),
+    })
+  })
 }
 
 // Two lanes side by side, or across a joint from each other, in which cars could touch.

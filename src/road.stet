@@ -46,6 +46,9 @@ data RoadFile is Json { lanes: List<LaneEntry> }
 // A straight piece of a lane, which begins `along` it. `direction` has length 1.
 data Segment { along: Size, start: Point, direction: Point }
 
+// The opposite corners of the smallest upright rectangle that holds a lane's points.
+data Bounds { low: Point, high: Point }
+
 pub table Side | sign: Int {
   left         | 1
   right        | -1
@@ -61,6 +64,7 @@ pub type Lane {
   left: LaneId?,
   right: LaneId?,
   segments: List<Segment>,
+  bounds: Bounds,
 }
   claim @segments.size > 0 and @segments[0].along == 0
 
@@ -177,7 +181,18 @@ fn build_lane(entry: LaneEntry, entries: [LaneEntry]) -> Lane fails LaneProblem 
     left: none,
     right: none,
     segments,
+    bounds: bounds_of(entry.points_mm),
   }
+}
+
+fn bounds_of(points: [(Coordinate, Coordinate)]) -> Bounds {
+  far = vec2(F64.infinity(), F64.infinity())
+  var low = far, high = -far
+  for point in points {
+    (low, high) = (low.min(on_map(point)), high.max(on_map(point)))
+  }
+
+  Bounds { low, high }
 }
 
 // Each segment's length is rounded down to a millimeter, as PROTOCOL.md tells simulators to do.
@@ -257,6 +272,11 @@ pub fn Lane.is_straight(self, from: Size, to: Size) -> Bool {
   claim never panics
 
   @segment_at(from).along == @segment_at(to).along
+}
+
+// A quick test, which rules out most lanes that are further than this many meters from the point.
+pub fn Lane.may_come_within(self, distance: F64, point: Point) -> Bool {
+  (point.max(@bounds.low).min(@bounds.high) - point).length_squared() <= distance * distance
 }
 
 // Where the next corner is, or else the lane's end.

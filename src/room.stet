@@ -1,6 +1,7 @@
 // Whether a computer car could stop wholly clear of a junction, behind the cars ahead of it.
 must only panic explicitly
 
+import ./drivers { crawling_speed }
 import ./plan { Plan }
 import ./road { Road }
 import ./route { Leg, Occupant, half_length, is_on }
@@ -8,9 +9,6 @@ import ./units { meter }
 
 // From one car's center to the next, in a queue.
 const spacing = 2 * half_length + 2 * meter
-
-// A driver who is slower than this, beyond the junction, may be about to stop.
-const crawling_speed = 3 * meter
 
 // `legs` is the route of the occupant `at`, and `exit` is the position in it of the lane beyond.
 //

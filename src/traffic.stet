@@ -4,6 +4,7 @@ must only panic explicitly
 part changes
 
 import splitmix
+import ./blocks { Blocks }
 import ./courtesy { Offer }
 import ./drivers { Drivers }
 import ./driving { Obstacle }
@@ -113,6 +114,7 @@ pub fn Traffic.steer(edit self, road: Road, now: Tick, edit cars: [Motion?]) {
   @end_changes(now, cars)
   var occupants = @in_road_order(road, cars)
   seen = Drivers.new(road, cars, @count())
+  blocked = Blocks.new(road, cars, @count())
   @start_changes(road, now, cars, seen, edit occupants)
   for at, each in occupants {
     if each.car >= @count() or @plans[each.car].is_leaving(each) { continue }
@@ -131,7 +133,7 @@ pub fn Traffic.steer(edit self, road: Road, now: Tick, edit cars: [Motion?]) {
     if car >= @count() { continue }
     speed = in_meters(each.speed)
     legs = routes[at]
-    var obstacles = @obstacles(road, seen, occupants, at, legs, waits[at])
+    var obstacles = @obstacles(road, seen, blocked, occupants, at, legs, waits[at])
     var wanted = wanted_speed(road, car, legs)
     if @plans[car].is_leaving(each) {
       motion = cars[car] else panic("an occupant is on the road")
@@ -140,7 +142,7 @@ pub fn Traffic.steer(edit self, road: Road, now: Tick, edit cars: [Motion?]) {
       @plans[car].held_at = waits[at].for_turn
     }
 
-    acceleration = if now < @plans[car].halted_until {
+    acceleration = if now < @plans[car].halted_until or blocked.is_last_chance(each, legs) {
       driving.emergency_stop(speed)
     } else {
       driving.acceleration(speed, wanted, obstacles)
@@ -169,6 +171,7 @@ fn Traffic.obstacles(
   self,
   road: Road,
   seen: Drivers,
+  blocked: Blocks,
   occupants: [Occupant],
   at: Size,
   legs: [Leg],
@@ -183,6 +186,7 @@ fn Traffic.obstacles(
   leader = route.nearest_ahead(occupants, own, at + 1, legs)
   var found = [
     leader.map(ahead => car_ahead(ahead)),
+    blocked.stray_ahead(legs).map(driver => car_ahead(driver)),
     dead_end(road, legs).map(distance => stop_line(distance)),
     wait.for_turn.map(distance => stop_line(distance)),
     wait.for_driver.map(distance => stop_line(distance)),
