@@ -2,6 +2,7 @@
 // that was free to go can be held again, for as long as it can still stop.
 must only panic explicitly
 
+import ./blocks { Blocks }
 import ./plan { Plan }
 import ./road { LaneId, Place, Road }
 import ./room
@@ -32,7 +33,13 @@ pub data Wait { for_turn: Int? = none, for_driver: Int? = none }
 
 // There's a route for each occupant, and a plan for each computer car. Returns each occupant's
 // wait.
-pub fn waits(road: Road, occupants: [Occupant], routes: [List<Leg>], plans: [Plan]) -> List<Wait> {
+pub fn waits(
+  road: Road,
+  blocked: Blocks,
+  occupants: [Occupant],
+  routes: [List<Leg>],
+  plans: [Plan],
+) -> List<Wait> {
   proved require routes.size == occupants.size and every legs in routes { is_on(road, legs) }
   proved require every each in occupants { each.lane < road.lanes.size }
   claim never panics
@@ -53,7 +60,7 @@ pub fn waits(road: Road, occupants: [Occupant], routes: [List<Leg>], plans: [Pla
         :driver | :committed => true
         :stopped | :arriving => plans[rank.car].could_reach(line)
           and not plans[rank.car].is_paused()
-          and room.has_room(road, occupants, plans, at, legs, passage.end)
+          and room.has_room(road, blocked, occupants, plans, at, legs, passage.end)
       }
 
       // It stays out of the queue, so it holds up only the cars behind it.

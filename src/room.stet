@@ -1,6 +1,7 @@
 // Whether a computer car could stop wholly clear of a junction, behind the cars ahead of it.
 must only panic explicitly
 
+import ./blocks { Blocks }
 import ./drivers { crawling_speed }
 import ./plan { Plan }
 import ./road { Road }
@@ -17,6 +18,7 @@ const spacing = 2 * half_length + 2 * meter
 // till then.
 pub fn has_room(
   road: Road,
+  blocked: Blocks,
   occupants: [Occupant],
   plans: [Plan],
   at: Size,
@@ -33,10 +35,17 @@ pub fn has_room(
   // The queue may have to stop at the next fork or junction, as if for a car that's just past it.
   var last = exit
   while last + 1 < legs.size and runs_on(road, legs[last], legs[last + 1]) { last += 1 }
-  furthest = end_of(road, legs[last]) + half_length
+  var furthest = end_of(road, legs[last]) + half_length
 
   // How far the next car's center has to get, to leave room for all that are behind it.
   var needed = exit_at + half_length + spacing
+
+  // A driver who has strayed into its way counts as a car that stands there.
+  if blocked.stray_ahead(legs) is some(driver) {
+    if driver.distance < min(needed, empty_from) { return false }
+    furthest = min(furthest, driver.distance)
+  }
+
   var is_empty = true
   for index, leg in legs {
     if leg.distance >= needed { break }

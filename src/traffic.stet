@@ -119,12 +119,12 @@ pub fn Traffic.steer(edit self, road: Road, now: Tick, edit cars: [Motion?]) {
   for at, each in occupants {
     if each.car >= @count() or @plans[each.car].is_leaving(each) { continue }
     @plans[each.car].note(road, now, each)
-    if @plans[each.car].can_choose(road, each) { @choose_turn(road, occupants, at) }
+    if @plans[each.car].can_choose(road, each) { @choose_turn(road, blocked, occupants, at) }
   }
 
   routes = occupants.map(each => @route(road, each, @exit(road, each.car, each.lane)))
   @pause_changes(road, now, cars, seen, occupants, routes)
-  waits = junctions.waits(road, occupants, routes, @plans)
+  waits = junctions.waits(road, blocked, occupants, routes, @plans)
 
   // A car that's in two lanes goes by the one in which it has to be more careful.
   var chosen = List.filled<Acceleration?>(@count(), none)
@@ -212,7 +212,7 @@ fn Traffic.obstacles(
 }
 
 // A car that's standing at a junction chooses again on each tick, and its usual turn comes first.
-fn Traffic.choose_turn(edit self, road: Road, occupants: [Occupant], at: Size) {
+fn Traffic.choose_turn(edit self, road: Road, blocked: Blocks, occupants: [Occupant], at: Size) {
   proved require at < occupants.size
     and occupants[at].car < @count()
     and occupants[at].lane < road.lanes.size
@@ -223,25 +223,32 @@ fn Traffic.choose_turn(edit self, road: Road, occupants: [Occupant], at: Size) {
   usual = @usual_exit(road, car, lane) else return
   if road.lane(lane).junction is not none or road.lane(usual).junction is none { return }
 
-  if @has_room(road, occupants, at, usual) {
+  if @has_room(road, blocked, occupants, at, usual) {
     @plans[car].keep_usual_turn()
   } else if @plans[car].patience > 0 {
     @plans[car].patience -= 1
   } else {
     @plans[car].detour =
-      road.lane(lane).next.find_where(turn => @has_room(road, occupants, at, turn))
+      road.lane(lane).next.find_where(turn => @has_room(road, blocked, occupants, at, turn))
   }
 }
 
 // Whether the occupant `at` would have room, if it took this turn at the end of its lane.
-fn Traffic.has_room(self, road: Road, occupants: [Occupant], at: Size, turn: LaneId) -> Bool {
+fn Traffic.has_room(
+  self,
+  road: Road,
+  blocked: Blocks,
+  occupants: [Occupant],
+  at: Size,
+  turn: LaneId,
+) -> Bool {
   proved require at < occupants.size
     and occupants[at].lane < road.lanes.size
     and turn < road.lanes.size
   claim never panics
 
   legs = @route(road, occupants[at], turn)
-  room.has_room(road, occupants, @plans, at, legs, route.way_out(road, legs, 1))
+  room.has_room(road, blocked, occupants, @plans, at, legs, route.way_out(road, legs, 1))
 }
 
 spec fn coasting(car: Motion?) -> Motion? { Motion { ..(try car), acceleration: 0 } }

@@ -580,3 +580,25 @@ test "at any junction, a car that has room to stop never drives into a standing 
   set_time_limit(120s)
   scenes.expect_drivers_are_spared(if seed % 2 == 0 { crossroads(seed) } else { grid(seed) }, seed)
 }
+
+type Beyond = Int where 1000 <= it <= 40_000
+
+test "cars leave the junction clear, if a driver has strayed across the lane beyond" (
+  beyond_mm: Beyond,
+) {
+  var junction = Watch(one_way_crossing(10_000, 6, List.filled(6, 50)))
+  junction.drive(0, scenes.parked(3, 10_000, -10_000 - beyond_mm))
+  junction.run_until(2 * minute)
+  for car in 0..6 { expect not junction.blocks_junction(car) }
+  for car in 6..12 { expect junction.at(car).lane == 5 }
+
+  // The first car needs 6.5 m, up to the driver's side.
+  if beyond_mm < 7400 { expect junction.at(5).lane == 0 }
+  if beyond_mm > 7450 { expect junction.at(5).lane == 4 }
+}
+
+test "a car takes another turn, if a driver has strayed into the way of its usual one" {
+  var junction = Watch(fork)
+  junction.drive(0, scenes.parked(6, 10_000, -6000))
+  expect junction.trips(70 * second).map(each => each.lanes) == [[0, 2, 4], [5, 6, 7]]
+}
