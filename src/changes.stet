@@ -55,6 +55,7 @@ fn Traffic.start_changes(
   now: Tick,
   cars: [Motion?],
   seen: Drivers,
+  blocked: Blocks,
   edit occupants: List<Occupant>,
 ) {
   proved require every car in cars { fits(road, car) }
@@ -67,7 +68,7 @@ fn Traffic.start_changes(
 
     motion = (cars.get(car) else none) else continue
     if not @plans[car].may_start_change(now) { continue }
-    (side, there) = @opening(road, seen, occupants, car, motion) else continue
+    (side, there) = @opening(road, seen, blocked, occupants, car, motion) else continue
     @plans[car].change = Change { side }
     occupants.insert(gaps.position(occupants, there), there)
   }
@@ -78,6 +79,7 @@ fn Traffic.opening(
   self,
   road: Road,
   seen: Drivers,
+  blocked: Blocks,
   occupants: [Occupant],
   car: Size,
   motion: Motion,
@@ -94,12 +96,14 @@ fn Traffic.opening(
 
   if not road.lane(motion.lane).has_neighbor() { return none }
 
-  own = @outlook(road, occupants, car, motion)
+  own = @outlook(road, blocked, occupants, car, motion)
   for side in Side.all {
-    wish = @wish(road, occupants, own, motion, side) else continue
+    wish = @wish(road, blocked, occupants, own, motion, side) else continue
     if gaps.is_safe(road, occupants, wish.there, wish.legs)
         and gaps.is_safe_without_drivers(road, occupants, wish.there, wish.legs, @count())
         and gaps.is_safe(road, seen.between, wish.there, wish.legs)
+        and (blocked.stray_ahead(wish.legs) is not some(driver)
+          or gaps.is_enough(driver.gap, motion.speed, driver.speed))
         and not seen.are_in_way(road, motion, wish.there)
         and @may_pull_out(road, occupants, own, motion, wish) {
       return (side, wish.there)
@@ -115,6 +119,7 @@ fn Traffic.offers(
   road: Road,
   now: Tick,
   cars: [Motion?],
+  blocked: Blocks,
   occupants: [Occupant],
   routes: [List<Leg>],
 ) -> List<Offer> {
@@ -133,7 +138,7 @@ fn Traffic.offers(
   for car, own in @plans {
     if not own.has_waited(now) { continue }
     motion = (cars.get(car) else none) else continue
-    place = @awaited_place(road, occupants, car, motion) else continue
+    place = @awaited_place(road, blocked, occupants, car, motion) else continue
     found += courtesy.offers(road, occupants, routes, place, @count())
   }
 
@@ -145,6 +150,7 @@ fn Traffic.offers(
 fn Traffic.awaited_place(
   self,
   road: Road,
+  blocked: Blocks,
   occupants: [Occupant],
   car: Size,
   motion: Motion,
@@ -155,9 +161,9 @@ fn Traffic.awaited_place(
 
   if not road.lane(motion.lane).has_neighbor() { return none }
 
-  own = @outlook(road, occupants, car, motion)
+  own = @outlook(road, blocked, occupants, car, motion)
   for side in Side.all {
-    wish = @wish(road, occupants, own, motion, side) else continue
+    wish = @wish(road, blocked, occupants, own, motion, side) else continue
     if @may_pull_out(road, occupants, own, motion, wish) { return wish.there }
   }
 
@@ -167,13 +173,20 @@ fn Traffic.awaited_place(
 // A car in its own lane, with its route from there, and the speed of whatever holds it up.
 data Outlook { here: Occupant, legs: List<Leg>, held_to: Speed? }
 
-fn Traffic.outlook(self, road: Road, occupants: [Occupant], car: Size, motion: Motion) -> Outlook {
+fn Traffic.outlook(
+  self,
+  road: Road,
+  blocked: Blocks,
+  occupants: [Occupant],
+  car: Size,
+  motion: Motion,
+) -> Outlook {
   proved require motion.is_on(road)
   claim never panics
 
   here = Occupant { car, lane: motion.lane, along: motion.along, speed: motion.speed }
   legs = @usual_route(road, here)
-  Outlook { here, held_to: holdup(road, occupants, here, legs), legs }
+  Outlook { here, held_to: holdup(road, blocked, occupants, here, legs), legs }
 }
 
 // A lane that a car wants, with its place in that lane, and its route from there.
@@ -183,6 +196,7 @@ data Wish { side: Side, aim: Aim, there: Occupant, legs: List<Leg> }
 fn Traffic.wish(
   self,
   road: Road,
+  blocked: Blocks,
   occupants: [Occupant],
   own: Outlook,
   motion: Motion,
@@ -199,7 +213,7 @@ fn Traffic.wish(
   aim = try slide.aim(road, motion, side)
   there = entering(road, own.here.car, motion, aim)
   legs = @usual_route(road, there)
-  if not is_wanted(side, own.held_to, holdup(road, occupants, there, legs)) { return none }
+  if not is_wanted(side, own.held_to, holdup(road, blocked, occupants, there, legs)) { return none }
   Wish { side, aim, there, legs }
 }
 
@@ -241,11 +255,23 @@ fn Traffic.usual_route(self, road: Road, occupant: Occupant) -> List<Leg> {
 }
 
 // The speed of whatever holds a car up, if anything does.
-fn holdup(road: Road, occupants: [Occupant], own: Occupant, legs: [Leg]) -> Speed? {
+fn holdup(
+  road: Road,
+  blocked: Blocks,
+  occupants: [Occupant],
+  own: Occupant,
+  legs: [Leg],
+) -> Speed? {
   proved require route.is_on(road, legs)
   claim never panics
 
-  (distance, speed) = if gaps.ahead(occupants, own, legs) is some(ahead) {
+  var nearest = gaps.ahead(occupants, own, legs)
+  if blocked.stray_ahead(legs) is some(driver)
+      and (nearest is not some(other) or driver.distance < other.distance) {
+    nearest = driver
+  }
+
+  (distance, speed) = if nearest is some(ahead) {
     (ahead.distance, ahead.speed)
   } else {
     (try dead_end(road, legs), 0)

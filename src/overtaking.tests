@@ -5,6 +5,7 @@ import ./motion { Motion }
 import ./reports { Report }
 import ./road
 import ./roads { car }
+import ./scenes
 import ./units { meter, millimeter }
 import ./world { World }
 
@@ -543,4 +544,41 @@ test "on the demo's motorway, every car overtakes a slow driver and pulls in aga
   for id in 0..road.count() {
     expect road.changes.filter(each => each.car == id).first_items(2).map(each => each.to) == [1, 0]
   }
+}
+
+test "on a loop, a car that has room to stop never drives into a standing driver" (seed: u32) {
+  set_time_limit(120s)
+  var rng = random.new(seed)
+  scenes.expect_drivers_are_spared(polygon(edit rng, [4, 5, 6, 8, 12, 40][seed % 6]), seed)
+}
+
+// Two lanes that turn left by 45°, 600 m along lane 0. Car 0 starts in that one.
+const bend = `{"lanes":[{"points_mm":[[0,0],[600000,0],[4600000,4000000]],"cars":1,"left":1},`
+  + `{"points_mm":[[0,3500],[598550,3500],[4597525,4002475]]}]}`
+
+test "a car overtakes a driver who has pulled over at a bend, and pulls in again" {
+  var road = Watch(bend)
+  road.put(0, car(0, 300, 13))
+  road.drive(0, with_offset(car(0, 600), -3000))
+  while road.world.tick < minute {
+    road.tick()
+    expect road.at(0).speed > 10 * meter
+  }
+
+  [out, back] = road.changes else panic("it changes twice")
+  expect out.to == 1 and 450 * meter < out.from.along < 455 * meter
+  expect back.to == 0 and back.from.along > 598 * meter
+}
+
+test "a car that has stopped short of such a driver overtakes once the other lane is free" {
+  var road = Watch(bend)
+  road.put(0, car(0, 300, 13))
+  road.drive(0, with_offset(car(0, 600), -3000))
+  road.drive(1, car(1, 600))
+  road.run_until(minute)
+  expect road.changes.is_empty() and road.at(0).speed == 0
+
+  road.world.remove(2)
+  road.run_until(2 * minute)
+  expect road.changes.map(each => each.to) == [1, 0] and road.at(0).along > 1000 * meter
 }

@@ -115,7 +115,7 @@ pub fn Traffic.steer(edit self, road: Road, now: Tick, edit cars: [Motion?]) {
   var occupants = @in_road_order(road, cars)
   seen = Drivers.new(road, cars, @count())
   blocked = Blocks.new(road, cars, @count())
-  @start_changes(road, now, cars, seen, edit occupants)
+  @start_changes(road, now, cars, seen, blocked, edit occupants)
   for at, each in occupants {
     if each.car >= @count() or @plans[each.car].is_leaving(each) { continue }
     @plans[each.car].note(road, now, each)
@@ -151,7 +151,7 @@ pub fn Traffic.steer(edit self, road: Road, now: Tick, edit cars: [Motion?]) {
     chosen[car] = min(acceleration, chosen[car] else acceleration)
   }
 
-  for Offer { at, waiting } in @offers(road, now, cars, occupants, routes) {
+  for Offer { at, waiting } in @offers(road, now, cars, blocked, occupants, routes) {
     Occupant { car, speed, .. } = occupants[at]
     acceleration = courtesy.acceleration(speed, wanted_speed(road, car, routes[at]), waiting.gap)
     chosen[car] = min(acceleration, chosen[car] else acceleration)
