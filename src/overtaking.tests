@@ -582,3 +582,13 @@ test "a car that has stopped short of such a driver overtakes once the other lan
   road.run_until(2 * minute)
   expect road.changes.map(each => each.to) == [1, 0] and road.at(0).along > 1000 * meter
 }
+
+test "a car that's changing lanes doesn't swing into a driver who is clear of both" {
+  var road = Watch(right_angle)
+  road.put(1, car(1, 800))
+  road.put(0, car(0, 165, 13))
+  road.drive(0, car(0, 300))
+  road.drive(1, with_offset(Motion { lane: 0, along: 204_700 * millimeter }, -2900))
+  road.run_until(30 * second)
+  expect road.at(0).along > 300 * meter
+}

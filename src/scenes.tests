@@ -60,7 +60,7 @@ fn Scene.any_place(self, edit rng: random.Rng) -> Motion {
 
 // Whether every car could stop short of this place at 9 m/s², even if it were heading straight
 // there. One with an offset may jump at a corner, by up to twice that.
-fn Scene.all_could_stop(self, driver: Motion) -> Bool {
+pub fn Scene.all_could_stop(self, driver: Motion) -> Bool {
   spot = driver.pose(@world.road).center
   @world.cars.filter_map(each => each).all(car => {
     speed = in_meters(car.speed)
