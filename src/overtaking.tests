@@ -1,6 +1,7 @@
 // These tests watch lane changes from outside, and use none of the code that makes them.
 import math { tau }
 import random
+import ./footprint { Sweep, first_touch }
 import ./motion { Motion }
 import ./reports { Report }
 import ./road
@@ -591,4 +592,80 @@ test "a car that's changing lanes doesn't swing into a driver who is clear of bo
   road.drive(1, with_offset(Motion { lane: 0, along: 204_700 * millimeter }, -2900))
   road.run_until(30 * second)
   expect road.at(0).along > 300 * meter
+}
+
+// Two lanes with one corner, 300 m along lane 0, which may be at a joint.
+fn one_corner(edit rng: random.Rng) -> List<u8> {
+  angle = F64(rng.between(-90, 90)).to_radians()
+  closest = max(950.0 + 900.0 * angle.cos() + 2250.0 * angle.sin().abs(), 2510.0)
+  spacing = closest + rng.float() * (4990.0 * (angle / 2.0).cos() - closest)
+  var lanes = List<Text>(), onward = List<Text>()
+  has_joint = rng.chance(0.5)
+  for row, y in [0.0, spacing] {
+    [start, corner, end] = [
+      (0.0, y),
+      (3e5 - y * (angle / 2.0).tan(), y),
+      (3e5 + 9e6 * angle.cos() - y * angle.sin(), 9e6 * angle.sin() + y * angle.cos()),
+    ].map(point => "[{point.0.round() + 0.0}, {point.1.round() + 0.0}]") else panic("it has three")
+    (left, cars) = if row == 0 { (`, "left": 1`, "") } else { ("", `, "cars": 1`) }
+    if has_joint {
+      lanes.push("\"points_mm\": [{start}, {corner}], \"next\": [{row + 2}]{left}{cars}")
+      onward.push("\"points_mm\": [{corner}, {end}]{left.replace("1", "3")}")
+    } else {
+      lanes.push("\"points_mm\": [{start}, {corner}, {end}]{left}{cars}")
+    }
+  }
+
+  limit = [20, 50, 130][rng.below(3)]
+  entries = (lanes + onward).map(fields => "\{{fields}, \"speed_limit_kmh\": {limit}}")
+  "\{\"lanes\": [{entries.join(", ")}]}".into_bytes()
+}
+
+fn in_row(scene: scenes.Scene, row: Int, along_mm: Int) -> Motion {
+  over = along_mm - scene.world.road.lane(u16(row)).length / millimeter
+  if over > 0 { scenes.parked(row + 2, over) } else { scenes.parked(row, along_mm) }
+}
+
+// The car is about to keep right, or else to overtake the second driver.
+fn expect_spared_at_corner(seed: u32) {
+  var rng = random.new(seed)
+  var scene = scenes.Scene(one_corner(edit rng))
+  (row, speed) = (rng.below(2), rng.below(3) * rng.below(15))
+  start = in_row(scene, row, 305_000 - rng.below(15_000 + 4000 * speed))
+  scene.put(0, Motion { ..start, speed: speed * meter })
+  if row == 0 { scene.drive(1, in_row(scene, 0, 320_000 + 2000 * speed)) }
+
+  driver = grazed_place(scene, edit rng) else return
+  scene.drive(0, driver)
+  scene.run_until(25 * second)
+
+  for seat in 0..2 { scene.world.remove(scene.world.car_of(seat)) }
+  scene.run_until(26 * second)
+  expect scene.at(0).speed > 0
+}
+
+// A place near the corner that the car would only just touch, if no driver stood there.
+fn grazed_place(scene: scenes.Scene, edit rng: random.Rng) -> Motion? {
+  network = scene.world.road
+  var trial = copy scene, path = List<Sweep>()
+  while trial.world.tick < 6 * second {
+    before = trial.at(0).pose(network)
+    trial.tick()
+    path.push(Sweep.between(before, trial.at(0).pose(network)))
+  }
+
+  for _ in 0..100 {
+    place = in_row(scene, rng.below(2), rng.between(290_000, 310_000))
+    driver = with_offset(place, rng.between(-8000, 8000))
+    still = Sweep.between(driver.pose(network), driver.pose(network))
+    ticks = path.count(step => first_touch(step, still) is not none)
+    if 1 <= ticks <= 5 and scene.all_could_stop(driver) { return driver }
+  }
+
+  none
+}
+
+test "a car that's changing lanes at any corner never drives into a standing driver" (seed: u32) {
+  set_time_limit(120s)
+  for at in 0..10 { expect_spared_at_corner(seed +% u32(at)) }
 }
