@@ -110,6 +110,8 @@
 - The slide pauses while a car is alongside in the new lane, which is with 0.5 m or less between their
   bumpers, and during the halt after a contact. It pauses too if the rest of it would come within 0.25 m of a
   driver in any lane. None starts when it would be paused.
+- If its offset would swing it into a standing driver at a corner, it brakes at 9 m/s², at the last moment. If
+  that wouldn't be enough, the slide pauses too.
 - Where lanes are over 4.6 m apart, a driver can be between them and in neither. To a car that's changing into
   either, that driver counts for the safe gap, and is followed.
 - Within 7 m of a sharp corner, a car that's changing lanes counts as longer at each end, by as much as the

@@ -9,6 +9,7 @@ import ./motion { Motion, fits }
 import ./road { Place, Pose, Road }
 import ./route { Leg, Occupant, Sighting, half_length, sight }
 import ./units { Micrometers, in_meters, in_micrometers, meter }
+import ./footprint { Sweep }
 
 // Following a driver by lane leaves 2 m, which is enough if the touch is only this much nearer.
 const following_slack = meter
@@ -19,8 +20,8 @@ data Driver { car: Size, pose: Pose, places: List<Place> }
 // A part of a lane in which a car would touch the driver.
 data Block { lane: Size, span: Span, driver: Driver }
 
-// They're in road order.
-pub type Blocks { all: List<Block> }
+// The blocks are in road order.
+pub type Blocks { standing: List<Driver>, all: List<Block> }
 
 // The drivers' cars are those from `first` on. One that's crawling counts as standing, or else the
 // cars would move off into it as soon as it stirred.
@@ -45,7 +46,7 @@ pub fn Blocks.new(road: Road, cars: [Motion?], first: Size) -> Blocks {
   }
 
   all.sort_by(each => (each.lane, each.span.from))
-  Blocks { all }
+  Blocks { standing, all }
 }
 
 // The nearest driver who is in the way of this route, and isn't seen there as an occupant.
@@ -63,6 +64,16 @@ pub fn Blocks.is_last_chance(self, own: Occupant, legs: [Leg]) -> Bool {
   claim never panics
 
   not @ahead(legs, in_micrometers(driving.last_chance(in_meters(own.speed)))).is_empty()
+}
+
+// The drivers within this many meters of a car, unless it's touching them already.
+pub fn Blocks.around(self, car: Pose, distance: F64) -> List<Sweep> {
+  claim never panics
+
+  @standing
+    .filter(driver => (driver.pose.center - car.center).length() <= distance)
+    .map(driver => Sweep.still(driver.pose))
+    .filter(driver => not ground.overlaps([Sweep.still(car)], [driver]))
 }
 
 // `gap` is how far the car can go before it touches the driver.

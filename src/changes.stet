@@ -27,6 +27,7 @@ fn Traffic.pause_changes(
   now: Tick,
   cars: [Motion?],
   seen: Drivers,
+  blocked: Blocks,
   occupants: [Occupant],
   routes: [List<Leg>],
 ) {
@@ -39,11 +40,12 @@ fn Traffic.pause_changes(
   for at, each in occupants {
     if each.is_entering
         and cars.get(each.car) is some(some(motion))
-        and edit @plans.get(each.car) is some(own)
-        and edit own.change is some(change) {
-      change.is_paused = now < own.halted_until
+        and @plans.get(each.car)?.change is some(Change { side, .. }) {
+      is_paused = now < @plans[each.car].halted_until
         or gaps.has_alongside(road, occupants, each, routes[at])
         or seen.are_in_way(road, motion, each)
+        or @would_swing_into_driver(road, blocked, each.car, motion, side)
+      @plans[each.car].change = Change { side, is_paused }
     }
   }
 }
@@ -105,6 +107,7 @@ fn Traffic.opening(
         and (blocked.stray_ahead(wish.legs) is not some(driver)
           or gaps.is_enough(driver.gap, motion.speed, driver.speed))
         and not seen.are_in_way(road, motion, wish.there)
+        and not @would_swing_into_driver(road, blocked, car, motion, side)
         and @may_pull_out(road, occupants, own, motion, wish) {
       return (side, wish.there)
     }

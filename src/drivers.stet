@@ -70,7 +70,7 @@ pub fn Drivers.are_in_way(self, road: Road, car: Motion, there: Occupant) -> Boo
   slide = Sweep.between(start, road.lane(there.lane).pose(there.along, 0))
   @poses.any(driver => {
     slide.travel.dot(driver.center - start.center) > 0.0
-      and footprint.first_touch(slide, Sweep.between(driver, driver), slide_margin) is not none
+      and footprint.first_touch(slide, Sweep.still(driver), slide_margin) is not none
   })
 }
 

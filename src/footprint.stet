@@ -12,6 +12,8 @@ pub fn Sweep.between(start: Pose, end: Pose) -> Sweep {
   Sweep { start, travel: end.center - start.center }
 }
 
+pub fn Sweep.still(pose: Pose) -> Sweep { Sweep.between(pose, pose) }
+
 // Where the car's center is after this fraction of the period.
 pub fn Sweep.center_at(self, fraction: F64) -> Point { @start.center + @travel.scale(fraction) }
 

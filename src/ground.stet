@@ -92,7 +92,7 @@ pub fn spans_touching(lane: Lane, other: Pose) -> List<Span> {
 
   if not lane.may_come_within(reach, other.center) { return [] }
 
-  still = Sweep.between(other, other)
+  still = Sweep.still(other)
   runs_meeting(lane, still).filter_map(run => {
     start = run.sweep.start
     backward = Sweep.between(Pose { ..start, center: run.sweep.center_at(1.0) }, start)

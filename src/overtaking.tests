@@ -657,7 +657,7 @@ fn grazed_place(scene: scenes.Scene, edit rng: random.Rng) -> Motion? {
   for _ in 0..100 {
     place = in_row(scene, rng.below(2), rng.between(290_000, 310_000))
     driver = with_offset(place, rng.between(-8000, 8000))
-    still = Sweep.between(driver.pose(network), driver.pose(network))
+    still = Sweep.still(driver.pose(network))
     ticks = path.count(step => first_touch(step, still) is not none)
     if 1 <= ticks <= 5 and scene.all_could_stop(driver) { return driver }
   }
@@ -668,4 +668,8 @@ fn grazed_place(scene: scenes.Scene, edit rng: random.Rng) -> Motion? {
 test "a car that's changing lanes at any corner never drives into a standing driver" (seed: u32) {
   set_time_limit(120s)
   for at in 0..10 { expect_spared_at_corner(seed +% u32(at)) }
+}
+
+test "nor does one that comes to rest just over the corner, or ends its slide there" {
+  expect_spared_at_corner(each(87, 1339))
 }

@@ -97,9 +97,7 @@ test "cars go by as usual, if a driver is over 2.3 m out and they clear by 0.5 m
     alone.tick()
     for id in 0..16 {
       pose = alone.at(id).pose(alone.world.road)
-      if first_touch(Sweep.between(pose, pose), Sweep.between(spot, spot), 0.5) is not none {
-        return
-      }
+      if first_touch(Sweep.still(pose), Sweep.still(spot), 0.5) is not none { return }
     }
   }
 

@@ -1,15 +1,16 @@
 // Drives the computer cars. Each has its own pace and its own route.
 must only panic explicitly
 
-part changes
+part changes, swings
 
 import splitmix
 import ./blocks { Blocks }
 import ./courtesy { Offer }
 import ./drivers { Drivers }
 import ./driving { Obstacle }
-import ./footprint { car_length }
+import ./footprint { Sweep, car_length }
 import ./gaps
+import ./ground
 import ./junctions { Wait }
 import ./motion { Acceleration, Motion, Speed, fits }
 import ./plan { Change, Plan }
@@ -123,7 +124,7 @@ pub fn Traffic.steer(edit self, road: Road, now: Tick, edit cars: [Motion?]) {
   }
 
   routes = occupants.map(each => @route(road, each, @exit(road, each.car, each.lane)))
-  @pause_changes(road, now, cars, seen, occupants, routes)
+  @pause_changes(road, now, cars, seen, blocked, occupants, routes)
   waits = junctions.waits(road, blocked, occupants, routes, @plans)
 
   // A car that's in two lanes goes by the one in which it has to be more careful.
@@ -161,7 +162,12 @@ pub fn Traffic.steer(edit self, road: Road, now: Tick, edit cars: [Motion?]) {
     invariant every id, was in old cars { coasting(cars[id]) == coasting(was) }
 
     if choice is some(acceleration) and cars.get(car) is some(some(motion)) {
-      cars[car] = Motion { ..motion, acceleration }
+      planned = Motion { ..motion, acceleration }
+      cars[car] = if @must_brake_in_change(road, blocked, car, planned) {
+        braking(motion)
+      } else {
+        planned
+      }
     }
   }
 }

@@ -1,0 +1,75 @@
+// Keeps a car that's changing lanes off a standing driver. At a corner, its offset swings it over
+// ground that's in neither lane, and that no block shows.
+part of traffic
+
+// In meters. A car can touch a driver who is this far beyond where it stops, as its offset may make
+// it jump by 10 m at a corner.
+const swinging_reach = 15.0
+
+// Whether a car that could stop short of every standing driver no longer could, if it began to
+// slide.
+fn Traffic.would_swing_into_driver(
+  self,
+  road: Road,
+  blocked: Blocks,
+  car: Size,
+  motion: Motion,
+  side: Side,
+) -> Bool {
+  proved require motion.is_on(road)
+  claim never panics
+
+  not @stops_clear(road, blocked, car, braking(motion), side)
+    and @stops_clear(road, blocked, car, braking(motion), none)
+}
+
+// After this next step, it has to be able to stop clear, whether or not its slide pauses.
+fn Traffic.must_brake_in_change(
+  self,
+  road: Road,
+  blocked: Blocks,
+  car: Size,
+  motion: Motion,
+) -> Bool {
+  proved require motion.is_on(road)
+  claim never panics
+
+  change = @plans.get(car)?.change else return false
+  not @stops_clear(road, blocked, car, motion, none)
+    or not (change.is_paused or @stops_clear(road, blocked, car, motion, change.side))
+}
+
+// Whether a car would touch no standing driver, if it took one step and then braked as hard as it
+// can. It slides toward `side` meanwhile, until it's in that lane.
+fn Traffic.stops_clear(
+  self,
+  road: Road,
+  blocked: Blocks,
+  car: Size,
+  motion: Motion,
+  side: Side?,
+) -> Bool {
+  proved require motion.is_on(road)
+  claim never panics
+
+  var last = motion, pose = motion.pose(road), sliding = side
+  near = blocked.around(pose, driving.last_chance(in_meters(motion.speed)) + swinging_reach)
+  if near.is_empty() { return true }
+
+  loop {
+    invariant last.is_on(road)
+
+    var next = last.stepped(road, @exit(road, car, last.lane))
+    if sliding is some(toward) { next = slide.stepped(road, next, toward) }
+    if next.offset == 0 { sliding = none }
+
+    reached = next.pose(road)
+    if ground.overlaps([Sweep.between(pose, reached)], near) { return false }
+    if next.speed <= 0 { return not ground.overlaps([Sweep.still(reached)], near) }
+    (last, pose) = (braking(next), reached)
+  }
+}
+
+fn braking(motion: Motion) -> Motion {
+  Motion { ..motion, acceleration: driving.emergency_stop(in_meters(motion.speed)) }
+}
