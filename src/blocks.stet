@@ -18,10 +18,13 @@ const following_slack = meter
 data Driver { car: Size, pose: Pose, places: List<Place> }
 
 // A part of a lane in which a car would touch the driver.
-data Block { lane: Size, span: Span, driver: Driver }
+data Block { span: Span, driver: Driver }
 
-// The blocks are in road order.
-pub type Blocks { standing: List<Driver>, all: List<Block> }
+pub type Blocks {
+  standing: List<Driver>,
+  by_lane: Map<Size, List<Block>>,  // in order along it
+  has_any: List<Bool>,              // for each lane, which saves most lookups
+}
 
 // The drivers' cars are those from `first` on. One that's crawling counts as standing, or else the
 // cars would move off into it as soon as it stirred.
@@ -36,17 +39,19 @@ pub fn Blocks.new(road: Road, cars: [Motion?], first: Size) -> Blocks {
     }
   }
 
-  var all = List<Block>()
+  var by_lane = Map<Size, List<Block>>(), has_any = List.filled(road.lanes.size, false)
   for id, lane in road.lanes {
     for driver in standing {
+      if not lane.may_come_within(ground.reach, driver.pose.center) { continue }
       for span in ground.spans_touching(lane, driver.pose) {
-        all.push(Block { lane: id, span, driver })
+        by_lane.get_or_insert(id, []).push(Block { span, driver })
+        has_any[id] = true
       }
     }
   }
 
-  all.sort_by(each => (each.lane, each.span.from))
-  Blocks { standing, all }
+  for _, edit blocks in by_lane { blocks.sort_by_int(each => each.span.from) }
+  Blocks { standing, by_lane, has_any }
 }
 
 // The nearest driver who is in the way of this route, and isn't seen there as an occupant.
@@ -93,9 +98,10 @@ fn Blocks.ahead(self, legs: [Leg], reach: Micrometers) -> List<Meeting> {
   var found = List<Meeting>(), behind = List<Size>()
   for leg in legs {
     if leg.distance > reach { break }
-    for block in @all[@all.partition_point(each => each.lane < leg.lane)..] {
+    if @has_any.get(leg.lane) != true { continue }
+    for block in @by_lane.get(leg.lane) else continue {
       gap = leg.distance + block.span.from
-      if block.lane != leg.lane or gap > reach { break }
+      if gap > reach { break }
       if leg.distance + block.span.to < 0 { continue }
 
       // A car drives away from a driver who has run into the back of it.

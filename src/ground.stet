@@ -10,7 +10,7 @@ import ./units { in_meters, in_micrometers, meter }
 const margin = 0.02
 
 // In meters. Cars whose centers are further apart than this don't touch, however they point.
-const reach = 5.0
+pub const reach = 5.0
 
 // Each segment's length is rounded down, so a lane with tiny ones is longer on the map, but by less
 // than this factor.
@@ -86,25 +86,37 @@ pub data Span { from: Position, to: Position, level: Position }
 // A distance from the start of a lane, which may be beyond either end.
 pub type Position = Int where -(1 << 60) <= it <= 1 << 60
 
-// Where a car in this lane would touch one that stands at `other`. There's one for each run.
+// Where a car in this lane would touch one that stands at `other`, in order.
 pub fn spans_touching(lane: Lane, other: Pose) -> List<Span> {
   claim never panics
 
-  if not lane.may_come_within(reach, other.center) { return [] }
+  var spans = List<Span>()
+  for run in runs_meeting(lane, Sweep.still(other)) {
+    span = run.span_touching(other) else continue
+    if edit spans.last() is some(last) and last.to >= span.from {
+      if last.level > last.to { last.level = span.level }
+      last.to = span.to
+    } else {
+      spans.push(span)
+    }
+  }
 
-  still = Sweep.still(other)
-  runs_meeting(lane, still).filter_map(run => {
-    start = run.sweep.start
-    backward = Sweep.between(Pose { ..start, center: run.sweep.center_at(1.0) }, start)
-    first = try footprint.first_touch(run.sweep, still, margin)
-    last = try footprint.first_touch(backward, still, margin)
-    length = in_meters(run.to - run.from)
-    some(Span {
-      from: run.from + in_micrometers(first.fraction * length),
-      to: run.to - in_micrometers(last.fraction * length),
-      level: run.from + in_micrometers((other.center - start.center).dot(start.direction)),
-    })
-  })
+  spans
+}
+
+fn Run.span_touching(self, other: Pose) -> Span? {
+  claim never panics
+
+  start = @sweep.start
+  backward = Sweep.between(Pose { ..start, center: @sweep.center_at(1.0) }, start)
+  first = try footprint.first_touch(@sweep, Sweep.still(other), margin)
+  last = try footprint.first_touch(backward, Sweep.still(other), margin)
+  length = in_meters(@to - @from)
+  Span {
+    from: @from + in_micrometers(first.fraction * length),
+    to: @to - in_micrometers(last.fraction * length),
+    level: @from + in_micrometers((other.center - start.center).dot(start.direction)),
+  }
 }
 
 // Two lanes side by side, or across a joint from each other, in which cars could touch.
@@ -113,6 +125,7 @@ pub fn too_close(road: Road) -> (LaneId, LaneId)? {
     own = Pair { right: LaneId(id), left: lane.neighbor(:left) else continue }
     if could_touch(road, own.right, own.left) { return (own.right, own.left) }
     for onward in own.within_reach(road) {
+      if onward == own { continue }
       if could_touch(road, own.right, onward.left) { return (own.right, onward.left) }
       if could_touch(road, own.left, onward.right) { return (own.left, onward.right) }
     }

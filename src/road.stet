@@ -276,7 +276,8 @@ pub fn Lane.is_straight(self, from: Size, to: Size) -> Bool {
 
 // A quick test, which rules out most lanes that are further than this many meters from the point.
 pub fn Lane.may_come_within(self, distance: F64, point: Point) -> Bool {
-  (point.max(@bounds.low).min(@bounds.high) - point).length_squared() <= distance * distance
+  @bounds.low.x - distance <= point.x <= @bounds.high.x + distance
+    and @bounds.low.y - distance <= point.y <= @bounds.high.y + distance
 }
 
 // Where the next corner is, or else the lane's end.
