@@ -100,12 +100,12 @@ fn Blocks.ahead(self, legs: [Leg], reach: Micrometers) -> List<Meeting> {
     if leg.distance > reach { break }
     if @has_any.get(leg.lane) != true { continue }
     for block in @by_lane.get(leg.lane) else continue {
-      gap = leg.distance + block.span.from
+      gap = max(leg.distance + block.span.from, 0)
       if gap > reach { break }
       if leg.distance + block.span.to < 0 { continue }
 
       // A car drives away from a driver who has run into the back of it.
-      if gap <= 0 and leg.distance + block.span.level < 0 { behind.push(block.driver.car) }
+      if gap == 0 and leg.distance + block.span.level < 0 { behind.push(block.driver.car) }
       if not behind.has(block.driver.car) { found.push(Meeting { driver: block.driver, gap }) }
     }
   }

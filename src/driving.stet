@@ -1,7 +1,7 @@
 // How hard a computer car accelerates or brakes. This is Treiber's Intelligent Driver Model, in
 // meters and seconds.
 import ./motion { Acceleration }
-import ./units { meter, ticks_per_second }
+import ./units { in_micrometers, meter, ticks_per_second }
 
 const best_acceleration = 1.5
 const gentle_braking = 2.0
@@ -35,7 +35,11 @@ pub fn acceleration(speed: F64, wanted_speed: F64, obstacles: [Obstacle]) -> Acc
   rounded(speed, eagerness - caution)
 }
 
-pub fn emergency_stop(speed: F64) -> Acceleration { rounded(speed, -hardest_braking) }
+const emergency_braking: Acceleration = -in_micrometers(hardest_braking)
+
+pub fn emergency_stop(speed: F64) -> Acceleration {
+  if speed > 0.0 { emergency_braking } else { 0 }
+}
 
 // The spare centimeter covers the tick on which the car comes to rest.
 fn stopping_distance(speed: F64) -> F64 { speed * speed / (2.0 * hardest_braking) + 0.01 }
