@@ -69,7 +69,17 @@ pub fn Scene.all_could_stop(self, driver: Motion) -> Bool {
   })
 }
 
-// For two minutes, two drivers each stand somewhere new about every 10 s. Nobody may be hit.
+// Whether a car is within its length of a fork, in a lane with no `junction`. README.md says that
+// nothing keeps computer cars apart there.
+fn Scene.is_on_bare_fork(self, id: Int) -> Bool {
+  lane = @world.road.lane(@at(id).lane)
+  lane.junction is none
+    and @at(id).along < 4500 * millimeter
+    and lane.previous.any(each => @world.road.lane(each).next.size > 1)
+}
+
+// For two minutes, two drivers each stand somewhere new about every 10 s. Neither may be hit, and
+// stopping for them mustn't make the cars hit each other.
 pub fn expect_drivers_are_spared(file: [u8], seed: u32) {
   var scene = Scene(file), rng = random.new(seed)
   while scene.world.tick < 2 * minute {
@@ -78,6 +88,10 @@ pub fn expect_drivers_are_spared(file: [u8], seed: u32) {
       if scene.all_could_stop(driver) { scene.drive(rng.below(2), driver) }
     }
 
-    scene.tick()
+    for verdict in scene.world.advance() {
+      (first, other) = verdict.contact.cars
+      expect other < scene.count()
+        and (scene.is_on_bare_fork(first) or scene.is_on_bare_fork(other))
+    }
   }
 }

@@ -47,6 +47,10 @@ test "a car that has room to stop never drives into a standing driver" (seed: u3
   expect_drivers_are_spared(slip.replace("[1, 2]", `[1, 2], "cars": 25`), seed)
 }
 
+test "nor does one when the queue for a slip road reaches back to its fork" {
+  expect_drivers_are_spared(slip.replace("[1, 2]", `[1, 2], "cars": 25`), 4_294_967_295)
+}
+
 test "a car stops for a driver who turns up at the last moment, if it can at 9 m/s²" {
   // The car would touch at 85.8 m, and needs 3.6 m to stop after its next step.
   var scene = Scene(ramp)
