@@ -75,6 +75,23 @@ fn nearest(others: [Car], own: Car, row: Int, way: Int) -> Car? {
     .min_by(each => way * each.x)
 }
 
+// The standing drivers whom a car in this row would come within 2 cm of. Each is put that much
+// nearer.
+fn Highway.in_way(self, others: [Car], own: Car, row: Int) -> List<Car> {
+  others
+    .filter(each => each.is_driver and each.speed < 3 * meter and each.x >= own.x)
+    .filter(each => (each.y - row * 3_500_000).abs() <= 1_820_000)
+    .map(each => Car { ..each, x: each.x - 20 * millimeter })
+    .filter(each => each.x - 4_500_000 <= @end(row))
+}
+
+// The nearest of those who aren't in the row, as they're just beyond its end.
+fn Highway.stray(self, others: [Car], own: Car, row: Int) -> Car? {
+  copy try @in_way(others, own, row)
+    .filter(each => not each.rows.has(row) and each.x - own.x <= 299 * meter)
+    .min_by(each => each.x)
+}
+
 fn Highway.end(self, row: Int) -> Int {
   @cuts[if @goes_on[row] { 7 } else { 6 }] * meter
 }
@@ -126,6 +143,8 @@ fn Highway.choice(self, others: [Car], id: Int, own: Car) -> Int {
 
     if @wants(others, id, own, side)
         and not is_blocked
+        and (@stray(others, own, row) is not some(driver)
+          or is_safe(own, Car { ..driver, speed: 0 }))
         and (nearest(others, own, row, 1) is not some(ahead) or is_safe(own, ahead))
         and (nearest(others, own, row, -1) is not some(behind) or is_safe(behind, own))
         and (nearest(computer_cars, own, row, 1) is not some(ahead) or can_stop(own, ahead))
@@ -168,7 +187,18 @@ fn all_but(cars: [Car?], id: Int) -> List<Car> {
 
 // What a car that's in one row does when it isn't letting another in.
 fn Highway.usual_acceleration(self, others: [Car], id: Int, own: Car, lane: road.Lane) -> Int {
+  // It could no longer stop for a standing driver, if it sped up for another tick.
+  faster = in_meters(own.speed) + 0.03
+  needed = faster * 0.02 + faster * faster / 18.0 + 0.01
+  if @in_way(others, own, own.row).any(each => in_meters(each.x - own.x - 4_500_000) <= needed) {
+    return if own.speed > 0 { -9 * meter } else { 0 }
+  }
+
   var obstacles = List<Obstacle>()
+  if @stray(others, own, own.row) is some(driver) {
+    obstacles.push(Obstacle { gap: in_meters(driver.x - own.x - 4_500_000), speed: 0.0 })
+  }
+
   leader = nearest(others, own, own.row, 1)
   beyond = nearest(others.filter(each => not each.is_driver), own, own.row, 1)
   for ahead in [leader, if lane.has_neighbor() { beyond } else { none }].filter_map(each => each) {
