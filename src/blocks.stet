@@ -4,12 +4,12 @@ must only panic explicitly
 
 import ./drivers { crawling_speed }
 import ./driving
+import ./footprint { Sweep }
 import ./ground { Span }
 import ./motion { Motion, fits }
 import ./road { Place, Pose, Road }
 import ./route { Leg, Occupant, Sighting, half_length, sight }
 import ./units { Micrometers, in_meters, in_micrometers, meter }
-import ./footprint { Sweep }
 
 // Following a driver by lane leaves 2 m, which is enough if the touch is only this much nearer.
 const following_slack = meter

@@ -88,10 +88,9 @@ pub fn expect_drivers_are_spared(file: [u8], seed: u32) {
       if scene.all_could_stop(driver) { scene.drive(rng.below(2), driver) }
     }
 
-    for verdict in scene.world.advance() {
-      (first, other) = verdict.contact.cars
-      expect other < scene.count()
-        and (scene.is_on_bare_fork(first) or scene.is_on_bare_fork(other))
-    }
+    hit = scene.world.advance().map(verdict => verdict.contact.cars)
+    expect hit.all(((first, other)) => {
+      other < scene.count() and (scene.is_on_bare_fork(first) or scene.is_on_bare_fork(other))
+    })
   }
 }
