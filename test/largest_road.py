@@ -1,5 +1,5 @@
 #!/usr/bin/env python3
-"""Runs the built server at its limits: 32 drivers and 5,000 computer cars, in a city and on two rings."""
+"""Runs the built server at its limits: 32 drivers and 5,000 computer cars, in two cities and on two rings."""
 import json
 import math
 import os
@@ -11,22 +11,23 @@ sys.dont_write_bytecode = True
 from support.harness import ADDRESS, poll_until, server, start, token
 from simulator import METER, Motion, Road, Simulator
 
-CARS, SEATS, SIDE, BLOCK_MM = 5000, 32, 12, 500_000
+CARS, SEATS = 5000, 32
 SECONDS = int(os.environ.get("LOAD_SECONDS", 5))
 
 
-def city():
+def city(side=12, block_mm=500_000):
     """Two-way streets come first, and then a lane for each way through each junction."""
-    corners = [(x, y) for x in range(SIDE) for y in range(SIDE)]
+    corners = {(x, y): x * side + y for x in range(side) for y in range(side)}
     ways = [(1, 0), (0, 1), (-1, 0), (0, -1)]
     streets = [((x, y), (dx, dy)) for x, y in corners for dx, dy in ways if (x + dx, y + dy) in corners]
+    numbers = {street: index for index, street in enumerate(streets)}
 
     def point(corner, way, ahead):
         (x, y), (dx, dy) = corner, way
-        return [x * BLOCK_MM + dx * ahead + dy * 1750, y * BLOCK_MM + dy * ahead - dx * 1750]
+        return [x * block_mm + dx * ahead + dy * 1750, y * block_mm + dy * ahead - dx * 1750]
 
     lanes = [
-        {"points_mm": [point(corner, way, 10_000), point(corner, way, BLOCK_MM - 10_000)], "next": []}
+        {"points_mm": [point(corner, way, 10_000), point(corner, way, block_mm - 10_000)], "next": []}
         for corner, way in streets
     ]
     for car in range(CARS):
@@ -35,11 +36,11 @@ def city():
     for index, ((x, y), (dx, dy)) in enumerate(streets):
         corner = (x + dx, y + dy)
         for way in [(dx, dy), (dy, -dx), (-dy, dx)]:
-            if (corner, way) in streets:
-                onward = streets.index((corner, way))
+            if (corner, way) in numbers:
+                onward = numbers[corner, way]
                 points = [lanes[index]["points_mm"][1], lanes[onward]["points_mm"][0]]
                 lanes[index]["next"].append(len(lanes))
-                lanes.append({"points_mm": points, "next": [onward], "junction": corners.index(corner)})
+                lanes.append({"points_mm": points, "next": [onward], "junction": corners[corner]})
     return {"lanes": lanes}
 
 
@@ -120,6 +121,10 @@ def run(path, lanes, stride, offset=-3 * METER, along=200 * METER, from_tick=0, 
 
 
 run("city.json", city(), stride=16)
+
+# This has nearly the most lanes allowed, and well over 100 junctions within 300 m of most places.
+run("old-town.json", city(side=62, block_mm=40_000), stride=150, offset=-2 * METER, along=2 * METER)
+
 motions = run("motorway.json", motorway(), stride=4)
 assert sum(each.lane % 2 == 0 for each in motions) > CARS / 10, "too few cars have changed lanes"
 
