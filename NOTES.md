@@ -66,9 +66,10 @@
 - A driver can be in only the reported lane and those that `left` joins to it, whatever the offset.
 - A standing driver is in a computer car's way if, by keeping to its route, it would come within about 2 cm on
   the map. The car sees that from 300 m, in a junction too, and stops 2 m short of touching.
-- If that driver is in its lane, but beyond another car, it follows that one until its last chance to stop at 9 m/s².
-- If not, the driver counts as a car that stands in its lane: for room beyond a junction, for holding it up, and
-  for the safe gap ahead in a lane that it would change into.
+- One who is in its way from outside its lane counts as a car that stands there: for room beyond a junction, for
+  holding it up, and for the safe gap ahead in a lane that it would change into.
+- One who is in its lane is followed as any car is. If another car hides that driver, it brakes at 9 m/s² at its
+  last chance to stop.
 - A computer car enters a junction only if it has room: it could stop wholly clear of it, behind the cars
   that are in the lane beyond or on their way into it. Drivers' cars count, and an empty lane always has
   room. Otherwise it waits short of the junction, and holds up only the cars behind it.

@@ -43,8 +43,9 @@ that cars always clear each other by 5 cm. **Other lanes, such as oncoming ones,
 
 ## Junctions
 A computer car enters a junction only when it has room beyond, and cars go in the order in which they
-stopped. One that has had no room for 10 s takes another turn. NOTES.md has the exact rules. These
-limits are left:
+stopped. One that has had no room for 10 s takes another turn. They give way to a driver who is nearer, by
+any turn, until that driver has turned off or has the tail out of the junction. NOTES.md has the exact rules.
+These limits are left:
 - **Traffic with nowhere to go may stop for good:** at a dead end, or where full lanes lead only into each
   other. A lane holds about one car for each 6.5 m, so one under 13 m is full with a single car.
 - A car changes its turn only at the end of a lane that leads into a junction. At a fork inside one, or
@@ -64,8 +65,6 @@ its lane. A driver counts in every lane within 2.3 m. NOTES.md has the exact rul
   the lanes part, or one in a queue within 7 m of a corner of over about 45°.
 - At speed, a change needs a long run before such a joint: about 60 m at 50 km/h, and 140 m at 100 km/h.
 - A driver who stays alongside keeps a car astride both lanes, and it blocks both.
-- A driver is seen only in the lane that was reported, and those that `left` joins to it. So one who reports a
-  junction's lane with an offset of over 2.3 m isn't seen, and nor is one who strays over from an oncoming lane.
 - A car points along its lane as it slides. At a corner, its offset makes it jump on the map, by up to 5 m at a
   right angle. So draw bends with many points.
 - Cars side by side go through a junction one at a time, as any two do that take different lanes of it.
@@ -84,6 +83,20 @@ each way in stops. This slows the open lane. NOTES.md has the exact rules. These
 - Just past a fork, cars that turn off don't stop for it, but they still count against its gap.
 - A junction's cars don't foresee that one beyond it will stop to let a car in. So they may stand in the junction
   until that one drives on.
+
+## Standing drivers
+A computer car stops short of a standing driver whom it would touch by going on, whatever that driver's lane
+and offset, and even if it's already in a junction. It brakes at up to 9 m/s², and may overtake as usual. A
+driver counts as standing at under 3 m/s. NOTES.md has the exact rules. These limits are left:
+- A faster driver is seen only in the lane that was reported, and those that `left` joins to it. So one who is over
+  2.3 m from those isn't seen, and nor is one who strays over from an oncoming lane.
+- A car that would miss a driver who is out of its lane doesn't slow down, however narrowly it misses.
+- At a sharp corner a car's nose and tail swing wide, so a driver who pulls over there can block the lane.
+
+## Other limits
+- **A late report can bring a verdict for a crash that didn't happen,** above all at a fork. Until the report
+  arrives, the server carries the driver on as predicted, which is into the first lane in `next`.
+- A computer car may enter a slower lane above its speed limit.
 
 ## Tolerances
 | The other car is | Along the road | Sideways | Speed |
@@ -111,6 +124,7 @@ state that the server can be in. They assume that Stet's libraries work as docum
 | 10, 11 | When a lane is picked for a change, no car that's listed in that lane is within 2 m of the bumpers. A gap is judged safe just when it meets the formula in NOTES.md, and then a follower at up to 200 km/h has room to stop if both are going forward and brake at 9 m/s². A computer car's offset changes only in a lane change that isn't paused: by 2 cm a tick, or back to 0. | Which lanes each car is listed in, which cars the gap is measured to, what a car wants, when a slide pauses, when and where it ends, and that a follower does brake. So the rules as a whole are tested: against a slow model of when a change starts, on generated loops with drivers in the way, and in a town for half an hour. |
 | 12 | The proofs of rules 1 to 9 cover cars that are changing lanes. | Rule 2 is also tested on a two-lane ring, over a lossy link. |
 | 13, 14 | Only another computer car is picked to let one in, and only if it's measured to be within 300 m, with room to stop 5 m short at 3 m/s². The search of any one lane finds the nearest such car. Letting in never asks it to brake harder than that. None is picked until some car, anywhere on the road, is recorded as having stood for 10 s. | **That a waiting car is let in at all.** That takes timing its stand, knowing which lane it wants, searching the right lanes, measuring the distances, picking among the cars that are found, and stopping the one that's picked. Nor is it proved that the other cars move as before. So the rules as a whole are tested: against the slow model, on generated loops with a parked driver, on rings for 10 minutes, and against recordings of the traffic from before there was letting in. |
+| 15 to 17 | Nothing, except that a tick doesn't panic, as below. | Which bends are refused is tested against a slow model, and cars pass each other on the accepted ones at up to 200 km/h. Stopping is tested with drivers who stand at generated places in junctions, towns, loops and corners. Traffic with no drivers is compared with recordings. |
 
 Each update is proved to be addressed to its own driver's session. Its bytes, reading a request from
 bytes, the socket and the clock are only tested. So are the computer cars' driving, and the errors for a
@@ -131,6 +145,10 @@ tick over its 20. So can letting in: for the few seconds in which 2,500 cars wer
 tick took 21 to 33 ms. If all 32 stay connected but acknowledge no cars, the traffic slows to about a quarter
 speed. A flood can crowd out simulators' datagrams, and reading it holds up a tick by about 5 ms.
 
+Looking out for 32 standing drivers adds about 0.5 ms to those ticks. It adds 4 to 6 ms in a town of 60,000
+lanes, and about 9 ms on lanes with a point every centimeter. Two lanes side by side with a million points
+between them take about 7 s to check at the start.
+
 ## The code
 | In src/ | Job |
 |-|-|
@@ -139,6 +157,8 @@ speed. A flood can crowd out simulators' datagrams, and reading it holds up a ti
 | view, belief, tolerance, survey | what each simulator shows, and when to correct it |
 | world, reports, motion, road, units | where the cars really are |
 | referee, contact, footprint | collisions |
+| ground | the ground that a car covers in its lane, and which lanes are too close |
 | traffic, plan, route, junctions, room, driving | the computer cars |
 | changes, gaps, slide, drivers | their lane changes, and the lanes that they see a driver in |
 | courtesy | which of them lets a waiting car in |
+| blocks, swings | stopping short of a standing driver, in a lane and during a change |
