@@ -69,13 +69,14 @@ pub fn Scene.all_could_stop(self, driver: Motion) -> Bool {
   })
 }
 
-// Whether a car is within its length of a fork, in a lane with no `junction`. README.md says that
+// Whether a car is just past a fork at which some turn has no `junction`. README.md says that
 // nothing keeps computer cars apart there.
 fn Scene.is_on_bare_fork(self, id: Int) -> Bool {
-  lane = @world.road.lane(@at(id).lane)
-  lane.junction is none
-    and @at(id).along < 4500 * millimeter
-    and lane.previous.any(each => @world.road.lane(each).next.size > 1)
+  network = @world.road
+  @at(id).along < 5 * meter and network.lane(@at(id).lane).previous.any(stem => {
+    turns = network.lane(stem).next
+    turns.size > 1 and turns.any(turn => network.lane(turn).junction is none)
+  })
 }
 
 // For two minutes, two drivers each stand somewhere new about every 10 s. Neither may be hit, and

@@ -47,8 +47,8 @@ test "a car that has room to stop never drives into a standing driver" (seed: u3
   expect_drivers_are_spared(slip.replace("[1, 2]", `[1, 2], "cars": 25`), seed)
 }
 
-test "nor does one when the queue for a slip road reaches back to its fork" {
-  expect_drivers_are_spared(slip.replace("[1, 2]", `[1, 2], "cars": 25`), 4_294_967_295)
+test "nor does one when a car has to stop just past a slip road's fork" {
+  expect_drivers_are_spared(slip.replace("[1, 2]", `[1, 2], "cars": 25`), each(4_294_967_295, 3599))
 }
 
 test "a car stops for a driver who turns up at the last moment, if it can at 9 m/s²" {
