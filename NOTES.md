@@ -1,12 +1,5 @@
 # Notes
 
-## Open questions
-- **Does a car stop for a standing driver who reported another road's lane?** The ticket says that this needs no
-  change, but a car's route may come round to any lane, and rule 16 then covers it. So a car stops for every
-  standing driver whom it would touch, even one from an oncoming lane or on a bridge.
-- **How slow is a standing driver?** At 0.1 m/s, cars would move off into a driver who began to creep away. So
-  it's taken to be under 3 m/s. A faster driver is seen only by lane.
-
 ## Rules that must always hold
 1. On any tick when the prediction that my simulator acknowledged is outside its tolerance, it's
    sent a correction.
@@ -64,6 +57,8 @@
 - A driver is in the lane that was reported if its center line is within 2.3 m of the car's center. On lanes
   side by side, a driver is in every one that's so near. That goes for junctions' rules too.
 - A driver can be in only the reported lane and those that `left` joins to it, whatever the offset.
+- A driver counts as standing at under 3 m/s.
+- A computer car stops for any standing driver whom it would touch, whatever lane that driver reported.
 - A standing driver is in a computer car's way if, by keeping to its route, it would come within about 2 cm on
   the map. The car sees that from 300 m, in a junction too, and stops 2 m short of touching.
 - One who is in its way from outside its lane counts as a car that stands there: for room beyond a junction, for
