@@ -265,6 +265,22 @@ test "a verdict is still sent to one driver, whoever else acknowledges it" {
   })
 }
 
+test "the log has each verdict, and names a driver who has timed out" {
+  with_server(() => {
+    since = checkpoint()
+    var ann = join("ann")
+    bo = join("bo")
+    while ann.tick < 18 { _ = ann.exchange([]) }
+    ann.tell(Client { ..ann, tick: 28 }.report(motion(100, 20)))
+    _ = bo.ask(Client { ..bo, tick: 28 }.report(motion(110)))
+    expect since.was_logged("verdict 1 on tick 42: cars 0 and 1 at 20000 mm/s, striker first")
+    expect not since.was_logged("timed out")
+
+    _ = tasks.sleep(4s)
+    expect since.was_logged(`"bo" timed out`)
+  })
+}
+
 test "all of a tick's corrections are sent on that tick, however many datagrams they take" {
   busy_road = `{"lanes":[{"points_mm":[[0,0],[5000000,0]],"cars":200}]}`
   with_server(busy_road, () => {
@@ -500,6 +516,41 @@ test "a bend at which cars side by side could touch is refused, with both lanes 
   expect road_error(file).ends_with(
     "cars in {lanes} could touch, so draw the bend with more points or the lanes further apart"
   )
+}
+
+const flyover: [u8] = embed "../test/roads/refused/flyover.json"
+
+fn expect_accepted(file: Str) {
+  with_server(file, () => { _ = greet("ann", "ann", 1, file) })
+}
+
+test "lanes side by side are refused if they loop round and cross, but not if they stop short" {
+  expect road_error(flyover).contains("cars in lane 0 and lane 1 could touch")
+  expect_accepted(flyover.utf8_lossy().replace("-100000]]", "50000]]"))
+}
+
+fn short_lanes(count: Int) -> Text {
+  `{"lanes":[` + List.filled(count, `{"points_mm":[[0,0],[10000,0]]}`).join(",") + "]}"
+}
+
+test "a road may have 65,536 lanes, and no more" {
+  expect_accepted(short_lanes(65_536))
+  expect road_error(short_lanes(65_537)).ends_with("there must be from 1 to 65,536 lanes")
+}
+
+test "a missing road file stops the server before it listens, and the file is named" {
+  scenarios.run(main, autostart: false, settings: ["TOKENS=ann:{token_of("ann")}"], () => {
+    server = start_command("--listen 127.0.0.1:8090 --road nowhere.json")
+    expect server.wait_for_exit(1s) == 2 and server.stdout().is_empty()
+    expect server.stderr().contains("nowhere.json")
+  })
+}
+
+test "a server whose port is in use exits with 1, and doesn't say that it's listening" {
+  with_server(() => {
+    other = start_command("--listen 127.0.0.1:8090 --road road.json")
+    expect other.wait_for_exit(1s) == 1 and other.stdout().is_empty()
+  })
 }
 
 test "the server starts with lanes that are 2.5 m or 5 m apart" {

@@ -109,3 +109,33 @@ test "cars go by as usual, if a driver is over 2.3 m out and they clear by 0.5 m
   scene.run_until(20 * second)
   expect scene.digest == alone.digest
 }
+
+// Lane 0 runs east for 400 m, with one car. Lane 1 is 3.5 m from it, and runs west.
+const two_way = `{"lanes":[{"points_mm":[[0,0],[400000,0]],"cars":1},`
+  + `{"points_mm":[[400000,3500],[0,3500]]}]}`
+
+test "a car stops for a driver who stands in its way, and reported the oncoming lane" {
+  var scene = Scene(two_way)
+  scene.drive(0, parked(1, 60_000, 3500))
+  scene.run_until(30 * second)
+  expect scene.at(0).speed == 0 and 333 * meter < scene.at(0).along < 334 * meter
+}
+
+test "a driver at 2.99 m/s counts as standing, and is followed from another lane" {
+  var scene = Scene(two_way)
+  scene.drive(0, Motion { ..parked(1, 150_000, 3500), speed: -2_990_000 })
+  scene.run_until(30 * second)
+  expect (scene.at(0).speed - 3 * meter).abs() < meter / 5
+}
+
+test "a driver at 3 m/s isn't standing, and so isn't seen from another lane" {
+  var scene = Scene(two_way)
+  scene.drive(0, Motion { ..parked(1, 150_000, 3500), speed: -3 * meter })
+  scene.run_until(11 * second)
+  var hit = List<(u16, u16)>()
+  for _ in 0..second {
+    hit += scene.world.advance().map(verdict => verdict.contact.cars)
+  }
+
+  expect hit == [(0, 1)]
+}

@@ -442,6 +442,17 @@ test "cars from both ends get through junctions that touch, however long they ar
   expect List.filled_by(4, car => bridge.at(car).lane) == [3, 3, 7, 7]
 }
 
+test "a car stops short of a junction that has no way out, but drives into any other dead end" {
+  (fields, lane_reached, along) = each((`"junction": 0`, 0, 95), (`"next": []`, 1, 15))
+  var junction = Watch(road_file([
+    along_x(0, 100_000, `"cars": 1, "next": [1]`),
+    along_x(100_000, 120_000, fields),
+  ]))
+  junction.run_until(minute)
+  expect junction.at(0).lane == u16(lane_reached) and junction.at(0).speed == 0
+  expect along * meter < junction.at(0).along < (along + 1) * meter
+}
+
 test "whatever drivers do in a town, computer cars don't collide, and move on once they've left" (
   seed: u32,
 ) {
