@@ -10,12 +10,20 @@ import ./world { World }
 pub const second = 50
 pub const minute = 60 * second
 
-// Traffic that must have no verdict. `digest` is a hash of every computer car's motion so far.
-pub data Scene { world: World, digest: u64 = 0 }
+// What's been seen of a computer car. `stood` is how many ticks it has stood on end.
+pub data Record { stood: Int = 0, longest_stand: Int = 0, traveled: Int = 0 }
 
-pub fn Scene.new(file: [u8]) -> Scene { Scene { world: World.new(road.parse(file), 2) } }
+// Traffic with seats for three drivers. There's a record for each computer car, and `digest` is a
+// hash of all their motions so far.
+pub data Scene { world: World, records: List<Record>, digest: u64 = 0 }
 
-pub fn Scene.count(self) -> Int { Int(@world.car_of(0)) }
+pub fn Scene.new(file: [u8]) -> Scene {
+  world = World.new(road.parse(file), 3)
+  Scene { records: List.filled(world.car_of(0), Record {}), world }
+}
+
+// How many computer cars there are.
+pub fn Scene.count(self) -> Int { @records.size }
 
 pub fn Scene.at(self, id: Int) -> Motion { @world.cars[id] else panic("it's on the road") }
 
@@ -26,18 +34,57 @@ pub fn Scene.put(edit self, id: Int, motion: Motion) {
 
 pub fn Scene.drive(edit self, seat: Int, motion: Motion) { @put(@count() + seat, motion) }
 
-pub fn Scene.tick(edit self) {
-  expect @world.advance() == []
+pub fn Scene.leave(edit self, seat: Int) { @world.remove(@world.car_of(seat)) }
+
+// Runs a tick, and returns the two cars of each verdict.
+pub fn Scene.advance(edit self) -> List<(u16, u16)> {
+  before = copy @world.cars
+  verdicts = @world.advance()
   for id in 0..@count() {
-    Motion { lane, along, offset, speed, acceleration } = @at(id)
-    for number in [Int(lane), along, offset, speed, acceleration] {
-      @digest = splitmix.mix(@digest ^ u64.wrap(number))
-    }
+    if before[id] is not none { @record(id) }
   }
+
+  verdicts.map(verdict => verdict.contact.cars)
 }
+
+fn Scene.record(edit self, id: Int) {
+  Motion { lane, along, offset, speed, acceleration } = @at(id)
+  for number in [Int(lane), along, offset, speed, acceleration] {
+    @digest = splitmix.mix(@digest ^ u64.wrap(number))
+  }
+
+  edit record = @records[id]
+  record.stood = if speed < meter / 10 { record.stood + 1 } else { 0 }
+  record.longest_stand = max(record.longest_stand, record.stood)
+  record.traveled += speed / second
+}
+
+// Runs a tick that must have no verdict.
+pub fn Scene.tick(edit self) { expect @advance() == [] }
+
+// Runs a tick on which a driver may be hit, but computer cars mustn't hit each other.
+pub fn Scene.rough_tick(edit self) { expect @advance().all(((_, other)) => other >= @count()) }
 
 pub fn Scene.run_until(edit self, tick: Int) {
   while @world.tick < tick { @tick() }
+}
+
+// Whether the car's center is in a junction.
+pub fn Scene.is_in_junction(self, id: Int) -> Bool {
+  @world.road.lane(@at(id).lane).junction is not none
+}
+
+// Counting from now, no car may stand for over `longest_stand` ticks, or for over 20 s in a
+// junction.
+pub fn Scene.expect_flow(edit self, until: Int, longest_stand: Int) {
+  for edit record in @records { record.stood = 0 }
+  while @world.tick < until {
+    @tick()
+    for id, record in @records {
+      expect record.stood <= longest_stand
+      if @is_in_junction(id) { expect record.stood <= 20 * second and @at(id).offset == 0 }
+    }
+  }
 }
 
 pub fn parked(lane: Int, along_mm: Int, offset_mm: Int = 0) -> Motion {
@@ -89,8 +136,7 @@ pub fn expect_drivers_are_spared(file: [u8], seed: u32) {
       if scene.all_could_stop(driver) { scene.drive(rng.below(2), driver) }
     }
 
-    hit = scene.world.advance().map(verdict => verdict.contact.cars)
-    expect hit.all(((first, other)) => {
+    expect scene.advance().all(((first, other)) => {
       other < scene.count() and (scene.is_on_bare_fork(first) or scene.is_on_bare_fork(other))
     })
   }

@@ -87,7 +87,7 @@ test "a car that's been hit drives on if the driver stays behind it, but not if 
   var scene = Scene(town)
   scene.put(1, parked(0, 259_900))
   scene.drive(0, parked(0, driver_mm))
-  expect scene.world.advance().size == 1
+  expect scene.advance().size == 1
   scene.run_until(10 * second)
   expect (scene.at(1).along > 270 * meter) == goes
 }
@@ -133,9 +133,6 @@ test "a driver at 3 m/s isn't standing, and so isn't seen from another lane" {
   scene.drive(0, Motion { ..parked(1, 150_000, 3500), speed: -3 * meter })
   scene.run_until(11 * second)
   var hit = List<(u16, u16)>()
-  for _ in 0..second {
-    hit += scene.world.advance().map(verdict => verdict.contact.cars)
-  }
-
+  for _ in 0..second { hit += scene.advance() }
   expect hit == [(0, 1)]
 }

@@ -1,9 +1,7 @@
 // These tests watch the computer cars from outside, and use none of the code that drives them.
 import random
 import ./roads
-import ./scenes
-import ./world { World }
-import ./reports
+import ./scenes { Scene, minute, second }
 
 const tight: [u8] = embed "../test/roads/tight.json"
 const crowded: [u8] = embed "../test/roads/crowded.json"
@@ -11,48 +9,26 @@ const fork: [u8] = embed "../test/roads/fork.json"
 const demo_town: [u8] = embed "../demo/town.json"
 const roomy: [u8] = embed "../test/roads/roomy.json"
 
-const second = 50
-const minute = 60 * second
-
 // From a car's center to either bumper.
 const overhang = 2250 * meter / 1000
 
-// Traffic that must have no verdict. `stood` has how many ticks each computer car has stood on end.
-type Watch { world: World, stood: List<Int> }
-
-fn Watch.new(file: [u8]) -> Watch {
-  world = World.new(road.parse(file), 2)
-  Watch { stood: List.filled(world.car_of(0), 0), world }
-}
-
-fn Watch.at(self, car: Int) -> Motion { @world.cars[car] else panic("no car is removed") }
-
-fn Watch.tick(edit self) {
-  expect @world.advance().is_empty()
-  for car in 0..@stood.size {
-    @stood[car] = if @at(car).speed < meter / 10 { @stood[car] + 1 } else { 0 }
-  }
-}
-
-fn Watch.run_until(edit self, tick: Int) {
-  while @world.tick < tick { @tick() }
-}
-
 // From the car's center to the end of its lane.
-fn Watch.to_line(self, car: Int) -> Int { @world.road.lane(@at(car).lane).length - @at(car).along }
+fn Scene.to_line(self, car: Int) -> Int { @world.road.lane(@at(car).lane).length - @at(car).along }
 
 // Whether it's so near the end of its lane that no other car could be ahead of it there.
-fn Watch.is_first_in_line(self, car: Int) -> Bool { @to_line(car) <= 6750 * meter / 1000 }
+fn Scene.is_first_in_line(self, car: Int) -> Bool { @to_line(car) <= 6750 * meter / 1000 }
 
 test "in a roomy town, no car that's first in line is passed over for a minute" {
   set_time_limit(120s)
-  var town = Watch(roomy), has_left = false
+  var town = Scene(roomy), has_left = false
   expect town.at(70).lane == 23
   while town.world.tick < 10 * minute {
     town.tick()
     has_left = has_left or town.at(70).lane != 23
     expect has_left or town.world.tick < minute
-    for car, ticks in town.stood { expect ticks <= minute or not town.is_first_in_line(car) }
+    for car, record in town.records {
+      expect record.stood <= minute or not town.is_first_in_line(car)
+    }
   }
 }
 
@@ -96,15 +72,15 @@ fn crossroads(seed: u32) -> List<u8> {
 }
 
 // From the car's front bumper, less what it needs to stop at 9 m/s², in meters.
-fn Watch.stopping_margin(self, car: Int) -> F64 {
+fn Scene.stopping_margin(self, car: Int) -> F64 {
   in_meters(@to_line(car)) - 2.25 - in_meters(@at(car).speed).powi(2) / 18.0
 }
 
 test "cars go through a junction in the order in which they stopped, and all get through" (
   seed: u32,
 ) {
-  var junction = Watch(crossroads(seed))
-  count = junction.stood.size
+  var junction = Scene(crossroads(seed))
+  count = junction.count()
   var stopped_at = List.filled<Int?>(count, none), could_stop_at = List.filled(count, 0)
   var waiting = List.filled_by(count, car => car)
   while not waiting.is_empty() {
@@ -113,7 +89,7 @@ test "cars go through a junction in the order in which they stopped, and all get
     expect now < minute + count * 15 * second
     for car in waiting {
       if junction.stopping_margin(car) > 0.05 { could_stop_at[car] = now }
-      if junction.stood[car] > 0 and junction.is_first_in_line(car) {
+      if junction.records[car].stood > 0 and junction.is_first_in_line(car) {
         stopped_at[car] = stopped_at[car] else now
       }
     }
@@ -152,17 +128,16 @@ fn one_way_crossing(edge: Int, cars: Int, limits: [Int], spacing: Int = 20_000) 
 }
 
 test "a car doesn't cross while another's tail is still creeping out of the junction" {
-  var junction = Watch(one_way_crossing(2500, 1, [50, 50, 50, 50, 1, 50]))
+  var junction = Scene(one_way_crossing(2500, 1, [50, 50, 50, 50, 1, 50]))
   junction.run_until(minute)
   expect junction.at(0).lane == 4 and junction.at(1).lane == 5
 }
 
 // A driver touches the car for one tick, which stops it dead for five seconds.
-fn Watch.bump(edit self, car: Int) {
-  driver = @world.car_of(0)
+fn Scene.bump(edit self, car: Int) {
   @drive(0, Motion { ..@at(car), offset: meter })
-  expect @world.advance().all(verdict => verdict.contact.cars.1 == driver)
-  @world.remove(driver)
+  @rough_tick()
+  @leave(0)
 }
 
 test "computer cars don't hit each other at a junction, wherever one is stopped dead" (
@@ -171,45 +146,35 @@ test "computer cars don't hit each other at a junction, wherever one is stopped 
 ) {
   var rng = random.new(seed)
   limits = List.filled_by(6, _ => [3, 10, 50, 200][rng.below(4)])
-  var junction = Watch(
+  var junction = Scene(
     if is_small { one_way_crossing(rng.between(2500, 4000), 4, limits) } else { crossroads(seed) }
   )
   while junction.world.tick < 3 * minute {
     junction.tick()
-    for car in 0..junction.stood.size {
+    for car in 0..junction.count() {
       // This is where a car is in two lanes at once.
       is_at_joint = junction.at(car).along < meter or junction.to_line(car) < 3 * meter
-      if is_at_joint and junction.stood[car] == 0 and rng.chance(0.02) { junction.bump(car) }
-    }
-  }
-}
-
-// Whether a computer car's center is in a junction.
-fn Watch.is_inside(self, car: Int) -> Bool { @world.road.lane(@at(car).lane).junction is not none }
-
-fn Watch.expect_flow(edit self, until: Int, longest_stand: Int) {
-  while @world.tick < until {
-    @tick()
-    for car, ticks in @stood {
-      expect ticks <= longest_stand and (ticks <= 20 * second or not @is_inside(car))
+      if is_at_joint and junction.records[car].stood == 0 and rng.chance(0.02) {
+        junction.bump(car)
+      }
     }
   }
 }
 
 test "in a tight town, no car stands for over two minutes in half an hour" {
   set_time_limit(120s)
-  var town = Watch(tight)
+  var town = Scene(tight)
   town.expect_flow(30 * minute, 2 * minute)
 }
 
 test "in a crowded town, no car stands for over three minutes in half an hour" {
   set_time_limit(300s)
-  var town = Watch(crowded)
+  var town = Scene(crowded)
   town.expect_flow(30 * minute, 3 * minute)
 }
 
 test "the demo town's mean speed is at least 11.5 m/s" {
-  var town = Watch(demo_town), total = 0
+  var town = Scene(demo_town), total = 0
   while town.world.tick < 5 * minute {
     town.tick()
     for car in 0..16 { total += town.at(car).speed }
@@ -218,20 +183,18 @@ test "the demo town's mean speed is at least 11.5 m/s" {
   expect in_meters(total / (16 * 5 * minute)) >= 11.5
 }
 
-fn Watch.drive(edit self, seat: Size, motion: Motion) {
-  @world.place(@world.car_of(seat), reports.Report { tick: @world.tick, motion })
-}
-
 // The lanes that a car was in, and its longest stand after the first second.
 data Trip { lanes: List<u16>, longest_stand: Int = 0 }
 
-fn Watch.trips(edit self, until: Int) -> List<Trip> {
-  var trips = List.filled_by(@stood.size, car => Trip { lanes: [@at(car).lane] })
+fn Scene.trips(edit self, until: Int) -> List<Trip> {
+  var trips = List.filled_by(@count(), car => Trip { lanes: [@at(car).lane] })
   while @world.tick < until {
     @tick()
     for car, edit trip in trips {
       _ = trip.lanes.push_unique(@at(car).lane)
-      if @world.tick > second { trip.longest_stand = max(trip.longest_stand, @stood[car]) }
+      if @world.tick > second {
+        trip.longest_stand = max(trip.longest_stand, @records[car].stood)
+      }
     }
   }
 
@@ -239,12 +202,12 @@ fn Watch.trips(edit self, until: Int) -> List<Trip> {
 }
 
 test "with room beyond the junction, cars take their usual turns without stopping" {
-  var junction = Watch(fork)
+  var junction = Scene(fork)
   expect junction.trips(70 * second) == [Trip { lanes: [0, 1, 3] }, Trip { lanes: [5, 6, 7] }]
 }
 
 test "with no room for its usual turn, a car waits short of the junction, and then takes another" {
-  var junction = Watch(fork)
+  var junction = Scene(fork)
   junction.drive(0, roads.car(3, 3))
   trips = junction.trips(70 * second)
   expect trips.map(each => each.lanes) == [[0, 2, 4], [5, 6, 7]]
@@ -252,12 +215,12 @@ test "with no room for its usual turn, a car waits short of the junction, and th
 }
 
 test "with no room for any turn, a car lets the cross traffic by, and goes when there's room" {
-  var junction = Watch(fork)
+  var junction = Scene(fork)
   junction.drive(0, roads.car(3, 3))
   junction.drive(1, roads.car(4, 3))
   expect junction.trips(70 * second).map(each => each.lanes) == [[0], [5, 6, 7]]
 
-  junction.world.remove(junction.world.car_of(1))
+  junction.leave(1)
   expect junction.trips(90 * second)[0].lanes == [0, 2, 4]
 }
 
@@ -303,19 +266,19 @@ fn grid(seed: u32) -> List<u8> {
 }
 
 // Whether any part of it is in a junction, on a road where all other lanes lead out of one.
-fn Watch.blocks_junction(self, car: Int) -> Bool {
-  @is_inside(car) or min(@at(car).along, @to_line(car)) < 2250 * meter / 1000
+fn Scene.blocks_junction(self, car: Int) -> Bool {
+  @is_in_junction(car) or min(@at(car).along, @to_line(car)) < 2250 * meter / 1000
 }
 
 test "in a town of any shape, no car stands in a junction, and every car keeps getting through" (
   seed: u32,
 ) {
   set_time_limit(120s)
-  var town = Watch(grid(seed))
+  var town = Scene(grid(seed))
   while town.world.tick < 6 * minute {
     town.tick()
-    for car, ticks in town.stood {
-      expect ticks <= if town.blocks_junction(car) { 2 * second } else { 3 * minute }
+    for car, record in town.records {
+      expect record.stood <= if town.blocks_junction(car) { 2 * second } else { 3 * minute }
     }
   }
 }
@@ -326,7 +289,7 @@ test "cars fill the lane behind a parked driver, and leave the junction clear" (
   parked_at: Centimeters,
   is_fast: Bool,
 ) {
-  var junction = Watch(one_way_crossing(10_000, 6, List.filled(6, if is_fast { 200 } else { 30 })))
+  var junction = Scene(one_way_crossing(10_000, 6, List.filled(6, if is_fast { 200 } else { 30 })))
   along = parked_at * meter / 100
   junction.drive(0, Motion { lane: 4, along })
   junction.run_until(2 * minute)
@@ -349,49 +312,49 @@ const three_ways = `{"lanes":[{"points_mm":[[-210000,0],[-10000,0]],"cars":1,"ne
   + `{"points_mm":[[-10000,0],[0,-10000]],"next":[3],"junction":0}]}`
 
 test "a car takes the first turn that has room, unless its usual one gets room in time" {
-  var open = Watch(three_ways)
+  var open = Scene(three_ways)
   usual = open.trips(minute)[0].lanes[2]
   others = [u16(1), 2, 3].filter(each => each != usual)
 
   // It stops after about 20 s.
   (blocked, freed_at, taken) = each((1, 60, others[0]), (2, 60, others[1]), (1, 27, usual))
-  var junction = Watch(three_ways)
+  var junction = Scene(three_ways)
   for seat in 0..blocked { junction.drive(seat, roads.car([usual, others[0]][seat], 3)) }
   junction.run_until(freed_at * second)
-  junction.world.remove(junction.world.car_of(0))
+  junction.leave(0)
   junction.run_until(70 * second)
   expect junction.at(0).lane == taken
 }
 
 test "of two cars that stop on the same tick, the lower number goes first" {
   // They start at rest, 6 m from the junction, and drivers hold them there.
-  var junction = Watch(one_way_crossing(10_000, 1, List.filled(6, 50), spacing: 12_000))
+  var junction = Scene(one_way_crossing(10_000, 1, List.filled(6, 50), spacing: 12_000))
   junction.drive(0, roads.car(2, 10))
   junction.drive(1, roads.car(3, 16))
   junction.run_until(5 * second)
-  for seat in 0..2 { junction.world.remove(junction.world.car_of(seat)) }
+  for seat in 0..2 { junction.leave(seat) }
   expect junction.trips(9 * second).map(each => each.lanes) == [[0, 2], [1]]
 }
 
 test "a computer car gives way to a driver who is nearer to the junction, and to no other" {
   (driver_along, lane_reached) = each((17, 0), (14, 4))
-  var junction = Watch(one_way_crossing(10_000, 1, List.filled(6, 50)))
+  var junction = Scene(one_way_crossing(10_000, 1, List.filled(6, 50)))
   junction.world.remove(1)
   junction.drive(0, roads.car(1, driver_along))
-  for _ in 0..minute { expect junction.world.advance().is_empty() }
+  junction.run_until(minute)
   expect junction.at(0).lane == u16(lane_reached)
 }
 
 test "a car doesn't follow a driver who is crawling just beyond the junction, or stands in it" {
   motion = each(Motion { lane: 4, along: 0, speed: meter / 5 }, roads.car(2, 15))
-  var junction = Watch(one_way_crossing(10_000, 1, List.filled(6, 50)))
+  var junction = Scene(one_way_crossing(10_000, 1, List.filled(6, 50)))
   junction.drive(0, motion)
   expect junction.trips(30 * second)[0].lanes == [0]
 }
 
 test "a driver who is on the way into the lane beyond takes up room there" {
   (parked_at, lane_reached) = each((13, 0), (17, 4))
-  var junction = Watch(one_way_crossing(10_000, 1, List.filled(6, 50)))
+  var junction = Scene(one_way_crossing(10_000, 1, List.filled(6, 50)))
   junction.world.remove(1)
   junction.drive(0, roads.car(4, parked_at))
 
@@ -403,14 +366,14 @@ test "a driver who is on the way into the lane beyond takes up room there" {
     acceleration: -meter / 2,
   })
 
-  for _ in 0..minute { expect junction.world.advance().is_empty() }
+  junction.run_until(minute)
   expect junction.at(0).lane == u16(lane_reached)
 }
 
 test "a short lane isn't empty while a car's tail is in it" {
   (parked_at, lane_reached) = each((1, 0), (3, 2))
   next = each("[3]", "[3, 3]")  // The second is a fork.
-  var junction = Watch(road_file([
+  var junction = Scene(road_file([
     along_x(-50_000, -10_000, `"cars": 1, "next": [1]`),
     along_x(-10_000, 10_000, `"junction": 0, "next": [2]`),
     along_x(10_000, 15_000, "\"next\": {next}"),
@@ -428,7 +391,7 @@ fn along_x(from: Int, to: Int, fields: Str, y: Int = 0) -> Text {
 test "cars from both ends get through junctions that touch, however long they are" {
   half = each(10_000, 400_000)
   (near, far) = (half + 100_000, half + 900_000)
-  var bridge = Watch(road_file([
+  var bridge = Scene(road_file([
     along_x(-near, -half, `"cars": 2, "next": [1]`),
     along_x(-half, 0, `"junction": 0, "next": [2]`),
     along_x(0, half, `"junction": 1, "next": [3]`),
@@ -444,7 +407,7 @@ test "cars from both ends get through junctions that touch, however long they ar
 
 test "a car stops short of a junction that has no way out, but drives into any other dead end" {
   (fields, lane_reached, along) = each((`"junction": 0`, 0, 95), (`"next": []`, 1, 15))
-  var junction = Watch(road_file([
+  var junction = Scene(road_file([
     along_x(0, 100_000, `"cars": 1, "next": [1]`),
     along_x(100_000, 120_000, fields),
   ]))
@@ -457,8 +420,7 @@ test "whatever drivers do in a town, computer cars don't collide, and move on on
   seed: u32,
 ) {
   set_time_limit(120s)
-  var town = Watch(grid(seed)), rng = random.new(seed)
-  drivers = [town.world.car_of(0), town.world.car_of(1)]
+  var town = Scene(grid(seed)), rng = random.new(seed)
   while town.world.tick < 2 * minute {
     if rng.chance(0.005) {
       id = u16(rng.below(town.world.road.lanes.size))
@@ -467,10 +429,10 @@ test "whatever drivers do in a town, computer cars don't collide, and move on on
       town.drive(rng.below(2), Motion { lane: id, along, speed })
     }
 
-    expect town.world.advance().all(verdict => drivers.has(verdict.contact.cars.1))
+    town.rough_tick()
   }
 
-  for driver in drivers { town.world.remove(driver) }
+  for seat in 0..2 { town.leave(seat) }
   town.expect_flow(6 * minute, 3 * minute)
 }
 
@@ -493,21 +455,21 @@ fn wide_crossing() -> List<u8> {
 
 test "a driver takes up room beyond a junction in the lanes that it's in, whichever was reported" {
   (reported, offset_mm, lane_reached) = each((3, -3500, 0), (3, -1750, 0), (2, 3500, 2), (3, 0, 2))
-  var junction = Watch(wide_crossing())
+  var junction = Scene(wide_crossing())
   junction.drive(0, Motion { ..roads.car(u16(reported), 3), offset: offset_mm * meter / 1000 })
   junction.run_until(30 * second)
   expect junction.at(0).lane == u16(lane_reached) and not junction.blocks_junction(0)
 }
 
 test "a computer car gives way to a driver who reported the next lane" {
-  var junction = Watch(wide_crossing())
+  var junction = Scene(wide_crossing())
   junction.drive(0, Motion { ..roads.car(0, 17), offset: 3500 * meter / 1000 })
   junction.run_until(30 * second)
   expect junction.at(1).lane == 6
 }
 
 test "no car enters a junction while any part of a standing driver is in it" (seed: u32) {
-  var junction = Watch(crossroads(seed)), rng = random.new(seed)
+  var junction = Scene(crossroads(seed)), rng = random.new(seed)
 
   // The driver is in a lane that leads out, or else a car's length or more into the junction.
   lane = u16(if rng.chance(0.7) { rng.between(4, 7) } else { rng.between(8, 19) })
@@ -520,7 +482,7 @@ test "no car enters a junction while any part of a standing driver is in it" (se
 test "where junctions touch, a driver is in the first until the tail is out" {
   (along_mm, lane_reached) = each((0, 3), (2249, 3), (2250, 5))
   north = [-200_000, -2500, 2500, 900_000].map(y => Point { x: 0, y })
-  var junction = Watch(road_file([
+  var junction = Scene(road_file([
     along_x(-2500, 2500, `"junction": 0, "next": [1]`),
     along_x(2500, 20_000, `"junction": 1, "next": [2]`),
     along_x(20_000, 900_000, `"next": []`),
@@ -534,7 +496,7 @@ test "where junctions touch, a driver is in the first until the tail is out" {
 }
 
 test "a car that follows a driver through a junction doesn't brake for the driver's tail" {
-  var junction = Watch(road_file([
+  var junction = Scene(road_file([
     along_x(-200_000, -10_000, `"cars": 1, "next": [1]`),
     along_x(-10_000, 10_000, `"junction": 0, "next": [2]`),
     along_x(10_000, 9_000_000, `"next": []`),
@@ -573,7 +535,7 @@ fn side_roads(seed: u32, may_be_first: Bool) -> List<u8> {
 
 test "cars give way to a driver in just the same way, whatever the order of the turns" (seed: u32) {
   var rng = random.new(seed)
-  var straight_first = Watch(side_roads(seed, false)), shuffled = Watch(side_roads(seed, true))
+  var straight_first = Scene(side_roads(seed, false)), shuffled = Scene(side_roads(seed, true))
   lane = u16(rng.below(5))
   driver = Motion { lane, along: rng.below(shuffled.world.road.lane(lane).length) }
   straight_first.drive(0, driver)
@@ -597,7 +559,7 @@ type Beyond = Int where 1000 <= it <= 40_000
 test "cars leave the junction clear, if a driver has strayed across the lane beyond" (
   beyond_mm: Beyond,
 ) {
-  var junction = Watch(one_way_crossing(10_000, 6, List.filled(6, 50)))
+  var junction = Scene(one_way_crossing(10_000, 6, List.filled(6, 50)))
   junction.drive(0, scenes.parked(3, 10_000, -10_000 - beyond_mm))
   junction.run_until(2 * minute)
   for car in 0..6 { expect not junction.blocks_junction(car) }
@@ -609,7 +571,7 @@ test "cars leave the junction clear, if a driver has strayed across the lane bey
 }
 
 test "a car takes another turn, if a driver has strayed into the way of its usual one" {
-  var junction = Watch(fork)
+  var junction = Scene(fork)
   junction.drive(0, scenes.parked(6, 10_000, -6000))
   expect junction.trips(70 * second).map(each => each.lanes) == [[0, 2, 4], [5, 6, 7]]
 }
