@@ -1,11 +1,8 @@
 // These tests watch cars being let in from outside, and use none of the code that does it.
-import splitmix
 import ./motion { Motion }
-import ./reports { Report }
-import ./road
 import ./roads { car }
+import ./scenes { Scene, minute, second }
 import ./units { meter, millimeter }
-import ./world { World }
 
 const queue: [u8] = embed "../test/roads/queue.json"
 const queue_left: [u8] = embed "../test/roads/queue-left.json"
@@ -13,61 +10,20 @@ const drop: [u8] = embed "../test/roads/drop.json"
 const few: [u8] = embed "../test/roads/few.json"
 const round: [u8] = embed "../test/roads/round.json"
 
-const second = 50
-const minute = 60 * second
-
-// What's been seen of a computer car. `stood` is how many ticks it has stood on end, and `started`
-// is the last tick before its first change.
-data Record { stood: Int = 0, longest_stand: Int = 0, started: Int? = none, traveled: Int = 0 }
-
-// Traffic that must have no verdict. `digest` is a hash of every motion so far.
-type Watch { world: World, records: List<Record>, digest: u64 = 0 }
-
-fn Watch.new(file: [u8]) -> Watch {
-  world = World.new(road.parse(file), 3)
-  Watch { records: List.filled(world.car_of(0), Record {}), world }
-}
-
-fn Watch.at(self, id: Int) -> Motion { @world.cars[id] else panic("it's on the road") }
-
-// Computer cars can be placed too, to set a scene.
-fn Watch.put(edit self, id: Int, motion: Motion) {
-  @world.place(u16(id), Report { tick: @world.tick, motion })
-}
-
-fn Watch.drive(edit self, seat: Int, motion: Motion) { @put(@records.size + seat, motion) }
-
-fn Watch.tick(edit self) {
-  expect @world.advance().is_empty()
-  for id in 0..@records.size {
-    Motion { lane, along, offset, speed, acceleration } = @at(id)
-    for number in [Int(lane), along, offset, speed, acceleration] {
-      @digest = splitmix.mix(@digest ^ u64.wrap(number))
-    }
-
-    edit record = @records[id]
-    record.stood = if speed < meter / 10 { record.stood + 1 } else { 0 }
-    record.longest_stand = max(record.longest_stand, record.stood)
-    record.traveled += speed / second
-    if offset != 0 { record.started = record.started else @world.tick - 1 }
-  }
-}
-
-fn Watch.run_until(edit self, tick: Int) {
-  while @world.tick < tick { @tick() }
-}
+// The last tick before car 0's first change.
+fn Scene.first_start(self) -> Int? { @changes.first_where(each => each.car == 0)?.start }
 
 // The digests in this file were recorded before any car let another in.
 test "nobody slows for a car that stands for under 10 s" {
-  var road = Watch(few)
-  road.run_until(minute)
-  expect road.records[0].started == 418
-  expect road.digest == 5_317_115_376_029_989_592
+  var scene = Scene(few)
+  scene.run_until(minute)
+  expect scene.first_start() == 418
+  expect scene.digest == 5_317_115_376_029_989_592
 }
 
 test "on a ring where no car ever waits, nobody slows to let one in" {
   set_time_limit(120s)
-  var ring = Watch(round)
+  var ring = Scene(round)
   ring.run_until(5 * minute)
   expect ring.records.all(each => each.longest_stand < 10 * second)
   expect ring.digest == 15_442_737_431_663_956_845
@@ -75,34 +31,34 @@ test "on a ring where no car ever waits, nobody slows to let one in" {
 
 test "a car at the end of a lane is let in, while 100 others file past" {
   set_time_limit(120s)
-  var road = Watch(each(queue, queue_left))
-  road.run_until(15 * second)
-  expect road.digest == 8_904_592_291_905_834_347
-  road.run_until(40 * second)
-  expect road.records[0].started is some(tick) and 15 * second <= tick <= 25 * second
-  expect road.at(0).lane == 3 and road.at(0).offset == 0
-  road.run_until(5 * minute)
-  for id in 0..road.records.size { expect road.at(id).lane == 3 }
+  var scene = Scene(each(queue, queue_left))
+  scene.run_until(15 * second)
+  expect scene.digest == 8_904_592_291_905_834_347
+  scene.run_until(40 * second)
+  expect scene.first_start() is some(tick) and 15 * second <= tick <= 25 * second
+  expect scene.at(0).lane == 3 and scene.at(0).offset == 0
+  scene.run_until(5 * minute)
+  for id in 0..scene.count() { expect scene.at(id).lane == 3 }
 }
 
-fn Watch.expect_flow(edit self) {
+fn Scene.expect_ring_flows(edit self) {
   @run_until(10 * minute)
   expect @records.all(each => each.longest_stand <= minute)
-  expect @records.size == 48 and @records.sum(each => each.traveled) > 48 * 600 * 10 * meter
+  expect @count() == 48 and @records.sum(each => each.traveled) > 48 * 600 * 10 * meter
 }
 
 test "on a ring that loses a lane, no car stands for over a minute" {
   set_time_limit(120s)
-  var ring = Watch(drop)
-  ring.expect_flow()
+  var ring = Scene(drop)
+  ring.expect_ring_flows()
 }
 
 test "nor does one on a ring where a driver has broken down" {
   set_time_limit(120s)
-  var ring = Watch(round)
+  var ring = Scene(round)
   ring.run_until(each(0, second))
   ring.drive(0, car(6, 250))
-  ring.expect_flow()
+  ring.expect_ring_flows()
 }
 
 // As in queue.json, but a side road joins the open lane 60 m short of car 0, and has the last car.
@@ -114,17 +70,17 @@ const side_road = `{"lanes":[{"points_mm":[[1000000,-3500],[1020000,-3500]],"car
   + `{"points_mm":[[955000,20000],[955000,0]],"cars":1,"next":[4]}]}`
 
 test "a car that's stuck on a side road doesn't keep the main road from letting one in" {
-  var road = Watch(side_road)
-  road.put(102, car(5, 7))
-  road.drive(0, car(5, 14))
-  road.run_until(40 * second)
-  expect road.records[0].started is some(tick) and 15 * second <= tick <= 30 * second
+  var scene = Scene(side_road)
+  scene.put(102, car(5, 7))
+  scene.drive(0, car(5, 14))
+  scene.run_until(40 * second)
+  expect scene.first_start() is some(tick) and 15 * second <= tick <= 30 * second
 }
 
 // Lane 0 is 100 m long, and ends. Beside it is lane 1, which comes from lane 3 and goes on to lane
 // 2. They're 5 m apart, so a driver fits between them. Car 5's usual turn is off for lane 4.
-fn lane_end() -> Watch {
-  var road = Watch(
+fn lane_end() -> Scene {
+  var scene = Scene(
     `{"lanes":[{"points_mm":[[900000,0],[1000000,0]],"cars":1,"left":1},`
       + `{"points_mm":[[900000,5000],[1000000,5000]],"speed_limit_kmh":72,"next":[2]},`
       + `{"points_mm":[[1000000,5000],[9000000,5000]],"speed_limit_kmh":72,"cars":5},`
@@ -132,12 +88,12 @@ fn lane_end() -> Watch {
       + `{"points_mm":[[900000,5000],[9000000,900000]],"speed_limit_kmh":72}]}`
   )
 
-  road.pen(0, 0, Motion { lane: 0, along: 95_750 * millimeter })
-  road
+  scene.pen(0, 0, Motion { lane: 0, along: 95_750 * millimeter })
+  scene
 }
 
 // A driver on its left keeps the car from starting a change, and is in nobody else's way.
-fn Watch.pen(edit self, id: Int, seat: Int, motion: Motion) {
+fn Scene.pen(edit self, id: Int, seat: Int, motion: Motion) {
   @put(id, motion)
   @drive(seat, Motion { ..motion, offset: 2500 * millimeter })
 }
@@ -153,20 +109,20 @@ fn approaching(gap: Int, speed: Int) -> Motion {
 }
 
 // Runs a tick, and returns the other cars that would have done otherwise without car 0.
-fn Watch.slowing(edit self) -> List<Int> {
+fn Scene.slowing(edit self) -> List<Int> {
   var without = copy self
   without.world.remove(0)
-  _ = without.world.advance()
+  _ = without.advance()
   @tick()
-  List.filled_by(@records.size - 1, at => Int(at + 1)).filter(id => @at(id) != without.at(id))
+  List.filled_by(@count() - 1, at => Int(at + 1)).filter(id => @at(id) != without.at(id))
 }
 
 // Each of the others has a gap and a speed, once car 0 has stood until this tick.
 fn slowing_of(others: [(Int, Int)], tick: Int = 10 * second) -> List<Int> {
-  var road = lane_end()
-  road.run_until(tick - 1)
-  for at, (gap, speed) in others { road.put(at + 1, approaching(gap, speed)) }
-  road.slowing()
+  var scene = lane_end()
+  scene.run_until(tick - 1)
+  for at, (gap, speed) in others { scene.put(at + 1, approaching(gap, speed)) }
+  scene.slowing()
 }
 
 test "a car is waiting once it has stood for 10 s" {
@@ -175,13 +131,13 @@ test "a car is waiting once it has stood for 10 s" {
 }
 
 test "the 10 s start again if it moves at 0.1 m/s" {
-  var road = lane_end()
-  road.run_until(9 * second)
+  var scene = lane_end()
+  scene.run_until(9 * second)
   speed = each(99, 100) * millimeter
-  road.put(0, Motion { ..road.at(0), speed })
-  road.run_until(18 * second)
-  road.put(1, approaching(100_000, 18))
-  expect road.slowing() == if speed < 100 * millimeter { [1] } else { [] }
+  scene.put(0, Motion { ..scene.at(0), speed })
+  scene.run_until(18 * second)
+  scene.put(1, approaching(100_000, 18))
+  expect scene.slowing() == if speed < 100 * millimeter { [1] } else { [] }
 }
 
 test "the nearest car that could stop lets it in, and nearer ones go by" {
@@ -195,17 +151,17 @@ test "a car lets it in from up to 300 m behind" {
 }
 
 test "a car that turns off before it gets there isn't the one" {
-  var road = lane_end()
-  road.run_until(10 * second)
-  road.put(5, approaching(110_000, 18))
-  road.put(1, approaching(220_000, 18))
-  expect road.slowing() == [1]
-  road.expect_stop(93_500 * millimeter)
-  expect road.at(5).lane == 4
+  var scene = lane_end()
+  scene.run_until(10 * second)
+  scene.put(5, approaching(110_000, 18))
+  scene.put(1, approaching(220_000, 18))
+  expect scene.slowing() == [1]
+  scene.expect_stop(93_500 * millimeter)
+  expect scene.at(5).lane == 4
 }
 
 // Runs for a minute, in which car 1 has to stop 5 m short of this place in lane 1.
-fn Watch.expect_stop(edit self, bumper: Int) {
+fn Scene.expect_stop(edit self, bumper: Int) {
   for _ in 0..minute {
     @tick()
     expect @at(1).acceleration >= -3 * meter
@@ -216,129 +172,129 @@ fn Watch.expect_stop(edit self, bumper: Int) {
 }
 
 test "it stops 5 m short, and stays until the car has started its change or is no longer waiting" {
-  var road = lane_end()
-  road.run_until(10 * second)
-  road.put(1, approaching(each(59_000, 100_000, 600_000), 18))
-  road.expect_stop(93_500 * millimeter)
+  var scene = lane_end()
+  scene.run_until(10 * second)
+  scene.put(1, approaching(each(59_000, 100_000, 600_000), 18))
+  scene.expect_stop(93_500 * millimeter)
 
   starts = each(true, false)
   if starts {
-    road.world.remove(road.world.car_of(0))
+    scene.leave(0)
   } else {
-    road.put(0, Motion { ..road.at(0), speed: 500 * millimeter })
+    scene.put(0, Motion { ..scene.at(0), speed: 500 * millimeter })
   }
 
-  road.tick()
-  expect road.at(1).acceleration > 0
-  road.run_until(90 * second)
-  expect road.at(1).lane == 2
+  scene.tick()
+  expect scene.at(1).acceleration > 0
+  scene.run_until(90 * second)
+  expect scene.at(1).lane == 2
   expect if starts {
-    road.at(0).lane == 2 and road.at(0).along > road.at(1).along
+    scene.at(0).lane == 2 and scene.at(0).along > scene.at(1).along
   } else {
-    road.at(0).lane == 0
+    scene.at(0).lane == 0
   }
 }
 
 test "a car lets several in at once" {
-  var road = lane_end()
-  road.pen(2, 1, Motion { lane: 0, along: 89_250 * millimeter })
-  road.run_until(10 * second)
-  road.put(1, approaching(100_000, 18))
-  road.expect_stop(87 * meter)
-  road.world.remove(road.world.car_of(1))
-  road.expect_stop(93_500 * millimeter)
-  expect road.at(2).lane == 2
+  var scene = lane_end()
+  scene.pen(2, 1, Motion { lane: 0, along: 89_250 * millimeter })
+  scene.run_until(10 * second)
+  scene.put(1, approaching(100_000, 18))
+  scene.expect_stop(87 * meter)
+  scene.leave(1)
+  scene.expect_stop(93_500 * millimeter)
+  expect scene.at(2).lane == 2
 }
 
 test "a driver isn't slowed for a waiting car, so the computer car behind lets it in" {
-  var road = lane_end()
-  road.run_until(10 * second)
-  road.drive(1, approaching(80_000, 18))
-  road.put(1, approaching(180_000, 18))
-  expect road.slowing() == [1]
-  road.expect_stop(93_500 * millimeter)
-  driver = road.at(road.records.size + 1)
+  var scene = lane_end()
+  scene.run_until(10 * second)
+  scene.drive(1, approaching(80_000, 18))
+  scene.put(1, approaching(180_000, 18))
+  expect scene.slowing() == [1]
+  scene.expect_stop(93_500 * millimeter)
+  driver = scene.at(scene.count() + 1)
   expect driver.lane == 2 and driver.speed == 18 * meter
 }
 
 test "nobody stops to let a driver in" {
-  var road = lane_end()
-  road.drive(0, road.at(0))
-  road.put(0, car(2, 100))
-  road.run_until(20 * second)
-  road.put(1, approaching(100_000, 18))
+  var scene = lane_end()
+  scene.drive(0, scene.at(0))
+  scene.put(0, car(2, 100))
+  scene.run_until(20 * second)
+  scene.put(1, approaching(100_000, 18))
   for _ in 0..20 * second {
-    road.tick()
-    expect road.at(1).speed >= 18 * meter
+    scene.tick()
+    expect scene.at(1).speed >= 18 * meter
   }
 }
 
 // Three lanes that are 5 m apart. Car 0 stands behind a driver in the middle one, and is penned in
 // on both sides. The other cars start far ahead.
-fn blocked_middle() -> Watch {
-  var road = Watch(
+fn blocked_middle() -> Scene {
+  var scene = Scene(
     `{"lanes":[{"points_mm":[[0,0],[9000000,0]],"speed_limit_kmh":72,"left":1},`
       + `{"points_mm":[[0,5000],[9000000,5000]],"speed_limit_kmh":72,"left":2,"cars":3},`
       + `{"points_mm":[[0,10000],[9000000,10000]],"speed_limit_kmh":72}]}`
   )
 
-  road.pen(0, 0, car(1, 1000))
-  road.drive(1, Motion { ..car(1, 1000), offset: -2500 * millimeter })
-  road.drive(2, Motion { lane: 1, along: 1_006_500 * millimeter })
-  road.run_until(10 * second)
-  road
+  scene.pen(0, 0, car(1, 1000))
+  scene.drive(1, Motion { ..car(1, 1000), offset: -2500 * millimeter })
+  scene.drive(2, Motion { lane: 1, along: 1_006_500 * millimeter })
+  scene.run_until(10 * second)
+  scene
 }
 
 test "a car that wants both lanes is waiting for the left one" {
-  var road = blocked_middle()
-  road.put(1, car(0, 900, 18))
-  road.put(2, car(2, 900, 18))
-  expect road.slowing() == [2]
+  var scene = blocked_middle()
+  scene.put(1, car(0, 900, 18))
+  scene.put(2, car(2, 900, 18))
+  expect scene.slowing() == [2]
 }
 
 test "one that wants only the right lane is waiting for that" {
-  var road = blocked_middle()
-  road.drive(0, car(2, 1006))
-  road.put(1, car(0, 900, 18))
-  expect road.slowing() == [1]
+  var scene = blocked_middle()
+  scene.drive(0, car(2, 1006))
+  scene.put(1, car(0, 900, 18))
+  expect scene.slowing() == [1]
 }
 
 test "one that wants neither isn't waiting" {
-  var road = blocked_middle()
-  road.drive(0, car(2, 1006))
-  road.drive(1, car(0, 1006))
-  road.put(1, car(0, 900, 18))
-  road.put(2, car(2, 900, 18))
-  expect road.slowing() == []
+  var scene = blocked_middle()
+  scene.drive(0, car(2, 1006))
+  scene.drive(1, car(0, 1006))
+  scene.put(1, car(0, 900, 18))
+  scene.put(2, car(2, 900, 18))
+  expect scene.slowing() == []
 }
 
 test "if the car that's letting one in moves to another lane, the next takes over" {
-  var road = Watch(
+  var scene = Scene(
     `{"lanes":[{"points_mm":[[0,0],[9000000,0]],"speed_limit_kmh":72,"left":1},`
       + `{"points_mm":[[0,5000],[9000000,5000]],"speed_limit_kmh":72,"left":2},`
       + `{"points_mm":[[0,10000],[9000000,10000]],"speed_limit_kmh":72,"cars":3}]}`
   )
-  road.put(0, car(2, 1000))
-  road.drive(0, Motion { ..car(2, 1000), offset: -2500 * millimeter })
-  road.drive(1, Motion { lane: 2, along: 1_006_500 * millimeter })
-  road.run_until(20 * second)
-  road.put(1, car(1, 900, 10))
-  road.put(2, car(1, 800, 10))
+  scene.put(0, car(2, 1000))
+  scene.drive(0, Motion { ..car(2, 1000), offset: -2500 * millimeter })
+  scene.drive(1, Motion { lane: 2, along: 1_006_500 * millimeter })
+  scene.run_until(20 * second)
+  scene.put(1, car(1, 900, 10))
+  scene.put(2, car(1, 800, 10))
 
   // A driver who keeps level with car 2, on its right, keeps it from moving over as car 1 does.
-  while road.world.tick < 2 * minute {
-    road.drive(2, Motion { ..road.at(2), lane: 0 })
-    road.tick()
+  while scene.world.tick < 2 * minute {
+    scene.drive(2, Motion { ..scene.at(2), lane: 0 })
+    scene.tick()
   }
 
-  expect road.at(1).lane == 0 and road.at(1).along > 2000 * meter
-  expect road.at(2).lane == 1 and road.at(2).speed == 0
-  expect 990_350 * millimeter <= road.at(2).along <= 990_501 * millimeter
+  expect scene.at(1).lane == 0 and scene.at(1).along > 2000 * meter
+  expect scene.at(2).lane == 1 and scene.at(2).speed == 0
+  expect 990_350 * millimeter <= scene.at(2).along <= 990_501 * millimeter
 }
 
 // Lanes 0 and 1 are side by side for 500 m, and then part. `onward` is any more fields of lane 2.
-fn before_joint(onward: Text) -> Watch {
-  Watch(
+fn before_joint(onward: Text) -> Scene {
+  Scene(
     (
       `{"lanes":[{"points_mm":[[0,0],[500000,0]],"cars":1,"left":1,"next":[4]},`
         + `{"points_mm":[[0,3500],[500000,3500]],"cars":1,"next":[2]},`
@@ -353,48 +309,48 @@ fn before_joint(onward: Text) -> Watch {
 
 test "nobody stops for a car that couldn't pull out, near a junction or over a joint" {
   (onward, along) = each((`,"junction":0`, 480), ("", 498))
-  var road = before_joint(onward)
-  road.put(0, car(0, along))
-  road.drive(0, if along == 480 { car(0, 486) } else { car(4, 4) })
-  road.put(1, car(1, 3))
-  road.run_until(minute)
-  expect road.records[0].started is none and road.records[0].stood > 50 * second
-  expect road.at(1).lane == 3
+  var scene = before_joint(onward)
+  scene.put(0, car(0, along))
+  scene.drive(0, if along == 480 { car(0, 486) } else { car(4, 4) })
+  scene.put(1, car(1, 3))
+  scene.run_until(minute)
+  expect scene.first_start() is none and scene.records[0].stood > 50 * second
+  expect scene.at(1).lane == 3
 }
 
 // Car 0 stands behind a driver, near a corner that's 600 m along its lane, while 30 cars file past.
-fn near_corner(file: [u8], along: Int) -> Watch {
-  var road = Watch(file)
-  for id in 1..=30 { road.put(id, car(1, 635 - 20 * id, 10)) }
-  road.put(0, car(0, along))
-  road.drive(0, Motion { lane: 0, along: along * meter + 6500 * millimeter })
-  road.run_until(2 * minute)
+fn near_corner(file: [u8], along: Int) -> Scene {
+  var scene = Scene(file)
+  for id in 1..=30 { scene.put(id, car(1, 635 - 20 * id, 10)) }
+  scene.put(0, car(0, along))
+  scene.drive(0, Motion { lane: 0, along: along * meter + 6500 * millimeter })
+  scene.run_until(2 * minute)
 
   // Nobody is left in the open lane. Some pull in behind car 0, and may be stuck at the corner too.
   for id in 1..=30 {
-    Motion { lane, along: reached, offset, .. } = road.at(id)
+    Motion { lane, along: reached, offset, .. } = scene.at(id)
     expect reached > 620 * meter or (lane == 0 and offset == 0 and reached >= 593 * meter)
   }
 
-  road
+  scene
 }
 
 test "a car is let in at a bend, where it counts as longer" {
-  road = near_corner(
+  scene = near_corner(
     `{"lanes":[{"points_mm":[[0,0],[600000,0],[4600000,3000000]],"cars":1,"left":1},`
       + `{"points_mm":[[0,3500],[598833,3500],[4597900,3002800]],"cars":30}]}`,
     each(590..=610),
   )
-  expect road.records[0].started is some(tick) and 10 * second <= tick <= 25 * second
+  expect scene.first_start() is some(tick) and 10 * second <= tick <= 25 * second
 }
 
 test "nobody stops for a car that has no room to swing at a right angle" {
   along = each(590..=610)
-  road = near_corner(
+  scene = near_corner(
     `{"lanes":[{"points_mm":[[0,0],[600000,0],[600000,9000000]],"cars":1,"left":1},`
       + `{"points_mm":[[0,3500],[596500,3500],[596500,9000000]],"cars":30}]}`,
     along,
   )
   expect (along - 600).abs() <= 7
-    or road.records[0].started is some(tick) and 10 * second <= tick <= 25 * second
+    or scene.first_start() is some(tick) and 10 * second <= tick <= 25 * second
 }

@@ -3,95 +3,37 @@ import math { tau }
 import random
 import ./footprint { Sweep, first_touch }
 import ./motion { Motion }
-import ./reports { Report }
-import ./road
 import ./roads { car }
-import ./scenes
+import ./scenes { Change, Scene, minute, second }
 import ./units { meter, millimeter }
-import ./world { World }
 
 const pass: [u8] = embed "../test/roads/pass.json"
 const narrow: [u8] = embed "../test/roads/narrow.json"
 const streets: [u8] = embed "../test/roads/streets.json"
 const motorway: [u8] = embed "../demo/motorway.json"
 
-const second = 50
-const minute = 60 * second
-
-// `start` is the last tick on which the car had no offset, and `end` is the next.
-data Change { car: Int, start: Int, from: Motion, end: Int? = none, to: u16? = none }
-
-// Traffic that must have no verdict, and the lane changes in it.
-type Watch { world: World, changes: List<Change> = [] }
-
-fn Watch.new(file: [u8]) -> Watch { Watch { world: World.new(road.parse(file), 2) } }
-
-fn Watch.count(self) -> Int { Int(@world.car_of(0)) }
-
-fn Watch.at(self, id: Int) -> Motion { @world.cars[id] else panic("it's on the road") }
-
-// Computer cars can be placed too, to set a scene.
-fn Watch.put(edit self, id: Int, motion: Motion) {
-  @world.place(u16(id), Report { tick: @world.tick, motion })
-}
-
-fn Watch.drive(edit self, seat: Int, motion: Motion) { @put(@count() + seat, motion) }
-
-fn Watch.tick(edit self) {
-  before = copy @world.cars
-  expect @world.advance().is_empty()
-  @note_changes(before)
-}
-
-fn Watch.note_changes(edit self, before: [Motion?]) {
-  now = @world.tick
-  for id in 0..@count() {
-    (was, motion) = (before[id] else continue, @at(id))
-    if was.offset == 0 and motion.offset != 0 {
-      last = @changes.last_where(each => each.car == id)
-      expect last?.end is not some(end) or now - 1 >= end + 5 * second
-      @changes.push(Change { car: id, start: now - 1, from: was })
-    }
-
-    if motion.offset != 0 {
-      expect @world.road.lane(motion.lane).neighbor(if motion.offset > 0 { :left } else { :right })
-        is not none
-      expect [0, 20 * millimeter].has(motion.offset.abs() - was.offset.abs())
-    } else if was.offset != 0 {
-      edit change = @changes.last_where(each => each.car == id) else panic("it started")
-      change.end = now
-      change.to = motion.lane
-      expect was.offset.abs() >= 2480 * millimeter
-    }
-  }
-}
-
-fn Watch.run_until(edit self, tick: Int) {
-  while @world.tick < tick { @tick() }
-}
-
 fn with_offset(motion: Motion, millimeters: Int) -> Motion {
   Motion { ..motion, offset: millimeters * millimeter }
 }
 
 test "a car keeps to the right-hand lane, if nothing holds it up there" {
-  var road = Watch(pass)
-  if each(false, true) { road.drive(0, with_offset(car(2, 130), 3500)) }
-  road.run_until(minute)
-  expect road.changes.is_empty() and road.at(0).lane == 2 and road.at(0).along > 900 * meter
+  var scene = Scene(pass)
+  if each(false, true) { scene.drive(0, with_offset(car(2, 130), 3500)) }
+  scene.run_until(minute)
+  expect scene.changes.is_empty() and scene.at(0).lane == 2 and scene.at(0).along > 900 * meter
 }
 
 test "a car overtakes a parked driver, across a joint, and pulls in again" {
-  var road = Watch(pass)
-  road.drive(0, each(car(2, 130), with_offset(car(3, 130), -3500)))
-  road.run_until(12 * second)
-  while road.world.tick < minute {
-    road.tick()
-    expect road.at(0).speed >= 12 * meter
-    if road.world.tick == 30 * second { expect road.at(0).lane == 2 and road.at(0).offset == 0 }
+  var scene = Scene(pass)
+  scene.drive(0, each(car(2, 130), with_offset(car(3, 130), -3500)))
+  scene.run_until(12 * second)
+  while scene.world.tick < minute {
+    scene.tick()
+    expect scene.at(0).speed >= 12 * meter
+    if scene.world.tick == 30 * second { expect scene.at(0).lane == 2 and scene.at(0).offset == 0 }
   }
 
-  [out, back] = road.changes else panic("it changes twice")
+  [out, back] = scene.changes else panic("it changes twice")
   expect 16 * second < out.start < 17 * second
   expect out.from.lane == 0 and 380 * meter <= out.from.along < 381 * meter
   expect out.end == out.start + 175 and out.to == 3
@@ -99,44 +41,44 @@ test "a car overtakes a parked driver, across a joint, and pulls in again" {
 }
 
 test "a car stops behind a driver who is astride both lanes" {
-  var road = Watch(pass)
-  road.drive(0, each(with_offset(car(2, 130), 1750), with_offset(car(3, 130), -1750)))
-  road.run_until(minute)
-  expect road.changes.is_empty() and road.at(0).lane == 2 and road.at(0).speed == 0
-  expect 123_300 * millimeter < road.at(0).along < 123_700 * millimeter
+  var scene = Scene(pass)
+  scene.drive(0, each(with_offset(car(2, 130), 1750), with_offset(car(3, 130), -1750)))
+  scene.run_until(minute)
+  expect scene.changes.is_empty() and scene.at(0).lane == 2 and scene.at(0).speed == 0
+  expect 123_300 * millimeter < scene.at(0).along < 123_700 * millimeter
 }
 
 // Car 0 stands behind the first driver. The second leaves the other lane, and comes up from behind.
-fn overtaken_from(gap: Int) -> Watch {
-  var road = Watch(pass)
-  for seat in 0..2 { road.drive(seat, car(u16(2 + seat), 130)) }
-  road.run_until(minute)
-  own = road.at(0)
+fn overtaken_from(gap: Int) -> Scene {
+  var scene = Scene(pass)
+  for seat in 0..2 { scene.drive(seat, car(u16(2 + seat), 130)) }
+  scene.run_until(minute)
+  own = scene.at(0)
   expect own.lane == 2 and own.speed == 0 and (own.along - 123_600_000).abs() < 100_000
-  road.drive(1, Motion { ..car(1, 0, 20), along: (400 - gap) * meter + own.along - 4_500_000 })
-  road
+  scene.drive(1, Motion { ..car(1, 0, 20), along: (400 - gap) * meter + own.along - 4_500_000 })
+  scene
 }
 
 test "a car waits for one that's too near behind, until that's 2 m clear ahead" {
-  var road = overtaken_from(120)
-  road.run_until(71 * second)
-  expect road.changes.map(each => (each.start - minute, each.to)) == [(328, 3)]
+  var scene = overtaken_from(120)
+  scene.run_until(71 * second)
+  expect scene.changes.map(each => (each.start - minute, each.to)) == [(328, 3)]
 }
 
 test "a car pulls out from a stand, ahead of one that can brake gently for it" {
-  var road = overtaken_from(125)
-  road.run_until(61 * second)
-  road.drive(1, Motion { ..road.at(2), acceleration: -2 * meter })
-  road.run_until(90 * second)
-  expect road.changes[0].start == minute + 1 and road.changes[0].end == minute + 176
+  var scene = overtaken_from(125)
+  scene.run_until(61 * second)
+  scene.drive(1, Motion { ..scene.at(2), acceleration: -2 * meter })
+  scene.run_until(90 * second)
+  expect scene.changes[0].start == minute + 1 and scene.changes[0].end == minute + 176
 }
 
 test "of two cars that want one gap, the lower number gets it, and the other follows" {
-  var road = Watch(narrow)
-  road.run_until(40 * second)
-  [first, other] = road.changes else panic("each changes once")
+  var scene = Scene(narrow)
+  scene.run_until(40 * second)
+  [first, other] = scene.changes else panic("each changes once")
   expect first.car == 0 and first.start == 1 and other.car == 1 and other.start > 1
-  expect road.at(0).lane == 3 and road.at(1).lane == 3 and road.at(0).along > road.at(1).along
+  expect scene.at(0).lane == 3 and scene.at(1).lane == 3 and scene.at(0).along > scene.at(1).along
 }
 
 // Three lanes that run east for 9 km, with a limit of 20 m/s. Car 0 starts in the middle one.
@@ -147,16 +89,16 @@ const three_lanes = `{"lanes":[{"points_mm":[[0,0],[9000000,0]],"speed_limit_kmh
 // Each driver has a lane, a distance ahead of car 0, and a speed in millimeters a second. Returns
 // the way that car 0 moves at once, which is 1 for left.
 fn first_move(others: [(Int, Int, Int)], own_lane: u16 = 1) -> Int {
-  var road = Watch(three_lanes)
-  road.put(0, car(own_lane, 1000))
+  var scene = Scene(three_lanes)
+  scene.put(0, car(own_lane, 1000))
   for seat, (lane, distance, speed) in others {
     step = speed * millimeter / second
     along = (1000 + distance) * meter - step
-    road.drive(seat, Motion { lane: u16(lane), along, speed: speed * millimeter })
+    scene.drive(seat, Motion { lane: u16(lane), along, speed: speed * millimeter })
   }
 
-  road.run_until(2)
-  road.at(0).offset.sign()
+  scene.run_until(2)
+  scene.at(0).offset.sign()
 }
 
 test "a car is held up by one within 150 m that's 2 m/s slower than it would like to go" {
@@ -181,12 +123,12 @@ test "a car that isn't held up goes right, unless it would be held up there" {
 }
 
 test "a car never moves into a lane that ends, from one that goes on" {
-  var road = Watch(narrow)
-  road.world.remove(1)
-  road.put(0, car(1, 1))
-  road.drive(0, car(1, 30))
-  road.run_until(minute)
-  expect road.changes.is_empty()
+  var scene = Scene(narrow)
+  scene.world.remove(1)
+  scene.put(0, car(1, 1))
+  scene.drive(0, car(1, 30))
+  scene.run_until(minute)
+  expect scene.changes.is_empty()
 }
 
 // Two lanes that run east, in pieces that end at these places, in meters. Lanes 0 and 1 are the
@@ -212,65 +154,65 @@ test "no change starts within 30 m of a junction, however many lanes that takes"
   // The junction is from 200 m to 220 m. The car stands in a left-hand lane, and wants the right.
   (lane, along, starts) =
     each((1, 169, true), (1, 171, false), (7, 5, false), (9, 19, false), (9, 21, true))
-  var road = Watch(pieces([190, 200, 220, 230, 900], junction: 2))
-  road.put(0, car(u16(lane), along))
-  road.run_until(2)
-  expect road.changes.is_empty() != starts
+  var scene = Scene(pieces([190, 200, 220, 230, 900], junction: 2))
+  scene.put(0, car(u16(lane), along))
+  scene.run_until(2)
+  expect scene.changes.is_empty() != starts
 }
 
 test "the slide pauses while a driver is alongside in the new lane, and the car is in both lanes" {
-  var road = Watch(three_lanes)
-  road.put(0, car(1, 1000))
-  road.drive(0, car(1, 1006))
-  road.run_until(51)
-  expect road.at(0).offset == meter
+  var scene = Scene(three_lanes)
+  scene.put(0, car(1, 1000))
+  scene.drive(0, car(1, 1006))
+  scene.run_until(51)
+  expect scene.at(0).offset == meter
 
   ahead = each(-4900, 0, 4900) * millimeter
-  road.drive(1, Motion { lane: 2, along: road.at(0).along + ahead })
-  road.run_until(10 * second)
-  expect road.at(0).lane == 1 and road.at(0).offset == 1020 * millimeter
+  scene.drive(1, Motion { lane: 2, along: scene.at(0).along + ahead })
+  scene.run_until(10 * second)
+  expect scene.at(0).lane == 1 and scene.at(0).offset == 1020 * millimeter
 
-  road.world.remove(2)
-  road.run_until(10 * second + 125)
-  expect road.changes.map(each => (each.end, each.to)) == [(10 * second + 125, 2)]
+  scene.world.remove(2)
+  scene.run_until(10 * second + 125)
+  expect scene.changes.map(each => (each.end, each.to)) == [(10 * second + 125, 2)]
 }
 
 test "the slide pauses during the halt after a contact, and none starts then" {
   (hit_at, offset) = each((50, -1000), (0, 0))
-  var road = Watch(three_lanes)
-  road.run_until(hit_at)
-  road.drive(0, Motion { ..road.at(0), offset: road.at(0).offset + meter })
-  expect road.world.advance().size == 1
-  road.world.remove(1)
-  road.run_until(hit_at + 1 + 5 * second)
-  expect road.at(0).offset == offset * millimeter
-  road.tick()
-  expect road.at(0).offset == (offset - 20) * millimeter
+  var scene = Scene(three_lanes)
+  scene.run_until(hit_at)
+  scene.drive(0, Motion { ..scene.at(0), offset: scene.at(0).offset + meter })
+  expect scene.advance().size == 1
+  scene.world.remove(1)
+  scene.run_until(hit_at + 1 + 5 * second)
+  expect scene.at(0).offset == offset * millimeter
+  scene.tick()
+  expect scene.at(0).offset == (offset - 20) * millimeter
 }
 
 test "a change starts only if it can be over before lanes part" {
   // At 10 m/s, it needs 35 m to slide and 6 m to stop, ahead of its bumper.
   (along, speed, starts) = each((156, 10, true), (158, 10, false), (197, 0, true), (199, 0, false))
-  var road = Watch(pieces([200, 900], apart: 1))
-  road.put(0, car(1, along, speed))
-  road.run_until(30 * second)
-  expect road.changes.map(each => each.to) == if starts { [some(u16(0))] } else { [] }
+  var scene = Scene(pieces([200, 900], apart: 1))
+  scene.put(0, car(1, along, speed))
+  scene.run_until(30 * second)
+  expect scene.changes.map(each => each.to) == if starts { [some(u16(0))] } else { [] }
 }
 
 test "a change ends before a fork at which the two lanes' routes part" {
-  var road = Watch(
+  var scene = Scene(
     `{"lanes":[{"points_mm":[[0,0],[200000,0]],"left":1,"next":[4]},`
       + `{"points_mm":[[0,3500],[200000,3500]],"next":[3],"cars":1},`
       + `{"points_mm":[[200000,0],[900000,0]],"left":3},{"points_mm":[[200000,3500],[900000,3500]]},`
       + `{"points_mm":[[200000,0],[900000,-300000]]}]}`
   )
-  road.put(0, car(1, 180, 10))
-  road.run_until(10 * second)
-  expect road.changes.map(each => (each.from.lane, each.to)) == [(3, 2)]
+  scene.put(0, car(1, 180, 10))
+  scene.run_until(10 * second)
+  expect scene.changes.map(each => (each.from.lane, each.to)) == [(3, 2)]
 }
 
 // Has the driver keep alongside car 0, a little way back, in lane 0.
-fn Watch.keep_alongside(edit self, until: Int) {
+fn Scene.keep_alongside(edit self, until: Int) {
   while @world.tick < until {
     @drive(0, Motion { lane: 0, along: @at(0).along - 4 * meter, speed: @at(0).speed })
     @tick()
@@ -278,20 +220,20 @@ fn Watch.keep_alongside(edit self, until: Int) {
 }
 
 test "a car whose slide is paused stops short of a joint that it can't cross, and then finishes" {
-  var road = Watch(each(pieces([200, 900], apart: 1), pieces([200, 220, 900], junction: 1)))
-  road.put(0, car(1, 140, 12))
-  road.run_until(each(2, 40, 80))
-  road.keep_alongside(30 * second)
-  expect road.at(0).lane == 1 and road.at(0).offset < 0 and road.at(0).speed == 0
-  expect 195 * meter < road.at(0).along < 197_750 * millimeter
+  var scene = Scene(each(pieces([200, 900], apart: 1), pieces([200, 220, 900], junction: 1)))
+  scene.put(0, car(1, 140, 12))
+  scene.run_until(each(2, 40, 80))
+  scene.keep_alongside(30 * second)
+  expect scene.at(0).lane == 1 and scene.at(0).offset < 0 and scene.at(0).speed == 0
+  expect 195 * meter < scene.at(0).along < 197_750 * millimeter
 
-  road.world.remove(1)
-  road.run_until(minute)
-  expect road.changes.map(each => each.to) == [0] and road.at(0).lane >= 2
+  scene.world.remove(1)
+  scene.run_until(minute)
+  expect scene.changes.map(each => each.to) == [0] and scene.at(0).lane >= 2
 }
 
 test "a car whose slide is paused at a junction doesn't hold up the cross traffic" {
-  var road = Watch(
+  var scene = Scene(
     `{"lanes":[{"points_mm":[[0,0],[200000,0]],"left":1,"next":[2]},`
       + `{"points_mm":[[0,3500],[200000,3500]],"cars":1,"next":[3]},`
       + `{"points_mm":[[200000,0],[220000,0]],"junction":0,"next":[4]},`
@@ -301,30 +243,15 @@ test "a car whose slide is paused at a junction doesn't hold up the cross traffi
       + `{"points_mm":[[210000,-10000],[210000,10000]],"junction":0,"next":[7]},`
       + `{"points_mm":[[210000,10000],[210000,900000]]}]}`
   )
-  road.run_until(10)
-  road.keep_alongside(minute)
-  expect road.at(0).offset < 0 and road.at(1).lane == 7
-}
-
-fn Watch.expect_flow(edit self, until: Int) {
-  var stood = List.filled(@count(), 0)
-  while @world.tick < until {
-    @tick()
-    for id, edit ticks in stood {
-      motion = @at(id)
-      ticks = if motion.speed < meter / 10 { ticks + 1 } else { 0 }
-      expect ticks <= 3 * minute
-      if @world.road.lane(motion.lane).junction is not none {
-        expect motion.offset == 0 and ticks <= 20 * second
-      }
-    }
-  }
+  scene.run_until(10)
+  scene.keep_alongside(minute)
+  expect scene.at(0).offset < 0 and scene.at(1).lane == 7
 }
 
 test "in a town with two lanes each way, cars change lanes, and keep moving for half an hour" {
   set_time_limit(300s)
-  var town = Watch(streets)
-  town.expect_flow(30 * minute)
+  var town = Scene(streets)
+  town.expect_flow(30 * minute, 3 * minute)
   expect town.changes.size > 100
   for Change { from, .. } in town.changes {
     expect 30 * meter < from.along < town.world.road.lane(from.lane).length - 30 * meter
@@ -336,32 +263,32 @@ const far_apart = `{"lanes":[{"points_mm":[[0,0],[9000000,0]],"left":1},`
   + `{"points_mm":[[0,5000],[9000000,5000]],"cars":1}]}`
 
 test "a car doesn't change lanes into a driver who is between the two, wherever that is" {
-  var road = Watch(far_apart)
-  road.put(0, car(1, 1000, 13))
-  road.drive(0, with_offset(car(0, 1000 + each(0..=16) * 5), 2500))
-  road.run_until(minute)
-  expect road.changes.map(each => each.to) == [0] and road.at(0).along > 1500 * meter
+  var scene = Scene(far_apart)
+  scene.put(0, car(1, 1000, 13))
+  scene.drive(0, with_offset(car(0, 1000 + each(0..=16) * 5), 2500))
+  scene.run_until(minute)
+  expect scene.changes.map(each => each.to) == [0] and scene.at(0).along > 1500 * meter
 }
 
 test "a car that's changing lanes follows a driver who is between the two" {
-  var road = Watch(far_apart)
-  road.put(0, car(1, 1000, 13))
-  road.run_until(second)
-  road.drive(0, with_offset(car(0, 1035), 2500))
-  road.run_until(minute)
-  expect road.changes.map(each => each.to) == [0]
+  var scene = Scene(far_apart)
+  scene.put(0, car(1, 1000, 13))
+  scene.run_until(second)
+  scene.drive(0, with_offset(car(0, 1035), 2500))
+  scene.run_until(minute)
+  expect scene.changes.map(each => each.to) == [0]
 }
 
 test "a car doesn't slide toward a driver who is beside it, and not yet in the other lane" {
   (from, offset) = each((0, -1900), (0, -2200), (10, -2500), (10, -2200))
-  var road = Watch(far_apart)
-  road.run_until(from)
-  while road.world.tick < 20 * second {
-    road.drive(0, with_offset(road.at(0), offset))
-    road.tick()
+  var scene = Scene(far_apart)
+  scene.run_until(from)
+  while scene.world.tick < 20 * second {
+    scene.drive(0, with_offset(scene.at(0), offset))
+    scene.tick()
   }
 
-  expect road.at(0).lane == 1
+  expect scene.at(0).lane == 1
 }
 
 // A loop with this many straight sides, and two or three lanes abreast. It has joints at some
@@ -405,7 +332,7 @@ fn polygon(edit rng: random.Rng, sides: Int, limits: [Int] = [30, 50, 100, 200])
 }
 
 // Parks a driver somewhere new. The cars may hit it, but that just stops them dead.
-fn Watch.park_anywhere(edit self, edit rng: random.Rng) {
+fn Scene.park_anywhere(edit self, edit rng: random.Rng) {
   lane = u16(rng.below(@world.road.lanes.size))
   length = @world.road.lane(lane).length
   along = if rng.chance(0.5) { rng.below(length) } else { rng.below(min(length, 25 * meter)) }
@@ -413,24 +340,22 @@ fn Watch.park_anywhere(edit self, edit rng: random.Rng) {
 }
 
 // Drivers get in the way until this tick, and then leave. Computer cars mustn't hit each other.
-fn Watch.disturb(edit self, edit rng: random.Rng, until: Int) {
+fn Scene.disturb(edit self, edit rng: random.Rng, until: Int) {
   while @world.tick < until {
     if rng.chance(0.002) { @park_anywhere(edit rng) }
-    before = copy @world.cars
-    expect @world.advance().all(verdict => verdict.contact.cars.1 >= @count())
-    @note_changes(before)
+    @rough_tick()
   }
 
-  for seat in 0..2 { @world.remove(@world.car_of(seat)) }
+  for seat in 0..2 { @leave(seat) }
 }
 
 fn expect_no_harm(seed: u32, sides: Int) {
   var rng = random.new(seed)
-  var road = Watch(polygon(edit rng, sides))
-  road.disturb(edit rng, 2 * minute)
-  road.run_until(3 * minute)
-  for id in 0..road.count() { expect road.at(id).speed > 0 }
-  expect road.changes.all(each => each.end is not none or each.start > 3 * minute - 6 * second)
+  var scene = Scene(polygon(edit rng, sides))
+  scene.disturb(edit rng, 2 * minute)
+  scene.run_until(3 * minute)
+  for id in 0..scene.count() { expect scene.at(id).speed > 0 }
+  expect scene.changes.all(each => each.end is not none or each.start > 3 * minute - 6 * second)
 }
 
 test "on a loop, cars never hit each other or lock up, wherever drivers stop them" (seed: u32) {
@@ -445,9 +370,9 @@ test "nor do they on a loop with sharp corners" (seed: u32) {
 
 test "nor in a busy town, which keeps moving once the drivers have left" {
   set_time_limit(300s)
-  var town = Watch(streets.replace(`"cars": 2`, `"cars": 5`)), rng = random.new(1)
+  var town = Scene(streets.replace(`"cars": 2`, `"cars": 5`)), rng = random.new(1)
   town.disturb(edit rng, 3 * minute)
-  town.expect_flow(8 * minute)
+  town.expect_flow(8 * minute, 3 * minute)
 }
 
 test "on a loop with a driver parked in one lane, no car is left standing" (seed: u32) {
@@ -455,20 +380,16 @@ test "on a loop with a driver parked in one lane, no car is left standing" (seed
   var rng = random.new(seed)
 
   // A car that would like to go at under 2 m/s is never held up, and so never waits.
-  var road = Watch(polygon(edit rng, 40, [50, 100, 200]))
-  road.run_until(second)
+  var scene = Scene(polygon(edit rng, 40, [50, 100, 200]))
+  scene.run_until(second)
 
   // It parks where car 0 was, which is then taken off the road.
-  if road.count() == 0 { return }
-  road.drive(0, Motion { ..road.at(0), speed: 0, acceleration: 0, offset: 0 })
-  road.world.remove(0)
-  var stood = List.filled(road.count(), 0)
-  while road.world.tick < 4 * minute {
-    expect road.world.advance().all(verdict => verdict.contact.cars.1 >= road.count())
-    for id in 1..road.count() {
-      stood[id] = if road.at(id).speed < meter / 10 { stood[id] + 1 } else { 0 }
-      expect stood[id] <= minute
-    }
+  if scene.count() == 0 { return }
+  scene.drive(0, Motion { ..scene.at(0), speed: 0, acceleration: 0, offset: 0 })
+  scene.world.remove(0)
+  while scene.world.tick < 4 * minute {
+    scene.rough_tick()
+    for id in 1..scene.count() { expect scene.records[id].stood <= minute }
   }
 }
 
@@ -482,26 +403,26 @@ const right_angle = `{"lanes":[{"points_mm":[[0,0],[200000,0],[200000,900000]],"
   + `{"points_mm":[[0,3500],[196500,3500],[196500,900000]],"cars":1}]}`
 
 test "a car that changes lanes at a sharp corner doesn't swing into the car behind it" {
-  var road = Watch(right_angle)
+  var scene = Scene(right_angle)
   along = each(186..=220) * meter
-  road.drive(0, Motion { lane: 0, along: along + 6400 * millimeter })
-  road.put(0, Motion { lane: 0, along })
-  road.put(1, Motion { lane: 0, along: along - 6400 * millimeter })
-  road.run_until(30 * second)
+  scene.drive(0, Motion { lane: 0, along: along + 6400 * millimeter })
+  scene.put(0, Motion { lane: 0, along })
+  scene.put(1, Motion { lane: 0, along: along - 6400 * millimeter })
+  scene.run_until(30 * second)
   is_at_corner = (along - 200 * meter).abs() <= 7 * meter
-  expect is_at_corner or road.changes.any(each => each.car == 0 and each.to == 1)
+  expect is_at_corner or scene.changes.any(each => each.car == 0 and each.to == 1)
 }
 
 test "nor into the car ahead, just past a corner at which the lanes part" {
-  var road = Watch(
+  var scene = Scene(
     `{"lanes":[{"points_mm":[[0,0],[200000,0]],"cars":2,"left":1,"next":[2]},`
       + `{"points_mm":[[0,3500],[196500,3500]],"next":[3]},`
       + `{"points_mm":[[200000,0],[200000,900000]]},{"points_mm":[[196500,3500],[196500,900000]]}]}`
   )
-  road.drive(0, car(2, 10))
-  road.put(1, car(2, 4))
-  road.put(0, Motion { lane: 0, along: 197_700 * millimeter })
-  road.run_until(10 * second)
+  scene.drive(0, car(2, 10))
+  scene.put(1, car(2, 4))
+  scene.put(0, Motion { lane: 0, along: 197_700 * millimeter })
+  scene.run_until(10 * second)
 }
 
 // Two lanes with the highest limit, and a car in each.
@@ -510,40 +431,41 @@ const fast_lanes =
     + `{"points_mm":[[0,3500],[9000000,3500]],"speed_limit_kmh":200,"cars":1}]}`
 
 test "a car that follows a driver stops for one that the driver swerves around" {
-  var road = Watch(fast_lanes)
-  road.put(0, car(0, 1000, 55))
-  road.drive(0, car(0, 1080, 55))
-  road.drive(1, with_offset(car(0, 1406), 1750))
-  road.put(1, car(0, 1400))
-  while road.at(2).along < 1390 * meter { road.tick() }
-  road.drive(0, with_offset(road.at(2), -3000))
-  road.run_until(30 * second)
+  var scene = Scene(fast_lanes)
+  scene.put(0, car(0, 1000, 55))
+  scene.drive(0, car(0, 1080, 55))
+  scene.drive(1, with_offset(car(0, 1406), 1750))
+  scene.put(1, car(0, 1400))
+  while scene.at(2).along < 1390 * meter { scene.tick() }
+  scene.drive(0, with_offset(scene.at(2), -3000))
+  scene.run_until(30 * second)
 }
 
 test "a car doesn't pull in behind a driver, if it couldn't stop for the car beyond" {
-  var road = Watch(fast_lanes)
-  road.put(1, car(1, 1000, 50))
-  road.drive(0, car(0, 1060, 55))
-  road.put(0, car(0, 1130))
-  road.run_until(2)
-  expect road.changes.is_empty()
+  var scene = Scene(fast_lanes)
+  scene.put(1, car(1, 1000, 50))
+  scene.drive(0, car(0, 1060, 55))
+  scene.put(0, car(0, 1130))
+  scene.run_until(2)
+  expect scene.changes.is_empty()
 }
 
 test "a car doesn't pull in ahead of a driver, if the car beyond couldn't stop for it" {
-  var road = Watch(fast_lanes)
-  road.put(1, car(1, 1000))
-  road.drive(0, car(0, 980))
-  road.put(0, car(0, 900, 50))
-  road.run_until(2)
-  expect road.changes.is_empty()
+  var scene = Scene(fast_lanes)
+  scene.put(1, car(1, 1000))
+  scene.drive(0, car(0, 980))
+  scene.put(0, car(0, 900, 50))
+  scene.run_until(2)
+  expect scene.changes.is_empty()
 }
 
 test "on the demo's motorway, every car overtakes a slow driver and pulls in again" {
-  var road = Watch(motorway)
-  road.drive(0, car(0, 0, 5))
-  road.run_until(2 * minute)
-  for id in 0..road.count() {
-    expect road.changes.filter(each => each.car == id).first_items(2).map(each => each.to) == [1, 0]
+  var scene = Scene(motorway)
+  scene.drive(0, car(0, 0, 5))
+  scene.run_until(2 * minute)
+  for id in 0..scene.count() {
+    expect scene.changes.filter(each => each.car == id).first_items(2).map(each => each.to)
+      == [1, 0]
   }
 }
 
@@ -558,40 +480,40 @@ const bend = `{"lanes":[{"points_mm":[[0,0],[600000,0],[4600000,4000000]],"cars"
   + `{"points_mm":[[0,3500],[598550,3500],[4597525,4002475]]}]}`
 
 test "a car overtakes a driver who has pulled over at a bend, and pulls in again" {
-  var road = Watch(bend)
-  road.put(0, car(0, 300, 13))
-  road.drive(0, with_offset(car(0, 600), -3000))
-  while road.world.tick < minute {
-    road.tick()
-    expect road.at(0).speed > 10 * meter
+  var scene = Scene(bend)
+  scene.put(0, car(0, 300, 13))
+  scene.drive(0, with_offset(car(0, 600), -3000))
+  while scene.world.tick < minute {
+    scene.tick()
+    expect scene.at(0).speed > 10 * meter
   }
 
-  [out, back] = road.changes else panic("it changes twice")
+  [out, back] = scene.changes else panic("it changes twice")
   expect out.to == 1 and 450 * meter < out.from.along < 455 * meter
   expect back.to == 0 and back.from.along > 598 * meter
 }
 
 test "a car that has stopped short of such a driver overtakes once the other lane is free" {
-  var road = Watch(bend)
-  road.put(0, car(0, 300, 13))
-  road.drive(0, with_offset(car(0, 600), -3000))
-  road.drive(1, car(1, 600))
-  road.run_until(minute)
-  expect road.changes.is_empty() and road.at(0).speed == 0
+  var scene = Scene(bend)
+  scene.put(0, car(0, 300, 13))
+  scene.drive(0, with_offset(car(0, 600), -3000))
+  scene.drive(1, car(1, 600))
+  scene.run_until(minute)
+  expect scene.changes.is_empty() and scene.at(0).speed == 0
 
-  road.world.remove(2)
-  road.run_until(2 * minute)
-  expect road.changes.map(each => each.to) == [1, 0] and road.at(0).along > 1000 * meter
+  scene.world.remove(2)
+  scene.run_until(2 * minute)
+  expect scene.changes.map(each => each.to) == [1, 0] and scene.at(0).along > 1000 * meter
 }
 
 test "a car that's changing lanes doesn't swing into a driver who is clear of both" {
-  var road = Watch(right_angle)
-  road.put(1, car(1, 800))
-  road.put(0, car(0, 165, 13))
-  road.drive(0, car(0, 300))
-  road.drive(1, with_offset(Motion { lane: 0, along: 204_700 * millimeter }, -2900))
-  road.run_until(30 * second)
-  expect road.at(0).along > 300 * meter
+  var scene = Scene(right_angle)
+  scene.put(1, car(1, 800))
+  scene.put(0, car(0, 165, 13))
+  scene.drive(0, car(0, 300))
+  scene.drive(1, with_offset(Motion { lane: 0, along: 204_700 * millimeter }, -2900))
+  scene.run_until(30 * second)
+  expect scene.at(0).along > 300 * meter
 }
 
 // Two lanes with one corner, 300 m along lane 0, which may be at a joint.
@@ -621,7 +543,7 @@ fn one_corner(edit rng: random.Rng) -> List<u8> {
   "\{\"lanes\": [{entries.join(", ")}]}".into_bytes()
 }
 
-fn in_row(scene: scenes.Scene, row: Int, along_mm: Int) -> Motion {
+fn in_row(scene: Scene, row: Int, along_mm: Int) -> Motion {
   over = along_mm - scene.world.road.lane(u16(row)).length / millimeter
   if over > 0 { scenes.parked(row + 2, over) } else { scenes.parked(row, along_mm) }
 }
@@ -629,7 +551,7 @@ fn in_row(scene: scenes.Scene, row: Int, along_mm: Int) -> Motion {
 // The car is about to keep right, or else to overtake the second driver.
 fn expect_spared_at_corner(seed: u32) {
   var rng = random.new(seed)
-  var scene = scenes.Scene(one_corner(edit rng))
+  var scene = Scene(one_corner(edit rng))
   (row, speed) = (rng.below(2), rng.below(3) * rng.below(15))
   start = in_row(scene, row, 305_000 - rng.below(15_000 + 4000 * speed))
   scene.put(0, Motion { ..start, speed: speed * meter })
@@ -639,13 +561,13 @@ fn expect_spared_at_corner(seed: u32) {
   scene.drive(0, driver)
   scene.run_until(25 * second)
 
-  for seat in 0..2 { scene.world.remove(scene.world.car_of(seat)) }
+  for seat in 0..2 { scene.leave(seat) }
   scene.run_until(26 * second)
   expect scene.at(0).speed > 0
 }
 
 // A place near the corner that the car would only just touch, if no driver stood there.
-fn grazed_place(scene: scenes.Scene, edit rng: random.Rng) -> Motion? {
+fn grazed_place(scene: Scene, edit rng: random.Rng) -> Motion? {
   network = scene.world.road
   var trial = copy scene, path = List<Sweep>()
   while trial.world.tick < 6 * second {

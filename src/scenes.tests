@@ -13,9 +13,12 @@ pub const minute = 60 * second
 // What's been seen of a computer car. `stood` is how many ticks it has stood on end.
 pub data Record { stood: Int = 0, longest_stand: Int = 0, traveled: Int = 0 }
 
+// A lane change. `start` is the last tick on which the car had no offset, and `end` is the next.
+pub data Change { car: Int, start: Int, from: Motion, end: Int? = none, to: u16? = none }
+
 // Traffic with seats for three drivers. There's a record for each computer car, and `digest` is a
 // hash of all their motions so far.
-pub data Scene { world: World, records: List<Record>, digest: u64 = 0 }
+pub data Scene { world: World, records: List<Record>, changes: List<Change> = [], digest: u64 = 0 }
 
 pub fn Scene.new(file: [u8]) -> Scene {
   world = World.new(road.parse(file), 3)
@@ -41,7 +44,9 @@ pub fn Scene.advance(edit self) -> List<(u16, u16)> {
   before = copy @world.cars
   verdicts = @world.advance()
   for id in 0..@count() {
-    if before[id] is not none { @record(id) }
+    was = before[id] else continue
+    @record(id)
+    @check_change(id, was)
   }
 
   verdicts.map(verdict => verdict.contact.cars)
@@ -57,6 +62,27 @@ fn Scene.record(edit self, id: Int) {
   record.stood = if speed < meter / 10 { record.stood + 1 } else { 0 }
   record.longest_stand = max(record.longest_stand, record.stood)
   record.traveled += speed / second
+}
+
+// A car slides 2 cm at a time, all the way to a lane that's beside it, and then rests for 5 s.
+fn Scene.check_change(edit self, id: Int, was: Motion) {
+  (now, motion) = (@world.tick, @at(id))
+  if was.offset == 0 and motion.offset != 0 {
+    last = @changes.last_where(each => each.car == id)
+    expect last?.end is not some(end) or now - 1 >= end + 5 * second
+    @changes.push(Change { car: id, start: now - 1, from: was })
+  }
+
+  if motion.offset != 0 {
+    expect @world.road.lane(motion.lane).neighbor(if motion.offset > 0 { :left } else { :right })
+      is not none
+    expect [0, 20 * millimeter].has(motion.offset.abs() - was.offset.abs())
+  } else if was.offset != 0 {
+    edit change = @changes.last_where(each => each.car == id) else panic("it started")
+    change.end = now
+    change.to = motion.lane
+    expect was.offset.abs() >= 2480 * millimeter
+  }
 }
 
 // Runs a tick that must have no verdict.
