@@ -4,6 +4,7 @@ import vectors { vec2 }
 import ./contact
 import ./motion { Motion, carried_on }
 import ./road { Point }
+import ./roads { Lane }
 import ./scenes { Scene, parked }
 import ./units { meter }
 
@@ -40,18 +41,19 @@ fn Bend.new(seed: u32) -> Bend {
 }
 
 fn Bend.file(self) -> Text {
-  var lanes = List<Text>()
+  var lanes = List<Lane>()
   for piece in 1..@joints.size {
     for row, points in @rows {
-      listed = points[@joints[piece - 1]..=@joints[piece]].map(each => "[{each.x}, {each.y}]")
-      var fields = "\"points_mm\": [{listed.join(", ")}]"
-      if row == 0 { fields += ", \"left\": {lanes.size + 1}" }
-      if piece + 1 < @joints.size { fields += ", \"next\": [{lanes.size + 2}]" }
-      lanes.push("\{{fields}}")
+      corners = points[@joints[piece - 1]..=@joints[piece]]
+      lanes.push(Lane {
+        points_mm: corners.map(each => roads.rounded(each.x, each.y)),
+        left: if row == 0 { lanes.size + 1 } else { none },
+        next: if piece + 1 < @joints.size { [lanes.size + 2] } else { [] },
+      })
     }
   }
 
-  "\{\"lanes\": [{lanes.join(", ")}]}"
+  roads.file(lanes)
 }
 
 data Edge { from: Point, to: Point }

@@ -81,10 +81,10 @@ fn contacts_on_long_roads(headings: [(Int, Int)]) -> List<Contact> {
   lanes = List.filled_by(headings.size, at => {
     (east, north) = headings[at]
     start = at * 400_000_000
-    "\{\"points_mm\": [[{start}, 0], [{start + east * 50_000_000}, {north * 50_000_000}]]}"
+    roads.Lane { points_mm: [(start, 0), (start + east * 50_000_000, north * 50_000_000)] }
   })
 
-  network = road.parse("\{\"lanes\": [{lanes.join(", ")}]}")
+  network = road.parse(roads.file(lanes))
   cars = List.filled_by(5000, at => some(car(u16(at % lanes.size), 10 * (at / lanes.size))))
   tasks.isolated(limits: tasks.Limits { cpu: :total(20ms) }, () => find(network, cars, cars))
 }

@@ -6,10 +6,10 @@ import ./driving { Obstacle }
 import ./motion { Motion }
 import ./reports { Report }
 import ./road
+import ./roads { Lane, along_x }
+import ./scenes { second }
 import ./units { in_meters, meter, millimeter }
 import ./world { World }
-
-const second = 50
 
 // Each row is cut into lanes at `cuts`, in meters. Some rows stop before the last of those lanes.
 // Lanes are listed as a piece and a row.
@@ -29,18 +29,20 @@ fn Highway.new(edit rng: random.Rng) -> Highway {
 }
 
 // A busy road has a file of cars in each row, in the 400 m before some of the rows stop.
-fn Highway.file(self, edit rng: random.Rng, is_busy: Bool) -> List<u8> {
-  var entries = List<Text>()
+fn Highway.file(self, edit rng: random.Rng, is_busy: Bool) -> Text {
+  var entries = List<Lane>()
   for (piece, row) in @lanes {
-    (from, to, y) = (@cuts[piece] * 1000, @cuts[piece + 1] * 1000, row * 3500)
-    var fields = "\"points_mm\": [[{from}, {y}], [{to}, {y}]], \"speed_limit_kmh\": {@limit_kmh}"
-    if @lanes.find((piece + 1, row)) is some(next) { fields += ", \"next\": [{next}]" }
-    if @lanes.find((piece, row + 1)) is some(left) { fields += ", \"left\": {left}" }
-    cars = if is_busy and piece == 5 { 8 } else { rng.between(0, min((to - from) / 10_000, 2)) }
-    entries.push("\{{fields}, \"cars\": {cars}}")
+    (from, to) = (@cuts[piece] * 1000, @cuts[piece + 1] * 1000)
+    entries.push(Lane {
+      points_mm: along_x(from, to, row * 3500),
+      speed_limit_kmh: @limit_kmh,
+      next: if @lanes.find((piece + 1, row)) is some(next) { [next] } else { [] },
+      left: @lanes.find((piece, row + 1)),
+      cars: if is_busy and piece == 5 { 8 } else { rng.between(0, min((to - from) / 10_000, 2)) },
+    })
   }
 
-  "\{\"lanes\": [{entries.join(", ")}]}".into_bytes()
+  roads.file(entries)
 }
 
 // `x` and `y` are in micrometers, and `row` is that of the lane that it's given in.

@@ -6,6 +6,7 @@ import tasks
 import server/scenarios {
   checkpoint, main_host, send_sigterm, start_command, udp_connect_to, write_bytes,
 }
+import ./roads { Lane, along_x }
 
 with scenarios
 
@@ -530,7 +531,7 @@ test "lanes side by side are refused if they loop round and cross, but not if th
 }
 
 fn short_lanes(count: Int) -> Text {
-  `{"lanes":[` + List.filled(count, `{"points_mm":[[0,0],[10000,0]]}`).join(",") + "]}"
+  roads.file(List.filled(count, Lane { points_mm: along_x(0, 10_000) }))
 }
 
 test "a road may have 65,536 lanes, and no more" {

@@ -3,7 +3,7 @@ import math { tau }
 import random
 import ./footprint { Sweep, first_touch }
 import ./motion { Motion }
-import ./roads { car }
+import ./roads { Lane, along_x, car }
 import ./scenes { Change, Scene, minute, second }
 import ./units { meter, millimeter }
 
@@ -133,21 +133,22 @@ test "a car never moves into a lane that ends, from one that goes on" {
 
 // Two lanes that run east, in pieces that end at these places, in meters. Lanes 0 and 1 are the
 // first piece, and car 0 starts in lane 0. One piece may be a junction, and one may have no `left`.
-fn pieces(ends: [Int], junction: Int? = none, apart: Int? = none) -> List<u8> {
-  var lanes = List<Text>()
+fn pieces(ends: [Int], junction: Int? = none, apart: Int? = none) -> Text {
+  var lanes = List<Lane>()
   for at, end in ends {
     start = if at == 0 { 0 } else { ends[at - 1] }
     for side in 0..2 {
-      var fields = "\"points_mm\": [[{start * 1000}, {side * 3500}], [{end * 1000}, {side * 3500}]]"
-      if at + 1 < ends.size { fields += ", \"next\": [{lanes.size + 2}]" }
-      if at == junction { fields += ", \"junction\": 0" }
-      if side == 0 and at != junction and at != apart { fields += ", \"left\": {lanes.size + 1}" }
-      if lanes.is_empty() { fields += ", \"cars\": 1" }
-      lanes.push("\{{fields}}")
+      lanes.push(Lane {
+        points_mm: along_x(start * 1000, end * 1000, side * 3500),
+        next: if at + 1 < ends.size { [lanes.size + 2] } else { [] },
+        junction: if at == junction { 0 } else { none },
+        left: if side == 0 and at != junction and at != apart { lanes.size + 1 } else { none },
+        cars: if lanes.is_empty() { 1 } else { 0 },
+      })
     }
   }
 
-  "\{\"lanes\": [{lanes.join(", ")}]}".into_bytes()
+  roads.file(lanes)
 }
 
 test "no change starts within 30 m of a junction, however many lanes that takes" {
@@ -293,7 +294,7 @@ test "a car doesn't slide toward a driver who is beside it, and not yet in the o
 
 // A loop with this many straight sides, and two or three lanes abreast. It has joints at some
 // corners.
-fn polygon(edit rng: random.Rng, sides: Int, limits: [Int] = [30, 50, 100, 200]) -> List<u8> {
+fn polygon(edit rng: random.Rng, sides: Int, limits: [Int] = [30, 50, 100, 200]) -> Text {
   rows = rng.between(2, 3)
   corner = tau / F64(sides)
   radius = F64(rng.between(max(40_000, 1500 * sides), 120_000))
@@ -309,26 +310,27 @@ fn polygon(edit rng: random.Rng, sides: Int, limits: [Int] = [30, 50, 100, 200])
   }
 
   limit = limits[rng.below(limits.size)]
-  var lanes = List<Text>()
+  var lanes = List<Lane>()
   for piece in 1..joints.size {
     for row in 0..rows {
       reach = radius - turn * step * F64(row)
-      points = List.filled_by(joints[piece] - joints[piece - 1] + 1, at => {
+      points_mm = List.filled_by(joints[piece] - joints[piece - 1] + 1, at => {
         angle = turn * corner * F64((joints[piece - 1] + at) % sides)
-        "[{(reach * angle.cos()).round() + 0.0}, {(reach * angle.sin()).round() + 0.0}]"
+        roads.rounded(reach * angle.cos(), reach * angle.sin())
       })
 
-      room = (reach * corner * F64(points.size - 1) / 25_000.0).to_int_clamped(0, 12)
-      next = piece % (joints.size - 1) * rows + row
-      left = if row + 1 < rows { ", \"left\": {lanes.size + 1}" } else { "" }
-      lanes.push(
-        "\{\"points_mm\": [{points.join(", ")}], \"next\": [{next}], \"cars\": {rng.between(0, room)}, "
-          + "\"speed_limit_kmh\": {limit - rng.below(2) * rng.below(25)}{left}}"
-      )
+      room = (reach * corner * F64(points_mm.size - 1) / 25_000.0).to_int_clamped(0, 12)
+      lanes.push(Lane {
+        points_mm,
+        next: [piece % (joints.size - 1) * rows + row],
+        cars: rng.between(0, room),
+        speed_limit_kmh: limit - rng.below(2) * rng.below(25),
+        left: if row + 1 < rows { lanes.size + 1 } else { none },
+      })
     }
   }
 
-  "\{\"lanes\": [{lanes.join(", ")}]}".into_bytes()
+  roads.file(lanes)
 }
 
 // Parks a driver somewhere new. The cars may hit it, but that just stops them dead.
@@ -517,30 +519,29 @@ test "a car that's changing lanes doesn't swing into a driver who is clear of bo
 }
 
 // Two lanes with one corner, 300 m along lane 0, which may be at a joint.
-fn one_corner(edit rng: random.Rng) -> List<u8> {
+fn one_corner(edit rng: random.Rng) -> Text {
   angle = F64(rng.between(-90, 90)).to_radians()
   closest = max(950.0 + 900.0 * angle.cos() + 2250.0 * angle.sin().abs(), 2510.0)
   spacing = closest + rng.float() * (4990.0 * (angle / 2.0).cos() - closest)
-  var lanes = List<Text>(), onward = List<Text>()
+  var lanes = List<Lane>(), onward = List<Lane>()
   has_joint = rng.chance(0.5)
   for row, y in [0.0, spacing] {
     [start, corner, end] = [
       (0.0, y),
       (3e5 - y * (angle / 2.0).tan(), y),
       (3e5 + 9e6 * angle.cos() - y * angle.sin(), 9e6 * angle.sin() + y * angle.cos()),
-    ].map(point => "[{point.0.round() + 0.0}, {point.1.round() + 0.0}]") else panic("it has three")
-    (left, cars) = if row == 0 { (`, "left": 1`, "") } else { ("", `, "cars": 1`) }
+    ].map(point => roads.rounded(point.0, point.1)) else panic("it has three")
+    (left, onward_left, cars) = if row == 0 { (some(1), some(3), 0) } else { (none, none, 1) }
     if has_joint {
-      lanes.push("\"points_mm\": [{start}, {corner}], \"next\": [{row + 2}]{left}{cars}")
-      onward.push("\"points_mm\": [{corner}, {end}]{left.replace("1", "3")}")
+      lanes.push(Lane { points_mm: [start, corner], next: [row + 2], left, cars })
+      onward.push(Lane { points_mm: [corner, end], left: onward_left })
     } else {
-      lanes.push("\"points_mm\": [{start}, {corner}, {end}]{left}{cars}")
+      lanes.push(Lane { points_mm: [start, corner, end], left, cars })
     }
   }
 
   limit = [20, 50, 130][rng.below(3)]
-  entries = (lanes + onward).map(fields => "\{{fields}, \"speed_limit_kmh\": {limit}}")
-  "\{\"lanes\": [{entries.join(", ")}]}".into_bytes()
+  roads.file((lanes + onward).map(lane => Lane { ..lane, speed_limit_kmh: limit }))
 }
 
 fn in_row(scene: Scene, row: Int, along_mm: Int) -> Motion {

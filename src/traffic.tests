@@ -1,6 +1,6 @@
 // These tests watch the computer cars from outside, and use none of the code that drives them.
 import random
-import ./roads
+import ./roads { Lane, Point, along_x, along_y }
 import ./scenes { Scene, minute, second }
 
 const tight: [u8] = embed "../test/roads/tight.json"
@@ -32,43 +32,37 @@ test "in a roomy town, no car that's first in line is passed over for a minute" 
   }
 }
 
-// Points are in millimeters.
-data Point { x: Int, y: Int }
-
-fn lane(from: Point, to: Point, fields: Str) -> Text {
-  "\{\"points_mm\": [[{from.x}, {from.y}], [{to.x}, {to.y}]], {fields}}"
-}
-
-fn road_file(lanes: [Text]) -> List<u8> { "\{\"lanes\": [{lanes.join(", ")}]}".into_bytes() }
-
 const headings = [(1, 0), (0, 1), (-1, 0), (0, -1)]
 
 // A point on the right-hand side of a street that runs east, north, west or south through a corner.
-fn on_street(heading: Int, ahead: Int, corner: Point = Point { x: 0, y: 0 }) -> Point {
+fn on_street(heading: Int, ahead: Int, corner: Point = (0, 0)) -> Point {
   (dx, dy) = headings[heading]
-  Point { x: corner.x + dx * ahead + dy * 1750, y: corner.y + dy * ahead - dx * 1750 }
+  (corner.0 + dx * ahead + dy * 1750, corner.1 + dy * ahead - dx * 1750)
 }
 
 // Lanes 0 to 3 lead into one junction, and 4 to 7 lead out of it, with room for every car.
-fn crossroads(seed: u32) -> List<u8> {
-  var rng = random.new(seed), ins = List<Text>(), outs = List<Text>(), turns = List<Text>()
+fn crossroads(seed: u32) -> Text {
+  var rng = random.new(seed), ins = List<Lane>(), outs = List<Lane>(), turns = List<Lane>()
   edge = rng.between(6000, 12_000)
   for heading in 0..4 {
     (cars, line, first) = (rng.between(0, 6), on_street(heading, -edge), 8 + 3 * heading)
     start = on_street(heading, -edge - max(cars, 1) * rng.between(10_000, 60_000))
-    limit = "\"speed_limit_kmh\": {rng.between(20, 100)}"
-    ins.push(
-      lane(start, line, "{limit}, \"cars\": {cars}, \"next\": {[first, first + 1, first + 2]}")
-    )
-    outs.push(lane(on_street(heading, edge), on_street(heading, 900_000), limit))
+    speed_limit_kmh = rng.between(20, 100)
+    next: List<Int> = [first, first + 1, first + 2]
+    ins.push(Lane { points_mm: [start, line], speed_limit_kmh, cars, next })
+    (beyond, end) = (on_street(heading, edge), on_street(heading, 900_000))
+    outs.push(Lane { points_mm: [beyond, end], speed_limit_kmh })
     for onward in [heading, (heading + 1) % 4, (heading + 3) % 4] {
-      fields =
-        "\"junction\": 0, \"next\": [{4 + onward}], \"speed_limit_kmh\": {rng.between(15, 100)}"
-      turns.push(lane(line, on_street(onward, edge), fields))
+      turns.push(Lane {
+        points_mm: [line, on_street(onward, edge)],
+        junction: 0,
+        next: [4 + onward],
+        speed_limit_kmh: rng.between(15, 100),
+      })
     }
   }
 
-  road_file(ins + outs + turns)
+  roads.file(ins + outs + turns)
 }
 
 // From the car's front bumper, less what it needs to stop at 9 m/s², in meters.
@@ -108,23 +102,16 @@ test "cars go through a junction in the order in which they stopped, and all get
 
 // Lanes 0 and 1 lead east and north into a junction, which 2 and 3 cross, and 4 and 5 lead out of.
 // `edge` is how far the junction reaches from its center, and `limits` has one for each lane.
-fn one_way_crossing(edge: Int, cars: Int, limits: [Int], spacing: Int = 20_000) -> List<u8> {
-  reaches = [-edge - cars * spacing, -edge, edge, 900_000]
-  road_file(List.filled_by(6, id => {
-    (from, to) = (reaches[id / 2], reaches[id / 2 + 1])
-    fields = [
-      "\"cars\": {cars}, \"next\": [{id + 2}]",
-      "\"junction\": 0, \"next\": [{id + 2}]",
-      "\"next\": []",
-    ]
-    ends = [from, to].map(ahead => if id % 2 == 0 {
-      Point { x: ahead, y: 0 }
-    } else {
-      Point { x: 0, y: ahead }
-    })
-
-    lane(ends[0], ends[1], "{fields[id / 2]}, \"speed_limit_kmh\": {limits[id]}")
-  }))
+fn one_way_crossing(edge: Int, cars: Int, limits: [Int], spacing: Int = 20_000) -> Text {
+  start = -edge - cars * spacing
+  roads.file([
+    Lane { points_mm: along_x(start, -edge), cars, next: [2], speed_limit_kmh: limits[0] },
+    Lane { points_mm: along_y(start, -edge), cars, next: [3], speed_limit_kmh: limits[1] },
+    Lane { points_mm: along_x(-edge, edge), junction: 0, next: [4], speed_limit_kmh: limits[2] },
+    Lane { points_mm: along_y(-edge, edge), junction: 0, next: [5], speed_limit_kmh: limits[3] },
+    Lane { points_mm: along_x(edge, 900_000), speed_limit_kmh: limits[4] },
+    Lane { points_mm: along_y(edge, 900_000), speed_limit_kmh: limits[5] },
+  ])
 }
 
 test "a car doesn't cross while another's tail is still creeping out of the junction" {
@@ -225,7 +212,7 @@ test "with no room for any turn, a car lets the cross traffic by, and goes when 
 }
 
 // Three streets each way, with blocks of drawn sizes. The shortest lanes hold just one car.
-fn grid(seed: u32) -> List<u8> {
+fn grid(seed: u32) -> Text {
   var rng = random.new(seed), streets = List<(Int, Int, Int)>()
   blocks = List.filled_by(
     4,
@@ -240,29 +227,28 @@ fn grid(seed: u32) -> List<u8> {
     }
   }
 
-  var lanes = List<Text>(), turns = List<Text>()
+  var lanes = List<Lane>(), turns = List<Lane>()
   for (column, row, heading) in streets {
     (far_column, far_row) = (column + headings[heading].0, row + headings[heading].1)
-    (near, far) = (Point { x: xs[column], y: ys[row] }, Point { x: xs[far_column], y: ys[far_row] })
+    near = (xs[column], ys[row])
+    far = (xs[far_column], ys[far_row])
     (start, line) = (on_street(heading, 10_000, near), on_street(heading, -10_000, far))
     var next = List<Int>()
     for onward in [heading, (heading + 1) % 4, (heading + 3) % 4] {
       beyond = streets.find((far_column, far_row, onward)) else continue
       next.push(streets.size + turns.size)
-      turns.push(
-        lane(
-          line,
-          on_street(onward, 10_000, far),
-          "\"junction\": {3 * far_column + far_row}, \"next\": [{beyond}]",
-        )
-      )
+      turns.push(Lane {
+        points_mm: [line, on_street(onward, 10_000, far)],
+        junction: 3 * far_column + far_row,
+        next: [beyond],
+      })
     }
 
-    cars = (line.x - start.x + line.y - start.y).abs() / 15_000
-    lanes.push(lane(start, line, "\"cars\": {cars}, \"next\": {next}"))
+    cars = (line.0 - start.0 + line.1 - start.1).abs() / 15_000
+    lanes.push(Lane { points_mm: [start, line], cars, next })
   }
 
-  road_file(lanes + turns)
+  roads.file(lanes + turns)
 }
 
 // Whether any part of it is in a junction, on a road where all other lanes lead out of one.
@@ -372,44 +358,40 @@ test "a driver who is on the way into the lane beyond takes up room there" {
 
 test "a short lane isn't empty while a car's tail is in it" {
   (parked_at, lane_reached) = each((1, 0), (3, 2))
-  next = each("[3]", "[3, 3]")  // The second is a fork.
-  var junction = Scene(road_file([
-    along_x(-50_000, -10_000, `"cars": 1, "next": [1]`),
-    along_x(-10_000, 10_000, `"junction": 0, "next": [2]`),
-    along_x(10_000, 15_000, "\"next\": {next}"),
-    along_x(15_000, 900_000, `"next": []`),
+  next = List.filled(each(1, 2), 3)  // The second is a fork.
+  var junction = Scene(roads.file([
+    Lane { points_mm: along_x(-50_000, -10_000), cars: 1, next: [1] },
+    Lane { points_mm: along_x(-10_000, 10_000), junction: 0, next: [2] },
+    Lane { points_mm: along_x(10_000, 15_000), next },
+    Lane { points_mm: along_x(15_000, 900_000) },
   ]))
   junction.drive(0, roads.car(3, parked_at))
   junction.run_until(minute)
   expect junction.at(0).lane == u16(lane_reached) and not junction.blocks_junction(0)
 }
 
-fn along_x(from: Int, to: Int, fields: Str, y: Int = 0) -> Text {
-  lane(Point { x: from, y }, Point { x: to, y }, fields)
-}
-
 test "cars from both ends get through junctions that touch, however long they are" {
   half = each(10_000, 400_000)
   (near, far) = (half + 100_000, half + 900_000)
-  var bridge = Scene(road_file([
-    along_x(-near, -half, `"cars": 2, "next": [1]`),
-    along_x(-half, 0, `"junction": 0, "next": [2]`),
-    along_x(0, half, `"junction": 1, "next": [3]`),
-    along_x(half, far, `"next": []`),
-    along_x(near, half, `"cars": 2, "next": [5]`, 3500),
-    along_x(half, 0, `"junction": 1, "next": [6]`, 3500),
-    along_x(0, -half, `"junction": 0, "next": [7]`, 3500),
-    along_x(-half, -far, `"next": []`, 3500),
+  var bridge = Scene(roads.file([
+    Lane { points_mm: along_x(-near, -half), cars: 2, next: [1] },
+    Lane { points_mm: along_x(-half, 0), junction: 0, next: [2] },
+    Lane { points_mm: along_x(0, half), junction: 1, next: [3] },
+    Lane { points_mm: along_x(half, far) },
+    Lane { points_mm: along_x(near, half, 3500), cars: 2, next: [5] },
+    Lane { points_mm: along_x(half, 0, 3500), junction: 1, next: [6] },
+    Lane { points_mm: along_x(0, -half, 3500), junction: 0, next: [7] },
+    Lane { points_mm: along_x(-half, -far, 3500) },
   ]))
   bridge.run_until(5 * minute)
   expect List.filled_by(4, car => bridge.at(car).lane) == [3, 3, 7, 7]
 }
 
 test "a car stops short of a junction that has no way out, but drives into any other dead end" {
-  (fields, lane_reached, along) = each((`"junction": 0`, 0, 95), (`"next": []`, 1, 15))
-  var junction = Scene(road_file([
-    along_x(0, 100_000, `"cars": 1, "next": [1]`),
-    along_x(100_000, 120_000, fields),
+  (number, lane_reached, along) = each((some(0), 0, 95), (none, 1, 15))
+  var junction = Scene(roads.file([
+    Lane { points_mm: along_x(0, 100_000), cars: 1, next: [1] },
+    Lane { points_mm: along_x(100_000, 120_000), junction: number },
   ]))
   junction.run_until(minute)
   expect junction.at(0).lane == u16(lane_reached) and junction.at(0).speed == 0
@@ -438,18 +420,17 @@ test "whatever drivers do in a town, computer cars don't collide, and move on on
 
 // One car drives east through a junction, by lanes 0, 4 and 2. Lanes 1, 5 and 3 are on their left,
 // and 6, 7 and 8 cross them all, with another car.
-fn wide_crossing() -> List<u8> {
-  north = [-30_000, -10_000, 10_000, 900_000].map(y => Point { x: 0, y })
-  road_file([
-    along_x(-30_000, -10_000, `"cars": 1, "next": [4], "left": 1`),
-    along_x(-30_000, -10_000, `"next": [5]`, 3500),
-    along_x(10_000, 900_000, `"left": 3`),
-    along_x(10_000, 900_000, `"next": []`, 3500),
-    along_x(-10_000, 10_000, `"junction": 0, "next": [2]`),
-    along_x(-10_000, 10_000, `"junction": 0, "next": [3]`, 3500),
-    lane(north[0], north[1], `"cars": 1, "next": [7]`),
-    lane(north[1], north[2], `"junction": 0, "next": [8]`),
-    lane(north[2], north[3], `"next": []`),
+fn wide_crossing() -> Text {
+  roads.file([
+    Lane { points_mm: along_x(-30_000, -10_000), cars: 1, next: [4], left: 1 },
+    Lane { points_mm: along_x(-30_000, -10_000, 3500), next: [5] },
+    Lane { points_mm: along_x(10_000, 900_000), left: 3 },
+    Lane { points_mm: along_x(10_000, 900_000, 3500) },
+    Lane { points_mm: along_x(-10_000, 10_000), junction: 0, next: [2] },
+    Lane { points_mm: along_x(-10_000, 10_000, 3500), junction: 0, next: [3] },
+    Lane { points_mm: along_y(-30_000, -10_000), cars: 1, next: [7] },
+    Lane { points_mm: along_y(-10_000, 10_000), junction: 0, next: [8] },
+    Lane { points_mm: along_y(10_000, 900_000) },
   ])
 }
 
@@ -481,14 +462,13 @@ test "no car enters a junction while any part of a standing driver is in it" (se
 
 test "where junctions touch, a driver is in the first until the tail is out" {
   (along_mm, lane_reached) = each((0, 3), (2249, 3), (2250, 5))
-  north = [-200_000, -2500, 2500, 900_000].map(y => Point { x: 0, y })
-  var junction = Scene(road_file([
-    along_x(-2500, 2500, `"junction": 0, "next": [1]`),
-    along_x(2500, 20_000, `"junction": 1, "next": [2]`),
-    along_x(20_000, 900_000, `"next": []`),
-    lane(north[0], north[1], `"cars": 1, "next": [4]`),
-    lane(north[1], north[2], `"junction": 0, "next": [5]`),
-    lane(north[2], north[3], `"next": []`),
+  var junction = Scene(roads.file([
+    Lane { points_mm: along_x(-2500, 2500), junction: 0, next: [1] },
+    Lane { points_mm: along_x(2500, 20_000), junction: 1, next: [2] },
+    Lane { points_mm: along_x(20_000, 900_000) },
+    Lane { points_mm: along_y(-200_000, -2500), cars: 1, next: [4] },
+    Lane { points_mm: along_y(-2500, 2500), junction: 0, next: [5] },
+    Lane { points_mm: along_y(2500, 900_000) },
   ]))
   junction.drive(0, Motion { lane: 1, along: along_mm * meter / 1000 })
   junction.run_until(minute)
@@ -496,11 +476,11 @@ test "where junctions touch, a driver is in the first until the tail is out" {
 }
 
 test "a car that follows a driver through a junction doesn't brake for the driver's tail" {
-  var junction = Scene(road_file([
-    along_x(-200_000, -10_000, `"cars": 1, "next": [1]`),
-    along_x(-10_000, 10_000, `"junction": 0, "next": [2]`),
-    along_x(10_000, 9_000_000, `"next": []`),
-    lane(Point { x: 0, y: -10_000 }, Point { x: 10_000, y: 0 }, `"junction": 0, "next": [2]`),
+  var junction = Scene(roads.file([
+    Lane { points_mm: along_x(-200_000, -10_000), cars: 1, next: [1] },
+    Lane { points_mm: along_x(-10_000, 10_000), junction: 0, next: [2] },
+    Lane { points_mm: along_x(10_000, 9_000_000) },
+    Lane { points_mm: [(0, -10_000), (10_000, 0)], junction: 0, next: [2] },
   ]))
   junction.drive(0, roads.car(0, 110, 14))
   while junction.at(0).lane != 2 {
@@ -511,26 +491,30 @@ test "a car that follows a driver through a junction doesn't brake for the drive
 
 // Lanes 0 to 4 run east, and lane 5 takes them through a junction, which car 0 crosses. Each has a
 // side road too, and lane 1 may be an earlier junction.
-fn side_roads(seed: u32, may_be_first: Bool) -> List<u8> {
-  var rng = random.new(seed), lanes = List<Text>(), sides = List<Text>(), to = -10_000
+fn side_roads(seed: u32, may_be_first: Bool) -> Text {
+  var rng = random.new(seed), lanes = List<Lane>(), sides = List<Lane>(), to = -10_000
   for id in reverse 0..5 {
     from = to - rng.between(5000, 50_000)
-    next = if rng.chance(0.5) and may_be_first { [10 + id, id + 1] } else { [id + 1, 10 + id] }
-    junction = if id == 1 and rng.chance(0.5) { `, "junction": 1` } else { "" }
-    lanes.insert(0, along_x(from, to, "\"next\": {next}{junction}"))
-    sides.insert(0, lane(Point { x: to, y: 0 }, Point { x: to, y: -90_000 }, `"next": []`))
+    next: List<Int> = if rng.chance(0.5) and may_be_first {
+      [10 + id, id + 1]
+    } else {
+      [id + 1, 10 + id]
+    }
+
+    junction = if id == 1 and rng.chance(0.5) { some(1) } else { none }
+    lanes.insert(0, Lane { points_mm: along_x(from, to), next, junction })
+    sides.insert(0, Lane { points_mm: along_y(0, -90_000, to) })
     to = from
   }
 
-  north = [-600_000, -10_000, 10_000, 900_000].map(y => Point { x: 0, y })
   lanes.extend([
-    along_x(-10_000, 10_000, `"junction": 0, "next": [6]`),
-    along_x(10_000, 900_000, `"next": []`),
-    lane(north[0], north[1], `"cars": 1, "next": [8]`),
-    lane(north[1], north[2], `"junction": 0, "next": [9]`),
-    lane(north[2], north[3], `"next": []`),
+    Lane { points_mm: along_x(-10_000, 10_000), junction: 0, next: [6] },
+    Lane { points_mm: along_x(10_000, 900_000) },
+    Lane { points_mm: along_y(-600_000, -10_000), cars: 1, next: [8] },
+    Lane { points_mm: along_y(-10_000, 10_000), junction: 0, next: [9] },
+    Lane { points_mm: along_y(10_000, 900_000) },
   ])
-  road_file(lanes + sides)
+  roads.file(lanes + sides)
 }
 
 test "cars give way to a driver in just the same way, whatever the order of the turns" (seed: u32) {
