@@ -9,8 +9,6 @@ const motorway: [u8] = embed "../demo/motorway.json"
 const tight: [u8] = embed "../test/roads/tight.json"
 const streets: [u8] = embed "../test/roads/streets.json"
 const bend_wide: [u8] = embed "../test/roads/bend-wide.json"
-const tail: [u8] = embed "../test/roads/tail.json"
-const ramp: [u8] = embed "../test/roads/ramp.json"
 
 fn digest(file: [u8], seconds: Int, driver: Motion? = none, from_tick: Int = 0) -> u64 {
   var scene = Scene(file)
@@ -30,14 +28,6 @@ test "with no drivers, the traffic moves as recorded" {
 
 test "cars go by a driver who has pulled over on the straight" {
   expect digest(town, 60, parked(0, 240_000, -3000)) == digest(town, 60)
-}
-
-test "a car crosses behind a driver whose tail is out of the junction" {
-  expect digest(tail, 50, parked(1, each(2250, 3000))) == digest(tail, 50)
-}
-
-test "a car clears a junction, if the driver who stands in it isn't in its way" {
-  expect digest(ramp, 50, parked(3, 2000), from_tick: 400) == digest(ramp, 50)
 }
 
 test "cars queue behind a driver who is in their lane, or overtake, as recorded" {

@@ -10,6 +10,9 @@ import ./world { World }
 pub const second = 50
 pub const minute = 60 * second
 
+// From a car's center to either bumper.
+pub const overhang = 2250 * millimeter
+
 // What's been seen of a computer car. `stood` is how many ticks it has stood on end.
 pub data Record { stood: Int = 0, longest_stand: Int = 0, traveled: Int = 0 }
 
@@ -93,6 +96,24 @@ pub fn Scene.rough_tick(edit self) { expect @advance().all(((_, other)) => other
 
 pub fn Scene.run_until(edit self, tick: Int) {
   while @world.tick < tick { @tick() }
+}
+
+// The lanes that a car was in, and its longest stand after the first second.
+pub data Trip { lanes: List<u16>, longest_stand: Int = 0 }
+
+pub fn Scene.trips(edit self, until: Int) -> List<Trip> {
+  var trips = List.filled_by(@count(), car => Trip { lanes: [@at(car).lane] })
+  while @world.tick < until {
+    @tick()
+    for car, edit trip in trips {
+      _ = trip.lanes.push_unique(@at(car).lane)
+      if @world.tick > second {
+        trip.longest_stand = max(trip.longest_stand, @records[car].stood)
+      }
+    }
+  }
+
+  trips
 }
 
 // Whether the car's center is in a junction.

@@ -1,16 +1,14 @@
 // These tests watch the computer cars from outside, and use none of the code that drives them.
 import random
-import ./roads { Lane, Point, along_x, along_y }
-import ./scenes { Scene, minute, second }
+import ./crossings { crossroads, grid, one_way_crossing, wide_crossing }
+import ./roads { Lane, along_x }
+import ./scenes { Scene, Trip, minute, overhang, second }
 
 const tight: [u8] = embed "../test/roads/tight.json"
 const crowded: [u8] = embed "../test/roads/crowded.json"
 const fork: [u8] = embed "../test/roads/fork.json"
 const demo_town: [u8] = embed "../demo/town.json"
 const roomy: [u8] = embed "../test/roads/roomy.json"
-
-// From a car's center to either bumper.
-const overhang = 2250 * meter / 1000
 
 // From the car's center to the end of its lane.
 fn Scene.to_line(self, car: Int) -> Int { @world.road.lane(@at(car).lane).length - @at(car).along }
@@ -30,39 +28,6 @@ test "in a roomy town, no car that's first in line is passed over for a minute" 
       expect record.stood <= minute or not town.is_first_in_line(car)
     }
   }
-}
-
-const headings = [(1, 0), (0, 1), (-1, 0), (0, -1)]
-
-// A point on the right-hand side of a street that runs east, north, west or south through a corner.
-fn on_street(heading: Int, ahead: Int, corner: Point = (0, 0)) -> Point {
-  (dx, dy) = headings[heading]
-  (corner.0 + dx * ahead + dy * 1750, corner.1 + dy * ahead - dx * 1750)
-}
-
-// Lanes 0 to 3 lead into one junction, and 4 to 7 lead out of it, with room for every car.
-fn crossroads(seed: u32) -> Text {
-  var rng = random.new(seed), ins = List<Lane>(), outs = List<Lane>(), turns = List<Lane>()
-  edge = rng.between(6000, 12_000)
-  for heading in 0..4 {
-    (cars, line, first) = (rng.between(0, 6), on_street(heading, -edge), 8 + 3 * heading)
-    start = on_street(heading, -edge - max(cars, 1) * rng.between(10_000, 60_000))
-    speed_limit_kmh = rng.between(20, 100)
-    next: List<Int> = [first, first + 1, first + 2]
-    ins.push(Lane { points_mm: [start, line], speed_limit_kmh, cars, next })
-    (beyond, end) = (on_street(heading, edge), on_street(heading, 900_000))
-    outs.push(Lane { points_mm: [beyond, end], speed_limit_kmh })
-    for onward in [heading, (heading + 1) % 4, (heading + 3) % 4] {
-      turns.push(Lane {
-        points_mm: [line, on_street(onward, edge)],
-        junction: 0,
-        next: [4 + onward],
-        speed_limit_kmh: rng.between(15, 100),
-      })
-    }
-  }
-
-  roads.file(ins + outs + turns)
 }
 
 // From the car's front bumper, less what it needs to stop at 9 m/s², in meters.
@@ -98,20 +63,6 @@ test "cars go through a junction in the order in which they stopped, and all get
       }
     }
   }
-}
-
-// Lanes 0 and 1 lead east and north into a junction, which 2 and 3 cross, and 4 and 5 lead out of.
-// `edge` is how far the junction reaches from its center, and `limits` has one for each lane.
-fn one_way_crossing(edge: Int, cars: Int, limits: [Int], spacing: Int = 20_000) -> Text {
-  start = -edge - cars * spacing
-  roads.file([
-    Lane { points_mm: along_x(start, -edge), cars, next: [2], speed_limit_kmh: limits[0] },
-    Lane { points_mm: along_y(start, -edge), cars, next: [3], speed_limit_kmh: limits[1] },
-    Lane { points_mm: along_x(-edge, edge), junction: 0, next: [4], speed_limit_kmh: limits[2] },
-    Lane { points_mm: along_y(-edge, edge), junction: 0, next: [5], speed_limit_kmh: limits[3] },
-    Lane { points_mm: along_x(edge, 900_000), speed_limit_kmh: limits[4] },
-    Lane { points_mm: along_y(edge, 900_000), speed_limit_kmh: limits[5] },
-  ])
 }
 
 test "a car doesn't cross while another's tail is still creeping out of the junction" {
@@ -170,24 +121,6 @@ test "the demo town's mean speed is at least 11.5 m/s" {
   expect in_meters(total / (16 * 5 * minute)) >= 11.5
 }
 
-// The lanes that a car was in, and its longest stand after the first second.
-data Trip { lanes: List<u16>, longest_stand: Int = 0 }
-
-fn Scene.trips(edit self, until: Int) -> List<Trip> {
-  var trips = List.filled_by(@count(), car => Trip { lanes: [@at(car).lane] })
-  while @world.tick < until {
-    @tick()
-    for car, edit trip in trips {
-      _ = trip.lanes.push_unique(@at(car).lane)
-      if @world.tick > second {
-        trip.longest_stand = max(trip.longest_stand, @records[car].stood)
-      }
-    }
-  }
-
-  trips
-}
-
 test "with room beyond the junction, cars take their usual turns without stopping" {
   var junction = Scene(fork)
   expect junction.trips(70 * second) == [Trip { lanes: [0, 1, 3] }, Trip { lanes: [5, 6, 7] }]
@@ -209,46 +142,6 @@ test "with no room for any turn, a car lets the cross traffic by, and goes when 
 
   junction.leave(1)
   expect junction.trips(90 * second)[0].lanes == [0, 2, 4]
-}
-
-// Three streets each way, with blocks of drawn sizes. The shortest lanes hold just one car.
-fn grid(seed: u32) -> Text {
-  var rng = random.new(seed), streets = List<(Int, Int, Int)>()
-  blocks = List.filled_by(
-    4,
-    _ => 20_000 + [5000, rng.between(5000, 15_000), rng.between(15_000, 60_000)][rng.below(3)],
-  )
-  (xs, ys) = ([-blocks[0], 0, blocks[1]], [-blocks[2], 0, blocks[3]])
-  for column in 0..3 {
-    for row in 0..3 {
-      for heading, (dx, dy) in headings {
-        if 0 <= column + dx < 3 and 0 <= row + dy < 3 { streets.push((column, row, heading)) }
-      }
-    }
-  }
-
-  var lanes = List<Lane>(), turns = List<Lane>()
-  for (column, row, heading) in streets {
-    (far_column, far_row) = (column + headings[heading].0, row + headings[heading].1)
-    near = (xs[column], ys[row])
-    far = (xs[far_column], ys[far_row])
-    (start, line) = (on_street(heading, 10_000, near), on_street(heading, -10_000, far))
-    var next = List<Int>()
-    for onward in [heading, (heading + 1) % 4, (heading + 3) % 4] {
-      beyond = streets.find((far_column, far_row, onward)) else continue
-      next.push(streets.size + turns.size)
-      turns.push(Lane {
-        points_mm: [line, on_street(onward, 10_000, far)],
-        junction: 3 * far_column + far_row,
-        next: [beyond],
-      })
-    }
-
-    cars = (line.0 - start.0 + line.1 - start.1).abs() / 15_000
-    lanes.push(Lane { points_mm: [start, line], cars, next })
-  }
-
-  roads.file(lanes + turns)
 }
 
 // Whether any part of it is in a junction, on a road where all other lanes lead out of one.
@@ -320,15 +213,6 @@ test "of two cars that stop on the same tick, the lower number goes first" {
   junction.run_until(5 * second)
   for seat in 0..2 { junction.leave(seat) }
   expect junction.trips(9 * second).map(each => each.lanes) == [[0, 2], [1]]
-}
-
-test "a computer car gives way to a driver who is nearer to the junction, and to no other" {
-  (driver_along, lane_reached) = each((17, 0), (14, 4))
-  var junction = Scene(one_way_crossing(10_000, 1, List.filled(6, 50)))
-  junction.world.remove(1)
-  junction.drive(0, roads.car(1, driver_along))
-  junction.run_until(minute)
-  expect junction.at(0).lane == u16(lane_reached)
 }
 
 test "a car doesn't follow a driver who is crawling just beyond the junction, or stands in it" {
@@ -418,117 +302,12 @@ test "whatever drivers do in a town, computer cars don't collide, and move on on
   town.expect_flow(6 * minute, 3 * minute)
 }
 
-// One car drives east through a junction, by lanes 0, 4 and 2. Lanes 1, 5 and 3 are on their left,
-// and 6, 7 and 8 cross them all, with another car.
-fn wide_crossing() -> Text {
-  roads.file([
-    Lane { points_mm: along_x(-30_000, -10_000), cars: 1, next: [4], left: 1 },
-    Lane { points_mm: along_x(-30_000, -10_000, 3500), next: [5] },
-    Lane { points_mm: along_x(10_000, 900_000), left: 3 },
-    Lane { points_mm: along_x(10_000, 900_000, 3500) },
-    Lane { points_mm: along_x(-10_000, 10_000), junction: 0, next: [2] },
-    Lane { points_mm: along_x(-10_000, 10_000, 3500), junction: 0, next: [3] },
-    Lane { points_mm: along_y(-30_000, -10_000), cars: 1, next: [7] },
-    Lane { points_mm: along_y(-10_000, 10_000), junction: 0, next: [8] },
-    Lane { points_mm: along_y(10_000, 900_000) },
-  ])
-}
-
 test "a driver takes up room beyond a junction in the lanes that it's in, whichever was reported" {
   (reported, offset_mm, lane_reached) = each((3, -3500, 0), (3, -1750, 0), (2, 3500, 2), (3, 0, 2))
   var junction = Scene(wide_crossing())
   junction.drive(0, Motion { ..roads.car(u16(reported), 3), offset: offset_mm * meter / 1000 })
   junction.run_until(30 * second)
   expect junction.at(0).lane == u16(lane_reached) and not junction.blocks_junction(0)
-}
-
-test "a computer car gives way to a driver who reported the next lane" {
-  var junction = Scene(wide_crossing())
-  junction.drive(0, Motion { ..roads.car(0, 17), offset: 3500 * meter / 1000 })
-  junction.run_until(30 * second)
-  expect junction.at(1).lane == 6
-}
-
-test "no car enters a junction while any part of a standing driver is in it" (seed: u32) {
-  var junction = Scene(crossroads(seed)), rng = random.new(seed)
-
-  // The driver is in a lane that leads out, or else a car's length or more into the junction.
-  lane = u16(if rng.chance(0.7) { rng.between(4, 7) } else { rng.between(8, 19) })
-  length = junction.world.road.lane(lane).length
-  along = if lane < 8 { rng.below(overhang) } else { rng.between(2 * overhang, length) }
-  junction.drive(0, Motion { lane, along })
-  expect junction.trips(minute).all(trip => trip.lanes.size == 1)
-}
-
-test "where junctions touch, a driver is in the first until the tail is out" {
-  (along_mm, lane_reached) = each((0, 3), (2249, 3), (2250, 5))
-  var junction = Scene(roads.file([
-    Lane { points_mm: along_x(-2500, 2500), junction: 0, next: [1] },
-    Lane { points_mm: along_x(2500, 20_000), junction: 1, next: [2] },
-    Lane { points_mm: along_x(20_000, 900_000) },
-    Lane { points_mm: along_y(-200_000, -2500), cars: 1, next: [4] },
-    Lane { points_mm: along_y(-2500, 2500), junction: 0, next: [5] },
-    Lane { points_mm: along_y(2500, 900_000) },
-  ]))
-  junction.drive(0, Motion { lane: 1, along: along_mm * meter / 1000 })
-  junction.run_until(minute)
-  expect junction.at(0).lane == u16(lane_reached)
-}
-
-test "a car that follows a driver through a junction doesn't brake for the driver's tail" {
-  var junction = Scene(roads.file([
-    Lane { points_mm: along_x(-200_000, -10_000), cars: 1, next: [1] },
-    Lane { points_mm: along_x(-10_000, 10_000), junction: 0, next: [2] },
-    Lane { points_mm: along_x(10_000, 9_000_000) },
-    Lane { points_mm: [(0, -10_000), (10_000, 0)], junction: 0, next: [2] },
-  ]))
-  junction.drive(0, roads.car(0, 110, 14))
-  while junction.at(0).lane != 2 {
-    junction.tick()
-    expect junction.at(0).acceleration >= 0
-  }
-}
-
-// Lanes 0 to 4 run east, and lane 5 takes them through a junction, which car 0 crosses. Each has a
-// side road too, and lane 1 may be an earlier junction.
-fn side_roads(seed: u32, may_be_first: Bool) -> Text {
-  var rng = random.new(seed), lanes = List<Lane>(), sides = List<Lane>(), to = -10_000
-  for id in reverse 0..5 {
-    from = to - rng.between(5000, 50_000)
-    next: List<Int> = if rng.chance(0.5) and may_be_first {
-      [10 + id, id + 1]
-    } else {
-      [id + 1, 10 + id]
-    }
-
-    junction = if id == 1 and rng.chance(0.5) { some(1) } else { none }
-    lanes.insert(0, Lane { points_mm: along_x(from, to), next, junction })
-    sides.insert(0, Lane { points_mm: along_y(0, -90_000, to) })
-    to = from
-  }
-
-  lanes.extend([
-    Lane { points_mm: along_x(-10_000, 10_000), junction: 0, next: [6] },
-    Lane { points_mm: along_x(10_000, 900_000) },
-    Lane { points_mm: along_y(-600_000, -10_000), cars: 1, next: [8] },
-    Lane { points_mm: along_y(-10_000, 10_000), junction: 0, next: [9] },
-    Lane { points_mm: along_y(10_000, 900_000) },
-  ])
-  roads.file(lanes + sides)
-}
-
-test "cars give way to a driver in just the same way, whatever the order of the turns" (seed: u32) {
-  var rng = random.new(seed)
-  var straight_first = Scene(side_roads(seed, false)), shuffled = Scene(side_roads(seed, true))
-  lane = u16(rng.below(5))
-  driver = Motion { lane, along: rng.below(shuffled.world.road.lane(lane).length) }
-  straight_first.drive(0, driver)
-  shuffled.drive(0, driver)
-  while shuffled.world.tick < 40 * second {
-    straight_first.tick()
-    shuffled.tick()
-    expect shuffled.at(0) == straight_first.at(0)
-  }
 }
 
 test "at any junction, a car that has room to stop never drives into a standing driver" (

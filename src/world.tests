@@ -105,11 +105,3 @@ test "at a junction, computer cars take turns, and all get through without a con
 
   expect crossings.all(count => count >= 2)
 }
-
-test "computer cars wait while a driver is in the junction" {
-  var world = World.new(road.parse(town), 1)
-  world.drive(car(2, 10))
-  expect world.run(60).is_empty()
-  expect world.cars.all(each => each?.lane != 4 and each?.lane != 5)
-  expect world.cars.any(each => each?.lane == 1 and each?.speed == 0)
-}
