@@ -34,7 +34,7 @@ test "a car that could stop does, 5 m short, and brakes no harder than 3 m/s²" 
   expect_stop(car.speed, car.spare, F64(car.wanted_speed))
 }
 
-test "so does one with no room to spare" {
+test "a car with no room to spare still stops 5 m short, and brakes no harder than 3 m/s²" {
   speed = each(0, 1, 30, 59, 60, 100, 1000, 13_889, 41_700) * millimeter
   expect_stop(speed, each(0, 100, millimeter, 110 * millimeter), each(0.25, 56.0))
 }

@@ -40,11 +40,11 @@ test "a car that's level, or nearly so, leaves no gap" {
   expect is_safe_among([(3, 43, 0), (3, 57, 0)])
 }
 
-test "it looks 300 m ahead, across joints" {
+test "the check of a gap looks 300 m ahead, across joints" {
   expect not is_safe_among([(4, 250, 0)], 50) and is_safe_among([(4, 251, 0)], 50)
 }
 
-test "it looks back across joints, as far as the nearest car" {
+test "the check of a gap looks back across joints, as far as the nearest car" {
   expect not is_safe_among([(2, 24, 20)]) and is_safe_among([(2, 23, 20)])
   expect is_safe_among([(2, 24, 20), (3, 10, 0)])
 }
@@ -54,7 +54,7 @@ test "beyond a merge, every car counts that could come this way" {
   expect is_safe_among([(0, 10, 20), (1, 10, 20), (5, 1, 40)])
 }
 
-test "it looks 300 m back, and around a loop" {
+test "the check of a gap looks 300 m back, and around a loop" {
   loop_road = road.parse(`{"lanes":[{"points_mm":[[0,0],[500000,0],[0,0]],"next":[0]}]}`)
   (along, is_seen) = each((750, true), (749, false))
   other = Occupant { car: 1, lane: 0, along: along * meter, speed: 50 * meter }

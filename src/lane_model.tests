@@ -291,7 +291,7 @@ test "a car starts a change just when it wants to and the gap is safe" (seed: u3
   _ = expect_as_model(seed)
 }
 
-test "so it does in runs that had an exact tie, a hidden car, or a driver who was touching one" {
+test "changes start as in the model, with an exact tie, a hidden car, or a driver touching one" {
   _ = expect_as_model(
     each(3_771_187_185, 131_072, 62_720, 2_572_726_326, 4_080_900_046, 380_882_836)
   )
@@ -302,7 +302,7 @@ test "on a busy road, the only cars that slow are those that let a waiting one i
   _ = expect_as_model(seed, true)
 }
 
-test "so it is in runs that are known to have waiting cars" {
+test "cars slow as in the model, in runs that are known to have waiting cars" {
   set_time_limit(120s)
   expect expect_as_model(each(5, 9), true) > 10 * second
 }

@@ -53,7 +53,7 @@ test "on a ring that loses a lane, no car stands for over a minute" {
   ring.expect_ring_flows()
 }
 
-test "nor does one on a ring where a driver has broken down" {
+test "on a ring where a driver has broken down, no car stands for over a minute" {
   set_time_limit(120s)
   var ring = Scene(round)
   ring.run_until(each(0, second))
@@ -130,7 +130,7 @@ test "a car is waiting once it has stood for 10 s" {
   expect slowing_of([(100_000, 18)], 10 * second) == [1]
 }
 
-test "the 10 s start again if it moves at 0.1 m/s" {
+test "a car's 10 s of standing start again if it moves at 0.1 m/s" {
   var scene = lane_end()
   scene.run_until(9 * second)
   speed = each(99, 100) * millimeter
@@ -140,17 +140,17 @@ test "the 10 s start again if it moves at 0.1 m/s" {
   expect scene.slowing() == if speed < 100 * millimeter { [1] } else { [] }
 }
 
-test "the nearest car that could stop lets it in, and nearer ones go by" {
+test "the nearest car that could stop lets a waiting one in, and nearer ones go by" {
   expect slowing_of([(59_000, 18), (150_000, 18), (250_000, 18)]) == [1]
   expect slowing_of([(58_999, 18), (150_000, 18), (250_000, 18)]) == [2]
   expect slowing_of([(10_000, 18), (58_999, 18)]) == []
 }
 
-test "a car lets it in from up to 300 m behind" {
+test "a car lets a waiting one in from up to 300 m behind" {
   expect slowing_of([(295_500, 18)]) == [1] and slowing_of([(295_501, 18)]) == []
 }
 
-test "a car that turns off before it gets there isn't the one" {
+test "a car that turns off before it gets to a waiting one doesn't slow for it" {
   var scene = lane_end()
   scene.run_until(10 * second)
   scene.put(5, approaching(110_000, 18))
@@ -171,7 +171,7 @@ fn Scene.expect_stop(edit self, bumper: Int) {
   expect @at(1).lane == 1 and @at(1).speed == 0 and 4999 * millimeter <= gap <= 5150 * millimeter
 }
 
-test "it stops 5 m short, and stays until the car has started its change or is no longer waiting" {
+test "a car stops 5 m short of a waiting one, until that starts its change or stops waiting" {
   var scene = lane_end()
   scene.run_until(10 * second)
   scene.put(1, approaching(each(59_000, 100_000, 600_000), 18))
@@ -252,14 +252,14 @@ test "a car that wants both lanes is waiting for the left one" {
   expect scene.slowing() == [2]
 }
 
-test "one that wants only the right lane is waiting for that" {
+test "a car that wants only the right lane is waiting for that" {
   var scene = blocked_middle()
   scene.drive(0, car(2, 1006))
   scene.put(1, car(0, 900, 18))
   expect scene.slowing() == [1]
 }
 
-test "one that wants neither isn't waiting" {
+test "a car that wants neither lane isn't waiting" {
   var scene = blocked_middle()
   scene.drive(0, car(2, 1006))
   scene.drive(1, car(0, 1006))

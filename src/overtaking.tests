@@ -365,12 +365,12 @@ test "on a loop, cars never hit each other or lock up, wherever drivers stop the
   expect_no_harm(seed, 40)
 }
 
-test "nor do they on a loop with sharp corners" (seed: u32) {
+test "on a loop with sharp corners, cars never hit each other or lock up" (seed: u32) {
   set_time_limit(120s)
   expect_no_harm(seed, [4, 4, 5, 6, 8, 12][seed % 6])
 }
 
-test "nor in a busy town, which keeps moving once the drivers have left" {
+test "in a busy two-lane town, cars never hit each other, and keep moving once drivers have left" {
   set_time_limit(300s)
   var town = Scene(streets.replace(`"cars": 2`, `"cars": 5`)), rng = random.new(1)
   town.disturb(edit rng, 3 * minute)
@@ -415,7 +415,7 @@ test "a car that changes lanes at a sharp corner doesn't swing into the car behi
   expect is_at_corner or scene.changes.any(each => each.car == 0 and each.to == 1)
 }
 
-test "nor into the car ahead, just past a corner at which the lanes part" {
+test "a car doesn't swing into the car ahead, just past a corner at which the lanes part" {
   var scene = Scene(
     `{"lanes":[{"points_mm":[[0,0],[200000,0]],"cars":2,"left":1,"next":[2]},`
       + `{"points_mm":[[0,3500],[196500,3500]],"next":[3]},`
@@ -495,7 +495,7 @@ test "a car overtakes a driver who has pulled over at a bend, and pulls in again
   expect back.to == 0 and back.from.along > 598 * meter
 }
 
-test "a car that has stopped short of such a driver overtakes once the other lane is free" {
+test "a car that has stopped for a driver at a bend overtakes once the other lane is free" {
   var scene = Scene(bend)
   scene.put(0, car(0, 300, 13))
   scene.drive(0, with_offset(car(0, 600), -3000))
@@ -593,6 +593,6 @@ test "a car that's changing lanes at any corner never drives into a standing dri
   for at in 0..10 { expect_spared_at_corner(seed +% u32(at)) }
 }
 
-test "nor does one that comes to rest just over the corner, or ends its slide there" {
+test "a car that comes to rest just over a corner, or ends its slide there, misses a driver" {
   expect_spared_at_corner(each(87, 1339))
 }

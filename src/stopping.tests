@@ -47,7 +47,7 @@ test "a car that has room to stop never drives into a standing driver" (seed: u3
   expect_drivers_are_spared(slip.replace("[1, 2]", `[1, 2], "cars": 25`), seed)
 }
 
-test "nor does one when a car has to stop just past a slip road's fork" {
+test "no standing driver is hit when a car has to stop just past a slip road's fork" {
   expect_drivers_are_spared(slip.replace("[1, 2]", `[1, 2], "cars": 25`), each(4_294_967_295, 3599))
 }
 
