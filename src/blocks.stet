@@ -4,11 +4,11 @@ must only panic explicitly
 
 import ./drivers { crawling_speed }
 import ./driving
-import ./footprint { Sweep }
+import ./footprint { Sweep, half_length }
 import ./ground { Span }
 import ./motion { Motion, fits }
 import ./road { Place, Pose, Road }
-import ./route { Leg, Occupant, Sighting, half_length, sight }
+import ./route { Leg, Occupant, Sighting, sight }
 import ./units { Micrometers, in_meters, in_micrometers, meter }
 
 // Following a driver by lane leaves 2 m, which is enough if the touch is only this much nearer.

@@ -5,7 +5,7 @@ import ./driving { Obstacle }
 import ./gaps
 import ./motion { Acceleration, Speed }
 import ./road { Place, Road }
-import ./route { Leg, Occupant, Sighting, first_in, half_length, sight }
+import ./route { Leg, Occupant, Sighting, first_in, sight }
 import ./units { in_meters, meter, millimeter }
 
 // A car stops this far short of the waiting one's rear bumper, and brakes no harder than this.

@@ -5,7 +5,7 @@ import ./units { in_micrometers, meter, ticks_per_second }
 
 const best_acceleration = 1.5
 const gentle_braking = 2.0
-const hardest_braking = 9.0
+pub const hardest_braking = 9.0
 const usual_standing_gap = 2.0
 const least_standing_gap = 0.2
 const time_gap = 1.2

@@ -1,9 +1,13 @@
 // Whether two moving cars touch. This is on the map, in meters, so it works across lanes.
 import ./road { Point, Pose }
+import ./units { in_micrometers }
 
 // Every car is a rectangle of this size, which points along its lane.
 pub const car_length = 4.5
 pub const car_width = 1.8
+
+// From a car's center to either bumper, in micrometers.
+pub const half_length: Int = in_micrometers(car_length / 2.0)
 
 // A car that slides in a straight line over some period, without turning.
 pub data Sweep { start: Pose, travel: Point }

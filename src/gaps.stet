@@ -1,15 +1,17 @@
 // The cars ahead of a place in a lane and behind it, and whether it's safe to move in between them.
 must only panic explicitly
 
+import ./driving
 import ./motion { Speed }
 import ./road { Place, Road }
-import ./route { Distance, Leg, Occupant, Sighting, every_car, first_in, half_length, sight }
-import ./units { meter, millimeter }
+import ./route { Distance, Leg, Occupant, Sighting, every_car, first_in, sight }
+import ./units { in_micrometers, meter, millimeter }
+import ./footprint { half_length }
 
 const least_gap = 2 * meter
 const seconds_behind = 1
 const gentle_braking = 2 * meter
-const hardest_braking = 9 * meter
+const hardest_braking = in_micrometers(driving.hardest_braking)
 
 // From center to center. It leaves half a meter between the bumpers, since lanes bend.
 const alongside = 2 * half_length + 500 * millimeter

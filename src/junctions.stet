@@ -6,7 +6,8 @@ import ./blocks { Blocks }
 import ./plan { Plan }
 import ./road { LaneId, Place, Road }
 import ./room
-import ./route { Distance, Leg, Occupant, Passage, half_length, is_on, sight }
+import ./route { Distance, Leg, Occupant, Passage, is_on, sight }
+import ./footprint { half_length }
 
 // Computer cars go in this order. A committed one is in the junction, or can no longer stop.
 // Drivers don't queue, and are given way to.

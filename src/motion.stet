@@ -23,9 +23,7 @@ pub data Motion {
   acceleration: Acceleration = 0,
 }
 
-pub fn Motion.is_on(self, road: Road) -> Bool {
-  @lane < road.lanes.size and @along <= road.lanes[@lane].length
-}
+pub fn Motion.is_on(self, road: Road) -> Bool { @place().is_on(road) }
 
 // Whether this car is somewhere on the road's lanes, if it's there at all.
 pub spec fn fits(road: Road, car: Motion?) -> Bool { car is not some(motion) or motion.is_on(road) }

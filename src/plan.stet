@@ -4,8 +4,9 @@ must only panic explicitly
 import ./driving
 import ./motion { Motion }
 import ./road { LaneId, Road, Side, min_lane_length }
-import ./route { Distance, Occupant, half_length }
+import ./route { Distance, Occupant }
 import ./units { Tick, in_meters, millimeter, ticks_per_second }
+import ./footprint { half_length }
 
 // A car is first in line once its center is this near to the junction, as no other fits ahead.
 const head_of_line = 6750 * millimeter

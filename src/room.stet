@@ -5,8 +5,9 @@ import ./blocks { Blocks }
 import ./drivers { crawling_speed }
 import ./plan { Plan }
 import ./road { Road }
-import ./route { Leg, Occupant, half_length, is_on }
+import ./route { Leg, Occupant, is_on }
 import ./units { meter }
+import ./footprint { half_length }
 
 // From one car's center to the next, in a queue.
 const spacing = 2 * half_length + 2 * meter

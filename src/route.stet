@@ -4,9 +4,7 @@ must only panic explicitly
 import ./motion { Speed }
 import ./road { LaneId, Place, Road, max_lane_length }
 import ./units { Micrometers, meter, millimeter }
-
-// From a car's center to either bumper.
-pub const half_length = 2250 * millimeter
+import ./footprint { half_length }
 
 // Far enough to stop from the highest speed limit.
 pub const sight = 300 * meter

@@ -8,7 +8,7 @@ import ./blocks { Blocks }
 import ./courtesy { Offer }
 import ./drivers { Drivers }
 import ./driving { Obstacle }
-import ./footprint { Sweep, car_length }
+import ./footprint { Sweep, car_length, half_length }
 import ./gaps
 import ./ground
 import ./junctions { Wait }
@@ -16,7 +16,7 @@ import ./motion { Acceleration, Motion, Speed, fits }
 import ./plan { Change, Plan }
 import ./road { LaneId, Place, Road, Side, max_cars, max_lane_length }
 import ./room
-import ./route { Leg, Occupant, Sighting, half_length, sight }
+import ./route { Leg, Occupant, Sighting, sight }
 import ./slide { Aim }
 import ./units { CarId, Tick, in_meters, in_micrometers, meter, ticks_per_second }
 
