@@ -44,7 +44,7 @@ fn Traffic.pause_changes(
       is_paused = now < @plans[each.car].halted_until
         or gaps.has_alongside(road, occupants, each, routes[at])
         or seen.are_in_way(road, motion, each)
-        or @would_swing_into_driver(road, blocked, each.car, motion, side)
+        or @would_slide_into_driver(road, blocked, each.car, motion, side)
       @plans[each.car].change = Change { side, is_paused }
     }
   }
@@ -107,7 +107,7 @@ fn Traffic.opening(
         and (blocked.stray_ahead(wish.legs) is not some(driver)
           or gaps.is_enough(driver.gap, motion.speed, driver.speed))
         and not seen.are_in_way(road, motion, wish.there)
-        and not @would_swing_into_driver(road, blocked, car, motion, side)
+        and not @would_slide_into_driver(road, blocked, car, motion, side)
         and @may_pull_out(road, occupants, own, motion, wish) {
       return (side, wish.there)
     }

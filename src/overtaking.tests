@@ -508,7 +508,7 @@ test "a car that has stopped for a driver at a bend overtakes once the other lan
   expect scene.changes.map(each => each.to) == [1, 0] and scene.at(0).along > 1000 * meter
 }
 
-test "a car that's changing lanes doesn't swing into a driver who is clear of both" {
+test "a car that's changing lanes at a corner misses a driver who is clear of both" {
   var scene = Scene(right_angle)
   scene.put(1, car(1, 800))
   scene.put(0, car(0, 165, 13))

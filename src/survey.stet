@@ -16,18 +16,18 @@ const course_margin = 0.5
 const course_ticks = 3 * ticks_per_second
 
 // A course is checked for this many ticks at a time.
-const ticks_per_leg = 10
-const legs_per_course = course_ticks / ticks_per_leg
+const ticks_per_stretch = 10
+const stretches_per_course = course_ticks / ticks_per_stretch
 
 // Part of a course. `sweep` is the straight line from its start to its end.
-data Leg { start: Motion, sweep: Sweep, is_straight: Bool }
+data Stretch { start: Motion, sweep: Sweep, is_straight: Bool }
 
 // The cars on one tick. It keeps what's worked out for one driver, so that the others can share it.
 pub type Survey {
   road: read Road,
   cars: [Motion?],
   centers: List<Point?>,
-  courses: Map<Int, List<Leg>> = Map(),
+  courses: Map<Int, List<Stretch>> = Map(),
 }
   claim @centers.size == @cars.size
   claim every id, car in @cars {
@@ -104,60 +104,62 @@ fn range(car: Motion, ticks: Int) -> F64 {
   mean_speed * seconds + 2.0 * in_meters(car.offset.abs()) + car_length + car_width + course_margin
 }
 
-fn course(road: Road, car: Motion) -> List<Leg> {
+fn course(road: Road, car: Motion) -> List<Stretch> {
   proved require car.is_on(road)
   claim never panics
   claim is_course(road, result)
 
-  var legs = List<Leg>(), motion = car, start_pose = car.pose(road)
-  for _ in 0..legs_per_course {
+  var stretches = List<Stretch>(), motion = car, start_pose = car.pose(road)
+  for _ in 0..stretches_per_course {
     invariant motion.is_on(road)
 
     start = motion
-    for _ in 0..ticks_per_leg { motion = motion.predicted(road) }
+    for _ in 0..ticks_per_stretch { motion = motion.predicted(road) }
 
     end_pose = motion.pose(road)
     sweep = Sweep.between(start_pose, end_pose)
-    legs.push(Leg { start, sweep, is_straight: is_straight(road, start, motion) })
+    stretches.push(Stretch { start, sweep, is_straight: is_straight(road, start, motion) })
     start_pose = end_pose
   }
 
-  legs
+  stretches
 }
 
-spec fn is_course(road: Road, legs: [Leg]) -> Bool {
-  legs.size == legs_per_course and every leg in legs { leg.start.is_on(road) }
+spec fn is_course(road: Road, stretches: [Stretch]) -> Bool {
+  stretches.size == stretches_per_course
+    and every stretch in stretches { stretch.start.is_on(road) }
 }
 
-// Whether a car goes through a leg without turning a corner, or being stopped.
+// Whether a car goes through a stretch without turning a corner, or being stopped.
 fn is_straight(road: Road, start: Motion, end: Motion) -> Bool {
-  speed = start.speed + ticks_per_leg * (start.acceleration / ticks_per_second)
-  travel = (start.speed + speed) * ticks_per_leg / (2 * ticks_per_second)
+  speed = start.speed + ticks_per_stretch * (start.acceleration / ticks_per_second)
+  travel = (start.speed + speed) * ticks_per_stretch / (2 * ticks_per_second)
   end.lane == start.lane
     and end.speed == speed
-    and (end.along - start.along - travel).abs() <= ticks_per_leg  // Each tick's step is rounded.
+    // Each tick's step is rounded.
+    and (end.along - start.along - travel).abs() <= ticks_per_stretch
     and road.lane(start.lane).is_straight(start.along, end.along)
 }
 
-fn meet(road: Road, one: [Leg], other: [Leg]) -> Bool {
+fn meet(road: Road, one: [Stretch], other: [Stretch]) -> Bool {
   proved require is_course(road, one) and is_course(road, other)
   claim never panics
 
-  for at, leg in one {
-    if legs_meet(road, leg, other[at]) { return true }
+  for at, stretch in one {
+    if stretches_meet(road, stretch, other[at]) { return true }
   }
 
   false
 }
 
-fn legs_meet(road: Road, one: Leg, other: Leg) -> Bool {
+fn stretches_meet(road: Road, one: Stretch, other: Stretch) -> Bool {
   proved require one.start.is_on(road) and other.start.is_on(road)
   claim never panics
 
   if not could_meet_in(one, other) { return false }
 
   var a = one.start, b = other.start
-  for _ in 0..ticks_per_leg {
+  for _ in 0..ticks_per_stretch {
     invariant a.is_on(road) and b.is_on(road)
 
     if come_close(step(road, edit a), step(road, edit b), course_margin) { return true }
@@ -167,19 +169,24 @@ fn legs_meet(road: Road, one: Leg, other: Leg) -> Bool {
 }
 
 // A quick test, which spares most cars from being followed a tick at a time.
-fn could_meet_in(one: Leg, other: Leg) -> Bool {
+fn could_meet_in(one: Stretch, other: Stretch) -> Bool {
   if one.is_straight and other.is_straight {
-    return come_close(one.sweep, other.sweep, course_margin + stray(one.start) + stray(other.start))
+    return come_close(
+      one.sweep,
+      other.sweep,
+      course_margin + sweep_error(one.start) + sweep_error(other.start),
+    )
   }
 
   // A straight line would cut the corner.
   distance = (other.sweep.start.center - one.sweep.start.center).length()
-  distance <= range(one.start, ticks_per_leg) + range(other.start, ticks_per_leg)
+  distance <= range(one.start, ticks_per_stretch) + range(other.start, ticks_per_stretch)
 }
 
-// A sweep has a steady speed. In a straight leg, the car is at most this far ahead of it or behind.
-fn stray(car: Motion) -> F64 {
-  seconds = F64(ticks_per_leg) / F64(ticks_per_second)
+// A sweep has a steady speed. In a straight stretch, the car is at most this far ahead of it or
+// behind.
+fn sweep_error(car: Motion) -> F64 {
+  seconds = F64(ticks_per_stretch) / F64(ticks_per_second)
   in_meters(car.acceleration.abs()) * seconds * seconds / 8.0
 }
 

@@ -1,7 +1,7 @@
 // Drives the computer cars. Each has its own pace and its own route.
 must only panic explicitly
 
-part changes, swings
+part changes, clearance
 
 import splitmix
 import ./blocks { Blocks }

@@ -1,14 +1,14 @@
-// Keeps a car that's changing lanes off a standing driver. At a corner, its offset swings it over
+// Keeps a car that's changing lanes off a standing driver. At a corner, its offset takes it over
 // ground that's in neither lane, and that no block shows.
 part of traffic
 
 // In meters. A car can touch a driver who is this far beyond where it stops, as its offset may make
 // it jump by 10 m at a corner.
-const swinging_reach = 15.0
+const touching_reach = 15.0
 
 // Whether a car that could stop short of every standing driver no longer could, if it began to
 // slide.
-fn Traffic.would_swing_into_driver(
+fn Traffic.would_slide_into_driver(
   self,
   road: Road,
   blocked: Blocks,
@@ -53,7 +53,7 @@ fn Traffic.stops_clear(
   claim never panics
 
   var last = motion, pose = motion.pose(road), sliding = side
-  near = blocked.around(pose, driving.last_chance(in_meters(motion.speed)) + swinging_reach)
+  near = blocked.around(pose, driving.last_chance(in_meters(motion.speed)) + touching_reach)
   if near.is_empty() { return true }
 
   loop {
