@@ -4,6 +4,7 @@ import vectors { vec2 }
 import ./contact
 import ./motion { Motion, carried_on }
 import ./road { Point }
+import ./road_file
 import ./roads { Lane }
 import ./scenes { Scene, parked }
 import ./units { meter }
@@ -100,17 +101,17 @@ test "a bend is refused if cars could touch, and accepted if they clear by 5 cm"
   bend = Bend(seed)
   clearance = bend.clearance_mm()
   if clearance == 0.0 {
-    expect road.parse(bend.file()) fails road.Invalid.too_close(_, _)
+    expect road_file.parse(bend.file()) fails road_file.Invalid.too_close(_, _)
   }
 
-  if clearance >= 50.0 { expect road.parse(bend.file()) succeeds }
+  if clearance >= 50.0 { expect road_file.parse(bend.file()) succeeds }
 }
 
 test "lanes that only run the other way, or that part at a joint, aren't checked" {
   oncoming = `{"lanes":[{"points_mm":[[0,0],[100000,0],[160000,60000]]},`
     + `{"points_mm":[[157879,62121],[98757,3000],[0,3000]]}]}`
-  expect road.parse(oncoming) succeeds
-  expect road.parse(bend_joint.replace(`, "left": 3`, "")) succeeds
+  expect road_file.parse(oncoming) succeeds
+  expect road_file.parse(bend_joint.replace(`, "left": 3`, "")) succeeds
 }
 
 test "cars could touch across two joints, if those are close together and askew" {
@@ -119,7 +120,7 @@ test "cars could touch across two joints, if those are close together and askew"
     + `{"points_mm":[[0,0],[5000,0]],"left":3,"next":[4]},`
     + `{"points_mm":[[-2600,3200],[2400,3200]],"next":[5]},`
     + `{"points_mm":[[5000,0],[95000,52000]],"left":5},{"points_mm":[[2400,3200],[93250,55000]]}]}`
-  expect road.parse(file) fails road.Invalid.too_close(0, 5)
+  expect road_file.parse(file) fails road_file.Invalid.too_close(0, 5)
 }
 
 test "a fast car clears one that stands at the corner, in the next lane" {
@@ -148,7 +149,7 @@ fn Bend.near_corner(self, network: road.Road, edit rng: random.Rng, row: Int, at
 
 test "on a bend that's accepted, cars side by side never touch, at any speeds" (seed: u32) {
   bend = Bend(seed)
-  network = road.parse(bend.file()) catch _ { return }
+  network = road_file.parse(bend.file()) catch _ { return }
   var rng = random.new(seed)
   for _ in 0..200 {
     corner = rng.between(1, bend.rows[0].size - 1)

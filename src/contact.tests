@@ -1,6 +1,6 @@
 import random
 import tasks
-import ./road
+import ./road_file
 import ./roads { car, crossroads, ring }
 
 fn in_one_tick(cars: [Motion?], road: Road = crossroads()) -> List<Contact> {
@@ -84,7 +84,7 @@ fn contacts_on_long_roads(headings: [(Int, Int)]) -> List<Contact> {
     roads.Lane { points_mm: [(start, 0), (start + east * 50_000_000, north * 50_000_000)] }
   })
 
-  network = road.parse(roads.file(lanes))
+  network = road_file.parse(roads.file(lanes))
   cars = List.filled_by(5000, at => some(car(u16(at % lanes.size), 10 * (at / lanes.size))))
   tasks.isolated(limits: tasks.Limits { cpu: :total(20ms) }, () => find(network, cars, cars))
 }

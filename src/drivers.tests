@@ -1,3 +1,4 @@
+import ./road_file
 import ./roads { car }
 import ./units { meter }
 
@@ -11,7 +12,7 @@ type Reported = Int where 0 <= it <= 3
 
 fn lanes_at(y_mm: Int, reported: Int) -> List<u16> {
   driver = Motion { ..car(u16(reported), 130), offset: (y_mm - 3500 * reported) * millimeter }
-  found = places(road.parse(wide), driver)
+  found = places(road_file.parse(wide), driver)
   expect found.all(each => each.along == 130 * meter)
   found.map(each => each.lane).sorted()
 }
@@ -31,7 +32,7 @@ test "a driver who is exactly 2.3 m from a lane is in it" {
 }
 
 test "past a corner, a driver is level with the same spot in both lanes" {
-  corner = road.parse(
+  corner = road_file.parse(
     `{"lanes":[{"points_mm":[[0,0],[90000,0],[90000,90000]],"left":1},`
       + `{"points_mm":[[0,3500],[86500,3500],[86500,90000]]}]}`
   )
@@ -40,7 +41,7 @@ test "past a corner, a driver is level with the same spot in both lanes" {
 }
 
 test "where two lanes' joints aren't level, a driver is seen on the right side of each" {
-  askew = road.parse(
+  askew = road_file.parse(
     `{"lanes":[{"points_mm":[[0,0],[50000,0]],"left":1,"next":[2]},`
       + `{"points_mm":[[0,3500],[53000,3500]],"next":[3]},`
       + `{"points_mm":[[50000,0],[90000,0]],"left":3},{"points_mm":[[53000,3500],[90000,3500]]}]}`

@@ -1,3 +1,5 @@
+import ./road_file
+
 test "a safe gap is 2 m, a second, and what a faster follower closes while braking gently" {
   (follower, leader, gap) = each(
     (0, 0, 2),
@@ -32,7 +34,7 @@ fn is_safe_among(others: [(Int, Int, Int)], speed: Int = 0) -> Bool {
 
   own = Occupant { car: 0, lane: 3, along: 50 * meter, speed: speed * meter }
   legs = [Leg { lane: 3, distance: -50 * meter }, Leg { lane: 4, distance: 50 * meter }]
-  is_safe(road.parse(merge), occupants.sorted_by(each => each.order()), own, legs)
+  is_safe(road_file.parse(merge), occupants.sorted_by(each => each.order()), own, legs)
 }
 
 test "a car that's level, or nearly so, leaves no gap" {
@@ -55,7 +57,7 @@ test "beyond a merge, every car counts that could come this way" {
 }
 
 test "the check of a gap looks 300 m back, and around a loop" {
-  loop_road = road.parse(`{"lanes":[{"points_mm":[[0,0],[500000,0],[0,0]],"next":[0]}]}`)
+  loop_road = road_file.parse(`{"lanes":[{"points_mm":[[0,0],[500000,0],[0,0]],"next":[0]}]}`)
   (along, is_seen) = each((750, true), (749, false))
   other = Occupant { car: 1, lane: 0, along: along * meter, speed: 50 * meter }
   own = Occupant { car: 0, lane: 0, along: 50 * meter, speed: 0 }

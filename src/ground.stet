@@ -3,7 +3,7 @@ must only panic explicitly
 
 import ./footprint { Sweep }
 import ./motion { Motion }
-import ./road { Lane, LaneId, Line, Pose, Road }
+import ./road { Lane, Line, Pose, Road }
 import ./units { in_meters, in_micrometers, meter }
 
 // In meters. Cars that come this near are taken to touch, which allows for rounding.
@@ -119,39 +119,7 @@ fn Run.span_touching(self, other: Pose) -> Span? {
   }
 }
 
-// Two lanes side by side, or across a joint from each other, in which cars could touch.
-pub fn too_close(road: Road) -> (LaneId, LaneId)? {
-  for id, lane in road.lanes {
-    own = Pair { right: LaneId(id), left: lane.neighbor(:left) else continue }
-    if could_touch(road, own.right, own.left) { return (own.right, own.left) }
-    for onward in own.within_reach(road) {
-      if onward == own { continue }
-      if could_touch(road, own.right, onward.left) { return (own.right, onward.left) }
-      if could_touch(road, own.left, onward.right) { return (own.left, onward.right) }
-    }
-  }
-
-  none
-}
-
-fn could_touch(road: Road, one: LaneId, other: LaneId) -> Bool {
-  lane = road.lane(one)
-  runs(lane, 0, lane.length).any(run => not runs_meeting(road.lane(other), run.sweep).is_empty())
-}
-
-data Pair { right: LaneId, left: LaneId }
-
-// The ways in which both lanes go on side by side.
-fn Pair.next(self, road: Road) -> List<Pair> {
-  road.lane(@right).next.filter_map(right => {
-    left = try road.lane(right).neighbor(:left)
-    if road.lane(@left).next.has(left) { Pair { right, left } } else { none }
-  })
-}
-
-// Two lanes' joints may be nearly 5 m askew, so a car can reach right across a lane of under 10 m.
-fn Pair.within_reach(self, road: Road) -> List<Pair> {
-  next = @next(road)
-  short = next.filter(pair => [pair.right, pair.left].any(id => road.lane(id).length < 10 * meter))
-  next + short.flat_map(pair => pair.next(road))
+// Whether a car anywhere in one lane could touch a car anywhere in the other.
+pub fn could_touch(one: Lane, other: Lane) -> Bool {
+  runs(one, 0, one.length).any(run => not runs_meeting(other, run.sweep).is_empty())
 }

@@ -1,6 +1,7 @@
 import random
 import ./links { Link }
 import ./motion { Motion }
+import ./road_file
 import ./roads { car, crossroads, ring }
 
 const ann = 0
@@ -236,7 +237,7 @@ const two_lane_ring: [u8] = embed "../test/roads/ring.json"
 
 test "cars overtake a slow driver on a ring, smoothly, and a lossy simulator shows it all" {
   set_time_limit(300s)
-  ring_road = road.parse(two_lane_ring)
+  ring_road = road_file.parse(two_lane_ring)
   var hub = Hub.new(ring_road, 1), simulator = Simulator {}, traveled = List.filled(24, 0.0)
   var up = Link.new<Sent>(1, 1.0 / 3.0, 3), down = Link.new<(Tick, Update)>(2, 1.0 / 3.0, 3)
   var own = car(0, 0, 0, 1)
@@ -294,7 +295,7 @@ type Reported = List<(Bool, Motion)> where it.size <= 12
 
 // The proof that a tick can't panic leaves out the floats of contacts and of driving.
 test "no report makes a float overflow or stop being a number" (reported: Reported) {
-  var hub = Hub.new(road.parse(harshest_road), 2)
+  var hub = Hub.new(road_file.parse(harshest_road), 2)
   for seat in [ann, bo] { hub.join(seat) }
   for (is_anns, motion) in reported {
     lane = motion.lane % 3

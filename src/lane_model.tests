@@ -5,11 +5,12 @@ import random
 import ./driving { Obstacle }
 import ./motion { Motion }
 import ./reports { Report }
-import ./road
+import ./road_file
 import ./roads { Lane, along_x }
 import ./scenes { second }
 import ./units { in_meters, meter, millimeter }
 import ./world { World }
+import ./road
 
 // Each row is cut into lanes at `cuts`, in meters. Some rows stop before the last of those lanes.
 // Lanes are listed as a piece and a row.
@@ -221,7 +222,7 @@ fn Highway.usual_acceleration(self, others: [Car], id: Int, own: Car, lane: road
 fn expect_as_model(seed: u32, is_busy: Bool = false) -> Int {
   var rng = random.new(seed)
   highway = Highway(edit rng)
-  var world = World.new(road.parse(highway.file(edit rng, is_busy)), 2)
+  var world = World.new(road_file.parse(highway.file(edit rng, is_busy)), 2)
   count = Int(world.car_of(0))
   var free_at = List.filled(count, 1), halted_until = List.filled(count, 1)
   var stood = List.filled(count, 0), slowed = 0

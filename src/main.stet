@@ -11,7 +11,7 @@ import tasks
 import server/config
 import ./lobby { Lobby }
 import ./pump
-import ./road
+import ./road_file
 import ./tokens { read_tokens }
 import ./units { max_seats }
 
@@ -23,7 +23,10 @@ data Options is cli.Cli {
 
 fn open_lobby(road_path: Path) -> Lobby {
   file = io.read(road_path) catch e { fail config.exit_error(2, "{e}") }
-  network = road.parse(file) catch e { fail config.exit_error(2, "{road_path.display()}: {e}") }
+  network = road_file.parse(file) catch e {
+    fail config.exit_error(2, "{road_path.display()}: {e}")
+  }
+
   tokens = read_tokens()
   if tokens.names().size > max_seats {
     fail config.exit_error(2, "TOKENS can name at most {max_seats} simulators")

@@ -1,27 +1,19 @@
-// The road network, and the file that describes it.
+// The road network: how its lanes are joined, and where they are on the map.
 must only panic explicitly
 
-import json { Json }
 import vectors { Vec2, vec2 }
-import ./ground
 import ./units { in_meters, in_micrometers, meter, millimeter }
 
 // A lane is longer than any car travels in a tick, so a step never skips one.
 pub const min_lane_length = 5 * meter
 pub const max_lane_length = 1_000_000 * meter
 
-const max_lanes = 65_536
+pub const max_lanes = 65_536
 pub const max_cars = 5000
-
-// The least room that a computer car has when it starts.
-const min_car_spacing = 10 * meter
 
 // How far apart lanes side by side are.
 pub const min_lane_spacing = 2500 * millimeter
 pub const max_lane_spacing = 5 * meter
-
-// In meters. Points are whole millimeters, so on a slant that spacing can't be met exactly.
-const spacing_slack = 0.0009
 
 pub type LaneId = u16
 pub type LaneLength = Int where min_lane_length <= it <= max_lane_length
@@ -29,19 +21,9 @@ pub type LaneLength = Int where min_lane_length <= it <= max_lane_length
 // In meters, on the map.
 pub type Point = Vec2<F64>
 
-type Coordinate = Int where -1_000_000_000 <= it <= 1_000_000_000
-type KilometersPerHour = Int where 1 <= it <= 200
-
-data LaneEntry {
-  points_mm: List<(Coordinate, Coordinate)>,
-  next: List<LaneId> = [],
-  speed_limit_kmh: KilometersPerHour = 50,
-  junction: u16? = none,
-  cars: u16 = 0,
-  left: LaneId? = none,
-}
-
-data RoadFile is Json { lanes: List<LaneEntry> }
+// One of the points that a lane is drawn through, in whole millimeters.
+pub type Corner = (Coordinate, Coordinate)
+pub type Coordinate = Int where -1_000_000_000 <= it <= 1_000_000_000
 
 // A straight piece of a lane, which begins `along` it. `direction` has length 1.
 data Segment { along: Size, start: Point, direction: Point }
@@ -83,109 +65,58 @@ pub type Road { pub readonly lanes: List<Lane> }
       and (lane.right is not some(right) or right < @lanes.size)
   }
 
-pub table LaneProblem | message: LogLine {
-  repeated_point      | "has the same point twice in a row"
-  wrong_length        | "must be from 5 m to 1,000 km long"
-  unknown_next        | "leads to a lane that doesn't exist"
-  gap                 | "leads to a lane that doesn't begin where it ends"
-  crowded             | "has more than one car for each 10 m"
-  cars_in_junction    | "is in a junction, where no car can start"
-}
+// Why no lane can be drawn through some points.
+pub type Flaw = repeated_point | wrong_length
 
-pub table LeftProblem | message: LogLine {
-  unknown             | "there's no such lane"
-  taken               | "so does another lane"
-  in_junction         | "one of them is in a junction"
-  point_count         | "they don't have equally many points"
-  not_beside          | "that doesn't run the same way from end to end, 2.5 to 5 m to its left"
-}
-
-const bend_remedy: LogLine = "draw the bend with more points or the lanes further apart"
-
-pub type Invalid =
-  | lane(index: Int, problem: LaneProblem)
-  | left(index: Int, left: LaneId, problem: LeftProblem)
-  | too_close(one: LaneId, other: LaneId)
-  | lane_count
-  | car_count
-
-pub Invalid is Shown {
-  fn text(self) -> LogLine {
-    match self {
-      :lane(index, problem) => "lane {index} {problem.message}"
-      :left(index, left, problem) =>
-        "lane {index} has lane {left} as its left, but {problem.message}"
-      :too_close(one, other) => "cars in lane {one} and lane {other} could touch, so {bend_remedy}"
-      :lane_count => "there must be from 1 to 65,536 lanes"
-      :car_count => "there can be at most {max_cars} computer cars"
-    }
-  }
-}
-
-pub fn parse(file: [u8]) -> Road {
-  entries = json.decode_strict<RoadFile>(file).lanes
-  if not 1 <= entries.size <= max_lanes { fail Invalid.lane_count }
-
-  if entries.sum(entry => Int(entry.cars)) > max_cars { fail Invalid.car_count }
-
-  var lanes = List<Lane>()
-  for index, entry in entries {
-    invariant lanes.sum(lane => Int(lane.cars)) == entries[..index].sum(each => Int(each.cars))
-
-    lanes.push(build_lane(entry, entries) catch problem { fail Invalid.lane(index, problem) })
-  }
-
-  for index, entry in entries {
-    for id in entry.next {
-      edit following = lanes.get(id) else panic("`build_lane` has checked it")
-      following.previous.push(LaneId(index))
-    }
-
-    left = entry.left else continue
-    check_left(entry, left, entries) catch problem { fail Invalid.left(index, left, problem) }
-    if lanes[left].right is not none { fail Invalid.left(index, left, :taken) }
-    lanes[index].left = left
-    lanes[left].right = LaneId(index)
-  }
-
-  road = Road { lanes }
-  if ground.too_close(road) is some((one, other)) { fail Invalid.too_close(one, other) }
-  road
-}
-
-fn build_lane(entry: LaneEntry, entries: [LaneEntry]) -> Lane fails LaneProblem {
+pub fn Lane.new(
+  points: [Corner],
+  next: [LaneId],
+  speed_limit: u32,
+  junction: u16?,
+  cars: u16,
+  left: LaneId?,
+) -> Lane fails Flaw {
   claim if succeeds {
-    result.previous.is_empty()
-      and not result.has_neighbor()
-      and result.cars == entry.cars
-      and result.next.all(id => id < entries.size)
+    result.is_unlinked() and result.next == next and result.cars == cars and result.left == left
   }
 
-  (segments, length) = measure(entry.points_mm)
-  for id in entry.next {
-    following = entries.get(id) else fail :unknown_next
-    if following.points_mm.first() != entry.points_mm.last() { fail :gap }
-  }
-
-  if Int(entry.cars) * min_car_spacing > length { fail :crowded }
-  if entry.cars > 0 and entry.junction is not none { fail :cars_in_junction }
-
-  speed_limit = u32(entry.speed_limit_kmh * 1000 * meter / 3600)
+  (segments, length) = measure(points)
+  bounds = bounds_of(points)
   Lane {
     length,
-    next: entry.next,
+    next,
     previous: [],
     speed_limit,
-    junction: entry.junction,
-    cars: entry.cars,
-    left: none,
+    junction,
+    cars,
+    left,
     right: none,
     segments,
-    bounds: bounds_of(entry.points_mm),
+    bounds,
   }
 }
 
-fn bounds_of(points: [(Coordinate, Coordinate)]) -> Bounds {
+// Whether the lane has yet to learn which lanes lead to it, and which is on its right.
+pub spec fn Lane.is_unlinked(self) -> Bool { @previous.is_empty() and @right is none }
+
+// Links each lane back to those that have it as a `next` or a `left`.
+pub fn Road.new(take lanes: List<Lane>) -> Road {
+  proved require 1 <= lanes.size <= max_lanes and lanes.sum(lane => Int(lane.cars)) <= max_cars
+  proved require every lane in lanes {
+    lane.is_unlinked()
+      and lane.next.all(id => id < lanes.size)
+      and (lane.neighbor(:left) is not some(left) or left < lanes.size)
+  }
+
+  for index in 0..lanes.size {
+    for id in copy lanes[index].next { lanes[id].previous.push(LaneId(index)) }
+    if lanes[index].left is some(left) { lanes[left].right = LaneId(index) }
+  }
+
+  Road { lanes }
+}
+
+fn bounds_of(points: [Corner]) -> Bounds {
   far = vec2(F64.infinity(), F64.infinity())
   var low = far, high = -far
   for point in points {
@@ -196,7 +127,7 @@ fn bounds_of(points: [(Coordinate, Coordinate)]) -> Bounds {
 }
 
 // Each segment's length is rounded down to a millimeter, as PROTOCOL.md tells simulators to do.
-fn measure(points: [(Coordinate, Coordinate)]) -> (List<Segment>, LaneLength) fails LaneProblem {
+fn measure(points: [Corner]) -> (List<Segment>, LaneLength) fails Flaw {
   var segments = List<Segment>(), along = 0
   for at in 1..points.size {
     (x, y) = points[at - 1]
@@ -212,40 +143,11 @@ fn measure(points: [(Coordinate, Coordinate)]) -> (List<Segment>, LaneLength) fa
   (segments, LaneLength.of(along) else fail :wrong_length)
 }
 
-fn on_map(point: (Coordinate, Coordinate)) -> Point {
+pub fn on_map(point: Corner) -> Point {
   vec2(in_meters(point.0 * millimeter), in_meters(point.1 * millimeter))
 }
 
-fn check_left(entry: LaneEntry, id: LaneId, entries: [LaneEntry]) fails LeftProblem {
-  claim if succeeds { id < entries.size }
-
-  left = entries.get(id) else fail :unknown
-  if entry.junction is not none or left.junction is not none { fail :in_junction }
-  if entry.points_mm.size != left.points_mm.size { fail :point_count }
-
-  for at in 1..entry.points_mm.size {
-    own = Line { from: on_map(entry.points_mm[at - 1]), to: on_map(entry.points_mm[at]) }
-    other = Line { from: on_map(left.points_mm[at - 1]), to: on_map(left.points_mm[at]) }
-    if not own.has_on_left(other) { fail :not_beside }
-  }
-}
-
 pub data Line { from: Point, to: Point }
-
-fn Line.has_on_left(self, other: Line) -> Bool {
-  way = @to - @from
-  ends = [other.from - @from, other.to - @to]
-  distances = [
-    @distance_to(other.from),
-    @distance_to(other.to),
-    other.distance_to(@from),
-    other.distance_to(@to),
-  ]
-  way.dot(other.to - other.from) > 0.0
-    and ends.all(each => way.cross(each) > 0.0)
-    and ends.all(each => each.length() <= in_meters(max_lane_spacing) + spacing_slack)
-    and distances.all(each => each >= in_meters(min_lane_spacing) - spacing_slack)
-}
 
 pub fn Line.distance_to(self, point: Point) -> F64 {
   if @to == @from { return (point - @from).length() }

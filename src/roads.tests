@@ -2,6 +2,7 @@
 import json { Json }
 import ./motion { Motion }
 import ./road { Road }
+import ./road_file
 import ./units { meter }
 
 // In millimeters.
@@ -32,7 +33,7 @@ pub fn along_y(from: Int, to: Int, x: Int = 0) -> List<Point> { [(x, from), (x, 
 // Lane 0 runs east for 1 km, and forks into 1, which goes straight on, and 2, which turns north.
 // Lane 3 is beside 0 and runs west. Lane 4 crosses both at x = 500 m, and runs north.
 pub fn crossroads() -> Road {
-  road.parse("""
+  road_file.parse("""
     \{"lanes": [
       \{"points_mm": [[0, 0], [1000000, 0]], "next": [1, 2]},
       \{"points_mm": [[1000000, 0], [2000000, 0]]},
@@ -48,7 +49,9 @@ pub fn crossroads() -> Road {
 // One lane, which goes around a square with sides of 500 m.
 pub fn ring(cars: Int) -> Road {
   points_mm: List<Point> = [(0, 0), (500_000, 0), (500_000, 500_000), (0, 500_000), (0, 0)]
-  road.parse(file([Lane { points_mm, next: [0], cars }])) catch _ { panic("the road is valid") }
+  road_file.parse(file([Lane { points_mm, next: [0], cars }])) catch _ {
+    panic("the road is valid")
+  }
 }
 
 // In meters and seconds.

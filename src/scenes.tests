@@ -3,7 +3,7 @@ import random
 import splitmix
 import ./motion { Motion }
 import ./reports { Report }
-import ./road
+import ./road_file
 import ./units { in_meters, meter, millimeter }
 import ./world { World }
 
@@ -24,7 +24,7 @@ pub data Change { car: Int, start: Int, from: Motion, end: Int? = none, to: u16?
 pub data Scene { world: World, records: List<Record>, changes: List<Change> = [], digest: u64 = 0 }
 
 pub fn Scene.new(file: [u8]) -> Scene {
-  world = World.new(road.parse(file), 3)
+  world = World.new(road_file.parse(file), 3)
   Scene { records: List.filled(world.car_of(0), Record {}), world }
 }
 

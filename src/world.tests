@@ -1,3 +1,4 @@
+import ./road_file
 import ./roads { car, ring }
 import ./units { meter }
 
@@ -11,7 +12,7 @@ fn World.at(self, car: Int) -> Motion { @cars[car] else panic("it's on the road"
 
 fn World.drive(edit self, motion: Motion) { @place(@car_of(0), Report { tick: @tick, motion }) }
 
-fn on_lanes(entries: Str) -> World { World.new(road.parse(`{"lanes":[` + entries + "]}"), 1) }
+fn on_lanes(entries: Str) -> World { World.new(road_file.parse(`{"lanes":[` + entries + "]}"), 1) }
 
 test "computer cars start evenly spread, and the drivers' cars are numbered after them" {
   world = World.new(ring(2), 2)
@@ -94,7 +95,7 @@ test "at a fork, computer cars go both ways" {
 const town: [u8] = embed "../demo/town.json"
 
 test "at a junction, computer cars take turns, and all get through without a contact" {
-  var world = World.new(road.parse(town), 0), crossings = [0; 16]
+  var world = World.new(road_file.parse(town), 0), crossings = [0; 16]
   for _ in 0..50 * 300 {
     before = world.cars
     expect world.advance().is_empty()
