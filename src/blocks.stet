@@ -60,7 +60,7 @@ pub fn Blocks.stray_ahead(self, legs: [Leg]) -> Sighting? {
 
   reach = sight - 2 * half_length - following_slack
   Meeting { driver, gap } = try @ahead(legs, reach).first_where(each => not each.is_followed(legs))
-  Sighting { car: driver.car, distance: gap + 2 * half_length, gap, speed: 0 }
+  Sighting { car: driver.car, is_driver: true, distance: gap + 2 * half_length, gap, speed: 0 }
 }
 
 // Whether the car has to brake as hard as it can for a driver, who may be hidden behind another

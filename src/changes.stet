@@ -102,7 +102,7 @@ fn Traffic.opening(
   for side in Side.all {
     wish = @wish(road, blocked, occupants, own, motion, side) else continue
     if gaps.is_safe(road, occupants, wish.there, wish.legs)
-        and gaps.is_safe_without_drivers(road, occupants, wish.there, wish.legs, @count())
+        and gaps.is_safe_without_drivers(road, occupants, wish.there, wish.legs)
         and gaps.is_safe(road, seen.between, wish.there, wish.legs)
         and (blocked.stray_ahead(wish.legs) is not some(driver)
           or gaps.is_enough(driver.gap, motion.speed, driver.speed))
@@ -142,7 +142,7 @@ fn Traffic.offers(
     if not own.has_waited(now) { continue }
     motion = (cars.get(car) else none) else continue
     place = @awaited_place(road, blocked, occupants, car, motion) else continue
-    found += courtesy.offers(road, occupants, routes, place, @count())
+    found += courtesy.offers(road, occupants, routes, place)
   }
 
   found

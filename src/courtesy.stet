@@ -16,9 +16,9 @@ const firmest_braking = 3 * meter
 pub data Offer { at: Size, waiting: Sighting }
 
 // Only another computer car is asked to stop, and only if it's near enough and has the room.
-pub spec fn Offer.is_fair(self, occupants: [Occupant], place: Occupant, count: Int) -> Bool {
+pub spec fn Offer.is_fair(self, occupants: [Occupant], place: Occupant) -> Bool {
   occupants.get(@at) is some(own)
-    and own.car < count
+    and not own.is_driver
     and own.car != place.car
     and 0 < @waiting.distance <= 300 * meter
     and has_room(own.speed, @waiting.distance - 4500 * millimeter)
@@ -30,30 +30,26 @@ spec fn has_room(speed: Int, gap: Int) -> Bool {
 }
 
 // `place` is where the waiting car would be in the lane that it wants. One car lets it in, or one
-// on each way in where lanes merge. There's a route for each occupant, and the computer cars are
-// the first `count`.
+// on each way in where lanes merge. There's a route for each occupant.
 pub fn offers(
   road: Road,
   occupants: [Occupant],
   routes: [List<Leg>],
   place: Occupant,
-  count: Size,
 ) -> List<Offer> {
   proved require place.lane < road.lanes.size and routes.size == occupants.size
   claim never panics
-  claim every offer in result { offer.is_fair(occupants, place, count) }
+  claim every offer in result { offer.is_fair(occupants, place) }
 
   start = first_in(occupants, place.lane)
   var found = List<Offer?>()
-  found.push(nearest(occupants, routes, place, count, start, gaps.position(occupants, place)))
+  found.push(nearest(occupants, routes, place, start, gaps.position(occupants, place)))
   end = Place { lane: place.lane, along: min(place.along, road.lane(place.lane).length) }
   for id, _ in route.lanes_within(road, end, :behind, sight) {
-    invariant every each in found {
-      each is not some(offer) or offer.is_fair(occupants, place, count)
-    }
+    invariant every each in found { each is not some(offer) or offer.is_fair(occupants, place) }
 
     (from, to) = (first_in(occupants, id), first_in(occupants, Int(id) + 1))
-    found.push(nearest(occupants, routes, place, count, from, to))
+    found.push(nearest(occupants, routes, place, from, to))
   }
 
   able = found.filter_map(each => each)
@@ -75,20 +71,17 @@ fn nearest(
   occupants: [Occupant],
   routes: [List<Leg>],
   place: Occupant,
-  count: Size,
   from: Size,
   to: Size,
 ) -> Offer? {
   proved require to <= occupants.size and routes.size == occupants.size
   claim never panics
-  claim if result is some(offer) {
-    from <= offer.at < to and offer.is_fair(occupants, place, count)
-  }
+  claim if result is some(offer) { from <= offer.at < to and offer.is_fair(occupants, place) }
 
   // It passes over no computer car that could stop.
   claim every at in (if result is some(offer) { offer.at + 1 } else { from })..to {
     own = occupants[at]
-    own.car >= count
+    own.is_driver
       or own.car == place.car
       or sighting(own, routes[at], place) is not some(waiting)
       or not has_room(own.speed, waiting.gap)
@@ -96,7 +89,7 @@ fn nearest(
 
   for at in reverse from..to {
     own = occupants[at]
-    if own.car >= count or own.car == place.car { continue }
+    if own.is_driver or own.car == place.car { continue }
     waiting = sighting(own, routes[at], place) else continue
     if could_stop(own.speed, waiting.gap) { return Offer { at, waiting } }
   }

@@ -51,6 +51,7 @@ pub fn Drivers.new(road: Road, cars: [Motion?], first: Size) -> Drivers {
           lane: place.lane,
           along: place.along,
           speed: driver.speed,
+          is_driver: true,
         })
       }
     }

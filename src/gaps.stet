@@ -4,7 +4,7 @@ must only panic explicitly
 import ./driving
 import ./motion { Speed }
 import ./road { Place, Road }
-import ./route { Distance, Leg, Occupant, Sighting, every_car, first_in, sight }
+import ./route { Among, Distance, Leg, Occupant, Sighting, first_in, sight }
 import ./units { in_micrometers, meter, millimeter }
 import ./footprint { half_length }
 
@@ -44,23 +44,22 @@ pub spec fn is_clear(occupants: [Occupant], own: Occupant) -> Bool {
 }
 
 // A driver may swerve, or fail to stop, and so can't be relied on to keep two computer cars apart.
-// They're the first `count`.
 pub fn is_safe_without_drivers(
   road: Road,
   occupants: [Occupant],
   own: Occupant,
   legs: [Leg],
-  count: Size,
 ) -> Bool {
   proved require own.lane < road.lanes.size
   claim never panics
 
-  if ahead(occupants, own, legs, count) is some(leader)
+  if ahead(occupants, own, legs, :computer_cars) is some(leader)
       and not can_stop(leader.gap, own.speed, leader.speed) {
     return false
   }
 
-  behind(road, occupants, own, sight, count).all(each => can_stop(each.gap, each.speed, own.speed))
+  behind(road, occupants, own, sight, :computer_cars)
+    .all(each => can_stop(each.gap, each.speed, own.speed))
 }
 
 // Whether the follower would stop short of the leader, if both braked as hard as they can.
@@ -126,21 +125,21 @@ pub fn ahead(
   occupants: [Occupant],
   own: Occupant,
   legs: [Leg],
-  count: Int = every_car,
+  among: Among = :all_cars,
 ) -> Sighting? {
   at = position(occupants, own)
   is_listed = occupants.get(at) is some(other) and other.is_same(own)
-  route.nearest_ahead(occupants, own, if is_listed { at + 1 } else { at }, legs, count)
+  route.nearest_ahead(occupants, own, if is_listed { at + 1 } else { at }, legs, among)
 }
 
-// The nearest car behind, of those numbered under `count`. If lanes fork or merge before there's
+// The nearest car behind. If lanes fork or merge before there's
 // one, there's no telling which will come next, so it's all that could.
 fn behind(
   road: Road,
   occupants: [Occupant],
   own: Occupant,
   reach: Int,
-  count: Int = every_car,
+  among: Among = :all_cars,
 ) -> List<Sighting> {
   proved require own.lane < road.lanes.size and 0 <= reach <= sight
   claim never panics
@@ -149,14 +148,14 @@ fn behind(
   claim if occupants.get(position(occupants, own) - 1) is some(other)
       and other.lane == own.lane
       and other.car != own.car
-      and other.car < count
+      and other.is_among(among)
       and own.along - other.along <= reach {
     result == [own.sighting(other, own.along - other.along)]
   }
 
   var lane = own.lane, to_start = own.along, end = position(occupants, own)
   loop {
-    while occupants.get(end - 1) is some(other) and other.car >= count { end -= 1 }
+    while occupants.get(end - 1) is some(other) and not other.is_among(among) { end -= 1 }
     if occupants.get(end - 1) is some(other) and other.lane == lane and not other.is_same(own) {
       distance = to_start - other.along
       return if distance <= reach { [own.sighting(other, distance)] } else { [] }
@@ -175,7 +174,7 @@ fn behind(
     for at in first_in(occupants, id)..first_in(occupants, Int(id) + 1) {
       other = occupants[at]
       distance = to_start + to_end + road.lane(id).length - other.along
-      if distance <= reach and other.car != own.car and other.car < count {
+      if distance <= reach and other.car != own.car and other.is_among(among) {
         found.push(own.sighting(other, distance))
       }
     }

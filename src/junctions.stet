@@ -50,7 +50,8 @@ pub fn waits(
   for at, legs in routes {
     invariant every each in approaches { each.occupant < routes.size }
 
-    if plans.get(occupants[at].car) is some(own) and own.is_leaving(occupants[at]) { continue }
+    own = occupants[at]
+    if not own.is_driver and plans[own.car].is_leaving(own) { continue }
 
     var from = 0
     while route.next_passage(road, legs, from) is some(passage) {
@@ -84,7 +85,7 @@ pub fn waits(
       }
     }
 
-    if occupants[at].car < plans.size { continue }
+    if not own.is_driver { continue }
     for junction, entry in off_route(road, occupants[at], legs) {
       invariant every each in approaches { each.occupant < routes.size }
 
@@ -140,7 +141,8 @@ fn off_route(road: Road, driver: Occupant, legs: [Leg]) -> Map<u16, Leg> {
 
 fn rank_of(occupant: Occupant, plans: [Plan], line: Distance, passage: Passage) -> Rank {
   car = occupant.car
-  own = plans.get(car) else return Rank { stage: :driver, order: line, car }
+  if occupant.is_driver { return Rank { stage: :driver, order: line, car } }
+  own = plans[car]
   if own.is_committed(occupant, line) { return Rank { stage: :committed, order: line, car } }
   if passage.start == 1 and own.stopped_at is some(tick) {
     return Rank { stage: :stopped, order: tick, car }

@@ -71,8 +71,8 @@ fn end_of(road: Road, leg: Leg) -> Int { leg.distance + road.lane(leg.lane).leng
 // Whether a car can't be counted on to make room. `to_exit` is from it to the junction's far side.
 fn stays_back(other: Occupant, plans: [Plan], to_exit: Int) -> Bool {
   if other.is_standing() { return true }
-  own = plans.get(other.car) else return to_exit <= 0 and other.speed < crawling_speed
-  own.held_at is some(line) and line < to_exit
+  if other.is_driver { return to_exit <= 0 and other.speed < crawling_speed }
+  plans[other.car].held_at is some(line) and line < to_exit
 }
 
 // Whether every car is free to go on from one leg to the next, with no fork or junction.

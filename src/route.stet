@@ -22,6 +22,7 @@ pub data Occupant {
   lane: LaneId,
   along: Reach,
   speed: Speed,
+  is_driver: Bool = false,
   is_entering: Bool = false,
   swing: Swing = 0,
 }
@@ -63,38 +64,39 @@ pub fn first_in(occupants: [Occupant], lane: Int) -> Size {
 
 // Another car, ahead or behind. `distance` is from center to center, and `gap` is between the
 // bumpers, less both cars' swings.
-pub data Sighting { car: Size, distance: Int, gap: Int, speed: Speed }
+pub data Sighting { car: Size, is_driver: Bool, distance: Int, gap: Int, speed: Speed }
 
 pub fn Occupant.sighting(self, other: Occupant, distance: Micrometers) -> Sighting {
   gap = distance - 2 * half_length - @swing - other.swing
-  Sighting { car: other.car, distance, gap, speed: other.speed }
+  Sighting { car: other.car, is_driver: other.is_driver, distance, gap, speed: other.speed }
 }
 
-// A count that leaves no car out.
-pub const every_car = Int.max_value()
+// Which cars a search looks at.
+pub type Among = all_cars | computer_cars
 
-// The nearest car on the route of `own`. Those ahead of it in its own lane begin at `from`. Only
-// cars numbered under `count` are looked at.
+pub fn Occupant.is_among(self, among: Among) -> Bool { among is :all_cars or not @is_driver }
+
+// The nearest car on the route of `own`. Those ahead of it in its own lane begin at `from`.
 pub fn nearest_ahead(
   occupants: [Occupant],
   own: Occupant,
   from: Int,
   legs: [Leg],
-  count: Int = every_car,
+  among: Among = :all_cars,
 ) -> Sighting? {
   // It doesn't miss the car that's next ahead in the same lane.
   claim if legs.first() is some(leg)
       and occupants.get(from) is some(other)
       and other.lane == leg.lane
       and other.car != own.car
-      and other.car < count
+      and other.is_among(among)
       and leg.distance + other.along <= sight {
     result == own.sighting(other, leg.distance + other.along)
   }
 
   for index, leg in legs {
     var first = if index == 0 { from } else { first_in(occupants, leg.lane) }
-    while occupants.get(first) is some(other) and other.car >= count { first += 1 }
+    while occupants.get(first) is some(other) and not other.is_among(among) { first += 1 }
     ahead = occupants.get(first) else continue
     if ahead.lane != leg.lane or ahead.is_same(own) { continue }
     distance = leg.distance + ahead.along

@@ -33,6 +33,8 @@ pub fn Traffic.new(count: Size) -> Traffic { Traffic { plans: List.filled(count,
 
 pub fn Traffic.count(self) -> Size { @plans.size }
 
+fn Traffic.is_driver(self, car: Size) -> Bool { car >= @count() }
+
 // The cars start at rest, spread evenly along their lanes.
 pub fn starting_cars(road: Road) -> List<Motion> {
   claim result.size <= max_cars
@@ -58,7 +60,7 @@ pub fn Traffic.moved(self, road: Road, car: Size, motion: Motion) -> Motion {
   proved require motion.is_on(road)
   claim never panics
   claim result.is_on(road)
-  claim if car >= @count() { result == motion.predicted(road) }
+  claim if @is_driver(car) { result == motion.predicted(road) }
 
   // A car moves sideways only in a change that isn't paused, and by 2 cm until its last step.
   claim if @plans.get(car)?.change is some(change) and not change.is_paused {
@@ -67,8 +69,10 @@ pub fn Traffic.moved(self, road: Road, car: Size, motion: Motion) -> Motion {
     result.offset == motion.offset
   }
 
+  if @is_driver(car) { return motion.predicted(road) }
+
   ahead = motion.stepped(road, @exit(road, car, motion.lane))
-  if @plans.get(car)?.change is some(change) and not change.is_paused {
+  if @plans[car].change is some(change) and not change.is_paused {
     slide.stepped(road, ahead, change.side)
   } else {
     ahead
@@ -79,7 +83,7 @@ pub fn Traffic.moved(self, road: Road, car: Size, motion: Motion) -> Motion {
 fn Traffic.exit(self, road: Road, car: Size, lane: LaneId) -> LaneId? {
   claim if result is some(id) { id < road.lanes.size }
 
-  if @plans.get(car) is some(own) and own.detour is some(turn) and own.lane == lane {
+  if not @is_driver(car) and @plans[car].detour is some(turn) and @plans[car].lane == lane {
     return road.lane(lane).next.get(turn)
   }
 
@@ -90,13 +94,13 @@ fn Traffic.usual_exit(self, road: Road, car: Size, lane: LaneId) -> LaneId? {
   claim if result is some(id) { id < road.lanes.size }
 
   next = road.lane(lane).next
-  if car >= @count() or next.size <= 1 { return next.first() }
+  if @is_driver(car) or next.size <= 1 { return next.first() }
   next[Int(splitmix.mix(u64(car) << 16 | u64(lane)) % u64(next.size))]
 }
 
 // Stops a car that has been in a contact, unless a driver has it.
 pub fn Traffic.halt(edit self, car: CarId, now: Tick) {
-  if car < @count() { @plans[car].halted_until = now + halt_ticks }
+  if not @is_driver(car) { @plans[car].halted_until = now + halt_ticks }
 }
 
 // Chooses each computer car's acceleration for the next tick, and whether it slides sideways.
@@ -118,7 +122,7 @@ pub fn Traffic.steer(edit self, road: Road, now: Tick, edit cars: [Motion?]) {
   blocked = Blocks.new(road, cars, @count())
   @start_changes(road, now, cars, seen, blocked, edit occupants)
   for at, each in occupants {
-    if each.car >= @count() or @plans[each.car].is_leaving(each) { continue }
+    if each.is_driver or @plans[each.car].is_leaving(each) { continue }
     @plans[each.car].note(road, now, each)
     if @plans[each.car].can_choose(road, each) { @choose_turn(road, blocked, occupants, at) }
   }
@@ -131,7 +135,7 @@ pub fn Traffic.steer(edit self, road: Road, now: Tick, edit cars: [Motion?]) {
   var chosen = List.filled<Acceleration?>(@count(), none)
   for at, each in occupants {
     car = each.car
-    if car >= @count() { continue }
+    if each.is_driver { continue }
     speed = in_meters(each.speed)
     legs = routes[at]
     var obstacles = @obstacles(road, seen, blocked, occupants, at, legs, waits[at])
@@ -200,9 +204,9 @@ fn Traffic.obstacles(
 
   // A driver may change lanes at the last moment, so the car beyond is followed too.
   if leader is some(ahead)
-      and ahead.car >= @count()
+      and ahead.is_driver
       and road.lane(own.lane).has_neighbor()
-      and route.nearest_ahead(occupants, own, at + 1, legs, @count()) is some(beyond) {
+      and route.nearest_ahead(occupants, own, at + 1, legs, :computer_cars) is some(beyond) {
     found.push(car_ahead(beyond))
   }
 
@@ -274,7 +278,8 @@ fn Traffic.in_road_order(self, road: Road, cars: [Motion?]) -> List<Occupant> {
   var occupants = List<Occupant>()
   for car, place in cars {
     motion = place else continue
-    if @plans.get(car) is some(own) {
+    if not @is_driver(car) {
+      own = @plans[car]
       var occupant = own.occupant(road, car, motion)
       if own.change is some(change) and slide.aim(road, motion, change.side) is some(aim) {
         there = entering(road, car, motion, aim)
@@ -285,7 +290,7 @@ fn Traffic.in_road_order(self, road: Road, cars: [Motion?]) -> List<Occupant> {
       occupants.push(occupant)
     } else {
       for Place { lane, along } in drivers.places(road, motion) {
-        occupants.push(Occupant { car, lane, along, speed: motion.speed })
+        occupants.push(Occupant { car, lane, along, speed: motion.speed, is_driver: true })
       }
     }
   }
