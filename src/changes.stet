@@ -26,8 +26,7 @@ fn Traffic.pause_changes(
   road: Road,
   now: Tick,
   cars: [Motion?],
-  seen: Drivers,
-  blocked: Blocks,
+  drivers: Drivers,
   occupants: [Occupant],
   routes: [List<Leg>],
 ) {
@@ -43,8 +42,8 @@ fn Traffic.pause_changes(
         and @plans.get(each.car)?.change is some(Change { side, .. }) {
       is_paused = now < @plans[each.car].halted_until
         or gaps.has_alongside(road, occupants, each, routes[at])
-        or seen.are_in_way(road, motion, each)
-        or @would_slide_into_driver(road, blocked, each.car, motion, side)
+        or drivers.are_in_way_of_slide(road, motion, each)
+        or @would_slide_into_driver(road, drivers, each.car, motion, side)
       @plans[each.car].change = Change { side, is_paused }
     }
   }
@@ -56,8 +55,7 @@ fn Traffic.start_changes(
   road: Road,
   now: Tick,
   cars: [Motion?],
-  seen: Drivers,
-  blocked: Blocks,
+  drivers: Drivers,
   edit occupants: List<Occupant>,
 ) {
   proved require every car in cars { fits(road, car) }
@@ -70,7 +68,7 @@ fn Traffic.start_changes(
 
     motion = (cars.get(car) else none) else continue
     if not @plans[car].may_start_change(now) { continue }
-    (side, there) = @opening(road, seen, blocked, occupants, car, motion) else continue
+    (side, there) = @opening(road, drivers, occupants, car, motion) else continue
     @plans[car].change = Change { side }
     occupants.insert(gaps.position(occupants, there), there)
   }
@@ -80,8 +78,7 @@ fn Traffic.start_changes(
 fn Traffic.opening(
   self,
   road: Road,
-  seen: Drivers,
-  blocked: Blocks,
+  drivers: Drivers,
   occupants: [Occupant],
   car: Size,
   motion: Motion,
@@ -98,16 +95,16 @@ fn Traffic.opening(
 
   if not road.lane(motion.lane).has_neighbor() { return none }
 
-  own = @outlook(road, blocked, occupants, car, motion)
+  own = @outlook(road, drivers, occupants, car, motion)
   for side in Side.all {
-    wish = @wish(road, blocked, occupants, own, motion, side) else continue
+    wish = @wish(road, drivers, occupants, own, motion, side) else continue
     if gaps.is_safe(road, occupants, wish.there, wish.legs)
         and gaps.is_safe_without_drivers(road, occupants, wish.there, wish.legs)
-        and gaps.is_safe(road, seen.between, wish.there, wish.legs)
-        and (blocked.stray_ahead(wish.legs) is not some(driver)
+        and gaps.is_safe(road, drivers.between_lanes(), wish.there, wish.legs)
+        and (drivers.stray_ahead(wish.legs) is not some(driver)
           or gaps.is_enough(driver.gap, motion.speed, driver.speed))
-        and not seen.are_in_way(road, motion, wish.there)
-        and not @would_slide_into_driver(road, blocked, car, motion, side)
+        and not drivers.are_in_way_of_slide(road, motion, wish.there)
+        and not @would_slide_into_driver(road, drivers, car, motion, side)
         and @may_pull_out(road, occupants, own, motion, wish) {
       return (side, wish.there)
     }
@@ -122,7 +119,7 @@ fn Traffic.offers(
   road: Road,
   now: Tick,
   cars: [Motion?],
-  blocked: Blocks,
+  drivers: Drivers,
   occupants: [Occupant],
   routes: [List<Leg>],
 ) -> List<Offer> {
@@ -141,7 +138,7 @@ fn Traffic.offers(
   for car, own in @plans {
     if not own.has_waited(now) { continue }
     motion = (cars.get(car) else none) else continue
-    place = @awaited_place(road, blocked, occupants, car, motion) else continue
+    place = @awaited_place(road, drivers, occupants, car, motion) else continue
     found += courtesy.offers(road, occupants, routes, place)
   }
 
@@ -153,7 +150,7 @@ fn Traffic.offers(
 fn Traffic.awaited_place(
   self,
   road: Road,
-  blocked: Blocks,
+  drivers: Drivers,
   occupants: [Occupant],
   car: Size,
   motion: Motion,
@@ -164,9 +161,9 @@ fn Traffic.awaited_place(
 
   if not road.lane(motion.lane).has_neighbor() { return none }
 
-  own = @outlook(road, blocked, occupants, car, motion)
+  own = @outlook(road, drivers, occupants, car, motion)
   for side in Side.all {
-    wish = @wish(road, blocked, occupants, own, motion, side) else continue
+    wish = @wish(road, drivers, occupants, own, motion, side) else continue
     if @may_pull_out(road, occupants, own, motion, wish) { return wish.there }
   }
 
@@ -179,7 +176,7 @@ data Outlook { here: Occupant, legs: List<Leg>, held_to: Speed? }
 fn Traffic.outlook(
   self,
   road: Road,
-  blocked: Blocks,
+  drivers: Drivers,
   occupants: [Occupant],
   car: Size,
   motion: Motion,
@@ -189,7 +186,7 @@ fn Traffic.outlook(
 
   here = Occupant { car, lane: motion.lane, along: motion.along, speed: motion.speed }
   legs = @usual_route(road, here)
-  Outlook { here, held_to: holdup(road, blocked, occupants, here, legs), legs }
+  Outlook { here, held_to: holdup(road, drivers, occupants, here, legs), legs }
 }
 
 // A lane that a car wants, with its place in that lane, and its route from there.
@@ -199,7 +196,7 @@ data Wish { side: Side, aim: Aim, there: Occupant, legs: List<Leg> }
 fn Traffic.wish(
   self,
   road: Road,
-  blocked: Blocks,
+  drivers: Drivers,
   occupants: [Occupant],
   own: Outlook,
   motion: Motion,
@@ -216,7 +213,7 @@ fn Traffic.wish(
   aim = try slide.aim(road, motion, side)
   there = entering(road, own.here.car, motion, aim)
   legs = @usual_route(road, there)
-  if not is_wanted(side, own.held_to, holdup(road, blocked, occupants, there, legs)) { return none }
+  if not is_wanted(side, own.held_to, holdup(road, drivers, occupants, there, legs)) { return none }
   Wish { side, aim, there, legs }
 }
 
@@ -260,7 +257,7 @@ fn Traffic.usual_route(self, road: Road, occupant: Occupant) -> List<Leg> {
 // The speed of whatever holds a car up, if anything does.
 fn holdup(
   road: Road,
-  blocked: Blocks,
+  drivers: Drivers,
   occupants: [Occupant],
   own: Occupant,
   legs: [Leg],
@@ -269,7 +266,7 @@ fn holdup(
   claim never panics
 
   var nearest = gaps.ahead(occupants, own, legs)
-  if blocked.stray_ahead(legs) is some(driver)
+  if drivers.stray_ahead(legs) is some(driver)
       and (nearest is not some(other) or driver.distance < other.distance) {
     nearest = driver
   }

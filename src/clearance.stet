@@ -11,7 +11,7 @@ const touching_reach = 15.0
 fn Traffic.would_slide_into_driver(
   self,
   road: Road,
-  blocked: Blocks,
+  drivers: Drivers,
   car: Size,
   motion: Motion,
   side: Side,
@@ -19,15 +19,15 @@ fn Traffic.would_slide_into_driver(
   proved require motion.is_on(road)
   claim never panics
 
-  not @stops_clear(road, blocked, car, braking(motion), side)
-    and @stops_clear(road, blocked, car, braking(motion), none)
+  not @stops_clear(road, drivers, car, braking(motion), side)
+    and @stops_clear(road, drivers, car, braking(motion), none)
 }
 
 // After this next step, it has to be able to stop clear, whether or not its slide pauses.
 fn Traffic.must_brake_in_change(
   self,
   road: Road,
-  blocked: Blocks,
+  drivers: Drivers,
   car: Size,
   motion: Motion,
 ) -> Bool {
@@ -35,8 +35,8 @@ fn Traffic.must_brake_in_change(
   claim never panics
 
   change = @plans.get(car)?.change else return false
-  not @stops_clear(road, blocked, car, motion, none)
-    or not (change.is_paused or @stops_clear(road, blocked, car, motion, change.side))
+  not @stops_clear(road, drivers, car, motion, none)
+    or not (change.is_paused or @stops_clear(road, drivers, car, motion, change.side))
 }
 
 // Whether a car would touch no standing driver, if it took one step and then braked as hard as it
@@ -44,7 +44,7 @@ fn Traffic.must_brake_in_change(
 fn Traffic.stops_clear(
   self,
   road: Road,
-  blocked: Blocks,
+  drivers: Drivers,
   car: Size,
   motion: Motion,
   side: Side?,
@@ -53,7 +53,7 @@ fn Traffic.stops_clear(
   claim never panics
 
   var last = motion, pose = motion.pose(road), sliding = side
-  near = blocked.around(pose, driving.last_chance(in_meters(motion.speed)) + touching_reach)
+  near = drivers.standing_near(pose, driving.last_chance(in_meters(motion.speed)) + touching_reach)
   if near.is_empty() { return true }
 
   loop {

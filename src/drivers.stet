@@ -1,77 +1,93 @@
-// Which lanes a driver is in, as the computer cars see it.
+// The drivers on one tick, as the computer cars see them. A driver can matter in three ways:
+// - as an occupant of each lane that it's in, like any other car;
+// - between two lanes, where only a car that's changing lanes would meet it;
+// - standing on the map, where a car in any lane may touch it. That's in blocks.stet.
 must only panic explicitly
 
-import ./footprint { Sweep }
-import ./motion { Motion, fits, max_offset }
+part blocks
+
+import ./driving
+import ./footprint { Sweep, half_length }
+import ./ground { Span }
+import ./motion { Motion, Speed, max_offset }
 import ./road { Place, Pose, Road, Side, min_lane_spacing }
-import ./route { Occupant }
-import ./units { in_micrometers, meter, millimeter }
+import ./route { Leg, Occupant, Sighting, sight }
+import ./units { Micrometers, in_meters, in_micrometers, meter, millimeter }
 
 // A driver who is further than this from a lane's center line isn't in the way. It's a car's width,
 // and half a meter.
 const passing_clearance = 2300 * millimeter
 
-// A driver who is slower than this may be about to stop.
-pub const crawling_speed = 3 * meter
+// A driver who is slower than this counts as standing, or else the cars would move off into one as
+// soon as it stirred.
+pub const standing_speed = 3 * meter
 
 // In meters. A slide stops this far short of a driver.
 const slide_margin = 0.25
 
-// Returns the driver's place in each lane that it's in.
-pub fn places(road: Road, driver: Motion) -> List<Place> {
-  proved require driver.is_on(road)
+data Driver {
+  car: Size,
+  speed: Speed,
+  pose: Pose,
+  places: List<Place>,   // its place in each lane that it's in
+  between: List<Place>,  // or in the lanes on either side, if it's too far from both to be in them
+}
+
+fn Driver.new(road: Road, car: Size, motion: Motion) -> Driver {
+  proved require motion.is_on(road)
   claim never panics
-  claim every place in result { place.is_on(road) }
+  claim result.car == car and every place in result.places { place.is_on(road) }
 
-  abreast(road, driver).filter(each => each.distance <= passing_clearance).map(each => each.place)
+  lanes = abreast(road, motion)
+  places = lanes.filter(each => each.distance <= passing_clearance).map(each => each.place)
+  is_between = places.is_empty() and lanes.any(each => each.is_beyond)
+  between = if is_between { lanes.last_items(2).map(each => each.place) } else { [] }
+  Driver { car, speed: motion.speed, pose: motion.pose(road), places, between }
 }
 
-// A car that changes lanes crosses ground that's in neither, where a driver may be.
-pub data Drivers {
-  // Those who are between two lanes, and too far from each to be in it. They're listed in both, in
-  // road order.
-  between: List<Occupant> = [],
-  poses: List<Pose> = [],
+fn Driver.is_standing(self) -> Bool { @speed.abs() < standing_speed }
+
+fn Driver.occupant(self, place: Place) -> Occupant {
+  Occupant { car: @car, lane: place.lane, along: place.along, speed: @speed, is_driver: true }
 }
 
-// The drivers' cars are those from `first` on.
-pub fn Drivers.new(road: Road, cars: [Motion?], first: Size) -> Drivers {
-  proved require every car in cars { fits(road, car) }
+// The last two fields only serve to look up the first by lane.
+pub type Drivers {
+  all: List<Driver>,
+  between: List<Occupant>,  // in road order
+  blocks: Blocks,
+}
+
+// `cars` has the number and the motion of each driver who is on the road.
+pub fn Drivers.new(road: Road, cars: [(Size, Motion)]) -> Drivers {
+  proved require every each in cars { each.1.is_on(road) }
   claim never panics
 
-  var drivers = Drivers {}
-  for car in first..cars.size {
-    driver = cars[car] else continue
-    drivers.poses.push(driver.pose(road))
-    lanes = abreast(road, driver)
-    if lanes.any(each => each.is_beyond) and lanes.all(each => each.distance > passing_clearance) {
-      for Abreast { place, .. } in lanes.last_items(2) {
-        drivers.between.push(Occupant {
-          car,
-          lane: place.lane,
-          along: place.along,
-          speed: driver.speed,
-          is_driver: true,
-        })
-      }
-    }
-  }
-
-  drivers.between.sort_by_int(each => each.order())
-  drivers
+  all = cars.map(((car, motion)) => Driver.new(road, car, motion))
+  var between = all.flat_map(driver => driver.between.map(place => driver.occupant(place)))
+  between.sort_by_int(each => each.order())
+  Drivers { blocks: Blocks.new(road, all), between, all }
 }
+
+// Each driver, in each lane that it's in.
+pub fn Drivers.occupants(self) -> List<Occupant> {
+  @all.flat_map(driver => driver.places.map(place => driver.occupant(place)))
+}
+
+// Those who are between two lanes, as if they were in both.
+pub fn Drivers.between_lanes(self) -> [Occupant] { @between }
 
 // Whether a car would touch a driver, or nearly, if it slid across to `there`. This is on the map,
 // so it goes for a driver in any lane.
-pub fn Drivers.are_in_way(self, road: Road, car: Motion, there: Occupant) -> Bool {
+pub fn Drivers.are_in_way_of_slide(self, road: Road, car: Motion, there: Occupant) -> Bool {
   proved require car.is_on(road) and there.lane < road.lanes.size
   claim never panics
 
   start = car.pose(road)
   slide = Sweep.between(start, road.lane(there.lane).pose(there.along, 0))
-  @poses.any(driver => {
-    slide.travel.dot(driver.center - start.center) > 0.0
-      and footprint.first_touch(slide, Sweep.still(driver), slide_margin) is not none
+  @all.any(driver => {
+    slide.travel.dot(driver.pose.center - start.center) > 0.0
+      and footprint.first_touch(slide, Sweep.still(driver.pose), slide_margin) is not none
   })
 }
 

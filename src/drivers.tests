@@ -10,9 +10,11 @@ const wide = `{"lanes":[{"points_mm":[[0,0],[900000,0]],"left":1},`
 type Across = Int where -4000 <= it <= 15_000
 type Reported = Int where 0 <= it <= 3
 
+fn places_of(road: Road, driver: Motion) -> List<Place> { Driver.new(road, 0, driver).places }
+
 fn lanes_at(y_mm: Int, reported: Int) -> List<u16> {
   driver = Motion { ..car(u16(reported), 130), offset: (y_mm - 3500 * reported) * millimeter }
-  found = places(road_file.parse(wide), driver)
+  found = places_of(road_file.parse(wide), driver)
   expect found.all(each => each.along == 130 * meter)
   found.map(each => each.lane).sorted()
 }
@@ -36,7 +38,7 @@ test "past a corner, a driver is level with the same spot in both lanes" {
     `{"lanes":[{"points_mm":[[0,0],[90000,0],[90000,90000]],"left":1},`
       + `{"points_mm":[[0,3500],[86500,3500],[86500,90000]]}]}`
   )
-  expect places(corner, Motion { ..car(0, 100), offset: 2 * meter })
+  expect places_of(corner, Motion { ..car(0, 100), offset: 2 * meter })
     == [Place { lane: 0, along: 100 * meter }, Place { lane: 1, along: 93 * meter }]
 }
 
@@ -46,8 +48,8 @@ test "where two lanes' joints aren't level, a driver is seen on the right side o
       + `{"points_mm":[[0,3500],[53000,3500]],"next":[3]},`
       + `{"points_mm":[[50000,0],[90000,0]],"left":3},{"points_mm":[[53000,3500],[90000,3500]]}]}`
   )
-  expect places(askew, Motion { ..car(2, 1), offset: 3 * meter })
+  expect places_of(askew, Motion { ..car(2, 1), offset: 3 * meter })
     == [Place { lane: 1, along: 51 * meter }]
-  expect places(askew, Motion { ..car(1, 52), offset: -3 * meter })
+  expect places_of(askew, Motion { ..car(1, 52), offset: -3 * meter })
     == [Place { lane: 2, along: 2 * meter }]
 }

@@ -2,7 +2,7 @@
 // that was free to go can be held again, for as long as it can still stop.
 must only panic explicitly
 
-import ./blocks { Blocks }
+import ./drivers { Drivers }
 import ./plan { Plan }
 import ./road { LaneId, Place, Road }
 import ./room
@@ -36,7 +36,7 @@ pub data Wait { for_turn: Int? = none, for_driver: Int? = none }
 // wait.
 pub fn waits(
   road: Road,
-  blocked: Blocks,
+  drivers: Drivers,
   occupants: [Occupant],
   routes: [List<Leg>],
   plans: [Plan],
@@ -62,7 +62,7 @@ pub fn waits(
         :driver | :committed => true
         :stopped | :arriving => plans[rank.car].could_reach(line)
           and not plans[rank.car].is_paused()
-          and room.has_room(road, blocked, occupants, plans, at, legs, passage.end)
+          and room.has_room(road, drivers, occupants, plans, at, legs, passage.end)
       }
 
       // It stays out of the queue, so it holds up only the cars behind it.

@@ -1,8 +1,7 @@
 // Whether a computer car could stop wholly clear of a junction, behind the cars ahead of it.
 must only panic explicitly
 
-import ./blocks { Blocks }
-import ./drivers { crawling_speed }
+import ./drivers { Drivers, standing_speed }
 import ./plan { Plan }
 import ./road { Road }
 import ./route { Leg, Occupant, is_on }
@@ -19,7 +18,7 @@ const spacing = 2 * half_length + 2 * meter
 // till then.
 pub fn has_room(
   road: Road,
-  blocked: Blocks,
+  drivers: Drivers,
   occupants: [Occupant],
   plans: [Plan],
   at: Size,
@@ -42,7 +41,7 @@ pub fn has_room(
   var needed = exit_at + half_length + spacing
 
   // A driver who has strayed into its way counts as a car that stands there.
-  if blocked.stray_ahead(legs) is some(driver) {
+  if drivers.stray_ahead(legs) is some(driver) {
     if driver.distance < min(needed, empty_from) { return false }
     furthest = min(furthest, driver.distance)
   }
@@ -71,7 +70,7 @@ fn end_of(road: Road, leg: Leg) -> Int { leg.distance + road.lane(leg.lane).leng
 // Whether a car can't be counted on to make room. `to_exit` is from it to the junction's far side.
 fn stays_back(other: Occupant, plans: [Plan], to_exit: Int) -> Bool {
   if other.is_standing() { return true }
-  if other.is_driver { return to_exit <= 0 and other.speed < crawling_speed }
+  if other.is_driver { return to_exit <= 0 and other.speed < standing_speed }
   plans[other.car].held_at is some(line) and line < to_exit
 }
 

@@ -4,7 +4,6 @@ must only panic explicitly
 part changes, clearance
 
 import splitmix
-import ./blocks { Blocks }
 import ./courtesy { Offer }
 import ./drivers { Drivers }
 import ./driving { Obstacle }
@@ -117,19 +116,18 @@ pub fn Traffic.steer(edit self, road: Road, now: Tick, edit cars: [Motion?]) {
   claim every id in @count()..cars.size { cars[id] == (old cars)[id] }
 
   @end_changes(now, cars)
-  var occupants = @in_road_order(road, cars)
-  seen = Drivers.new(road, cars, @count())
-  blocked = Blocks.new(road, cars, @count())
-  @start_changes(road, now, cars, seen, blocked, edit occupants)
+  drivers = Drivers.new(road, @driven(cars))
+  var occupants = @in_road_order(road, cars, drivers)
+  @start_changes(road, now, cars, drivers, edit occupants)
   for at, each in occupants {
     if each.is_driver or @plans[each.car].is_leaving(each) { continue }
     @plans[each.car].note(road, now, each)
-    if @plans[each.car].can_choose(road, each) { @choose_turn(road, blocked, occupants, at) }
+    if @plans[each.car].can_choose(road, each) { @choose_turn(road, drivers, occupants, at) }
   }
 
   routes = occupants.map(each => @route(road, each, @exit(road, each.car, each.lane)))
-  @pause_changes(road, now, cars, seen, blocked, occupants, routes)
-  waits = junctions.waits(road, blocked, occupants, routes, @plans)
+  @pause_changes(road, now, cars, drivers, occupants, routes)
+  waits = junctions.waits(road, drivers, occupants, routes, @plans)
 
   // A car that's in two lanes goes by the one in which it has to be more careful.
   var chosen = List.filled<Acceleration?>(@count(), none)
@@ -138,7 +136,7 @@ pub fn Traffic.steer(edit self, road: Road, now: Tick, edit cars: [Motion?]) {
     if each.is_driver { continue }
     speed = in_meters(each.speed)
     legs = routes[at]
-    var obstacles = @obstacles(road, seen, blocked, occupants, at, legs, waits[at])
+    var obstacles = @obstacles(road, drivers, occupants, at, legs, waits[at])
     var wanted = wanted_speed(road, car, legs)
     if @plans[car].is_leaving(each) {
       motion = cars[car] else panic("an occupant is on the road")
@@ -147,7 +145,7 @@ pub fn Traffic.steer(edit self, road: Road, now: Tick, edit cars: [Motion?]) {
       @plans[car].held_at = waits[at].for_turn
     }
 
-    acceleration = if now < @plans[car].halted_until or blocked.is_last_chance(each, legs) {
+    acceleration = if now < @plans[car].halted_until or drivers.is_last_chance(each, legs) {
       driving.emergency_stop(speed)
     } else {
       driving.acceleration(speed, wanted, obstacles)
@@ -156,7 +154,7 @@ pub fn Traffic.steer(edit self, road: Road, now: Tick, edit cars: [Motion?]) {
     chosen[car] = min(acceleration, chosen[car] else acceleration)
   }
 
-  for Offer { at, waiting } in @offers(road, now, cars, blocked, occupants, routes) {
+  for Offer { at, waiting } in @offers(road, now, cars, drivers, occupants, routes) {
     Occupant { car, speed, .. } = occupants[at]
     acceleration = courtesy.acceleration(speed, wanted_speed(road, car, routes[at]), waiting.gap)
     chosen[car] = min(acceleration, chosen[car] else acceleration)
@@ -167,7 +165,7 @@ pub fn Traffic.steer(edit self, road: Road, now: Tick, edit cars: [Motion?]) {
 
     if choice is some(acceleration) and cars.get(car) is some(some(motion)) {
       planned = Motion { ..motion, acceleration }
-      cars[car] = if @must_brake_in_change(road, blocked, car, planned) {
+      cars[car] = if @must_brake_in_change(road, drivers, car, planned) {
         braking(motion)
       } else {
         planned
@@ -180,8 +178,7 @@ pub fn Traffic.steer(edit self, road: Road, now: Tick, edit cars: [Motion?]) {
 fn Traffic.obstacles(
   self,
   road: Road,
-  seen: Drivers,
-  blocked: Blocks,
+  drivers: Drivers,
   occupants: [Occupant],
   at: Size,
   legs: [Leg],
@@ -196,7 +193,7 @@ fn Traffic.obstacles(
   leader = route.nearest_ahead(occupants, own, at + 1, legs)
   var found = [
     leader.map(ahead => car_ahead(ahead)),
-    blocked.stray_ahead(legs).map(driver => car_ahead(driver)),
+    drivers.stray_ahead(legs).map(driver => car_ahead(driver)),
     dead_end(road, legs).map(distance => stop_line(distance)),
     wait.for_turn.map(distance => stop_line(distance)),
     wait.for_driver.map(distance => stop_line(distance)),
@@ -210,7 +207,7 @@ fn Traffic.obstacles(
     found.push(car_ahead(beyond))
   }
 
-  if own.is_entering and gaps.ahead(seen.between, own, legs) is some(driver) {
+  if own.is_entering and gaps.ahead(drivers.between_lanes(), own, legs) is some(driver) {
     found.push(car_ahead(driver))
   }
 
@@ -222,7 +219,7 @@ fn Traffic.obstacles(
 }
 
 // A car that's standing at a junction chooses again on each tick, and its usual turn comes first.
-fn Traffic.choose_turn(edit self, road: Road, blocked: Blocks, occupants: [Occupant], at: Size) {
+fn Traffic.choose_turn(edit self, road: Road, drivers: Drivers, occupants: [Occupant], at: Size) {
   proved require at < occupants.size
     and occupants[at].car < @count()
     and occupants[at].lane < road.lanes.size
@@ -233,13 +230,13 @@ fn Traffic.choose_turn(edit self, road: Road, blocked: Blocks, occupants: [Occup
   usual = @usual_exit(road, car, lane) else return
   if road.lane(lane).junction is not none or road.lane(usual).junction is none { return }
 
-  if @has_room(road, blocked, occupants, at, usual) {
+  if @has_room(road, drivers, occupants, at, usual) {
     @plans[car].keep_usual_turn()
   } else if @plans[car].patience > 0 {
     @plans[car].patience -= 1
   } else {
     @plans[car].detour =
-      road.lane(lane).next.find_where(turn => @has_room(road, blocked, occupants, at, turn))
+      road.lane(lane).next.find_where(turn => @has_room(road, drivers, occupants, at, turn))
   }
 }
 
@@ -247,7 +244,7 @@ fn Traffic.choose_turn(edit self, road: Road, blocked: Blocks, occupants: [Occup
 fn Traffic.has_room(
   self,
   road: Road,
-  blocked: Blocks,
+  drivers: Drivers,
   occupants: [Occupant],
   at: Size,
   turn: LaneId,
@@ -258,7 +255,7 @@ fn Traffic.has_room(
   claim never panics
 
   legs = @route(road, occupants[at], turn)
-  room.has_room(road, blocked, occupants, @plans, at, legs, route.way_out(road, legs, 1))
+  room.has_room(road, drivers, occupants, @plans, at, legs, route.way_out(road, legs, 1))
 }
 
 spec fn coasting(car: Motion?) -> Motion? { Motion { ..(try car), acceleration: 0 } }
@@ -269,32 +266,36 @@ spec fn are_on(road: Road, cars: [Motion?], occupants: [Occupant]) -> Bool {
   }
 }
 
+// The number and the motion of each driver who is on the road.
+fn Traffic.driven(self, cars: [Motion?]) -> List<(Size, Motion)> {
+  var found = List<(Size, Motion)>()
+  for car, place in cars {
+    if @is_driver(car) and place is some(motion) { found.push((car, motion)) }
+  }
+
+  found
+}
+
 // Sorted by lane, and then along it.
-fn Traffic.in_road_order(self, road: Road, cars: [Motion?]) -> List<Occupant> {
+fn Traffic.in_road_order(self, road: Road, cars: [Motion?], drivers: Drivers) -> List<Occupant> {
   proved require every car in cars { fits(road, car) }
   claim never panics
   claim are_on(road, cars, result) and route.is_in_order(result)
 
   var occupants = List<Occupant>()
-  for car, place in cars {
-    motion = place else continue
-    if not @is_driver(car) {
-      own = @plans[car]
-      var occupant = own.occupant(road, car, motion)
-      if own.change is some(change) and slide.aim(road, motion, change.side) is some(aim) {
-        there = entering(road, car, motion, aim)
-        occupant.swing = there.swing
-        occupants.push(there)
-      }
-
-      occupants.push(occupant)
-    } else {
-      for Place { lane, along } in drivers.places(road, motion) {
-        occupants.push(Occupant { car, lane, along, speed: motion.speed, is_driver: true })
-      }
+  for car, own in @plans {
+    motion = (cars.get(car) else none) else continue
+    var occupant = own.occupant(road, car, motion)
+    if own.change is some(change) and slide.aim(road, motion, change.side) is some(aim) {
+      there = entering(road, car, motion, aim)
+      occupant.swing = there.swing
+      occupants.push(there)
     }
+
+    occupants.push(occupant)
   }
 
+  occupants += drivers.occupants()
   occupants.sort_by_int(each => each.order())
   occupants
 }
