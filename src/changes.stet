@@ -89,7 +89,7 @@ fn Traffic.opening(
     there.car == car
       and there.speed == motion.speed
       and there.lane < road.lanes.size
-      and gaps.is_safe(road, occupants, there, @usual_route(road, there))
+      and gaps.is_safe(road, occupants, there, route.usual(road, there))
       and gaps.is_clear(occupants, there)
   }
 
@@ -185,7 +185,7 @@ fn Traffic.outlook(
   claim never panics
 
   here = Occupant { car, lane: motion.lane, along: motion.along, speed: motion.speed }
-  legs = @usual_route(road, here)
+  legs = route.usual(road, here)
   Outlook { here, held_to: holdup(road, drivers, occupants, here, legs), legs }
 }
 
@@ -211,8 +211,8 @@ fn Traffic.wish(
   if not is_wanted(side, own.held_to, none) { return none }  // It wouldn't want even an empty lane.
 
   aim = try slide.aim(road, motion, side)
-  there = entering(road, own.here.car, motion, aim)
-  legs = @usual_route(road, there)
+  there = aim.occupant(road, own.here.car, motion)
+  legs = route.usual(road, there)
   if not is_wanted(side, own.held_to, holdup(road, drivers, occupants, there, legs)) { return none }
   Wish { side, aim, there, legs }
 }
@@ -236,22 +236,6 @@ fn Traffic.may_pull_out(
       or end.is_met(motion.speed))
     and not is_near_junction(road, motion.place())
     and not is_near_junction(road, wish.aim.place)
-}
-
-fn entering(road: Road, car: Size, motion: Motion, aim: Aim) -> Occupant {
-  proved require motion.is_on(road)
-  claim never panics
-
-  (Place { lane, along }, swing) = (aim.place, aim.swing(road, motion))
-  Occupant { car, lane, along, speed: motion.speed, is_entering: true, swing }
-}
-
-fn Traffic.usual_route(self, road: Road, occupant: Occupant) -> List<Leg> {
-  proved require occupant.lane < road.lanes.size
-  claim never panics
-  claim route.is_on(road, result) and gaps.starts_at(result, occupant)
-
-  @route(road, occupant, @usual_exit(road, occupant.car, occupant.lane))
 }
 
 // The speed of whatever holds a car up, if anything does.
@@ -316,7 +300,7 @@ fn Traffic.deadline(self, road: Road, car: Size, legs: [Leg], side: Side, aim: A
   for at in 1..legs.size {
     if road.lane(legs[at - 1].lane).neighbor(side) is some(beside)
         and road.lane(legs[at].lane).neighbor(side) is some(onward)
-        and @usual_exit(road, car, beside) == onward {
+        and route.usual_exit(road, car, beside) == onward {
       continue
     }
 

@@ -59,7 +59,7 @@ fn Traffic.stops_clear(
   loop {
     invariant last.is_on(road)
 
-    var next = last.stepped(road, @exit(road, car, last.lane))
+    var next = last.stepped(road, @plans[car].exit(road, car, last.lane))
     if sliding is some(toward) { next = slide.stepped(road, next, toward) }
     if next.offset == 0 { sliding = none }
 

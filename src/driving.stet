@@ -1,7 +1,8 @@
 // How hard a computer car accelerates or brakes. This is Treiber's Intelligent Driver Model, in
 // meters and seconds.
+import ./footprint { car_length }
 import ./motion { Acceleration }
-import ./units { in_micrometers, meter, ticks_per_second }
+import ./units { in_meters, in_micrometers, meter, ticks_per_second }
 
 const best_acceleration = 1.5
 const gentle_braking = 2.0
@@ -17,6 +18,11 @@ const steps_per_meter = 10
 // Something ahead. `gap` is from the car's front bumper, and `standing_gap` is what it leaves at
 // rest.
 pub data Obstacle { gap: F64, speed: F64, standing_gap: F64 = usual_standing_gap }
+
+// A line that's this many micrometers ahead of the car's center.
+pub fn stop_line(distance: Int) -> Obstacle {
+  Obstacle { gap: in_meters(distance) - car_length / 2.0, speed: 0.0 }
+}
 
 // A car that has `distance` left to go to clear a junction pulls up closer, if that gets it clear.
 pub fn Obstacle.when_clearing(self, distance: F64) -> Obstacle {

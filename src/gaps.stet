@@ -20,7 +20,7 @@ const alongside = 2 * half_length + 500 * millimeter
 pub fn is_safe(road: Road, occupants: [Occupant], own: Occupant, legs: [Leg]) -> Bool {
   proved require own.lane < road.lanes.size
   claim never panics
-  claim if result and route.is_in_order(occupants) and starts_at(legs, own) {
+  claim if result and route.is_in_order(occupants) and route.starts_at(legs, own) {
     is_clear(occupants, own)
   }
 
@@ -30,10 +30,6 @@ pub fn is_safe(road: Road, occupants: [Occupant], own: Occupant, legs: [Leg]) ->
   }
 
   behind(road, occupants, own, sight).all(each => is_enough(each.gap, each.speed, own.speed))
-}
-
-pub spec fn starts_at(legs: [Leg], own: Occupant) -> Bool {
-  legs.size > 0 and legs[0].lane == own.lane and legs[0].distance == -own.along
 }
 
 // Whether no car in its lane is within 2 m of its bumpers, unless it's in that lane already.

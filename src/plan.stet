@@ -88,6 +88,20 @@ pub fn Plan.keep_usual_turn(edit self) {
   @detour = none
 }
 
+// The turn that it has chosen at the end of this lane, in place of its usual one.
+pub fn Plan.detour_from(self, road: Road, lane: LaneId) -> LaneId? {
+  claim if result is some(id) { id < road.lanes.size }
+
+  if @detour is some(turn) and @lane == lane { road.lane(lane).next.get(turn) } else { none }
+}
+
+// The lane that it takes after this one.
+pub fn Plan.exit(self, road: Road, car: Size, lane: LaneId) -> LaneId? {
+  claim if result is some(id) { id < road.lanes.size }
+
+  @detour_from(road, lane) else route.usual_exit(road, car, lane)
+}
+
 // Whether it was free to cross the line that's now this far ahead, and can no longer stop for it.
 // Lines are further apart than any car travels in a tick.
 pub fn Plan.is_committed(self, occupant: Occupant, line: Distance) -> Bool {

@@ -1,13 +1,18 @@
 // Where the cars are in their lanes, and which lanes lie ahead of each.
 must only panic explicitly
 
+import splitmix
+import ./driving
 import ./motion { Speed }
 import ./road { LaneId, Place, Road, max_lane_length }
-import ./units { Micrometers, meter, millimeter }
+import ./units { Micrometers, in_meters, meter, millimeter }
 import ./footprint { half_length }
 
 // Far enough to stop from the highest speed limit.
 pub const sight = 300 * meter
+
+// A car looks past its sight to the far side of a junction, unless its route never gets there.
+const max_legs = 256
 
 // A car's center may be a little past the end of the lane that it's counted in.
 type Reach = Int where 0 <= it <= max_lane_length + half_length
@@ -47,6 +52,60 @@ pub data Leg { lane: LaneId, distance: Distance }
 
 pub spec fn is_on(road: Road, legs: [Leg]) -> Bool {
   every leg in legs { leg.lane < road.lanes.size }
+}
+
+pub spec fn starts_at(legs: [Leg], own: Occupant) -> Bool {
+  legs.size > 0 and legs[0].lane == own.lane and legs[0].distance == -own.along
+}
+
+// The lane that a computer car takes after this one, unless it's making a detour.
+pub fn usual_exit(road: Road, car: Size, lane: LaneId) -> LaneId? {
+  claim if result is some(id) { id < road.lanes.size }
+
+  next = road.lane(lane).next
+  if next.size <= 1 { return next.first() }
+  next[Int(splitmix.mix(u64(car) << 16 | u64(lane)) % u64(next.size))]
+}
+
+// A driver is assumed to do as predicted.
+fn Occupant.expected_exit(self, road: Road, lane: LaneId) -> LaneId? {
+  claim if result is some(id) { id < road.lanes.size }
+
+  if @is_driver { road.lane(lane).next.first() } else { usual_exit(road, @car, lane) }
+}
+
+// A car's route by its usual turns.
+pub fn usual(road: Road, occupant: Occupant) -> List<Leg> {
+  proved require occupant.lane < road.lanes.size
+  claim never panics
+  claim is_on(road, result) and starts_at(result, occupant)
+
+  by_turn(road, occupant, occupant.expected_exit(road, occupant.lane))
+}
+
+// The lanes that are in sight, beginning with the car's own, which it leaves by `turn`.
+pub fn by_turn(road: Road, occupant: Occupant, turn: LaneId?) -> List<Leg> {
+  proved require occupant.lane < road.lanes.size and (turn is not some(id) or id < road.lanes.size)
+  claim never panics
+  claim is_on(road, result) and starts_at(result, occupant)
+
+  var legs = List<Leg>(), leg = Leg { lane: occupant.lane, distance: -occupant.along }
+  loop {
+    legs.push(leg)
+    lane = (if legs.size == 1 { turn } else { occupant.expected_exit(road, leg.lane) }) else break
+    current = road.lane(leg.lane)
+    distance = leg.distance + current.length
+    reach = if current.junction is not none and legs.size < max_legs {
+      max_lane_length
+    } else {
+      sight
+    }
+
+    if distance > reach { break }
+    leg = Leg { lane, distance }
+  }
+
+  legs
 }
 
 // `occupants` is sorted by lane, and then along it. Returns where those that are ahead of the one
@@ -158,4 +217,41 @@ pub fn way_out(road: Road, legs: [Leg], from: Size) -> Size {
   var at = from
   while at < legs.size and road.lane(legs[at].lane).junction is not none { at += 1 }
   at
+}
+
+// How far a car that's in a junction has to go until its tail is out.
+pub fn distance_to_clear(road: Road, legs: [Leg]) -> Int? {
+  proved require is_on(road, legs)
+  claim never panics
+
+  exit = way_out(road, legs, 0)
+  if exit == 0 { none } else { (try legs.get(exit)).distance + half_length }
+}
+
+// The distance to the end of the route, if that's in sight.
+pub fn dead_end(road: Road, legs: [Leg]) -> Int? {
+  proved require is_on(road, legs)
+  claim never panics
+
+  leg = try legs.last()
+  lane = road.lane(leg.lane)
+  distance = leg.distance + lane.length
+  if lane.next.is_empty() and distance <= sight { distance } else { none }
+}
+
+// Cars like to go at 90% to 100% of the limit.
+pub fn wanted_speed(road: Road, car: Int, legs: [Leg]) -> F64 {
+  proved require is_on(road, legs)
+  claim never panics
+
+  pace = 1.0 - F64(car % 6) * 0.02
+  var speed = F64.infinity()
+  for leg in legs {
+    lane = road.lane(leg.lane)
+    if leg.distance + lane.length < 0 { continue }  // Only its tail is in this one.
+    limit = pace * in_meters(lane.speed_limit)
+    speed = min(speed, driving.approach_speed(limit, in_meters(max(leg.distance, 0))))
+  }
+
+  speed
 }

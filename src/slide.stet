@@ -3,7 +3,7 @@ must only panic explicitly
 
 import ./motion { Motion }
 import ./road { Place, Point, Road, Side, max_lane_spacing }
-import ./route { Swing, Way }
+import ./route { Occupant, Swing, Way }
 import ./units { Micrometers, in_meters, in_micrometers, meter, ticks_per_second }
 
 const sideways_speed = meter
@@ -29,9 +29,18 @@ pub fn aim(road: Road, car: Motion, side: Side) -> Aim? {
   Aim { place, remaining: side.sign * to_left }
 }
 
+// The car as an occupant of the lane that it's changing into.
+pub fn Aim.occupant(self, road: Road, car: Size, motion: Motion) -> Occupant {
+  proved require motion.is_on(road)
+  claim never panics
+
+  (Place { lane, along }, swing) = (@place, @swing(road, motion))
+  Occupant { car, lane, along, speed: motion.speed, is_entering: true, swing }
+}
+
 // An offset is square to the lane, so at a corner it swings the car ahead or back along the other
 // lane. That's by as much as the two lanes differ in length there.
-pub fn Aim.swing(self, road: Road, car: Motion) -> Swing {
+fn Aim.swing(self, road: Road, car: Motion) -> Swing {
   proved require car.is_on(road)
   claim never panics
 

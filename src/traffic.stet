@@ -3,24 +3,20 @@ must only panic explicitly
 
 part changes, clearance
 
-import splitmix
 import ./courtesy { Offer }
 import ./drivers { Drivers }
-import ./driving { Obstacle }
-import ./footprint { Sweep, car_length, half_length }
+import ./driving { Obstacle, stop_line }
+import ./footprint { Sweep }
 import ./gaps
 import ./ground
 import ./junctions { Wait }
 import ./motion { Acceleration, Motion, Speed, fits }
 import ./plan { Change, Plan }
-import ./road { LaneId, Place, Road, Side, max_cars, max_lane_length }
+import ./road { LaneId, Place, Road, Side, max_cars }
 import ./room
-import ./route { Leg, Occupant, Sighting, sight }
+import ./route { Leg, Occupant, Sighting, dead_end, distance_to_clear, wanted_speed }
 import ./slide { Aim }
 import ./units { CarId, Tick, in_meters, in_micrometers, meter, ticks_per_second }
-
-// A car looks past its sight to the far side of a junction, unless its route never gets there.
-const max_legs = 256
 
 // How long after a contact a computer car drives on.
 const halt_ticks = 5 * ticks_per_second
@@ -70,31 +66,12 @@ pub fn Traffic.moved(self, road: Road, car: Size, motion: Motion) -> Motion {
 
   if @is_driver(car) { return motion.predicted(road) }
 
-  ahead = motion.stepped(road, @exit(road, car, motion.lane))
+  ahead = motion.stepped(road, @plans[car].exit(road, car, motion.lane))
   if @plans[car].change is some(change) and not change.is_paused {
     slide.stepped(road, ahead, change.side)
   } else {
     ahead
   }
-}
-
-// The lane that a car takes after this one. A driver is assumed to do as predicted.
-fn Traffic.exit(self, road: Road, car: Size, lane: LaneId) -> LaneId? {
-  claim if result is some(id) { id < road.lanes.size }
-
-  if not @is_driver(car) and @plans[car].detour is some(turn) and @plans[car].lane == lane {
-    return road.lane(lane).next.get(turn)
-  }
-
-  @usual_exit(road, car, lane)
-}
-
-fn Traffic.usual_exit(self, road: Road, car: Size, lane: LaneId) -> LaneId? {
-  claim if result is some(id) { id < road.lanes.size }
-
-  next = road.lane(lane).next
-  if @is_driver(car) or next.size <= 1 { return next.first() }
-  next[Int(splitmix.mix(u64(car) << 16 | u64(lane)) % u64(next.size))]
 }
 
 // Stops a car that has been in a contact, unless a driver has it.
@@ -125,7 +102,11 @@ pub fn Traffic.steer(edit self, road: Road, now: Tick, edit cars: [Motion?]) {
     if @plans[each.car].can_choose(road, each) { @choose_turn(road, drivers, occupants, at) }
   }
 
-  routes = occupants.map(each => @route(road, each, @exit(road, each.car, each.lane)))
+  routes = occupants.map(each => {
+    detour = if each.is_driver { none } else { @plans[each.car].detour_from(road, each.lane) }
+    if detour is none { route.usual(road, each) } else { route.by_turn(road, each, detour) }
+  })
+
   @pause_changes(road, now, cars, drivers, occupants, routes)
   waits = junctions.waits(road, drivers, occupants, routes, @plans)
 
@@ -227,7 +208,7 @@ fn Traffic.choose_turn(edit self, road: Road, drivers: Drivers, occupants: [Occu
   claim @count() == old @count()
 
   Occupant { car, lane, .. } = occupants[at]
-  usual = @usual_exit(road, car, lane) else return
+  usual = route.usual_exit(road, car, lane) else return
   if road.lane(lane).junction is not none or road.lane(usual).junction is none { return }
 
   if @has_room(road, drivers, occupants, at, usual) {
@@ -254,7 +235,7 @@ fn Traffic.has_room(
     and turn < road.lanes.size
   claim never panics
 
-  legs = @route(road, occupants[at], turn)
+  legs = route.by_turn(road, occupants[at], turn)
   room.has_room(road, drivers, occupants, @plans, at, legs, route.way_out(road, legs, 1))
 }
 
@@ -287,7 +268,7 @@ fn Traffic.in_road_order(self, road: Road, cars: [Motion?], drivers: Drivers) ->
     motion = (cars.get(car) else none) else continue
     var occupant = own.occupant(road, car, motion)
     if own.change is some(change) and slide.aim(road, motion, change.side) is some(aim) {
-      there = entering(road, car, motion, aim)
+      there = aim.occupant(road, car, motion)
       occupant.swing = there.swing
       occupants.push(there)
     }
@@ -300,73 +281,6 @@ fn Traffic.in_road_order(self, road: Road, cars: [Motion?], drivers: Drivers) ->
   occupants
 }
 
-// The lanes that are in sight, beginning with the car's own, which it leaves by `turn`.
-fn Traffic.route(self, road: Road, occupant: Occupant, turn: LaneId?) -> List<Leg> {
-  proved require occupant.lane < road.lanes.size and (turn is not some(id) or id < road.lanes.size)
-  claim never panics
-  claim route.is_on(road, result) and gaps.starts_at(result, occupant)
-
-  var legs = List<Leg>(), leg = Leg { lane: occupant.lane, distance: -occupant.along }
-  loop {
-    legs.push(leg)
-    lane =
-      (if legs.size == 1 { turn } else { @usual_exit(road, occupant.car, leg.lane) }) else break
-    current = road.lane(leg.lane)
-    distance = leg.distance + current.length
-    reach = if current.junction is not none and legs.size < max_legs {
-      max_lane_length
-    } else {
-      sight
-    }
-
-    if distance > reach { break }
-    leg = Leg { lane, distance }
-  }
-
-  legs
-}
-
-// Cars like to go at 90% to 100% of the limit.
-fn wanted_speed(road: Road, car: Int, legs: [Leg]) -> F64 {
-  proved require route.is_on(road, legs)
-  claim never panics
-
-  pace = 1.0 - F64(car % 6) * 0.02
-  var speed = F64.infinity()
-  for leg in legs {
-    lane = road.lane(leg.lane)
-    if leg.distance + lane.length < 0 { continue }  // Only its tail is in this one.
-    limit = pace * in_meters(lane.speed_limit)
-    speed = min(speed, driving.approach_speed(limit, in_meters(max(leg.distance, 0))))
-  }
-
-  speed
-}
-
 fn car_ahead(ahead: Sighting) -> Obstacle {
   Obstacle { gap: in_meters(ahead.gap), speed: in_meters(ahead.speed) }
-}
-
-// How far a car that's in a junction has to go until its tail is out.
-fn distance_to_clear(road: Road, legs: [Leg]) -> Int? {
-  proved require route.is_on(road, legs)
-  claim never panics
-
-  exit = route.way_out(road, legs, 0)
-  if exit == 0 { none } else { (try legs.get(exit)).distance + half_length }
-}
-
-// The distance to the end of the route, if that's in sight.
-fn dead_end(road: Road, legs: [Leg]) -> Int? {
-  proved require route.is_on(road, legs)
-  claim never panics
-
-  leg = try legs.last()
-  lane = road.lane(leg.lane)
-  distance = leg.distance + lane.length
-  if lane.next.is_empty() and distance <= sight { distance } else { none }
-}
-
-fn stop_line(distance: Int) -> Obstacle {
-  Obstacle { gap: in_meters(distance) - car_length / 2.0, speed: 0.0 }
 }
