@@ -4,8 +4,9 @@ must only panic explicitly
 import ./driving { Obstacle }
 import ./gaps
 import ./motion { Acceleration, Speed }
-import ./road { Place, Road }
+import ./road { Place }
 import ./route { Leg, Occupant, Sighting, first_in, sight }
+import ./surroundings { Surroundings }
 import ./units { in_meters, meter, millimeter }
 
 // A car stops this far short of the waiting one's rear bumper, and brakes no harder than this.
@@ -16,8 +17,8 @@ const firmest_braking = 3 * meter
 pub data Offer { at: Size, waiting: Sighting }
 
 // Only another computer car is asked to stop, and only if it's near enough and has the room.
-pub spec fn Offer.is_fair(self, occupants: [Occupant], place: Occupant) -> Bool {
-  occupants.get(@at) is some(own)
+pub spec fn Offer.is_fair(self, around: Surroundings, place: Occupant) -> Bool {
+  around.occupants.get(@at) is some(own)
     and not own.is_driver
     and own.car != place.car
     and 0 < @waiting.distance <= 300 * meter
@@ -30,67 +31,57 @@ spec fn has_room(speed: Int, gap: Int) -> Bool {
 }
 
 // `place` is where the waiting car would be in the lane that it wants. One car lets it in, or one
-// on each way in where lanes merge. There's a route for each occupant.
-pub fn offers(
-  road: Road,
-  occupants: [Occupant],
-  routes: [List<Leg>],
-  place: Occupant,
-) -> List<Offer> {
-  proved require place.lane < road.lanes.size and routes.size == occupants.size
+// on each way in where lanes merge.
+pub fn offers(around: Surroundings, place: Occupant) -> List<Offer> {
+  proved require place.lane < around.road.lanes.size
   claim never panics
-  claim every offer in result { offer.is_fair(occupants, place) }
+  claim every offer in result { offer.is_fair(around, place) }
 
-  start = first_in(occupants, place.lane)
+  start = first_in(around.occupants, place.lane)
   var found = List<Offer?>()
-  found.push(nearest(occupants, routes, place, start, gaps.position(occupants, place)))
-  end = Place { lane: place.lane, along: min(place.along, road.lane(place.lane).length) }
-  for id, _ in route.lanes_within(road, end, :behind, sight) {
-    invariant every each in found { each is not some(offer) or offer.is_fair(occupants, place) }
+  found.push(nearest(around, place, start, gaps.position(around.occupants, place)))
+  end = Place { lane: place.lane, along: min(place.along, around.road.lane(place.lane).length) }
+  for id, _ in route.lanes_within(around.road, end, :behind, sight) {
+    invariant every each in found { each is not some(offer) or offer.is_fair(around, place) }
 
-    (from, to) = (first_in(occupants, id), first_in(occupants, Int(id) + 1))
-    found.push(nearest(occupants, routes, place, from, to))
+    (from, to) = (first_in(around.occupants, id), first_in(around.occupants, Int(id) + 1))
+    found.push(nearest(around, place, from, to))
   }
 
   able = found.filter_map(each => each)
-  able.filter(each => not able.any(other => each.is_behind(other, occupants, routes)))
+  able.filter(each => not able.any(other => each.is_behind(other, around)))
 }
 
 // Whether the other car is nearer to the waiting one, and on this one's way there.
-fn Offer.is_behind(self, other: Offer, occupants: [Occupant], routes: [List<Leg>]) -> Bool {
-  proved require routes.size == occupants.size and @at < routes.size and other.at < routes.size
+fn Offer.is_behind(self, other: Offer, around: Surroundings) -> Bool {
+  proved require around.is_computer_car(@at) and other.at < around.occupants.size
   claim never panics
 
   other.waiting.distance < @waiting.distance
-    and sighting(occupants[@at], routes[@at], occupants[other.at]) is some(ahead)
+    and sighting(around.occupants[@at], around.route(@at), around.occupants[other.at])
+      is some(ahead)
     and ahead.distance < @waiting.distance
 }
 
 // The last of the occupants `from..to` that could let the car in.
-fn nearest(
-  occupants: [Occupant],
-  routes: [List<Leg>],
-  place: Occupant,
-  from: Size,
-  to: Size,
-) -> Offer? {
-  proved require to <= occupants.size and routes.size == occupants.size
+fn nearest(around: Surroundings, place: Occupant, from: Size, to: Size) -> Offer? {
+  proved require to <= around.occupants.size
   claim never panics
-  claim if result is some(offer) { from <= offer.at < to and offer.is_fair(occupants, place) }
+  claim if result is some(offer) { from <= offer.at < to and offer.is_fair(around, place) }
 
   // It passes over no computer car that could stop.
   claim every at in (if result is some(offer) { offer.at + 1 } else { from })..to {
-    own = occupants[at]
+    own = around.occupants[at]
     own.is_driver
       or own.car == place.car
-      or sighting(own, routes[at], place) is not some(waiting)
+      or sighting(own, around.route(at), place) is not some(waiting)
       or not has_room(own.speed, waiting.gap)
   }
 
   for at in reverse from..to {
-    own = occupants[at]
+    own = around.occupants[at]
     if own.is_driver or own.car == place.car { continue }
-    waiting = sighting(own, routes[at], place) else continue
+    waiting = sighting(own, around.route(at), place) else continue
     if could_stop(own.speed, waiting.gap) { return Offer { at, waiting } }
   }
 

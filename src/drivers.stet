@@ -9,7 +9,8 @@ part blocks
 import ./driving
 import ./footprint { Sweep, half_length }
 import ./ground { Span }
-import ./motion { Motion, Speed, max_offset }
+import ./motion { Motion, Speed, fits, max_offset }
+import ./plan { Plan, is_driver }
 import ./road { Place, Pose, Road, Side, min_lane_spacing }
 import ./route { Leg, Occupant, Sighting, sight }
 import ./units { Micrometers, in_meters, in_micrometers, meter, millimeter }
@@ -58,15 +59,27 @@ pub type Drivers {
   blocks: Blocks,
 }
 
-// `cars` has the number and the motion of each driver who is on the road.
-pub fn Drivers.new(road: Road, cars: [(Size, Motion)]) -> Drivers {
-  proved require every each in cars { each.1.is_on(road) }
+pub fn Drivers.new(road: Road, cars: [Motion?], plans: [Plan]) -> Drivers {
+  proved require every car in cars { fits(road, car) }
   claim never panics
+  claim result.are_of(road, cars, plans)
 
-  all = cars.map(((car, motion)) => Driver.new(road, car, motion))
+  var all = List<Driver>()
+  for car, place in cars {
+    if is_driver(plans, car) and place is some(motion) { all.push(Driver.new(road, car, motion)) }
+  }
+
   var between = all.flat_map(driver => driver.between.map(place => driver.occupant(place)))
   between.sort_by_int(each => each.order())
   Drivers { blocks: Blocks.new(road, all), between, all }
+}
+
+pub spec fn Drivers.are_of(self, road: Road, cars: [Motion?], plans: [Plan]) -> Bool {
+  every driver in @all {
+    plans.size <= driver.car < cars.size
+      and cars[driver.car] is not none
+      and every place in driver.places { place.is_on(road) }
+  }
 }
 
 // Each driver, in each lane that it's in.

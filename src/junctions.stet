@@ -2,12 +2,12 @@
 // that was free to go can be held again, for as long as it can still stop.
 must only panic explicitly
 
-import ./drivers { Drivers }
 import ./plan { Plan }
 import ./road { LaneId, Place, Road }
 import ./room
 import ./route { Distance, Leg, Occupant, Passage, is_on, sight }
 import ./footprint { half_length }
+import ./surroundings { Surroundings }
 
 // Computer cars go in this order. A committed one is in the junction, or can no longer stop.
 // Drivers don't queue, and are given way to.
@@ -32,25 +32,20 @@ data Approach {
 // Distances to where a computer car has to stop.
 pub data Wait { for_turn: Int? = none, for_driver: Int? = none }
 
-// There's a route for each occupant, and a plan for each computer car. Returns each occupant's
-// wait.
-pub fn waits(
-  road: Road,
-  drivers: Drivers,
-  occupants: [Occupant],
-  routes: [List<Leg>],
-  plans: [Plan],
-) -> List<Wait> {
-  proved require routes.size == occupants.size and every legs in routes { is_on(road, legs) }
-  proved require every each in occupants { each.lane < road.lanes.size }
+// Returns each occupant's wait.
+pub fn waits(around: Surroundings, plans: [Plan]) -> List<Wait> {
+  proved require around.is_for(plans)
   claim never panics
-  claim result.size == routes.size
+  claim result.size == around.occupants.size
 
-  var found = List.filled(routes.size, Wait {}), approaches = List<Approach>()
-  for at, legs in routes {
-    invariant every each in approaches { each.occupant < routes.size }
+  (road, occupants) = (around.road, around.occupants)
+  predicted =
+    occupants.map(each => if each.is_driver { route.usual(road, each) } else { List<Leg>() })
+  var found = List.filled(occupants.size, Wait {}), approaches = List<Approach>()
+  for at, own in occupants {
+    invariant every each in approaches { each.occupant < occupants.size }
 
-    own = occupants[at]
+    legs = if own.is_driver { predicted[at][..] } else { around.route(at) }
     if not own.is_driver and plans[own.car].is_leaving(own) { continue }
 
     var from = 0
@@ -62,7 +57,7 @@ pub fn waits(
         :driver | :committed => true
         :stopped | :arriving => plans[rank.car].could_reach(line)
           and not plans[rank.car].is_paused()
-          and room.has_room(road, drivers, occupants, plans, at, legs, passage.end)
+          and room.has_room(around, plans, at, legs, passage.end)
       }
 
       // It stays out of the queue, so it holds up only the cars behind it.
@@ -87,7 +82,7 @@ pub fn waits(
 
     if not own.is_driver { continue }
     for junction, entry in off_route(road, occupants[at], legs) {
-      invariant every each in approaches { each.occupant < routes.size }
+      invariant every each in approaches { each.occupant < occupants.size }
 
       rank = Rank { stage: :driver, order: entry.distance, car: occupants[at].car }
       approaches.push(Approach {

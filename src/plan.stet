@@ -38,6 +38,9 @@ pub data Plan {
   standing_since: Tick? = 0,  // Cars start at rest.
 }
 
+// The computer cars come first in the list of all cars, and each has a plan. The rest are drivers.
+pub fn is_driver(plans: [Plan], car: Size) -> Bool { car >= plans.size }
+
 // In and around a junction, a car is counted in a lane until its tail has left it.
 pub fn Plan.occupant(self, road: Road, car: Size, motion: Motion) -> Occupant {
   proved require motion.is_on(road)

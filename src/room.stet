@@ -1,10 +1,11 @@
 // Whether a computer car could stop wholly clear of a junction, behind the cars ahead of it.
 must only panic explicitly
 
-import ./drivers { Drivers, standing_speed }
+import ./drivers { standing_speed }
 import ./plan { Plan }
 import ./road { Road }
 import ./route { Leg, Occupant, is_on }
+import ./surroundings { Surroundings }
 import ./units { meter }
 import ./footprint { half_length }
 
@@ -16,19 +17,12 @@ const spacing = 2 * half_length + 2 * meter
 // A car that's moving will close up to the one ahead, so it only needs a place in the queue. One
 // that comes by another of the junction's lanes is counted when it arrives, as nobody can enter
 // till then.
-pub fn has_room(
-  road: Road,
-  drivers: Drivers,
-  occupants: [Occupant],
-  plans: [Plan],
-  at: Size,
-  legs: [Leg],
-  exit: Size,
-) -> Bool {
-  proved require is_on(road, legs)
+pub fn has_room(around: Surroundings, plans: [Plan], at: Size, legs: [Leg], exit: Size) -> Bool {
+  proved require around.is_for(plans) and is_on(around.road, legs)
   claim never panics
 
   if exit >= legs.size { return false }
+  (road, occupants) = (around.road, around.occupants)
   exit_at = legs[exit].distance
   empty_from = end_of(road, legs[exit]) + half_length
 
@@ -41,7 +35,7 @@ pub fn has_room(
   var needed = exit_at + half_length + spacing
 
   // A driver who has strayed into its way counts as a car that stands there.
-  if drivers.stray_ahead(legs) is some(driver) {
+  if around.drivers.stray_ahead(legs) is some(driver) {
     if driver.distance < min(needed, empty_from) { return false }
     furthest = min(furthest, driver.distance)
   }
