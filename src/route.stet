@@ -208,6 +208,15 @@ pub fn next_passage(road: Road, legs: [Leg], from: Size) -> Passage? {
   Passage { start, end: way_out(road, legs, start) }
 }
 
+// The junction of the leg that has this index, unless the leg before is in it too.
+pub fn junction_entered(road: Road, legs: [Leg], index: Size) -> u16? {
+  proved require is_on(road, legs) and index < legs.size
+  claim never panics
+
+  junction = try road.lane(legs[index].lane).junction
+  if index > 0 and road.lane(legs[index - 1].lane).junction == junction { none } else { junction }
+}
+
 // Returns the position of the first leg, at `from` or later, that isn't in a junction. If there's
 // none, that's past the end.
 pub fn way_out(road: Road, legs: [Leg], from: Size) -> Size {
