@@ -43,8 +43,7 @@ pub fn pause(around: Surroundings, edit plans: [Plan]) {
     motion = around.motion(there.car) else continue
     is_paused = around.now < plan.halted_until
       or gaps.has_alongside(around.road, around.occupants, there, around.route(at))
-      or around.drivers.are_in_way_of_slide(around.road, motion, there)
-      or clearance.would_slide_into_driver(around, plan, there.car, motion, side)
+      or not clearance.may_slide(around, plan, motion, there, side)
     plan.change = Change { side, is_paused }
   }
 }
@@ -82,13 +81,8 @@ fn opening(around: Surroundings, plan: Plan, car: Size, motion: Motion) -> (Side
   own = outlook(around, car, motion)
   for side in Side.all {
     wish = wish_for(around, own, motion, side) else continue
-    if gaps.is_safe(around.road, around.occupants, wish.there, wish.legs)
-        and gaps.is_safe_without_drivers(around.road, around.occupants, wish.there, wish.legs)
-        and gaps.is_safe(around.road, around.drivers.between_lanes(), wish.there, wish.legs)
-        and (around.drivers.stray_ahead(wish.legs) is not some(driver)
-          or gaps.is_enough(driver.gap, motion.speed, driver.speed))
-        and not around.drivers.are_in_way_of_slide(around.road, motion, wish.there)
-        and not clearance.would_slide_into_driver(around, plan, car, motion, side)
+    if around.has_safe_gap(wish.there, wish.legs)
+        and clearance.may_slide(around, plan, motion, wish.there, side)
         and may_pull_out(around, own, motion, wish) {
       return (side, wish.there)
     }
@@ -187,13 +181,7 @@ fn holdup(around: Surroundings, own: Occupant, legs: [Leg]) -> Speed? {
   proved require route.is_on(around.road, legs)
   claim never panics
 
-  var nearest = gaps.ahead(around.occupants, own, legs)
-  if around.drivers.stray_ahead(legs) is some(driver)
-      and (nearest is not some(other) or driver.distance < other.distance) {
-    nearest = driver
-  }
-
-  (distance, speed) = if nearest is some(ahead) {
+  (distance, speed) = if around.nearest_ahead(own, legs) is some(ahead) {
     (ahead.distance, ahead.speed)
   } else {
     (try dead_end(around.road, legs), 0)

@@ -1,4 +1,4 @@
-// Keeps a car that's changing lanes off a standing driver. At a corner, its offset takes it over
+// Keeps a car that's changing lanes clear of the drivers. At a corner, its offset takes it over
 // ground that's in neither lane, and that no block shows.
 must only panic explicitly
 
@@ -8,6 +8,7 @@ import ./ground
 import ./motion { Motion }
 import ./plan { Plan }
 import ./road { Side }
+import ./route { Occupant }
 import ./slide
 import ./surroundings { Surroundings }
 import ./units { in_meters }
@@ -16,20 +17,21 @@ import ./units { in_meters }
 // it jump by 10 m at a corner.
 const touching_reach = 15.0
 
-// Whether a car that could stop short of every standing driver no longer could, if it began to
-// slide.
-pub fn would_slide_into_driver(
+// Whether the drivers leave a car free to slide toward `there`. It isn't if one is in the way, or
+// if it could stop short of every standing driver now, and no longer could if it slid.
+pub fn may_slide(
   around: Surroundings,
   plan: Plan,
-  car: Size,
   motion: Motion,
+  there: Occupant,
   side: Side,
 ) -> Bool {
-  proved require motion.is_on(around.road)
+  proved require motion.is_on(around.road) and there.lane < around.road.lanes.size
   claim never panics
 
-  not stops_clear(around, plan, car, braking(motion), side)
-    and stops_clear(around, plan, car, braking(motion), none)
+  if around.drivers.are_in_way_of_slide(around.road, motion, there) { return false }
+  stops_clear(around, plan, there.car, braking(motion), side)
+    or not stops_clear(around, plan, there.car, braking(motion), none)
 }
 
 // After this next step, a car that's changing lanes has to be able to stop clear, whether or not

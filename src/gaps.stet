@@ -24,10 +24,18 @@ pub fn is_safe(road: Road, occupants: [Occupant], own: Occupant, legs: [Leg]) ->
     is_clear(occupants, own)
   }
 
-  if ahead(occupants, own, legs) is some(leader)
-      and not is_enough(leader.gap, own.speed, leader.speed) {
-    return false
-  }
+  may_follow(own, ahead(occupants, own, legs)) and may_lead(road, occupants, own)
+}
+
+// Whether the gap to this leader is safe, if there is one.
+pub fn may_follow(own: Occupant, leader: Sighting?) -> Bool {
+  leader is not some(other) or is_enough(other.gap, own.speed, other.speed)
+}
+
+// Whether the gap from the cars behind is safe.
+pub fn may_lead(road: Road, occupants: [Occupant], own: Occupant) -> Bool {
+  proved require own.lane < road.lanes.size
+  claim never panics
 
   behind(road, occupants, own, sight).all(each => is_enough(each.gap, each.speed, own.speed))
 }
@@ -117,15 +125,19 @@ pub fn position(occupants: [Occupant], own: Occupant) -> Size {
   occupants.partition_point(each => each.order() < own.order())
 }
 
+// Where the occupants that are ahead of `own` begin, whether or not it's one of them.
+pub fn position_after(occupants: [Occupant], own: Occupant) -> Int {
+  at = position(occupants, own)
+  if occupants.get(at) is some(other) and other.is_same(own) { at + 1 } else { at }
+}
+
 pub fn ahead(
   occupants: [Occupant],
   own: Occupant,
   legs: [Leg],
   among: Among = :all_cars,
 ) -> Sighting? {
-  at = position(occupants, own)
-  is_listed = occupants.get(at) is some(other) and other.is_same(own)
-  route.nearest_ahead(occupants, own, if is_listed { at + 1 } else { at }, legs, among)
+  route.nearest_ahead(occupants, own, position_after(occupants, own), legs, among)
 }
 
 // The nearest car behind. If lanes fork or merge before there's

@@ -25,20 +25,11 @@ pub fn has_room(around: Surroundings, plans: [Plan], at: Size, legs: [Leg], exit
   (road, occupants) = (around.road, around.occupants)
   exit_at = legs[exit].distance
   empty_from = end_of(road, legs[exit]) + half_length
-
-  // The queue may have to stop at the next fork or junction, as if for a car that's just past it.
-  var last = exit
-  while last + 1 < legs.size and runs_on(road, legs[last], legs[last + 1]) { last += 1 }
-  var furthest = end_of(road, legs[last]) + half_length
+  furthest = queue_front(around, legs, exit)
 
   // How far the next car's center has to get, to leave room for all that are behind it.
   var needed = exit_at + half_length + spacing
-
-  // A driver who has strayed into its way counts as a car that stands there.
-  if around.drivers.stray_ahead(legs) is some(driver) {
-    if driver.distance < min(needed, empty_from) { return false }
-    furthest = min(furthest, driver.distance)
-  }
+  if furthest < min(needed, empty_from) { return false }
 
   var is_empty = true
   for index, leg in legs {
@@ -57,6 +48,18 @@ pub fn has_room(around: Surroundings, plans: [Plan], at: Size, legs: [Leg], exit
   }
 
   true
+}
+
+// The distance to the center of the car that the queue may have to stop behind. That's a stray
+// driver, or else it's as if there were one just past the next fork or junction.
+fn queue_front(around: Surroundings, legs: [Leg], exit: Size) -> Int {
+  proved require is_on(around.road, legs) and exit < legs.size
+  claim never panics
+
+  var last = exit
+  while last + 1 < legs.size and runs_on(around.road, legs[last], legs[last + 1]) { last += 1 }
+  past_end = end_of(around.road, legs[last]) + half_length
+  min(around.drivers.stray_ahead(legs)?.distance else past_end, past_end)
 }
 
 fn end_of(road: Road, leg: Leg) -> Int { leg.distance + road.lane(leg.lane).length }

@@ -6,7 +6,7 @@ import ./gaps
 import ./motion { Motion, fits }
 import ./plan { Plan, is_driver }
 import ./road { LaneId, Road }
-import ./route { Leg, Occupant }
+import ./route { Leg, Occupant, Sighting }
 import ./slide
 import ./units { Tick }
 
@@ -120,4 +120,57 @@ pub fn Surroundings.divert(edit self, at: Size, turn: LaneId) {
   claim @plan_count == old @plan_count and @occupants == old @occupants
 
   @routes[route_number(@occupants[at])] = route.by_turn(@road, @occupants[at], turn)
+}
+
+// What's next ahead on a route: an occupant, and a stray driver, who counts as a car that stands
+// there. Neither hides the other.
+data Leaders { in_lane: Sighting?, stray: Sighting? }
+
+// The occupants that are ahead of `own` in its lane begin at `from`.
+fn Surroundings.leaders(self, own: Occupant, from: Int, legs: [Leg]) -> Leaders {
+  claim never panics
+
+  in_lane = route.nearest_ahead(@occupants, own, from, legs)
+  Leaders { in_lane, stray: @drivers.stray_ahead(legs) }
+}
+
+// The nearest car ahead of one that was at `own`, with this route.
+pub fn Surroundings.nearest_ahead(self, own: Occupant, legs: [Leg]) -> Sighting? {
+  claim never panics
+
+  Leaders { in_lane, stray } = @leaders(own, gaps.position_after(@occupants, own), legs)
+  driver = stray else return in_lane
+  if in_lane is some(car) and car.distance <= driver.distance { car } else { driver }
+}
+
+// Whether a car that changed lanes to `there` would have a safe gap, ahead and behind.
+pub fn Surroundings.has_safe_gap(self, there: Occupant, legs: [Leg]) -> Bool {
+  proved require there.lane < @road.lanes.size
+  claim never panics
+  claim if result { gaps.is_safe(@road, @occupants, there, legs) }
+
+  Leaders { in_lane, stray } = @leaders(there, gaps.position_after(@occupants, there), legs)
+  [in_lane, stray].all(leader => gaps.may_follow(there, leader))
+    and gaps.may_lead(@road, @occupants, there)
+    and gaps.is_safe_without_drivers(@road, @occupants, there, legs)
+    and gaps.is_safe(@road, @drivers.between_lanes(), there, legs)
+}
+
+// The cars that the occupant `at` keeps its distance from.
+pub fn Surroundings.followed(self, at: Size) -> [Sighting?; 4] {
+  proved require @is_computer_car(at)
+  claim never panics
+
+  (own, legs) = (@occupants[at], @route(at))
+  Leaders { in_lane, stray } = @leaders(own, at + 1, legs)
+
+  // A driver may change lanes at the last moment, so the car beyond is followed too.
+  beyond = if in_lane?.is_driver == true and @road.lane(own.lane).has_neighbor() {
+    route.nearest_ahead(@occupants, own, at + 1, legs, :computer_cars)
+  } else {
+    none
+  }
+
+  between = if own.is_entering { gaps.ahead(@drivers.between_lanes(), own, legs) } else { none }
+  [in_lane, stray, beyond, between]
 }

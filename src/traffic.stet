@@ -5,7 +5,6 @@ import ./changes
 import ./clearance
 import ./courtesy { Offer }
 import ./driving { Obstacle, stop_line }
-import ./gaps
 import ./junctions { Wait }
 import ./motion { Acceleration, Motion, fits }
 import ./plan { Plan, is_driver }
@@ -146,30 +145,18 @@ pub fn Traffic.steer(edit self, road: Road, now: Tick, edit cars: [Motion?]) {
 
 // What the occupant `at` has to keep its distance from.
 fn obstacles_of(around: Surroundings, at: Size, wait: Wait) -> List<Obstacle> {
-  proved require at < around.occupants.size
+  proved require around.is_computer_car(at)
   claim never panics
 
-  (road, occupants, drivers) = (around.road, around.occupants, around.drivers)
-  (own, legs) = (occupants[at], around.route(at))
-  leader = route.nearest_ahead(occupants, own, at + 1, legs)
-  var found = [
-    leader.map(ahead => car_ahead(ahead)),
-    drivers.stray_ahead(legs).map(driver => car_ahead(driver)),
-    dead_end(road, legs).map(distance => stop_line(distance)),
-    wait.for_turn.map(distance => stop_line(distance)),
-    wait.for_driver.map(distance => stop_line(distance)),
-  ].filter_map(each => each)
-
-  // A driver may change lanes at the last moment, so the car beyond is followed too.
-  if leader is some(ahead)
-      and ahead.is_driver
-      and road.lane(own.lane).has_neighbor()
-      and route.nearest_ahead(occupants, own, at + 1, legs, :computer_cars) is some(beyond) {
-    found.push(car_ahead(beyond))
+  (road, legs) = (around.road, around.route(at))
+  var found = List<Obstacle>()
+  for each in around.followed(at) {
+    Sighting { gap, speed, .. } = each else continue
+    found.push(Obstacle { gap: in_meters(gap), speed: in_meters(speed) })
   }
 
-  if own.is_entering and gaps.ahead(drivers.between_lanes(), own, legs) is some(driver) {
-    found.push(car_ahead(driver))
+  for line in [dead_end(road, legs), wait.for_turn, wait.for_driver] {
+    if line is some(distance) { found.push(stop_line(distance)) }
   }
 
   if distance_to_clear(road, legs) is some(distance) {
@@ -180,7 +167,3 @@ fn obstacles_of(around: Surroundings, at: Size, wait: Wait) -> List<Obstacle> {
 }
 
 spec fn coasting(car: Motion?) -> Motion? { Motion { ..(try car), acceleration: 0 } }
-
-fn car_ahead(ahead: Sighting) -> Obstacle {
-  Obstacle { gap: in_meters(ahead.gap), speed: in_meters(ahead.speed) }
-}
