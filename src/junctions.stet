@@ -51,6 +51,17 @@ pub fn waits(around: Surroundings, plans: [Plan]) -> List<Wait> {
   found
 }
 
+// Where a car was held decides, on the next tick, whether it's committed and whether it makes room.
+pub fn remember(around: Surroundings, edit plans: [Plan], held: [Wait]) {
+  proved require around.is_for(plans) and held.size == around.occupants.size
+  claim never panics
+
+  for at, own in around.occupants {
+    if own.is_driver or plans[own.car].is_leaving(own) { continue }
+    plans[own.car].held_at = held[at].for_turn
+  }
+}
+
 // Adds an approach for each junction on the route of the occupant `at`, as far as the first that it
 // may not queue for. Returns the distance to that one, where it holds up only the cars behind it.
 fn join_queues(

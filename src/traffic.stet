@@ -2,18 +2,16 @@
 must only panic explicitly
 
 import ./changes
-import ./clearance
-import ./courtesy { Offer }
-import ./driving { Obstacle, stop_line }
-import ./junctions { Wait }
-import ./motion { Acceleration, Motion, fits }
+import ./driving
+import ./junctions
+import ./motion { Motion, fits }
+import ./pedals
 import ./plan { Plan, is_driver }
 import ./road { LaneId, Road, max_cars }
-import ./route { Occupant, Sighting, dead_end, distance_to_clear, wanted_speed }
 import ./slide
 import ./surroundings { Surroundings }
 import ./turns
-import ./units { CarId, Tick, in_meters, ticks_per_second }
+import ./units { CarId, Tick, ticks_per_second }
 
 // How long after a contact a computer car drives on.
 const halt_ticks = 5 * ticks_per_second
@@ -93,47 +91,9 @@ pub fn Traffic.steer(edit self, road: Road, now: Tick, edit cars: [Motion?]) {
   turns.choose(edit around, edit @plans)
   changes.pause(around, edit @plans)
   waits = junctions.waits(around, @plans)
-  occupants = around.occupants
+  junctions.remember(around, edit @plans, waits)
 
-  // A car that's in two lanes goes by the one in which it has to be more careful.
-  var chosen = List.filled<Acceleration?>(@count(), none)
-  for at, each in occupants {
-    car = each.car
-    if each.is_driver { continue }
-    speed = in_meters(each.speed)
-    legs = around.route(at)
-    var obstacles = obstacles_of(around, at, waits[at])
-    var wanted = wanted_speed(road, car, legs)
-    if @plans[car].is_leaving(each) {
-      motion = cars[car] else panic("an occupant is on the road")
-      changes.keep_deadline(road, @plans[car], car, motion, legs, edit wanted, edit obstacles)
-    } else {
-      @plans[car].held_at = waits[at].for_turn
-    }
-
-    acceleration = if now < @plans[car].halted_until or around.drivers.is_last_chance(each, legs) {
-      driving.emergency_stop(speed)
-    } else {
-      driving.acceleration(speed, wanted, obstacles)
-    }
-
-    chosen[car] = min(acceleration, chosen[car] else acceleration)
-  }
-
-  for Offer { at, waiting } in changes.offers(around, @plans) {
-    Occupant { car, speed, .. } = occupants[at]
-    acceleration =
-      courtesy.acceleration(speed, wanted_speed(road, car, around.route(at)), waiting.gap)
-    chosen[car] = min(acceleration, chosen[car] else acceleration)
-  }
-
-  for car, edit choice in chosen {
-    planned = Motion { ..(around.motion(car) else continue), acceleration: choice else continue }
-    if clearance.must_brake(around, @plans[car], car, planned) {
-      choice = driving.emergency_stop(in_meters(planned.speed))
-    }
-  }
-
+  chosen = pedals.accelerations(around, @plans, waits)
   for car, choice in chosen {
     invariant every id, was in old cars { coasting(cars[id]) == coasting(was) }
 
@@ -141,29 +101,6 @@ pub fn Traffic.steer(edit self, road: Road, now: Tick, edit cars: [Motion?]) {
       cars[car] = Motion { ..motion, acceleration }
     }
   }
-}
-
-// What the occupant `at` has to keep its distance from.
-fn obstacles_of(around: Surroundings, at: Size, wait: Wait) -> List<Obstacle> {
-  proved require around.is_computer_car(at)
-  claim never panics
-
-  (road, legs) = (around.road, around.route(at))
-  var found = List<Obstacle>()
-  for each in around.followed(at) {
-    Sighting { gap, speed, .. } = each else continue
-    found.push(Obstacle { gap: in_meters(gap), speed: in_meters(speed) })
-  }
-
-  for line in [dead_end(road, legs), wait.for_turn, wait.for_driver] {
-    if line is some(distance) { found.push(stop_line(distance)) }
-  }
-
-  if distance_to_clear(road, legs) is some(distance) {
-    for edit each in found { each = each.when_clearing(in_meters(distance)) }
-  }
-
-  found
 }
 
 spec fn coasting(car: Motion?) -> Motion? { Motion { ..(try car), acceleration: 0 } }

@@ -3,7 +3,7 @@ import random
 import ./crossings { crossroads, grid, one_way_crossing, wide_crossing }
 import ./roads { Lane, along_x }
 import ./scenes { Scene, Trip, minute, overhang, second }
-import ./units { meter }
+import ./units { in_meters, meter }
 
 const tight: [u8] = embed "../test/roads/tight.json"
 const crowded: [u8] = embed "../test/roads/crowded.json"
