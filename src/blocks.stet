@@ -36,10 +36,17 @@ fn Blocks.new(road: Road, drivers: [Driver]) -> Blocks {
   Blocks { by_lane, has_any }
 }
 
+// A quick test, which rules out most routes.
+fn Blocks.are_on(self, legs: [Leg]) -> Bool {
+  not @by_lane.is_empty() and legs.any(leg => @has_any.get(leg.lane) == true)
+}
+
 // A stray is a standing driver who is in the way of a route, and isn't seen there as an occupant.
 // Returns the nearest.
 pub fn Drivers.stray_ahead(self, legs: [Leg]) -> Sighting? {
   claim never panics
+
+  if not @blocks.are_on(legs) { return none }
 
   reach = sight - 2 * half_length - following_slack
   Meeting { driver, gap } =
@@ -52,7 +59,8 @@ pub fn Drivers.stray_ahead(self, legs: [Leg]) -> Sighting? {
 pub fn Drivers.is_last_chance(self, own: Occupant, legs: [Leg]) -> Bool {
   claim never panics
 
-  not @meetings(legs, in_micrometers(driving.last_chance(in_meters(own.speed)))).is_empty()
+  @blocks.are_on(legs)
+    and not @meetings(legs, in_micrometers(driving.last_chance(in_meters(own.speed)))).is_empty()
 }
 
 // The standing drivers within this many meters of a car, unless it's touching them already.

@@ -84,7 +84,7 @@ pub fn usual(road: Road, occupant: Occupant) -> List<Leg> {
 }
 
 // The lanes that are in sight, beginning with the car's own, which it leaves by `turn`.
-pub fn by_turn(road: Road, occupant: Occupant, turn: LaneId?) -> List<Leg> {
+pub inline fn by_turn(road: Road, occupant: Occupant, turn: LaneId?) -> List<Leg> {
   proved require occupant.lane < road.lanes.size and (turn is not some(id) or id < road.lanes.size)
   claim never panics
   claim is_on(road, result) and starts_at(result, occupant)

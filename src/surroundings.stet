@@ -65,6 +65,7 @@ fn in_road_order(road: Road, cars: [Motion?], plans: [Plan], drivers: Drivers) -
   claim route.is_in_order(result)
 
   var occupants = List<Occupant>()
+  occupants.reserve(2 * cars.size)
   for car, plan in plans {
     motion = (cars.get(car) else none) else continue
     var occupant = plan.occupant(road, car, motion)
@@ -127,7 +128,7 @@ pub fn Surroundings.divert(edit self, at: Size, turn: LaneId) {
 data Leaders { in_lane: Sighting?, stray: Sighting? }
 
 // The occupants that are ahead of `own` in its lane begin at `from`.
-fn Surroundings.leaders(self, own: Occupant, from: Int, legs: [Leg]) -> Leaders {
+inline fn Surroundings.leaders(self, own: Occupant, from: Int, legs: [Leg]) -> Leaders {
   claim never panics
 
   in_lane = route.nearest_ahead(@occupants, own, from, legs)
