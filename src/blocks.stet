@@ -13,26 +13,39 @@ data Blocks {
   has_any: List<Bool>,              // for each lane, which saves most lookups
 }
 
+spec fn are_all_for(by_lane: Map<Size, List<Block>>, drivers: [Driver]) -> Bool {
+  every _, blocks in by_lane {
+    every block in blocks { block.driver < drivers.size }
+  }
+}
+
 fn Blocks.new(road: Road, drivers: [Driver]) -> Blocks {
   claim never panics
+  claim are_all_for(result.by_lane, drivers)
 
   var standing = List<(Size, Pose)>()
   for at, driver in drivers {
+    invariant every each in standing { each.0 < drivers.size }
+
     if driver.is_standing() { standing.push((at, driver.pose)) }
   }
 
   var by_lane = Map<Size, List<Block>>(), has_any = List.filled(road.lanes.size, false)
   for id, lane in road.lanes {
+    invariant are_all_for(by_lane, drivers)
+
+    var blocks = List<Block>()
     for (driver, pose) in standing {
       if not lane.may_come_within(ground.reach, pose.center) { continue }
-      for span in ground.spans_touching(lane, pose) {
-        by_lane.get_or_insert(id, []).push(Block { span, driver })
-        has_any[id] = true
-      }
+      for span in ground.spans_touching(lane, pose) { blocks.push(Block { span, driver }) }
     }
+
+    if blocks.is_empty() { continue }
+    blocks.sort_by_int(each => each.span.from)
+    by_lane[id] = blocks
+    has_any[id] = true
   }
 
-  for _, edit blocks in by_lane { blocks.sort_by_int(each => each.span.from) }
   Blocks { by_lane, has_any }
 }
 

@@ -58,6 +58,7 @@ pub type Drivers {
   between: List<Occupant>,  // in road order
   blocks: Blocks,
 }
+  claim are_all_for(@blocks.by_lane, @all)
 
 pub fn Drivers.new(road: Road, cars: [Motion?], plans: [Plan]) -> Drivers {
   proved require every car in cars { fits(road, car) }

@@ -163,8 +163,9 @@ fn behind(
 
   var lane = own.lane, to_start = own.along, end = position(occupants, own)
   loop {
-    while occupants.get(end - 1) is some(other) and not other.is_among(among) { end -= 1 }
-    if occupants.get(end - 1) is some(other) and other.lane == lane and not other.is_same(own) {
+    if last_before(occupants, end, among) is some(other)
+        and other.lane == lane
+        and not other.is_same(own) {
       distance = to_start - other.along
       return if distance <= reach { [own.sighting(other, distance)] } else { [] }
     }
@@ -189,4 +190,11 @@ fn behind(
   }
 
   found
+}
+
+fn last_before(occupants: [Occupant], end: Size, among: Among) -> Occupant? {
+  claim never panics
+  claim if occupants.get(end - 1) is some(other) and other.is_among(among) { result == other }
+
+  occupants.first_items(end).last_where(each => each.is_among(among))
 }

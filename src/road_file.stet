@@ -75,12 +75,15 @@ pub fn parse(file: [u8]) -> Road {
   var lanes = List<Lane>()
   for index, entry in entries {
     invariant lanes.sum(lane => Int(lane.cars)) == entries[..index].sum(each => Int(each.cars))
+    invariant every at, lane in lanes { lane.neighbor(:left) == entries[at].left }
 
     lanes.push(build_lane(entry, entries) catch problem { fail Invalid.lane(index, problem) })
   }
 
   var taken = Set<LaneId>()
   for index, entry in entries {
+    invariant every at in 0..index { entries[at].left is not some(id) or id < entries.size }
+
     left = entry.left else continue
     check_left(entry, left, entries) catch problem { fail Invalid.left(index, left, problem) }
     if not taken.add(left) { fail Invalid.left(index, left, :taken) }

@@ -64,7 +64,8 @@ pub fn usual_exit(road: Road, car: Size, lane: LaneId) -> LaneId? {
 
   next = road.lane(lane).next
   if next.size <= 1 { return next.first() }
-  next[Int(splitmix.mix(u64(car) << 16 | u64(lane)) % u64(next.size))]
+  hash = splitmix.mix(u64(car) <<% 16 | u64(lane))
+  next[Int(hash % u64(next.size))]
 }
 
 // A driver is assumed to do as predicted.
