@@ -32,8 +32,6 @@ fn Blocks.new(road: Road, drivers: [Driver]) -> Blocks {
 
   var by_lane = Map<Size, List<Block>>(), has_any = List.filled(road.lanes.size, false)
   for id, lane in road.lanes {
-    invariant are_all_for(by_lane, drivers)
-
     var blocks = List<Block>()
     for (driver, pose) in standing {
       if not lane.may_come_within(ground.reach, pose.center) { continue }
@@ -64,7 +62,7 @@ pub fn Drivers.stray_ahead(self, legs: [Leg]) -> Sighting? {
   reach = sight - 2 * half_length - following_slack
   Meeting { driver, gap } =
     try @meetings(legs, reach).first_where(each => not each.is_followed(legs))
-  Sighting { car: driver.car, is_driver: true, distance: gap + 2 * half_length, gap, speed: 0 }
+  Sighting { is_driver: true, distance: gap + 2 * half_length, gap, speed: 0 }
 }
 
 // Whether the car has to brake as hard as it can for a driver, who may be hidden behind another

@@ -65,7 +65,7 @@ pub fn start(edit around: Surroundings, edit plans: [Plan]) {
 
 // The side to which a car would change now, and its place in that lane.
 fn opening(around: Surroundings, plan: Plan, car: Size, motion: Motion) -> (Side, Occupant)? {
-  proved require motion.is_on(around.road) and route.is_in_order(around.occupants)
+  proved require motion.is_on(around.road)
   claim never panics
   claim if result is some((_, there)) {
     there.car == car

@@ -39,8 +39,6 @@ pub fn waits(around: Surroundings, plans: [Plan]) -> List<Wait> {
 
   var found = List.filled(around.occupants.size, Wait {}), approaches = List<Approach>()
   for at, own in around.occupants {
-    invariant every each in approaches { each.occupant < found.size }
-
     if own.is_driver or plans[own.car].is_leaving(own) { continue }
     found[at].for_turn = join_queues(around, plans, at, edit approaches)
   }

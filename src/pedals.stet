@@ -25,7 +25,12 @@ pub fn accelerations(around: Surroundings, plans: [Plan], waits: [Wait]) -> List
   claim result.size == plans.size
 
   (duties, lanes) = (duties_of(around, plans, waits), lanes_of(around, plans))
-  List.filled_by(plans.size, car => acceleration(around, plans[car], car, lanes[car], duties))
+  var chosen = List.filled<Acceleration?>(plans.size, none)
+  for car, plan in plans {
+    chosen[car] = acceleration(around, plan, car, lanes[car], duties)
+  }
+
+  chosen
 }
 
 // It's none if the car isn't on the road. No rule brakes harder than an emergency stop does.

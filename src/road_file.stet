@@ -75,7 +75,6 @@ pub fn parse(file: [u8]) -> Road {
   var lanes = List<Lane>()
   for index, entry in entries {
     invariant lanes.sum(lane => Int(lane.cars)) == entries[..index].sum(each => Int(each.cars))
-    invariant every at, lane in lanes { lane.neighbor(:left) == entries[at].left }
 
     lanes.push(build_lane(entry, entries) catch problem { fail Invalid.lane(index, problem) })
   }

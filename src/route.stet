@@ -124,11 +124,11 @@ pub fn first_in(occupants: [Occupant], lane: Int) -> Size {
 
 // Another car, ahead or behind. `distance` is from center to center, and `gap` is between the
 // bumpers, less both cars' swings.
-pub data Sighting { car: Size, is_driver: Bool, distance: Int, gap: Int, speed: Speed }
+pub data Sighting { is_driver: Bool, distance: Int, gap: Int, speed: Speed }
 
 pub fn Occupant.sighting(self, other: Occupant, distance: Micrometers) -> Sighting {
   gap = distance - 2 * half_length - @swing - other.swing
-  Sighting { car: other.car, is_driver: other.is_driver, distance, gap, speed: other.speed }
+  Sighting { is_driver: other.is_driver, distance, gap, speed: other.speed }
 }
 
 // Which cars a search looks at.

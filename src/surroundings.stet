@@ -135,7 +135,7 @@ inline fn Surroundings.leaders(self, own: Occupant, from: Int, legs: [Leg]) -> L
   Leaders { in_lane, stray: @drivers.stray_ahead(legs) }
 }
 
-// The nearest car ahead of one that was at `own`, with this route.
+// The nearest car ahead of `own` on this route. `own` needn't be one of the occupants.
 pub fn Surroundings.nearest_ahead(self, own: Occupant, legs: [Leg]) -> Sighting? {
   claim never panics
 

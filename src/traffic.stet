@@ -48,7 +48,7 @@ pub fn Traffic.moved(self, road: Road, car: Size, motion: Motion) -> Motion {
   proved require motion.is_on(road)
   claim never panics
   claim result.is_on(road)
-  claim if is_driver(@plans, car) { result == motion.predicted(road) }
+  claim if car >= @count() { result == motion.predicted(road) }
 
   // A car moves sideways only in a change that isn't paused, and by 2 cm until its last step.
   claim if @plans.get(car)?.change is some(change) and not change.is_paused {
@@ -85,6 +85,7 @@ pub fn Traffic.steer(edit self, road: Road, now: Tick, edit cars: [Motion?]) {
   // It never touches a driver's car.
   claim every id in @count()..cars.size { cars[id] == (old cars)[id] }
 
+  // Each step sees what the earlier ones have decided.
   changes.finish(edit @plans, now, cars)
   var around = Surroundings.new(road, now, cars, @plans)
   changes.start(edit around, edit @plans)
@@ -95,8 +96,6 @@ pub fn Traffic.steer(edit self, road: Road, now: Tick, edit cars: [Motion?]) {
 
   chosen = pedals.accelerations(around, @plans, waits)
   for car, choice in chosen {
-    invariant every id, was in old cars { coasting(cars[id]) == coasting(was) }
-
     if choice is some(acceleration) and cars.get(car) is some(some(motion)) {
       cars[car] = Motion { ..motion, acceleration }
     }
