@@ -60,8 +60,7 @@ pub fn Drivers.stray_ahead(self, legs: [Leg]) -> Sighting? {
   if not @blocks.are_on(legs) { return none }
 
   reach = sight - 2 * half_length - following_slack
-  Meeting { driver, gap } =
-    try @meetings(legs, reach).first_where(each => not each.is_followed(legs))
+  gap = try @meetings(legs, reach).first_where(each => not each.is_followed(legs))?.gap
   Sighting { is_driver: true, distance: gap + 2 * half_length, gap, speed: 0 }
 }
 
